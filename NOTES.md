@@ -1,0 +1,16 @@
+# Notes
+
+## Open questions about the spec
+- **What is "shorter"?** The spec gives no measure, so we count entries. A grid has one for each amount. Rules have one for the base, one for each adjustment that changes anything, one for each block rule and for each label that it names, and two for each exception (its place and its amount). The labels, the blanks and the rounding are needed either way, so neither side counts them.
+- **What is "one adjustment per category"?** We read it as one for each label of each axis, such as one for the size Large and one for the region North.
+- **May one formula both add and multiply?** We read "additive or multiplicative" as one or the other for the whole grid.
+
+## Rules that must always hold
+1. The rules give back every amount that I supplied, exactly.
+2. A blank cell stays blank, and no other cell becomes blank.
+3. A cell is an exception exactly when the formula misses it, and it shows what the formula would have given.
+4. I get rules only if they're shorter than my grid. Otherwise I get my grid back unchanged.
+5. The numbers that I'm shown are the formula: working them out by hand, and rounding once, gives the same amounts.
+6. If my grid came from a formula and a few hand edits, I get rules as short as those, and the edits are what's exposed.
+
+## Other rules
