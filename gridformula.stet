@@ -3,15 +3,30 @@
 
 pub module
 
+import ./model/block as blocks
 import ./model/errors
+import ./model/formula as formulas
 import ./model/grid as grids
 import ./model/layout as layouts
+import ./model/number as numbers
+import ./model/rounding as roundings
 
 // What the caller supplies.
 pub type Axis = layouts.Axis
 pub type Layout = layouts.Layout
 pub type Grid = grids.Grid
 pub type Row = grids.Row
-pub type Places = grids.Places
+pub type Places = numbers.Places
+pub type Rounding = roundings.Rounding
+pub type Step = roundings.Step
 pub type GridError = errors.GridError
 pub type Mismatch = errors.Mismatch
+
+// What comes back.
+pub type Formula = formulas.Formula
+pub type Kind = formulas.Kind
+pub type Number = numbers.Number
+pub type BlockRule = formulas.BlockRule
+pub type Effect = formulas.Effect
+pub type Block = blocks.Block
+pub type Choice = blocks.Choice

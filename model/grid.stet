@@ -1,9 +1,7 @@
 // A grid of amounts, as the caller supplies it.
 import ./errors { GridError, Mismatch }
 import ./layout { Axis, Layout }
-
-// How many decimal places an amount is printed with, as for a Decimal.
-pub type Places = Int where 0 <= it <= 18
+import ./number { Places }
 
 // Amounts are whole numbers of the smallest unit, so with two places, 1250 is 12.50. A blank cell
 // is none.

@@ -1,0 +1,62 @@
+fn whole(digits: Int) -> Number { Number { digits } }
+
+fn hundredths(digits: Int) -> Number { Number { digits, places: 2 } }
+
+fn prices() -> Formula {
+  Formula {
+    kind: :multiplicative,
+    base: whole(1000),
+    adjustments: [[whole(1), hundredths(115)], [hundredths(100), hundredths(107), whole(2)]],
+  }
+}
+
+test "adjustments are multiplied exactly, and rounded once" {
+  // 1000 * 1.15 * 1.07 is exactly 1230.5, which floats would put on one side or the other.
+  expect prices().amount([1, 1]) == 1231
+  expect Formula { ..prices(), rounding: Rounding { mode: :half_even } }.amount([1, 1]) == 1230
+  expect Formula { ..prices(), rounding: Rounding { step: 50 } }.amount([1, 1]) == 1250
+}
+
+test "adjustments are added exactly, and rounded once" {
+  adjustments: List<List<Number>> = [[hundredths(40)], [hundredths(40), whole(-12)]]
+  formula = Formula { kind: :additive, base: whole(10), adjustments }
+  expect formula.amount([0, 0]) == 11 and formula.amount([0, 1]) == -2
+}
+
+test "prices can be rounded to an ending" {
+  rounding = Rounding { step: 100, mode: :ceiling, ending: 99 }
+  for (base, amount) in [(1200, 1299), (1299, 1299), (1300, 1399), (1, 99)] {
+    expect Formula { kind: :additive, base: whole(base), adjustments: [], rounding }.amount([])
+      == amount
+  }
+}
+
+test "a block adjusts its own cells, and the last flat amount wins" {
+  large = Block { choices: [:only([1]), :all] }
+  far = Block { choices: [:all, :only([2])] }
+  corner = Block { choices: [:only([1]), :only([2])] }
+  blocks: List<BlockRule> = [
+    BlockRule { block: far, effect: :flat(7) },
+    BlockRule { block: corner, effect: :flat(8) },
+    BlockRule { block: large, effect: :adjust(hundredths(50)) },
+  ]
+
+  formula = Formula { ..prices(), blocks }
+  expect formula.amount([0, 0]) == 1000 and formula.amount([1, 0]) == 575
+  expect formula.amount([0, 2]) == 7 and formula.amount([1, 2]) == 8
+  expect prices().size() == 4 and formula.size() == 4 + 2 + 3 + 2
+}
+
+test "only the final amount has to fit in an Int" {
+  huge = whole(Int.max_value())
+  tiny = Number { digits: 1, places: 18 }
+  formula = Formula { kind: :multiplicative, base: huge, adjustments: [[huge], [tiny], [tiny]] }
+  expect formula.amount([0, 0, 0]) == 85
+  expect Formula { ..formula, kind: :additive }.amount([0, 0, 0]) is none
+}
+
+test "numbers print with every digit" {
+  expect "{hundredths(-5)} {whole(12)} {hundredths(115)}" == "-0.05 12 1.15"
+  expect Number { digits: 125, places: 1 }.scaled_text(2) == "0.125"
+  expect whole(Int.min_value()).scaled_text(18) == "-9.223372036854775808"
+}

@@ -1,0 +1,49 @@
+// The exact decimals that a formula is made of, and exact arithmetic on them.
+import big { Integer }
+
+// A count of decimal places, as for a Decimal.
+pub type Places = Int where 0 <= it <= 18
+
+// The decimal that is `digits` divided by 10 to the power `places`.
+pub data Number { digits: Int, places: Places = 0 }
+
+pub Number is Shown {
+  fn text(self) -> Text { @scaled_text(0) }
+}
+
+// Prints a number of smallest units in whole units, with at least `unit_places` places.
+pub fn Number.scaled_text(self, unit_places: Places) -> Text {
+  places = @places + unit_places
+  digits = "{@digits}".trim_prefix("-").pad_start(places + 1, '0')
+  point = digits.size - places
+  sign = if @digits < 0 { "-" } else { "" }
+  if places == 0 { "{sign}{digits}" } else { "{sign}{digits[..point]}.{digits[point..]}" }
+}
+
+const powers_of_ten = List.filled_by(19, exponent => 10.pow(exponent))
+
+pub fn Number.denominator(self) -> Int { powers_of_ten[@places] }
+
+// A product of many factors outgrows any fixed width, so these are big integers.
+pub data Fraction { numerator: Integer, denominator: Integer }
+
+pub fn Fraction.of(number: Number) -> Fraction {
+  Fraction {
+    numerator: Integer.from_int(number.digits),
+    denominator: Integer.from_int(number.denominator()),
+  }
+}
+
+pub fn Fraction.plus(self, number: Number) -> Fraction {
+  Fraction {
+    numerator: @numerator.mul_int(number.denominator()).add(@denominator.mul_int(number.digits)),
+    denominator: @denominator.mul_int(number.denominator()),
+  }
+}
+
+pub fn Fraction.times(self, number: Number) -> Fraction {
+  Fraction {
+    numerator: @numerator.mul_int(number.digits),
+    denominator: @denominator.mul_int(number.denominator()),
+  }
+}

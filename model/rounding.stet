@@ -1,0 +1,17 @@
+// The ways that a formula's result may have been rounded.
+import ./number { Fraction }
+
+pub type Step = Int where it >= 1
+
+// Rounds to an amount that is `ending` more than a multiple of `step`, both in the smallest unit.
+// In cents, `Rounding { step: 100, mode: :ceiling, ending: 99 }` rounds up to the next x.99.
+pub data Rounding { step: Step = 1, mode: Round = :half_up, ending: Int = 0 }
+
+// Returns none if the rounded amount doesn't fit in an Int.
+internal fn Rounding.apply(self, value: Fraction) -> Int? {
+  past_ending = value.numerator.sub(value.denominator.mul_int(@ending))
+  steps = past_ending.div_rounded(value.denominator.mul_int(@step), @mode)
+    else panic("a denominator is never 0")
+
+  steps.mul_int(@step).add_int(@ending).to_int()
+}
