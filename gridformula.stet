@@ -10,6 +10,7 @@ import ./model/grid as grids
 import ./model/layout as layouts
 import ./model/number as numbers
 import ./model/rounding as roundings
+import ./model/rules as rule_sets
 
 // What the caller supplies.
 pub type Axis = layouts.Axis
@@ -23,6 +24,8 @@ pub type GridError = errors.GridError
 pub type Mismatch = errors.Mismatch
 
 // What comes back.
+pub type Rules = rule_sets.Rules
+pub type Exception = rule_sets.Exception
 pub type Formula = formulas.Formula
 pub type Kind = formulas.Kind
 pub type Number = numbers.Number

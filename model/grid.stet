@@ -85,3 +85,9 @@ fn index_labels(axis_count: Size, rows: [Row]) -> List<Map<Text, Size>> {
 
 // The number of entries that it takes to write the grid out, which is one for each amount.
 pub fn Grid.size(self) -> Size { @amounts.count(amount => amount is not none) }
+
+internal fn with_layout(take layout: Layout, take amounts: List<Int?>, places: Places) -> Grid {
+  require amounts.size == layout.cell_count
+
+  Grid { layout, amounts, places }
+}
