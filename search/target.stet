@@ -1,0 +1,85 @@
+// Undoes rounding: which unrounded values would have given an amount?
+//
+// The search works in floats, on a scale where adjustments add up. That's the amount itself for an
+// additive formula, and its logarithm for a multiplicative one.
+import ../model/formula { Kind }
+import ../model/rounding { Rounding }
+
+// The sums from `low` to `high` round to the amount. A nice formula often lands exactly on an end
+// of that range, so floats mustn't blur which ends belong to it. One that does is moved out by
+// `margin`, and one that doesn't is moved in by more.
+// `width` is the size of a rounding step here, which is the unit that errors are judged in.
+pub data Target { low: F64, high: F64, width: F64, margin: F64 }
+
+pub fn Target.middle(self) -> F64 { (@low + @high) / 2.0 }
+
+pub fn Target.has(self, sum: F64) -> Bool { @low <= sum <= @high }
+
+// How far a sum is outside the range, in widths.
+pub fn Target.miss(self, sum: F64) -> F64 { max(0.0, max(@low - sum, sum - @high)) / @width }
+
+pub fn to_scale(kind: Kind, value: F64) -> F64 {
+  if kind == :additive { value } else { value.ln() }
+}
+
+pub fn from_scale(kind: Kind, sum: F64) -> F64 {
+  if kind == :additive { sum } else { sum.exp() }
+}
+
+// One end of a range, as a number of steps from the amount.
+data End { steps: F64, is_included: Bool }
+
+// Returns the ends of the range that rounds to this multiple of the step.
+fn ends(mode: Round, multiple: i128) -> (End, End) {
+  match mode {
+    :floor => directed(true, false)
+    :ceiling => directed(false, true)
+    :down => directed(multiple > 0, multiple < 0)
+    :up => directed(multiple <= 0, multiple >= 0)
+    :half_up => nearest(multiple > 0, multiple < 0)
+    :half_down => nearest(multiple <= 0, multiple >= 0)
+    :half_even => nearest(multiple % 2 == 0, multiple % 2 == 0)
+  }
+}
+
+// A range of a directed mode either stops at the amount, or goes up to the next one.
+fn directed(stops_below: Bool, stops_above: Bool) -> (End, End) {
+  low = End { steps: if stops_below { 0.0 } else { -1.0 }, is_included: stops_below }
+  (low, End { steps: if stops_above { 0.0 } else { 1.0 }, is_included: stops_above })
+}
+
+fn nearest(has_lower_tie: Bool, has_upper_tie: Bool) -> (End, End) {
+  (End { steps: -0.5, is_included: has_lower_tie }, End { steps: 0.5, is_included: has_upper_tie })
+}
+
+// A logarithm has no end at 0, so a range that reaches 0 is cut off at this part of its top.
+const nearly_zero = 1e-6
+
+// Returns none if no formula of this kind and rounding could give the amount, or if floats are too
+// coarse to tell it from its neighbors.
+pub fn target_for(kind: Kind, rounding: Rounding, amount: Int) -> Target? {
+  past_ending = i128(amount) - rounding.ending
+  if past_ending % rounding.step != 0 { return none }
+  (lower, upper) = ends(rounding.mode, past_ending / rounding.step)
+
+  var low = F64(amount) + lower.steps * F64(rounding.step)
+  var high = F64(amount) + upper.steps * F64(rounding.step)
+  if kind == :multiplicative {
+    if high <= 0.0 { return none }
+    if low <= 0.0 { low = high * nearly_zero }
+  }
+
+  // `up` gives its middle amount for just one value, so that range has no width of its own.
+  top = if lower.steps == upper.steps { high + F64(rounding.step) } else { high }
+  (low, high) = (to_scale(kind, low), to_scale(kind, high))
+  width = to_scale(kind, top) - low
+  float_error = 8.0 * F64.epsilon() * max(1.0, max(low.abs(), high.abs()))
+  if width < float_error { return none }
+
+  margin = min(1e-9 * width + float_error, width / 32.0)
+  Target { low: low - outward(lower, margin), high: high + outward(upper, margin), width, margin }
+}
+
+fn outward(end: End, margin: F64) -> F64 {
+  if end.is_included { margin } else { -8.0 * margin }
+}
