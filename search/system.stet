@@ -1,0 +1,44 @@
+// The search's problem, with the grid left behind. Each *row* stands for a cell, and asks that the
+// values of some *terms* add up to a sum within its target. A term is the base or an adjustment.
+import ./target { Target }
+
+pub type System {
+  pub readonly targets: List<Target>,
+
+  // The rows that each term is part of.
+  pub readonly rows_of: List<List<Size>>,
+
+  // Every row's terms, one row after another. A row's begin at `starts[row]`.
+  terms: List<Size>,
+  starts: List<Size>,
+}
+
+pub fn System.new(term_count: Size) -> System {
+  System { targets: [], rows_of: List.filled(term_count, List<Size>()), terms: [], starts: [0] }
+}
+
+pub fn System.add_row(edit self, terms: [Size], target: Target) {
+  for term in terms { @rows_of[term].push(@targets.size) }
+  @terms.extend(terms)
+  @starts.push(@terms.size)
+  @targets.push(target)
+}
+
+pub fn System.all_rows(self) -> List<Size> { List.filled_by(@targets.size, row => row) }
+
+pub inline fn System.terms_of(self, row: Size) -> [Size] { @terms[@starts[row]..@starts[row + 1]] }
+
+pub inline fn System.sum(self, row: Size, values: [F64]) -> F64 {
+  var sum = 0.0
+  for term in @terms_of(row) { sum += values[term] }
+  sum
+}
+
+pub fn System.sums(self, values: [F64]) -> List<F64> {
+  List.filled_by(@targets.size, row => @sum(row, values))
+}
+
+// Returns the rows whose sums are within their targets.
+pub fn System.hits(self, values: [F64]) -> List<Size> {
+  @all_rows().filter(row => @targets[row].has(@sum(row, values)))
+}
