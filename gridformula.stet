@@ -11,6 +11,7 @@ import ./model/layout as layouts
 import ./model/number as numbers
 import ./model/rounding as roundings
 import ./model/rules as rule_sets
+import ./search/search { shortest_rules }
 
 // What the caller supplies.
 pub type Axis = layouts.Axis
@@ -33,3 +34,24 @@ pub type BlockRule = formulas.BlockRule
 pub type Effect = formulas.Effect
 pub type Block = blocks.Block
 pub type Choice = blocks.Choice
+
+pub type Description =
+  | rules(Rules)
+  | original(Grid)  // No shorter description was found.
+
+// Returns the shortest description of a grid that the search finds. It tries each of `roundings`,
+// and always tries plain rounding to the smallest unit too. The same input gives the same answer.
+pub fn explain(grid: Grid, roundings: [Rounding] = []) -> Description {
+  if shortest_rules(grid, roundings) is some(rules) and rules.size() < grid.size() {
+    return :rules(rules)
+  }
+
+  :original(grid)
+}
+
+pub fn Description.to_grid(self) -> Grid {
+  match self {
+    :rules(rules) => rules.to_grid()
+    :original(grid) => grid
+  }
+}

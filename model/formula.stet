@@ -5,6 +5,10 @@ import ./rounding { Rounding }
 
 pub type Kind = additive | multiplicative
 
+pub fn Kind.neutral(self) -> Number {
+  Number { digits: if self == :additive { 0 } else { 1 } }
+}
+
 // Whether an adjustment by this number changes nothing.
 pub fn Kind.is_neutral(self, number: Number) -> Bool {
   match self {

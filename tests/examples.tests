@@ -1,0 +1,31 @@
+import gridformula { Exception, explain }
+import ./helpers { grid_of, numbers_of, rules_for, table_of }
+
+test "an allowance table is a base plus adjustments, with a typo and a blank" {
+  rules = rules_for(grid_of([3, 4], [100, 120, 145, 200, 137, none, 128, 237, 160, 180, 205, 260]))
+  expect rules.formula.kind == :additive
+  expect numbers_of(rules) == "100 | 0 37 60 | 0 20 45 100"
+  expect rules.exceptions() == [Exception { labels: ["a1", "b2"], amount: 128, expected: 182 }]
+}
+
+test "a price list is a base times factors" {
+  rules = rules_for(table_of(3, 4, (a, b) => [400, 600, 1000][a] * [100, 110, 125, 200][b] / 100))
+  expect rules.formula.kind == :multiplicative and rules.exceptions() == []
+  expect numbers_of(rules) == "400 | 1 1.5 2.5 | 1 1.1 1.25 2"
+}
+
+test "a grid without a pattern comes back as it was" {
+  grid = grid_of([3, 3], [803, 17, 452, 96, none, 710, 333, 941, 28])
+  expect explain(grid) == :original(grid)
+}
+
+test "a grid that's too small to shorten comes back as it was" {
+  for grid in [
+    grid_of([], [7]),
+    grid_of([0, 3], []),
+    grid_of([2, 2], [none, none, none, none]),
+    grid_of([3], [5, 8, 13]),
+  ] {
+    expect explain(grid) == :original(grid)
+  }
+}

@@ -1,0 +1,28 @@
+import gridformula { Axis, Grid, Rounding, Rules, explain }
+
+// Makes a grid whose axes are A, B, …, with the labels a0, a1, ….
+pub fn grid_of(sizes: [Size], amounts: [Int?]) -> Grid {
+  axes = List.filled_by(sizes.size, at => {
+    name = "ABCDEFGHIJKLMNOP"[at..at + 1]
+    Axis { name, labels: List.filled_by(sizes[at], label => "{name.lower_ascii()}{label}") }
+  })
+
+  Grid(axes, amounts)
+}
+
+// Makes a grid with two axes.
+pub fn table_of(down: Size, across: Size, amount_at: fn(Size, Size) -> Int?) -> Grid {
+  grid_of([down, across], List.filled_by(down * across, at => amount_at(at / across, at % across)))
+}
+
+pub fn rules_for(grid: Grid, roundings: [Rounding] = []) -> Rules {
+  :rules(rules) = explain(grid, roundings) else panic("no rules were found")
+  expect rules.to_grid() == grid
+  rules
+}
+
+// Returns the base and the adjustments, as in "10 | 0 5 | 0 1 2".
+pub fn numbers_of(rules: Rules) -> Text {
+  axes = rules.formula.adjustments.map(numbers => numbers.map(number => "{number}").join(" "))
+  "{rules.formula.base} | {axes.join(" | ")}"
+}
