@@ -4,6 +4,7 @@ import ../model/formula { Formula, Kind }
 import ../model/grid { Grid }
 import ../model/rounding { Rounding }
 import ../model/rules { Rules, complete }
+import ./exact_fit { exact_fit }
 import ./problem { Problem }
 import ./rough_fit { rough_fit, vote }
 import ./tidy { tidy }
@@ -28,6 +29,11 @@ pub fn shortest_rules(grid: Grid, roundings: [Rounding]) -> Rules? {
 fn propose(problem: Problem) -> Formula? {
   system = problem.system()
   var values = rough_fit(system, List.filled(system.targets.size, 1.0))
-  for _ in 0..2 { vote(system, edit values) }
+  for _ in 0..2 {
+    vote(system, edit values)
+    exact_fit(system, edit values)
+  }
+
+  vote(system, edit values)
   problem.formula(try tidy(problem, system, values))
 }

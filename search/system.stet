@@ -42,3 +42,9 @@ pub fn System.sums(self, values: [F64]) -> List<F64> {
 pub fn System.hits(self, values: [F64]) -> List<Size> {
   @all_rows().filter(row => @targets[row].has(@sum(row, values)))
 }
+
+pub fn System.miss(self, row: Size, values: [F64]) -> F64 { @targets[row].miss(@sum(row, values)) }
+
+// How often a step may solve the system again to try an idea. A small grid leaves the most in
+// doubt, and it's also where tries are cheap.
+pub fn System.affordable_tries(self) -> Size { 4 + 300_000 / (1 + @terms.size) }

@@ -13,10 +13,19 @@ pub data Target { low: F64, high: F64, width: F64, margin: F64 }
 
 pub fn Target.middle(self) -> F64 { (@low + @high) / 2.0 }
 
+pub fn Target.weight(self) -> F64 { 1.0 / (@width * @width) }
+
 pub fn Target.has(self, sum: F64) -> Bool { @low <= sum <= @high }
 
 // How far a sum is outside the range, in widths.
 pub fn Target.miss(self, sum: F64) -> F64 { max(0.0, max(@low - sum, sum - @high)) / @width }
+
+// How far a sum has to move to be `depth` widths inside the range.
+pub inline fn Target.pull(self, sum: F64, depth: F64) -> F64 {
+  inset = min(@margin + depth * @width, (@high - @low) / 2.0)
+  (low, high) = (@low + inset, @high - inset)
+  if sum < low { low - sum } else if sum > high { high - sum } else { 0.0 }
+}
 
 pub fn to_scale(kind: Kind, value: F64) -> F64 {
   if kind == :additive { value } else { value.ln() }

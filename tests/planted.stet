@@ -1,0 +1,77 @@
+// Makes grids from random formulas and edits, so that a test knows how short their rules can be.
+import gridformula { Axis, Formula, Grid, Kind, Layout, Number, Rounding }
+import random { Rng }
+
+pub data Plan {
+  sizes: List<Size>,
+  kind: Kind,
+  rounding: Rounding = Rounding {},
+  blank_share: F64 = 0.0,
+  edit_share: F64 = 0.0,
+
+  // Whether the formula has long numbers, as after years of indexing to inflation.
+  is_untidy: Bool = false,
+
+  // Whether every edit is a single rounding step, which is the hardest kind to see.
+  has_subtle_edits: Bool = false,
+}
+
+pub data Planted { grid: Grid, formula: Formula, edited: List<Size> }
+
+// The size of the rules that the grid was made from.
+pub fn Planted.size(self) -> Size { @formula.size() + 2 * @edited.size }
+
+pub fn plant(plan: Plan, seed: Int) -> Planted {
+  var rng = random.new(seed)
+  axes = List.filled_by(plan.sizes.size, at => {
+    Axis { name: "axis {at}", labels: List.filled_by(plan.sizes[at], label => "{label}") }
+  })
+
+  layout = Layout(axes)
+  formula = random_formula(plan, edit rng)
+  var amounts = List<Int?>(), edited = List<Size>()
+  for cell in 0..layout.cell_count {
+    amount = formula.amount(layout.position(cell)) else panic("planted amounts are small")
+    if rng.chance(plan.blank_share) {
+      amounts.push(none)
+    } else if rng.chance(plan.edit_share) {
+      amounts.push(edit_by_hand(plan, amount, edit rng))
+      edited.push(cell)
+    } else {
+      amounts.push(amount)
+    }
+  }
+
+  Planted { grid: Grid(axes, amounts), formula, edited }
+}
+
+fn random_formula(plan: Plan, edit rng: Rng) -> Formula {
+  var adjustments = List<List<Number>>()
+  for size in plan.sizes {
+    var numbers = List.filled_by(size, _ => random_adjustment(plan, edit rng))
+    numbers[rng.below(size)] = plan.kind.neutral()
+    adjustments.push(numbers)
+  }
+
+  base = Number { digits: 50 * rng.between(100, 400) }
+  Formula { kind: plan.kind, base, adjustments, rounding: plan.rounding }
+}
+
+fn random_adjustment(plan: Plan, edit rng: Rng) -> Number {
+  match (plan.kind, plan.is_untidy) {
+    (:additive, false) => Number { digits: rng.between(-1000, 5000) }
+    (:additive, true) => Number { digits: rng.between(-1_000_000, 5_000_000), places: 3 }
+    (:multiplicative, false) => Number { digits: rng.between(50, 250), places: 2 }
+    (:multiplicative, true) => Number { digits: rng.between(5_000_000, 25_000_000), places: 7 }
+  }
+}
+
+fn edit_by_hand(plan: Plan, amount: Int, edit rng: Rng) -> Int {
+  direction = if rng.chance(0.5) { 1 } else { -1 }
+  if plan.has_subtle_edits { return amount + direction * plan.rounding.step }
+  match rng.below(3) {
+    0 => amount * 10 + 1
+    1 => amount + direction * plan.rounding.step * rng.between(5, 50)
+    else => amount + direction * plan.rounding.step * rng.between(5, 50) + 1
+  }
+}
