@@ -50,11 +50,13 @@ pub fn Rules.amount(self, cell: Size) -> Int? {
 
 pub fn Rules.exception(self, cell: Size) -> Exception? { try @exceptions_by_cell.get(cell) }
 
+pub fn Rules.exception_count(self) -> Size { @exceptions_by_cell.size }
+
 // Returns every exception, in the grid's order.
 pub fn Rules.exceptions(self) -> List<Exception> { @exceptions_by_cell.values() }
 
 // The number of entries that it takes to write the rules out, to compare with `Grid.size`.
-pub fn Rules.size(self) -> Size { @formula.size() + exception_size * @exceptions_by_cell.size }
+pub fn Rules.size(self) -> Size { @formula.size() + exception_size * @exception_count() }
 
 // Works out every cell.
 pub fn Rules.to_grid(self) -> Grid {

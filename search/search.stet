@@ -18,12 +18,19 @@ pub fn shortest_rules(grid: Grid, roundings: [Rounding]) -> Rules? {
     for kind in Kind.all {
       formula = propose(Problem(grid, kind, rounding)) else continue
       rules = complete(grid, formula) else continue
-      if best is some(rival) and rival.size() <= rules.size() { continue }
+      if best is some(rival) and rank(rival) <= rank(rules) { continue }
       best = rules
     }
   }
 
   best
+}
+
+// Of equally short rules, the better ones explain more cells, and then have fewer digits.
+fn rank(rules: Rules) -> (Size, Size, Size) {
+  formula = rules.formula
+  digits = formula.adjustments.sum(numbers => numbers.sum(number => "{number.digits}".size))
+  (rules.size(), rules.exception_count(), digits + "{formula.base.digits}".size)
 }
 
 fn propose(problem: Problem) -> Formula? {

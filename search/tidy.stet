@@ -1,34 +1,154 @@
 // Turns a fit's floats into short decimals that meet the same rows.
 import ../model/formula { Kind }
 import ../model/number { Number }
-import ./decimals { simplest }
+import ./decimals { Guess, simplest }
+import ./meet { meet }
 import ./problem { Problem, base_term }
+import ./reference { choose_reference }
 import ./system { System }
+
+type Tidier {
+  kind: Kind,
+  system: read System,
+  values: List<F64>,
+
+  // The rows that have to stay met, apart from those whose terms are all settled.
+  open_rows: List<Size>,
+
+  // About how far each value may be from the one that the grid was made with.
+  doubts: List<F64>,
+
+  // What each term is still known to be between, after the guesses that failed.
+  limits: List<(F64, F64)>,
+  settled: Map<Size, Number> = Map(),
+}
 
 // Returns a number for each term, or none if one is too large or too small to write.
 pub fn tidy(problem: Problem, system: System, take values: List<F64>) -> List<Number>? {
-  for terms in problem.label_terms {
-    reference = terms.first_where(term => not system.rows_of[term].is_empty()) else continue
-    make_neutral(reference, terms, edit values)
+  open_rows = system.hits(values)
+  doubts = doubts_of(system, open_rows)
+  limits = List.filled(values.size, (-F64.infinity(), F64.infinity()))
+  var tidier = Tidier { kind: problem.kind, system, values, open_rows, doubts, limits }
+  for terms in problem.label_terms { tidier.settle_reference(terms) }
+
+  // No two labels of an axis share a row, so once the rest are settled, they don't get in each
+  // other's way. That lets a long axis do without tries, of which there wouldn't be enough.
+  tries = 6 * system.affordable_tries()
+  longest = problem.label_terms.max_by(terms => terms.size) else []
+  tidier.settle_together(tries, Set.of(if longest.size > tries / 8 { longest } else { [] }))
+  tidier.settle_each()
+}
+
+// A term with n rows is fixed to within a few nths of their width.
+fn doubts_of(system: System, rows: [Size]) -> List<F64> {
+  var evidence = List.filled(system.rows_of.size, 0.0)
+  for row in rows {
+    for term in system.terms_of(row) { evidence[term] += 1.0 / system.targets[row].width }
   }
 
-  settle_each(problem.kind, system, values)
+  evidence.map(total => 3.0 / total)
 }
 
-// Moves one label's adjustment into the base, which changes no sum.
-fn make_neutral(reference: Size, terms: [Size], edit values: [F64]) {
-  shift = values[reference]
-  values[base_term] += shift
-  for term in terms { values[term] -= shift }
+// Makes one label of an axis neutral by moving its adjustment into the base, which changes no sum.
+fn Tidier.settle_reference(edit self, terms: [Size]) {
+  known = terms.filter(term => @doubts[term].is_finite())
+  if known.is_empty() { return }
+  reference = known[choose_reference(@kind, known.map(t => @values[t]), known.map(t => @doubts[t]))]
+  (shift, doubt) = (@values[reference], @doubts[reference])
+  for term in terms {
+    @values[term] -= shift
+    @doubts[term] += doubt
+  }
+
+  @values[base_term] += shift
+  @doubts[base_term] += doubt
+  @settled[reference] = @kind.neutral()
 }
 
-// Gives each term in turn the simplest number that it can have while the others stay put.
-fn settle_each(kind: Kind, system: System, values: [F64]) -> List<Number>? {
-  var sums = system.sums(values), numbers = List<Number>()
-  for term, value in values {
-    (down, up) = room(system, sums, term)
-    guess = try simplest(kind, value + down, value + up, value)
-    for row in system.rows_of[term] { sums[row] += guess.value - value }
+data Proposal { term: Size, guess: Guess, distance: F64 }
+
+// Settles terms on simple numbers, and moves the others to make up for it. It tries as many at once
+// as it can, since on a grid with a nice formula, nearly every guess is right.
+fn Tidier.settle_together(edit self, tries: Size, put_off: Set<Size>) {
+  var batch_size = @values.size
+  for _ in 0..tries {
+    proposals = @proposals(put_off)
+    batch = proposals.first_items(batch_size)
+    if batch.is_empty() { return }
+    if @try_to_settle(batch) {
+      batch_size = 2 * batch.size
+    } else if batch is [only] {
+      @rule_out(only)
+    } else {
+      batch_size = batch.size / 2
+    }
+  }
+}
+
+// Returns a guess for each unsettled term, with those that are least likely to be chance first.
+fn Tidier.proposals(self, put_off: Set<Size>) -> List<Proposal> {
+  sums = @system.sums(@values)
+  var proposals = List<Proposal>()
+  for term, value in @values {
+    if @settled.has(term) or put_off.has(term) { continue }
+
+    // A term that no row depends on will be neutral, and needs no guess.
+    if not @doubts[term].is_finite() { continue }
+    (down, up) = room(@system, sums, term)
+    (doubt, (low, high)) = (@doubts[term], @limits[term])
+    guess = simplest(@kind, max(low, value + down - doubt), min(high, value + up + doubt), value)
+      else continue
+
+    distance = (guess.value - value).abs() + doubt / 16.0
+    proposals.push(Proposal { term, guess, distance })
+  }
+
+  proposals.sort_by(proposal => (proposal.distance / proposal.guess.spacing, proposal.distance))
+  proposals
+}
+
+fn Tidier.try_to_settle(edit self, batch: [Proposal]) -> Bool {
+  var values = copy @values, is_pinned = List.filled_by(@values.size, term => @settled.has(term))
+  for proposal in batch {
+    values[proposal.term] = proposal.guess.value
+    is_pinned[proposal.term] = true
+  }
+
+  var open_rows = List<Size>()
+  for row in @open_rows {
+    if not @system.terms_of(row).all(term => is_pinned[term]) {
+      open_rows.push(row)
+    } else if not @system.targets[row].has(@system.sum(row, values)) {
+      return false
+    }
+  }
+
+  pinned = Set.of(@settled.keys() + batch.map(proposal => proposal.term))
+  if not meet(@system, open_rows, pinned, edit values) { return false }
+  (@values, @open_rows) = (values, open_rows)
+  for proposal in batch { @settled[proposal.term] = proposal.guess.number }
+  true
+}
+
+// The values that work for a term form a range, so nothing beyond a failed guess works either.
+fn Tidier.rule_out(edit self, proposal: Proposal) {
+  value = @values[proposal.term]
+  limit = value + 0.99 * (proposal.guess.value - value)
+  if limit > value { @limits[proposal.term].1 = limit } else { @limits[proposal.term].0 = limit }
+}
+
+// Gives each remaining term the simplest number that it can have while the others stay put.
+fn Tidier.settle_each(self) -> List<Number>? {
+  var sums = @system.sums(@values), numbers = List<Number>()
+  for term, value in @values {
+    if @settled.get(term) is some(number) {
+      numbers.push(number)
+      continue
+    }
+
+    (down, up) = room(@system, sums, term)
+    guess = try simplest(@kind, value + down, value + up, value)
+    for row in @system.rows_of[term] { sums[row] += guess.value - value }
     numbers.push(guess.number)
   }
 

@@ -29,3 +29,14 @@ test "a grid that's too small to shorten comes back as it was" {
     expect explain(grid) == :original(grid)
   }
 }
+
+test "adjustments are measured from the label that makes them simplest" {
+  sizes = [85, 100, 130, 175]
+  rules = rules_for(table_of(4, 3, (a, b) => 20 * sizes[a] * [107, 123, 100][b] / 10))
+  expect numbers_of(rules) == "20000 | 0.85 1 1.3 1.75 | 1.07 1.23 1"
+}
+
+test "the labels without a surcharge are the neutral ones" {
+  rules = rules_for(table_of(4, 3, (a, b) => 500 + [45, 0, 0, 0][a] + [0, 110, 270][b]))
+  expect numbers_of(rules) == "500 | 45 0 0 0 | 0 110 270"
+}

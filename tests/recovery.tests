@@ -1,5 +1,5 @@
 // The search is a heuristic, so these tests hold it to grids whose rules are known.
-import gridformula { Kind, Rounding }
+import gridformula { Formula, Grid, Kind, Number, Rounding }
 import ./helpers { rules_for }
 import ./planted { Plan, plant }
 
@@ -32,4 +32,28 @@ test "a formula is found when half of the grid is blank and a tenth is edited" {
   }
 
   expect_as_short(plan, each(0..5))
+}
+
+test "a formula with short numbers comes back exactly, and exposes just the edits" {
+  rounding = Rounding { step: each(1, 10), mode: each(Round.half_up, :half_even, :floor) }
+  plan = Plan { sizes: [8, 6, 5], kind: :multiplicative, rounding, edit_share: 0.1 }
+  planted = plant(plan, each(0..3))
+  rules = rules_for(planted.grid, [rounding])
+  expect unrounded(rules.formula, planted.grid) == unrounded(planted.formula, planted.grid)
+  expect rules.exceptions().map(exception => exception.labels)
+    == planted.edited.map(cell => planted.grid.layout.labels(cell))
+}
+
+// Returns every cell before rounding, to nine more places. The grid doesn't say whether factors of
+// 1 and 2.5 were really 0.4 and 1, so the numbers themselves can't be compared.
+fn unrounded(formula: Formula, grid: Grid) -> List<Int?> {
+  base = Number { ..formula.base, digits: formula.base.digits * 1_000_000_000 }
+  finer = Formula { ..formula, base, rounding: Rounding {} }
+  List.filled_by(grid.amounts.size, cell => finer.amount(grid.layout.position(cell)))
+}
+
+test "ties that round both ways leave no room at all, and are still met" {
+  rounding = Rounding { step: 10, mode: :half_even }
+  sizes: List<Size> = each([20, 25], [150, 8])
+  expect_as_short(Plan { sizes, kind: :additive, rounding, edit_share: 0.05 }, each(0..2))
 }
