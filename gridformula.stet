@@ -34,6 +34,7 @@ pub type BlockRule = formulas.BlockRule
 pub type Effect = formulas.Effect
 pub type Block = blocks.Block
 pub type Choice = blocks.Choice
+pub type Labels = blocks.Labels
 
 pub type Description =
   | rules(Rules)

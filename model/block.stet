@@ -1,12 +1,17 @@
 // A rectangular part of a grid, whose labels needn't be next to each other.
 
-// Which labels of one axis are in a block. They're given by their indexes.
-pub type Choice = all | only(List<Size>)
+import ./layout { Layout }
+
+// The indexes of some labels of one axis.
+pub type Labels = List<Size> where it.is_sorted()
+
+// Which labels of one axis are in a block.
+pub type Choice = all | only(Labels)
 
 pub fn Choice.has(self, label: Size) -> Bool {
   match self {
     :all => true
-    :only(labels) => labels.has(label)
+    :only(labels) => labels.get(labels.partition_point(other => other < label)) == label
   }
 }
 
@@ -19,6 +24,30 @@ pub fn Block.has(self, position: [Size]) -> Bool {
   }
 
   true
+}
+
+// The block that has just one position.
+pub fn Block.at(position: [Size]) -> Block {
+  Block { choices: position.map(label => Choice.only([label])) }
+}
+
+// Returns the cells of a layout that are in the block, in order.
+pub fn Block.cells(self, layout: Layout) -> List<Size> {
+  var cells: List<Size> = [0]
+  for axis, choice in @choices {
+    label_count = layout.axes[axis].labels.size
+    var longer = List<Size>()
+    for cell in cells {
+      match choice {
+        :all => for label in 0..label_count { longer.push(cell * label_count + label) }
+        :only(labels) => for label in labels { longer.push(cell * label_count + label) }
+      }
+    }
+
+    cells = longer
+  }
+
+  cells
 }
 
 // The number of entries that a rule for this block takes: its number, and each label that it names.

@@ -50,6 +50,13 @@ pub fn Layout.position(self, cell: Size) -> List<Size> {
   position
 }
 
+// How far apart two cells are that differ only by one label of this axis.
+pub fn Layout.stride(self, axis: Size) -> Size {
+  var stride: Size = 1
+  for later in @axes[axis + 1..] { stride *= later.labels.size }
+  stride
+}
+
 pub fn Layout.labels(self, cell: Size) -> List<Text> {
   require cell < @cell_count
 

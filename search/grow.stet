@@ -1,0 +1,44 @@
+// Grows a block from a start, to take in the cells that a rule would help and avoid the rest.
+import ../model/block { Block, Choice }
+import ../model/layout { Layout }
+import ../model/rules { exception_size }
+
+// `saving` is the number of entries that a rule for the block would save, and may be negative.
+// `work` is the number of cells that were looked at.
+pub data Grown { block: Block, saving: Int, work: Int }
+
+const max_rounds = 4
+
+// `gain` says how many exceptions the rule removes at a cell: 1, 0 or -1. One axis at a time gets
+// the best labels for the others' choices, until nothing improves.
+pub fn grow(layout: Layout, take start: Block, gain: fn(Size) -> Int) -> Grown {
+  var block = start, saving = Int.min_value(), work = 0
+  for _ in 0..max_rounds {
+    saving_before = saving
+    for at, axis in layout.axes {
+      stride = layout.stride(at)
+      block.choices[at] = :only([0])
+      var savings = List.filled(axis.labels.size, 0)
+      for first in block.cells(layout) {
+        for label, edit total in savings { total += exception_size * gain(first + label * stride) }
+        work += savings.size
+      }
+
+      (choice, total) = best_choice(savings)
+      block.choices[at] = choice
+      saving = total - block.size()
+    }
+
+    if saving <= max(saving_before, 0) { break }
+  }
+
+  Grown { block, saving, work }
+}
+
+// Given what each label saves, returns the best choice and what its labels save together. Naming a
+// label costs an entry, and taking the whole axis is free.
+fn best_choice(savings: [Int]) -> (Choice, Int) {
+  labels = List<Size>.filled_by(savings.size, label => label).filter(label => savings[label] > 1)
+  (named, whole) = (labels.sum(label => savings[label]), savings.sum())
+  if whole >= named - labels.size { (:all, whole) } else { (:only(labels), named) }
+}
