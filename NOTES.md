@@ -1,7 +1,7 @@
 # Notes
 
 ## Open questions about the spec
-- **What is "shorter"?** The spec gives no measure, so we count entries. A grid has one for each amount. Rules have one for the base, one for each adjustment that changes anything, one for each block rule and for each label that it names, and two for each exception (its place and its amount). The labels, the blanks and the rounding are needed either way, so neither side counts them.
+- **What is "shorter"?** The spec gives no measure, so we count entries. A grid has one for each amount. Rules have one for the base, one for each adjustment that changes anything, two for each block rule and one for each label that it names, and two for each exception (its place and its amount). The labels, the blanks and the rounding are needed either way, so neither side counts them.
 - **What is "one adjustment per category"?** We read it as one for each label of each axis, such as one for the size Large and one for the region North.
 - **May one formula both add and multiply?** We read "additive or multiplicative" as one or the other for the whole grid.
 

@@ -50,7 +50,8 @@ pub fn Block.cells(self, layout: Layout) -> List<Size> {
   cells
 }
 
-// The number of entries that a rule for this block takes: its number, and each label that it names.
+// The number of entries that a rule for this block takes: two, and one for each label that it
+// names. Were it any cheaper, three like mistakes in one row would pass for a rule.
 pub fn Block.size(self) -> Size {
-  1 + @choices.sum(choice => if choice is :only(labels) { labels.size } else { 0 })
+  2 + @choices.sum(choice => if choice is :only(labels) { labels.size } else { 0 })
 }

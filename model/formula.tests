@@ -44,7 +44,7 @@ test "a block adjusts its own cells, and the last flat amount wins" {
   formula = Formula { ..prices(), blocks }
   expect formula.amount([0, 0]) == 1000 and formula.amount([1, 0]) == 575
   expect formula.amount([0, 2]) == 7 and formula.amount([1, 2]) == 8
-  expect prices().size() == 4 and formula.size() == 4 + 2 + 3 + 2
+  expect prices().size() == 4 and formula.size() == 4 + 3 + 4 + 3
 }
 
 test "only the final amount has to fit in an Int" {

@@ -6,7 +6,7 @@ import ./meet { meet }
 import ./system { System }
 
 // A row that's within this many widths of its target may be off only because the fit is.
-const near = 1.0
+pub const near = 1.0
 
 // A row that's further off than this isn't worth a second try.
 const far = 4.0
@@ -40,7 +40,7 @@ fn most_to_blame(system: System, rows: [Size], stuck: [F64], centered: [F64]) ->
   suspects
 }
 
-fn rows_within(system: System, values: [F64], widths: F64) -> List<Size> {
+pub fn rows_within(system: System, values: [F64], widths: F64) -> List<Size> {
   system.all_rows().filter(row => system.miss(row, values) <= widths)
 }
 

@@ -13,16 +13,16 @@ fn grow_in(picture: [Text], start: [Size]) -> Grown {
 test "a block's labels needn't be next to each other" {
   grown = grow_in(["+-++-", "-----", "+-+.-", "---+-"], [0, 0])
   expect grown.block.choices == [:only([0, 2]), :only([0, 2, 3])]
-  expect grown.saving == 2 * 5 - 6
+  expect grown.saving == 2 * 5 - 7
 }
 
 test "a whole axis is taken when the other labels lose nothing" {
   expect grow_in(["----", "++.+", "----"], [1, 3]).block.choices == [:only([1]), :all]
 }
 
-test "a cell or two are cheaper as exceptions" {
+test "a few cells are cheaper as exceptions" {
   expect grow_in(["+---", "----", "--+-"], [0, 0]).saving <= 0
-  expect grow_in(["++--", "----", "----"], [0, 0]).saving <= 0
+  expect grow_in(["+++--", "-----", "-----"], [0, 0]).saving <= 0
 }
 
 test "a block's cells are those that it has" (picks: [[Bool; 3]; 3]) {

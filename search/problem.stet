@@ -1,13 +1,18 @@
 // A grid, as it looks to the search for one kind of formula with one rounding.
-import ../model/formula { Formula, Kind }
+import ../model/block { Block }
+import ../model/formula { BlockRule, Effect, Formula, Kind }
 import ../model/grid { Grid }
 import ../model/number { Number }
 import ../model/rounding { Rounding }
 import ./system { System }
 import ./target { Target, target_for }
 
-// The base is the first term, and each axis's labels follow in order.
+// The base is the first term. Each axis's labels follow in order, and then the patches.
 pub const base_term = 0
+
+// A block rule, with its adjustment still on the search's scale.
+pub data Patch { block: Block, change: Change }
+pub type Change = shift(F64) | flat(Int)
 
 pub data Problem {
   grid: read Grid,
@@ -19,6 +24,8 @@ pub data Problem {
 
   // The terms of each axis's labels.
   label_terms: List<List<Size>>,
+
+  // This doesn't count patches.
   term_count: Size,
 }
 
@@ -33,12 +40,20 @@ pub fn Problem.new(grid: Grid, kind: Kind, rounding: Rounding) -> Problem {
   Problem { grid, kind, rounding, targets, label_terms, term_count }
 }
 
-pub fn Problem.system(self) -> System {
-  var system = System(@term_count)
+// Has a row for each cell that has a target and isn't in a flat patch.
+pub fn Problem.system(self, patches: [Patch]) -> System {
+  flats = @flats(patches)
+  var system = System(@term_count + patches.size)
   for cell, cell_target in @targets {
-    if cell_target is some(target) {
-      system.add_row(@terms_at(@grid.layout.position(cell)), target)
+    target = cell_target else continue
+    if flats[cell] is not none { continue }
+    position = @grid.layout.position(cell)
+    var terms = @terms_at(position)
+    for at, patch in patches {
+      if patch.change is :shift(_) and patch.block.has(position) { terms.push(@term_count + at) }
     }
+
+    system.add_row(terms, target)
   }
 
   system
@@ -50,8 +65,46 @@ fn Problem.terms_at(self, position: [Size]) -> List<Size> {
   terms
 }
 
+// Returns each cell's sum without any patches.
+pub fn Problem.label_sums(self, values: [F64]) -> List<F64> {
+  var sums: List<F64> = [values[base_term]]
+  for terms in @label_terms {
+    sums = sums.flat_map(sum => terms.map(term => sum + values[term]))
+  }
+
+  sums
+}
+
+// Returns the amount that each cell gets from the flat patches, if any.
+fn Problem.flats(self, patches: [Patch]) -> List<Int?> {
+  var flats = List<Int?>.filled(@targets.size, none)
+  for patch in patches {
+    :flat(amount) = patch.change else continue
+    for cell in patch.block.cells(@grid.layout) { flats[cell] = amount }
+  }
+
+  flats
+}
+
+// Counts the cells that the flat patches get right.
+pub fn Problem.flat_hits(self, patches: [Patch]) -> Int {
+  var hits = 0
+  for cell, flat in @flats(patches) {
+    hits += Int(flat is not none and flat == @grid.amounts[cell])
+  }
+
+  hits
+}
+
 // Makes a formula from a number for each term.
-pub fn Problem.formula(self, numbers: [Number]) -> Formula {
+pub fn Problem.formula(self, patches: [Patch], numbers: [Number]) -> Formula {
+  var blocks = List<BlockRule>()
+  for at, patch in patches {
+    number = numbers[@term_count + at]
+    effect = if patch.change is :flat(amount) { Effect.flat(amount) } else { :adjust(number) }
+    if effect != :adjust(@kind.neutral()) { blocks.push(BlockRule { block: patch.block, effect }) }
+  }
+
   adjustments = @label_terms.map(terms => terms.map(term => numbers[term]))
-  Formula { kind: @kind, base: numbers[base_term], adjustments, rounding: @rounding }
+  Formula { kind: @kind, base: numbers[base_term], adjustments, blocks, rounding: @rounding }
 }

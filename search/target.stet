@@ -17,6 +17,10 @@ pub fn Target.weight(self) -> F64 { 1.0 / (@width * @width) }
 
 pub fn Target.has(self, sum: F64) -> Bool { @low <= sum <= @high }
 
+pub inline fn Target.is_within(self, sum: F64, widths: F64) -> Bool {
+  @low - widths * @width <= sum <= @high + widths * @width
+}
+
 // How far a sum is outside the range, in widths.
 pub fn Target.miss(self, sum: F64) -> F64 { max(0.0, max(@low - sum, sum - @high)) / @width }
 

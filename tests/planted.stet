@@ -1,5 +1,7 @@
 // Makes grids from random formulas and edits, so that a test knows how short their rules can be.
-import gridformula { Axis, Formula, Grid, Kind, Layout, Number, Rounding }
+import gridformula {
+  Axis, Block, BlockRule, Choice, Effect, Formula, Grid, Kind, Layout, Number, Rounding,
+}
 import random { Rng }
 
 pub data Plan {
@@ -8,6 +10,7 @@ pub data Plan {
   rounding: Rounding = Rounding {},
   blank_share: F64 = 0.0,
   edit_share: F64 = 0.0,
+  block_count: Size = 0,
 
   // Whether the formula has long numbers, as after years of indexing to inflation.
   is_untidy: Bool = false,
@@ -54,8 +57,30 @@ fn random_formula(plan: Plan, edit rng: Rng) -> Formula {
   }
 
   base = Number { digits: 50 * rng.between(100, 400) }
-  Formula { kind: plan.kind, base, adjustments, rounding: plan.rounding }
+  blocks = List.filled_by(plan.block_count, _ => random_block_rule(plan, edit rng))
+  Formula { kind: plan.kind, base, adjustments, blocks, rounding: plan.rounding }
 }
+
+// The block has up to half of the labels of two axes.
+fn random_block_rule(plan: Plan, edit rng: Rng) -> BlockRule {
+  var choices = List.filled(plan.sizes.size, Choice.all)
+  for axis in rng.sample(indexes(plan.sizes.size), 2) {
+    size = plan.sizes[axis]
+
+    // allow(slow-guard): the list is short
+    choices[axis] = :only(rng.sample(indexes(size), 1 + rng.below(size / 2)).sorted())
+  }
+
+  effect: Effect = if rng.chance(0.3) {
+    :flat(rng.between(1000, 9000))
+  } else {
+    :adjust(random_adjustment(plan, edit rng))
+  }
+
+  BlockRule { block: Block { choices }, effect }
+}
+
+fn indexes(count: Size) -> List<Size> { List.filled_by(count, index => index) }
 
 fn random_adjustment(plan: Plan, edit rng: Rng) -> Number {
   match (plan.kind, plan.is_untidy) {

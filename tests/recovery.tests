@@ -57,3 +57,15 @@ test "ties that round both ways leave no room at all, and are still met" {
   sizes: List<Size> = each([20, 25], [150, 8])
   expect_as_short(Plan { sizes, kind: :additive, rounding, edit_share: 0.05 }, each(0..2))
 }
+
+test "blocks are found among edits, even where they overlap" {
+  plan = Plan {
+    sizes: each([16, 14], [8, 7, 6]),
+    kind: each(Kind.all),
+    rounding: Rounding { step: 5 },
+    edit_share: 0.03,
+    block_count: 2,
+  }
+
+  expect_as_short(plan, each(0..3))
+}

@@ -1,0 +1,99 @@
+// A formula while it's still in floats, and the steps that improve it.
+import random { Rng }
+import ../model/formula { Formula }
+import ../model/rules { exception_size }
+import ./exact_fit { center, exact_fit, near, rows_within }
+import ./patches { find_patches }
+import ./problem { Patch, Problem }
+import ./rough_fit { rough_fit, vote }
+import ./system { System }
+import ./tidy { tidy }
+
+// A loose fit is cheap, and counts a cell as met if it's near. An exact one has to meet it.
+pub table Stage | slack: F64 {
+  loose         | near
+  exact         | 0.0
+}
+
+// `values` has the base's and the labels' values, and then one for each patch.
+// `cost` is the number of entries for the patches and the exceptions.
+pub type Draft { patches: List<Patch>, values: List<F64>, pub readonly cost: Int }
+
+const max_rounds = 6
+const max_restarts = 16
+
+pub fn Draft.sketch(problem: Problem) -> Draft {
+  system = problem.system([])
+  var best = start(problem, system, List.filled(system.targets.size, 1.0))
+  var rng = random.new(0)
+  for _ in 0..min(system.affordable_tries() / 16, max_restarts) {
+    if best.cost == 0 { break }
+    draft = start(problem, system, random_trust(system, edit rng))
+    if draft.cost < best.cost { best = draft }
+  }
+
+  best
+}
+
+fn start(problem: Problem, system: System, trust: [F64]) -> Draft {
+  fit(problem, [], system, rough_fit(system, trust), :loose).with_better_patches(problem, :loose)
+}
+
+// Favors a random part of the grid, in the hope that no block or edit is in it.
+fn random_trust(system: System, edit rng: Rng) -> List<F64> {
+  favor = system.rows_of.map(_ => 2.0 * rng.normal())
+  system.sums(favor).map(sum => sum.exp())
+}
+
+pub fn Draft.finish(self, problem: Problem) -> Draft {
+  draft = fit(problem, @patches, problem.system(@patches), @values, :exact)
+  draft.with_better_patches(problem, :exact)
+}
+
+pub fn Draft.formula(self, problem: Problem) -> Formula? {
+  problem.formula(@patches, try tidy(problem, problem.system(@patches), @values))
+}
+
+// Takes turns at finding patches for the adjustments, and adjustments for the patches.
+fn Draft.with_better_patches(take self, problem: Problem, stage: Stage) -> Draft {
+  var best = self
+  for _ in 0..max_rounds {
+    var values = copy best.values[..problem.term_count]
+    patches = find_patches(problem, edit values, best.patches, stage.slack)
+    is_unchanged = values == best.values[..problem.term_count]
+      and patches.map(patch => patch.block) == best.patches.map(patch => patch.block)
+
+    if is_unchanged { break }
+    values.extend(patches.map(patch => if patch.change is :shift(shift) { shift } else { 0.0 }))
+    draft = fit(problem, patches, problem.system(patches), values, stage)
+    if draft.cost >= best.cost { break }
+    best = draft
+  }
+
+  best
+}
+
+fn fit(
+  problem: Problem,
+  take patches: List<Patch>,
+  system: System,
+  take values: List<F64>,
+  stage: Stage,
+) -> Draft {
+  for _ in 0..2 {
+    vote(system, edit values)
+    match stage {
+      :loose => center(system, rows_within(system, values, near), edit values)
+      :exact => exact_fit(system, edit values)
+    }
+  }
+
+  if stage == :exact { vote(system, edit values) }
+  for at, edit patch in patches {
+    if patch.change is :shift(_) { patch.change = :shift(values[problem.term_count + at]) }
+  }
+
+  met = rows_within(system, values, stage.slack).size + problem.flat_hits(patches)
+  cost = exception_size * (problem.grid.size() - met) + patches.sum(patch => patch.block.size())
+  Draft { patches, values, cost }
+}

@@ -1,0 +1,195 @@
+// Finds rules for whole blocks, among the cells that the labels' adjustments miss.
+import random
+import ../model/block { Block, Choice }
+import ./grow { Grown, grow }
+import ./problem { Change, Patch, Problem }
+
+// A fit is only known to about a rounding step, so a shift that brings a missed cell this many
+// widths from its target is taken to mend it. The refit that follows shows whether it does.
+const shift_slack = 0.5
+
+// What the formula gives for each cell, as patches are put on and taken off.
+type Canvas {
+  problem: read Problem,
+  values: List<F64>,
+  sums: List<F64>,
+  flats: List<Int?>,
+
+  // A cell that's within this many widths of its target counts as met.
+  slack: F64,
+  work: Int = 0,
+}
+
+// Reshapes or drops each of the current patches, and adds any new ones that would save entries.
+// That can move a shift between a patch and some labels, so it also changes their values.
+pub fn find_patches(
+  problem: Problem,
+  edit values: List<F64>,
+  current: [Patch],
+  slack: F64,
+) -> List<Patch> {
+  flats = List<Int?>.filled(problem.targets.size, none)
+  var canvas = Canvas { problem, values, sums: problem.label_sums(values), flats, slack }
+  for patch in current { canvas.shift(patch, 1.0) }
+
+  var patches = List<Patch>()
+  for patch in current.sorted_by(patch => patch.change is :shift(_)) {
+    canvas.shift(patch, -1.0)
+    canvas.add_if_useful(patch, edit patches)
+  }
+
+  for patch in canvas.proposals() { canvas.add_if_useful(patch, edit patches) }
+  values = canvas.values
+  patches
+}
+
+fn Canvas.shift(edit self, patch: Patch, sign: F64) {
+  :shift(distance) = patch.change else return
+  for cell in patch.block.cells(@problem.grid.layout) { @sums[cell] += sign * distance }
+}
+
+fn Canvas.add_if_useful(edit self, start: Patch, edit patches: List<Patch>) {
+  (patch, _) = @improve(start) else return
+  @shift(patch, 1.0)
+  match patch.change {
+    :flat(amount) => {
+      // It goes beneath the other flat patches, unless it's better than they are where they meet.
+      cells = patch.block.cells(@problem.grid.layout)
+      shared_cells = cells.filter(cell => @flats[cell] is not none)
+      is_on_top = shared_cells.sum(cell => @gain(cell, patch.change)) >= 0
+      for cell in cells {
+        if is_on_top or @flats[cell] is none { @flats[cell] = amount }
+      }
+
+      patches.insert(if is_on_top { patches.size } else { 0 }, patch)
+    }
+    :shift(distance) => {
+      block = @reclaim(patch.block, distance)
+      if not @move_into_labels(block, distance) { patches.push(Patch { ..patch, block }) }
+    }
+  }
+}
+
+// A block that names labels of just one axis needs no rule, since their adjustments can do its job.
+fn Canvas.move_into_labels(edit self, block: Block, distance: F64) -> Bool {
+  if block.choices.count(choice => choice != :all) != 1 { return false }
+  for axis, choice in block.choices {
+    :only(labels) = choice else continue
+    for label in labels { @values[@problem.label_terms[axis][label]] += distance }
+  }
+
+  true
+}
+
+// Where a block has most of a label's cells, the label's adjustment soaks up the block's shift, and
+// it's the label's other cells that look wrong. This adds such labels to the block, and takes the
+// shift back out of their adjustments.
+fn Canvas.reclaim(edit self, take block: Block, distance: F64) -> Block {
+  layout = @problem.grid.layout
+  for at, axis in layout.axes {
+    if block.choices[at] == :all { continue }
+    var whole = Block { choices: List.filled(layout.axes.size, Choice.all) }, across = copy block
+    (whole.choices[at], across.choices[at]) = (:only([0]), :only([0]))
+    inside = Set.of(across.cells(layout))
+    outside = whole.cells(layout).filter(cell => not inside.has(cell))
+
+    var labels = List<Size>()
+    for label in 0..axis.labels.size {
+      if not block.choices[at].has(label) {
+        offset = label * layout.stride(at)
+        if outside.sum(first => @gain(first + offset, :shift(-distance))) <= 0 { continue }
+        for first in outside { @sums[first + offset] -= distance }
+        @values[@problem.label_terms[at][label]] -= distance
+      }
+
+      labels.push(label)
+    }
+
+    // allow(slow-guard): it's one pass over the labels, after one over all their cells
+    block.choices[at] = :only(labels)
+  }
+
+  block
+}
+
+// Grows patches from the missed cells, and returns them with the largest saving first. If there are
+// too many such cells to try, it samples them, which is least likely to overlook a large block.
+fn Canvas.proposals(edit self) -> List<Patch> {
+  grid = @problem.grid
+  var seeds = List<Size>.filled_by(@sums.size, cell => cell)
+  seeds.retain(cell => grid.amounts[cell] is not none and not @is_met(cell))
+  var rng = random.new(0)
+  rng.shuffle(edit seeds)
+
+  max_work = @work + 10_000_000 + 32 * @sums.size
+  var found = List<(Patch, Int)>(), covered = Set<(Size, Bool)>()
+  for seed in seeds {
+    if @work > max_work { break }
+    for change in @changes_that_mend(seed) {
+      is_flat = change is :flat(_)
+      if covered.has((seed, is_flat)) { continue }
+      (patch, saving) =
+        @improve(Patch { block: Block.at(grid.layout.position(seed)), change }) else continue
+
+      for cell in @mended_by(patch) { covered.add((cell, is_flat)) }
+      found.push((patch, saving))
+    }
+  }
+
+  found.sorted_by(((_, saving)) => -saving).map(((patch, _)) => patch)
+}
+
+fn Canvas.changes_that_mend(self, cell: Size) -> List<Change> {
+  var changes = List<Change>()
+  if @problem.grid.amounts[cell] is some(amount) { changes.push(:flat(amount)) }
+  if @distance(cell) is some(distance) { changes.push(:shift(distance)) }
+  changes
+}
+
+// Returns the grown patch and the entries that it saves, or none if it saves nothing.
+fn Canvas.improve(edit self, take patch: Patch) -> (Patch, Int)? {
+  var grown = @grow(patch)
+  if grown.saving > 0 and patch.change is :shift(_) {
+    // The shift may have come from one cell, and the whole block knows better.
+    patch.block = grown.block
+    distances = @mended_by(patch).filter_map(cell => @distance(cell)).sorted_by(it => it)
+    patch.change = :shift(distances[distances.size / 2])
+    grown = @grow(patch)
+  }
+
+  if grown.saving <= 0 { return none }
+  (Patch { block: grown.block, change: patch.change }, grown.saving)
+}
+
+fn Canvas.grow(edit self, patch: Patch) -> Grown {
+  grown = grow(@problem.grid.layout, patch.block, cell => @gain(cell, patch.change))
+  @work += grown.work
+  grown
+}
+
+fn Canvas.mended_by(self, patch: Patch) -> List<Size> {
+  patch.block.cells(@problem.grid.layout).filter(cell => @gain(cell, patch.change) > 0)
+}
+
+// Returns 1 if a change would mend this cell, and -1 if it would break it.
+inline fn Canvas.gain(self, cell: Size, change: Change) -> Int {
+  was_met = @is_met(cell)
+  will_be_met = match change {
+    :flat(amount) => @problem.grid.amounts[cell] == amount
+    :shift(_) if @flats[cell] is not none => was_met
+    :shift(distance) => @is_within(cell, distance, if was_met { 0.0 } else { shift_slack })
+  }
+
+  Int(will_be_met) - Int(was_met)
+}
+
+inline fn Canvas.is_met(self, cell: Size) -> Bool {
+  if @flats[cell] is some(flat) { return @problem.grid.amounts[cell] == flat }
+  @is_within(cell, 0.0, @slack)
+}
+
+inline fn Canvas.is_within(self, cell: Size, shift: F64, slack: F64) -> Bool {
+  @problem.targets[cell] is some(target) and target.is_within(@sums[cell] + shift, slack)
+}
+
+fn Canvas.distance(self, cell: Size) -> F64? { (try @problem.targets[cell]).middle() - @sums[cell] }

@@ -1,0 +1,39 @@
+import gridformula { Block, BlockRule, Exception, Number }
+import ./helpers { numbers_of, rules_for, table_of }
+
+fn allowance(grade: Size, zone: Size) -> Int {
+  1000 + [0, 130, 310, 450, 720, 990][grade] + [0, 17, 41, 76, 128, 203, 260][zone]
+}
+
+fn block(down: [Size], across: [Size]) -> Block { Block { choices: [:only(down), :only(across)] } }
+
+test "a supplement for some labels is one rule, and a typo inside it is still exposed" {
+  rules = rules_for(table_of(6, 7, (a, b) => {
+    supplement = if a is 1 | 4 and b is 0 | 2 | 5 { 555 } else { 0 }
+    if (a, b) == (4, 2) { 2361 } else { allowance(a, b) + supplement }
+  }))
+
+  expect rules.formula.blocks
+    == [BlockRule { block: block([1, 4], [0, 2, 5]), effect: :adjust(Number { digits: 555 }) }]
+  expect rules.exceptions() == [Exception { labels: ["a4", "b2"], amount: 2361, expected: 2316 }]
+}
+
+test "a cap is a flat amount for a block" {
+  rules =
+    rules_for(table_of(6, 7, (a, b) => if a >= 4 and b >= 4 { 1800 } else { allowance(a, b) }))
+  expect rules.formula.blocks
+    == [BlockRule { block: block([4, 5], [4, 5, 6]), effect: :flat(1800) }]
+  expect rules.exceptions() == []
+}
+
+test "a label with one amount throughout is a flat block, and needs no adjustment" {
+  rules = rules_for(table_of(6, 7, (a, b) => if a == 2 { 99 } else { allowance(a, b) }))
+  expect rules.formula.blocks
+    == [BlockRule { block: Block { choices: [:only([2]), :all] }, effect: :flat(99) }]
+  expect numbers_of(rules) == "1000 | 0 130 0 450 720 990 | 0 17 41 76 128 203 260"
+}
+
+test "three like mistakes in a row are exposed, and not taken for a rule" {
+  rules = rules_for(table_of(6, 7, (a, b) => allowance(a, b) + 900 * Int(a == 3 and b < 3)))
+  expect rules.formula.blocks == [] and rules.exception_count() == 3
+}
