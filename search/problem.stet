@@ -4,6 +4,7 @@ import ../model/formula { BlockRule, Effect, Formula, Kind }
 import ../model/grid { Grid }
 import ../model/number { Number }
 import ../model/rounding { Rounding }
+import ./signs { Signs }
 import ./system { System }
 import ./target { Target, target_for }
 
@@ -18,6 +19,7 @@ pub data Problem {
   grid: read Grid,
   kind: Kind,
   rounding: Rounding,
+  signs: Signs,
 
   // For each cell. There's none for a blank, or for an amount that the formula can't give.
   targets: List<Target?>,
@@ -36,8 +38,12 @@ pub fn Problem.new(grid: Grid, kind: Kind, rounding: Rounding) -> Problem {
     term_count += axis.labels.size
   }
 
-  targets = grid.amounts.map(amount => target_for(kind, rounding, try amount))
-  Problem { grid, kind, rounding, targets, label_terms, term_count }
+  signs = if kind == :multiplicative { Signs.of(grid) } else { Signs.all_positive(grid) }
+  targets = List.filled_by(grid.amounts.size, cell => {
+    target_for(kind, rounding, try grid.amounts[cell], signs.is_negative_cell[cell])
+  })
+
+  Problem { grid, kind, rounding, signs, targets, label_terms, term_count }
 }
 
 // Has a row for each cell that has a target and isn't in a flat patch.
@@ -106,5 +112,8 @@ pub fn Problem.formula(self, patches: [Patch], numbers: [Number]) -> Formula {
   }
 
   adjustments = @label_terms.map(terms => terms.map(term => numbers[term]))
-  Formula { kind: @kind, base: numbers[base_term], adjustments, blocks, rounding: @rounding }
+  base = numbers[base_term]
+  var formula = Formula { kind: @kind, base, adjustments, blocks, rounding: @rounding }
+  if @kind == :multiplicative { @signs.apply(edit formula) }
+  formula
 }

@@ -9,7 +9,8 @@ import ../model/rounding { Rounding }
 // of that range, so floats mustn't blur which ends belong to it. One that does is moved out by
 // `margin`, and one that doesn't is moved in by more.
 // `width` is the size of a rounding step here, which is the unit that errors are judged in.
-pub data Target { low: F64, high: F64, width: F64, margin: F64 }
+// `allows_zero` says that a factor of 0, which has no logarithm, would give the amount too.
+pub data Target { low: F64, high: F64, width: F64, margin: F64, allows_zero: Bool }
 
 pub fn Target.middle(self) -> F64 { (@low + @high) / 2.0 }
 
@@ -69,14 +70,22 @@ fn nearest(has_lower_tie: Bool, has_upper_tie: Bool) -> (End, End) {
 const nearly_zero = 1e-6
 
 // Returns none if no formula of this kind and rounding could give the amount, or if floats are too
-// coarse to tell it from its neighbors.
-pub fn target_for(kind: Kind, rounding: Rounding, amount: Int) -> Target? {
+// coarse to tell it from its neighbors. With `is_negated`, the target is for minus the value.
+pub fn target_for(
+  kind: Kind,
+  rounding: Rounding,
+  amount: Int,
+  is_negated: Bool = false,
+) -> Target? {
   past_ending = i128(amount) - rounding.ending
   if past_ending % rounding.step != 0 { return none }
-  (lower, upper) = ends(rounding.mode, past_ending / rounding.step)
+  var (lower, upper) = ends(rounding.mode, past_ending / rounding.step)
 
   var low = F64(amount) + lower.steps * F64(rounding.step)
   var high = F64(amount) + upper.steps * F64(rounding.step)
+  if is_negated { (low, high, lower, upper) = (-high, -low, upper, lower) }
+
+  allows_zero = kind == :multiplicative and (low < 0.0 or (low == 0.0 and lower.is_included))
   if kind == :multiplicative {
     if high <= 0.0 { return none }
     if low <= 0.0 { low = high * nearly_zero }
@@ -90,7 +99,13 @@ pub fn target_for(kind: Kind, rounding: Rounding, amount: Int) -> Target? {
   if width < float_error { return none }
 
   margin = min(1e-9 * width + float_error, width / 32.0)
-  Target { low: low - outward(lower, margin), high: high + outward(upper, margin), width, margin }
+  Target {
+    low: low - outward(lower, margin),
+    high: high + outward(upper, margin),
+    width,
+    margin,
+    allows_zero,
+  }
 }
 
 fn outward(end: End, margin: F64) -> F64 {

@@ -18,6 +18,18 @@ test "a target has exactly the values that round to its amount, even at its ends
   }
 }
 
+test "a negated target has the same values, with the other sign" {
+  rounding = Rounding { step: 5, mode: each(Round.all) }
+  for amount in -15..=15 by 5 {
+    target = target_for(:multiplicative, rounding, amount, is_negated: true)
+    if target is some(found) { expect found.allows_zero == (rounded(rounding, 0) == amount) }
+    for tenths in 1..=200 {
+      is_inside = target is some(found) and found.has((F64(tenths) / 10.0).ln())
+      expect is_inside == (rounded(rounding, -tenths) == amount)
+    }
+  }
+}
+
 test "an amount that's beyond the precision of floats has no target" {
   expect target_for(each(Kind.all), Rounding {}, each(Int.max_value(), Int.min_value())) is none
   expect target_for(each(Kind.all), Rounding {}, 1_000_000_000_000) is not none

@@ -43,6 +43,7 @@ pub fn tidy(problem: Problem, system: System, take values: List<F64>) -> List<Nu
 fn doubts_of(system: System, rows: [Size]) -> List<F64> {
   var evidence = List.filled(system.rows_of.size, 0.0)
   for row in rows {
+    if system.targets[row].allows_zero { continue }
     for term in system.terms_of(row) { evidence[term] += 1.0 / system.targets[row].width }
   }
 
@@ -92,7 +93,7 @@ fn Tidier.proposals(self, put_off: Set<Size>) -> List<Proposal> {
   for term, value in @values {
     if @settled.has(term) or put_off.has(term) { continue }
 
-    // A term that no row depends on will be neutral, and needs no guess.
+    // A term that no row says much about will be neutral or 0, and needs no guess.
     if not @doubts[term].is_finite() { continue }
     (down, up) = room(@system, sums, term)
     (doubt, (low, high)) = (@doubts[term], @limits[term])
@@ -146,13 +147,22 @@ fn Tidier.settle_each(self) -> List<Number>? {
       continue
     }
 
-    (down, up) = room(@system, sums, term)
-    guess = try simplest(@kind, value + down, value + up, value)
+    guess = try @simplest_alone(sums, term)
     for row in @system.rows_of[term] { sums[row] += guess.value - value }
     numbers.push(guess.number)
   }
 
   numbers
+}
+
+fn Tidier.simplest_alone(self, sums: [F64], term: Size) -> Guess? {
+  met = @system.rows_of[term].filter(row => @system.targets[row].has(sums[row]))
+  if not met.is_empty() and met.all(row => @system.targets[row].allows_zero) {
+    return Guess { number: Number { digits: 0 }, value: -F64.infinity(), spacing: F64.infinity() }
+  }
+
+  (value, (down, up)) = (@values[term], room(@system, sums, term))
+  simplest(@kind, value + down, value + up, value)
 }
 
 // Returns how far down and up a term can move alone, without losing a row that's met.

@@ -40,3 +40,19 @@ test "the labels without a surcharge are the neutral ones" {
   rules = rules_for(table_of(4, 3, (a, b) => 500 + [45, 0, 0, 0][a] + [0, 110, 270][b]))
   expect numbers_of(rules) == "500 | 45 0 0 0 | 0 110 270"
 }
+
+test "a refund is a negative factor" {
+  rules = rules_for(table_of(4, 4, (a, b) => [400, 600, -1000, -1400][a] * [4, 5, -6, -8][b] / 4))
+  expect numbers_of(rules) == "400 | 1 1.5 -2.5 -3.5 | 1 1.25 -1.5 -2"
+}
+
+test "a grid of debts has a negative base" {
+  rules = rules_for(table_of(3, 4, (a, b) => [-400, -600, -1000][a] * [4, 5, 6, 8][b] / 4))
+  expect numbers_of(rules) == "-400 | 1 1.5 2.5 | 1 1.25 1.5 2"
+}
+
+test "a label that's free has a factor of 0" {
+  rules = rules_for(table_of(4, 5, (a, b) => [0, 400, 600, 1000][a] * [4, 5, 0, 6, 8][b] / 4))
+  expect numbers_of(rules) == "400 | 0 1 1.5 2.5 | 1 1.25 0 1.5 2"
+  expect rules.formula.blocks == [] and rules.exceptions() == []
+}

@@ -1,0 +1,71 @@
+// Logarithms lose signs, so a multiplicative formula's are worked out first, by majority.
+import ../model/formula { Formula }
+import ../model/grid { Grid }
+import ../model/number { Number }
+
+// Which factors are negative, and so which cells are.
+pub data Signs { is_negative_label: List<List<Bool>>, is_negative_cell: List<Bool> }
+
+const max_rounds = 4
+
+pub fn Signs.all_positive(grid: Grid) -> Signs {
+  Signs {
+    is_negative_label: grid.layout.axes.map(axis => List.filled(axis.labels.size, false)),
+    is_negative_cell: List.filled(grid.amounts.size, false),
+  }
+}
+
+// Flips each label whose amounts mostly have the other sign, until there are none.
+pub fn Signs.of(grid: Grid) -> Signs {
+  var signs = Signs.all_positive(grid)
+  for _ in 0..max_rounds {
+    var has_changed = false
+    for axis in 0..grid.layout.axes.size {
+      if signs.flip_labels(grid, axis) { has_changed = true }
+    }
+
+    if not has_changed { break }
+  }
+
+  signs
+}
+
+fn Signs.flip_labels(edit self, grid: Grid, axis: Size) -> Bool {
+  (stride, count) = (grid.layout.stride(axis), grid.layout.axes[axis].labels.size)
+
+  // A label's first vote counts for a little more. Otherwise, a checkerboard would be all ties.
+  var votes = List.filled(count, 0)
+  for cell, supplied in grid.amounts {
+    amount = supplied else continue
+    if amount == 0 { continue }
+    edit total = votes[cell / stride % count]
+    weight = if total == 0 { 3 } else { 2 }
+    total += if (amount < 0) == @is_negative_cell[cell] { -weight } else { weight }
+  }
+
+  for label, edit is_negative in @is_negative_label[axis] {
+    if votes[label] > 0 { is_negative = not is_negative }
+  }
+
+  for cell, edit is_negative in @is_negative_cell {
+    if votes[cell / stride % count] > 0 { is_negative = not is_negative }
+  }
+
+  votes.any(total => total > 0)
+}
+
+// Gives the factors their signs. Where an axis would have more factors of -1 than of 1, the base
+// takes the sign instead.
+pub fn Signs.apply(self, edit formula: Formula) {
+  for axis, edit factors in formula.adjustments {
+    for label, edit factor in factors {
+      if @is_negative_label[axis][label] { factor.digits = -factor.digits }
+    }
+
+    ones = factors.count(factor => factor == Number { digits: 1 })
+    if factors.count(factor => factor == Number { digits: -1 }) > ones {
+      for edit factor in factors { factor.digits = -factor.digits }
+      formula.base.digits = -formula.base.digits
+    }
+  }
+}
