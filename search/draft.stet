@@ -22,21 +22,25 @@ pub type Draft { patches: List<Patch>, values: List<F64>, pub readonly cost: Int
 const max_rounds = 6
 const max_restarts = 16
 
-pub fn Draft.sketch(problem: Problem) -> Draft {
+// A loose fit without any patches.
+pub fn Draft.first(problem: Problem) -> Draft {
   system = problem.system([])
-  var best = start(problem, system, List.filled(system.targets.size, 1.0))
-  var rng = random.new(0)
+  fit(problem, [], system, rough_fit(system, List.filled(system.targets.size, 1.0)), :loose)
+}
+
+// Adds patches to the first draft. On a small grid a few cells can lead a fit astray, so this also
+// starts again from other fits.
+pub fn Draft.explore(self, problem: Problem) -> Draft {
+  var best = @with_better_patches(problem, :loose), rng = random.new(0)
+  system = problem.system([])
   for _ in 0..min(system.affordable_tries() / 16, max_restarts) {
     if best.cost == 0 { break }
-    draft = start(problem, system, random_trust(system, edit rng))
+    values = rough_fit(system, random_trust(system, edit rng))
+    draft = fit(problem, [], system, values, :loose).with_better_patches(problem, :loose)
     if draft.cost < best.cost { best = draft }
   }
 
   best
-}
-
-fn start(problem: Problem, system: System, trust: [F64]) -> Draft {
-  fit(problem, [], system, rough_fit(system, trust), :loose).with_better_patches(problem, :loose)
 }
 
 // Favors a random part of the grid, in the hope that no block or edit is in it.
@@ -45,9 +49,12 @@ fn random_trust(system: System, edit rng: Rng) -> List<F64> {
   system.sums(favor).map(sum => sum.exp())
 }
 
+// Makes a loose fit exact.
 pub fn Draft.finish(self, problem: Problem) -> Draft {
   draft = fit(problem, @patches, problem.system(@patches), @values, :exact)
-  draft.with_better_patches(problem, :exact)
+
+  // With half of the cells missed, a loose fit was only loosely fitting noise.
+  if draft.cost >= problem.grid.size() { draft } else { draft.with_better_patches(problem, :exact) }
 }
 
 pub fn Draft.formula(self, problem: Problem) -> Formula? {
@@ -66,8 +73,9 @@ fn Draft.with_better_patches(take self, problem: Problem, stage: Stage) -> Draft
     if is_unchanged { break }
     values.extend(patches.map(patch => if patch.change is :shift(shift) { shift } else { 0.0 }))
     draft = fit(problem, patches, problem.system(patches), values, stage)
-    if draft.cost >= best.cost { break }
-    best = draft
+    saving = best.cost - draft.cost
+    if saving > 0 { best = draft }
+    if saving <= best.cost / 100 { break }
   }
 
   best
@@ -80,15 +88,22 @@ fn fit(
   take values: List<F64>,
   stage: Stage,
 ) -> Draft {
-  for _ in 0..2 {
-    vote(system, edit values)
-    match stage {
-      :loose => center(system, rows_within(system, values, near), edit values)
-      :exact => exact_fit(system, edit values)
+  match stage {
+    :loose => for _ in 0..2 {
+      vote(system, edit values)
+      center(system, rows_within(system, values, near), edit values)
+    }
+    :exact => {
+      vote(system, edit values)
+      for _ in 0..2 {
+        exact_fit(system, edit values)
+        hit_count = system.hits(values).size
+        vote(system, edit values)
+        if system.hits(values).size <= hit_count { break }
+      }
     }
   }
 
-  if stage == :exact { vote(system, edit values) }
   for at, edit patch in patches {
     if patch.change is :shift(_) { patch.change = :shift(values[problem.term_count + at]) }
   }

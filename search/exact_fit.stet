@@ -11,33 +11,66 @@ pub const near = 1.0
 // A row that's further off than this isn't worth a second try.
 const far = 4.0
 
+// Where a formula gives few distinct remainders, least squares is biased however many rows there
+// are. So a row that's within this many widths always has a chance.
+const min_reach = 0.02
+
+// Gives up early where the rows plainly don't follow the pattern, since that's where it's slowest.
 pub fn exact_fit(system: System, edit values: List<F64>) {
-  var kept = rows_within(system, values, near)
+  nearby = rows_within(system, values, near)
+  if nearby.size * 3 < system.targets.size { return }
 
-  // With so few rows in reach, this isn't the pattern, and the work below would be slow.
-  if kept.size * 3 < system.targets.size { return }
+  center(system, nearby, edit values)
+  variances = variances_of(system, nearby)
+  hopeful = system.all_rows().filter(row => could_be_met(system, row, values, variances))
 
-  center(system, kept, edit values)
-  kept = rows_within(system, values, near)
-  loop {
-    center(system, kept, edit values)
-    centered = copy values
-    if meet(system, kept, Set(), edit values) { break }
-    culprits = Set.of(most_to_blame(system, kept, values, centered))
-    kept.retain(row => not culprits.has(row))
-  }
+  // If many rows are only just out of reach, they're off by noise and not by rounding.
+  if hopeful.size * 4 < nearby.size * 3 { return }
 
+  drop_until_met(system, hopeful, edit values)
   readmit(system, edit values)
 }
 
+// Dropping few rows at a time spares the most good ones, but on a large grid that takes too long.
+// So each round drops a larger share of the suspects.
+fn drop_until_met(system: System, take kept: List<Size>, edit values: List<F64>) {
+  tries = system.affordable_tries()
+  for round in 1..=kept.size {
+    center(system, kept, edit values)
+    centered = copy values
+    if meet(system, kept, Set(), edit values) { return }
+
+    suspects = most_to_blame(system, kept, values, centered)
+    count = 1 + suspects.size / 8 + suspects.size * round / (2 * tries)
+    culprits = Set.of(suspects.first_items(count))
+    if culprits.is_empty() { return }
+    kept.retain(row => not culprits.has(row))
+  }
+}
+
+// Returns the variance of each term, as least squares would find it from these rows alone.
+fn variances_of(system: System, rows: [Size]) -> List<F64> {
+  var weights = List.filled(system.rows_of.size, 0.0)
+  for row in rows {
+    for term in system.terms_of(row) { weights[term] += system.targets[row].weight() }
+  }
+
+  // An error that's spread evenly over one width has a variance of a twelfth.
+  weights.map(weight => 1.0 / (12.0 * weight))
+}
+
+// On a large grid, least squares is so precise that even a row that's a little off is an edit.
+fn could_be_met(system: System, row: Size, values: [F64], variances: [F64]) -> Bool {
+  deviation = system.sum(row, variances).sqrt() / system.targets[row].width
+  system.miss(row, values) <= min(near, min_reach + 5.0 * deviation)
+}
+
 // The rows that are left outside by `stuck` conflict with each other. Of those, the likeliest to be
-// edits are the ones that the `centered` fit misses by the most.
+// edits are the ones that the `centered` fit misses by the most, and they're returned first.
 fn most_to_blame(system: System, rows: [Size], stuck: [F64], centered: [F64]) -> List<Size> {
   worst = rows.map(row => system.miss(row, stuck)).max() else 0.0
-  var suspects = rows.filter(row => system.miss(row, stuck) >= worst / 8.0)
-  suspects.sort_by(row => -system.miss(row, centered))
-  suspects.truncate(1 + suspects.size / 8)
-  suspects
+  suspects = rows.filter(row => system.miss(row, stuck) >= worst / 8.0)
+  suspects.sorted_by(row => -system.miss(row, centered))
 }
 
 pub fn rows_within(system: System, values: [F64], widths: F64) -> List<Size> {
@@ -52,7 +85,7 @@ pub fn center(system: System, rows: [Size], edit values: [F64]) {
     Pull { row, distance, weight: target.weight() }
   })
 
-  add_scaled(edit values, solve(system, pulls, Set(), 1e-6), 1.0)
+  add_scaled(edit values, solve(system, pulls, Set(), 1e-4), 1.0)
 }
 
 // Rows are dropped in batches, so good ones go with the bad. This tries them one at a time.

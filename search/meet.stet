@@ -2,16 +2,44 @@
 //
 // This is Newton's method on the sum of the squared misses. It first aims well inside each target,
 // since values at the very edge would need many digits, and aims less deep whenever it gets stuck.
+import sorted/numbers { sort_floats }
 import ./least_squares { Pull, add_scaled, solve }
 import ./system { System }
 import ./target { Target }
 
 const max_rounds = 100
 const first_depth = 0.05
+const watched_per_term = 8
 
 // Moves the terms that aren't pinned until all of these rows are met. If that can't be done, it
 // returns false, and the rows that conflict are left outside their targets.
 pub fn meet(system: System, rows: [Size], pinned: Set<Size>, edit values: [F64]) -> Bool {
+  watch_count = watched_per_term * values.size
+  if rows.size <= 4 * watch_count { return meet_all(system, rows, pinned, edit values) }
+
+  // Most rows of a large grid are well inside their targets, and small moves keep them there. So
+  // only the tightest are watched, and any others that a move pushes out join them.
+  var is_watched = List.filled(rows.size, false), watched = List<Size>()
+  for _ in 0..max_rounds {
+    depths = rows.map(row => system.targets[row].depth(system.sum(row, values)))
+    var inside = depths.filter(depth => depth >= 0.0)
+    if inside.size == rows.size { return true }
+    sort_floats(edit inside)
+    limit = inside.get(watch_count) else F64.infinity()
+    for at, row in rows {
+      if depths[at] < limit and not is_watched[at] {
+        is_watched[at] = true
+        watched.push(row)
+      }
+    }
+
+    if not meet_all(system, watched, pinned, edit values) { return false }
+  }
+
+  false
+}
+
+fn meet_all(system: System, rows: [Size], pinned: Set<Size>, edit values: [F64]) -> Bool {
   var depth = first_depth, last_loss = F64.infinity()
   for _ in 0..max_rounds {
     sums = rows.map(row => system.sum(row, values))
@@ -27,7 +55,7 @@ pub fn meet(system: System, rows: [Size], pinned: Set<Size>, edit values: [F64])
       continue
     }
 
-    change = solve(system, strain.pulls, pinned, 1e-4)
+    change = solve(system, strain.pulls, pinned, 1e-2)
     part = best_part(system, rows, sums, change, depth)
     add_scaled(edit values, change, part)
 

@@ -3,20 +3,24 @@ import random
 import ../model/block { Block, Choice }
 import ./grow { Grown, grow }
 import ./problem { Change, Patch, Problem }
+import ./rough_fit { most_covered }
 
-// A fit is only known to about a rounding step, so a shift that brings a missed cell this many
-// widths from its target is taken to mend it. The refit that follows shows whether it does.
-const shift_slack = 0.5
+// A shift that comes from one cell is only known to about a rounding step. So at first, it's taken
+// to mend any missed cell that it brings within this many widths of its target.
+const seed_slack = 0.5
 
 // What the formula gives for each cell, as patches are put on and taken off.
 type Canvas {
   problem: read Problem,
+  amount_count: Size,
   values: List<F64>,
   sums: List<F64>,
   flats: List<Int?>,
 
   // A cell that's within this many widths of its target counts as met.
   slack: F64,
+
+  // The number of cells that have been looked at.
   work: Int = 0,
 }
 
@@ -29,7 +33,8 @@ pub fn find_patches(
   slack: F64,
 ) -> List<Patch> {
   flats = List<Int?>.filled(problem.targets.size, none)
-  var canvas = Canvas { problem, values, sums: problem.label_sums(values), flats, slack }
+  (amount_count, sums) = (problem.grid.size(), problem.label_sums(values))
+  var canvas = Canvas { problem, amount_count, values, sums, flats, slack }
   for patch in current { canvas.shift(patch, 1.0) }
 
   var patches = List<Patch>()
@@ -38,10 +43,20 @@ pub fn find_patches(
     canvas.add_if_useful(patch, edit patches)
   }
 
-  for patch in canvas.proposals() { canvas.add_if_useful(patch, edit patches) }
+  proposals = canvas.proposals()
+  max_work = canvas.work + canvas.allowance()
+  for patch in proposals {
+    if canvas.work > max_work { break }
+    canvas.add_if_useful(patch, edit patches)
+  }
+
   values = canvas.values
   patches
 }
+
+// How many cells one pass may look at. On a grid without a pattern, it would otherwise take time
+// that grows with the square of the size.
+fn Canvas.allowance(self) -> Int { 2_000_000 + 24 * @sums.size }
 
 fn Canvas.shift(edit self, patch: Patch, sign: F64) {
   :shift(distance) = patch.change else return
@@ -91,6 +106,10 @@ fn Canvas.reclaim(edit self, take block: Block, distance: F64) -> Block {
     var whole = Block { choices: List.filled(layout.axes.size, Choice.all) }, across = copy block
     (whole.choices[at], across.choices[at]) = (:only([0]), :only([0]))
     inside = Set.of(across.cells(layout))
+
+    // A block with so little of each label can't have swayed its adjustment.
+    if 8 * inside.size * axis.labels.size < layout.cell_count { continue }
+    @work += layout.cell_count
     outside = whole.cells(layout).filter(cell => not inside.has(cell))
 
     var labels = List<Size>()
@@ -121,7 +140,7 @@ fn Canvas.proposals(edit self) -> List<Patch> {
   var rng = random.new(0)
   rng.shuffle(edit seeds)
 
-  max_work = @work + 10_000_000 + 32 * @sums.size
+  max_work = @work + @allowance()
   var found = List<(Patch, Int)>(), covered = Set<(Size, Bool)>()
   for seed in seeds {
     if @work > max_work { break }
@@ -148,21 +167,37 @@ fn Canvas.changes_that_mend(self, cell: Size) -> List<Change> {
 
 // Returns the grown patch and the entries that it saves, or none if it saves nothing.
 fn Canvas.improve(edit self, take patch: Patch) -> (Patch, Int)? {
-  var grown = @grow(patch)
+  var grown = @grow(patch, seed_slack)
   if grown.saving > 0 and patch.change is :shift(_) {
-    // The shift may have come from one cell, and the whole block knows better.
     patch.block = grown.block
-    distances = @mended_by(patch).filter_map(cell => @distance(cell)).sorted_by(it => it)
-    patch.change = :shift(distances[distances.size / 2])
-    grown = @grow(patch)
+    patch.change = :shift(@best_shift(@mended_by(patch)))
+    grown = @grow(patch, @fit_slack())
   }
 
   if grown.saving <= 0 { return none }
   (Patch { block: grown.block, change: patch.change }, grown.saving)
 }
 
-fn Canvas.grow(edit self, patch: Patch) -> Grown {
-  grown = grow(@problem.grid.layout, patch.block, cell => @gain(cell, patch.change))
+// Returns the shift that meets the most of these cells.
+fn Canvas.best_shift(self, cells: [Size]) -> F64 {
+  var lows = List<F64>(), highs = List<F64>()
+  for cell in cells {
+    target = @problem.targets[cell] else continue
+    slack = @fit_slack() * target.width
+    lows.push(target.low - slack - @sums[cell])
+    highs.push(target.high + slack - @sums[cell])
+  }
+
+  most_covered(edit lows, edit highs)
+}
+
+// About how many widths a refit could move a cell, which is less when each term has more cells.
+fn Canvas.fit_slack(self) -> F64 {
+  min(seed_slack, (F64(@values.size) / F64(@amount_count)).sqrt())
+}
+
+fn Canvas.grow(edit self, patch: Patch, slack: F64) -> Grown {
+  grown = grow(@problem.grid.layout, patch.block, cell => @gain(cell, patch.change, slack))
   @work += grown.work
   grown
 }
@@ -172,12 +207,12 @@ fn Canvas.mended_by(self, patch: Patch) -> List<Size> {
 }
 
 // Returns 1 if a change would mend this cell, and -1 if it would break it.
-inline fn Canvas.gain(self, cell: Size, change: Change) -> Int {
+inline fn Canvas.gain(self, cell: Size, change: Change, slack: F64 = seed_slack) -> Int {
   was_met = @is_met(cell)
   will_be_met = match change {
     :flat(amount) => @problem.grid.amounts[cell] == amount
     :shift(_) if @flats[cell] is not none => was_met
-    :shift(distance) => @is_within(cell, distance, if was_met { 0.0 } else { shift_slack })
+    :shift(distance) => @is_within(cell, distance, if was_met { 0.0 } else { slack })
   }
 
   Int(will_be_met) - Int(was_met)

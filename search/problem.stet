@@ -49,17 +49,17 @@ pub fn Problem.new(grid: Grid, kind: Kind, rounding: Rounding) -> Problem {
 // Has a row for each cell that has a target and isn't in a flat patch.
 pub fn Problem.system(self, patches: [Patch]) -> System {
   flats = @flats(patches)
+  var patch_terms = List.filled(@targets.size, List<Size>())
+  for at, patch in patches {
+    if patch.change is not :shift(_) { continue }
+    for cell in patch.block.cells(@grid.layout) { patch_terms[cell].push(@term_count + at) }
+  }
+
   var system = System(@term_count + patches.size)
   for cell, cell_target in @targets {
-    target = cell_target else continue
-    if flats[cell] is not none { continue }
-    position = @grid.layout.position(cell)
-    var terms = @terms_at(position)
-    for at, patch in patches {
-      if patch.change is :shift(_) and patch.block.has(position) { terms.push(@term_count + at) }
+    if cell_target is some(target) and flats[cell] is none {
+      system.add_row(@terms_at(@grid.layout.position(cell)) + patch_terms[cell], target)
     }
-
-    system.add_row(terms, target)
   }
 
   system

@@ -5,11 +5,11 @@
 import ../model/formula { Kind }
 import ./decimals { simplest }
 
-// Scores are in digits saved. A neutral label saves its whole entry.
-const neutral_score = 3.0
+// References that save the same digits for each label, to within this, are about as good.
+const close_score = 0.75
 
 // Other things being about equal, people measure from the first label.
-const first_score = 0.5
+const first_score = 0.1
 
 // Halving every factor keeps them as simple, but 1.07 is likelier to have been chosen than 0.535.
 const place_score = 0.6
@@ -17,35 +17,46 @@ const place_score = 0.6
 // This many labels are enough to tell whether a reference makes the rest simple.
 const sample_size = 24
 
-// Returns an index into `values`, each of which is known to within its doubt.
-pub fn choose_reference(kind: Kind, values: [F64], doubts: [F64]) -> Size {
-  var sorted = copy values
-  sorted.sort_by(value => value)
-  scores = List.filled_by(values.size, at => {
-    (value, doubt) = (values[at], doubts[at])
-    equal_count = sorted.partition_point(other => other <= value + doubt)
-      - sorted.partition_point(other => other < value - doubt)
+// A label's value is usually known to within `doubt`. But a nice number leaves the same few
+// remainders in all of its cells, and then it can be out by `room` more.
+pub data Estimate { value: F64, doubt: F64, room: F64 }
 
-    // Differences of short decimals are short whichever one they're taken from, but ratios aren't.
-    digits = if kind == :additive { 0.0 } else { digits_saved(values, doubts, at) }
-    digits + neutral_score * F64(equal_count) + (if at == 0 { first_score } else { 0.0 })
+// Returns an index into `labels`.
+pub fn choose_reference(kind: Kind, labels: [Estimate]) -> Size {
+  // Differences of short decimals are short whichever one they're taken from, but ratios aren't.
+  scores = List.filled_by(labels.size, at => {
+    digits = if kind == :additive { 0.0 } else { digits_saved(labels, at) }
+    if at == 0 { digits + first_score } else { digits }
   })
 
-  scores.find_max_by(score => score) else panic("the caller has a label")
+  best_score = scores.max() else panic("the caller has a label")
+  sorted = labels.map(label => label.value).sorted_by(value => value)
+  ranks = List.filled_by(labels.size, at => {
+    (value, doubt) = (labels[at].value, labels[at].doubt)
+    neutral_count = sorted.partition_point(other => other <= value + doubt)
+      - sorted.partition_point(other => other < value - doubt)
+
+    (scores[at] >= best_score - close_score, neutral_count, scores[at])
+  })
+
+  ranks.find_max_by(rank => rank) else panic("the caller has a label")
 }
 
-// Estimates how much shorter the factors are than chance would make them, with this reference.
-fn digits_saved(values: [F64], doubts: [F64], reference: Size) -> F64 {
+// Estimates how many digits shorter each factor is than chance would make it, with this reference.
+fn digits_saved(labels: [Estimate], reference: Size) -> F64 {
   var total = 0.0, count = 0
-  for at in 0..values.size by values.size.ceil_div(sample_size) {
+  for at in 0..labels.size by labels.size.ceil_div(sample_size) {
     if at == reference { continue }
-    (value, doubt) = (values[at] - values[reference], doubts[at] + doubts[reference])
+    (label, base) = (labels[at], labels[reference])
+    (value, doubt) = (label.value - base.value, label.doubt + base.doubt)
+    reach = doubt + label.room + base.room
     count += 1
-    if simplest(:multiplicative, value - doubt, value + doubt, value) is some(guess) {
-      total += (min(guess.spacing, 1.0) / ((guess.value - value).abs() + doubt / 2.0)).log10()
+    if simplest(:multiplicative, value - reach, value + reach, value) is some(guess) {
+      distance = doubt / 2.0 + max(0.0, (guess.value - value).abs() - label.room - base.room)
+      total += (min(guess.spacing, 1.0) / distance).log10()
       total -= place_score * F64(guess.number.places)
     }
   }
 
-  if count == 0 { 0.0 } else { total / F64(count) * F64(values.size - 1) }
+  if count == 0 { 0.0 } else { total / F64(count) }
 }

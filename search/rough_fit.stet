@@ -52,7 +52,7 @@ pub fn vote(system: System, edit values: [F64]) {
 
 // Given the ends of some ranges, returns the middle of the stretch that's in the most of them. Of
 // equally good stretches, it takes the one nearest 0.
-fn most_covered(edit lows: [F64], edit highs: [F64]) -> F64 {
+pub fn most_covered(edit lows: [F64], edit highs: [F64]) -> F64 {
   sort_floats(edit lows)
   sort_floats(edit highs)
   var best = 0.0, best_count = 0, closed = 0

@@ -9,21 +9,36 @@ import ./problem { Problem }
 
 data Sketch { kind: Kind, rounding: Rounding, draft: Draft }
 
-pub fn shortest_rules(grid: Grid, roundings: [Rounding]) -> Rules? {
+// On a small grid, one block can change which kind of formula is best. So a first draft is given
+// up only if it costs this much more than twice the cheapest.
+const hopeless_margin = 1000
+
+// Returns a loose fit for each kind and rounding that has a chance, with the cheapest first.
+fn promising_sketches(grid: Grid, roundings: [Rounding]) -> List<Sketch> {
   var tried: List<Rounding> = [Rounding {}]
   for rounding in roundings { tried.push_unique(rounding) }
 
   var sketches = List<Sketch>()
   for rounding in tried {
     for kind in Kind.all {
-      sketches.push(Sketch { kind, rounding, draft: Draft.sketch(Problem(grid, kind, rounding)) })
+      sketches.push(Sketch { kind, rounding, draft: Draft.first(Problem(grid, kind, rounding)) })
     }
   }
 
+  cheapest = sketches.map(sketch => sketch.draft.cost).min() else 0
+  sketches.retain(sketch => sketch.draft.cost <= 2 * cheapest + hopeless_margin)
+  for edit sketch in sketches {
+    sketch.draft = sketch.draft.explore(Problem(grid, sketch.kind, sketch.rounding))
+  }
+
+  sketches.sorted_by(sketch => sketch.draft.cost)
+}
+
+pub fn shortest_rules(grid: Grid, roundings: [Rounding]) -> Rules? {
   // Each step costs more than the last and seldom makes the rules shorter, so once a draft is
   // longer than the best rules, it's dropped.
   var best: Rules? = none
-  for sketch in sketches.sorted_by(sketch => sketch.draft.cost) {
+  for sketch in promising_sketches(grid, roundings) {
     limit = best?.size() else grid.size()
     if sketch.draft.cost >= limit { break }
     problem = Problem(grid, sketch.kind, sketch.rounding)

@@ -22,8 +22,11 @@ pub inline fn Target.is_within(self, sum: F64, widths: F64) -> Bool {
   @low - widths * @width <= sum <= @high + widths * @width
 }
 
+// How far a sum is inside the range, in widths.
+pub fn Target.depth(self, sum: F64) -> F64 { min(sum - @low, @high - sum) / @width }
+
 // How far a sum is outside the range, in widths.
-pub fn Target.miss(self, sum: F64) -> F64 { max(0.0, max(@low - sum, sum - @high)) / @width }
+pub fn Target.miss(self, sum: F64) -> F64 { max(0.0, -@depth(sum)) }
 
 // How far a sum has to move to be `depth` widths inside the range.
 pub inline fn Target.pull(self, sum: F64, depth: F64) -> F64 {

@@ -4,7 +4,7 @@ import ../model/number { Number }
 import ./decimals { Guess, simplest }
 import ./meet { meet }
 import ./problem { Problem, base_term }
-import ./reference { choose_reference }
+import ./reference { Estimate, choose_reference }
 import ./system { System }
 
 type Tidier {
@@ -31,6 +31,10 @@ pub fn tidy(problem: Problem, system: System, take values: List<F64>) -> List<Nu
   var tidier = Tidier { kind: problem.kind, system, values, open_rows, doubts, limits }
   for terms in problem.label_terms { tidier.settle_reference(terms) }
 
+  // However many cells a patch has, it's no better known than the labels that it lies across.
+  base_doubt = tidier.doubts[base_term]
+  for edit doubt in tidier.doubts[problem.term_count..] { doubt += base_doubt }
+
   // No two labels of an axis share a row, so once the rest are settled, they don't get in each
   // other's way. That lets a long axis do without tries, of which there wouldn't be enough.
   tries = 6 * system.affordable_tries()
@@ -54,8 +58,14 @@ fn doubts_of(system: System, rows: [Size]) -> List<F64> {
 fn Tidier.settle_reference(edit self, terms: [Size]) {
   known = terms.filter(term => @doubts[term].is_finite())
   if known.is_empty() { return }
-  reference = known[choose_reference(@kind, known.map(t => @values[t]), known.map(t => @doubts[t]))]
-  (shift, doubt) = (@values[reference], @doubts[reference])
+  sums = @system.sums(@values)
+  estimates = known.map(term => {
+    (down, up) = room(@system, sums, term)
+    Estimate { value: @values[term], doubt: @doubts[term], room: max(-down, up) }
+  })
+
+  chosen = choose_reference(@kind, estimates)
+  (shift, doubt) = (estimates[chosen].value, estimates[chosen].doubt + estimates[chosen].room)
   for term in terms {
     @values[term] -= shift
     @doubts[term] += doubt
@@ -63,7 +73,7 @@ fn Tidier.settle_reference(edit self, terms: [Size]) {
 
   @values[base_term] += shift
   @doubts[base_term] += doubt
-  @settled[reference] = @kind.neutral()
+  @settled[known[chosen]] = @kind.neutral()
 }
 
 data Proposal { term: Size, guess: Guess, distance: F64 }

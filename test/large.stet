@@ -1,0 +1,47 @@
+// Explains large grids with the built package.
+import gridformula { Grid, Rounding, explain }
+import random
+import ../tests/planted { Plan, plant }
+
+fn is_explained(name: Str, grid: Grid, roundings: [Rounding], max_size: Size) -> Bool {
+  start = Clock.monotonic()
+  description = explain(grid, roundings)
+  size = if description is :rules(rules) { rules.size() } else { grid.size() }
+  Console.print(
+    "{name}: {grid.size()} entries became {size} (at most {max_size}) in {Clock.monotonic() - start}"
+  )
+  size <= max_size and description.to_grid() == grid
+}
+
+fn is_recovered(plan: Plan) -> Bool {
+  planted = plant(plan, 1)
+  is_explained("{plan.kind} {plan.sizes}", planted.grid, [plan.rounding], planted.size())
+}
+
+// Amounts at random, from only a few values, are the most tempting to a search for blocks.
+fn survives_noise() -> Bool {
+  grid = plant(Plan { sizes: [300, 300], kind: :additive }, 1).grid
+  var rng = random.new(1)
+  noise = Grid(grid.layout.axes, grid.amounts.map(_ => some(rng.below(5))))
+  is_explained("noise", noise, [], noise.size())
+}
+
+fn main() -> u8 {
+  plan = Plan {
+    sizes: [500, 500],
+    kind: :multiplicative,
+    rounding: Rounding { step: 5 },
+    blank_share: 0.1,
+    edit_share: 0.001,
+    block_count: 2,
+  }
+
+  results = [
+    is_recovered(plan),
+    is_recovered(Plan { ..plan, sizes: [10, 10, 10, 10, 10], kind: :additive }),
+    is_recovered(Plan { ..plan, sizes: [10_000, 8], block_count: 0, is_untidy: true }),
+    survives_noise(),
+  ]
+
+  if results.all(has_passed => has_passed) { 0 } else { 1 }
+}
