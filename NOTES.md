@@ -14,3 +14,7 @@
 6. If my grid came from a formula and a few hand edits, I get rules as short as those, and the edits are what's exposed.
 
 ## Other rules
+- Each exception's `expected` amount includes the block rules that cover it.
+- Where flat blocks overlap, the last one wins. A flat amount isn't rounded.
+- A few like edits that are scattered along a long row stay exceptions, even if a block rule for them would be slightly shorter.
+- Of equally short rules, those with fewer exceptions win, and then those with fewer digits.

@@ -52,6 +52,8 @@ pub fn Block.cells(self, layout: Layout) -> List<Size> {
 
 // The number of entries that a rule for this block takes: two, and one for each label that it
 // names. Were it any cheaper, three like mistakes in one row would pass for a rule.
-pub fn Block.size(self) -> Size {
-  2 + @choices.sum(choice => if choice is :only(labels) { labels.size } else { 0 })
+pub fn Block.size(self) -> Size { 2 + @named_count() }
+
+pub fn Block.named_count(self) -> Size {
+  @choices.sum(choice => if choice is :only(labels) { labels.size } else { 0 })
 }

@@ -32,7 +32,23 @@ pub fn grow(layout: Layout, take start: Block, gain: fn(Size) -> Int) -> Grown {
     if saving <= max(saving_before, 0) { break }
   }
 
+  if saving > 0 and is_coincidence(layout, block, (saving + block.size()) / exception_size) {
+    saving = 0
+  }
+
   Grown { block, saving, work }
+}
+
+// In a large grid, a few mistakes of the same size are bound to share a row. A rule for them would
+// save an entry or two, and hide them. So a block has to mend more cells than it names labels, or
+// else as many as a quarter of each axis that it names.
+fn is_coincidence(layout: Layout, block: Block, mended: Int) -> Bool {
+  if mended > block.named_count() { return false }
+  for at, choice in block.choices {
+    if choice != :all and 4 * mended < layout.axes[at].labels.size { return true }
+  }
+
+  false
 }
 
 // Given what each label saves, returns the best choice and what its labels save together. Naming a

@@ -37,3 +37,12 @@ test "three like mistakes in a row are exposed, and not taken for a rule" {
   rules = rules_for(table_of(6, 7, (a, b) => allowance(a, b) + 900 * Int(a == 3 and b < 3)))
   expect rules.formula.blocks == [] and rules.exception_count() == 3
 }
+
+test "five like edits in a row are a rule in a short row, and mistakes in a long one" {
+  (across, blocks, exceptions) = each((12, 1, 0), (40, 0, 5))
+  rules = rules_for(table_of(6, across, (a, b) => {
+    allowance(a, 0) + 7 * b * b + 900 * Int(a == 3 and b < 10 and b % 2 == 0)
+  }))
+
+  expect rules.formula.blocks.size == blocks and rules.exception_count() == exceptions
+}
