@@ -35,6 +35,8 @@ fn promising_sketches(grid: Grid, roundings: [Rounding]) -> List<Sketch> {
 }
 
 pub fn shortest_rules(grid: Grid, roundings: [Rounding]) -> Rules? {
+  if grid.size() == 0 { return none }
+
   // Each step costs more than the last and seldom makes the rules shorter, so once a draft is
   // longer than the best rules, it's dropped.
   var best: Rules? = none
