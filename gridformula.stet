@@ -9,8 +9,10 @@ import ./model/formula as formulas
 import ./model/grid as grids
 import ./model/layout as layouts
 import ./model/number as numbers
+import ./model/report
 import ./model/rounding as roundings
 import ./model/rules as rule_sets
+import ./model/slip as slips
 import ./search/search { shortest_rules }
 
 // What the caller supplies.
@@ -27,6 +29,7 @@ pub type Mismatch = errors.Mismatch
 // What comes back.
 pub type Rules = rule_sets.Rules
 pub type Exception = rule_sets.Exception
+pub type Slip = slips.Slip
 pub type Formula = formulas.Formula
 pub type Kind = formulas.Kind
 pub type Number = numbers.Number
@@ -54,5 +57,14 @@ pub fn Description.to_grid(self) -> Grid {
   match self {
     :rules(rules) => rules.to_grid()
     :original(grid) => grid
+  }
+}
+
+pub Description is Shown {
+  fn text(self) -> Text {
+    match self {
+      :rules(rules) => report.rules_text(rules)
+      :original(grid) => report.grid_text(grid)
+    }
   }
 }

@@ -1,11 +1,17 @@
 // A formula, together with the blanks and exceptions that make it equal to a grid.
+import ./blanks as blank_cells
+import ./block { Block }
 import ./formula { Formula }
 import ./grid as grids { Grid }
 import ./layout { Layout }
 import ./number { Places }
+import ./slip { Slip, slip_between }
 
 // A cell that departs from the pattern. `expected` is what the formula would have given.
 pub data Exception { labels: List<Text>, amount: Int, expected: Int }
+
+// Returns the typing mistake that would account for the difference, if there is one.
+pub fn Exception.slip(self) -> Slip? { slip_between(@expected, @amount) }
 
 // An exception takes two entries: its place and its amount.
 pub const exception_size = 2
@@ -54,6 +60,11 @@ pub fn Rules.exception_count(self) -> Size { @exceptions_by_cell.size }
 
 // Returns every exception, in the grid's order.
 pub fn Rules.exceptions(self) -> List<Exception> { @exceptions_by_cell.values() }
+
+// Returns blocks that together have exactly the blank cells. They may overlap.
+pub fn Rules.blank_blocks(self) -> List<Block> {
+  blank_cells.cover(@layout, List.filled_by(@layout.cell_count, cell => @blanks.has(cell)))
+}
 
 // The number of entries that it takes to write the rules out, to compare with `Grid.size`.
 pub fn Rules.size(self) -> Size { @formula.size() + exception_size * @exception_count() }

@@ -28,3 +28,12 @@ test "a formula that overflows is dropped, unless it only does so in a blank cel
   expect complete(grid_of([1, 2, 3, 4, 5, 6]), formula) is none
   expect complete(grid_of([1, 2, 3, 4, 5, none]), formula) is not none
 }
+
+test "the blank blocks have exactly the blank cells" (is_blank: [Bool; 6]) {
+  grid = grid_of(is_blank.map(it => if it { none } else { some(1) }))
+  rules = complete(grid, sums(0)) else panic("the amounts fit")
+  blocks = rules.blank_blocks()
+  for cell in 0..6 {
+    expect blocks.any(block => block.has(grid.layout.position(cell))) == is_blank[cell]
+  }
+}

@@ -1,0 +1,96 @@
+// Writes rules and grids out for people, with a line for each rule or cell.
+import ./block { Block }
+import ./formula { Kind }
+import ./grid { Grid }
+import ./layout { Layout }
+import ./number { Number, Places }
+import ./rounding { Rounding }
+import ./rules { Exception, Rules }
+
+// The lines are in the order in which they apply.
+pub fn rules_text(rules: Rules) -> Text {
+  (formula, layout, places) = (rules.formula, rules.layout, rules.places)
+  var lines: List<Text> = ["Base: {formula.base.scaled_text(places)}"]
+  for at, axis in layout.axes {
+    var parts = List<Text>()
+    for label, number in formula.adjustments[at] {
+      if formula.kind.is_neutral(number) { continue }
+      parts.push("{axis.labels[label]} {adjustment_text(formula.kind, number, places)}")
+    }
+
+    if not parts.is_empty() { lines.push("{axis.name}: {parts.join(", ")}") }
+  }
+
+  for rule in formula.blocks {
+    :adjust(number) = rule.effect else continue
+    lines.push("{block_text(layout, rule.block)}: {adjustment_text(formula.kind, number, places)}")
+  }
+
+  lines.push(rounding_text(formula.rounding, places))
+  for rule in formula.blocks {
+    :flat(amount) = rule.effect else continue
+    lines.push("{block_text(layout, rule.block)}: exactly {amount_text(amount, places)}")
+  }
+
+  for block in rules.blank_blocks() { lines.push("{block_text(layout, block)}: blank") }
+  for exception in rules.exceptions() { lines.push(exception_text(exception, places)) }
+  lines.join("\n")
+}
+
+pub fn grid_text(grid: Grid) -> Text {
+  lines = List.filled_by(grid.amounts.size, cell => {
+    amount = grid.amounts[cell].map(amount => amount_text(amount, grid.places)) else "blank"
+    "{grid.layout.labels(cell).join(" / ")}: {amount}"
+  })
+
+  lines.join("\n")
+}
+
+fn amount_text(amount: Int, places: Places) -> Text {
+  Number { digits: amount }.scaled_text(places)
+}
+
+fn adjustment_text(kind: Kind, number: Number, places: Places) -> Text {
+  match kind {
+    :multiplicative => "×{number}"
+    :additive if number.digits < 0 => number.scaled_text(places)
+    :additive => "+{number.scaled_text(places)}"
+  }
+}
+
+fn block_text(layout: Layout, block: Block) -> Text {
+  var conditions = List<Text>()
+  for at, axis in layout.axes {
+    :only(labels) = block.choices[at] else continue
+    conditions.push("{axis.name} is {labels.map(label => axis.labels[label]).join(" or ")}")
+  }
+
+  if conditions.is_empty() { "Everywhere" } else { "Where {conditions.join(", and ")}" }
+}
+
+table mode_text(mode: Round) -> Str {
+  :up        => "away from zero"
+  :down      => "toward zero"
+  :ceiling   => "up"
+  :floor     => "down"
+  :half_up   => "(ties away from zero)"
+  :half_down => "(ties toward zero)"
+  :half_even => "(ties to even)"
+}
+
+fn rounding_text(rounding: Rounding, places: Places) -> Text {
+  step = amount_text(rounding.step, places)
+  if rounding.ending == 0 {
+    return "Round {mode_text(rounding.mode)} to a multiple of {step}"
+  }
+
+  ending = amount_text(rounding.ending, places)
+  "Round {mode_text(rounding.mode)} to {ending} more than a multiple of {step}"
+}
+
+fn exception_text(exception: Exception, places: Places) -> Text {
+  (amount, expected) =
+    (amount_text(exception.amount, places), amount_text(exception.expected, places))
+  hint = exception.slip().map(slip => " (perhaps {slip.hint})") else ""
+  "Exception: {exception.labels.join(" / ")} is {amount}, but the formula gives {expected}{hint}"
+}

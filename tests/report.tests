@@ -1,0 +1,40 @@
+import gridformula { Grid, Rounding, explain }
+import ./helpers { grid_of, table_of }
+
+test "additive rules are written in whole units, in the order in which they apply" {
+  cents = table_of(6, 7, (a, b) => {
+    amount = 1099 + [0, 100, -300, 400, 700, 1300][a] + [0, 0, 0, 800, 1200, 2300, 3700][b]
+    match (a, b) {
+      (0, 6) | (1, 6) => none
+      (0, 1) => -amount
+      (2, _) => 450
+      (3 | 4, 3 | 4 | 5) => amount - 5000
+      else => amount
+    }
+  })
+
+  grid = Grid(cents.layout.axes, cents.amounts, places: 2)
+  expect "{explain(grid)}" == """
+    Base: 10.99
+    A: a1 +1.00, a3 +4.00, a4 +7.00, a5 +13.00
+    B: b3 +8.00, b4 +12.00, b5 +23.00, b6 +37.00
+    Where A is a3 or a4, and B is b3 or b4 or b5: -50.00
+    Round (ties away from zero) to a multiple of 0.01
+    Where A is a2: exactly 4.50
+    Where A is a0 or a1, and B is b6: blank
+    Exception: a0 / b1 is -10.99, but the formula gives 10.99 (perhaps the wrong sign)
+    """
+}
+
+test "a rounding with an ending is spelled out" {
+  grid = table_of(5, 5, (a, b) => {
+    [1000, 1300, 2100, 3700, 5900][a] * [100, 115, 135, 170, 245][b] / 10_000 * 100 + 99
+  })
+
+  text = "{explain(grid, [Rounding { step: 100, mode: :ceiling, ending: 99 }])}"
+  expect text.lines().last() == "Round up to 99 more than a multiple of 100"
+}
+
+test "a grid that comes back is written a cell to a line" {
+  expect "{explain(grid_of([1, 2], [5, none]))}" == "a0 / b0: 5\na0 / b1: blank"
+}
