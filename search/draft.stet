@@ -30,7 +30,7 @@ pub fn Draft.first(problem: Problem) -> Draft {
 
 // Adds patches to the first draft. On a small grid a few cells can lead a fit astray, so this also
 // starts again from other fits.
-pub fn Draft.explore(self, problem: Problem) -> Draft {
+pub fn Draft.explore(take self, problem: Problem) -> Draft {
   var best = @with_better_patches(problem, :loose), rng = random.new(0)
   system = problem.system([])
   for _ in 0..min(system.affordable_tries() / 16, max_restarts) {
