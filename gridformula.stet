@@ -46,6 +46,10 @@ pub type Description =
 // Returns the shortest description of a grid that the search finds. It tries each of `roundings`,
 // and always tries plain rounding to the smallest unit too. The same input gives the same answer.
 pub fn explain(grid: Grid, roundings: [Rounding] = []) -> Description {
+  claim if result is :rules(rules) { rules.reproduces(grid) and rules.lists_departures(grid) }
+  claim if result is :rules(rules) { rules.size() < grid.size() }
+  claim if result is :original(original) { original == grid }
+
   if shortest_rules(grid, roundings) is some(rules) and rules.size() < grid.size() {
     return :rules(rules)
   }

@@ -9,6 +9,13 @@ pub data Rounding { step: Step = 1, mode: Round = :half_up, ending: Int = 0 }
 
 // Returns none if the rounded amount doesn't fit in an Int.
 internal fn Rounding.apply(self, value: Fraction) -> Int? {
+  // The amount has the right ending, and is less than a step from the value.
+  claim if result is some(amount) { (amount - @ending) % @step == 0 }
+  claim if result is some(amount) and value.denominator.value() > 0 {
+    (numerator, denominator) = (value.numerator.value(), value.denominator.value())
+    (amount - @step) * denominator < numerator < (amount + @step) * denominator
+  }
+
   past_ending = value.numerator.sub(value.denominator.mul_int(@ending))
   steps = past_ending.div_rounded(value.denominator.mul_int(@step), @mode)
     else panic("a denominator is never 0")

@@ -30,8 +30,23 @@ pub Rules is Equal
 // a poor search can make the rules longer but never wrong. Returns none if the formula's amount
 // for a supplied cell doesn't fit in an Int, since that couldn't be shown.
 pub fn complete(grid: Grid, formula: Formula) -> Rules? {
+  claim if result is some(rules) { rules.reproduces(grid) and rules.lists_departures(grid) }
+  claim if result is some(rules) { rules.formula == formula }
+  claim if result is none {
+    any cell, supplied in grid.amounts {
+      supplied is not none and formula.amount(grid.layout.position(cell)) is none
+    }
+  }
+
   var blanks = Set<Size>(), exceptions_by_cell = Map<Size, Exception>()
   for cell, supplied in grid.amounts {
+    invariant every blank in blanks { blank < cell }
+    invariant every other, _ in exceptions_by_cell { other < cell }
+    invariant every done in 0..cell { blanks.has(done) == (grid.amounts[done] is none) }
+    invariant every done in 0..cell {
+      is_listed_rightly(grid, formula, done, exceptions_by_cell.get(done))
+    }
+
     if supplied is some(amount) {
       expected = try formula.amount(grid.layout.position(cell))
       if amount != expected {
@@ -59,7 +74,14 @@ pub fn Rules.exception(self, cell: Size) -> Exception? { try @exceptions_by_cell
 pub fn Rules.exception_count(self) -> Size { @exceptions_by_cell.size }
 
 // Returns every exception, in the grid's order.
-pub fn Rules.exceptions(self) -> List<Exception> { @exceptions_by_cell.values() }
+pub fn Rules.exceptions(self) -> List<Exception> {
+  claim result.size == @exception_count()
+  claim every cell: Size {
+    if @exception(cell) is some(exception) { result.has(exception) }
+  }
+
+  @exceptions_by_cell.values()
+}
 
 // Returns blocks that together have exactly the blank cells. They may overlap.
 pub fn Rules.blank_blocks(self) -> List<Block> {
@@ -71,5 +93,33 @@ pub fn Rules.size(self) -> Size { @formula.size() + exception_size * @exception_
 
 // Works out every cell.
 pub fn Rules.to_grid(self) -> Grid {
+  claim result.layout == @layout and result.places == @places
+  claim every cell, amount in result.amounts { amount == @amount(cell) }
+
   grids.with_layout(@layout, List.filled_by(@layout.cell_count, cell => @amount(cell)), @places)
+}
+
+// Every cell comes back as it was supplied, whether it's an amount or a blank.
+pub spec fn Rules.reproduces(self, grid: Grid) -> Bool {
+  @layout == grid.layout
+    and @places == grid.places
+    and every cell, supplied in grid.amounts { @amount(cell) == supplied }
+}
+
+// The exceptions are just the supplied amounts that the formula misses, and each shows both.
+pub spec fn Rules.lists_departures(self, grid: Grid) -> Bool {
+  (every cell, _ in @exceptions_by_cell { cell < grid.amounts.size })
+    and every cell in 0..grid.amounts.size {
+      is_listed_rightly(grid, @formula, cell, @exception(cell))
+    }
+}
+
+spec fn is_listed_rightly(grid: Grid, formula: Formula, cell: Size, listed: Exception?) -> Bool {
+  amount = grid.amounts[cell] else return listed is none
+  expected = formula.amount(grid.layout.position(cell))
+  exception = listed else return expected == amount
+  exception.amount == amount
+    and expected == exception.expected
+    and expected != amount
+    and exception.labels == grid.layout.labels(cell)
 }

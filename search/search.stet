@@ -35,6 +35,8 @@ fn promising_sketches(grid: Grid, roundings: [Rounding]) -> List<Sketch> {
 }
 
 pub fn shortest_rules(grid: Grid, roundings: [Rounding]) -> Rules? {
+  claim if result is some(rules) { rules.reproduces(grid) and rules.lists_departures(grid) }
+
   if grid.size() == 0 { return none }
 
   // Each step costs more than the last and seldom makes the rules shorter, so once a draft is
