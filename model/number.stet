@@ -24,6 +24,8 @@ const powers_of_ten = List.filled_by(19, exponent => 10.pow(exponent))
 
 pub fn Number.denominator(self) -> Int { powers_of_ten[@places] }
 
+pub fn Number.to_float(self) -> F64 { F64(@digits) / F64(@denominator()) }
+
 // A product of many factors outgrows any fixed width, so these are big integers.
 pub data Fraction { numerator: Integer, denominator: Integer }
 

@@ -23,7 +23,7 @@ pub fn simplest(kind: Kind, low: F64, high: F64, near: F64) -> Guess? {
       other = if nearest * spacing > wanted { nearest - 1.0 } else { nearest + 1.0 }
       for multiple in [nearest, other] {
         number = number_of(multiple * F64(stride), exponent) else continue
-        value = to_scale(kind, F64(number.digits) / F64(number.denominator()))
+        value = to_scale(kind, number.to_float())
         if low <= value <= high {
           return Guess { number, value, spacing: to_scale(kind, wanted + spacing) - near }
         }

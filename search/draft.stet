@@ -7,7 +7,7 @@ import ./patches { find_patches }
 import ./problem { Patch, Problem }
 import ./rough_fit { rough_fit, vote }
 import ./system { System }
-import ./tidy { tidy }
+import ./tidy { Style, tidy }
 
 // A loose fit is cheap, and counts a cell as met if it's near. An exact one has to meet it.
 pub table Stage | slack: F64 {
@@ -16,8 +16,12 @@ pub table Stage | slack: F64 {
 }
 
 // `values` has the base's and the labels' values, and then one for each patch.
-// `cost` is the number of entries for the patches and the exceptions.
-pub type Draft { patches: List<Patch>, values: List<F64>, pub readonly cost: Int }
+pub type Draft { patches: List<Patch>, values: List<F64>, pub readonly miss_count: Int }
+
+// The number of entries for the patches and the exceptions.
+pub fn Draft.cost(self) -> Int {
+  exception_size * @miss_count + @patches.sum(patch => patch.block.size())
+}
 
 const max_rounds = 6
 const max_restarts = 16
@@ -34,10 +38,10 @@ pub fn Draft.explore(take self, problem: Problem) -> Draft {
   var best = @with_better_patches(problem, :loose), rng = random.new(0)
   system = problem.system([])
   for _ in 0..min(system.affordable_tries() / 16, max_restarts) {
-    if best.cost == 0 { break }
+    if best.cost() == 0 { break }
     values = rough_fit(system, random_trust(system, edit rng))
     draft = fit(problem, [], system, values, :loose).with_better_patches(problem, :loose)
-    if draft.cost < best.cost { best = draft }
+    if draft.cost() < best.cost() { best = draft }
   }
 
   best
@@ -54,11 +58,15 @@ pub fn Draft.finish(self, problem: Problem) -> Draft {
   draft = fit(problem, @patches, problem.system(@patches), @values, :exact)
 
   // With half of the cells missed, a loose fit was only loosely fitting noise.
-  if draft.cost >= problem.grid.size() { draft } else { draft.with_better_patches(problem, :exact) }
+  if draft.cost() >= problem.grid.size() {
+    draft
+  } else {
+    draft.with_better_patches(problem, :exact)
+  }
 }
 
-pub fn Draft.formula(self, problem: Problem) -> Formula? {
-  problem.formula(@patches, try tidy(problem, problem.system(@patches), @values))
+pub fn Draft.formula(self, problem: Problem, style: Style) -> Formula? {
+  problem.formula(@patches, try tidy(problem, problem.system(@patches), @values, style))
 }
 
 // Takes turns at finding patches for the adjustments, and adjustments for the patches.
@@ -73,9 +81,9 @@ fn Draft.with_better_patches(take self, problem: Problem, stage: Stage) -> Draft
     if is_unchanged { break }
     values.extend(patches.map(patch => if patch.change is :shift(shift) { shift } else { 0.0 }))
     draft = fit(problem, patches, problem.system(patches), values, stage)
-    saving = best.cost - draft.cost
+    saving = best.cost() - draft.cost()
     if saving > 0 { best = draft }
-    if saving <= best.cost / 100 { break }
+    if saving <= best.cost() / 100 { break }
   }
 
   best
@@ -109,6 +117,5 @@ fn fit(
   }
 
   met = rows_within(system, values, stage.slack).size + problem.flat_hits(patches)
-  cost = exception_size * (problem.grid.size() - met) + patches.sum(patch => patch.block.size())
-  Draft { patches, values, cost }
+  Draft { patches, values, miss_count: problem.grid.size() - met }
 }

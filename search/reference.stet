@@ -3,6 +3,7 @@
 // Any label would give the same amounts. But if the factors were 1, 1.15 and 1.4, only the first
 // brings those numbers back, and if most labels have no surcharge, they should be the neutral ones.
 import ../model/formula { Kind }
+import ../model/number { Number }
 import ./decimals { simplest }
 
 // References that save the same digits for each label, to within this, are about as good.
@@ -25,7 +26,7 @@ pub data Estimate { value: F64, doubt: F64, room: F64 }
 pub fn choose_reference(kind: Kind, labels: [Estimate]) -> Size {
   // Differences of short decimals are short whichever one they're taken from, but ratios aren't.
   scores = List.filled_by(labels.size, at => {
-    digits = if kind == :additive { 0.0 } else { digits_saved(labels, at) }
+    digits = if kind == :additive { 0.0 } else { digits_saved(labels, at, 1.0) }
     if at == 0 { digits + first_score } else { digits }
   })
 
@@ -42,13 +43,30 @@ pub fn choose_reference(kind: Kind, labels: [Estimate]) -> Size {
   ranks.find_max_by(rank => rank) else panic("the caller has a label")
 }
 
-// Estimates how many digits shorter each factor is than chance would make it, with this reference.
-fn digits_saved(labels: [Estimate], reference: Size) -> F64 {
+// Returns the factor of up to three digits for the first label that makes the others simplest.
+pub fn choose_first_factor(labels: [Estimate]) -> Number {
+  factors = List.filled_by(900, at => {
+    hundredths = 100 + at
+    if hundredths % 100 == 0 { return Number { digits: hundredths / 100 } }
+    if hundredths % 10 == 0 { return Number { digits: hundredths / 10, places: 1 } }
+    Number { digits: hundredths, places: 2 }
+  })
+
+  // Doubling every factor can save a place, but it costs the prices one.
+  factors.max_by(factor => {
+    own_places = place_score * F64(factor.places) / F64(labels.size)
+    digits_saved(labels, 0, factor.to_float()) - own_places - 2.0 * factor.to_float().log10()
+  }) else panic("there are 900")
+}
+
+// Estimates how many digits shorter each factor is than chance would make it, if the reference has
+// this one.
+fn digits_saved(labels: [Estimate], reference: Size, factor: F64) -> F64 {
   var total = 0.0, count = 0
   for at in 0..labels.size by labels.size.ceil_div(sample_size) {
     if at == reference { continue }
     (label, base) = (labels[at], labels[reference])
-    (value, doubt) = (label.value - base.value, label.doubt + base.doubt)
+    (value, doubt) = (label.value - base.value + factor.ln(), label.doubt + base.doubt)
     reach = doubt + label.room + base.room
     count += 1
     if simplest(:multiplicative, value - reach, value + reach, value) is some(guess) {

@@ -6,6 +6,7 @@ import ../model/rounding { Rounding }
 import ../model/rules { Rules, complete }
 import ./draft { Draft }
 import ./problem { Problem }
+import ./tidy { Style }
 
 data Sketch { kind: Kind, rounding: Rounding, draft: Draft }
 
@@ -25,13 +26,13 @@ fn promising_sketches(grid: Grid, roundings: [Rounding]) -> List<Sketch> {
     }
   }
 
-  cheapest = sketches.map(sketch => sketch.draft.cost).min() else 0
-  sketches.retain(sketch => sketch.draft.cost <= 2 * cheapest + hopeless_margin)
+  cheapest = sketches.map(sketch => sketch.draft.cost()).min() else 0
+  sketches.retain(sketch => sketch.draft.cost() <= 2 * cheapest + hopeless_margin)
   for edit sketch in sketches {
     sketch.draft = sketch.draft.explore(Problem(grid, sketch.kind, sketch.rounding))
   }
 
-  sketches.sorted_by(sketch => sketch.draft.cost)
+  sketches.sorted_by(sketch => sketch.draft.cost())
 }
 
 pub fn shortest_rules(grid: Grid, roundings: [Rounding]) -> Rules? {
@@ -44,14 +45,20 @@ pub fn shortest_rules(grid: Grid, roundings: [Rounding]) -> Rules? {
   var best: Rules? = none
   for sketch in promising_sketches(grid, roundings) {
     limit = best?.size() else grid.size()
-    if sketch.draft.cost >= limit { break }
+    if sketch.draft.cost() >= limit { break }
     problem = Problem(grid, sketch.kind, sketch.rounding)
     draft = sketch.draft.finish(problem)
-    if draft.cost >= limit { continue }
-    formula = draft.formula(problem) else continue
-    rules = complete(grid, formula) else continue
-    if best is some(rival) and rank(rival) <= rank(rules) { continue }
-    best = rules
+    if draft.cost() >= limit { continue }
+    for style in Style.all {
+      formula = draft.formula(problem, style) else continue
+      rules = complete(grid, formula) else continue
+      loses_cells = rules.exception_count() > draft.miss_count
+      if not (best is some(rival) and rank(rival) <= rank(rules)) { best = rules }
+
+      // Ties that round both ways can only be met by the very numbers that the grid was made with.
+      // If cells were lost in going to decimals, those may be prices.
+      if sketch.kind == :additive or not loses_cells { break }
+    }
   }
 
   best

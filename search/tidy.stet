@@ -4,8 +4,9 @@ import ../model/number { Number }
 import ./decimals { Guess, simplest }
 import ./meet { meet }
 import ./problem { Problem, base_term }
-import ./reference { Estimate, choose_reference }
+import ./reference { Estimate, choose_first_factor, choose_reference }
 import ./system { System }
+import ./target { to_scale }
 
 type Tidier {
   kind: Kind,
@@ -23,13 +24,33 @@ type Tidier {
   settled: Map<Size, Number> = Map(),
 }
 
+// How to divide the amounts between the base and the axes.
+pub type Style =
+  // Each axis has a neutral label. This is the shortest.
+  | relative
+  // The base is one whole unit, the longest axis has prices, and the others have any short factors.
+  // It's for multiplying prices whose ratios have no end to their digits.
+  | priced
+
 // Returns a number for each term, or none if one is too large or too small to write.
-pub fn tidy(problem: Problem, system: System, take values: List<F64>) -> List<Number>? {
+pub fn tidy(
+  problem: Problem,
+  system: System,
+  take values: List<F64>,
+  style: Style,
+) -> List<Number>? {
   open_rows = system.hits(values)
   doubts = doubts_of(system, open_rows)
   limits = List.filled(values.size, (-F64.infinity(), F64.infinity()))
   var tidier = Tidier { kind: problem.kind, system, values, open_rows, doubts, limits }
-  for terms in problem.label_terms { tidier.settle_reference(terms) }
+  longest = problem.label_terms.max_by(terms => terms.size) else []
+  for terms in problem.label_terms {
+    if style == :relative or terms != longest { tidier.settle_reference(terms, style) }
+  }
+
+  if style == :priced {
+    tidier.settle_base(longest, Number { digits: 10.pow(problem.grid.places) })
+  }
 
   // However many cells a patch has, it's no better known than the labels that it lies across.
   base_doubt = tidier.doubts[base_term]
@@ -38,7 +59,6 @@ pub fn tidy(problem: Problem, system: System, take values: List<F64>) -> List<Nu
   // No two labels of an axis share a row, so once the rest are settled, they don't get in each
   // other's way. That lets a long axis do without tries, of which there wouldn't be enough.
   tries = 6 * system.affordable_tries()
-  longest = problem.label_terms.max_by(terms => terms.size) else []
   tidier.settle_together(tries, Set.of(if longest.size > tries / 8 { longest } else { [] }))
   tidier.settle_each()
 }
@@ -54,8 +74,8 @@ fn doubts_of(system: System, rows: [Size]) -> List<F64> {
   evidence.map(total => 3.0 / total)
 }
 
-// Makes one label of an axis neutral by moving its adjustment into the base, which changes no sum.
-fn Tidier.settle_reference(edit self, terms: [Size]) {
+// Settles one label of an axis, and moves the difference into the base, which changes no sum.
+fn Tidier.settle_reference(edit self, terms: [Size], style: Style) {
   known = terms.filter(term => @doubts[term].is_finite())
   if known.is_empty() { return }
   sums = @system.sums(@values)
@@ -64,16 +84,33 @@ fn Tidier.settle_reference(edit self, terms: [Size]) {
     Estimate { value: @values[term], doubt: @doubts[term], room: max(-down, up) }
   })
 
-  chosen = choose_reference(@kind, estimates)
-  (shift, doubt) = (estimates[chosen].value, estimates[chosen].doubt + estimates[chosen].room)
+  (chosen, number) = match style {
+    :relative => (choose_reference(@kind, estimates), @kind.neutral())
+    :priced => (0, choose_first_factor(estimates))
+  }
+
+  estimate = estimates[chosen]
+  shift = estimate.value - to_scale(@kind, number.to_float())
   for term in terms {
     @values[term] -= shift
-    @doubts[term] += doubt
+    @doubts[term] += estimate.doubt + estimate.room
   }
 
   @values[base_term] += shift
-  @doubts[base_term] += doubt
-  @settled[known[chosen]] = @kind.neutral()
+  @doubts[base_term] += estimate.doubt + estimate.room
+  @settled[known[chosen]] = number
+}
+
+// Settles the base, and moves the difference into the labels of one axis.
+fn Tidier.settle_base(edit self, terms: [Size], number: Number) {
+  shift = @values[base_term] - to_scale(@kind, number.to_float())
+  for term in terms {
+    @values[term] += shift
+    @doubts[term] += @doubts[base_term]
+  }
+
+  @values[base_term] -= shift
+  @settled[base_term] = number
 }
 
 data Proposal { term: Size, guess: Guess, distance: F64 }

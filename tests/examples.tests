@@ -1,4 +1,4 @@
-import gridformula { Exception, explain }
+import gridformula { Exception, Rounding, explain }
 import ./helpers { grid_of, numbers_of, rules_for, table_of }
 
 test "an allowance table is a base plus adjustments, with a typo and a blank" {
@@ -55,4 +55,15 @@ test "a label that's free has a factor of 0" {
   rules = rules_for(table_of(4, 5, (a, b) => [0, 400, 600, 1000][a] * [4, 5, 0, 6, 8][b] / 4))
   expect numbers_of(rules) == "400 | 0 1 1.5 2.5 | 1 1.25 0 1.5 2"
   expect rules.formula.blocks == [] and rules.exceptions() == []
+}
+
+test "list prices under banker's rounding have no false exceptions" {
+  prices = [5610, 6870, 1370, 4030, 1070, 2990, 3310, 7190]
+  (sizes, zones) = ([110, 125, 145, 170], [100, 115, 135, 155, 175])
+  grid = grid_of([8, 4, 5], List.filled_by(160, at => {
+    prices[at / 20].mul_div(sizes[at / 5 % 4] * zones[at % 5], 10_000, :half_even)
+  }))
+
+  rules = rules_for(grid, [Rounding { mode: :half_even }])
+  expect rules.exceptions() == [] and rules.formula.blocks == []
 }
