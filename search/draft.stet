@@ -7,7 +7,7 @@ import ./patches { find_patches }
 import ./problem { Patch, Problem }
 import ./rough_fit { rough_fit, vote }
 import ./system { System }
-import ./tidy { Style, tidy }
+import ./tidy { Style, guess_outright, tidy }
 
 // A loose fit is cheap, and counts a cell as met if it's near. An exact one has to meet it.
 pub table Stage | slack: F64 {
@@ -67,6 +67,11 @@ pub fn Draft.finish(self, problem: Problem) -> Draft {
 
 pub fn Draft.formula(self, problem: Problem, style: Style) -> Formula? {
   problem.formula(@patches, try tidy(problem, problem.system(@patches), @values, style))
+}
+
+// A formula from a loose fit.
+pub fn Draft.guess(self, problem: Problem) -> Formula? {
+  problem.formula(@patches, try guess_outright(problem, problem.system(@patches), @values))
 }
 
 // Takes turns at finding patches for the adjustments, and adjustments for the patches.

@@ -49,7 +49,7 @@ fn drop_until_met(system: System, take kept: List<Size>, edit values: List<F64>)
 }
 
 // Returns the variance of each term, as least squares would find it from these rows alone.
-fn variances_of(system: System, rows: [Size]) -> List<F64> {
+pub fn variances_of(system: System, rows: [Size]) -> List<F64> {
   var weights = List.filled(system.rows_of.size, 0.0)
   for row in rows {
     for term in system.terms_of(row) { weights[term] += system.targets[row].weight() }

@@ -44,16 +44,20 @@ pub fn shortest_rules(grid: Grid, roundings: [Rounding]) -> Rules? {
   // longer than the best rules, it's dropped.
   var best: Rules? = none
   for sketch in promising_sketches(grid, roundings) {
-    limit = best?.size() else grid.size()
+    limit = min(best?.size() else grid.size(), grid.size())
     if sketch.draft.cost() >= limit { break }
     problem = Problem(grid, sketch.kind, sketch.rounding)
+    if sketch.draft.guess(problem) is some(formula) and complete(grid, formula) is some(rules) {
+      best = better(best, rules)
+    }
+
     draft = sketch.draft.finish(problem)
     if draft.cost() >= limit { continue }
     for style in Style.all {
       formula = draft.formula(problem, style) else continue
       rules = complete(grid, formula) else continue
       loses_cells = rules.exception_count() > draft.miss_count
-      if not (best is some(rival) and rank(rival) <= rank(rules)) { best = rules }
+      best = better(best, rules)
 
       // Ties that round both ways can only be met by the very numbers that the grid was made with.
       // If cells were lost in going to decimals, those may be prices.
@@ -62,6 +66,10 @@ pub fn shortest_rules(grid: Grid, roundings: [Rounding]) -> Rules? {
   }
 
   best
+}
+
+fn better(take best: Rules?, take rules: Rules) -> Rules {
+  if best is some(rival) and rank(rival) <= rank(rules) { rival } else { rules }
 }
 
 // Of equally short rules, the better ones explain more cells, and then have fewer digits.

@@ -2,6 +2,7 @@
 import ../model/formula { Kind }
 import ../model/number { Number }
 import ./decimals { Guess, simplest }
+import ./exact_fit { near, rows_within, variances_of }
 import ./meet { meet }
 import ./problem { Problem, base_term }
 import ./reference { Estimate, choose_first_factor, choose_reference }
@@ -39,11 +40,42 @@ pub fn tidy(
   take values: List<F64>,
   style: Style,
 ) -> List<Number>? {
+  var tidier = Tidier(problem, system, values, doubts_of(system, system.hits(values)), style)
+
+  // No two labels of an axis share a row, so once the rest are settled, they don't get in each
+  // other's way. That lets a long axis do without tries, of which there wouldn't be enough.
+  (tries, longest) = (6 * system.affordable_tries(), longest_axis(problem))
+  tidier.settle_together(tries, Set.of(if longest.size > tries / 8 { longest } else { [] }))
+  tidier.settle_each()
+}
+
+// Takes each term of a least squares fit to the simplest number nearby, whatever rows that loses.
+// When edits of a single step are so many that an exact fit bends to them, this still finds a nice
+// formula.
+pub fn guess_outright(problem: Problem, system: System, take values: List<F64>) -> List<Number>? {
+  variances = variances_of(system, rows_within(system, values, near))
+  tidier = Tidier(problem, system, values, variances.map(it => 4.0 * it.sqrt()), :relative)
+  var numbers = List<Number>()
+  for term, value in tidier.values {
+    doubt = tidier.doubts[term]
+    numbers.push((try simplest(problem.kind, value - doubt, value + doubt, value)).number)
+  }
+
+  numbers
+}
+
+// Starts by settling how the amounts are divided between the base and the axes.
+fn Tidier.new(
+  problem: Problem,
+  system: System,
+  take values: List<F64>,
+  take doubts: List<F64>,
+  style: Style,
+) -> Tidier {
   open_rows = system.hits(values)
-  doubts = doubts_of(system, open_rows)
   limits = List.filled(values.size, (-F64.infinity(), F64.infinity()))
   var tidier = Tidier { kind: problem.kind, system, values, open_rows, doubts, limits }
-  longest = problem.label_terms.max_by(terms => terms.size) else []
+  longest = longest_axis(problem)
   for terms in problem.label_terms {
     if style == :relative or terms != longest { tidier.settle_reference(terms, style) }
   }
@@ -55,12 +87,11 @@ pub fn tidy(
   // However many cells a patch has, it's no better known than the labels that it lies across.
   base_doubt = tidier.doubts[base_term]
   for edit doubt in tidier.doubts[problem.term_count..] { doubt += base_doubt }
+  tidier
+}
 
-  // No two labels of an axis share a row, so once the rest are settled, they don't get in each
-  // other's way. That lets a long axis do without tries, of which there wouldn't be enough.
-  tries = 6 * system.affordable_tries()
-  tidier.settle_together(tries, Set.of(if longest.size > tries / 8 { longest } else { [] }))
-  tidier.settle_each()
+fn longest_axis(problem: Problem) -> List<Size> {
+  problem.label_terms.max_by(terms => terms.size) else []
 }
 
 // A term with n rows is fixed to within a few nths of their width.

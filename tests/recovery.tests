@@ -69,3 +69,15 @@ test "blocks are found among edits, even where they overlap" {
 
   expect_as_short(plan, each(0..3))
 }
+
+test "many edits of a single step don't bend a nice formula" {
+  plan = Plan {
+    sizes: [12, 10, 8, 6],
+    kind: :multiplicative,
+    rounding: Rounding { step: 5 },
+    edit_share: 0.05,
+    has_subtle_edits: true,
+  }
+
+  expect_as_short(plan, 0)
+}
