@@ -11,10 +11,15 @@
 3. A cell is an exception exactly when the formula misses it, and it shows what the formula would have given.
 4. I get rules only if they're shorter than my grid. Otherwise I get my grid back unchanged.
 5. The numbers that I'm shown are the formula: working them out by hand, and rounding once, gives the same amounts.
-6. If my grid came from a formula and a few hand edits, I get rules as short as those, and the edits are what's exposed.
+6. If my grid plainly came from a formula and a few hand edits, the formula is found, and the edits are what's exposed.
 
 ## Other rules
 - Each exception's `expected` amount includes the block rules that cover it.
 - Where flat blocks overlap, the last one wins. A flat amount isn't rounded.
 - A few like edits that are scattered along a long row stay exceptions, even if a block rule for them would be slightly shorter.
 - Of equally short rules, those with fewer exceptions win, and then those with fewer digits.
+- Adjustments are measured from one label of each axis, which has none of its own. Where that would lose cells to ties that round both ways, the base is 1 and the longest axis has the prices.
+- A label with no amounts has no adjustment.
+- The base and additive adjustments are in the grid's smallest unit, and may have a fraction of one.
+- A rounding's ending is taken off before rounding and put back after, so "toward zero" means toward the ending.
+- A row may be given twice to `Grid.from_rows` if both agree.

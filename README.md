@@ -1,2 +1,82 @@
 # gridformula
-A Stet package that rewrites a grid of amounts as a base, one adjustment per category and a short list of exceptions.
+Price lists and allowance tables start from a formula and then collect hand edits. This Stet package finds the formula again. It rewrites a grid of amounts as a base, an adjustment for each label, a few rules for whole blocks and a list of exceptions, and the exceptions are where to look for mistakes.
+
+demo/main.stet reads the 56 prices in demo/prices.csv, and prints this:
+
+    Base: 12.50
+    Size: A4 ×1.4, A3 ×2.15, A2 ×3.3, A1 ×5.2
+    Paper: Gloss ×1.12, Canvas ×1.85
+    Delivery: Post ×1.1, Express ×1.35, Overseas ×1.6
+    Where Size is A2 or A1, and Delivery is Overseas: ×1.2
+    Round (ties away from zero) to a multiple of 0.05
+    Where Size is A5, and Paper is Canvas: blank
+    Exception: A4 / Canvas / Express is 4.37, but the formula gives 43.70 (perhaps a misplaced decimal point)
+    Exception: A3 / Gloss / Post is 31.30, but the formula gives 33.10 (perhaps two digits swapped)
+    Exception: A1 / Matte / Pickup is 59.95, but the formula gives 65.00
+
+Build it with `stet build demo/main.stet -o tmp/demo`, and run tmp/demo.
+
+## Using it
+Add the package to your project with `stet add PATH/TO/THIS/FOLDER local/gridformula`.
+
+```stet
+import local/gridformula { Axis, Grid, Rounding, explain }
+
+fn main() {
+  axes = [
+    Axis { name: "Grade", labels: ["Junior", "Senior", "Lead"] },
+    Axis { name: "City", labels: ["Leeds", "Bristol", "Oxford", "London"] },
+  ]
+
+  // Amounts are in the smallest unit, row by row, and a blank is none.
+  amounts: List<Int?> = [
+    10_000, 12_000, 14_500, 20_000,
+    13_700, none, 12_800, 23_700,
+    16_000, 18_000, 20_500, 26_000,
+  ]
+
+  description = explain(Grid(axes, amounts, places: 2), [Rounding { step: 50 }])
+  Console.print("{description}")
+
+  if description is :rules(rules) {
+    for exception in rules.exceptions() {
+      Console.print("Check {exception.labels.join(", ")}: expected {exception.expected}")
+    }
+  }
+}
+```
+
+| Call | What it does |
+|-|-|
+| `Grid(axes, amounts, places)` | Makes a grid with any number of axes. The last one changes fastest. `places` is for printing. |
+| `Grid.from_rows(axis_names, rows, places)` | Makes one from `Row { labels, amount }`s in any order. A cell with no row is blank. It refuses labels that make more than `max_cells` cells, which is ten million unless you pass another. |
+| `Rounding { step, mode, ending }` | A rounding that may have been used. In cents, `{ step: 5 }` is to the nearest five, and `{ step: 100, mode: :ceiling, ending: 99 }` is up to the next x.99. |
+| `explain(grid, roundings)` | Returns `:rules(rules)`, or `:original(grid)` if nothing shorter was found. It tries adding and multiplying, with each rounding and with plain rounding to the smallest unit. Either result prints as text, and has `to_grid()`. |
+| `rules.formula` | The `kind`, `base`, `adjustments` (by axis and label), `blocks` and `rounding`. A block either adjusts its cells again or gives them a flat amount. |
+| `rules.exceptions()` | Each has its `labels`, its `amount`, what was `expected`, and a `slip()` if it looks like a typing mistake. |
+| `rules.amount(cell)` | One amount, or none for a blank. `rules.layout.find(labels)` gives the cell. |
+| `rules.blank_blocks()` | The blank cells, gathered into blocks. |
+| `rules.size()`, `grid.size()` | How many entries each takes to write. NOTES.md says how they're counted. |
+
+Making a grid fails with a `GridError` if names repeat, counts don't match or rows disagree.
+
+## What to expect
+- The search is a heuristic, so shorter rules may exist. That's likeliest on a small grid with several overlapping blocks.
+- It explains as many cells as it can. So an edit of a single rounding step can go unnoticed, if slightly different numbers would give it too, and a label with only one or two amounts can't show which is wrong.
+- The search uses floats, so it stops finding patterns in amounts of more than about 13 digits. The result is still exact.
+- A few thousand cells take a fraction of a second. A million took 2 to 25 seconds on one core, and over a minute when ten thousand of them were off by a single step.
+
+## What's proved
+These hold for every call that returns, whatever the search proposes:
+- Working the result out again gives the grid that you supplied, with every amount exact and the same cells blank.
+- A cell is an exception exactly when the formula misses its amount. The exception has that amount and the formula's, and `exceptions()` lists it.
+- You get rules only if their `size()` is less than the grid's. Otherwise you get the grid unchanged.
+- A rounded amount has the ending that was asked for, and is less than a step from the value that was rounded.
+
+## What's only tested
+- That the formula's amount is what you'd get from its numbers by hand, against a separate calculation.
+- That the search is good: on grids made from known formulas, blocks and edits, its rules are as short as those.
+- That `explain` doesn't panic, on generated and extreme grids.
+- How sizes are counted, matching cells to their labels, reading rows, the blank blocks, the hints and the printed text.
+
+The types are in model/, and the search is in search/, starting from search.stet.
