@@ -21,5 +21,5 @@
 - Adjustments are measured from one label of each axis, which has none of its own. Where that would lose cells to ties that round both ways, the base is 1 and the longest axis has the prices.
 - A label with no amounts has no adjustment.
 - The base and additive adjustments are in the grid's smallest unit, and may have a fraction of one.
-- A rounding's ending is taken off before rounding and put back after, so "toward zero" means toward the ending.
+- A rounding's ending is taken off before rounding and put back after, so `:down` rounds toward the ending and not toward zero, and the printed rule says so. "Ties to even" picks the even multiple of the step.
 - A row may be given twice to `Grid.from_rows` if both agree.

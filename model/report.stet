@@ -68,24 +68,27 @@ fn block_text(layout: Layout, block: Block) -> Text {
   if conditions.is_empty() { "Everywhere" } else { "Where {conditions.join(", and ")}" }
 }
 
-table mode_text(mode: Round) -> Str {
-  :up        => "away from zero"
-  :down      => "toward zero"
-  :ceiling   => "up"
-  :floor     => "down"
-  :half_up   => "(ties away from zero)"
-  :half_down => "(ties toward zero)"
-  :half_even => "(ties to even)"
+// `center` is what the mode rounds toward or away from.
+fn mode_text(mode: Round, center: Str) -> Text {
+  match mode {
+    :up => "away from {center}"
+    :down => "toward {center}"
+    :ceiling => "up"
+    :floor => "down"
+    :half_up => "(ties away from {center})"
+    :half_down => "(ties toward {center})"
+    :half_even => "(ties to even)"
+  }
 }
 
 fn rounding_text(rounding: Rounding, places: Places) -> Text {
   step = amount_text(rounding.step, places)
   if rounding.ending == 0 {
-    return "Round {mode_text(rounding.mode)} to a multiple of {step}"
+    return "Round {mode_text(rounding.mode, "zero")} to a multiple of {step}"
   }
 
   ending = amount_text(rounding.ending, places)
-  "Round {mode_text(rounding.mode)} to {ending} more than a multiple of {step}"
+  "Round {mode_text(rounding.mode, ending)} to {ending} more than a multiple of {step}"
 }
 
 fn exception_text(exception: Exception, places: Places) -> Text {

@@ -1,4 +1,5 @@
-import gridformula { Axis, Grid, Rounding, Rules, explain }
+import gridformula { Axis, Description, Grid, Rounding, Rules, explain }
+import ./reader { Exact, Reading }
 
 // Makes a grid whose axes are A, B, …, with the labels a0, a1, ….
 pub fn grid_of(sizes: [Size], amounts: [Int?]) -> Grid {
@@ -18,6 +19,7 @@ pub fn table_of(down: Size, across: Size, amount_at: fn(Size, Size) -> Int?) -> 
 pub fn rules_for(grid: Grid, roundings: [Rounding] = []) -> Rules {
   :rules(rules) = explain(grid, roundings) else panic("no rules were found")
   expect rules.to_grid() == grid
+  expect_readable(rules, grid)
   rules
 }
 
@@ -25,4 +27,20 @@ pub fn rules_for(grid: Grid, roundings: [Rounding] = []) -> Rules {
 pub fn numbers_of(rules: Rules) -> Text {
   axes = rules.formula.adjustments.map(numbers => numbers.map(number => "{number}").join(" "))
   "{rules.formula.base} | {axes.join(" | ")}"
+}
+
+// Someone who only has the printed rules gets the grid back, and sees the same exceptions.
+pub fn expect_readable(rules: Rules, grid: Grid) {
+  reading = Reading("{Description.rules(rules)}", grid.layout.axes.map(axis => axis.name))
+  expect reading.size == rules.size()
+  for cell, supplied in grid.amounts {
+    worked = reading.work_out(grid.layout.labels(cell))
+    expect is_same(worked.amount, supplied, grid.places)
+    expect is_same(worked.expected, rules.exception(cell)?.expected, grid.places)
+  }
+}
+
+fn is_same(worked: Exact?, amount: Int?, places: Size) -> Bool {
+  number = worked else return amount is none
+  amount is some(units) and number.equals(Exact.of(units, places))
 }

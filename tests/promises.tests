@@ -1,7 +1,7 @@
 // What has to hold for any grid at all, checked only through what a caller can see.
 import big { Integer }
 import gridformula { Formula, Grid, Kind, Number, Rounding, Rules, explain }
-import ./helpers { grid_of, rules_for, table_of }
+import ./helpers { expect_readable, grid_of, rules_for, table_of }
 import ./planted { Plan, plant }
 
 // Works a cell out as a person would, without the package's arithmetic.
@@ -42,6 +42,7 @@ fn expect_faithful(grid: Grid, roundings: [Rounding]) {
   :rules(rules) = description else return
   expect rules.size() < grid.amounts.count(amount => amount is not none)
   expect roundings.has(rules.formula.rounding) or rules.formula.rounding == Rounding {}
+  expect_readable(rules, grid)
 
   var departures = List<(List<Text>, Int, Int?)>()
   for cell, supplied in grid.amounts {

@@ -1,0 +1,97 @@
+// Works grids out again from their printed rules. The formulas are made here, since the search
+// seldom proposes the awkward ones.
+import gridformula {
+  Block, BlockRule, Choice, Description, Effect, Formula, Grid, Kind, Number, Places, Rounding,
+}
+import ../model/rules { complete }
+import ./helpers { expect_readable, grid_of }
+
+type Edit = unchanged | blank | amount(Int)
+
+// Prints a formula as the rules of its own grid, after some edits to the first cells.
+fn expect_prints_well(formula: Formula, places: Places = 0, edits: [Edit] = []) {
+  sizes = formula.adjustments.map(numbers => Size(numbers.size))
+  var cell_count = 1
+  for size in sizes { cell_count *= size }
+  layout = grid_of(sizes, List.filled(cell_count, none)).layout
+  amounts = List<Int?>.filled_by(cell_count, cell => {
+    expected = try formula.amount(layout.position(cell))
+    match edits.get(cell) else :unchanged {
+      :unchanged => expected
+      :blank => none
+      :amount(amount) => amount
+    }
+  })
+
+  grid = Grid(layout.axes, amounts, places)
+  expect_readable(complete(grid, formula) else panic("cells that overflow are blank"), grid)
+}
+
+test "every rounding is described as it's done, at ties and on both sides of zero" {
+  halves = List.filled_by(101, at => Number { digits: 5 * (at - 50), places: 1 })
+  rounding = Rounding { step: each(1, 5, 10), mode: each(Round.all), ending: each(0, 9, -1, 13) }
+  formula = Formula { kind: :additive, base: Number { digits: 0 }, adjustments: [halves], rounding }
+  expect_prints_well(formula, each(0, 2))
+}
+
+test "a rounding toward an ending doesn't say that it's toward zero" {
+  rounding = Rounding { step: 100, mode: :down, ending: 99 }
+  formula = Formula { kind: :additive, base: Number { digits: 50 }, adjustments: [], rounding }
+  rules = complete(Grid([], [99], places: 2), formula) else panic("the amount fits")
+  expect "{Description.rules(rules)}"
+    == "Base: 0.50\nRound toward 0.99 to 0.99 more than a multiple of 1.00"
+}
+
+test "overlapping flat blocks are printed so that the right one wins" {
+  ones = List.filled(3, Number { digits: 1 })
+  blocks: List<BlockRule> = [
+    BlockRule { block: Block { choices: [:only([0, 1]), :all] }, effect: :flat(7) },
+    BlockRule { block: Block { choices: [:all, :only([1, 2])] }, effect: :flat(8) },
+    BlockRule { block: Block { choices: [:all, :all] }, effect: :adjust(Number { digits: 3 }) },
+    BlockRule { block: Block { choices: [:only([1]), :only([0, 1])] }, effect: :flat(9) },
+  ]
+
+  expect_prints_well(Formula {
+    kind: each(Kind.all),
+    base: Number { digits: 100 },
+    adjustments: [ones, ones],
+    blocks,
+    rounding: Rounding { step: 5 },
+  })
+}
+
+type Small = Int where 0 <= it <= 3
+data ShortNumber { digits: i16, places: Small }
+
+fn ShortNumber.number(self) -> Number { Number { digits: @digits, places: @places } }
+
+// Each axis has up to three labels, and a block has those whose bits are set, or else all of them.
+type Mask = Int where 0 <= it <= 7
+data DrawnBlock { masks: [Mask; 3], is_flat: Bool, number: ShortNumber }
+
+fn DrawnBlock.rule(self, sizes: [Size]) -> BlockRule {
+  choices = List.filled_by(3, axis => {
+    labels = List<Size>
+      .filled_by(sizes[axis], label => label)
+      .filter(label => (@masks[axis] >> label) % 2 == 1)
+    if labels.is_empty() { Choice.all } else { :only(labels) }
+  })
+
+  effect = if @is_flat { Effect.flat(@number.digits) } else { :adjust(@number.number()) }
+  BlockRule { block: Block { choices }, effect }
+}
+
+test "any formula, blanks and exceptions can be worked out from the text" (
+  kind: Kind,
+  base: Number,
+  numbers: [ShortNumber; 8],
+  blocks: [DrawnBlock; 4],
+  rounding: Rounding,
+  places: Places,
+  edits: [Edit; 8],
+) {
+  all = numbers[..].map(number => number.number())
+  adjustments: List<List<Number>> = [all[..3], all[3..5], all[5..]]
+  rules = blocks[..].map(block => block.rule([3, 2, 3]))
+  expect_prints_well(Formula { kind, base, adjustments, blocks: rules, rounding }, places, edits)
+}
