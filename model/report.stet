@@ -1,4 +1,5 @@
 // Writes rules and grids out for people, with a line for each rule or cell.
+import json
 import ./block { Block }
 import ./formula { Kind }
 import ./grid { Grid }
@@ -15,10 +16,10 @@ pub fn rules_text(rules: Rules) -> Text {
     var parts = List<Text>()
     for label, number in formula.adjustments[at] {
       if formula.kind.is_neutral(number) { continue }
-      parts.push("{axis.labels[label]} {adjustment_text(formula.kind, number, places)}")
+      parts.push("{name_text(axis.labels[label])} {adjustment_text(formula.kind, number, places)}")
     }
 
-    if not parts.is_empty() { lines.push("{axis.name}: {parts.join(", ")}") }
+    if not parts.is_empty() { lines.push("{heading_text(axis.name)}: {parts.join(", ")}") }
   }
 
   for rule in formula.blocks {
@@ -40,11 +41,31 @@ pub fn rules_text(rules: Rules) -> Text {
 pub fn grid_text(grid: Grid) -> Text {
   lines = List.filled_by(grid.amounts.size, cell => {
     amount = grid.amounts[cell].map(amount => amount_text(amount, grid.places)) else "blank"
-    "{grid.layout.labels(cell).join(" / ")}: {amount}"
+    "{cell_text(grid.layout.labels(cell))}: {amount}"
   })
 
   lines.join("\n")
 }
+
+const separators: List<Text> = [", ", ": ", " / ", " or ", " is ", ` "`]
+
+// Quotes a name that could be misread. The label `Sat or Sun` would otherwise pass for two.
+fn name_text(name: Str) -> Text {
+  spaced = " {name} "
+  is_plain = not name.is_empty()
+    and name == name.trim()
+    and not name.has_controls()
+    and not separators.any(separator => spaced.contains(separator))
+
+  if is_plain { name } else { json.quote(name) }
+}
+
+// An axis's line mustn't start as one of the other kinds does.
+fn heading_text(name: Str) -> Text {
+  if name is "Base" | "Everywhere" | "Exception" { json.quote(name) } else { name_text(name) }
+}
+
+fn cell_text(labels: [Text]) -> Text { labels.map(label => name_text(label)).join(" / ") }
 
 fn amount_text(amount: Int, places: Places) -> Text {
   Number { digits: amount }.scaled_text(places)
@@ -62,7 +83,8 @@ fn block_text(layout: Layout, block: Block) -> Text {
   var conditions = List<Text>()
   for at, axis in layout.axes {
     :only(labels) = block.choices[at] else continue
-    conditions.push("{axis.name} is {labels.map(label => axis.labels[label]).join(" or ")}")
+    names = labels.map(label => name_text(axis.labels[label]))
+    conditions.push("{name_text(axis.name)} is {names.join(" or ")}")
   }
 
   if conditions.is_empty() { "Everywhere" } else { "Where {conditions.join(", and ")}" }
@@ -95,5 +117,5 @@ fn exception_text(exception: Exception, places: Places) -> Text {
   (amount, expected) =
     (amount_text(exception.amount, places), amount_text(exception.expected, places))
   hint = exception.slip().map(slip => " (perhaps {slip.hint})") else ""
-  "Exception: {exception.labels.join(" / ")} is {amount}, but the formula gives {expected}{hint}"
+  "Exception: {cell_text(exception.labels)} is {amount}, but the formula gives {expected}{hint}"
 }

@@ -1,7 +1,8 @@
 // Works grids out again from their printed rules. The formulas are made here, since the search
 // seldom proposes the awkward ones.
 import gridformula {
-  Block, BlockRule, Choice, Description, Effect, Formula, Grid, Kind, Number, Places, Rounding,
+  Axis, Block, BlockRule, Choice, Description, Effect, Formula, Grid, Kind, Number, Places,
+  Rounding,
 }
 import ../model/rules { complete }
 import ./helpers { expect_readable, grid_of }
@@ -94,4 +95,58 @@ test "any formula, blanks and exceptions can be worked out from the text" (
   adjustments: List<List<Number>> = [all[..3], all[3..5], all[5..]]
   rules = blocks[..].map(block => block.rule([3, 2, 3]))
   expect_prints_well(Formula { kind, base, adjustments, blocks: rules, rounding }, places, edits)
+}
+
+// Prints rules in which each name is in an adjustment, a block, a blank block and an exception.
+fn expect_names_read_back(axis_name: Str, label: Str) {
+  axes: List<Axis> = [
+    Axis { name: axis_name, labels: ["Sat", label, "Sun"] },
+    Axis { name: "Zone", labels: ["North", "South", label] },
+  ]
+
+  numbers = List.filled_by(3, at => Number { digits: 10 * at - 30 })
+  block = Block { choices: [:only([1, 2]), :only([2])] }
+  formula = Formula {
+    kind: :additive,
+    base: Number { digits: 100 },
+    adjustments: [numbers, numbers],
+    blocks: [BlockRule { block, effect: :flat(7) }],
+  }
+
+  grid = Grid(axes, [40, 50, 60, none, 60, 1, 60, 70, 7])
+  expect_readable(complete(grid, formula) else panic("the amounts fit"), grid)
+}
+
+const awkward_words: List<Text> = [
+  "",
+  " ",
+  "or",
+  "is",
+  "and",
+  "/",
+  ",",
+  ":",
+  "-5",
+  "×2",
+  `"`,
+  `\`,
+  "\n",
+  "Sat",
+  "exactly",
+  "Base",
+  "Exception",
+  "Everywhere",
+  "Where",
+  "Round",
+]
+
+test "names that look like the words around them can't be misread" {
+  for first in awkward_words {
+    for second in awkward_words {
+      for name in [first, "{first}{second}", "{first} {second}", "Sat {first} Sun"] {
+        expect_names_read_back(name, "Mon")
+        if name != "Sat" { expect_names_read_back("Day", name) }
+      }
+    }
+  }
 }

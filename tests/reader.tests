@@ -1,6 +1,7 @@
 // Works amounts out from printed rules, from the top line down, as a person would. It's what the
 // printed text is checked against, so it must share no code with the package.
 import big { Integer }
+import json
 
 // `digits` divided by 10 to the power `places`.
 pub data Exact { digits: Integer, places: Size }
@@ -115,13 +116,16 @@ fn Rounder.round(self, value: Exact) -> Exact {
 
 fn Reading.read_line(edit self, line: Str) {
   var scanner = Scanner { rest: line }
+  (heading, rest) = line.cut_text(": ")
+  is_condition =
+    heading.starts_with(`Where "`) or (heading.starts_with("Where ") and heading.contains(" is "))
   if scanner.skip("Base: ") {
     @add([], :set(scanner.number()), 1)
-  } else if scanner.skip("Round ") {
+  } else if rest is none and scanner.skip("Round ") {
     @add([], :round(scanner.rounder()), 0)
   } else if scanner.skip("Exception: ") {
     @read_exception(edit scanner)
-  } else if line.starts_with("Where ") or line.starts_with("Everywhere: ") {
+  } else if is_condition or heading == "Everywhere" {
     @read_block(edit scanner)
   } else {
     @read_adjustments(edit scanner)
@@ -139,7 +143,9 @@ fn Reading.read_adjustments(edit self, edit scanner: Scanner) {
   axis = scanner.name([": "])
   scanner.pass(": ")
   loop {
-    label = scanner.name([" +", " -", " ×"])
+    // A label is all but the last word before the next comma.
+    label =
+      scanner.quoted() else scanner.pass_text(scanner.rest.cut_text(", ").0.cut_last(' ').0.size)
     scanner.pass(" ")
     @add([Condition { axis, labels: [label] }], scanner.adjustment(), 1)
     if not scanner.skip(", ") { return }
@@ -196,23 +202,35 @@ fn Scanner.pass(edit self, words: Str) {
   if not @skip(words) { panic("a line lacks the words that were expected") }
 }
 
-// A name goes up to the first of the words that can follow it.
-fn Scanner.name(edit self, endings: [Str]) -> Text {
-  size = endings.filter_map(ending => @rest.find_bytes(ending)).min() else @rest.size
-  name: Text = @rest[..size]
+fn Scanner.pass_text(edit self, size: Size) -> Text {
+  text: Text = @rest[..size]
   @rest = @rest[size..]
-  name
+  text
+}
+
+// A name is in quotes, or else goes up to the first of the words that can follow it.
+fn Scanner.name(edit self, endings: [Str]) -> Text {
+  if @quoted() is some(name) { return name }
+  @pass_text(endings.filter_map(ending => @rest.find_bytes(ending)).min() else @rest.size)
+}
+
+fn Scanner.quoted(edit self) -> Text? {
+  if not @rest.starts_with(`"`) { return none }
+  var at = 1
+  while @rest[at] != '"' {
+    at += if @rest[at] == '\\' { 2 } else { 1 }
+  }
+
+  json.try_decode<Text>(@pass_text(at + 1)) else panic("a quoted name is malformed")
 }
 
 const number_characters = ascii_set("-.0123456789")
 
 fn Scanner.number(edit self) -> Exact {
-  size = @rest.bytes.skip(0, number_characters)
-  (whole, fraction) = @rest[..size].cut('.')
+  text = @pass_text(@rest.bytes.skip(0, number_characters))
+  (whole, fraction) = text.cut('.')
   digits = Integer.parse_decimal("{whole}{fraction else ""}") else panic("not a number")
-  number = Exact { digits, places: (fraction else "").size }
-  @rest = @rest[size..]
-  number
+  Exact { digits, places: (fraction else "").size }
 }
 
 fn Scanner.adjustment(edit self) -> Action {

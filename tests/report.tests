@@ -1,4 +1,4 @@
-import gridformula { Grid, Rounding, explain }
+import gridformula { Axis, Grid, Rounding, explain }
 import ./helpers { grid_of, table_of }
 
 test "additive rules are written in whole units, in the order in which they apply" {
@@ -37,4 +37,18 @@ test "a rounding with an ending is spelled out" {
 
 test "a grid that comes back is written a cell to a line" {
   expect "{explain(grid_of([1, 2], [5, none]))}" == "a0 / b0: 5\na0 / b1: blank"
+}
+
+test "a name is quoted only if it could be misread" {
+  labels: List<Text> = ["Sat or Sun", "Leeds, UK", "a\nb", "", "1,000", "10 - 20 kg", `12" N/A`]
+  grid = Grid([Axis { name: "A", labels }], [1, 20, 300, 4000, 55, 666, 7777])
+  expect "{explain(grid)}" == """
+    "Sat or Sun": 1
+    "Leeds, UK": 20
+    "a\\nb": 300
+    "": 4000
+    1,000: 55
+    10 - 20 kg: 666
+    12" N/A: 7777
+    """
 }
