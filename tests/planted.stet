@@ -12,6 +12,9 @@ pub data Plan {
   edit_share: F64 = 0.0,
   block_count: Size = 0,
 
+  // The fewest labels that a block has on each of its axes.
+  min_block_width: Size = 1,
+
   // Whether the formula has long numbers, as after years of indexing to inflation.
   is_untidy: Bool = false,
 
@@ -66,9 +69,10 @@ fn random_block_rule(plan: Plan, edit rng: Rng) -> BlockRule {
   var choices = List.filled(plan.sizes.size, Choice.all)
   for axis in rng.sample(indexes(plan.sizes.size), 2) {
     size = plan.sizes[axis]
+    width = plan.min_block_width + rng.below(size / 2 - plan.min_block_width + 1)
 
     // allow(slow-guard): the list is short
-    choices[axis] = :only(rng.sample(indexes(size), 1 + rng.below(size / 2)).sorted())
+    choices[axis] = :only(rng.sample(indexes(size), width).sorted())
   }
 
   effect: Effect = if rng.chance(0.3) {

@@ -9,6 +9,64 @@ fn expect_as_short(plan: Plan, seed: Int) {
   expect rules_for(planted.grid, [plan.rounding]).size() <= planted.size()
 }
 
+// The exceptions are the planted edits and nothing else, and each shows what it was before. The
+// grid only fixes a formula to within its rounding, so that may be a step out.
+fn expect_edits_exposed(plan: Plan, seed: Int) {
+  planted = plant(plan, seed)
+  (rules, layout) = (rules_for(planted.grid, [plan.rounding]), planted.grid.layout)
+  expect not planted.edited.is_empty()
+  expect rules.formula.kind == plan.kind and rules.formula.blocks.size == plan.block_count
+  expect rules.exceptions().map(exception => exception.labels)
+    == planted.edited.map(cell => layout.labels(cell))
+
+  for at, exception in rules.exceptions() {
+    before =
+      planted.formula.amount(layout.position(planted.edited[at])) else panic("it was planted")
+    expect (exception.expected - before).abs() <= plan.rounding.step
+  }
+}
+
+test "just the edits are exposed among blanks, under every rounding mode" {
+  plan = Plan {
+    sizes: [9, 8],
+    kind: each(Kind.all),
+    rounding: Rounding { step: 10, mode: each(Round.all), ending: each(0, 9) },
+    blank_share: 0.2,
+    edit_share: 0.08,
+  }
+
+  expect_edits_exposed(plan, each(0..2))
+}
+
+// A thinner block may be cheaper as exceptions, and then nothing tells it from some edits.
+test "just the edits are exposed among blanks and blocks" {
+  plan = Plan {
+    sizes: each([16, 14], [8, 7, 6]),
+    kind: each(Kind.all),
+    rounding: Rounding { step: 5 },
+    blank_share: 0.2,
+    edit_share: 0.04,
+    block_count: each(1, 2),
+    min_block_width: 3,
+  }
+
+  expect_edits_exposed(plan, each(0..3))
+}
+
+test "no edit is hidden by blocks of any shape" {
+  plan = Plan {
+    sizes: [12, 10],
+    kind: each(Kind.all),
+    blank_share: 0.2,
+    edit_share: 0.05,
+    block_count: 2,
+  }
+
+  planted = plant(plan, each(0..5))
+  rules = rules_for(planted.grid)
+  expect planted.edited.filter(cell => rules.exception(cell) is none) == []
+}
+
 test "a formula with long numbers is found under every rounding mode" {
   rounding = Rounding { step: 25, mode: each(Round.all) }
   plan = Plan {
