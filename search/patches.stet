@@ -174,6 +174,11 @@ fn Canvas.improve(edit self, take patch: Patch) -> (Patch, Int)? {
     grown = @grow(patch, @fit_slack())
   }
 
+  if grown.saving > 0 and patch.change is :flat(_) {
+    beneath = @grow_beneath(Patch { ..patch, block: grown.block })
+    if beneath.saving > grown.saving { grown = beneath }
+  }
+
   if grown.saving <= 0 { return none }
   (Patch { block: grown.block, change: patch.change }, grown.saving)
 }
@@ -198,6 +203,16 @@ fn Canvas.fit_slack(self) -> F64 {
 
 fn Canvas.grow(edit self, patch: Patch, slack: F64) -> Grown {
   grown = grow(@problem.grid.layout, patch.block, cell => @gain(cell, patch.change, slack))
+  @work += grown.work
+  grown
+}
+
+// Grows a flat patch as if it were beneath the others, where it can't break their cells.
+fn Canvas.grow_beneath(edit self, patch: Patch) -> Grown {
+  grown = grow(@problem.grid.layout, patch.block, cell => {
+    if @flats[cell] is none { @gain(cell, patch.change) } else { 0 }
+  })
+
   @work += grown.work
   grown
 }

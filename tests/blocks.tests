@@ -46,3 +46,15 @@ test "five like edits in a row are a rule in a short row, and mistakes in a long
 
   expect rules.formula.blocks.size == blocks and rules.exception_count() == exceptions
 }
+
+test "a flat block may run beneath another, whichever is found first" {
+  (under_rows, over_rows) = each((3, 6), (6, 3))
+  rules = rules_for(table_of(14, 12, (a, b) => {
+    is_over = 1 <= a <= over_rows and b is 0 | 1 | 2 | 3
+    is_under = (a == 1 or 14 - under_rows <= a) and b is 2 | 3 | 4 | 5
+    if is_over { 77 } else if is_under { 55 } else { 1000 + 130 * a * a + 7 * b * b }
+  }))
+
+  expect rules.exceptions() == []
+  expect rules.formula.blocks.map(rule => rule.effect) == [:flat(55), :flat(77)]
+}
