@@ -8,7 +8,16 @@ pub type Labels = List<Size> where it.is_sorted()
 // Which labels of one axis are in a block.
 pub type Choice = all | only(Labels)
 
+pub spec fn Choice.includes(self, label: Int) -> Bool {
+  match self {
+    :all => true
+    :only(labels) => any other in labels { other == label }
+  }
+}
+
 pub fn Choice.has(self, label: Size) -> Bool {
+  claim result == @includes(label)
+
   match self {
     :all => true
     :only(labels) => labels.get(labels.partition_point(other => other < label)) == label
@@ -18,7 +27,13 @@ pub fn Choice.has(self, label: Size) -> Bool {
 // There's one choice for each axis.
 pub data Block { choices: List<Choice> }
 
+pub spec fn Block.includes(self, position: [Size]) -> Bool {
+  every axis, choice in @choices { axis < position.size and choice.includes(position[axis]) }
+}
+
 pub fn Block.has(self, position: [Size]) -> Bool {
+  claim result == @includes(position)
+
   for axis, choice in @choices {
     if not choice.has(position[axis]) { return false }
   }

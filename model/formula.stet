@@ -1,7 +1,9 @@
 // The pattern behind a grid, and the amount that it gives for each cell.
+part lemmas/formula
+
 import ./block { Block }
 import ./number { Fraction, Number }
-import ./rounding { Rounding }
+import ./rounding { Rounding, equal_fractions_round_alike }
 
 pub type Kind = additive | multiplicative
 
@@ -33,14 +35,84 @@ pub data Formula {
   rounding: Rounding = Rounding {},
 }
 
+// Whether `amount` is what a person would work out for a position, by exact arithmetic and then
+// one rounding. This and the spec functions below use none of the code that they judge.
+pub spec fn Formula.gives(self, position: [Size], amount: Int) -> Bool {
+  if flat_over(@blocks, position) is some(flat) { return amount == flat }
+  numbers = [@base] + @label_numbers(position) + numbers_over(@blocks, position)
+  @rounding.gives(amount, numerator_of(@kind, numbers), denominator_of(@kind, numbers))
+}
+
+// The amount of the last flat block that has the position.
+spec fn flat_over(rules: [BlockRule], position: [Size]) -> Int? {
+  last = rules.last() else return none
+  if last.effect is :flat(amount) and last.block.includes(position) { return amount }
+  flat_over(rules[..rules.size - 1], position)
+}
+
+// The adjustments of the blocks that have the position.
+spec fn numbers_over(rules: [BlockRule], position: [Size]) -> [Number] {
+  last = rules.last() else return []
+  earlier = numbers_over(rules[..rules.size - 1], position)
+  if last.effect is :adjust(number) and last.block.includes(position) {
+    earlier + [number]
+  } else {
+    earlier
+  }
+}
+
+spec fn Formula.label_numbers(self, position: [Size]) -> [Number] {
+  range_list(0, @adjustments.size).map(axis => @label_number(position, axis))
+}
+
+// `amount` panics at a position that has no such number, so there any number will do.
+spec fn Formula.label_number(self, position: [Size], axis: Int) -> Number {
+  numbers = @adjustments.get(axis) else return @base
+  label = position.get(axis) else return @base
+  numbers.get(label) else @base
+}
+
+// A sum is counted in units of the 18th place. A product has the places of all of its factors.
+spec fn numerator_of(kind: Kind, numbers: [Number]) -> Int {
+  last = numbers.last() else return if kind == :additive { 0 } else { 1 }
+  earlier = numerator_of(kind, numbers[..numbers.size - 1])
+  match kind {
+    :additive => earlier + last.digits * 10.power(18 - last.places)
+    :multiplicative => earlier * last.digits
+  }
+}
+
+spec fn denominator_of(kind: Kind, numbers: [Number]) -> Int {
+  claim result > 0
+
+  10.power(if kind == :additive { 18 } else { numbers.sum(number => number.places) })
+}
+
 // Returns the formula's amount at a position, or none if that doesn't fit in an Int.
 pub fn Formula.amount(self, position: [Size]) -> Int? {
+  claim every amount: Int { (result == amount) == @gives(position, amount) }
+
   if @flat_amount(position) is some(amount) { return amount }
-  @rounding.apply(combine(@kind, @base, @adjustments_at(position)))
+  value = combine(@kind, @base, @adjustments_at(position))
+  spec numbers = [@base] + @label_numbers(position) + numbers_over(@blocks, position)
+  prove is_value_of(value, @kind, numbers)
+  proof equal_fractions_round_alike(
+    @rounding,
+    value.numerator.value(),
+    value.denominator.value(),
+    numerator_of(@kind, numbers),
+    denominator_of(@kind, numbers),
+  )
+
+  @rounding.apply(value)
 }
 
 fn Formula.flat_amount(self, position: [Size]) -> Int? {
-  for rule in reverse @blocks {
+  claim result == flat_over(@blocks, position)
+
+  for at, rule in reverse @blocks {
+    invariant flat_over(@blocks, position) == flat_over(@blocks[..at], position)
+
     if rule.effect is :flat(amount) and rule.block.has(position) { return amount }
   }
 
@@ -48,8 +120,12 @@ fn Formula.flat_amount(self, position: [Size]) -> Int? {
 }
 
 fn Formula.adjustments_at(self, position: [Size]) -> List<Number> {
+  claim result == @label_numbers(position) + numbers_over(@blocks, position)
+
   var numbers = List.filled_by(@adjustments.size, axis => @adjustments[axis][position[axis]])
-  for rule in @blocks {
+  for at, rule in @blocks {
+    invariant numbers == @label_numbers(position) + numbers_over(@blocks[..at], position)
+
     if rule.effect is :adjust(number) and rule.block.has(position) { numbers.push(number) }
   }
 
@@ -57,15 +133,29 @@ fn Formula.adjustments_at(self, position: [Size]) -> List<Number> {
 }
 
 fn combine(kind: Kind, base: Number, adjustments: [Number]) -> Fraction {
+  claim is_value_of(result, kind, [base] + adjustments)
+
   var value = Fraction.of(base)
-  for number in adjustments {
+  for at, number in adjustments {
+    invariant is_value_of(value, kind, [base] + adjustments[..at])
+
+    spec before = value
     value = match kind {
       :additive => value.plus(number)
       :multiplicative => value.times(number)
     }
+
+    proof one_more_number(before, value, kind, [base] + adjustments[..at], number)
+    prove [base] + adjustments[..at + 1] == [base] + adjustments[..at] + [number]
   }
 
   value
+}
+
+spec fn is_value_of(value: Fraction, kind: Kind, numbers: [Number]) -> Bool {
+  value.denominator.value() > 0
+    and value.numerator.value() * denominator_of(kind, numbers)
+      == numerator_of(kind, numbers) * value.denominator.value()
 }
 
 // The number of entries that it takes to write the formula out.

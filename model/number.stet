@@ -22,7 +22,11 @@ pub fn Number.scaled_text(self, unit_places: Places) -> Text {
 
 const powers_of_ten = List.filled_by(19, exponent => 10.pow(exponent))
 
-pub fn Number.denominator(self) -> Int { powers_of_ten[@places] }
+pub fn Number.denominator(self) -> Int {
+  claim result == 10.power(@places)
+
+  powers_of_ten[@places]
+}
 
 pub fn Number.to_float(self) -> F64 { F64(@digits) / F64(@denominator()) }
 

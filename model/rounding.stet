@@ -1,4 +1,6 @@
 // The ways that a formula's result may have been rounded.
+part lemmas/rounding
+
 import ./number { Fraction }
 
 pub type Step = Int where it >= 1
