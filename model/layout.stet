@@ -138,11 +138,32 @@ pub fn Layout.labels(self, cell: Size) -> List<Text> {
   List.filled_by(@axes.size, at => @axes[at].labels[position[at]])
 }
 
+// The cell for some labels, if each is on its axis.
+pub spec fn cell_named(axes: [Axis], labels: [Text]) -> Int? {
+  claim if result is some(cell) { 0 <= cell < count_of(axes) }
+
+  if labels.size != axes.size { return none }
+  last = axes.size - 1
+  if last < 0 { return 0 }
+  earlier = cell_named(axes[..last], labels[..last]) else return none
+  label = axes[last].labels.find(labels[last]) else return none
+  earlier * axes[last].labels.size + label
+}
+
 // Returns the cell that has these labels, one for each axis, or none if there's no such cell.
 pub fn Layout.find(self, labels: [Text]) -> Size? {
+  claim result == cell_named(@axes, labels)
+  claim every cell in 0..@cell_count { (result == cell) == (@labels(cell) == labels) } by {
+    named_by_its_labels(@axes, @position(cell), labels)
+  }
+
   if labels.size != @axes.size { return none }
   var cell: Size = 0
   for at, axis in @axes {
+    invariant cell_named(@axes[..at], labels[..at]) == cell
+
+    proof unknown_label(@axes, labels, at)
+    prove @axes[..at + 1][..at] == @axes[..at] and labels[..at + 1][..at] == labels[..at]
     cell = cell * axis.labels.size + (try axis.labels.find(labels[at]))
   }
 

@@ -40,3 +40,30 @@ pub proof fn cells_differ(axes: [Axis], one: [Size], other: [Size]) {
     cells_differ(axes[..last], one[..last], other[..last])
   }
 }
+
+// A position's labels name its cell, and no other labels do.
+pub proof fn named_by_its_labels(axes: [Axis], position: [Size], labels: [Text]) {
+  require is_position(axes, position), every axis in axes { is_distinct(axis.labels) }
+
+  claim (cell_named(axes, labels) == cell_at(axes, position))
+    == are_labels_at(axes, position, labels)
+
+  last = axes.size - 1
+  if last >= 0 and labels.size == axes.size {
+    named_by_its_labels(axes[..last], position[..last], labels[..last])
+    prove (axes[last].labels.find(labels[last]) == position[last])
+      == (axes[last].labels[position[last]] == labels[last])
+    prove are_labels_at(axes, position, labels)
+      == (are_labels_at(axes[..last], position[..last], labels[..last])
+        and axes[last].labels[position[last]] == labels[last])
+  }
+}
+
+proof fn unknown_label(axes: [Axis], labels: [Text], at: Int) {
+  require 0 <= at < axes.size, labels.size == axes.size
+
+  claim axes[at].labels.has(labels[at]) or cell_named(axes, labels) is none
+
+  last = axes.size - 1
+  if at < last { unknown_label(axes[..last], labels[..last], at) }
+}
