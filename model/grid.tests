@@ -54,3 +54,32 @@ test "a few rows can't ask for an enormous grid" {
   expect Grid.from_rows(["Id", "Code"], rows, max_cells: 99) fails GridError.over_max_cells(99)
   expect Grid.from_rows(["Id", "Code"], rows, max_cells: 100).size() == 10
 }
+
+// Every axis has the same few labels, so that rows often collide and a mix-up of axes would show.
+type Word = x | y | z
+type AxisCount = Int where 0 <= it <= 4
+
+test "any rows are read back by their labels, unless two disagree" (
+  axis_count: AxisCount,
+  drawn: List<([Word; 4], Int?)>,
+) {
+  names = List.filled_by(axis_count, at => "axis {at}")
+  var rows = List<Row>()
+  for (words, amount) in drawn {
+    row = Row { labels: List.filled_by(axis_count, at => "{words[at]}"), amount }
+    if rows.any(other => other.labels == row.labels and other.amount != amount) {
+      expect Grid.from_rows(names, rows + [row]) fails GridError.conflicting_rows(row.labels)
+    } else {
+      rows.push(row)
+    }
+  }
+
+  grid = Grid.from_rows(names, rows)
+  expect rows.all(row => grid.layout.find(row.labels) is not none)
+  for cell, amount in grid.amounts {
+    labels = grid.layout.labels(cell)
+    expect grid.layout.find(labels) == cell
+    given = rows.first_where(row => row.labels == labels)
+    expect amount == if given is some(row) { row.amount } else { none }
+  }
+}

@@ -67,3 +67,13 @@ proof fn unknown_label(axes: [Axis], labels: [Text], at: Int) {
   last = axes.size - 1
   if at < last { unknown_label(axes[..last], labels[..last], at) }
 }
+
+// Different labels never name the same cell.
+pub proof fn same_cell_same_labels(axes: [Axis], one: [Text], other: [Text]) {
+  claim if cell_named(axes, one) is some(cell) and cell_named(axes, other) == cell { one == other }
+
+  last = axes.size - 1
+  if last >= 0 and one.size == axes.size and other.size == axes.size {
+    same_cell_same_labels(axes[..last], one[..last], other[..last])
+  }
+}
