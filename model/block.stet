@@ -1,6 +1,8 @@
 // A rectangular part of a grid, whose labels needn't be next to each other.
 
-import ./layout { Layout }
+part lemmas/block
+
+import ./layout { Axis, Layout, cell_at, count_of, is_position }
 
 // The indexes of some labels of one axis.
 pub type Labels = List<Size> where it.is_sorted()
@@ -46,23 +48,83 @@ pub fn Block.at(position: [Size]) -> Block {
   Block { choices: position.map(label => Choice.only([label])) }
 }
 
+// The block has a choice for each of these axes, and names only labels that they have.
+pub spec fn Block.fits(self, axes: [Axis]) -> Bool {
+  @choices.size == axes.size and every at, choice in @choices { choice.fits(axes[at].labels.size) }
+}
+
+spec fn Choice.fits(self, label_count: Int) -> Bool {
+  match self {
+    :all => true
+    :only(labels) => every label in labels { label < label_count }
+  }
+}
+
 // Returns the cells of a layout that are in the block, in order.
 pub fn Block.cells(self, layout: Layout) -> List<Size> {
+  spec fits = @fits(layout.axes)
+
+  claim if fits {
+    every cell: Size {
+      result.has(cell) == (cell < layout.cell_count and @includes(layout.position(cell)))
+    }
+  } by {
+    cells_are_positions(self, layout)
+  }
+
   var cells: List<Size> = [0]
   for axis, choice in @choices {
-    label_count = layout.axes[axis].labels.size
-    var longer = List<Size>()
-    for cell in cells {
-      match choice {
-        :all => for label in 0..label_count { longer.push(cell * label_count + label) }
-        :only(labels) => for label in labels { longer.push(cell * label_count + label) }
+    invariant if fits {
+      every cell: Size {
+        cells.has(cell) == has_cell(@choices, layout.axes[..axis], cell)
       }
     }
 
-    cells = longer
+    prove if fits { layout.axes[..axis + 1][..axis] == layout.axes[..axis] }
+    cells = with_axis(cells, choice, layout.axes[axis].labels.size)
   }
 
   cells
+}
+
+// Takes the cells of a block's first few axes to those of one more.
+fn with_axis(cells: [Size], choice: Choice, label_count: Size) -> List<Size> {
+  spec fits = choice.fits(label_count)
+
+  claim if fits { are_extended(result, cells, choice, label_count) }
+
+  var longer = List<Size>()
+  for at, cell in cells {
+    invariant if fits { are_extended(longer, cells[..at], choice, label_count) }
+
+    spec before = longer
+    match choice {
+      :all => for label in 0..label_count {
+        invariant every other: Size {
+          longer.has(other)
+            == (before.has(other)
+              or (label_count > 0 and other / label_count == cell and other % label_count < label))
+        }
+
+        longer.push(cell * label_count + label)
+      }
+      :only(labels) => for done, label in labels {
+        invariant if fits {
+          every other: Size {
+            longer.has(other)
+              == (before.has(other)
+                or (label_count > 0
+                  and other / label_count == cell
+                  and labels[..done].has(other % label_count)))
+          }
+        }
+
+        longer.push(cell * label_count + label)
+      }
+    }
+  }
+
+  longer
 }
 
 // The number of entries that a rule for this block takes: two, and one for each label that it
