@@ -1,5 +1,5 @@
 // Laws about several calls. This file is only here for their proofs, and users can't import it.
-import ./gridformula { Description, Exception, Formula, Grid, Rounding, Row, explain }
+import ./gridformula { Block, Description, Exception, Formula, Grid, Rounding, Row, explain }
 import ./model/layout {
   Axis, are_labels_at, cell_at, cell_is_in_range, cell_named, cells_differ, is_position,
   same_cell_same_labels,
@@ -62,4 +62,16 @@ pub fn by_hand(grid: Grid, roundings: [Rounding], position: [Size]) -> Descripti
     grid.layout.position(cell_at(grid.layout.axes, position)),
   )
   explain(grid, roundings)
+}
+
+// A cell is in one of the blank blocks exactly when it was blank in the grid.
+pub fn blanks_of(grid: Grid, roundings: [Rounding]) -> List<Block>? {
+  claim if result is some(blocks) {
+    every cell, supplied in grid.amounts {
+      (supplied is none) == any block in blocks { block.includes(grid.layout.position(cell)) }
+    }
+  }
+
+  :rules(rules) = explain(grid, roundings) else return none
+  rules.blank_blocks()
 }

@@ -85,6 +85,11 @@ pub fn Rules.exceptions(self) -> List<Exception> {
 
 // Returns blocks that together have exactly the blank cells. They may overlap.
 pub fn Rules.blank_blocks(self) -> List<Block> {
+  claim every block in result { block.fits(@layout.axes) }
+  claim every cell in 0..@layout.cell_count {
+    @blanks.has(cell) == any block in result { block.includes(@layout.position(cell)) }
+  }
+
   blank_cells.cover(@layout, List.filled_by(@layout.cell_count, cell => @blanks.has(cell)))
 }
 
@@ -101,9 +106,9 @@ pub fn Rules.to_grid(self) -> Grid {
 
 // Every cell comes back as it was supplied, whether it's an amount or a blank.
 pub spec fn Rules.reproduces(self, grid: Grid) -> Bool {
-  @layout == grid.layout
-    and @places == grid.places
-    and every cell, supplied in grid.amounts { @amount(cell) == supplied }
+  @layout == grid.layout and @places == grid.places and every cell, supplied in grid.amounts {
+    @amount(cell) == supplied and @blanks.has(cell) == (supplied is none)
+  }
 }
 
 // The exceptions are just the supplied amounts that the formula misses, and each shows both.

@@ -37,3 +37,31 @@ test "the blank blocks have exactly the blank cells" (is_blank: [Bool; 6]) {
     expect blocks.any(block => block.has(grid.layout.position(cell))) == is_blank[cell]
   }
 }
+
+type LabelCount = Int where 1 <= it <= 4
+
+// Whole slabs are blanked as well as single cells, since chance alone seldom makes a large block.
+test "the blank blocks are exact on grids of up to four axes" (
+  sizes: [LabelCount; 4],
+  slabs: [[Bool; 16]; 2],
+  singles: [u8; 6],
+) {
+  axes = List.filled_by(4, at => {
+    Axis { name: "{at}", labels: List.filled_by(sizes[at], label => "{label}") }
+  })
+
+  layout = Layout(axes)
+  amounts = List<Int?>.filled_by(layout.cell_count, cell => {
+    position = layout.position(cell)
+    is_in_slab =
+      slabs.any(slab => [0, 1, 2, 3].all(at => position[at] == 0 or slab[4 * at + position[at]]))
+    is_single = singles.any(single => Int(single) % layout.cell_count == cell)
+    if is_in_slab != is_single { none } else { some(0) }
+  })
+
+  formula = Formula { kind: :additive, base: Number { digits: 0 }, adjustments: [] }
+  blocks = (complete(Grid(axes, amounts), formula) else panic("the amounts fit")).blank_blocks()
+  for cell, amount in amounts {
+    expect blocks.any(block => block.has(layout.position(cell))) == (amount is none)
+  }
+}

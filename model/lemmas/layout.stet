@@ -77,3 +77,33 @@ pub proof fn same_cell_same_labels(axes: [Axis], one: [Text], other: [Text]) {
     same_cell_same_labels(axes[..last], one[..last], other[..last])
   }
 }
+
+// Changing one label of a cell moves it by that many strides.
+pub proof fn move_along(layout: Layout, cell: Size, at: Size, label: Size) {
+  require cell < layout.cell_count, at < layout.axes.size, label < layout.axes[at].labels.size
+
+  spec position = layout.position(cell)
+  spec moved = cell + (label - position[at]) * count_of(layout.axes[at + 1..])
+  claim 0 <= moved < layout.cell_count
+    and layout.position(moved) == position.with_item_at(at, label)
+
+  with_label(layout.axes, position, at, label)
+  cell_is_in_range(layout.axes, position.with_item_at(at, label))
+  cells_differ(layout.axes, layout.position(moved), position.with_item_at(at, label))
+}
+
+proof fn with_label(axes: [Axis], position: [Size], at: Size, label: Size) {
+  require position.size == axes.size, at < axes.size
+
+  claim cell_at(axes, position.with_item_at(at, label))
+    == cell_at(axes, position) + (label - position[at]) * count_of(axes[at + 1..])
+
+  last = axes.size - 1
+  if at < last {
+    with_label(axes[..last], position[..last], at, label)
+    prove position.with_item_at(at, label)[..last] == position[..last].with_item_at(at, label)
+    prove axes[at + 1..][..last - at - 1] == axes[..last][at + 1..]
+  } else {
+    prove position.with_item_at(at, label)[..last] == position[..last]
+  }
+}
