@@ -22,25 +22,19 @@ pub fn cover(layout: Layout, is_blank: [Bool]) -> List<Block> {
 
   var blocks = List<Block>(), is_covered = List.filled(is_blank.size, false)
   for cell in 0..is_blank.size {
-    invariant is_covered.size == is_blank.size
-    invariant every block in blocks { is_blank_block(layout, is_blank, block) }
-    invariant every other in 0..is_blank.size {
-      if is_covered[other] { is_in_any(layout, blocks, other) }
-    }
-
+    // Every blank cell so far is in a block.
     invariant every done in 0..cell {
       if is_blank[done] { is_in_any(layout, blocks, done) }
+    }
+
+    invariant every other in 0..is_blank.size {
+      if is_covered[other] { is_in_any(layout, blocks, other) }
     }
 
     if not is_blank[cell] or is_covered[cell] { continue }
     block = widen(layout, is_blank, cell)
     for inside in block.cells(layout) {
       invariant is_covered.size == is_blank.size
-      invariant every other in 0..is_blank.size {
-        if is_covered[other] {
-          is_in_any(layout, blocks, other) or block.includes(layout.position(other))
-        }
-      }
 
       is_covered[inside] = true
     }
@@ -65,16 +59,12 @@ fn widen(layout: Layout, is_blank: [Bool], start: Size) -> Block {
   var block = Block.at(layout.position(start))
   prove every cell in 0..layout.cell_count {
     if block.includes(layout.position(cell)) { cell == start }
-  } by {
-    prove layout.position(cell) == layout.position(start)
   }
 
   for is_last_pass in [false, true] {
     invariant is_blank_block(layout, is_blank, block) and block.includes(layout.position(start))
 
     for at, axis in layout.axes {
-      invariant is_blank_block(layout, is_blank, block) and block.includes(layout.position(start))
-
       labels = blank_labels(layout, is_blank, block, at)
       spec before = block
       prove labels.has(layout.position(start)[at])

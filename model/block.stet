@@ -80,7 +80,6 @@ pub fn Block.cells(self, layout: Layout) -> List<Size> {
       }
     }
 
-    prove if fits { layout.axes[..axis + 1][..axis] == layout.axes[..axis] }
     cells = with_axis(cells, choice, layout.axes[axis].labels.size)
   }
 
@@ -94,9 +93,7 @@ fn with_axis(cells: [Size], choice: Choice, label_count: Size) -> List<Size> {
   claim if fits { are_extended(result, cells, choice, label_count) }
 
   var longer = List<Size>()
-  for at, cell in cells {
-    invariant if fits { are_extended(longer, cells[..at], choice, label_count) }
-
+  for cell in cells {
     spec before = longer
     match choice {
       :all => for label in 0..label_count {

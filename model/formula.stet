@@ -95,7 +95,6 @@ pub fn Formula.amount(self, position: [Size]) -> Int? {
   if @flat_amount(position) is some(amount) { return amount }
   value = combine(@kind, @base, @adjustments_at(position))
   spec numbers = [@base] + @label_numbers(position) + numbers_over(@blocks, position)
-  prove is_value_of(value, @kind, numbers)
   proof equal_fractions_round_alike(
     @rounding,
     value.numerator.value(),
@@ -110,9 +109,7 @@ pub fn Formula.amount(self, position: [Size]) -> Int? {
 fn Formula.flat_amount(self, position: [Size]) -> Int? {
   claim result == flat_over(@blocks, position)
 
-  for at, rule in reverse @blocks {
-    invariant flat_over(@blocks, position) == flat_over(@blocks[..at], position)
-
+  for rule in reverse @blocks {
     if rule.effect is :flat(amount) and rule.block.has(position) { return amount }
   }
 
@@ -123,9 +120,7 @@ fn Formula.adjustments_at(self, position: [Size]) -> List<Number> {
   claim result == @label_numbers(position) + numbers_over(@blocks, position)
 
   var numbers = List.filled_by(@adjustments.size, axis => @adjustments[axis][position[axis]])
-  for at, rule in @blocks {
-    invariant numbers == @label_numbers(position) + numbers_over(@blocks[..at], position)
-
+  for rule in @blocks {
     if rule.effect is :adjust(number) and rule.block.has(position) { numbers.push(number) }
   }
 
@@ -146,7 +141,6 @@ fn combine(kind: Kind, base: Number, adjustments: [Number]) -> Fraction {
     }
 
     proof one_more_number(before, value, kind, [base] + adjustments[..at], number)
-    prove [base] + adjustments[..at + 1] == [base] + adjustments[..at] + [number]
   }
 
   value

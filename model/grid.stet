@@ -114,7 +114,6 @@ pub fn Grid.from_rows(
     if are_axes_for(axes, axis_names, rows) { identical(axes, found) }
   }
 
-  prove found.map(axis => axis.name) == axis_names
   layout = Layout.new(found)
 
   if layout.cell_count > max_cells { fail GridError.over_max_cells(max_cells) }
@@ -122,7 +121,6 @@ pub fn Grid.from_rows(
   var amounts = List<Int?>.filled(layout.cell_count, none)
   var is_given = List.filled(layout.cell_count, false)
   for done, row in rows {
-    invariant amounts.size == layout.cell_count and is_given.size == layout.cell_count
     invariant has_just_rows(layout.axes, amounts, rows[..done]) and rows_agree(rows[..done])
     invariant every cell, has_row in is_given {
       has_row == has_row_for(layout.axes, rows[..done], cell)
@@ -132,13 +130,9 @@ pub fn Grid.from_rows(
     for at, index in indexes {
       invariant cell_named(layout.axes[..at], row.labels[..at]) == cell
 
-      prove layout.axes[..at + 1][..at] == layout.axes[..at]
-        and row.labels[..at + 1][..at] == row.labels[..at]
-      prove index.get(row.labels[at]) == layout.axes[at].labels.find(row.labels[at])
       cell = cell * index.size + (index.get(row.labels[at]) else panic("every label was indexed"))
     }
 
-    prove cell_named(layout.axes, row.labels) == cell
     prove every other in rows {
       (cell_named(layout.axes, other.labels) == cell) == (other.labels == row.labels)
     } by {
@@ -166,24 +160,16 @@ fn index_labels(axis_count: Size, rows: [Row]) -> List<Map<Text, Size>> {
 
   var indexes = List.filled(axis_count, Map<Text, Size>())
   for row_index, row in rows {
-    invariant indexes.size == axis_count
-    invariant every earlier in rows[..row_index] { earlier.labels.size == axis_count }
     invariant every axis, index in indexes { numbers(index, labels_in(rows[..row_index], axis)) }
 
-    prove rows[..row_index + 1][..row_index] == rows[..row_index]
     if row.labels.size != axis_count {
       count = Mismatch { needed: axis_count, given: row.labels.size }
       fail GridError.wrong_label_count(row_index, count)
     }
 
     for at, label in row.labels {
-      invariant indexes.size == axis_count
       invariant every axis in 0..at {
         numbers(indexes[axis], labels_in(rows[..row_index + 1], axis))
-      }
-
-      invariant every axis in at..axis_count {
-        numbers(indexes[axis], labels_in(rows[..row_index], axis))
       }
 
       if not indexes[at].has(label) { indexes[at][label] = indexes[at].size }

@@ -61,7 +61,6 @@ pub fn Layout.new(take axes: List<Axis>) -> Layout fails GridError {
   var cell_count: Size = 1
   for at, axis in axes {
     invariant cell_count == count_of(axes[..at]) and is_countable(axes[..at])
-    invariant every earlier in axes[..at] { is_distinct(earlier.labels) }
 
     if first_repeat(axis.labels) is some(label) { fail GridError.repeated_label(axis.name, label) }
 
@@ -83,7 +82,6 @@ fn first_repeat(names: [Text]) -> Text? {
 
   var seen = Set<Text>()
   for at, name in names {
-    invariant is_distinct(names[..at])
     invariant every other: Text { seen.has(other) == names[..at].has(other) }
 
     if seen.has(name) { return name }
@@ -101,15 +99,11 @@ pub fn Layout.position(self, cell: Size) -> List<Size> {
   var position = List<Size>.filled(@axes.size, 0), rest = cell
   for at, axis in reverse @axes {
     invariant position.size == @axes.size and 0 <= rest < count_of(@axes[..at])
-    invariant is_position(@axes[at..], position[at..])
     invariant cell == rest * count_of(@axes[at..]) + cell_at(@axes[at..], position[at..])
 
-    spec later = position[at + 1..]
     position[at] = rest % axis.labels.size
     rest /= axis.labels.size
     proof first_axis(@axes[at..], position[at..])
-    prove @axes[at..][1..] == @axes[at + 1..] and position[at..][1..] == later
-    prove @axes[..at + 1][..at] == @axes[..at]
   }
 
   position
@@ -120,11 +114,7 @@ pub fn Layout.stride(self, axis: Size) -> Size {
   claim result == count_of(@axes[axis + 1..])
 
   var stride: Size = 1
-  for at, later in @axes[axis + 1..] {
-    invariant stride == count_of(@axes[axis + 1..][..at])
-
-    stride *= later.labels.size
-  }
+  for later in @axes[axis + 1..] { stride *= later.labels.size }
 
   stride
 }
@@ -160,10 +150,10 @@ pub fn Layout.find(self, labels: [Text]) -> Size? {
   if labels.size != @axes.size { return none }
   var cell: Size = 0
   for at, axis in @axes {
+    // `cell` is the cell in a grid of just the axes so far.
     invariant cell_named(@axes[..at], labels[..at]) == cell
 
     proof unknown_label(@axes, labels, at)
-    prove @axes[..at + 1][..at] == @axes[..at] and labels[..at + 1][..at] == labels[..at]
     cell = cell * axis.labels.size + (try axis.labels.find(labels[at]))
   }
 

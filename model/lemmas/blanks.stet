@@ -72,9 +72,5 @@ proof fn stays_blank(layout: Layout, is_blank: [Bool], before: Block, after: Blo
 
   prove every cell in 0..layout.cell_count {
     if after.includes(layout.position(cell)) { is_blank.get(cell) == true }
-  } by {
-    prove is_in_line(before, at, layout.position(cell))
-    prove after.choices[at].includes(layout.position(cell)[at])
-    cases after.choices[at] == before.choices[at]
   }
 }

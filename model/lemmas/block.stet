@@ -38,10 +38,5 @@ proof fn has_cell_at(choices: [Choice], axes: [Axis], position: [Size]) {
     == every at, label in position { choices[at].includes(label) }
 
   last = axes.size - 1
-  if last >= 0 {
-    has_cell_at(choices, axes[..last], position[..last])
-    count = axes[last].labels.size
-    prove cell_at(axes, position) / count == cell_at(axes[..last], position[..last])
-    prove cell_at(axes, position) % count == position[last]
-  }
+  if last >= 0 { has_cell_at(choices, axes[..last], position[..last]) }
 }

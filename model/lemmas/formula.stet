@@ -22,11 +22,8 @@ proof fn one_more_number(
 
   if kind == :additive {
     power_of_sum(10, 18 - number.places, number.places)
-    prove numerator_of(kind, numbers + [number])
-      == numerator_of(kind, numbers) + number.digits * 10.power(18 - number.places)
   } else {
     power_of_sum(10, numbers.sum(other => other.places), number.places)
-    prove numerator_of(kind, numbers + [number]) == numerator_of(kind, numbers) * number.digits
     prove denominator_of(kind, numbers + [number])
       == denominator_of(kind, numbers) * 10.power(number.places)
   }

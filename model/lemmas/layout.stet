@@ -9,11 +9,7 @@ pub proof fn first_axis(axes: [Axis], position: [Size]) {
     == position[0] * count_of(axes[1..]) + cell_at(axes[1..], position[1..])
 
   last = axes.size - 1
-  if last > 0 {
-    first_axis(axes[..last], position[..last])
-    prove axes[..last][1..] == axes[1..][..last - 1]
-      and position[..last][1..] == position[1..][..last - 1]
-  }
+  if last > 0 { first_axis(axes[..last], position[..last]) }
 }
 
 // Every position has a cell.
@@ -34,11 +30,7 @@ pub proof fn cells_differ(axes: [Axis], one: [Size], other: [Size]) {
   claim one == other
 
   last = axes.size - 1
-  if last >= 0 {
-    prove one[last] == other[last]
-      and cell_at(axes[..last], one[..last]) == cell_at(axes[..last], other[..last])
-    cells_differ(axes[..last], one[..last], other[..last])
-  }
+  if last >= 0 { cells_differ(axes[..last], one[..last], other[..last]) }
 }
 
 // A position's labels name its cell, and no other labels do.
@@ -51,11 +43,6 @@ pub proof fn named_by_its_labels(axes: [Axis], position: [Size], labels: [Text])
   last = axes.size - 1
   if last >= 0 and labels.size == axes.size {
     named_by_its_labels(axes[..last], position[..last], labels[..last])
-    prove (axes[last].labels.find(labels[last]) == position[last])
-      == (axes[last].labels[position[last]] == labels[last])
-    prove are_labels_at(axes, position, labels)
-      == (are_labels_at(axes[..last], position[..last], labels[..last])
-        and axes[last].labels[position[last]] == labels[last])
   }
 }
 
@@ -99,11 +86,5 @@ proof fn with_label(axes: [Axis], position: [Size], at: Size, label: Size) {
     == cell_at(axes, position) + (label - position[at]) * count_of(axes[at + 1..])
 
   last = axes.size - 1
-  if at < last {
-    with_label(axes[..last], position[..last], at, label)
-    prove position.with_item_at(at, label)[..last] == position[..last].with_item_at(at, label)
-    prove axes[at + 1..][..last - at - 1] == axes[..last][at + 1..]
-  } else {
-    prove position.with_item_at(at, label)[..last] == position[..last]
-  }
+  if at < last { with_label(axes[..last], position[..last], at, label) }
 }
