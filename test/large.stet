@@ -1,5 +1,5 @@
 // Explains large grids with the built package.
-import gridformula { Grid, Rounding, explain }
+import gridformula { Grid, Rounding, Row, explain }
 import random
 import ../tests/planted { Plan, plant }
 
@@ -26,6 +26,25 @@ fn survives_noise() -> Bool {
   is_explained("noise", noise, [], noise.size())
 }
 
+// A real price list comes as rows in any order, and has none for its blanks.
+fn is_read_from_rows(plan: Plan) -> Bool {
+  planted = plant(plan, 1).grid
+  var rows = List<Row>(), rng = random.new(1)
+  for cell, amount in planted.amounts {
+    if amount is not none {
+      rows.push(Row { labels: planted.layout.labels(cell), amount })
+    }
+  }
+
+  rng.shuffle(edit rows)
+  grid = Grid.from_rows(planted.layout.axes.map(axis => axis.name), rows)
+  Console.print("{rows.size} rows made {grid.amounts.size} cells")
+  grid.size() == rows.size
+    and rows.all(
+      row => grid.layout.find(row.labels) is some(cell) and grid.amounts[cell] == row.amount
+    )
+}
+
 fn main() -> u8 {
   plan = Plan {
     sizes: [500, 500],
@@ -41,6 +60,7 @@ fn main() -> u8 {
     is_recovered(Plan { ..plan, sizes: [10, 10, 10, 10, 10], kind: :additive }),
     is_recovered(Plan { ..plan, sizes: [10_000, 8], block_count: 0, is_untidy: true }),
     survives_noise(),
+    is_read_from_rows(Plan { ..plan, sizes: [100, 50, 50] }),
   ]
 
   if results.all(has_passed => has_passed) { 0 } else { 1 }

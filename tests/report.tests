@@ -39,6 +39,11 @@ test "a grid that comes back is written a cell to a line" {
   expect "{explain(grid_of([1, 2], [5, none]))}" == "a0 / b0: 5\na0 / b1: blank"
 }
 
+test "a grid that comes back is written in whole units" {
+  grid = Grid(grid_of([2], [0, 0]).layout.axes, [-5, 1250], places: 2)
+  expect "{explain(grid)}" == "a0: -0.05\na1: 12.50"
+}
+
 test "a name is quoted only if it could be misread" {
   labels: List<Text> = ["Sat or Sun", "Leeds, UK", "a\nb", "", "1,000", "10 - 20 kg", `12" N/A`]
   grid = Grid([Axis { name: "A", labels }], [1, 20, 300, 4000, 55, 666, 7777])
