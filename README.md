@@ -62,21 +62,33 @@ Making a grid fails with a `GridError` if names repeat, counts don't match or ro
 
 ## What to expect
 - The search is a heuristic, so shorter rules may exist. That's likeliest on a small grid with several overlapping blocks.
+- A real rule for just a few cells, or for a few scattered along one row, looks like hand edits. Its cells may be listed as exceptions.
 - It explains as many cells as it can. So an edit of a single rounding step can go unnoticed, if slightly different numbers would give it too, and a label with only one or two amounts can't show which is wrong.
 - The search uses floats, so it stops finding patterns in amounts of more than about 13 digits. The result is still exact.
 - A few thousand cells take a fraction of a second. A million took 2 to 25 seconds on one core, and over a minute when ten thousand of them were off by a single step.
 
 ## What's proved
 These hold for every call that returns, whatever the search proposes:
-- Working the result out again gives the grid that you supplied, with every amount exact and the same cells blank.
-- A cell is an exception exactly when the formula misses its amount. The exception has that amount and the formula's, and `exceptions()` lists it.
-- You get rules only if their `size()` is less than the grid's. Otherwise you get the grid unchanged.
-- A rounded amount has the ending that was asked for, and is less than a step from the value that was rounded.
+- **Your amounts come back.** Working the result out again gives the grid that you supplied, with every amount exact and the same cells blank. If you started from rows, looking up a row's labels gives that row's amount, and any other labels give nothing.
+- **Good input is accepted.** `Grid.from_rows` refuses only a repeated axis name, a row with the wrong number of labels, rows that disagree, or too many cells. `Grid(…)` refuses only a repeated name or label, the wrong number of amounts, or too many cells. Both always refuse those.
+- **Cells match their labels.** They're numbered with the last axis changing fastest, and `layout.find` gives the one cell that has some labels, or none if there isn't one.
+- **The formula is its numbers.** A cell's amount is that of the last flat block over it. If there's none, it's the exact sum or product of the base, its labels' adjustments and its blocks' adjustments, rounded once.
+- **Each rounding mode picks the right amount,** with the step and ending in `rules.formula.rounding`, at ties and below zero too.
+- **A cell is an exception exactly when the formula misses its amount.** The exception has the cell's labels, that amount and the formula's, and `exceptions()` lists it.
+- **The blank blocks have exactly the blank cells,** on a grid of any shape.
+- **You get rules only if their `size()` is less than the grid's.** Otherwise you get the grid unchanged.
+
+The proofs stop at the values that you're given, and say nothing about the printed text. They don't say that rules are ever found, or that a call doesn't panic. They rely on the claims of Stet's own libraries, such as its big integers. The laws that span several calls are in proved.stet.
 
 ## What's only tested
-- That the formula's amount is what you'd get from its numbers by hand, against a separate calculation.
-- That the search is good: on grids made from known formulas, blocks and edits, its rules are as short as those.
-- That `explain` doesn't panic, on generated and extreme grids.
-- How sizes are counted, matching cells to their labels, reading rows, the blank blocks, the hints and the printed text.
+- That the printed rules give the grid back. A separate reader works every cell out from the text alone, for found and generated formulas, every rounding mode, overlapping blocks and awkward names.
+- That sizes are counted as NOTES.md says, against the entries in the printed text.
+- That the search is good. On grids made from known formulas, its rules are as short as those. Its exceptions are just the planted edits, for both kinds of formula, among blanks, and among blocks that are at least three labels wide. With thinner blocks, the test is only that no edit is hidden. These use fixed seeds, and the search does worse on a few others.
+- That the rounding is one that you offered, or the plain one.
+- That nothing panics, on generated and extreme grids.
+- Which `GridError` you get, the order of the exceptions, the hints, and the text of a grid that comes back.
 
-The types are in model/, and the search is in search/, starting from search.stet.
+## What's checked at run time
+A call panics if you pass it a cell's number that's outside the grid, or if `Formula.amount` needs an adjustment that the formula doesn't have.
+
+The types are in model/, with their lemmas in model/lemmas/, and the search is in search/, starting from search.stet.

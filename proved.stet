@@ -1,7 +1,7 @@
 // Laws about several calls. This file is only here for their proofs, and users can't import it.
-import ./gridformula { Block, Description, Exception, Formula, Grid, Rounding, Row, explain }
+import ./gridformula { Block, Description, Grid, Rounding, Row, explain }
 import ./model/layout {
-  Axis, are_labels_at, cell_at, cell_is_in_range, cell_named, cells_differ, is_position,
+  are_labels_at, cell_at, cell_is_in_range, cell_named, cells_differ, is_position,
   same_cell_same_labels,
 }
 
@@ -38,8 +38,8 @@ pub fn look_up(axis_names: [Text], rows: [Row], roundings: [Rounding], labels: [
 }
 
 // Work any cell out by hand, and you get its amount, unless it's an exception. Then you get what
-// the exception says was expected, and not the amount. Unlike the claims on `explain`, this doesn't
-// go through `Formula.amount` or `Layout.position`.
+// the exception says was expected, and not the amount. Unlike the claims on `explain`, this claim
+// doesn't go through `Formula.amount` or `Layout.position`.
 pub fn by_hand(grid: Grid, roundings: [Rounding], position: [Size]) -> Description {
   proved require is_position(grid.layout.axes, position)
 
