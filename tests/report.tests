@@ -57,3 +57,15 @@ test "a name is quoted only if it could be misread" {
     12" N/A: 7777
     """
 }
+
+test "a name with a hidden character is quoted, and the character is spelled out" {
+  labels: List<Text> = ["Leeds", "Leeds\u{a0}", "\u{feff}Leeds", "a\u{2028}b", "\u{202e}York"]
+  grid = Grid([Axis { name: "A", labels }], [1, 20, 300, 4000, 55])
+  expect "{explain(grid)}" == """
+    Leeds: 1
+    "Leeds\\u00a0": 20
+    "\\ufeffLeeds": 300
+    "a\\u2028b": 4000
+    "\\u202eYork": 55
+    """
+}
