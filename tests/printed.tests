@@ -4,6 +4,8 @@ import gridformula {
   Axis, Block, BlockRule, Choice, Description, Effect, Formula, Grid, Kind, Number, Places,
   Rounding,
 }
+import json
+import unicode
 import ../model/rules { complete }
 import ./helpers { expect_readable, grid_of }
 
@@ -149,4 +151,36 @@ test "names that look like the words around them can't be misread" {
       }
     }
   }
+}
+
+// Returns a label as it's printed.
+fn printed(label: Str) -> Text {
+  "{Description.original(Grid([Axis { name: "A", labels: [label] }], [7]))}".trim_suffix(": 7")
+}
+
+fn is_unseen(c: Char) -> Bool { c.is_space() or unicode.category(c) == :format }
+
+// These ranges have every space, control and mark of direction.
+test "no character can hide in a name, or disturb the line that it's on" {
+  (first, end) = each((0, 0x3100), (0xfe00, 0x1_0000), (0xe_0000, 0xe_0100))
+  for code in first..end {
+    c = Char.of(u32(code)) else panic("these are all characters")
+    for name in ["{c}", "Sat{c}", "{c}Sat", "Sat{c}or{c}Sun"] {
+      text = printed(name)
+      expect not text.char_list().any(it => it.is_unsafe_to_print())
+      if text.starts_with(`"`) {
+        expect json.try_decode<Text>(text) == name
+        expect not text.char_list().any(it => it != ' ' and is_unseen(it))
+      } else {
+        expect text == name and unicode.trim_where(text, is_unseen) == text
+        expect not unicode.words(text).has("or")
+      }
+    }
+  }
+}
+
+test "ordinary names in any script are printed as they are" {
+  name =
+    each("Zürich", "東京", "ירושלים", "10\u{a0}kg", "1\u{202f}000", "می\u{200c}رود", "❤\u{fe0f}")
+  expect printed(name) == name
 }
