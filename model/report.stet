@@ -1,5 +1,6 @@
 // Writes rules and grids out for people, with a line for each rule or cell.
 import json
+import unicode
 import ./block { Block }
 import ./formula { Kind }
 import ./grid { Grid }
@@ -51,18 +52,46 @@ const separators: List<Text> = [", ", ": ", " / ", " or ", " is ", ` "`]
 
 // Quotes a name that could be misread. The label `Sat or Sun` would otherwise pass for two.
 fn name_text(name: Str) -> Text {
-  spaced = " {name} "
-  is_plain = not name.is_empty()
-    and name == name.trim()
-    and not name.has_controls()
+  var as_seen = ""
+  for c in name.chars {
+    if not unicode.is_printable(c) and not is_gap(c) { return quoted(name) }
+    as_seen.push_char(if is_gap(c) { ' ' } else { c })
+  }
+
+  spaced = " {as_seen} "
+  is_plain = not as_seen.is_empty()
+    and as_seen == as_seen.trim()
     and not separators.any(separator => spaced.contains(separator))
 
-  if is_plain { name } else { json.quote(name) }
+  if is_plain { name } else { quoted(name) }
+}
+
+// Any kind of space, or one of the joiners that some scripts spell with. Like a plain space, these
+// are harmless inside a name, but can't be seen at its edge.
+fn is_gap(c: Char) -> Bool {
+  unicode.category(c) == :space_separator or c is '\u{200c}' | '\u{200d}'
+}
+
+// A JSON string, with an escape for each character that can't be seen.
+fn quoted(name: Str) -> Text {
+  var text = ""
+  for c in json.quote(name).chars {
+    if unicode.is_printable(c) { text.push_char(c) } else { text.add(escape(Int(c))) }
+  }
+
+  text
+}
+
+// JSON writes a character beyond 16 bits as two halves.
+fn escape(code: Int) -> Text {
+  if code < 0x1_0000 { return "\\u{code.hex(4)}" }
+  (high, low) = (0xd800 + (code - 0x1_0000) / 0x400, 0xdc00 + code % 0x400)
+  "\\u{high.hex(4)}\\u{low.hex(4)}"
 }
 
 // An axis's line mustn't start as one of the other kinds does.
 fn heading_text(name: Str) -> Text {
-  if name is "Base" | "Everywhere" | "Exception" { json.quote(name) } else { name_text(name) }
+  if name is "Base" | "Everywhere" | "Exception" { quoted(name) } else { name_text(name) }
 }
 
 fn cell_text(labels: [Text]) -> Text { labels.map(label => name_text(label)).join(" / ") }
