@@ -51,6 +51,14 @@ test "a grid of debts has a negative base" {
   expect numbers_of(rules) == "-400 | 1 1.5 2.5 | 1 1.25 1.5 2"
 }
 
+test "in a grid of debts, a label with no amounts has no factor" {
+  rules = rules_for(table_of(5, 4, (a, b) => {
+    if a == 4 { none } else { [-400, -400, -600, -1000][a] * [4, 5, 6, 8][b] / 4 }
+  }))
+
+  expect numbers_of(rules) == "-400 | 1 1 1.5 2.5 1 | 1 1.25 1.5 2"
+}
+
 test "a label that's free has a factor of 0" {
   rules = rules_for(table_of(4, 5, (a, b) => [0, 400, 600, 1000][a] * [4, 5, 0, 6, 8][b] / 4))
   expect numbers_of(rules) == "400 | 0 1 1.5 2.5 | 1 1.25 0 1.5 2"
