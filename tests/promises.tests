@@ -114,6 +114,26 @@ test "axes with one label, and labels with no amounts, change nothing" {
   expect rules.size() == 1 + 2 + 4
 }
 
+type Factor = Int where -3 <= it <= 3
+type Place = Int where 0 <= it <= 4
+
+test "a label with no amounts has no adjustment and costs nothing, whatever the signs" (
+  kind: Kind,
+  down: [Factor; 4],
+  across: [Factor; 5],
+  place: Place,
+) {
+  amounts = List<Int?>.filled_by(20, at => {
+    (a, b) = (down[at / 5], across[at % 5])
+    if kind == :additive { 100 * a + 10 * b } else { 100 * a * b }
+  })
+
+  blanks = List<Int?>.filled(5, none)
+  rules = rules_for(grid_of([5, 5], amounts[..5 * place] + blanks + amounts[5 * place..]))
+  expect rules.formula.kind.is_neutral(rules.formula.adjustments[0][place])
+  expect rules.size() == rules_for(grid_of([4, 5], amounts)).size()
+}
+
 test "a formula that leaves few distinct remainders is found on a larger grid" {
   rounding = Rounding { step: 10, mode: :floor }
   rules = rules_for(
