@@ -66,12 +66,14 @@ pub fn Draft.finish(self, problem: Problem) -> Draft {
 }
 
 pub fn Draft.formula(self, problem: Problem, style: Style) -> Formula? {
-  problem.formula(@patches, try tidy(problem, problem.system(@patches), @values, style))
+  system = problem.system(@patches)
+  problem.formula(@patches, system, try tidy(problem, system, @values, style))
 }
 
 // A formula from a loose fit.
 pub fn Draft.guess(self, problem: Problem) -> Formula? {
-  problem.formula(@patches, try guess_outright(problem, problem.system(@patches), @values))
+  system = problem.system(@patches)
+  problem.formula(@patches, system, try guess_outright(problem, system, @values))
 }
 
 // Takes turns at finding patches for the adjustments, and adjustments for the patches.

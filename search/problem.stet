@@ -102,8 +102,8 @@ pub fn Problem.flat_hits(self, patches: [Patch]) -> Int {
   hits
 }
 
-// Makes a formula from a number for each term.
-pub fn Problem.formula(self, patches: [Patch], numbers: [Number]) -> Formula {
+// Makes a formula from a number for each term of a system.
+pub fn Problem.formula(self, patches: [Patch], system: System, numbers: [Number]) -> Formula {
   var blocks = List<BlockRule>()
   for at, patch in patches {
     number = numbers[@term_count + at]
@@ -114,6 +114,14 @@ pub fn Problem.formula(self, patches: [Patch], numbers: [Number]) -> Formula {
   adjustments = @label_terms.map(terms => terms.map(term => numbers[term]))
   base = numbers[base_term]
   var formula = Formula { kind: @kind, base, adjustments, blocks, rounding: @rounding }
-  if @kind == :multiplicative { @signs.apply(edit formula) }
+  if @kind == :multiplicative { @signs.apply(edit formula, @fitted_labels(system)) }
   formula
+}
+
+// Returns the labels of each axis that are in some row of a system.
+fn Problem.fitted_labels(self, system: System) -> List<List<Size>> {
+  @label_terms.map(terms => {
+    labels = List<Size>.filled_by(terms.size, label => label)
+    labels.filter(label => not system.rows_of[terms[label]].is_empty())
+  })
 }

@@ -54,17 +54,18 @@ fn Signs.flip_labels(edit self, grid: Grid, axis: Size) -> Bool {
   votes.any(total => total > 0)
 }
 
-// Gives the factors their signs. Where an axis would have more factors of -1 than of 1, the base
-// takes the sign instead.
-pub fn Signs.apply(self, edit formula: Formula) {
+// Gives a sign to the factors of the `fitted` labels of each axis, and leaves the others neutral.
+// Where an axis would have more factors of -1 than of 1, the base takes the sign instead.
+pub fn Signs.apply(self, edit formula: Formula, fitted: [List<Size>]) {
   for axis, edit factors in formula.adjustments {
-    for label, edit factor in factors {
-      if @is_negative_label[axis][label] { factor.digits = -factor.digits }
+    labels = fitted[axis]
+    for label in labels {
+      if @is_negative_label[axis][label] { factors[label].digits = -factors[label].digits }
     }
 
-    ones = factors.count(factor => factor == Number { digits: 1 })
-    if factors.count(factor => factor == Number { digits: -1 }) > ones {
-      for edit factor in factors { factor.digits = -factor.digits }
+    ones = labels.count(label => factors[label] == Number { digits: 1 })
+    if labels.count(label => factors[label] == Number { digits: -1 }) > ones {
+      for label in labels { factors[label].digits = -factors[label].digits }
       formula.base.digits = -formula.base.digits
     }
   }
