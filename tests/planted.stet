@@ -37,10 +37,13 @@ pub fn plant(plan: Plan, seed: Int) -> Planted {
   formula = random_formula(plan, edit rng)
   var amounts = List<Int?>(), edited = List<Size>()
   for cell in 0..layout.cell_count {
-    amount = formula.amount(layout.position(cell)) else panic("planted amounts are small")
     if rng.chance(plan.blank_share) {
       amounts.push(none)
-    } else if rng.chance(plan.edit_share) {
+      continue
+    }
+
+    amount = formula.amount(layout.position(cell)) else panic("planted amounts are small")
+    if rng.chance(plan.edit_share) {
       amounts.push(edit_by_hand(plan, amount, edit rng))
       edited.push(cell)
     } else {
