@@ -58,7 +58,7 @@ pub fn Draft.finish(self, problem: Problem) -> Draft {
   draft = fit(problem, @patches, problem.system(@patches), @values, :exact)
 
   // With half of the cells missed, a loose fit was only loosely fitting noise.
-  if draft.cost() >= problem.grid.size() {
+  if draft.cost() >= problem.items.count() {
     draft
   } else {
     draft.with_better_patches(problem, :exact)
@@ -124,5 +124,5 @@ fn fit(
   }
 
   met = rows_within(system, values, stage.slack).size + problem.flat_hits(patches)
-  Draft { patches, values, miss_count: problem.grid.size() - met }
+  Draft { patches, values, miss_count: problem.items.count() - met }
 }

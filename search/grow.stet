@@ -1,28 +1,29 @@
 // Grows a block from a start, to take in the cells that a rule would help and avoid the rest.
 import ../model/block { Block, Choice }
-import ../model/layout { Layout }
 import ../model/rules { exception_size }
+import ./items { Items }
 
 // `saving` is the number of entries that a rule for the block would save, and may be negative.
-// `work` is the number of cells that were looked at.
+// `work` is the number of items and labels that were looked at.
 pub data Grown { block: Block, saving: Int, work: Int }
 
 const max_rounds = 4
 
-// `gain` says how many exceptions the rule removes at a cell: 1, 0 or -1. One axis at a time gets
+// `gain` says how many exceptions the rule removes at an item: 1, 0 or -1. One axis at a time gets
 // the best labels for the others' choices, until nothing improves.
-pub fn grow(layout: Layout, take start: Block, gain: fn(Size) -> Int) -> Grown {
+pub fn grow(items: Items, take start: Block, gain: fn(Size) -> Int) -> Grown {
   var block = start, saving = Int.min_value(), work = 0
   for _ in 0..max_rounds {
     saving_before = saving
-    for at, axis in layout.axes {
-      stride = layout.stride(at)
-      block.choices[at] = :only([0])
-      var savings = List.filled(axis.labels.size, 0)
-      for first in block.cells(layout) {
-        for label, edit total in savings { total += exception_size * gain(first + label * stride) }
-        work += savings.size
+    for at, label_count in items.label_counts {
+      block.choices[at] = :all
+      across = items.within(block)
+      var savings = List.filled(label_count, 0)
+      for item in across {
+        savings[items.label(item, at)] += exception_size * gain(item)
       }
+
+      work += max(across.size, label_count)
 
       (choice, total) = best_choice(savings)
       block.choices[at] = choice
@@ -32,7 +33,7 @@ pub fn grow(layout: Layout, take start: Block, gain: fn(Size) -> Int) -> Grown {
     if saving <= max(saving_before, 0) { break }
   }
 
-  if saving > 0 and is_coincidence(layout, block, (saving + block.size()) / exception_size) {
+  if saving > 0 and is_coincidence(items, block, (saving + block.size()) / exception_size) {
     saving = 0
   }
 
@@ -42,10 +43,10 @@ pub fn grow(layout: Layout, take start: Block, gain: fn(Size) -> Int) -> Grown {
 // In a large grid, a few mistakes of the same size are bound to share a row. A rule for them would
 // save an entry or two, and hide them. So a block has to mend more cells than it names labels, or
 // else as many as a quarter of each axis that it names.
-fn is_coincidence(layout: Layout, block: Block, mended: Int) -> Bool {
+fn is_coincidence(items: Items, block: Block, mended: Int) -> Bool {
   if mended > block.named_count() { return false }
   for at, choice in block.choices {
-    if choice != :all and 4 * mended < layout.axes[at].labels.size { return true }
+    if choice != :all and 4 * mended < items.label_counts[at] { return true }
   }
 
   false

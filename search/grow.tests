@@ -1,11 +1,12 @@
-import ../model/layout { Axis }
+import ../model/grid { Grid }
+import ../model/layout { Axis, Layout }
 
 // In a picture, a rule helps at a +, does harm at a -, and makes no difference at a dot.
 fn grow_in(picture: [Text], start: [Size]) -> Grown {
   down = Axis { name: "down", labels: List.filled_by(picture.size, label => "{label}") }
   across = Axis { name: "across", labels: List.filled_by(picture[0].size, label => "{label}") }
   marks = picture.join("")
-  grow(Layout([down, across]), Block.at(start), cell => {
+  grow(Items(Grid([down, across], List.filled(marks.size, some(0)))), Block.at(start), cell => {
     Int(marks[cell] == '+') - Int(marks[cell] == '-')
   })
 }

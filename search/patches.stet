@@ -1,6 +1,6 @@
 // Finds rules for whole blocks, among the cells that the labels' adjustments miss.
 import random
-import ../model/block { Block, Choice }
+import ../model/block { Block }
 import ./grow { Grown, grow }
 import ./problem { Change, Patch, Problem }
 import ./rough_fit { most_covered }
@@ -9,10 +9,9 @@ import ./rough_fit { most_covered }
 // to mend any missed cell that it brings within this many widths of its target.
 const seed_slack = 0.5
 
-// What the formula gives for each cell, as patches are put on and taken off.
+// What the formula gives for each item, as patches are put on and taken off.
 type Canvas {
   problem: read Problem,
-  amount_count: Size,
   values: List<F64>,
   sums: List<F64>,
   flats: List<Int?>,
@@ -20,7 +19,7 @@ type Canvas {
   // A cell that's within this many widths of its target counts as met.
   slack: F64,
 
-  // The number of cells that have been looked at.
+  // The number of items that have been looked at.
   work: Int = 0,
 }
 
@@ -33,8 +32,7 @@ pub fn find_patches(
   slack: F64,
 ) -> List<Patch> {
   flats = List<Int?>.filled(problem.targets.size, none)
-  (amount_count, sums) = (problem.grid.size(), problem.label_sums(values))
-  var canvas = Canvas { problem, amount_count, values, sums, flats, slack }
+  var canvas = Canvas { problem, values, sums: problem.label_sums(values), flats, slack }
   for patch in current { canvas.shift(patch, 1.0) }
 
   var patches = List<Patch>()
@@ -54,13 +52,13 @@ pub fn find_patches(
   patches
 }
 
-// How many cells one pass may look at. On a grid without a pattern, it would otherwise take time
+// How many items one pass may look at. On a grid without a pattern, it would otherwise take time
 // that grows with the square of the size.
 fn Canvas.allowance(self) -> Int { 2_000_000 + 24 * @sums.size }
 
 fn Canvas.shift(edit self, patch: Patch, sign: F64) {
   :shift(distance) = patch.change else return
-  for cell in patch.block.cells(@problem.grid.layout) { @sums[cell] += sign * distance }
+  for item in @problem.items.within(patch.block) { @sums[item] += sign * distance }
 }
 
 fn Canvas.add_if_useful(edit self, start: Patch, edit patches: List<Patch>) {
@@ -69,11 +67,11 @@ fn Canvas.add_if_useful(edit self, start: Patch, edit patches: List<Patch>) {
   match patch.change {
     :flat(amount) => {
       // It goes beneath the other flat patches, unless it's better than they are where they meet.
-      cells = patch.block.cells(@problem.grid.layout)
-      shared_cells = cells.filter(cell => @flats[cell] is not none)
-      is_on_top = shared_cells.sum(cell => @gain(cell, patch.change)) >= 0
-      for cell in cells {
-        if is_on_top or @flats[cell] is none { @flats[cell] = amount }
+      items = @problem.items.within(patch.block)
+      shared_items = items.filter(item => @flats[item] is not none)
+      is_on_top = shared_items.sum(item => @gain(item, patch.change)) >= 0
+      for item in items {
+        if is_on_top or @flats[item] is none { @flats[item] = amount }
       }
 
       patches.insert(if is_on_top { patches.size } else { 0 }, patch)
@@ -100,24 +98,28 @@ fn Canvas.move_into_labels(edit self, block: Block, distance: F64) -> Bool {
 // it's the label's other cells that look wrong. This adds such labels to the block, and takes the
 // shift back out of their adjustments.
 fn Canvas.reclaim(edit self, take block: Block, distance: F64) -> Block {
-  layout = @problem.grid.layout
-  for at, axis in layout.axes {
+  items = @problem.items
+  for at, label_count in items.label_counts {
     if block.choices[at] == :all { continue }
-    var whole = Block { choices: List.filled(layout.axes.size, Choice.all) }, across = copy block
-    (whole.choices[at], across.choices[at]) = (:only([0]), :only([0]))
-    inside = Set.of(across.cells(layout))
+    var across = copy block
+    across.choices[at] = :all
+    inside = items.within(across)
 
     // A block with so little of each label can't have swayed its adjustment.
-    if 8 * inside.size * axis.labels.size < layout.cell_count { continue }
-    @work += layout.cell_count
-    outside = whole.cells(layout).filter(cell => not inside.has(cell))
+    if 8 * inside.size < items.count() { continue }
+    @work += items.count()
+    var is_inside = List.filled(items.count(), false)
+    for item in inside { is_inside[item] = true }
+    var outside_by_label = List.filled(label_count, List<Size>())
+    for item in 0..items.count() {
+      if not is_inside[item] { outside_by_label[items.label(item, at)].push(item) }
+    }
 
     var labels = List<Size>()
-    for label in 0..axis.labels.size {
+    for label, outside in outside_by_label {
       if not block.choices[at].has(label) {
-        offset = label * layout.stride(at)
-        if outside.sum(first => @gain(first + offset, :shift(-distance))) <= 0 { continue }
-        for first in outside { @sums[first + offset] -= distance }
+        if outside.sum(item => @gain(item, :shift(-distance))) <= 0 { continue }
+        for item in outside { @sums[item] -= distance }
         @values[@problem.label_terms[at][label]] -= distance
       }
 
@@ -134,9 +136,8 @@ fn Canvas.reclaim(edit self, take block: Block, distance: F64) -> Block {
 // Grows patches from the missed cells, and returns them with the largest saving first. If there are
 // too many such cells to try, it samples them, which is least likely to overlook a large block.
 fn Canvas.proposals(edit self) -> List<Patch> {
-  grid = @problem.grid
-  var seeds = List<Size>.filled_by(@sums.size, cell => cell)
-  seeds.retain(cell => grid.amounts[cell] is not none and not @is_met(cell))
+  var seeds = List<Size>.filled_by(@sums.size, item => item)
+  seeds.retain(item => not @is_met(item))
   var rng = random.new(0)
   rng.shuffle(edit seeds)
 
@@ -148,9 +149,9 @@ fn Canvas.proposals(edit self) -> List<Patch> {
       is_flat = change is :flat(_)
       if covered.has((seed, is_flat)) { continue }
       (patch, saving) =
-        @improve(Patch { block: Block.at(grid.layout.position(seed)), change }) else continue
+        @improve(Patch { block: Block.at(@problem.items.position(seed)), change }) else continue
 
-      for cell in @mended_by(patch) { covered.add((cell, is_flat)) }
+      for item in @mended_by(patch) { covered.add((item, is_flat)) }
       found.push((patch, saving))
     }
   }
@@ -158,10 +159,9 @@ fn Canvas.proposals(edit self) -> List<Patch> {
   found.sorted_by(((_, saving)) => -saving).map(((patch, _)) => patch)
 }
 
-fn Canvas.changes_that_mend(self, cell: Size) -> List<Change> {
-  var changes = List<Change>()
-  if @problem.grid.amounts[cell] is some(amount) { changes.push(:flat(amount)) }
-  if @distance(cell) is some(distance) { changes.push(:shift(distance)) }
+fn Canvas.changes_that_mend(self, item: Size) -> List<Change> {
+  var changes: List<Change> = [:flat(@problem.items.amounts[item])]
+  if @distance(item) is some(distance) { changes.push(:shift(distance)) }
   changes
 }
 
@@ -184,13 +184,13 @@ fn Canvas.improve(edit self, take patch: Patch) -> (Patch, Int)? {
 }
 
 // Returns the shift that meets the most of these cells.
-fn Canvas.best_shift(self, cells: [Size]) -> F64 {
+fn Canvas.best_shift(self, items: [Size]) -> F64 {
   var lows = List<F64>(), highs = List<F64>()
-  for cell in cells {
-    target = @problem.targets[cell] else continue
+  for item in items {
+    target = @problem.targets[item] else continue
     slack = @fit_slack() * target.width
-    lows.push(target.low - slack - @sums[cell])
-    highs.push(target.high + slack - @sums[cell])
+    lows.push(target.low - slack - @sums[item])
+    highs.push(target.high + slack - @sums[item])
   }
 
   most_covered(edit lows, edit highs)
@@ -198,19 +198,19 @@ fn Canvas.best_shift(self, cells: [Size]) -> F64 {
 
 // About how many widths a refit could move a cell, which is less when each term has more cells.
 fn Canvas.fit_slack(self) -> F64 {
-  min(seed_slack, (F64(@values.size) / F64(@amount_count)).sqrt())
+  min(seed_slack, (F64(@values.size) / F64(@sums.size)).sqrt())
 }
 
 fn Canvas.grow(edit self, patch: Patch, slack: F64) -> Grown {
-  grown = grow(@problem.grid.layout, patch.block, cell => @gain(cell, patch.change, slack))
+  grown = grow(@problem.items, patch.block, item => @gain(item, patch.change, slack))
   @work += grown.work
   grown
 }
 
 // Grows a flat patch as if it were beneath the others, where it can't break their cells.
 fn Canvas.grow_beneath(edit self, patch: Patch) -> Grown {
-  grown = grow(@problem.grid.layout, patch.block, cell => {
-    if @flats[cell] is none { @gain(cell, patch.change) } else { 0 }
+  grown = grow(@problem.items, patch.block, item => {
+    if @flats[item] is none { @gain(item, patch.change) } else { 0 }
   })
 
   @work += grown.work
@@ -218,28 +218,28 @@ fn Canvas.grow_beneath(edit self, patch: Patch) -> Grown {
 }
 
 fn Canvas.mended_by(self, patch: Patch) -> List<Size> {
-  patch.block.cells(@problem.grid.layout).filter(cell => @gain(cell, patch.change) > 0)
+  @problem.items.within(patch.block).filter(item => @gain(item, patch.change) > 0)
 }
 
 // Returns 1 if a change would mend this cell, and -1 if it would break it.
-inline fn Canvas.gain(self, cell: Size, change: Change, slack: F64 = seed_slack) -> Int {
-  was_met = @is_met(cell)
+inline fn Canvas.gain(self, item: Size, change: Change, slack: F64 = seed_slack) -> Int {
+  was_met = @is_met(item)
   will_be_met = match change {
-    :flat(amount) => @problem.grid.amounts[cell] == amount
-    :shift(_) if @flats[cell] is not none => was_met
-    :shift(distance) => @is_within(cell, distance, if was_met { 0.0 } else { slack })
+    :flat(amount) => @problem.items.amounts[item] == amount
+    :shift(_) if @flats[item] is not none => was_met
+    :shift(distance) => @is_within(item, distance, if was_met { 0.0 } else { slack })
   }
 
   Int(will_be_met) - Int(was_met)
 }
 
-inline fn Canvas.is_met(self, cell: Size) -> Bool {
-  if @flats[cell] is some(flat) { return @problem.grid.amounts[cell] == flat }
-  @is_within(cell, 0.0, @slack)
+inline fn Canvas.is_met(self, item: Size) -> Bool {
+  if @flats[item] is some(flat) { return @problem.items.amounts[item] == flat }
+  @is_within(item, 0.0, @slack)
 }
 
-inline fn Canvas.is_within(self, cell: Size, shift: F64, slack: F64) -> Bool {
-  @problem.targets[cell] is some(target) and target.is_within(@sums[cell] + shift, slack)
+inline fn Canvas.is_within(self, item: Size, shift: F64, slack: F64) -> Bool {
+  @problem.targets[item] is some(target) and target.is_within(@sums[item] + shift, slack)
 }
 
-fn Canvas.distance(self, cell: Size) -> F64? { (try @problem.targets[cell]).middle() - @sums[cell] }
+fn Canvas.distance(self, item: Size) -> F64? { (try @problem.targets[item]).middle() - @sums[item] }

@@ -1,9 +1,9 @@
 // A grid, as it looks to the search for one kind of formula with one rounding.
 import ../model/block { Block }
 import ../model/formula { BlockRule, Effect, Formula, Kind }
-import ../model/grid { Grid }
 import ../model/number { Number }
 import ../model/rounding { Rounding }
+import ./items { Items }
 import ./signs { Signs }
 import ./system { System }
 import ./target { Target, target_for }
@@ -16,12 +16,12 @@ pub data Patch { block: Block, change: Change }
 pub type Change = shift(F64) | flat(Int)
 
 pub data Problem {
-  grid: read Grid,
+  items: read Items,
   kind: Kind,
   rounding: Rounding,
   signs: Signs,
 
-  // For each cell. There's none for a blank, or for an amount that the formula can't give.
+  // For each item. There's none for an amount that the formula can't give.
   targets: List<Target?>,
 
   // The terms of each axis's labels.
@@ -31,34 +31,34 @@ pub data Problem {
   term_count: Size,
 }
 
-pub fn Problem.new(grid: Grid, kind: Kind, rounding: Rounding) -> Problem {
+pub fn Problem.new(items: Items, kind: Kind, rounding: Rounding) -> Problem {
   var label_terms = List<List<Size>>(), term_count: Size = base_term + 1
-  for axis in grid.layout.axes {
-    label_terms.push(List.filled_by(axis.labels.size, label => term_count + label))
-    term_count += axis.labels.size
+  for label_count in items.label_counts {
+    label_terms.push(List.filled_by(label_count, label => term_count + label))
+    term_count += label_count
   }
 
-  signs = if kind == :multiplicative { Signs.of(grid) } else { Signs.all_positive(grid) }
-  targets = List.filled_by(grid.amounts.size, cell => {
-    target_for(kind, rounding, try grid.amounts[cell], signs.is_negative_cell[cell])
+  signs = if kind == :multiplicative { Signs.of(items) } else { Signs.all_positive(items) }
+  targets = List.filled_by(items.count(), item => {
+    target_for(kind, rounding, items.amounts[item], signs.is_negative_item[item])
   })
 
-  Problem { grid, kind, rounding, signs, targets, label_terms, term_count }
+  Problem { items, kind, rounding, signs, targets, label_terms, term_count }
 }
 
-// Has a row for each cell that has a target and isn't in a flat patch.
+// Has a row for each item that has a target and isn't in a flat patch.
 pub fn Problem.system(self, patches: [Patch]) -> System {
   flats = @flats(patches)
   var patch_terms = List.filled(@targets.size, List<Size>())
   for at, patch in patches {
     if patch.change is not :shift(_) { continue }
-    for cell in patch.block.cells(@grid.layout) { patch_terms[cell].push(@term_count + at) }
+    for item in @items.within(patch.block) { patch_terms[item].push(@term_count + at) }
   }
 
   var system = System(@term_count + patches.size)
-  for cell, cell_target in @targets {
-    if cell_target is some(target) and flats[cell] is none {
-      system.add_row(@terms_at(@grid.layout.position(cell)) + patch_terms[cell], target)
+  for item, item_target in @targets {
+    if item_target is some(target) and flats[item] is none {
+      system.add_row(@terms_at(@items.position(item)) + patch_terms[item], target)
     }
   }
 
@@ -71,33 +71,31 @@ fn Problem.terms_at(self, position: [Size]) -> List<Size> {
   terms
 }
 
-// Returns each cell's sum without any patches.
+// Returns each item's sum without any patches.
 pub fn Problem.label_sums(self, values: [F64]) -> List<F64> {
-  var sums: List<F64> = [values[base_term]]
-  for terms in @label_terms {
-    sums = sums.flat_map(sum => terms.map(term => sum + values[term]))
+  var sums = List.filled(@items.count(), values[base_term])
+  for axis, terms in @label_terms {
+    for item, edit sum in sums { sum += values[terms[@items.label(item, axis)]] }
   }
 
   sums
 }
 
-// Returns the amount that each cell gets from the flat patches, if any.
+// Returns the amount that each item gets from the flat patches, if any.
 fn Problem.flats(self, patches: [Patch]) -> List<Int?> {
   var flats = List<Int?>.filled(@targets.size, none)
   for patch in patches {
     :flat(amount) = patch.change else continue
-    for cell in patch.block.cells(@grid.layout) { flats[cell] = amount }
+    for item in @items.within(patch.block) { flats[item] = amount }
   }
 
   flats
 }
 
-// Counts the cells that the flat patches get right.
+// Counts the items that the flat patches get right.
 pub fn Problem.flat_hits(self, patches: [Patch]) -> Int {
   var hits = 0
-  for cell, flat in @flats(patches) {
-    hits += Int(flat is not none and flat == @grid.amounts[cell])
-  }
+  for item, flat in @flats(patches) { hits += Int(flat == @items.amounts[item]) }
 
   hits
 }

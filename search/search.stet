@@ -5,6 +5,7 @@ import ../model/grid { Grid }
 import ../model/rounding { Rounding }
 import ../model/rules { Rules, complete }
 import ./draft { Draft }
+import ./items { Items }
 import ./problem { Problem }
 import ./tidy { Style }
 
@@ -15,21 +16,21 @@ data Sketch { kind: Kind, rounding: Rounding, draft: Draft }
 const hopeless_margin = 1000
 
 // Returns a loose fit for each kind and rounding that has a chance, with the cheapest first.
-fn promising_sketches(grid: Grid, roundings: [Rounding]) -> List<Sketch> {
+fn promising_sketches(items: Items, roundings: [Rounding]) -> List<Sketch> {
   var tried: List<Rounding> = [Rounding {}]
   for rounding in roundings { tried.push_unique(rounding) }
 
   var sketches = List<Sketch>()
   for rounding in tried {
     for kind in Kind.all {
-      sketches.push(Sketch { kind, rounding, draft: Draft.first(Problem(grid, kind, rounding)) })
+      sketches.push(Sketch { kind, rounding, draft: Draft.first(Problem(items, kind, rounding)) })
     }
   }
 
   cheapest = sketches.map(sketch => sketch.draft.cost()).min() else 0
   sketches.retain(sketch => sketch.draft.cost() <= 2 * cheapest + hopeless_margin)
   for edit sketch in sketches {
-    sketch.draft = sketch.draft.explore(Problem(grid, sketch.kind, sketch.rounding))
+    sketch.draft = sketch.draft.explore(Problem(items, sketch.kind, sketch.rounding))
   }
 
   sketches.sorted_by(sketch => sketch.draft.cost())
@@ -39,14 +40,15 @@ pub fn shortest_rules(grid: Grid, roundings: [Rounding]) -> Rules? {
   claim if result is some(rules) { rules.reproduces(grid) and rules.lists_departures(grid) }
 
   if grid.size() == 0 { return none }
+  items = Items(grid)
 
   // Each step costs more than the last and seldom makes the rules shorter, so once a draft is
   // longer than the best rules, it's dropped.
   var best: Rules? = none
-  for sketch in promising_sketches(grid, roundings) {
-    limit = min(best?.size() else grid.size(), grid.size())
+  for sketch in promising_sketches(items, roundings) {
+    limit = min(best?.size() else items.count(), items.count())
     if sketch.draft.cost() >= limit { break }
-    problem = Problem(grid, sketch.kind, sketch.rounding)
+    problem = Problem(items, sketch.kind, sketch.rounding)
     if sketch.draft.guess(problem) is some(formula) and complete(grid, formula) is some(rules) {
       best = better(best, rules)
     }

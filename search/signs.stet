@@ -1,27 +1,27 @@
 // Logarithms lose signs, so a multiplicative formula's are worked out first, by majority.
 import ../model/formula { Formula }
-import ../model/grid { Grid }
 import ../model/number { Number }
+import ./items { Items }
 
-// Which factors are negative, and so which cells are.
-pub data Signs { is_negative_label: List<List<Bool>>, is_negative_cell: List<Bool> }
+// Which factors are negative, and so which items are.
+pub data Signs { is_negative_label: List<List<Bool>>, is_negative_item: List<Bool> }
 
 const max_rounds = 4
 
-pub fn Signs.all_positive(grid: Grid) -> Signs {
+pub fn Signs.all_positive(items: Items) -> Signs {
   Signs {
-    is_negative_label: grid.layout.axes.map(axis => List.filled(axis.labels.size, false)),
-    is_negative_cell: List.filled(grid.amounts.size, false),
+    is_negative_label: items.label_counts.map(count => List.filled(count, false)),
+    is_negative_item: List.filled(items.count(), false),
   }
 }
 
 // Flips each label whose amounts mostly have the other sign, until there are none.
-pub fn Signs.of(grid: Grid) -> Signs {
-  var signs = Signs.all_positive(grid)
+pub fn Signs.of(items: Items) -> Signs {
+  var signs = Signs.all_positive(items)
   for _ in 0..max_rounds {
     var has_changed = false
-    for axis in 0..grid.layout.axes.size {
-      if signs.flip_labels(grid, axis) { has_changed = true }
+    for axis in 0..items.label_counts.size {
+      if signs.flip_labels(items, axis) { has_changed = true }
     }
 
     if not has_changed { break }
@@ -30,25 +30,22 @@ pub fn Signs.of(grid: Grid) -> Signs {
   signs
 }
 
-fn Signs.flip_labels(edit self, grid: Grid, axis: Size) -> Bool {
-  (stride, count) = (grid.layout.stride(axis), grid.layout.axes[axis].labels.size)
-
+fn Signs.flip_labels(edit self, items: Items, axis: Size) -> Bool {
   // A label's first vote counts for a little more. Otherwise, a checkerboard would be all ties.
-  var votes = List.filled(count, 0)
-  for cell, supplied in grid.amounts {
-    amount = supplied else continue
+  var votes = List.filled(items.label_counts[axis], 0)
+  for item, amount in items.amounts {
     if amount == 0 { continue }
-    edit total = votes[cell / stride % count]
+    edit total = votes[items.label(item, axis)]
     weight = if total == 0 { 3 } else { 2 }
-    total += if (amount < 0) == @is_negative_cell[cell] { -weight } else { weight }
+    total += if (amount < 0) == @is_negative_item[item] { -weight } else { weight }
   }
 
   for label, edit is_negative in @is_negative_label[axis] {
     if votes[label] > 0 { is_negative = not is_negative }
   }
 
-  for cell, edit is_negative in @is_negative_cell {
-    if votes[cell / stride % count] > 0 { is_negative = not is_negative }
+  for item, edit is_negative in @is_negative_item {
+    if votes[items.label(item, axis)] > 0 { is_negative = not is_negative }
   }
 
   votes.any(total => total > 0)

@@ -81,7 +81,7 @@ fn Tidier.new(
   }
 
   if style == :priced {
-    tidier.settle_base(longest, Number { digits: 10.pow(problem.grid.places) })
+    tidier.settle_base(longest, Number { digits: 10.pow(problem.items.places) })
   }
 
   // However many cells a patch has, it's no better known than the labels that it lies across.
