@@ -58,3 +58,15 @@ test "a flat block may run beneath another, whichever is found first" {
   expect rules.exceptions() == []
   expect rules.formula.blocks.map(rule => rule.effect) == [:flat(55), :flat(77)]
 }
+
+test "a block that's free over most of its labels doesn't make their other prices mistakes" {
+  prices = [1250, 1730, 2190, 3370, 4110, 5230, 6870, 7990]
+  percents = [100, 112, 125, 137, 160, 185, 210, 245]
+  rules = rules_for(table_of(8, 8, (a, b) => {
+    if a >= 5 and b >= 3 { 0 } else { prices[a].mul_div(percents[b], 100, :half_up) }
+  }))
+
+  expect rules.exceptions() == []
+  expect rules.formula.blocks
+    == [BlockRule { block: block([5, 6, 7], [3, 4, 5, 6, 7]), effect: :flat(0) }]
+}
