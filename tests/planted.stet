@@ -15,6 +15,11 @@ pub data Plan {
   // The fewest labels that a block has on each of its axes.
   min_block_width: Size = 1,
 
+  // If there's an amount, one more block has it throughout. On each of `wide_axis_count` axes, that
+  // block has at least half of the labels, and leaves out at least three.
+  wide_flat: Int? = none,
+  wide_axis_count: Size = 2,
+
   // Whether the formula has long numbers, as after years of indexing to inflation.
   is_untidy: Bool = false,
 
@@ -63,7 +68,11 @@ fn random_formula(plan: Plan, edit rng: Rng) -> Formula {
   }
 
   base = Number { digits: 50 * rng.between(100, 400) }
-  blocks = List.filled_by(plan.block_count, _ => random_block_rule(plan, edit rng))
+  var blocks = List.filled_by(plan.block_count, _ => random_block_rule(plan, edit rng))
+  if plan.wide_flat is some(amount) {
+    blocks.push(BlockRule { block: wide_block(plan, edit rng), effect: :flat(amount) })
+  }
+
   Formula { kind: plan.kind, base, adjustments, blocks, rounding: plan.rounding }
 }
 
@@ -73,9 +82,7 @@ fn random_block_rule(plan: Plan, edit rng: Rng) -> BlockRule {
   for axis in rng.sample(indexes(plan.sizes.size), 2) {
     size = plan.sizes[axis]
     width = plan.min_block_width + rng.below(size / 2 - plan.min_block_width + 1)
-
-    // allow(slow-guard): the list is short
-    choices[axis] = :only(rng.sample(indexes(size), width).sorted())
+    choices[axis] = random_choice(size, width, edit rng)
   }
 
   effect: Effect = if rng.chance(0.3) {
@@ -85,6 +92,21 @@ fn random_block_rule(plan: Plan, edit rng: Rng) -> BlockRule {
   }
 
   BlockRule { block: Block { choices }, effect }
+}
+
+fn wide_block(plan: Plan, edit rng: Rng) -> Block {
+  var choices = List.filled(plan.sizes.size, Choice.all)
+  for axis in rng.sample(indexes(plan.sizes.size), plan.wide_axis_count) {
+    size = plan.sizes[axis]
+    choices[axis] = random_choice(size, size / 2 + rng.below(size - 2 - size / 2), edit rng)
+  }
+
+  Block { choices }
+}
+
+fn random_choice(label_count: Size, width: Size, edit rng: Rng) -> Choice {
+  // allow(slow-guard): the list is short
+  :only(rng.sample(indexes(label_count), width).sorted())
 }
 
 fn indexes(count: Size) -> List<Size> { List.filled_by(count, index => index) }

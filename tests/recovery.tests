@@ -53,6 +53,20 @@ test "just the edits are exposed among blanks and blocks" {
   expect_edits_exposed(plan, each(0..3))
 }
 
+test "a flat block over most of a grid is found, whatever its amount" {
+  set_time_limit(120s)
+  plan = Plan {
+    sizes: each([8, 8], [30, 20], [8, 7, 6]),
+    kind: each(Kind.all),
+    blank_share: 0.1,
+    edit_share: 0.03,
+    wide_flat: each(0, -100, 4999),
+    wide_axis_count: each(1, 2),
+  }
+
+  for seed in 0..8 { expect_as_short(plan, seed) }
+}
+
 test "no edit is hidden by blocks of any shape" {
   plan = Plan {
     sizes: [12, 10],
