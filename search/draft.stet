@@ -4,6 +4,7 @@ import ../model/formula { Formula }
 import ../model/rules { exception_size }
 import ./exact_fit { center, exact_fit, near, rows_within }
 import ./patches { find_patches }
+import ./plateaus { Plateau }
 import ./problem { Patch, Problem }
 import ./rough_fit { rough_fit, vote }
 import ./system { System }
@@ -26,21 +27,24 @@ pub fn Draft.cost(self) -> Int {
 const max_rounds = 6
 const max_restarts = 16
 
-// A loose fit without any patches.
-pub fn Draft.first(problem: Problem) -> Draft {
-  system = problem.system([])
-  fit(problem, [], system, rough_fit(system, List.filled(system.targets.size, 1.0)), :loose)
+// A loose fit whose only patches are these plateaus.
+pub fn Draft.first(problem: Problem, plateaus: [Plateau]) -> Draft {
+  patches = plateaus.map(plateau => Patch { block: plateau.block, change: :flat(plateau.amount) })
+  system = problem.system(patches)
+  fit(problem, patches, system, rough_fit(system, List.filled(system.targets.size, 1.0)), :loose)
 }
 
 // Adds patches to the first draft. On a small grid a few cells can lead a fit astray, so this also
 // starts again from other fits.
 pub fn Draft.explore(take self, problem: Problem) -> Draft {
+  first_patches = copy @patches
   var best = @with_better_patches(problem, :loose), rng = random.new(0)
-  system = problem.system([])
+  system = problem.system(first_patches)
   for _ in 0..min(system.affordable_tries() / 16, max_restarts) {
     if best.cost() == 0 { break }
     values = rough_fit(system, random_trust(system, edit rng))
-    draft = fit(problem, [], system, values, :loose).with_better_patches(problem, :loose)
+    draft =
+      fit(problem, copy first_patches, system, values, :loose).with_better_patches(problem, :loose)
     if draft.cost() < best.cost() { best = draft }
   }
 

@@ -5,14 +5,14 @@ import ./least_squares { Pull, add_scaled, solve }
 import ./meet { meet }
 import ./system { System }
 
-// A row that's within this many widths of its target may be off only because the fit is.
+// A row that's within this many steps of its target may be off only because the fit is.
 pub const near = 1.0
 
 // A row that's further off than this isn't worth a second try.
 const far = 4.0
 
 // Where a formula gives few distinct remainders, least squares is biased however many rows there
-// are. So a row that's within this many widths always has a chance.
+// are. So a row that's within this many steps always has a chance.
 const min_reach = 0.02
 
 // Gives up early where the rows plainly don't follow the pattern, since that's where it's slowest.
@@ -73,8 +73,8 @@ fn most_to_blame(system: System, rows: [Size], stuck: [F64], centered: [F64]) ->
   suspects.sorted_by(row => -system.miss(row, centered))
 }
 
-pub fn rows_within(system: System, values: [F64], widths: F64) -> List<Size> {
-  system.all_rows().filter(row => system.miss(row, values) <= widths)
+pub fn rows_within(system: System, values: [F64], steps: F64) -> List<Size> {
+  system.all_rows().filter(row => system.miss(row, values) <= steps)
 }
 
 // Moves to the least squares fit of these rows' middles.

@@ -16,8 +16,7 @@ pub fn grow(items: Items, take start: Block, gain: fn(Size) -> Int) -> Grown {
   for _ in 0..max_rounds {
     saving_before = saving
     for at, label_count in items.label_counts {
-      block.choices[at] = :all
-      across = items.within(block)
+      across = items.across(block, at)
       var savings = List.filled(label_count, 0)
       for item in across {
         savings[items.label(item, at)] += exception_size * gain(item)

@@ -95,3 +95,10 @@ pub fn Items.within(self, block: Block) -> List<Size> {
 
   groups
 }
+
+// Returns the items that would be in a block if it had every label of one axis.
+pub fn Items.across(self, block: Block, axis: Size) -> List<Size> {
+  var wider = copy block
+  wider.choices[axis] = :all
+  @within(wider)
+}

@@ -6,7 +6,7 @@ import ./problem { Change, Patch, Problem }
 import ./rough_fit { most_covered }
 
 // A shift that comes from one cell is only known to about a rounding step. So at first, it's taken
-// to mend any missed cell that it brings within this many widths of its target.
+// to mend any missed cell that it brings within this many steps of its target.
 const seed_slack = 0.5
 
 // What the formula gives for each item, as patches are put on and taken off.
@@ -16,7 +16,7 @@ type Canvas {
   sums: List<F64>,
   flats: List<Int?>,
 
-  // A cell that's within this many widths of its target counts as met.
+  // A cell that's within this many steps of its target counts as met.
   slack: F64,
 
   // The number of items that have been looked at.
@@ -101,9 +101,7 @@ fn Canvas.reclaim(edit self, take block: Block, distance: F64) -> Block {
   items = @problem.items
   for at, label_count in items.label_counts {
     if block.choices[at] == :all { continue }
-    var across = copy block
-    across.choices[at] = :all
-    inside = items.within(across)
+    inside = items.across(block, at)
 
     // A block with so little of each label can't have swayed its adjustment.
     if 8 * inside.size < items.count() { continue }
@@ -188,7 +186,7 @@ fn Canvas.best_shift(self, items: [Size]) -> F64 {
   var lows = List<F64>(), highs = List<F64>()
   for item in items {
     target = @problem.targets[item] else continue
-    slack = @fit_slack() * target.width
+    slack = @fit_slack() * target.step
     lows.push(target.low - slack - @sums[item])
     highs.push(target.high + slack - @sums[item])
   }
@@ -196,7 +194,7 @@ fn Canvas.best_shift(self, items: [Size]) -> F64 {
   most_covered(edit lows, edit highs)
 }
 
-// About how many widths a refit could move a cell, which is less when each term has more cells.
+// About how many steps a refit could move a cell, which is less when each term has more cells.
 fn Canvas.fit_slack(self) -> F64 {
   min(seed_slack, (F64(@values.size) / F64(@sums.size)).sqrt())
 }

@@ -4,6 +4,7 @@ import ../model/formula { BlockRule, Effect, Formula, Kind }
 import ../model/number { Number }
 import ../model/rounding { Rounding }
 import ./items { Items }
+import ./plateaus { Plateau }
 import ./signs { Signs }
 import ./system { System }
 import ./target { Target, target_for }
@@ -14,6 +15,9 @@ pub const base_term = 0
 // A block rule, with its adjustment still on the search's scale.
 pub data Patch { block: Block, change: Change }
 pub type Change = shift(F64) | flat(Int)
+
+// What one search takes for granted. It starts with the plateaus as patches.
+pub data Premise { kind: Kind, rounding: Rounding, plateaus: List<Plateau> = [] }
 
 pub data Problem {
   items: read Items,
@@ -31,14 +35,20 @@ pub data Problem {
   term_count: Size,
 }
 
-pub fn Problem.new(items: Items, kind: Kind, rounding: Rounding) -> Problem {
+pub fn Problem.new(items: Items, premise: Premise) -> Problem {
+  (kind, rounding) = (premise.kind, premise.rounding)
   var label_terms = List<List<Size>>(), term_count: Size = base_term + 1
   for label_count in items.label_counts {
     label_terms.push(List.filled_by(label_count, label => term_count + label))
     term_count += label_count
   }
 
-  signs = if kind == :multiplicative { Signs.of(items) } else { Signs.all_positive(items) }
+  signs = if kind == :multiplicative {
+    Signs.of(items, premise.plateaus)
+  } else {
+    Signs.all_positive(items)
+  }
+
   targets = List.filled_by(items.count(), item => {
     target_for(kind, rounding, items.amounts[item], signs.is_negative_item[item])
   })

@@ -6,31 +6,41 @@ import ../model/rounding { Rounding }
 import ../model/rules { Rules, complete }
 import ./draft { Draft }
 import ./items { Items }
-import ./problem { Problem }
+import ./plateaus { find_plateaus }
+import ./problem { Premise, Problem }
 import ./tidy { Style }
 
-data Sketch { kind: Kind, rounding: Rounding, draft: Draft }
+data Sketch { premise: Premise, draft: Draft }
 
 // On a small grid, one block can change which kind of formula is best. So a first draft is given
 // up only if it costs this much more than twice the cheapest.
 const hopeless_margin = 1000
 
-// Returns a loose fit for each kind and rounding that has a chance, with the cheapest first.
-fn promising_sketches(items: Items, roundings: [Rounding]) -> List<Sketch> {
-  var tried: List<Rounding> = [Rounding {}]
-  for rounding in roundings { tried.push_unique(rounding) }
-
-  var sketches = List<Sketch>()
-  for rounding in tried {
+// A plateau may be just a part of the grid where no label has an adjustment, so each kind and
+// rounding is tried without the plateaus too.
+fn premises(items: Items, roundings: [Rounding]) -> List<Premise> {
+  plateaus = find_plateaus(items)
+  var found = List<Premise>()
+  for rounding in [Rounding {}] + roundings {
     for kind in Kind.all {
-      sketches.push(Sketch { kind, rounding, draft: Draft.first(Problem(items, kind, rounding)) })
+      found.push_unique(Premise { kind, rounding })
+      found.push_unique(Premise { kind, rounding, plateaus })
     }
   }
+
+  found
+}
+
+// Returns a loose fit for each premise that has a chance, with the cheapest first.
+fn promising_sketches(items: Items, roundings: [Rounding]) -> List<Sketch> {
+  var sketches = premises(items, roundings).map(premise => {
+    Sketch { premise, draft: Draft.first(Problem(items, premise), premise.plateaus) }
+  })
 
   cheapest = sketches.map(sketch => sketch.draft.cost()).min() else 0
   sketches.retain(sketch => sketch.draft.cost() <= 2 * cheapest + hopeless_margin)
   for edit sketch in sketches {
-    sketch.draft = sketch.draft.explore(Problem(items, sketch.kind, sketch.rounding))
+    sketch.draft = sketch.draft.explore(Problem(items, sketch.premise))
   }
 
   sketches.sorted_by(sketch => sketch.draft.cost())
@@ -48,7 +58,7 @@ pub fn shortest_rules(grid: Grid, roundings: [Rounding]) -> Rules? {
   for sketch in promising_sketches(items, roundings) {
     limit = min(best?.size() else items.count(), items.count())
     if sketch.draft.cost() >= limit { break }
-    problem = Problem(items, sketch.kind, sketch.rounding)
+    problem = Problem(items, sketch.premise)
     if sketch.draft.guess(problem) is some(formula) and complete(grid, formula) is some(rules) {
       best = better(best, rules)
     }
@@ -63,7 +73,7 @@ pub fn shortest_rules(grid: Grid, roundings: [Rounding]) -> Rules? {
 
       // Ties that round both ways can only be met by the very numbers that the grid was made with.
       // If cells were lost in going to decimals, those may be prices.
-      if sketch.kind == :additive or not loses_cells { break }
+      if problem.kind == :additive or not loses_cells { break }
     }
   }
 

@@ -2,6 +2,7 @@
 import ../model/formula { Formula }
 import ../model/number { Number }
 import ./items { Items }
+import ./plateaus { Plateau }
 
 // Which factors are negative, and so which items are.
 pub data Signs { is_negative_label: List<List<Bool>>, is_negative_item: List<Bool> }
@@ -15,13 +16,19 @@ pub fn Signs.all_positive(items: Items) -> Signs {
   }
 }
 
-// Flips each label whose amounts mostly have the other sign, until there are none.
-pub fn Signs.of(items: Items) -> Signs {
+// Flips each label whose amounts mostly have the other sign, until there are none. A plateau's
+// amount doesn't come from the factors, so it has no say.
+pub fn Signs.of(items: Items, plateaus: [Plateau]) -> Signs {
+  var has_say = items.amounts.map(amount => amount != 0)
+  for plateau in plateaus {
+    for item in items.within(plateau.block) { has_say[item] = false }
+  }
+
   var signs = Signs.all_positive(items)
   for _ in 0..max_rounds {
     var has_changed = false
     for axis in 0..items.label_counts.size {
-      if signs.flip_labels(items, axis) { has_changed = true }
+      if signs.flip_labels(items, has_say, axis) { has_changed = true }
     }
 
     if not has_changed { break }
@@ -30,11 +37,11 @@ pub fn Signs.of(items: Items) -> Signs {
   signs
 }
 
-fn Signs.flip_labels(edit self, items: Items, axis: Size) -> Bool {
+fn Signs.flip_labels(edit self, items: Items, has_say: [Bool], axis: Size) -> Bool {
   // A label's first vote counts for a little more. Otherwise, a checkerboard would be all ties.
   var votes = List.filled(items.label_counts[axis], 0)
   for item, amount in items.amounts {
-    if amount == 0 { continue }
+    if not has_say[item] { continue }
     edit total = votes[items.label(item, axis)]
     weight = if total == 0 { 3 } else { 2 }
     total += if (amount < 0) == @is_negative_item[item] { -weight } else { weight }

@@ -8,9 +8,10 @@ import ../model/rounding { Rounding }
 // The sums from `low` to `high` round to the amount. A nice formula often lands exactly on an end
 // of that range, so floats mustn't blur which ends belong to it. One that does is moved out by
 // `margin`, and one that doesn't is moved in by more.
-// `width` is the size of a rounding step here, which is the unit that errors are judged in.
+// `width` is the size of the range. `step` is the unit that a miss is judged in, and is the same
+// unless the range reaches 0. Then it's so wide on a log scale that any price would seem near it.
 // `allows_zero` says that a factor of 0, which has no logarithm, would give the amount too.
-pub data Target { low: F64, high: F64, width: F64, margin: F64, allows_zero: Bool }
+pub data Target { low: F64, high: F64, width: F64, step: F64, margin: F64, allows_zero: Bool }
 
 pub fn Target.middle(self) -> F64 { (@low + @high) / 2.0 }
 
@@ -18,15 +19,15 @@ pub fn Target.weight(self) -> F64 { 1.0 / (@width * @width) }
 
 pub fn Target.has(self, sum: F64) -> Bool { @low <= sum <= @high }
 
-pub inline fn Target.is_within(self, sum: F64, widths: F64) -> Bool {
-  @low - widths * @width <= sum <= @high + widths * @width
+pub inline fn Target.is_within(self, sum: F64, steps: F64) -> Bool {
+  @low - steps * @step <= sum <= @high + steps * @step
 }
 
 // How far a sum is inside the range, in widths.
 pub fn Target.depth(self, sum: F64) -> F64 { min(sum - @low, @high - sum) / @width }
 
-// How far a sum is outside the range, in widths.
-pub fn Target.miss(self, sum: F64) -> F64 { max(0.0, -@depth(sum)) }
+// How far a sum is outside the range, in steps.
+pub fn Target.miss(self, sum: F64) -> F64 { max(0.0, max(@low - sum, sum - @high) / @step) }
 
 // How far a sum has to move to be `depth` widths inside the range.
 pub inline fn Target.pull(self, sum: F64, depth: F64) -> F64 {
@@ -72,6 +73,9 @@ fn nearest(has_lower_tie: Bool, has_upper_tie: Bool) -> (End, End) {
 // A logarithm has no end at 0, so a range that reaches 0 is cut off at this part of its top.
 const nearly_zero = 1e-6
 
+// No range that stays clear of 0 is wider than the one from half a step to one and a half.
+const widest_log_step = 3.0.ln()
+
 // Returns none if no formula of this kind and rounding could give the amount, or if floats are too
 // coarse to tell it from its neighbors. With `is_negated`, the target is for minus the value.
 pub fn target_for(
@@ -106,6 +110,7 @@ pub fn target_for(
     low: low - outward(lower, margin),
     high: high + outward(upper, margin),
     width,
+    step: if kind == :additive { width } else { min(width, widest_log_step) },
     margin,
     allows_zero,
   }
