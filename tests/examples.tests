@@ -75,3 +75,9 @@ test "list prices under banker's rounding have no false exceptions" {
   rules = rules_for(grid, [Rounding { mode: :half_even }])
   expect rules.exceptions() == [] and rules.formula.blocks == []
 }
+
+test "a typo of one day in a table of whole days is exposed" {
+  rules = rules_for(table_of(6, 6, (a, b) => 20 + a + 2 * b + Int((a, b) == (2, 3))))
+  expect numbers_of(rules) == "20 | 0 1 2 3 4 5 | 0 2 4 6 8 10"
+  expect rules.exceptions() == [Exception { labels: ["a2", "b3"], amount: 29, expected: 28 }]
+}
