@@ -1,6 +1,6 @@
 // The search is a heuristic, so these tests hold it to grids whose rules are known.
 import gridformula { Formula, Grid, Kind, Number, Rounding }
-import ./helpers { rules_for }
+import ./helpers { rules_for, table_of }
 import ./planted { Plan, plant }
 
 // The rules may be shorter than the planted ones, since an edit can happen to fit.
@@ -140,6 +140,38 @@ test "blocks are found among edits, even where they overlap" {
   }
 
   expect_as_short(plan, each(0..3))
+}
+
+type Spot = Int where 0 <= it < 60
+
+test "in a table of whole numbers that wasn't rounded, even the smallest edits are exposed" (
+  seed: u16,
+  has_three_axes: Bool,
+  edits: [(Spot, Bool); 2],
+) {
+  sizes: List<Size> = if has_three_axes { [5, 4, 3] } else { [10, 6] }
+  planted = plant(Plan { sizes, kind: :additive }, seed).grid
+  var amounts = copy planted.amounts
+  for (cell, is_raised) in edits {
+    amounts[cell] = planted.amounts[cell].map(amount => amount + if is_raised { 1 } else { -1 })
+  }
+
+  rules = rules_for(Grid(planted.layout.axes, amounts))
+  for cell, amount in amounts {
+    before = planted.amounts[cell]
+    expect rules.exception(cell)?.expected == if amount == before { none } else { before }
+  }
+}
+
+test "a table that was rounded to the unit has no false exceptions" {
+  rules =
+    rules_for(plant(Plan { sizes: [12, 10], kind: :additive, is_untidy: true }, each(0..20)).grid)
+  expect rules.exceptions() == [] and rules.formula.blocks == []
+}
+
+test "a fraction may explain even one cell, if rounding to the unit was offered" {
+  grid = table_of(4, 4, (a, b) => (200 + [0, 10, 24, 30][a] + [0, 20, 40, 64][b] + 5) / 10)
+  expect rules_for(grid, [Rounding {}]).exceptions() == []
 }
 
 test "many edits of a single step don't bend a nice formula" {
