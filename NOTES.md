@@ -21,6 +21,7 @@
 - Adjustments are measured from one label of each axis, which has none of its own. Where that would lose cells to ties that round both ways, the base is 1 and the longest axis has the prices.
 - A label with no amounts has no adjustment.
 - The base and additive adjustments are in the grid's smallest unit, and may have a fraction of one.
+- Fractions can hide a typo of one unit. So unless I offered a rounding to the unit, a sum of whole numbers wins over a shorter one with fractions, if it's longer by no more than one exception and another for every 50 amounts.
 - A rounding's ending is taken off before rounding and put back after, so `:down` rounds toward the ending and not toward zero, and the printed rule says so. "Ties to even" picks the even multiple of the step.
 - A row may be given twice to `Grid.from_rows` if both agree.
 - A name that could be misread in the printed text, such as the label `Sat or Sun` or an axis called `Base`, is printed in quotes, as a JSON string. So is one with a character that can't be seen, such as a no-break space at its edge, and that character is written as an escape. Names that only look alike, such as a Latin and a Greek `A`, aren't quoted.

@@ -16,8 +16,17 @@ pub const base_term = 0
 pub data Patch { block: Block, change: Change }
 pub type Change = shift(F64) | flat(Int)
 
-// What one search takes for granted. It starts with the plateaus as patches.
-pub data Premise { kind: Kind, rounding: Rounding, plateaus: List<Plateau> = [] }
+// What one search takes for granted.
+pub data Premise {
+  kind: Kind,
+  rounding: Rounding,
+
+  // The search starts with these as patches.
+  plateaus: List<Plateau> = [],
+
+  // Whether the formula has to give each amount before it's rounded.
+  is_unrounded: Bool = false,
+}
 
 pub data Problem {
   items: read Items,
@@ -50,7 +59,8 @@ pub fn Problem.new(items: Items, premise: Premise) -> Problem {
   }
 
   targets = List.filled_by(items.count(), item => {
-    target_for(kind, rounding, items.amounts[item], signs.is_negative_item[item])
+    target = target_for(kind, rounding, items.amounts[item], signs.is_negative_item[item])
+    if premise.is_unrounded { target?.narrowed() } else { target }
   })
 
   Problem { items, kind, rounding, signs, targets, label_terms, term_count }

@@ -1,9 +1,9 @@
 // Looks for the shortest rules for a grid. Everything in this folder only proposes formulas, and
 // `complete` makes each one exact.
-import ../model/formula { Kind }
+import ../model/formula { Formula, Kind }
 import ../model/grid { Grid }
 import ../model/rounding { Rounding }
-import ../model/rules { Rules, complete }
+import ../model/rules { Rules, complete, exception_size }
 import ./draft { Draft }
 import ./items { Items }
 import ./plateaus { find_plateaus }
@@ -16,9 +16,12 @@ data Sketch { premise: Premise, draft: Draft }
 // up only if it costs this much more than twice the cheapest.
 const hopeless_margin = 1000
 
+// A whole formula misses a tenth or more of a table that was rounded, and typos are much rarer.
+const amounts_per_small_typo = 50
+
 // A plateau may be just a part of the grid where no label has an adjustment, so each kind and
 // rounding is tried without the plateaus too.
-fn premises(items: Items, roundings: [Rounding]) -> List<Premise> {
+fn premises_for(items: Items, roundings: [Rounding]) -> List<Premise> {
   plateaus = find_plateaus(items)
   var found = List<Premise>()
   for rounding in [Rounding {}] + roundings {
@@ -32,8 +35,8 @@ fn premises(items: Items, roundings: [Rounding]) -> List<Premise> {
 }
 
 // Returns a loose fit for each premise that has a chance, with the cheapest first.
-fn promising_sketches(items: Items, roundings: [Rounding]) -> List<Sketch> {
-  var sketches = premises(items, roundings).map(premise => {
+fn promising_sketches(items: Items, premises: [Premise]) -> List<Sketch> {
+  var sketches = premises.map(premise => {
     Sketch { premise, draft: Draft.first(Problem(items, premise), premise.plateaus) }
   })
 
@@ -51,12 +54,50 @@ pub fn shortest_rules(grid: Grid, roundings: [Rounding]) -> Rules? {
 
   if grid.size() == 0 { return none }
   items = Items(grid)
+  premises = premises_for(items, roundings)
+  shortest = try shortest_under(grid, items, premises, items.count())
+
+  // Adding 0.4 to a row and to a column raises just the cell where they cross, so fractions can
+  // explain away any typo of one unit. Unless the caller said that the grid may have been rounded
+  // to the unit, they have to explain more than a few cells.
+  if adds_fractions(shortest.formula) and not roundings.any(rounding => rounding.step == 1) {
+    few = 1 + items.count() / amounts_per_small_typo
+    size_limit = min(shortest.size() + exception_size * few + 1, items.count())
+    whole = shortest_under(grid, items, unrounded_sums(premises), size_limit)
+    if whole is some(rules) and rules.size() < size_limit { return rules }
+  }
+
+  shortest
+}
+
+fn unrounded_sums(premises: [Premise]) -> List<Premise> {
+  premises
+    .filter(premise => premise.kind == :additive and premise.rounding == Rounding {})
+    .map(premise => Premise { ..premise, is_unrounded: true })
+}
+
+// Whether a sum has a fraction of a unit, which is only rounded to the unit.
+fn adds_fractions(formula: Formula) -> Bool {
+  var numbers = [formula.base] + formula.adjustments.flat_map(numbers => numbers)
+  for rule in formula.blocks {
+    if rule.effect is :adjust(number) { numbers.push(number) }
+  }
+
+  formula.kind == :additive
+    and formula.rounding.step == 1
+    and numbers.any(number => number.digits % number.denominator() != 0)
+}
+
+// Returns the best rules for any of the premises. It doesn't pursue any that can't be shorter than
+// `size_limit`.
+fn shortest_under(grid: Grid, items: Items, premises: [Premise], size_limit: Int) -> Rules? {
+  claim if result is some(rules) { rules.reproduces(grid) and rules.lists_departures(grid) }
 
   // Each step costs more than the last and seldom makes the rules shorter, so once a draft is
   // longer than the best rules, it's dropped.
   var best: Rules? = none
-  for sketch in promising_sketches(items, roundings) {
-    limit = min(best?.size() else items.count(), items.count())
+  for sketch in promising_sketches(items, premises) {
+    limit = min(best?.size() else size_limit, size_limit)
     if sketch.draft.cost() >= limit { break }
     problem = Problem(items, sketch.premise)
     if sketch.draft.guess(problem) is some(formula) and complete(grid, formula) is some(rules) {

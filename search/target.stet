@@ -36,6 +36,12 @@ pub inline fn Target.pull(self, sum: F64, depth: F64) -> F64 {
   if sum < low { low - sum } else if sum > high { high - sum } else { 0.0 }
 }
 
+// Just the middle of the range, which leaves rounding too little room to change anything.
+pub fn Target.narrowed(self) -> Target {
+  width = @width / 8.0
+  Target { ..self, low: @middle() - width / 2.0, high: @middle() + width / 2.0, width, step: width }
+}
+
 pub fn to_scale(kind: Kind, value: F64) -> F64 {
   if kind == :additive { value } else { value.ln() }
 }
