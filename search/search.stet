@@ -16,7 +16,7 @@ data Sketch { premise: Premise, draft: Draft }
 // up only if it costs this much more than twice the cheapest.
 const hopeless_margin = 1000
 
-// A whole formula misses a tenth or more of a table that was rounded, and typos are much rarer.
+// Whole numbers usually miss a tenth or more of a table that was rounded, and typos are much rarer.
 const amounts_per_small_typo = 50
 
 // A plateau may be just a part of the grid where no label has an adjustment, so each kind and
@@ -40,7 +40,9 @@ fn promising_sketches(items: Items, premises: [Premise]) -> List<Sketch> {
     Sketch { premise, draft: Draft.first(Problem(items, premise), premise.plateaus) }
   })
 
-  cheapest = sketches.map(sketch => sketch.draft.cost()).min() else 0
+  // Plateaus give a draft a head start, so those without any are only compared with each other.
+  plain = sketches.filter(sketch => sketch.premise.plateaus.is_empty())
+  cheapest = plain.map(sketch => sketch.draft.cost()).min() else 0
   sketches.retain(sketch => sketch.draft.cost() <= 2 * cheapest + hopeless_margin)
   for edit sketch in sketches {
     sketch.draft = sketch.draft.explore(Problem(items, sketch.premise))

@@ -8,8 +8,9 @@ import ../model/rounding { Rounding }
 // The sums from `low` to `high` round to the amount. A nice formula often lands exactly on an end
 // of that range, so floats mustn't blur which ends belong to it. One that does is moved out by
 // `margin`, and one that doesn't is moved in by more.
-// `width` is the size of the range. `step` is the unit that a miss is judged in, and is the same
-// unless the range reaches 0. Then it's so wide on a log scale that any price would seem near it.
+// `width` is the size of the range. A miss below it is judged in widths, and a miss above it in
+// `step`s. They're the same unless the range reaches 0. Then it's so wide on a log scale that any
+// price would seem near it.
 // `allows_zero` says that a factor of 0, which has no logarithm, would give the amount too.
 pub data Target { low: F64, high: F64, width: F64, step: F64, margin: F64, allows_zero: Bool }
 
@@ -20,14 +21,16 @@ pub fn Target.weight(self) -> F64 { 1.0 / (@width * @width) }
 pub fn Target.has(self, sum: F64) -> Bool { @low <= sum <= @high }
 
 pub inline fn Target.is_within(self, sum: F64, steps: F64) -> Bool {
-  @low - steps * @step <= sum <= @high + steps * @step
+  @low - steps * @width <= sum <= @high + steps * @step
 }
 
 // How far a sum is inside the range, in widths.
 pub fn Target.depth(self, sum: F64) -> F64 { min(sum - @low, @high - sum) / @width }
 
 // How far a sum is outside the range, in steps.
-pub fn Target.miss(self, sum: F64) -> F64 { max(0.0, max(@low - sum, sum - @high) / @step) }
+pub fn Target.miss(self, sum: F64) -> F64 {
+  max(0.0, max((@low - sum) / @width, (sum - @high) / @step))
+}
 
 // How far a sum has to move to be `depth` widths inside the range.
 pub inline fn Target.pull(self, sum: F64, depth: F64) -> F64 {

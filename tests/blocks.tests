@@ -70,3 +70,14 @@ test "a block that's free over most of its labels doesn't make their other price
   expect rules.formula.blocks
     == [BlockRule { block: block([5, 6, 7], [3, 4, 5, 6, 7]), effect: :flat(0) }]
 }
+
+// Most labels have no adjustment, so most cells have the same amount, though no rule made them so.
+test "a supplement is found in a large grid where most amounts are alike" {
+  rules = rules_for(table_of(80, 70, (a, b) => {
+    supplement = if a % 2 == 0 and b % 2 == 0 { 300 } else { 0 }
+    1250 + 13 * a * Int(a % 7 == 0) + 17 * b * Int(b % 9 == 0) + supplement
+  }))
+
+  expect rules.exceptions() == []
+  expect rules.formula.blocks.map(rule => rule.effect) == [:adjust(Number { digits: 300 })]
+}

@@ -1,6 +1,6 @@
 // The search is a heuristic, so these tests hold it to grids whose rules are known.
 import gridformula { Formula, Grid, Kind, Number, Rounding }
-import ./helpers { rules_for, table_of }
+import ./helpers { grid_of, rules_for, table_of }
 import ./planted { Plan, plant }
 
 // The rules may be shorter than the planted ones, since an edit can happen to fit.
@@ -184,4 +184,25 @@ test "many edits of a single step don't bend a nice formula" {
   }
 
   expect_as_short(plan, 0)
+}
+
+// Two axes each have a free label, one cell is blank, and one has a typo.
+fn with_free_labels(percents: [Int]) -> Grid {
+  (down, across, deep) = (percents[..4] + [0], [0] + percents[4..8], percents[8..])
+  var amounts = List<Int?>.filled_by(100, at => {
+    40.mul_div(down[at / 20] * across[at / 4 % 5] * deep[at % 4], 1_000_000, :half_up)
+  })
+
+  (amounts[0], amounts[70]) = (none, some(9999))
+  grid_of([5, 5, 4], amounts)
+}
+
+test "free labels that cross need no block" {
+  rules = rules_for(with_free_labels([50, 50, 50, 64, 172, 174, 174, 174, 50, 50, 174, 174]))
+  expect rules.formula.blocks == [] and rules.exception_count() == 1
+}
+
+test "free labels that cross make the rules no longer" (drawn: [u8; 12]) {
+  rules = rules_for(with_free_labels(drawn[..].map(it => 50 + Int(it))), [Rounding {}])
+  expect rules.size() <= 1 + 4 + 4 + 3 + 2 and rules.exception(70) is not none
 }
