@@ -63,9 +63,12 @@ Making a grid fails with a `GridError` if names repeat, counts don't match or ro
 ## What to expect
 - The search is a heuristic, so shorter rules may exist. That's likeliest on a small grid with several overlapping blocks.
 - A real rule for just a few cells, or for a few scattered along one row, looks like hand edits. Its cells may be listed as exceptions.
-- It explains as many cells as it can. So an edit of a single rounding step can go unnoticed, if slightly different numbers would give it too, and a label with only one or two amounts can't show which is wrong.
-- The search uses floats, so it stops finding patterns in amounts of more than about 13 digits. The result is still exact.
+- A minimum charge or a cap isn't a block, so some good prices near it may be listed as exceptions.
+- It explains as many cells as it can. So an edit of a single rounding step usually goes unnoticed, since slightly different numbers would give it too. A label with only one or two amounts outside flat blocks can't show which is wrong.
+- In a table that just adds whole units, even a typo of one unit is exposed, if such typos are rare. If your sums really were rounded to the unit, offer `Rounding {}`, or a small table may get an exception that's only rounding.
+- The search uses floats. From about 11 digits, a multiplicative grid gets false exceptions, and from about 14 no pattern is found in it. An additive one works up to about 15. The result is still exact.
 - A few thousand cells take a fraction of a second. A million took 2 to 25 seconds on one core, and over a minute when ten thousand of them were off by a single step.
+- Blanks cost little time: 300 amounts among ten million cells took 3 seconds. But the text lists every blank block, and for 20,000 amounts scattered over nine million cells, it came to 77 MB.
 
 ## What's proved
 These hold for every call that returns, whatever the search proposes:
@@ -81,14 +84,15 @@ These hold for every call that returns, whatever the search proposes:
 The proofs stop at the values that you're given, and say nothing about the printed text. They don't say that rules are ever found, or that a call doesn't panic. They rely on the claims of Stet's own libraries, such as its big integers. The laws that span several calls are in proved.stet.
 
 ## What's only tested
-- That the printed rules give the grid back. A separate reader works every cell out from the text alone, for found and generated formulas, every rounding mode, overlapping blocks and awkward names.
+- That the printed rules give the grid back. A separate reader works every cell out from the text alone, for found and generated formulas, every rounding mode, overlapping blocks and awkward names. No space, control character or mark of direction can hide at the edge of a name, or disturb its line.
 - That sizes are counted as NOTES.md says, against the entries in the printed text.
-- That the search is good. On grids made from known formulas, its rules are as short as those. Its exceptions are just the planted edits, for both kinds of formula, among blanks, and among blocks that are at least three labels wide. With thinner blocks, the test is only that no edit is hidden. These use fixed seeds, and the search does worse on a few others.
-- That the rounding is one that you offered, or the plain one.
+- That the search is good. On grids made from known formulas, its rules are as short as those. Its exceptions are just the planted edits, for both kinds of formula, among blanks, and among blocks that are at least three labels wide. With thinner blocks, the test is only that no edit is hidden, and with a flat block over most of the grid, only that the rules are as short. Most of these use fixed seeds, and the search does worse on a few others.
+- That the rounding is one that you offered, or the plain one, and that a label with no amounts has no adjustment.
+- That a short list among millions of blanks is explained in seconds.
 - That nothing panics, on generated and extreme grids.
 - Which `GridError` you get, the order of the exceptions, the hints, and the text of a grid that comes back.
 
 ## What's checked at run time
-A call panics if you pass it a cell's number that's outside the grid, or if `Formula.amount` needs an adjustment that the formula doesn't have.
+A call panics if you pass it a cell's number that's outside the grid, or if `Formula.amount` needs an adjustment that the formula doesn't have. A `Block` that you make yourself isn't checked against a layout: one with too many axes panics, and one with a label that's out of range gives the wrong cells.
 
 The types are in model/, with their lemmas in model/lemmas/, and the search is in search/, starting from search.stet.
