@@ -1,0 +1,84 @@
+// A label's amounts may all be exceptions, as when nobody rounded them. What they're expected to be
+// still has to come from that label.
+import gridformula { Grid, Rounding, Rules, explain }
+import ./helpers { rules_for, table_of }
+
+const up_to_99 = Rounding { step: 100, mode: :ceiling, ending: 99 }
+
+// A tee, a polo, a hoodie, a jacket, a cap, a bag, a vest and a scarf, in five tiers.
+const list_prices = [1200, 1850, 3400, 5900, 900, 1500, 2600, 1100]
+const tier_percents = [100, 95, 90, 85, 75]
+const jacket = 3
+
+fn unrounded_price(item: Size, tier: Size) -> Int {
+  (list_prices[item] * tier_percents[tier] + 50) / 100
+}
+
+fn price(item: Size, tier: Size) -> Int { unrounded_price(item, tier) / 100 * 100 + 99 }
+
+fn with_jacket_at(prices: [Int?]) -> Grid {
+  table_of(8, 5, (item, tier) => if item == jacket { prices[tier] } else { price(item, tier) })
+}
+
+// The exceptions have just these amounts, and each expects about what was meant.
+fn expect_exceptions(rules: Rules, amounts: [Int], meant: [Int]) {
+  expect rules.exceptions().map(exception => exception.amount) == amounts
+  for at, exception in rules.exceptions() { expect (exception.expected - meant[at]).abs() <= 200 }
+}
+
+test "a product that was left unrounded is shown its own prices" {
+  prices: List<Int> = [5900, 5605, 5310, 5015, 4425]
+  rules = rules_for(with_jacket_at(prices.map(it => some(it))), [up_to_99])
+  expect_exceptions(rules, prices, prices)
+  expect rules.size() == 22 and rules.formula.blocks == []
+}
+
+test "a typo in an unrounded product doesn't drag its other prices along" {
+  rules = rules_for(with_jacket_at([5900, 5605, 531, 5015, 4425]), [up_to_99])
+  expect_exceptions(rules, [5900, 5605, 531, 5015, 4425], [5900, 5605, 5310, 5015, 4425])
+}
+
+test "a tier that was left unrounded is shown its own prices" {
+  prices: List<Int> = [900, 1388, 2550, 4425, 675, 1125, 1950, 825]
+  grid = table_of(8, 5, (item, tier) => if tier == 4 { prices[item] } else { price(item, tier) })
+  rules = rules_for(grid, [up_to_99])
+  expect_exceptions(rules, prices, prices)
+  expect rules.size() == 28 and rules.formula.blocks == []
+}
+
+test "a product's only price is an exception if it's unrounded, and isn't a flat amount" {
+  rules = rules_for(with_jacket_at([5900, none, none, none, none]), [up_to_99])
+  expect rules.exceptions().map(exception => exception.amount) == [5900]
+  expect rules.exceptions()[0].expected is 5899 | 5999
+  expect rules.formula.blocks == []
+}
+
+test "a product with no prices has no adjustment" {
+  rules = rules_for(with_jacket_at([none, none, none, none, none]), [up_to_99])
+  expect rules.formula.kind.is_neutral(rules.formula.adjustments[0][jacket])
+  expect rules.size() == 11 and rules.exceptions() == []
+}
+
+test "a rank that was left unrounded is shown its own allowances" {
+  grid = table_of(7, 5, (rank, place) => {
+    sum = [4010, 5560, 7030, 9080, 12_025, 6045, 7777][rank] + [0, 1520, 3540, 6030, 8070][place]
+    if rank == 4 { sum } else { (sum + 50) / 100 * 100 }
+  })
+
+  amounts: List<Int> = [12_025, 13_545, 15_565, 18_055, 20_095]
+  expect_exceptions(rules_for(grid, [Rounding { step: 100 }]), amounts, amounts)
+}
+
+test "the grid comes back if an unrounded product's adjustment makes the rules as long" {
+  grid = table_of(4, 3, (item, at) => {
+    if item == jacket { unrounded_price(item, 2 * at) } else { price(item, 2 * at) }
+  })
+
+  expect explain(grid, [up_to_99]) == :original(grid)
+}
+
+test "debts that end in 99 are rounded down to an ending of 1" {
+  grid = table_of(8, 5, (item, tier) => -price(item, tier))
+  rules = rules_for(grid, [Rounding { step: 100, mode: :floor, ending: 1 }])
+  expect rules.size() == 12 and rules.exceptions() == []
+}
