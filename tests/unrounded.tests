@@ -1,7 +1,8 @@
 // A label's amounts may all be exceptions, as when nobody rounded them. What they're expected to be
 // still has to come from that label.
-import gridformula { Grid, Rounding, Rules, explain }
+import gridformula { Formula, Grid, Kind, Rounding, Rules, explain }
 import ./helpers { rules_for, table_of }
+import ./planted { Plan, Planted, plant }
 
 const up_to_99 = Rounding { step: 100, mode: :ceiling, ending: 99 }
 
@@ -81,4 +82,81 @@ test "debts that end in 99 are rounded down to an ending of 1" {
   grid = table_of(8, 5, (item, tier) => -price(item, tier))
   rules = rules_for(grid, [Rounding { step: 100, mode: :floor, ending: 1 }])
   expect rules.size() == 12 and rules.exceptions() == []
+}
+
+// Returns a planted grid with some cells as they were before rounding. One that would look rounded
+// is a unit more.
+fn left_unrounded(planted: Planted, is_left: fn([Size]) -> Bool) -> Grid {
+  (layout, rounding) = (planted.grid.layout, planted.formula.rounding)
+  unrounded = Formula { ..planted.formula, rounding: Rounding {} }
+  Grid(layout.axes, List<Int?>.filled_by(layout.cell_count, cell => {
+    supplied = try planted.grid.amounts[cell]
+    if not is_left(layout.position(cell)) { return supplied }
+    amount = try unrounded.amount(layout.position(cell))
+    amount + Int((amount - rounding.ending) % rounding.step == 0)
+  }))
+}
+
+// The exceptions are the cells that changed, and each expects what was planted, to within two
+// steps.
+fn expect_as_planted(grid: Grid, planted: Planted) {
+  rounding = planted.formula.rounding
+  rules = rules_for(grid, [rounding])
+  for cell, supplied in planted.grid.amounts {
+    before = supplied else continue
+    expect (rules.exception(cell) is none) == (grid.amounts[cell] == before)
+    expect ((rules.exception(cell)?.expected else before) - before).abs() <= 2 * rounding.step
+  }
+}
+
+data Drawn { seed: u16, kind: Kind, mode: Round, has_ending: Bool, has_three_axes: Bool }
+
+fn Drawn.plant(self) -> Planted {
+  sizes: List<Size> = if @has_three_axes { [6, 5, 5] } else { [10, 8] }
+  rounding = Rounding { step: 100, mode: @mode, ending: if @has_ending { 99 } else { 0 } }
+  plant(Plan { sizes, kind: @kind, rounding, blank_share: 0.05 }, @seed)
+}
+
+// Every axis has at least five labels.
+type Label = Int where 0 <= it < 5
+
+test "any label that was left unrounded is shown its own amounts, even with a typo among them" (
+  drawn: Drawn,
+  is_across: Bool,
+  label: Label,
+  typo: i32?,
+) {
+  planted = drawn.plant()
+  grid = left_unrounded(planted, position => position[Int(is_across)] == label)
+  var amounts = copy grid.amounts
+  if typo is some(tens) {
+    cell = List
+        .filled_by(amounts.size, at => at)
+        .find_where(at => { amounts[at] != planted.grid.amounts[at] })
+      else panic("the label has amounts")
+
+    amounts[cell] = 10 * Int(tens) + 3
+  }
+
+  expect_as_planted(Grid(grid.layout.axes, amounts), planted)
+}
+
+test "unrounded labels that cross are each shown their own amounts" (
+  drawn: Drawn,
+  down: Label,
+  across: Label,
+) {
+  planted = drawn.plant()
+  grid = left_unrounded(planted, position => position[0] == down or position[1] == across)
+  expect_as_planted(grid, planted)
+}
+
+test "of prices that follow no pattern, no more than half are above or below what's expected" (
+  tens: [u16; 5],
+) {
+  prices = List<Int?>.filled_by(5, tier => 10 * (Int(tens[tier]) % 900) + 1001 + tier)
+  exceptions = rules_for(with_jacket_at(prices), [up_to_99]).exceptions()
+  expect exceptions.map(exception => some(exception.amount)) == prices
+  expect exceptions.count(exception => exception.amount > exception.expected + 100) <= 2
+  expect exceptions.count(exception => exception.amount < exception.expected - 100) <= 2
 }
