@@ -8,7 +8,6 @@
 - **Should there be a rule for a minimum or a maximum?** The spec has only blocks. A minimum charge or a cap makes a staircase, so it comes out as flat blocks and exceptions, and some of those are good prices.
 - **Should a block be able to change the sign?** It can't, so a block of refunds in a list of prices comes out as exceptions, mostly with the hint "the wrong sign".
 - **Should an ending be mirrored below zero?** It isn't, so with the ending 99, -9.01 fits and -9.99 is an exception.
-- **Should a label get an adjustment that explains none of its cells?** It doesn't, since that's one more entry. So if a whole product was left unrounded, its exceptions show the prices of the label that has no adjustment, which may be far off.
 - **Should a thin block count as a rule?** Where it's cheaper as exceptions, or could be coincidence, its cells are listed as exceptions. Counting it would hide runs of like mistakes.
 
 ## Rules that must always hold
@@ -25,6 +24,7 @@
 - A few like edits that are scattered along a long row stay exceptions, even if a block rule for them would be slightly shorter.
 - Of equally short rules, those with fewer exceptions win, and then those with fewer digits.
 - Adjustments are measured from one label of each axis, which has none of its own. Where that would lose cells to ties that round both ways, the base is 1 and the longest axis has the prices.
+- Every label with an amount outside the flat blocks takes its adjustment from its own amounts, even if they all remain exceptions. Where no adjustment explains any of them, it's the median of what they suggest once they're rounded. It's printed and counted like any other.
 - A label with no amounts, or with all of them in flat blocks, has no adjustment.
 - The base and additive adjustments are in the grid's smallest unit, and may have a fraction of one.
 - Fractions can hide a typo of one unit. So unless I offered a rounding to the unit, a sum of whole numbers wins over a shorter one with fractions, if it's longer by no more than one exception and another for every 50 amounts.

@@ -2,12 +2,14 @@
 import random { Rng }
 import ../model/formula { Formula }
 import ../model/rules { exception_size }
+import ./anchor { anchor }
 import ./exact_fit { center, exact_fit, near, rows_within }
 import ./patches { find_patches }
 import ./plateaus { Plateau }
 import ./problem { Patch, Problem }
 import ./rough_fit { rough_fit, vote }
 import ./system { System }
+import ./target { to_scale }
 import ./tidy { Style, guess_outright, tidy }
 
 // A loose fit is cheap, and counts a cell as met if it's near. An exact one has to meet it.
@@ -70,14 +72,20 @@ pub fn Draft.finish(self, problem: Problem) -> Draft {
 }
 
 pub fn Draft.formula(self, problem: Problem, style: Style) -> Formula? {
-  system = problem.system(@patches)
-  problem.formula(@patches, system, try tidy(problem, system, @values, style))
+  var values = copy @values
+  system = anchor(problem, @patches, edit values) else problem.system(@patches)
+  problem.formula(@patches, system, try tidy(problem, system, values, style))
 }
 
 // A formula from a loose fit.
 pub fn Draft.guess(self, problem: Problem) -> Formula? {
   system = problem.system(@patches)
-  problem.formula(@patches, system, try guess_outright(problem, system, @values))
+  numbers = try guess_outright(problem, system, @values)
+  var values = numbers.map(number => to_scale(problem.kind, number.to_float()))
+  anchored =
+    anchor(problem, @patches, edit values) else return problem.formula(@patches, system, numbers)
+
+  problem.formula(@patches, anchored, try tidy(problem, anchored, values, :relative))
 }
 
 // Takes turns at finding patches for the adjustments, and adjustments for the patches.

@@ -7,7 +7,7 @@ import ./items { Items }
 import ./plateaus { Plateau }
 import ./signs { Signs }
 import ./system { System }
-import ./target { Target, target_for }
+import ./target { Target, approximate_target, target_for }
 
 // The base is the first term. Each axis's labels follow in order, and then the patches.
 pub const base_term = 0
@@ -67,7 +67,17 @@ pub fn Problem.new(items: Items, premise: Premise) -> Problem {
 }
 
 // Has a row for each item that has a target and isn't in a flat patch.
-pub fn Problem.system(self, patches: [Patch]) -> System {
+pub fn Problem.system(self, patches: [Patch]) -> System { @system_for(patches, @targets) }
+
+// Also has an approximate row for each item that has no target.
+pub fn Problem.whole_system(self, patches: [Patch]) -> System {
+  @system_for(patches, List<Target?>.filled_by(@targets.size, item => {
+    @targets[item]
+      else approximate_target(@kind, @rounding, @items.amounts[item], @signs.is_negative_item[item])
+  }))
+}
+
+fn Problem.system_for(self, patches: [Patch], targets: [Target?]) -> System {
   flats = @flats(patches)
   var patch_terms = List.filled(@targets.size, List<Size>())
   for at, patch in patches {
@@ -76,7 +86,7 @@ pub fn Problem.system(self, patches: [Patch]) -> System {
   }
 
   var system = System(@term_count + patches.size)
-  for item, item_target in @targets {
+  for item, item_target in targets {
     if item_target is some(target) and flats[item] is none {
       system.add_row(@terms_at(@items.position(item)) + patch_terms[item], target)
     }

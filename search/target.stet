@@ -12,7 +12,16 @@ import ../model/rounding { Rounding }
 // `step`s. They're the same unless the range reaches 0. Then it's so wide on a log scale that any
 // price would seem near it.
 // `allows_zero` says that a factor of 0, which has no logarithm, would give the amount too.
-pub data Target { low: F64, high: F64, width: F64, step: F64, margin: F64, allows_zero: Bool }
+// `is_approximate` says that no sum gives the amount, and that these only come close.
+pub data Target {
+  low: F64,
+  high: F64,
+  width: F64,
+  step: F64,
+  margin: F64,
+  allows_zero: Bool,
+  is_approximate: Bool = false,
+}
 
 pub fn Target.middle(self) -> F64 { (@low + @high) / 2.0 }
 
@@ -123,6 +132,29 @@ pub fn target_for(
     margin,
     allows_zero,
   }
+}
+
+// Floats can tell this many steps of an amount apart, with digits to spare.
+const max_steps = 10_000_000_000
+
+// For an amount that has no target, returns the one that it would have had once it was rounded. An
+// amount with the wrong sign still shows the right size, and a huge one its first digits.
+pub fn approximate_target(
+  kind: Kind,
+  rounding: Rounding,
+  amount: Int,
+  is_negated: Bool,
+) -> Target? {
+  for nearby in [rounding, Rounding { step: 1 + (amount / max_steps).abs(), mode: :down }] {
+    steps = (i128(amount) - nearby.ending).div_round(nearby.step, nearby.mode) else continue
+    rounded = Int.of(steps * nearby.step + nearby.ending) else continue
+    for sign in [is_negated, not is_negated] {
+      target = target_for(kind, nearby, rounded, sign) else continue
+      return Target { ..target, is_approximate: true }
+    }
+  }
+
+  none
 }
 
 fn outward(end: End, margin: F64) -> F64 {
