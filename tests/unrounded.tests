@@ -160,3 +160,42 @@ test "of prices that follow no pattern, no more than half are above or below wha
   expect exceptions.count(exception => exception.amount > exception.expected + 100) <= 2
   expect exceptions.count(exception => exception.amount < exception.expected - 100) <= 2
 }
+
+test "two products at one price don't make an unrounded tier a flat amount" {
+  // The scarf now costs the same as the tee.
+  amounts: List<Int> = [900, 1388, 2550, 4425, 675, 1125, 1950, 900]
+  grid =
+    table_of(8, 5, (item, tier) => if tier == 4 { amounts[item] } else { price(item % 7, tier) })
+  rules = rules_for(grid, [up_to_99])
+  expect_exceptions(rules, amounts, amounts)
+  expect rules.formula.blocks == []
+}
+
+// The list, and then a gift box that's 59.00 in every tier, and a coat.
+fn with_gift_box(coat_prices: [Int?]) -> Grid {
+  table_of(10, 5, (item, tier) => match item {
+    8 => 5900
+    9 => coat_prices[tier]
+    else => price(item, tier)
+  })
+}
+
+test "a product doesn't join another's flat block for the sake of one price" {
+  prices: List<Int?> = each(
+    [5900, 5605, 5310, 5015, 4425],
+    [5900, 1234, 9876, none, none],
+    [5900, none, none, none, none],
+  )
+
+  rules = rules_for(with_gift_box(prices), [up_to_99])
+  expect rules.formula.blocks.map(rule => rule.block.choices) == [[:only([8]), :all]]
+  expect rules.exceptions().map(exception => exception.amount) == prices.filter_map(it => it)
+  expect rules.exceptions()[0].expected is 5899 | 5999
+}
+
+test "a product that's flat but for a typo is still in a flat block, and has no adjustment" {
+  rules = rules_for(with_gift_box([5900, 5900, each(590, 5310, 5905), 5900, 5900]), [up_to_99])
+  expect rules.formula.blocks.map(rule => rule.block.choices) == [[:only([8, 9]), :all]]
+  expect rules.formula.kind.is_neutral(rules.formula.adjustments[0][9])
+  expect rules.exceptions().map(exception => exception.expected) == [5900]
+}
