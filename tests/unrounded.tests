@@ -1,6 +1,6 @@
 // A label's amounts may all be exceptions, as when nobody rounded them. What they're expected to be
 // still has to come from that label.
-import gridformula { Formula, Grid, Kind, Rounding, Rules, explain }
+import gridformula { Block, BlockRule, Choice, Formula, Grid, Kind, Rounding, Rules, explain }
 import ./helpers { rules_for, table_of }
 import ./planted { Plan, Planted, plant }
 
@@ -97,6 +97,11 @@ fn left_unrounded(planted: Planted, is_left: fn([Size]) -> Bool) -> Grid {
   }))
 }
 
+fn changed_cells(grid: Grid, planted: Planted) -> List<Size> {
+  cells = List<Size>.filled_by(grid.amounts.size, cell => cell)
+  cells.filter(cell => grid.amounts[cell] != planted.grid.amounts[cell])
+}
+
 // The exceptions are the cells that changed, and each expects what was planted, to within two
 // steps.
 fn expect_as_planted(grid: Grid, planted: Planted) {
@@ -130,12 +135,7 @@ test "any label that was left unrounded is shown its own amounts, even with a ty
   grid = left_unrounded(planted, position => position[Int(is_across)] == label)
   var amounts = copy grid.amounts
   if typo is some(tens) {
-    cell = List
-        .filled_by(amounts.size, at => at)
-        .find_where(at => { amounts[at] != planted.grid.amounts[at] })
-      else panic("the label has amounts")
-
-    amounts[cell] = 10 * Int(tens) + 3
+    amounts[changed_cells(grid, planted)[0]] = 10 * Int(tens) + 3
   }
 
   expect_as_planted(Grid(grid.layout.axes, amounts), planted)
@@ -198,4 +198,46 @@ test "a product that's flat but for a typo is still in a flat block, and has no 
   expect rules.formula.blocks.map(rule => rule.block.choices) == [[:only([8, 9]), :all]]
   expect rules.formula.kind.is_neutral(rules.formula.adjustments[0][9])
   expect rules.exceptions().map(exception => exception.expected) == [5900]
+}
+
+// Makes a planted grid again from another formula, with the same blanks.
+fn replanted(planted: Planted, formula: Formula) -> Planted {
+  layout = planted.grid.layout
+  amounts = List<Int?>.filled_by(layout.cell_count, cell => {
+    if planted.grid.amounts[cell] is none { none } else { formula.amount(layout.position(cell)) }
+  })
+
+  Planted { ..planted, grid: Grid(layout.axes, amounts), formula }
+}
+
+test "an unrounded label is shown its own amounts, however many of them are equal" (
+  drawn: Drawn,
+  label: Label,
+  last_twin: Label,
+) {
+  first = drawn.plant()
+  var formula = copy first.formula
+  for twin in 0..=last_twin {
+    formula.adjustments[0][twin] = first.formula.adjustments[0][0]
+  }
+
+  planted = replanted(first, formula)
+  expect_as_planted(left_unrounded(planted, position => position[1] == label), planted)
+}
+
+test "an unrounded label is shown its own amounts, though another is flat at one of them" (
+  drawn: Drawn,
+  label: Label,
+  which: u8,
+) {
+  first = drawn.plant()
+  grid = left_unrounded(first, position => position[0] == label)
+  cells = changed_cells(grid, first)
+  amount = grid.amounts[cells[Int(which) % cells.size]] else panic("blanks don't change")
+
+  var formula = copy first.formula, choices = formula.adjustments.map(_ => Choice.all)
+  choices[0] = :only([5])
+  formula.blocks.push(BlockRule { block: Block { choices }, effect: :flat(amount) })
+  planted = replanted(first, formula)
+  expect_as_planted(left_unrounded(planted, position => position[0] == label), planted)
 }
