@@ -1,7 +1,8 @@
 // A fit only follows the cells that it meets. A label that has none, such as a product that was
 // never rounded, would be left with another label's amounts. This gives it the middle of its own.
-import ./exact_fit { readmit }
+import ./exact_fit { near, readmit, rows_within }
 import ./problem { Patch, Problem }
+import ./rough_fit { median }
 import ./system { System }
 
 // A term that can move without losing a met row, and the missed rows that suggest where to.
@@ -13,7 +14,7 @@ const max_rounds = 8
 // cells already fix every amount.
 pub fn anchor(problem: Problem, patches: [Patch], edit values: List<F64>) -> System? {
   whole = problem.whole_system(patches)
-  slacks = slacks_of(problem, whole, values)
+  slacks = slacks_of(problem, whole, whole.hits(values))
   if slacks.is_empty() { return none }
 
   place_in_order(whole, slacks, edit values)
@@ -33,9 +34,15 @@ pub fn anchor(problem: Problem, patches: [Patch], edit values: List<F64>) -> Sys
   system
 }
 
-fn slacks_of(problem: Problem, system: System, values: [F64]) -> List<Slack> {
+// Whether a loose fit has such a label.
+pub fn needs_anchor(problem: Problem, patches: [Patch], values: [F64]) -> Bool {
+  whole = problem.whole_system(patches)
+  not slacks_of(problem, whole, rows_within(whole, values, near)).is_empty()
+}
+
+fn slacks_of(problem: Problem, system: System, hits: [Size]) -> List<Slack> {
   var is_met = List.filled(system.targets.size, false)
-  for row in system.hits(values) { is_met[row] = not system.targets[row].is_approximate }
+  for row in hits { is_met[row] = not system.targets[row].is_approximate }
   var slacks = List<Slack>()
   for term in problem.label_terms.flat_map(terms => terms) {
     rows = system.rows_of[term]
@@ -80,7 +87,6 @@ fn Slack.move_to_middle(self, system: System, clues: [Size], edit values: [F64])
   shifts = clues
     .filter(row => system.targets[row].is_approximate != can_meet)
     .map(row => system.targets[row].middle() - system.sum(row, values))
-    .sorted_by(shift => shift)
 
-  values[@term] += shifts[shifts.size / 2]
+  values[@term] += median(shifts) else panic("a slack has a clue")
 }

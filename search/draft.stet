@@ -2,12 +2,13 @@
 import random { Rng }
 import ../model/formula { Formula }
 import ../model/rules { exception_size }
-import ./anchor { anchor }
+import ./anchor { anchor, needs_anchor }
 import ./exact_fit { center, exact_fit, near, rows_within }
 import ./patches { find_patches }
 import ./plateaus { Plateau }
 import ./problem { Patch, Problem }
 import ./rough_fit { rough_fit, vote }
+import ./stand_ins { drop_stand_ins }
 import ./system { System }
 import ./target { to_scale }
 import ./tidy { Style, guess_outright, tidy }
@@ -50,7 +51,7 @@ pub fn Draft.explore(take self, problem: Problem) -> Draft {
     if draft.cost() < best.cost() { best = draft }
   }
 
-  best
+  best.without_stand_ins(problem, :loose)
 }
 
 // Favors a random part of the grid, in the hope that no block or edit is in it.
@@ -67,7 +68,7 @@ pub fn Draft.finish(self, problem: Problem) -> Draft {
   if draft.cost() >= problem.items.count() {
     draft
   } else {
-    draft.with_better_patches(problem, :exact)
+    draft.with_better_patches(problem, :exact).without_stand_ins(problem, :exact)
   }
 }
 
@@ -81,11 +82,12 @@ pub fn Draft.formula(self, problem: Problem, style: Style) -> Formula? {
 pub fn Draft.guess(self, problem: Problem) -> Formula? {
   system = problem.system(@patches)
   numbers = try guess_outright(problem, system, @values)
-  var values = numbers.map(number => to_scale(problem.kind, number.to_float()))
-  anchored =
-    anchor(problem, @patches, edit values) else return problem.formula(@patches, system, numbers)
+  if not needs_anchor(problem, @patches, @values) {
+    return problem.formula(@patches, system, numbers)
+  }
 
-  problem.formula(@patches, anchored, try tidy(problem, anchored, values, :relative))
+  values = numbers.map(number => to_scale(problem.kind, number.to_float()))
+  Draft { ..self, values }.formula(problem, :relative)
 }
 
 // Takes turns at finding patches for the adjustments, and adjustments for the patches.
@@ -98,14 +100,27 @@ fn Draft.with_better_patches(take self, problem: Problem, stage: Stage) -> Draft
       and patches.map(patch => patch.block) == best.patches.map(patch => patch.block)
 
     if is_unchanged { break }
-    values.extend(patches.map(patch => if patch.change is :shift(shift) { shift } else { 0.0 }))
-    draft = fit(problem, patches, problem.system(patches), values, stage)
+    draft = fit(problem, patches, problem.system(patches), values + shifts_of(patches), stage)
     saving = best.cost() - draft.cost()
     if saving > 0 { best = draft }
     if saving <= best.cost() / 100 { break }
   }
 
   best
+}
+
+// Dropping one flat patch can uncover another, so this goes on until there's nothing to drop.
+fn Draft.without_stand_ins(take self, problem: Problem, stage: Stage) -> Draft {
+  patches = drop_stand_ins(problem, @patches, @values)
+  if patches == @patches { return self }
+  values = @values[..problem.term_count] + shifts_of(patches)
+
+  // allow(may-not-terminate): the patches name fewer labels each time
+  fit(problem, patches, problem.system(patches), values, stage).without_stand_ins(problem, stage)
+}
+
+fn shifts_of(patches: [Patch]) -> List<F64> {
+  patches.map(patch => if patch.change is :shift(shift) { shift } else { 0.0 })
 }
 
 fn fit(

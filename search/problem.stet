@@ -71,10 +71,12 @@ pub fn Problem.system(self, patches: [Patch]) -> System { @system_for(patches, @
 
 // Also has an approximate row for each item that has no target.
 pub fn Problem.whole_system(self, patches: [Patch]) -> System {
-  @system_for(patches, List<Target?>.filled_by(@targets.size, item => {
-    @targets[item]
-      else approximate_target(@kind, @rounding, @items.amounts[item], @signs.is_negative_item[item])
-  }))
+  @system_for(patches, List<Target?>.filled_by(@targets.size, item => @nearest_target(item)))
+}
+
+pub fn Problem.nearest_target(self, item: Size) -> Target? {
+  @targets[item]
+    else approximate_target(@kind, @rounding, @items.amounts[item], @signs.is_negative_item[item])
 }
 
 fn Problem.system_for(self, patches: [Patch], targets: [Target?]) -> System {

@@ -23,7 +23,7 @@ pub fn rough_fit(system: System, trust: [F64]) -> List<F64> {
     })
 
     add_scaled(edit values, solve(system, pulls, Set(), 1e-3), 1.0)
-    typical = typical_distance(pulls)
+    typical = median(pulls.map(pull => pull.distance.abs())) else panic("the system has a row")
     if reach < max(narrowest, typical) / 4.0 { break }
     reach = min(reach / 2.0, max(4.0 * typical, reach / 16.0))
   }
@@ -31,10 +31,10 @@ pub fn rough_fit(system: System, trust: [F64]) -> List<F64> {
   values
 }
 
-fn typical_distance(pulls: [Pull]) -> F64 {
-  var distances = pulls.map(pull => pull.distance.abs())
-  sort_floats(edit distances)
-  distances[distances.size / 2]
+// Of an even count, it's the larger of the middle two.
+pub fn median(take numbers: List<F64>) -> F64? {
+  sort_floats(edit numbers)
+  try numbers.get(numbers.size / 2)
 }
 
 // Moves each term in turn to where the most of its rows are met. This settles what least squares

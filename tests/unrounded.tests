@@ -102,15 +102,23 @@ fn changed_cells(grid: Grid, planted: Planted) -> List<Size> {
   cells.filter(cell => grid.amounts[cell] != planted.grid.amounts[cell])
 }
 
-// The exceptions are the cells that changed, and each expects what was planted, to within two
-// steps.
+// Each exception expects what was planted, to within two steps. They're the cells that changed,
+// unless the rules explain some of those and are no longer for it, as a sum with no rounding
+// sometimes can.
 fn expect_as_planted(grid: Grid, planted: Planted) {
-  rounding = planted.formula.rounding
-  rules = rules_for(grid, [rounding])
+  (rounding, changed) = (planted.formula.rounding, changed_cells(grid, planted))
+
+  // Offering plain rounding too keeps a longer sum of whole numbers from being preferred.
+  rules = rules_for(grid, [rounding, Rounding {}])
   for cell, supplied in planted.grid.amounts {
     before = supplied else continue
-    expect (rules.exception(cell) is none) == (grid.amounts[cell] == before)
     expect ((rules.exception(cell)?.expected else before) - before).abs() <= 2 * rounding.step
+  }
+
+  if rules.formula.rounding != rounding or rules.exception_count() < changed.size {
+    expect rules.size() <= planted.size() + 2 * changed.size
+  } else {
+    expect rules.exceptions().map(it => it.labels) == changed.map(cell => grid.layout.labels(cell))
   }
 }
 
