@@ -249,3 +249,52 @@ test "an unrounded label is shown its own amounts, though another is flat at one
   planted = replanted(first, formula)
   expect_as_planted(left_unrounded(planted, position => position[0] == label), planted)
 }
+
+test "an unrounded product is shown its own prices, though one is free like everyone's" {
+  grid = table_of(8, 6, (item, tier) => {
+    if tier == 5 { return 0 }
+    exact = unrounded_price(item, tier)
+    if item == jacket { exact + 1 } else { (exact + 50) / 100 * 100 }
+  })
+
+  prices: List<Int> = [5901, 5606, 5311, 5016, 4426]
+  expect_exceptions(rules_for(grid, [Rounding { step: 100 }]), prices, prices)
+}
+
+test "an unrounded product is shown its own prices, though it has a rounded one in a tier of its own" {
+  prices: List<Int> = [5900, 5605, 5310, 5015, 4425]
+  grid = table_of(8, 6, (item, tier) => match (item == jacket, tier == 5) {
+    (true, true) => 7499
+    (true, false) => prices[tier]
+    (false, true) => none
+    (false, false) => price(item, tier)
+  })
+
+  expect_exceptions(rules_for(grid, [up_to_99]), prices, prices)
+}
+
+test "an unrounded product's prices decide between a good one and a typo that both look rounded" {
+  (grid, amounts, meant) = each(
+    (
+      with_jacket_at([5999, 5605, 599, 5015, 4425]),
+      [5605, 599, 5015, 4425],
+      [5605, 5310, 5015, 4425],
+    ),
+    (
+      with_jacket_at([599, 5605, 5399, 5015, 4425]),
+      [599, 5605, 5015, 4425],
+      [5900, 5605, 5015, 4425],
+    ),
+  )
+
+  expect_exceptions(rules_for(grid, [up_to_99]), amounts, meant)
+}
+
+test "an unrounded refund is shown as a refund, though most of its row is a flat charge" {
+  grid = table_of(8, 5, (item, tier) => {
+    if item >= 4 and tier >= 2 { return 450 }
+    if item == 6 { -unrounded_price(item, tier) } else { price(item, tier) }
+  })
+
+  expect_exceptions(rules_for(grid, [up_to_99]), [-2600, -2470], [-2600, -2470])
+}
