@@ -298,3 +298,50 @@ test "an unrounded refund is shown as a refund, though most of its row is a flat
 
   expect_exceptions(rules_for(grid, [up_to_99]), [-2600, -2470], [-2600, -2470])
 }
+
+test "unrounded labels that cross are shown their own amounts, whichever cell was rounded" (
+  drawn: Drawn,
+  down: Label,
+  across: Label,
+  rounded: Label?,
+) {
+  planted = drawn.plant()
+  grid = left_unrounded(planted, position => {
+    is_rounded = position[0] == (rounded else down) and position[1] == across
+    (position[0] == down or position[1] == across) and not is_rounded
+  })
+
+  expect_as_planted(grid, planted)
+}
+
+test "an unrounded label is shown its own amounts, whichever labels are free or refunds" (
+  seed: u16,
+  label: Label,
+  free: Label,
+  is_refund: Bool,
+  has_flat_fee: Bool,
+) {
+  drawn = Drawn {
+    seed,
+    kind: :multiplicative,
+    mode: :half_up,
+    has_ending: false,
+    has_three_axes: false,
+  }
+
+  first = drawn.plant()
+  var formula = copy first.formula
+  formula.adjustments[1][free].digits = 0
+  if is_refund { formula.adjustments[0][label].digits *= -1 }
+  if has_flat_fee {
+    choices: List<Choice> = [:only([label, 8, 9]), :only([3, 4, 5, 6, 7])]
+    formula.blocks.push(BlockRule { block: Block { choices }, effect: :flat(450) })
+  }
+
+  planted = replanted(first, formula)
+  grid = left_unrounded(planted, position => {
+    position[0] == label and position[1] != free and not (has_flat_fee and position[1] >= 3)
+  })
+
+  expect_as_planted(grid, planted)
+}
