@@ -25,6 +25,7 @@
 - Of equally short rules, those with fewer exceptions win, and then those with fewer digits.
 - Adjustments are measured from one label of each axis, which has none of its own. Where that would lose cells to ties that round both ways, the base is 1 and the longest axis has the prices.
 - Every label with an amount outside the flat blocks takes its adjustment from its own amounts, even if they all remain exceptions. Where no adjustment explains any of them, it's the median of what they suggest once they're rounded. It's printed and counted like any other.
+- If most of a label's amounts are unrounded, they choose among the adjustments that explain the most of its cells. A cell in a free label says nothing about its other labels, and labels whose only good cells are with each other are placed by their other amounts.
 - A flat block doesn't stand in for an adjustment, even where it would be shorter. A label that it leaves with no adjustment needs two cells with its amount, unless that's the label's only cell in a block that names another axis too. And there's no flat block where one adjustment comes near more of the cells, as when two products in an unrounded tier share a price.
 - A label with no amounts, or with all of them in flat blocks, has no adjustment.
 - The base and additive adjustments are in the grid's smallest unit, and may have a fraction of one.

@@ -1,31 +1,35 @@
-// A fit only follows the cells that it meets. A label that has none, such as a product that was
-// never rounded, would be left with another label's amounts. This gives it the middle of its own.
-import ./exact_fit { near, readmit, rows_within }
+// A fit only follows the cells that it meets. A label that they don't hold in place, such as a
+// product that was never rounded, would be left with another label's amounts. This gives it its
+// own.
+import ./exact_fit { readmit, rows_within }
 import ./problem { Patch, Problem }
-import ./rough_fit { median }
+import ./rough_fit { median, most_covered }
+import ./slack { Clue, Slack, find_slacks }
 import ./system { System }
 
-// A term that can move without losing a met row, and the missed rows that suggest where to.
-data Slack { term: Size, clues: List<Size> }
+// `whole` has a row for every item outside the flat patches.
+pub type Anchor { whole: System, slacks: List<Slack> }
 
 const max_rounds = 8
 
-// Moves each such label, and returns a system whose rows hold it there. Returns none if the met
-// cells already fix every amount.
-pub fn anchor(problem: Problem, patches: [Patch], edit values: List<F64>) -> System? {
+// Returns none if the cells that are met, to within `steps`, already hold every label in place.
+pub fn Anchor.of(problem: Problem, patches: [Patch], values: [F64], steps: F64) -> Anchor? {
   whole = problem.whole_system(patches)
-  slacks = slacks_of(problem, whole, whole.hits(values))
-  if slacks.is_empty() { return none }
+  slacks = find_slacks(problem, whole, rows_within(whole, values, steps))
+  if slacks.is_empty() { none } else { Anchor { whole, slacks } }
+}
 
-  place_in_order(whole, slacks, edit values)
+// Moves the labels to where their own amounts suggest, and returns a system that holds them there.
+pub fn Anchor.place(self, edit values: List<F64>) -> System {
+  @place_in_order(edit values)
   for _ in 0..max_rounds {
-    for slack in slacks { slack.move_to_middle(whole, slack.clues, edit values) }
+    for slack in @slacks { @move_to_middle(slack, slack.clues, edit values) }
   }
 
-  clues = Set.of(slacks.flat_map(slack => slack.clues))
+  clues = Set.of(@slacks.flat_map(slack => slack.clues.map(clue => clue.row)))
   var system = System(values.size)
-  for row, target in whole.targets {
-    if not target.is_approximate or clues.has(row) { system.add_row(whole.terms_of(row), target) }
+  for row, target in @whole.targets {
+    if not target.is_approximate or clues.has(row) { system.add_row(@whole.terms_of(row), target) }
   }
 
   // The other labels have some room too, and can often make every clue come out as its own amount,
@@ -34,45 +38,27 @@ pub fn anchor(problem: Problem, patches: [Patch], edit values: List<F64>) -> Sys
   system
 }
 
-// Whether a loose fit has such a label.
-pub fn needs_anchor(problem: Problem, patches: [Patch], values: [F64]) -> Bool {
-  whole = problem.whole_system(patches)
-  not slacks_of(problem, whole, rows_within(whole, values, near)).is_empty()
-}
-
-fn slacks_of(problem: Problem, system: System, hits: [Size]) -> List<Slack> {
-  var is_met = List.filled(system.targets.size, false)
-  for row in hits { is_met[row] = not system.targets[row].is_approximate }
-  var slacks = List<Slack>()
-  for term in problem.label_terms.flat_map(terms => terms) {
-    rows = system.rows_of[term]
-    if rows.is_empty() or rows.any(row => is_met[row]) { continue }
-    slacks.push(Slack { term, clues: rows })
+// A missed cell means little while it depends on another slack that hasn't been placed. So those
+// with a clue of their own go first, and the others wait for as long as any can be placed that way.
+fn Anchor.place_in_order(self, edit values: [F64]) {
+  var unplaced_counts = List.filled(@whole.targets.size, 0)
+  for slack in @slacks {
+    for clue in slack.clues { unplaced_counts[clue.row] += 1 }
   }
 
-  slacks
-}
-
-// A clue means little while it depends on another slack that hasn't been placed. So those with a
-// clue of their own go first, and the others wait for as long as any can be placed that way.
-fn place_in_order(system: System, slacks: [Slack], edit values: [F64]) {
-  var unplaced_counts = List.filled(system.targets.size, 0)
-  for slack in slacks {
-    for row in slack.clues { unplaced_counts[row] += 1 }
-  }
-
-  var waiting = List<Size>.filled_by(slacks.size, at => at), max_unplaced = 1
+  var waiting = List<Size>.filled_by(@slacks.size, at => at), max_unplaced = 1
   while not waiting.is_empty() {
     var still_waiting = List<Size>()
     for at in waiting {
-      clues = slacks[at].clues.filter(row => unplaced_counts[row] <= max_unplaced)
+      slack = @slacks[at]
+      clues = slack.clues.filter(clue => clue.is_met or unplaced_counts[clue.row] <= max_unplaced)
       if clues.is_empty() {
         still_waiting.push(at)
         continue
       }
 
-      slacks[at].move_to_middle(system, clues, edit values)
-      for row in slacks[at].clues { unplaced_counts[row] -= 1 }
+      @move_to_middle(slack, clues, edit values)
+      for clue in slack.clues { unplaced_counts[clue.row] -= 1 }
       max_unplaced = 1
     }
 
@@ -81,12 +67,23 @@ fn place_in_order(system: System, slacks: [Slack], edit values: [F64]) {
   }
 }
 
-// Takes the median of what the clues suggest. If some of them can be met, only those count.
-fn Slack.move_to_middle(self, system: System, clues: [Size], edit values: [F64]) {
-  can_meet = clues.any(row => not system.targets[row].is_approximate)
-  shifts = clues
-    .filter(row => system.targets[row].is_approximate != can_meet)
-    .map(row => system.targets[row].middle() - system.sum(row, values))
+// Takes the median of what the clues suggest. If some can be met, it goes on to the nearest place
+// that meets the most.
+fn Anchor.move_to_middle(self, slack: Slack, clues: [Clue], edit values: [F64]) {
+  middle = median(clues.map(clue => {
+    clue.sign * (@whole.targets[clue.row].middle() - @whole.sum(clue.row, values))
+  })) else panic("a slack has a clue")
 
-  values[@term] += median(shifts) else panic("a slack has a clue")
+  var lows = List<F64>(), highs = List<F64>()
+  for clue in clues {
+    (target, sum) = (@whole.targets[clue.row], @whole.sum(clue.row, values))
+    if target.is_approximate { continue }
+    (one, other) = (clue.sign * (target.low - sum), clue.sign * (target.high - sum))
+    lows.push(min(one, other) - middle)
+    highs.push(max(one, other) - middle)
+  }
+
+  shift = middle + most_covered(edit lows, edit highs)
+  for term in slack.raised { values[term] += shift }
+  for term in slack.lowered { values[term] -= shift }
 }

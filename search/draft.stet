@@ -2,7 +2,7 @@
 import random { Rng }
 import ../model/formula { Formula }
 import ../model/rules { exception_size }
-import ./anchor { anchor, needs_anchor }
+import ./anchor { Anchor }
 import ./exact_fit { center, exact_fit, near, rows_within }
 import ./patches { find_patches }
 import ./plateaus { Plateau }
@@ -73,21 +73,28 @@ pub fn Draft.finish(self, problem: Problem) -> Draft {
 }
 
 pub fn Draft.formula(self, problem: Problem, style: Style) -> Formula? {
-  var values = copy @values
-  system = anchor(problem, @patches, edit values) else problem.system(@patches)
-  problem.formula(@patches, system, try tidy(problem, system, values, style))
+  @tidied(problem, Anchor.of(problem, @patches, @values, Stage.exact.slack), @values, style)
 }
 
 // A formula from a loose fit.
 pub fn Draft.guess(self, problem: Problem) -> Formula? {
   system = problem.system(@patches)
   numbers = try guess_outright(problem, system, @values)
-  if not needs_anchor(problem, @patches, @values) {
-    return problem.formula(@patches, system, numbers)
-  }
-
+  anchor = Anchor.of(problem, @patches, @values, Stage.loose.slack)
+  if anchor is none { return problem.formula(@patches, system, numbers) }
   values = numbers.map(number => to_scale(problem.kind, number.to_float()))
-  Draft { ..self, values }.formula(problem, :relative)
+  @tidied(problem, anchor, values, :relative)
+}
+
+fn Draft.tidied(
+  self,
+  problem: Problem,
+  anchor: Anchor?,
+  take values: List<F64>,
+  style: Style,
+) -> Formula? {
+  system = if anchor is some(it) { it.place(edit values) } else { problem.system(@patches) }
+  problem.formula(@patches, system, try tidy(problem, system, values, style))
 }
 
 // Takes turns at finding patches for the adjustments, and adjustments for the patches.

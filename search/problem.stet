@@ -144,8 +144,33 @@ pub fn Problem.formula(self, patches: [Patch], system: System, numbers: [Number]
   adjustments = @label_terms.map(terms => terms.map(term => numbers[term]))
   base = numbers[base_term]
   var formula = Formula { kind: @kind, base, adjustments, blocks, rounding: @rounding }
-  if @kind == :multiplicative { @signs.apply(edit formula, @fitted_labels(system)) }
+  if @kind == :multiplicative {
+    @signs_outside(patches, system).apply(edit formula, @fitted_labels(system))
+  }
+
   formula
+}
+
+// A flat patch may have outvoted a label's other amounts. If the label has no row that its sign
+// could lose, those vote again.
+fn Problem.signs_outside(self, patches: [Patch], system: System) -> Signs {
+  flats = @flats(patches)
+  var signs = copy @signs
+  for axis, terms in @label_terms {
+    is_open = terms.map(term => {
+      system.rows_of[term].all(
+        row => system.targets[row].is_approximate or system.targets[row].allows_zero
+      )
+    })
+
+    has_say = List.filled_by(flats.size, item => {
+      flats[item] is none and @items.amounts[item] != 0 and is_open[@items.label(item, axis)]
+    })
+
+    _ = signs.flip_labels(@items, has_say, axis)
+  }
+
+  signs
 }
 
 // Returns the labels of each axis that are in some row of a system.

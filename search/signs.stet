@@ -37,7 +37,7 @@ pub fn Signs.of(items: Items, plateaus: [Plateau]) -> Signs {
   signs
 }
 
-fn Signs.flip_labels(edit self, items: Items, has_say: [Bool], axis: Size) -> Bool {
+pub fn Signs.flip_labels(edit self, items: Items, has_say: [Bool], axis: Size) -> Bool {
   // A label's first vote counts for a little more. Otherwise, a checkerboard would be all ties.
   var votes = List.filled(items.label_counts[axis], 0)
   for item, amount in items.amounts {

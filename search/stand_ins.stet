@@ -100,17 +100,21 @@ fn Inspector.follows_formula(self, items: [Size], amount: Int) -> Bool {
   matched = items.first_where(item => @problem.items.amounts[item] == amount) else return false
   flat = @problem.nearest_target(matched) else return false
   cells = items.filter_map(item => {
-    middle = (try @problem.nearest_target(item)).middle()
-    Cell { shift: middle - @sums[item], flat_miss: (middle - flat.middle()).abs() }
+    target = try @problem.nearest_target(item)
+    flat_miss = (target.middle() - flat.middle()).abs()
+    Cell { shift: target.middle() - @sums[item], flat_miss, step: target.step }
   })
 
-  // The sums may be rough, but they only have to do far better than the flat amount.
-  near_flat = cells.count(cell => cell.flat_miss <= flat.step)
+  // As a ratio, a step of a tiny flat amount is so large that any sums would seem alike.
+  step = cells.map(cell => cell.step).min() else panic("one item has the flat amount")
   middle_shift = median(cells.map(cell => cell.shift)) else panic("one item has the flat amount")
+  near_flat = cells.count(cell => cell.flat_miss <= flat.step)
+
+  // The sums may be rough, but they only have to do far better than the flat amount.
   [flat.middle() - @sums[matched], middle_shift].any(shift => {
-    cells.count(cell => (cell.shift - shift).abs() <= flat.step + cell.flat_miss / 4.0) > near_flat
+    cells.count(cell => (cell.shift - shift).abs() <= step + cell.flat_miss / 4.0) > near_flat
   })
 }
 
 // The adjustment that an item suggests, and how far it is from the flat amount.
-data Cell { shift: F64, flat_miss: F64 }
+data Cell { shift: F64, flat_miss: F64, step: F64 }

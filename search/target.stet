@@ -137,7 +137,7 @@ pub fn target_for(
 // Floats can tell this many steps of an amount apart, with digits to spare.
 const max_steps = 10_000_000_000
 
-// For an amount that has no target, returns the one that it would have had once it was rounded. An
+// For an amount that has no target, returns the values close to it that round as it would have. An
 // amount with the wrong sign still shows the right size, and a huge one its first digits.
 pub fn approximate_target(
   kind: Kind,
@@ -148,10 +148,15 @@ pub fn approximate_target(
   for nearby in [rounding, Rounding { step: 1 + (amount / max_steps).abs(), mode: :down }] {
     steps = (i128(amount) - nearby.ending).div_round(nearby.step, nearby.mode) else continue
     rounded = Int.of(steps * nearby.step + nearby.ending) else continue
-    for sign in [is_negated, not is_negated] {
-      target = target_for(kind, nearby, rounded, sign) else continue
-      return Target { ..target, is_approximate: true }
-    }
+    target = target_for(kind, nearby, rounded, is_negated)
+      else target_for(kind, nearby, rounded, not is_negated)
+      else continue
+
+    if target.allows_zero { return Target { ..target, is_approximate: true } }
+    value = if kind == :additive { F64(amount) } else { F64(amount).abs().ln() }
+    low = max(target.low, value - target.width / 4.0)
+    high = min(target.high, value + target.width / 4.0)
+    return Target { ..target, low, high, is_approximate: true }
   }
 
   none

@@ -208,6 +208,17 @@ test "a product that's flat but for a typo is still in a flat block, and has no 
   expect rules.exceptions().map(exception => exception.expected) == [5900]
 }
 
+test "a small flat fee isn't given up for a typo that's a few times as large" {
+  grid = table_of(8, 5, (item, tier) => match (item, tier) {
+    (6, 4) => 350
+    (_, 4) => 100
+    else => price(item, tier)
+  })
+
+  rules = rules_for(grid, [up_to_99])
+  expect rules.exceptions().map(it => (it.amount, it.expected)) == [(350, 100)]
+}
+
 // Makes a planted grid again from another formula, with the same blanks.
 fn replanted(planted: Planted, formula: Formula) -> Planted {
   layout = planted.grid.layout
@@ -278,12 +289,12 @@ test "an unrounded product's prices decide between a good one and a typo that bo
     (
       with_jacket_at([5999, 5605, 599, 5015, 4425]),
       [5605, 599, 5015, 4425],
-      [5605, 5310, 5015, 4425],
+      [5699, 5399, 5099, 4499],
     ),
     (
       with_jacket_at([599, 5605, 5399, 5015, 4425]),
       [599, 5605, 5015, 4425],
-      [5900, 5605, 5015, 4425],
+      [5999, 5699, 5099, 4499],
     ),
   )
 
@@ -334,13 +345,13 @@ test "an unrounded label is shown its own amounts, whichever labels are free or 
   formula.adjustments[1][free].digits = 0
   if is_refund { formula.adjustments[0][label].digits *= -1 }
   if has_flat_fee {
-    choices: List<Choice> = [:only([label, 8, 9]), :only([3, 4, 5, 6, 7])]
+    choices: List<Choice> = [:only([label, 6, 7, 8, 9]), :only([4, 5, 6, 7])]
     formula.blocks.push(BlockRule { block: Block { choices }, effect: :flat(450) })
   }
 
   planted = replanted(first, formula)
   grid = left_unrounded(planted, position => {
-    position[0] == label and position[1] != free and not (has_flat_fee and position[1] >= 3)
+    position[0] == label and position[1] != free and not (has_flat_fee and position[1] >= 4)
   })
 
   expect_as_planted(grid, planted)
