@@ -1,7 +1,8 @@
 // A fit only follows the cells that it meets. A label that they don't hold in place, such as a
 // product that was never rounded, would be left with another label's amounts. This gives it its
 // own.
-import ./exact_fit { readmit, rows_within }
+import ./exact_fit { rows_within }
+import ./meet { meet }
 import ./problem { Patch, Problem }
 import ./rough_fit { median, most_covered }
 import ./slack { Clue, Slack, find_slacks }
@@ -11,6 +12,10 @@ import ./system { System }
 pub type Anchor { whole: System, slacks: List<Slack> }
 
 const max_rounds = 8
+
+// An unrounded amount that's within this many steps may be off only because the fit is. Meeting the
+// nearest ones brings the others closer.
+const reaches = [1.0, 4.0]
 
 // Returns none if the cells that are met, to within `steps`, already hold every label in place.
 pub fn Anchor.of(problem: Problem, patches: [Patch], values: [F64], steps: F64) -> Anchor? {
@@ -32,10 +37,21 @@ pub fn Anchor.place(self, edit values: List<F64>) -> System {
     if not target.is_approximate or clues.has(row) { system.add_row(@whole.terms_of(row), target) }
   }
 
-  // The other labels have some room too, and can often make every clue come out as its own amount,
-  // rounded.
-  readmit(system, edit values)
+  meet_unrounded(system, edit values)
   system
+}
+
+// If the amounts are just the formula's before rounding, the other labels have the room to give them
+// all. It's all or nothing, since bending to some of a few stray amounts would only add entries.
+fn meet_unrounded(system: System, edit values: List<F64>) {
+  for steps in reaches {
+    rows = system.all_rows().filter(row => {
+      system.miss(row, values) <= if system.targets[row].is_approximate { steps } else { 0.0 }
+    })
+
+    var trial = copy values
+    if meet(system, rows, Set(), edit trial) { values = trial } else { return }
+  }
 }
 
 // A missed cell means little while it depends on another slack that hasn't been placed. So those

@@ -88,9 +88,8 @@ pub fn center(system: System, rows: [Size], edit values: [F64]) {
   add_scaled(edit values, solve(system, pulls, Set(), 1e-4), 1.0)
 }
 
-// Tries to meet each missed row too, one at a time. Rows are dropped in batches, so good ones go
-// with the bad.
-pub fn readmit(system: System, edit values: List<F64>) {
+// Rows are dropped in batches, so good ones go with the bad. This tries them one at a time.
+fn readmit(system: System, edit values: List<F64>) {
   var kept = system.hits(values), centered = copy values
   center(system, kept, edit centered)
 

@@ -101,7 +101,8 @@ fn Inspector.follows_formula(self, items: [Size], amount: Int) -> Bool {
   flat = @problem.nearest_target(matched) else return false
   cells = items.filter_map(item => {
     target = try @problem.nearest_target(item)
-    flat_miss = (target.middle() - flat.middle()).abs()
+    is_given = @problem.items.amounts[item] == amount
+    flat_miss = if is_given { 0.0 } else { (target.middle() - flat.middle()).abs() }
     Cell { shift: target.middle() - @sums[item], flat_miss, step: target.step }
   })
 

@@ -117,6 +117,9 @@ fn expect_as_planted(grid: Grid, planted: Planted) {
 
   if rules.formula.rounding != rounding or rules.exception_count() < changed.size {
     expect rules.size() <= planted.size() + 2 * changed.size
+  } else if rounding.mode == :half_even and planted.formula.kind == :multiplicative {
+    // Ties that round both ways can cost a product a good cell, whether or not any are unrounded.
+    expect changed.all(cell => rules.exception(cell) is not none)
   } else {
     expect rules.exceptions().map(it => it.labels) == changed.map(cell => grid.layout.labels(cell))
   }
@@ -217,6 +220,25 @@ test "a small flat fee isn't given up for a typo that's a few times as large" {
 
   rules = rules_for(grid, [up_to_99])
   expect rules.exceptions().map(it => (it.amount, it.expected)) == [(350, 100)]
+}
+
+test "a flat amount near zero stays a block among prices and refunds" {
+  grid = table_of(8, 6, (item, tier) => {
+    if tier == 5 { 96 } else if item % 3 == 0 { 98 - price(item, tier) } else { price(item, tier) }
+  })
+
+  expect rules_for(grid, [up_to_99]).exceptions() == []
+}
+
+test "stray amounts in an unrounded label don't give other labels an adjustment" {
+  grid = table_of(8, 5, (rank, place) => {
+    sum = [4020, 4020, 4020, 9080, 12_025, 6045, 7777, 5560][rank] + [0, 0, 3540, 6030, 8070][place]
+    rounded = (sum + 50) / 100 * 100
+    if rank == 7 { rounded + 100 * (place % 3) + 1 } else { rounded }
+  })
+
+  rules = rules_for(grid, [Rounding { step: 100 }])
+  expect rules.size() <= 1 + 5 + 3 + 2 * 5
 }
 
 // Makes a planted grid again from another formula, with the same blanks.
