@@ -111,9 +111,9 @@ fn Inspector.follows_formula(self, items: [Size], amount: Int) -> Bool {
   middle_shift = median(cells.map(cell => cell.shift)) else panic("one item has the flat amount")
   near_flat = cells.count(cell => cell.flat_miss <= flat.step)
 
-  // The sums may be rough, but they only have to do far better than the flat amount.
+  // The sums may be rough, but they only have to do twice as well as the flat amount.
   [flat.middle() - @sums[matched], middle_shift].any(shift => {
-    cells.count(cell => (cell.shift - shift).abs() <= step + cell.flat_miss / 4.0) > near_flat
+    cells.count(cell => (cell.shift - shift).abs() <= step + cell.flat_miss / 2.0) > near_flat
   })
 }
 

@@ -112,6 +112,9 @@ fn expect_as_planted(grid: Grid, planted: Planted) {
   rules = rules_for(grid, [rounding, Rounding {}])
   for cell, supplied in planted.grid.amounts {
     before = supplied else continue
+
+    // A sum with no rounding has to get the rounded cells from blocks, which may be chance.
+    if rules.formula.rounding != rounding and grid.amounts[cell] == before { continue }
     expect ((rules.exception(cell)?.expected else before) - before).abs() <= 2 * rounding.step
   }
 
@@ -251,11 +254,8 @@ fn replanted(planted: Planted, formula: Formula) -> Planted {
   Planted { ..planted, grid: Grid(layout.axes, amounts), formula }
 }
 
-test "an unrounded label is shown its own amounts, however many of them are equal" (
-  drawn: Drawn,
-  label: Label,
-  last_twin: Label,
-) {
+// Gives the first labels of one axis the same adjustment, and leaves a label of another unrounded.
+fn expect_twins_harmless(drawn: Drawn, label: Label, last_twin: Label) {
   first = drawn.plant()
   var formula = copy first.formula
   for twin in 0..=last_twin {
@@ -264,6 +264,25 @@ test "an unrounded label is shown its own amounts, however many of them are equa
 
   planted = replanted(first, formula)
   expect_as_planted(left_unrounded(planted, position => position[1] == label), planted)
+}
+
+test "an unrounded label is shown its own amounts, however many of them are equal" (
+  drawn: Drawn,
+  label: Label,
+  last_twin: Label,
+) {
+  expect_twins_harmless(drawn, label, last_twin)
+}
+
+test "equal amounts aren't taken for flat blocks under another kind of formula or rounding" {
+  (seed, mode, label, last_twin) = each(
+    (34, Round.down, 0, 4),
+    (0, Round.up, 0, 3),
+    (13, Round.down, 1, 2),
+    (40_123, Round.floor, 0, 4),
+  )
+  drawn = Drawn { seed: u16(seed), kind: :additive, mode, has_ending: false, has_three_axes: true }
+  expect_twins_harmless(drawn, label, last_twin)
 }
 
 test "an unrounded label is shown its own amounts, though another is flat at one of them" (
