@@ -85,15 +85,17 @@ test "debts that end in 99 are rounded down to an ending of 1" {
 }
 
 // Returns a planted grid with some cells as they were before rounding. One that would look rounded
-// is a unit more.
+// is moved by a unit, to where it still rounds to the same amount.
 fn left_unrounded(planted: Planted, is_left: fn([Size]) -> Bool) -> Grid {
   (layout, rounding) = (planted.grid.layout, planted.formula.rounding)
+  rounds_up = rounding.mode is :ceiling | :up
   unrounded = Formula { ..planted.formula, rounding: Rounding {} }
   Grid(layout.axes, List<Int?>.filled_by(layout.cell_count, cell => {
     supplied = try planted.grid.amounts[cell]
     if not is_left(layout.position(cell)) { return supplied }
     amount = try unrounded.amount(layout.position(cell))
-    amount + Int((amount - rounding.ending) % rounding.step == 0)
+    if (amount - rounding.ending) % rounding.step != 0 { return amount }
+    if amount > supplied or (amount == supplied and rounds_up) { amount - 1 } else { amount + 1 }
   }))
 }
 
