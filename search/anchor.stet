@@ -41,8 +41,9 @@ pub fn Anchor.place(self, edit values: List<F64>) -> System {
   system
 }
 
-// If the amounts are just the formula's before rounding, the other labels have the room to give them
-// all. It's all or nothing, since bending to some of a few stray amounts would only add entries.
+// If the amounts are just the formula's before rounding, the other labels have the room to give
+// them all. It's all or nothing, since bending to some of a few stray amounts would only add
+// entries.
 fn meet_unrounded(system: System, edit values: List<F64>) {
   for steps in reaches {
     rows = system.all_rows().filter(row => {

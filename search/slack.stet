@@ -24,7 +24,7 @@ pub fn find_slacks(problem: Problem, system: System, hits: [Size]) -> List<Slack
 
   var slacks = problem.label_terms
     .flat_map(terms => terms)
-    .filter_map(term => { slack_of_label(system, states, term) })
+    .filter_map(term => slack_of_label(system, states, term))
 
   for second in 0..problem.label_terms.size {
     for first in 0..second { slacks.append(islands(system, states, first, second)) }

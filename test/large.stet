@@ -26,6 +26,20 @@ fn survives_noise() -> Bool {
   is_explained("noise", noise, [], noise.size())
 }
 
+// Every tenth label of each axis is a unit off its rounding, and has to be shown its own amounts.
+fn places_unrounded_labels(plan: Plan) -> Bool {
+  planted = plant(plan, 1).grid
+  grid = Grid(planted.layout.axes, List<Int?>.filled_by(planted.amounts.size, cell => {
+    (try planted.amounts[cell]) + Int(planted.layout.position(cell).any(label => label % 10 == 0))
+  }))
+
+  start = Clock.monotonic()
+  :rules(rules) = explain(grid, [plan.rounding]) else return false
+  worst = rules.exceptions().map(it => (it.expected - it.amount).abs()).max() else return false
+  Console.print("unrounded {plan.sizes}: off by at most {worst} in {Clock.monotonic() - start}")
+  worst <= 2 * plan.rounding.step
+}
+
 // A real price list comes as rows in any order, and has none for its blanks.
 fn is_read_from_rows(plan: Plan) -> Bool {
   planted = plant(plan, 1).grid
@@ -59,6 +73,7 @@ fn main() -> u8 {
     is_recovered(plan),
     is_recovered(Plan { ..plan, sizes: [10, 10, 10, 10, 10], kind: :additive }),
     is_recovered(Plan { ..plan, sizes: [10_000, 8], block_count: 0, is_untidy: true }),
+    places_unrounded_labels(Plan { ..plan, sizes: [5000, 20], edit_share: 0.0, block_count: 0 }),
     survives_noise(),
     is_read_from_rows(Plan { ..plan, sizes: [100, 50, 50] }),
   ]
