@@ -64,11 +64,16 @@ Making a grid fails with a `GridError` if names repeat, counts don't match or ro
 - The search is a heuristic, so shorter rules may exist. That's likeliest on a small grid with several overlapping blocks.
 - A real rule for just a few cells, or for a few scattered along one row, looks like hand edits. Its cells may be listed as exceptions.
 - A minimum charge or a cap isn't a block, so some good prices near it may be listed as exceptions.
+- A thin block, such as one that's only a label or two wide, may be listed as exceptions. And a block can't change the sign, so a block of refunds in a list of prices comes out as exceptions, mostly with the hint "the wrong sign".
+- An ending isn't mirrored below zero, so with the ending 99, -9.01 fits and -9.99 is an exception. For a list of debts such as -9.99, offer `Rounding { step: 100, mode: :floor, ending: 1 }`, which rounds down to 0.01 more than a multiple of 1.00.
+- A label whose amounts are all exceptions, such as a product that nobody rounded, gets its adjustment from the middle of what those amounts suggest. One typo among three or more doesn't drag the others along, and they're usually expected to within two rounding steps. If they follow no pattern, that's only a guess.
+- But if any of a label's amounts looks rounded, the adjustment explains that one, even if it's a typo, and the rest are expected to match it. With three or more axes, unrounded labels can also be misplaced if their only good cells tie three of them together in a chain.
 - It explains as many cells as it can. So an edit of a single rounding step usually goes unnoticed, since slightly different numbers would give it too. A label with only one or two amounts outside flat blocks can't show which is wrong.
 - In a table that just adds whole units, even a typo of one unit is exposed, if such typos are rare. If your sums really were rounded to the unit, offer `Rounding {}`, or a small table may get an exception that's only rounding.
+- In a product that rounds ties to even, about one small grid in 60 gets a false exception.
 - The search uses floats. From about 11 digits, a multiplicative grid gets false exceptions, and from about 14 no pattern is found in it. An additive one works up to about 15. The result is still exact.
 - A few thousand cells take a fraction of a second. A million took 2 to 25 seconds on one core, and over a minute when ten thousand of them were off by a single step.
-- Blanks cost little time: 300 amounts among ten million cells took 3 seconds. But the text lists every blank block, and for 20,000 amounts scattered over nine million cells, it came to 77 MB.
+- Blanks cost little time: 300 amounts among ten million cells took 3 seconds, and 20,000 among four million took 1 second, or 12 with a tenth of the labels unrounded. But the text lists every blank block, and for 20,000 amounts scattered over nine million cells, it came to 77 MB.
 
 ## What's proved
 These hold for every call that returns, whatever the search proposes:
@@ -81,12 +86,13 @@ These hold for every call that returns, whatever the search proposes:
 - **The blank blocks have exactly the blank cells,** on a grid of any shape.
 - **You get rules only if their `size()` is less than the grid's.** Otherwise you get the grid unchanged.
 
-The proofs stop at the values that you're given, and say nothing about the printed text. They don't say that rules are ever found, or that a call doesn't panic. They rely on the claims of Stet's own libraries, such as its big integers. The laws that span several calls are in proved.stet.
+The proofs stop at the values that you're given, and say nothing about the printed text. They don't say that rules are ever found, that an expected amount is a sensible one, or that a call doesn't panic. They rely on the claims of Stet's own libraries, such as its big integers. The laws that span several calls are in proved.stet.
 
 ## What's only tested
 - That the printed rules give the grid back. A separate reader works every cell out from the text alone, for found and generated formulas, every rounding mode, overlapping blocks and awkward names. No space, control character or mark of direction can hide at the edge of a name, or disturb its line.
 - That sizes are counted as NOTES.md says, against the entries in the printed text.
 - That the search is good. On grids made from known formulas, its rules are as short as those. Its exceptions are just the planted edits, for both kinds of formula, among blanks, and among blocks that are at least three labels wide. With thinner blocks, the test is only that no edit is hidden, and with a flat block over most of the grid, only that the rules are as short. Most of these use fixed seeds, and the search does worse on a few others.
+- That a label that was left unrounded is shown its own amounts, to within two rounding steps. That's on drawn grids of both kinds, with a typo, with such labels crossing, among free labels and refunds, and where equal amounts could pass for a flat block.
 - That the rounding is one that you offered, or the plain one, and that a label with no amounts has no adjustment.
 - That a short list among millions of blanks is explained in seconds.
 - That nothing panics, on generated and extreme grids.
