@@ -47,6 +47,39 @@ test "a tier that was left unrounded is shown its own prices" {
   expect rules.size() == 28 and rules.formula.blocks == []
 }
 
+test "the first product or tier is shown its own prices too, like each of the others" {
+  (left_item, left_tier) = each((each(0..8), -1), (-1, each(0..5)))
+  grid = table_of(8, 5, (item, tier) => {
+    if item == left_item or tier == left_tier {
+      unrounded_price(item, tier)
+    } else {
+      price(item, tier)
+    }
+  })
+
+  amounts = grid.amounts.filter_map(it => it).filter(amount => amount % 100 != 99)
+  rules = rules_for(grid, [up_to_99])
+  expect_exceptions(rules, amounts, amounts)
+  expect rules.size() == 12 + 2 * amounts.size
+}
+
+test "unrounded products are shown their own prices, though most are in tiers that only they have" {
+  grid = table_of(10, 8, (item, tier) => {
+    if item < 8 {
+      return if tier < 5 { price(item, tier) } else { none }
+    }
+
+    if 0 < tier < 5 {
+      none
+    } else {
+      [4000, 7000][item - 8] * [100, 150, 180, 240][max(0, tier - 4)] / 100
+    }
+  })
+
+  amounts: List<Int> = [4000, 6000, 7200, 9600, 7000, 10_500, 12_600, 16_800]
+  expect_exceptions(rules_for(grid, [up_to_99]), amounts, amounts)
+}
+
 test "a product's only price is an exception if it's unrounded, and isn't a flat amount" {
   rules = rules_for(with_jacket_at([5900, none, none, none, none]), [up_to_99])
   expect rules.exceptions().map(exception => exception.amount) == [5900]
