@@ -5,19 +5,26 @@
 2. A blank cell stays blank, and no other cell becomes blank.
 3. A cell is an exception exactly when the formula misses it, and it shows what the formula would have given.
 4. I get rules only if they're shorter than my grid. Otherwise I get my grid back unchanged.
-5. The numbers that I'm shown are the formula: working them out by hand, and rounding once, gives the same amounts.
+5. The numbers that I'm shown are the formula: working them out by hand, in the printed order and rounding once, gives each of my amounts, or what its exception says was expected.
 6. If my grid plainly came from a formula and a few hand edits, the formula is found, and the edits are what's exposed. README.md says where this falls short.
 7. What an exception says the formula gives is worked out for that cell's own labels, and is never borrowed from another label.
+8. Outside the flat blocks, the formula never gives an amount beyond a limit, and each limit that's shown holds at least three of my amounts.
+9. A grid from a plain formula and a few edits gets no fee or limit.
 
 ## Other rules
-- "Shorter" counts entries. A grid has one for each amount. Rules have one for the base, one for each adjustment that changes anything, two for each block rule and one for each label that it names, and two for each exception (its place and its amount). Neither side counts the labels, the blanks or the rounding. A saving of one entry is enough.
+- "Shorter" counts entries. A grid has one for each amount. Rules have one for the base, one for each adjustment that changes anything, one each for a fee, a minimum and a maximum, two for each block rule and one for each label that it names, and two for each exception (its place and its amount). Neither side counts the labels, the blanks or the rounding. A saving of one entry is enough.
 - A category is a label, so there's one adjustment for each label of each axis, such as the size Large or the region North.
-- One formula only adds or only multiplies, and has no minimum or maximum.
+- One formula only adds or only multiplies. It may have a fee, a minimum and a maximum, and a cell is worked out in this order: the base and all adjustments, the fee, the rounding, the limits, and then a flat block, which replaces all that and may be outside the limits.
+- Only a product has a fee. It's a whole number of the smallest unit, and may be negative. It's shown only if it saves at least five entries over the best answer without one, which may be the grid itself.
+- Limits needn't fit the rounding, they compare as signed numbers, and the minimum is less than the maximum.
+- A limit *holds* an amount that equals it, outside the flat blocks, where the rounding gave something beyond it. If all of a label's amounts are the same, they don't count toward the three that it has to hold.
+- Amounts at a limit don't bend their labels' adjustments. If all of a label's amounts are at a limit, any adjustment that keeps them there will do.
+- An amount beyond a limit is an exception, and doesn't move the limit. Outside the flat blocks, it's marked as below the minimum or above the maximum.
 - The formula explains as many cells as it can, so a bent one with no exceptions beats a neat one with a few. But whole numbers are preferred in a sum, as below.
 - A thin block may be listed as exceptions, where that's cheaper or it could be coincidence.
 - A block's factor can't change the sign.
 - An ending isn't mirrored below zero. With the ending 99, -9.01 fits and -9.99 doesn't.
-- Each exception's `expected` amount includes the block rules that cover it.
+- Each exception's `expected` amount includes the block rules that cover it, the fee and the limits.
 - Where flat blocks overlap, the last one wins. A flat amount isn't rounded.
 - A few like edits that are scattered along a long row stay exceptions, even if a block rule for them would be slightly shorter.
 - Of equally short rules, those with fewer exceptions win, and then those with fewer digits.
