@@ -33,14 +33,18 @@ pub data Formula {
   adjustments: List<List<Number>>,
   blocks: List<BlockRule> = [],
   rounding: Rounding = Rounding {},
-}
+
+  // It's added just before rounding, and is 0 if there's none. A sum's is part of its base.
+  fee: Int = 0,
+} where kind == :multiplicative or fee == 0
 
 // Whether `amount` is what a person would work out for a position, by exact arithmetic and then
 // one rounding. This and the spec functions below use none of the code that they judge.
 pub spec fn Formula.gives(self, position: [Size], amount: Int) -> Bool {
   if flat_over(@blocks, position) is some(flat) { return amount == flat }
   numbers = [@base] + @label_numbers(position) + numbers_over(@blocks, position)
-  @rounding.gives(amount, numerator_of(@kind, numbers), denominator_of(@kind, numbers))
+  denominator = denominator_of(@kind, numbers)
+  @rounding.gives(amount, numerator_of(@kind, numbers) + @fee * denominator, denominator)
 }
 
 // The amount of the last flat block that has the position.
@@ -93,13 +97,13 @@ pub fn Formula.amount(self, position: [Size]) -> Int? {
   claim every amount: Int { (result == amount) == @gives(position, amount) }
 
   if @flat_amount(position) is some(amount) { return amount }
-  value = combine(@kind, @base, @adjustments_at(position))
+  value = combine(@kind, @base, @adjustments_at(position)).plus(Number { digits: @fee })
   spec numbers = [@base] + @label_numbers(position) + numbers_over(@blocks, position)
   proof equal_fractions_round_alike(
     @rounding,
     value.numerator.value(),
     value.denominator.value(),
-    numerator_of(@kind, numbers),
+    numerator_of(@kind, numbers) + @fee * denominator_of(@kind, numbers),
     denominator_of(@kind, numbers),
   )
 
@@ -155,5 +159,5 @@ spec fn is_value_of(value: Fraction, kind: Kind, numbers: [Number]) -> Bool {
 // The number of entries that it takes to write the formula out.
 pub fn Formula.size(self) -> Size {
   adjustments = @adjustments.sum(numbers => numbers.count(number => not @kind.is_neutral(number)))
-  1 + adjustments + @blocks.sum(rule => rule.block.size())
+  1 + adjustments + @blocks.sum(rule => rule.block.size()) + Int(@fee != 0)
 }

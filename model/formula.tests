@@ -23,6 +23,13 @@ test "adjustments are added exactly, and rounded once" {
   expect formula.amount([0, 0]) == 11 and formula.amount([0, 1]) == -2
 }
 
+test "a fee is added after the factors and before the rounding, and is one entry" {
+  formula = Formula { ..prices(), rounding: Rounding { step: 50 }, fee: 45 }
+  expect formula.amount([1, 1]) == 1300 and formula.amount([1, 2]) == 2350
+  expect Formula { ..formula, fee: -1256 }.amount([1, 1]) == -50
+  expect formula.size() == prices().size() + 1
+}
+
 test "prices can be rounded to an ending" {
   rounding = Rounding { step: 100, mode: :ceiling, ending: 99 }
   for (base, amount) in [(1200, 1299), (1299, 1299), (1300, 1399), (1, 99)] {

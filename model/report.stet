@@ -28,6 +28,10 @@ pub fn rules_text(rules: Rules) -> Text {
     lines.push("{block_text(layout, rule.block)}: {adjustment_text(formula.kind, number, places)}")
   }
 
+  if formula.fee != 0 {
+    lines.push("Fee: {adjustment_text(:additive, Number { digits: formula.fee }, places)}")
+  }
+
   lines.push(rounding_text(formula.rounding, places))
   for rule in formula.blocks {
     :flat(amount) = rule.effect else continue
@@ -91,7 +95,7 @@ fn escape(code: Int) -> Text {
 
 // An axis's line mustn't start as one of the other kinds does.
 fn heading_text(name: Str) -> Text {
-  if name is "Base" | "Everywhere" | "Exception" { quoted(name) } else { name_text(name) }
+  if name is "Base" | "Fee" | "Everywhere" | "Exception" { quoted(name) } else { name_text(name) }
 }
 
 fn cell_text(labels: [Text]) -> Text { labels.map(label => name_text(label)).join(" / ") }

@@ -90,13 +90,16 @@ test "any formula, blanks and exceptions can be worked out from the text" (
   numbers: [ShortNumber; 8],
   blocks: [DrawnBlock; 4],
   rounding: Rounding,
+  fee: Int,
   places: Places,
   edits: [Edit; 8],
 ) {
   all = numbers[..].map(number => number.number())
   adjustments: List<List<Number>> = [all[..3], all[3..5], all[5..]]
   rules = blocks[..].map(block => block.rule([3, 2, 3]))
-  expect_prints_well(Formula { kind, base, adjustments, blocks: rules, rounding }, places, edits)
+  var formula = Formula { kind, base, adjustments, blocks: rules, rounding }
+  if kind == :multiplicative { formula.fee = fee }
+  expect_prints_well(formula, places, edits)
 }
 
 // Prints rules in which each name is in an adjustment, a block, a blank block and an exception.
@@ -136,6 +139,7 @@ const awkward_words: List<Text> = [
   "Sat",
   "exactly",
   "Base",
+  "Fee",
   "Exception",
   "Everywhere",
   "Where",

@@ -32,6 +32,7 @@ fn by_hand(formula: Formula, position: [Size]) -> Int? {
 
   unit = ten.pow(if formula.kind == :additive { 18 } else { 18 * numbers.size })
   Rounding { step, mode, ending } = formula.rounding
+  value = value.add(unit.mul_int(formula.fee))
   steps = try value.sub(unit.mul_int(ending)).div_rounded(unit.mul_int(step), mode)
   steps.mul_int(step).add_int(ending).to_int()
 }

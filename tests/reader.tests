@@ -121,6 +121,8 @@ fn Reading.read_line(edit self, line: Str) {
     heading.starts_with(`Where "`) or (heading.starts_with("Where ") and heading.contains(" is "))
   if scanner.skip("Base: ") {
     @add([], :set(scanner.number()), 1)
+  } else if scanner.skip("Fee: ") {
+    @add([], scanner.adjustment(), 1)
   } else if rest is none and scanner.skip("Round ") {
     @add([], :round(scanner.rounder()), 0)
   } else if scanner.skip("Exception: ") {
