@@ -8,6 +8,7 @@ import ./model/errors
 import ./model/formula as formulas
 import ./model/grid as grids
 import ./model/layout as layouts
+import ./model/limits as formula_limits
 import ./model/number as numbers
 import ./model/report
 import ./model/rounding as roundings
@@ -32,6 +33,8 @@ pub type Exception = rule_sets.Exception
 pub type Slip = slips.Slip
 pub type Formula = formulas.Formula
 pub type Kind = formulas.Kind
+pub type Limits = formula_limits.Limits
+pub type Limit = formula_limits.Limit
 pub type Number = numbers.Number
 pub type BlockRule = formulas.BlockRule
 pub type Effect = formulas.Effect

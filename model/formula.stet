@@ -2,6 +2,7 @@
 part lemmas/formula
 
 import ./block { Block }
+import ./limits { Limit, Limits }
 import ./number { Fraction, Number }
 import ./rounding { Rounding, equal_fractions_round_alike }
 
@@ -36,12 +37,23 @@ pub data Formula {
 
   // It's added just before rounding, and is 0 if there's none. A sum's is part of its base.
   fee: Int = 0,
+
+  // They apply after rounding, and not to the flat blocks.
+  limits: Limits = Limits {},
 } where kind == :multiplicative or fee == 0
 
-// Whether `amount` is what a person would work out for a position, by exact arithmetic and then
-// one rounding. This and the spec functions below use none of the code that they judge.
+// Whether `amount` is what a person would work out for a position, by exact arithmetic, one
+// rounding and then the limits. This and the spec functions below use none of the code that they
+// judge.
 pub spec fn Formula.gives(self, position: [Size], amount: Int) -> Bool {
   if flat_over(@blocks, position) is some(flat) { return amount == flat }
+  any rounded: Int {
+    @rounds_to(position, rounded) and @limits.give(amount, rounded)
+  }
+}
+
+// Whether `amount` is what the numbers and the fee come to, once they're rounded.
+pub spec fn Formula.rounds_to(self, position: [Size], amount: Int) -> Bool {
   numbers = [@base] + @label_numbers(position) + numbers_over(@blocks, position)
   denominator = denominator_of(@kind, numbers)
   @rounding.gives(amount, numerator_of(@kind, numbers) + @fee * denominator, denominator)
@@ -92,11 +104,20 @@ spec fn denominator_of(kind: Kind, numbers: [Number]) -> Int {
   10.power(if kind == :additive { 18 } else { numbers.sum(number => number.places) })
 }
 
-// Returns the formula's amount at a position, or none if that doesn't fit in an Int.
+// Returns the formula's amount at a position, or none if that doesn't fit in an Int before the
+// limits.
 pub fn Formula.amount(self, position: [Size]) -> Int? {
   claim every amount: Int { (result == amount) == @gives(position, amount) }
+  claim if result is some(amount) and not @is_flat(position) { @limits.passed_by(amount) is none }
 
   if @flat_amount(position) is some(amount) { return amount }
+  @limits.apply(try @before_limits(position))
+}
+
+// Returns the rounded amount at a position, before any limit or flat block, if it fits in an Int.
+pub fn Formula.before_limits(self, position: [Size]) -> Int? {
+  claim every amount: Int { (result == amount) == @rounds_to(position, amount) }
+
   value = combine(@kind, @base, @adjustments_at(position)).plus(Number { digits: @fee })
   spec numbers = [@base] + @label_numbers(position) + numbers_over(@blocks, position)
   proof equal_fractions_round_alike(
@@ -108,6 +129,18 @@ pub fn Formula.amount(self, position: [Size]) -> Int? {
   )
 
   @rounding.apply(value)
+}
+
+// Returns the limit that an amount at a position is beyond. In a flat block, there's none.
+pub fn Formula.limit_passed(self, position: [Size], amount: Int) -> Limit? {
+  if @is_flat(position) { none } else { @limits.passed_by(amount) }
+}
+
+// Whether a position is in a flat block.
+pub fn Formula.is_flat(self, position: [Size]) -> Bool {
+  claim result == (flat_over(@blocks, position) is not none)
+
+  @flat_amount(position) is not none
 }
 
 fn Formula.flat_amount(self, position: [Size]) -> Int? {
@@ -159,5 +192,5 @@ spec fn is_value_of(value: Fraction, kind: Kind, numbers: [Number]) -> Bool {
 // The number of entries that it takes to write the formula out.
 pub fn Formula.size(self) -> Size {
   adjustments = @adjustments.sum(numbers => numbers.count(number => not @kind.is_neutral(number)))
-  1 + adjustments + @blocks.sum(rule => rule.block.size()) + Int(@fee != 0)
+  1 + adjustments + @blocks.sum(rule => rule.block.size()) + Int(@fee != 0) + @limits.count()
 }

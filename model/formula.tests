@@ -30,6 +30,20 @@ test "a fee is added after the factors and before the rounding, and is one entry
   expect formula.size() == prices().size() + 1
 }
 
+test "the limits apply after rounding, and not to a flat block" {
+  formula = Formula {
+    ..prices(),
+    rounding: Rounding { step: 50 },
+    limits: Limits { minimum: 1099, maximum: 1249 },
+    blocks: [BlockRule { block: Block.at([1, 2]), effect: :flat(5000) }],
+  }
+
+  expect formula.amount([0, 0]) == 1099 and formula.before_limits([0, 0]) == 1000
+  expect formula.amount([1, 1]) == 1249 and formula.before_limits([1, 1]) == 1250
+  expect formula.amount([1, 0]) == 1150 and formula.amount([1, 2]) == 5000
+  expect formula.size() == prices().size() + 2 + 4
+}
+
 test "prices can be rounded to an ending" {
   rounding = Rounding { step: 100, mode: :ceiling, ending: 99 }
   for (base, amount) in [(1200, 1299), (1299, 1299), (1300, 1399), (1, 99)] {

@@ -5,6 +5,7 @@ import ./block { Block }
 import ./formula { Kind }
 import ./grid { Grid }
 import ./layout { Layout }
+import ./limits { Limit }
 import ./number { Number, Places }
 import ./rounding { Rounding }
 import ./rules { Exception, Rules }
@@ -33,6 +34,10 @@ pub fn rules_text(rules: Rules) -> Text {
   }
 
   lines.push(rounding_text(formula.rounding, places))
+  for limit in Limit.all {
+    lines.push("{limit.title}: {amount_text(formula.limits.get(limit) else continue, places)}")
+  }
+
   for rule in formula.blocks {
     :flat(amount) = rule.effect else continue
     lines.push("{block_text(layout, rule.block)}: exactly {amount_text(amount, places)}")
@@ -95,7 +100,8 @@ fn escape(code: Int) -> Text {
 
 // An axis's line mustn't start as one of the other kinds does.
 fn heading_text(name: Str) -> Text {
-  if name is "Base" | "Fee" | "Everywhere" | "Exception" { quoted(name) } else { name_text(name) }
+  is_taken = name is "Base" | "Fee" | "Minimum" | "Maximum" | "Everywhere" | "Exception"
+  if is_taken { quoted(name) } else { name_text(name) }
 }
 
 fn cell_text(labels: [Text]) -> Text { labels.map(label => name_text(label)).join(" / ") }
@@ -150,5 +156,7 @@ fn exception_text(exception: Exception, places: Places) -> Text {
   (amount, expected) =
     (amount_text(exception.amount, places), amount_text(exception.expected, places))
   hint = exception.slip().map(slip => " (perhaps {slip.hint})") else ""
-  "Exception: {cell_text(exception.labels)} is {amount}, but the formula gives {expected}{hint}"
+  beyond = exception.beyond.map(limit => " ({limit.beyond_words})") else ""
+  cell = cell_text(exception.labels)
+  "Exception: {cell} is {amount}, but the formula gives {expected}{hint}{beyond}"
 }

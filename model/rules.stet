@@ -4,11 +4,13 @@ import ./block { Block }
 import ./formula { Formula }
 import ./grid as grids { Grid }
 import ./layout { Layout }
+import ./limits { Limit }
 import ./number { Places }
 import ./slip { Slip, slip_between }
 
 // A cell that departs from the pattern. `expected` is what the formula would have given.
-pub data Exception { labels: List<Text>, amount: Int, expected: Int }
+// `beyond` is the limit that the amount is below or above, if it's outside the flat blocks.
+pub data Exception { labels: List<Text>, amount: Int, expected: Int, beyond: Limit? = none }
 
 // Returns the typing mistake that would account for the difference, if there is one.
 pub fn Exception.slip(self) -> Slip? { slip_between(@expected, @amount) }
@@ -48,9 +50,11 @@ pub fn complete(grid: Grid, formula: Formula) -> Rules? {
     }
 
     if supplied is some(amount) {
-      expected = try formula.amount(grid.layout.position(cell))
+      position = grid.layout.position(cell)
+      expected = try formula.amount(position)
       if amount != expected {
-        exceptions_by_cell[cell] = Exception { labels: grid.layout.labels(cell), amount, expected }
+        (labels, beyond) = (grid.layout.labels(cell), formula.limit_passed(position, amount))
+        exceptions_by_cell[cell] = Exception { labels, amount, expected, beyond }
       }
     } else {
       blanks.add(cell)
@@ -67,6 +71,23 @@ pub fn Rules.amount(self, cell: Size) -> Int? {
   if @blanks.has(cell) { return none }
   if @exception(cell) is some(exception) { return exception.amount }
   @formula.amount(@layout.position(cell))
+}
+
+// Returns what the formula gives for a cell once it's rounded, before any limit or flat block. It's
+// none for a blank, or if it doesn't fit in an Int.
+pub fn Rules.before_limits(self, cell: Size) -> Int? {
+  require cell < @layout.cell_count
+
+  if @blanks.has(cell) { none } else { @formula.before_limits(@layout.position(cell)) }
+}
+
+// Returns the limit that holds a cell's amount, if any. The amount is then equal to the limit, it's
+// outside the flat blocks, and without the limit the formula would have given something beyond it.
+pub fn Rules.held_by(self, cell: Size) -> Limit? {
+  require cell < @layout.cell_count
+
+  limit = try @formula.limit_passed(@layout.position(cell), try @before_limits(cell))
+  if @amount(cell) == @formula.limits.get(limit) { limit } else { none }
 }
 
 pub fn Rules.exception(self, cell: Size) -> Exception? { try @exceptions_by_cell.get(cell) }
@@ -127,4 +148,5 @@ spec fn is_listed_rightly(grid: Grid, formula: Formula, cell: Size, listed: Exce
     and expected == exception.expected
     and expected != amount
     and exception.labels == grid.layout.labels(cell)
+    and exception.beyond == formula.limit_passed(grid.layout.position(cell), amount)
 }

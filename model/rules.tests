@@ -1,4 +1,6 @@
+import ./formula { BlockRule }
 import ./layout { Axis }
+import ./limits { Limits }
 import ./number { Number }
 
 fn grid_of(amounts: [Int?]) -> Grid {
@@ -16,6 +18,21 @@ test "a cell that the formula misses is an exception, and shows what it would ha
   expect rules.exceptions() == [Exception { labels: ["L", "B"], amount: 21, expected: 12 }]
   expect rules.amount(2) is none and rules.amount(4) == 21 and rules.amount(5) == 13
   expect rules.size() == 4 + 2
+}
+
+test "a limit holds only the amounts that equal it and that it changed" {
+  // Before the limits, the formula gives 10, 11, 12, 11, 12 and 13.
+  formula = Formula { ..sums(10), limits: Limits { minimum: 11, maximum: 12 } }
+  flat = Formula { ..formula, blocks: [BlockRule { block: Block.at([1, 2]), effect: :flat(12) }] }
+  (chosen, amounts, held): (Formula, List<Int?>, List<Limit?>) = each(
+    (formula, [11, 11, 12, 11, 12, 12], [:minimum, none, none, none, none, :maximum]),
+    (formula, [12, 11, 11, 12, 12, 13], [none, none, none, none, none, none]),
+    (flat, [none, 11, 12, 11, 12, 12], [none, none, none, none, none, none]),
+  )
+
+  rules = complete(grid_of(amounts), chosen) else panic("the amounts fit")
+  expect List.filled_by(6, cell => rules.held_by(cell)) == held
+  expect rules.before_limits(5) == 13 and rules.before_limits(0) == amounts[0].map(_ => 10)
 }
 
 test "even a useless formula gives the grid back" (amounts: [Int?; 6], base: i32) {

@@ -1,7 +1,7 @@
 // Works grids out again from their printed rules. The formulas are made here, since the search
 // seldom proposes the awkward ones.
 import gridformula {
-  Axis, Block, BlockRule, Choice, Description, Effect, Formula, Grid, Kind, Number, Places,
+  Axis, Block, BlockRule, Choice, Description, Effect, Formula, Grid, Kind, Limits, Number, Places,
   Rounding,
 }
 import json
@@ -91,13 +91,14 @@ test "any formula, blanks and exceptions can be worked out from the text" (
   blocks: [DrawnBlock; 4],
   rounding: Rounding,
   fee: Int,
+  limits: Limits,
   places: Places,
   edits: [Edit; 8],
 ) {
   all = numbers[..].map(number => number.number())
   adjustments: List<List<Number>> = [all[..3], all[3..5], all[5..]]
   rules = blocks[..].map(block => block.rule([3, 2, 3]))
-  var formula = Formula { kind, base, adjustments, blocks: rules, rounding }
+  var formula = Formula { kind, base, adjustments, blocks: rules, rounding, limits }
   if kind == :multiplicative { formula.fee = fee }
   expect_prints_well(formula, places, edits)
 }
@@ -140,6 +141,8 @@ const awkward_words: List<Text> = [
   "exactly",
   "Base",
   "Fee",
+  "Minimum",
+  "Maximum",
   "Exception",
   "Everywhere",
   "Where",

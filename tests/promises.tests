@@ -34,7 +34,11 @@ fn by_hand(formula: Formula, position: [Size]) -> Int? {
   Rounding { step, mode, ending } = formula.rounding
   value = value.add(unit.mul_int(formula.fee))
   steps = try value.sub(unit.mul_int(ending)).div_rounded(unit.mul_int(step), mode)
-  steps.mul_int(step).add_int(ending).to_int()
+  rounded = try steps.mul_int(step).add_int(ending).to_int()
+  min(
+    max(rounded, formula.limits.minimum else rounded),
+    formula.limits.maximum else Int.max_value(),
+  )
 }
 
 fn expect_faithful(grid: Grid, roundings: [Rounding]) {

@@ -14,9 +14,11 @@ fn Exact.digits_at(self, places: Size) -> Integer {
   @digits.mul(Integer.from_int(10).pow(places - @places))
 }
 
-pub fn Exact.equals(self, other: Exact) -> Bool {
+pub fn Exact.equals(self, other: Exact) -> Bool { @compare(other) == 0 }
+
+fn Exact.compare(self, other: Exact) -> Int {
   places = max(@places, other.places)
-  @digits_at(places) == other.digits_at(places)
+  @digits_at(places).compare(other.digits_at(places))
 }
 
 type Direction = up | down | toward(Exact) | away_from(Exact) | to_even
@@ -29,8 +31,12 @@ type Action =
   | add(Exact)
   | multiply(Exact)
   | round(Rounder)
+  | limit(Bound)
   | blank
-  | except(Exact, Exact)  // The amount, and then what the formula is said to give.
+  | except(Exact, Exact, Int)  // The amount, what the formula is said to give, and the side passed.
+
+// A side is -1 for the minimum, 1 for the maximum and 0 for neither.
+data Bound { side: Int, amount: Exact }
 
 data Condition { axis: Text, labels: List<Text> }
 data Instruction { conditions: List<Condition> = [], action: Action }
@@ -53,11 +59,12 @@ pub fn Reading.new(text: Str, take axis_names: List<Text>) -> Reading {
 }
 
 pub fn Reading.work_out(self, labels: [Text]) -> Worked {
-  var amount: Exact? = none, expected: Exact? = none
+  var amount: Exact? = none, expected: Exact? = none, bounds = List<Bound>()
   for instruction in @instructions {
     if not instruction.conditions.all(condition => @is_met(condition, labels)) { continue }
     if instruction.action is :set(number) {
       amount = number
+      bounds.clear()
       continue
     }
 
@@ -75,8 +82,14 @@ pub fn Reading.work_out(self, labels: [Text]) -> Worked {
         }
       }
       :round(rounder) => amount = rounder.round(value)
+      :limit(bound) => {
+        if value.compare(bound.amount) == bound.side { amount = bound.amount }
+        bounds.push(bound)
+      }
       :blank => amount = none
-      :except(edited, said) => {
+      :except(edited, said, side) => {
+        passed = bounds.first_where(bound => edited.compare(bound.amount) == bound.side)
+        if side != (passed?.side else 0) { panic("an exception is wrong about the limits") }
         if not said.equals(value) { panic("an exception misquotes the formula") }
         (amount, expected) = (some(edited), some(said))
       }
@@ -123,6 +136,10 @@ fn Reading.read_line(edit self, line: Str) {
     @add([], :set(scanner.number()), 1)
   } else if scanner.skip("Fee: ") {
     @add([], scanner.adjustment(), 1)
+  } else if scanner.skip("Minimum: ") {
+    @add([], :limit(Bound { side: -1, amount: scanner.number() }), 1)
+  } else if scanner.skip("Maximum: ") {
+    @add([], :limit(Bound { side: 1, amount: scanner.number() }), 1)
   } else if rest is none and scanner.skip("Round ") {
     @add([], :round(scanner.rounder()), 0)
   } else if scanner.skip("Exception: ") {
@@ -188,8 +205,18 @@ fn Reading.read_exception(edit self, edit scanner: Scanner) {
   scanner.pass(" is ")
   amount = scanner.number()
   scanner.pass(", but the formula gives ")
-  @add(conditions, :except(amount, scanner.number()), 2)
-  if scanner.skip(" (perhaps ") { scanner.rest = "" }
+  expected = scanner.number()
+  if scanner.skip(" (perhaps ") {
+    scanner.rest = scanner.rest.cut(')').1 else panic("no bracket")
+  }
+
+  side = if scanner.skip(" (below the minimum)") {
+    -1
+  } else {
+    Int(scanner.skip(" (above the maximum)"))
+  }
+
+  @add(conditions, :except(amount, expected, side), 2)
 }
 
 // What's left of a line.

@@ -1,4 +1,7 @@
-import gridformula { Axis, Grid, Rounding, explain }
+import gridformula {
+  Axis, Block, BlockRule, Description, Formula, Grid, Limits, Number, Rounding, explain,
+}
+import ../model/rules { complete }
 import ./helpers { grid_of, table_of }
 
 test "additive rules are written in whole units, in the order in which they apply" {
@@ -23,6 +26,33 @@ test "additive rules are written in whole units, in the order in which they appl
     Where A is a2: exactly 4.50
     Where A is a0 or a1, and B is b6: blank
     Exception: a0 / b1 is -10.99, but the formula gives 10.99 (perhaps the wrong sign)
+    """
+}
+
+test "the fee and the limits are written in the order in which they apply" {
+  formula = Formula {
+    kind: :multiplicative,
+    base: Number { digits: 100 },
+    adjustments: [[1, 5, 20, 90][..].map(digits => Number { digits })],
+    blocks: [BlockRule { block: Block.at([3]), effect: :flat(12_000) }],
+    rounding: Rounding { step: 5 },
+    fee: -50,
+    limits: Limits { minimum: 199, maximum: 1799 },
+  }
+
+  grid = Grid(grid_of([4], [0, 0, 0, 0]).layout.axes, [50, 4500, 1700, 21_000], places: 2)
+  expect "{Description.rules(complete(grid, formula) else panic("the amounts fit"))}" == """
+    Base: 1.00
+    A: a1 ×5, a2 ×20, a3 ×90
+    Fee: -0.50
+    Round (ties away from zero) to a multiple of 0.05
+    Minimum: 1.99
+    Maximum: 17.99
+    Where A is a3: exactly 120.00
+    Exception: a0 is 0.50, but the formula gives 1.99 (below the minimum)
+    Exception: a1 is 45.00, but the formula gives 4.50 (perhaps a misplaced decimal point) (above the maximum)
+    Exception: a2 is 17.00, but the formula gives 17.99
+    Exception: a3 is 210.00, but the formula gives 120.00 (perhaps two digits swapped)
     """
 }
 
