@@ -7,6 +7,7 @@ import ./model/block as blocks
 import ./model/errors
 import ./model/formula as formulas
 import ./model/grid as grids
+import ./model/holds { limits_are_earned }
 import ./model/layout as layouts
 import ./model/limits as formula_limits
 import ./model/number as numbers
@@ -48,9 +49,10 @@ pub type Description =
 
 // Returns the shortest description of a grid that the search finds. It tries each of `roundings`,
 // and always tries plain rounding to the smallest unit too. The same input gives the same answer.
-pub fn explain(grid: Grid, roundings: [Rounding] = []) -> Description {
+pub fn explain(grid: Grid, roundings: [Rounding] = []) -> Description uses Log {
   claim if result is :rules(rules) { rules.reproduces(grid) and rules.lists_departures(grid) }
   claim if result is :rules(rules) { rules.size() < grid.size() }
+  claim if result is :rules(rules) { limits_are_earned(grid, rules.formula) }
   claim if result is :original(original) { original == grid }
 
   if shortest_rules(grid, roundings) is some(rules) and rules.size() < grid.size() {

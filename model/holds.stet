@@ -44,7 +44,7 @@ fn earns(grid: Grid, formula: Formula, limit: Limit) -> Bool {
   }
 
   amount = formula.limits.get(limit) else return true
-  varied = varied_labels(grid, formula, amount)
+  varied = varied_labels(grid, amount)
   var count = 0
   for cell, supplied in grid.amounts {
     invariant count <= range_list(0, cell).count(done => counts(grid, formula, limit, done))
@@ -69,26 +69,19 @@ fn has_each(labels: Set<(Size, Size)>, position: [Size]) -> Bool {
   true
 }
 
-// Returns the axis and label of each label that plainly isn't flat at `amount`. A product with one
-// price and a typo is still flat, so it takes an amount that the formula explains, or two that it
-// doesn't but expects to differ.
-fn varied_labels(grid: Grid, formula: Formula, amount: Int) -> Set<(Size, Size)> {
+// Returns the axis and label of each label that has an amount other than this one.
+fn varied_labels(grid: Grid, amount: Int) -> Set<(Size, Size)> {
   claim every (axis, label) in result { has_other_amount(grid, axis, label, amount) }
 
-  var varied = Set<(Size, Size)>(), doubtful = Set<(Size, Size)>()
+  var varied = Set<(Size, Size)>()
   for cell, supplied in grid.amounts {
     invariant every (axis, label) in varied { has_other_amount(grid, axis, label, amount) }
 
     if supplied is none or supplied == amount { continue }
-    position = grid.layout.position(cell)
-    if has_each(varied, position) or formula.is_flat(position) { continue }
-    expected = formula.amount(position)
-    if expected == amount { continue }
-    for axis, label in position {
+    for axis, label in grid.layout.position(cell) {
       invariant every (at, other) in varied { has_other_amount(grid, at, other, amount) }
 
-      if expected == supplied or doubtful.has((axis, label)) { varied.add((axis, label)) }
-      doubtful.add((axis, label))
+      varied.add((axis, label))
     }
   }
 

@@ -26,12 +26,10 @@ test "a limit has to hold three amounts that it changed, outside the flat blocks
   expect not earns_limits(grid, sums(Limits { minimum: 0, maximum: 12 }))
 }
 
-test "a label with one amount throughout doesn't count, even with a typo" {
-  rest: List<Int?> = [10, 11, 12, 13, 11, 12, 13, 14]
-  expect not earns_limits(grid_of([some(5), 5, 5, each(5, 50)] + rest), sums(Limits { minimum: 5 }))
-
+test "a label with one amount throughout doesn't count" {
   var formula = sums(Limits { minimum: 5 })
+  expect not earns_limits(grid_of([5, 5, 5, 5, 10, 11, 12, 13, 11, 12, 13, 14]), formula)
+
   formula.adjustments[1][3].digits = 6
   expect earns_limits(grid_of([5, 5, 5, 6, 10, 11, 12, 16, 11, 12, 13, 17]), formula)
-  expect not earns_limits(grid_of([5, 5, 5, 50, 10, 11, 12, 16, 11, 12, 13, 17]), formula)
 }

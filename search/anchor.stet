@@ -1,12 +1,13 @@
 // A fit only follows the cells that it meets. A label that they don't hold in place, such as a
 // product that was never rounded, would be left with another label's amounts. This gives it its
 // own.
-import ./exact_fit { rows_within }
+import ./exact_fit { near, rows_within }
 import ./meet { meet }
 import ./problem { Patch, Problem }
 import ./rough_fit { median, most_covered }
 import ./slack { Clue, Slack, find_slacks }
 import ./system { System }
+import ./target { Target }
 
 // `whole` has a row for every item outside the flat patches.
 pub type Anchor { whole: System, slacks: List<Slack> }
@@ -38,7 +39,24 @@ pub fn Anchor.place(self, edit values: List<F64>) -> System {
   }
 
   meet_unrounded(system, edit values)
+  for slack in @slacks { @pin(slack, values, edit system) }
   system
+}
+
+// To keep a cell at its limit, a label may have left all of its other amounts behind. Only one side
+// would then hold it, so this adds a row for where it is.
+fn Anchor.pin(self, slack: Slack, values: [F64], edit system: System) {
+  rows = slack.clues.map(clue => clue.row)
+  closed = @whole.closed(rows)
+  row = closed.min_by(row => @whole.miss(row, values)) else return
+  if closed.size == rows.size or @whole.miss(row, values) == 0.0 { return }
+  target = @whole.targets[row]
+  shift = @whole.sum(row, values) - target.middle()
+  system.add_row(@whole.terms_of(row), Target {
+    ..target,
+    low: target.low + shift,
+    high: target.high + shift,
+  })
 }
 
 // If the amounts are just the formula's before rounding, the other labels have the room to give
@@ -85,22 +103,30 @@ fn Anchor.place_in_order(self, edit values: [F64]) {
 }
 
 // Takes the median of what the clues suggest. If some can be met, it goes on to the nearest place
-// that meets the most.
+// that meets the most. A clue at a limit suggests nothing, but can be met.
 fn Anchor.move_to_middle(self, slack: Slack, clues: [Clue], edit values: [F64]) {
-  middle = median(clues.map(clue => {
+  closed = clues.filter(clue => not @whole.targets[clue.row].is_open())
+  middle = median(closed.map(clue => {
     clue.sign * (@whole.targets[clue.row].middle() - @whole.sum(clue.row, values))
-  })) else panic("a slack has a clue")
+  })) else 0.0
+
+  // A few amounts that were set to a limit by hand mustn't outweigh the rest.
+  strays = Set.of(clues.filter_map(clue => {
+    (target, sum) = (@whole.targets[clue.row], @whole.sum(clue.row, values) + clue.sign * middle)
+    if target.is_open() and target.miss(sum) > near { some(clue.row) } else { none }
+  }))
 
   var lows = List<F64>(), highs = List<F64>()
   for clue in clues {
     (target, sum) = (@whole.targets[clue.row], @whole.sum(clue.row, values))
-    if target.is_approximate { continue }
+    if target.is_approximate or (strays.size < closed.size and strays.has(clue.row)) { continue }
     (one, other) = (clue.sign * (target.low - sum), clue.sign * (target.high - sum))
     lows.push(min(one, other) - middle)
     highs.push(max(one, other) - middle)
   }
 
-  shift = middle + most_covered(edit lows, edit highs)
+  inset = @whole.inset(clues.map(clue => clue.row)) / 2.0
+  shift = middle + most_covered(edit lows, edit highs, inset)
   for term in slack.raised { values[term] += shift }
   for term in slack.lowered { values[term] -= shift }
 }

@@ -1,8 +1,10 @@
 // A formula while it's still in floats, and the steps that improve it.
 import random { Rng }
 import ../model/formula { Formula }
+import ../model/limits { Limits }
 import ../model/rules { exception_size }
 import ./anchor { Anchor }
+import ./cutoffs { suggest_limits }
 import ./exact_fit { center, exact_fit, near, rows_within }
 import ./patches { find_patches }
 import ./plateaus { Plateau }
@@ -74,6 +76,17 @@ pub fn Draft.finish(self, problem: Problem) -> Draft {
 
 pub fn Draft.formula(self, problem: Problem, style: Style) -> Formula? {
   @tidied(problem, Anchor.of(problem, @patches, @values, Stage.exact.slack), @values, style)
+}
+
+// The limits that would mend the most cells.
+pub fn Draft.suggested_limits(self, problem: Problem) -> Limits {
+  var sums = problem.label_sums(@values)
+  for patch in @patches {
+    :shift(shift) = patch.change else continue
+    for item in problem.items.within(patch.block) { sums[item] += shift }
+  }
+
+  suggest_limits(problem, sums)
 }
 
 // A formula from a loose fit.

@@ -51,7 +51,7 @@ fn drop_until_met(system: System, take kept: List<Size>, edit values: List<F64>)
 // Returns the variance of each term, as least squares would find it from these rows alone.
 pub fn variances_of(system: System, rows: [Size]) -> List<F64> {
   var weights = List.filled(system.rows_of.size, 0.0)
-  for row in rows {
+  for row in system.closed(rows) {
     for term in system.terms_of(row) { weights[term] += system.targets[row].weight() }
   }
 
@@ -79,7 +79,7 @@ pub fn rows_within(system: System, values: [F64], steps: F64) -> List<Size> {
 
 // Moves to the least squares fit of these rows' middles.
 pub fn center(system: System, rows: [Size], edit values: [F64]) {
-  pulls = rows.map(row => {
+  pulls = system.closed(rows).map(row => {
     target = system.targets[row]
     distance = target.middle() - system.sum(row, values)
     Pull { row, distance, weight: target.weight() }

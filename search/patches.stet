@@ -183,15 +183,16 @@ fn Canvas.improve(edit self, take patch: Patch) -> (Patch, Int)? {
 
 // Returns the shift that meets the most of these cells.
 fn Canvas.best_shift(self, items: [Size]) -> F64 {
-  var lows = List<F64>(), highs = List<F64>()
+  var lows = List<F64>(), highs = List<F64>(), inset = F64.infinity()
   for item in items {
     target = @problem.targets[item] else continue
     slack = @fit_slack() * target.step
     lows.push(target.low - slack - @sums[item])
     highs.push(target.high + slack - @sums[item])
+    if target.is_open() { inset = target.step }
   }
 
-  most_covered(edit lows, edit highs)
+  most_covered(edit lows, edit highs, inset)
 }
 
 // About how many steps a refit could move a cell, which is less when each term has more cells.

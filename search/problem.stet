@@ -1,13 +1,14 @@
 // A grid, as it looks to the search for one kind of formula with one rounding.
 import ../model/block { Block }
 import ../model/formula { BlockRule, Effect, Formula, Kind }
+import ../model/limits { Limit, Limits }
 import ../model/number { Number }
 import ../model/rounding { Rounding }
 import ./items { Items }
 import ./plateaus { Plateau }
 import ./signs { Signs }
 import ./system { System }
-import ./target { Target, approximate_target, target_for }
+import ./target { Target, approximate_target, target_at_limit, target_for }
 
 // The base is the first term. Each axis's labels follow in order, and then the patches.
 pub const base_term = 0
@@ -26,12 +27,40 @@ pub data Premise {
 
   // Whether the formula has to give each amount before it's rounded.
   is_unrounded: Bool = false,
+  limits: Limits = Limits {},
+}
+
+// A plateau that's at a limit is explained by it.
+pub fn Premise.with_limits(self, limits: Limits) -> Premise {
+  plateaus = @plateaus.filter(plateau => limit_at(limits, plateau.amount) is none)
+  Premise { ..self, limits, plateaus }
+}
+
+fn limit_at(limits: Limits, amount: Int) -> Limit? {
+  if limits.minimum == amount {
+    :minimum
+  } else if limits.maximum == amount {
+    :maximum
+  } else {
+    none
+  }
+}
+
+fn Premise.target(self, amount: Int, is_negated: Bool) -> Target? {
+  if @limits.passed_by(amount) is not none { return none }
+  target = match limit_at(@limits, amount) {
+    some(limit) => target_at_limit(@kind, @rounding, amount, is_negated, limit)
+    none => target_for(@kind, @rounding, amount, is_negated)
+  }
+
+  if @is_unrounded { target?.narrowed() } else { target }
 }
 
 pub data Problem {
   items: read Items,
   kind: Kind,
   rounding: Rounding,
+  limits: Limits,
   signs: Signs,
 
   // For each item. There's none for an amount that the formula can't give.
@@ -45,7 +74,7 @@ pub data Problem {
 }
 
 pub fn Problem.new(items: Items, premise: Premise) -> Problem {
-  (kind, rounding) = (premise.kind, premise.rounding)
+  (kind, rounding, limits) = (premise.kind, premise.rounding, premise.limits)
   var label_terms = List<List<Size>>(), term_count: Size = base_term + 1
   for label_count in items.label_counts {
     label_terms.push(List.filled_by(label_count, label => term_count + label))
@@ -59,11 +88,10 @@ pub fn Problem.new(items: Items, premise: Premise) -> Problem {
   }
 
   targets = List.filled_by(items.count(), item => {
-    target = target_for(kind, rounding, items.amounts[item], signs.is_negative_item[item])
-    if premise.is_unrounded { target?.narrowed() } else { target }
+    premise.target(items.amounts[item], signs.is_negative_item[item])
   })
 
-  Problem { items, kind, rounding, signs, targets, label_terms, term_count }
+  Problem { items, kind, rounding, limits, signs, targets, label_terms, term_count }
 }
 
 // Has a row for each item that has a target and isn't in a flat patch.
@@ -143,7 +171,15 @@ pub fn Problem.formula(self, patches: [Patch], system: System, numbers: [Number]
 
   adjustments = @label_terms.map(terms => terms.map(term => numbers[term]))
   base = numbers[base_term]
-  var formula = Formula { kind: @kind, base, adjustments, blocks, rounding: @rounding }
+  var formula = Formula {
+    kind: @kind,
+    base,
+    adjustments,
+    blocks,
+    rounding: @rounding,
+    limits: @limits,
+  }
+
   if @kind == :multiplicative {
     @signs_outside(patches, system).apply(edit formula, @fitted_labels(system))
   }

@@ -10,12 +10,13 @@ const max_rounds = 64
 // off. `trust` is a further weight for each row, and varying it leads to different answers.
 pub fn rough_fit(system: System, trust: [F64]) -> List<F64> {
   var values = List.filled(system.rows_of.size, 0.0)
-  narrowest = system.targets.min_by(target => target.width)?.width else return values
+  rows = system.closed(system.all_rows())
+  narrowest = rows.map(row => system.targets[row].width).min() else return values
 
   // A row that's much further off than this has almost no say.
   var reach = system.targets.map(target => target.middle().abs()).max() else 0.0
   for _ in 0..max_rounds {
-    pulls = List.filled_by(system.targets.size, row => {
+    pulls = rows.map(row => {
       target = system.targets[row]
       distance = target.middle() - system.sum(row, values)
       doubt = distance * distance + reach * reach + target.width * target.width
@@ -44,22 +45,25 @@ pub fn vote(system: System, edit values: [F64]) {
   for term, rows in reverse system.rows_of {
     var lows = rows.map(row => system.targets[row].low - sums[row])
     var highs = rows.map(row => system.targets[row].high - sums[row])
-    shift = most_covered(edit lows, edit highs)
+    shift = most_covered(edit lows, edit highs, system.inset(rows))
     values[term] += shift
     for row in rows { sums[row] += shift }
   }
 }
 
 // Given the ends of some ranges, returns the middle of the stretch that's in the most of them. Of
-// equally good stretches, it takes the one nearest 0.
-pub fn most_covered(edit lows: [F64], edit highs: [F64]) -> F64 {
+// equally good stretches, it takes the one nearest 0. The middle of a wide stretch means nothing,
+// so it goes no further into one than `inset`.
+pub fn most_covered(edit lows: [F64], edit highs: [F64], inset: F64 = F64.infinity()) -> F64 {
   sort_floats(edit lows)
   sort_floats(edit highs)
   var best = 0.0, best_count = 0, closed = 0
   for at, low in lows {
     while closed < at and highs[closed] < low { closed += 1 }
     count = at + 1 - closed
-    middle = (low + highs[closed]) / 2.0
+    high = highs[closed]
+    is_wide = high - low > 2.0 * inset
+    middle = if is_wide { 0.0.clamp(low + inset, high - inset) } else { (low + high) / 2.0 }
     if count > best_count or (count == best_count and middle.abs() < best.abs()) {
       (best, best_count) = (middle, count)
     }

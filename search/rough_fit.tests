@@ -21,3 +21,9 @@ test "the most covered stretch wins, and then the nearest" {
   (lows, highs) = ([-9.0, 1.0, 6.0], [-7.0, 3.0, 9.0])
   expect most_covered(edit lows, edit highs) == 2.0
 }
+
+test "in a stretch with an infinite end, it moves only as far as it has to" {
+  (high, shift) = each((-4.0, -5.0), (4.0, 0.0))
+  var lows = [-F64.infinity(), -F64.infinity()], highs = [high, 9.0]
+  expect most_covered(edit lows, edit highs, 1.0) == shift
+}

@@ -2,9 +2,13 @@
 // `complete` makes each one exact.
 import ../model/formula { Formula, Kind }
 import ../model/grid { Grid }
+import ../model/holds { earns_limits, limits_are_earned }
+import ../model/limits { Limit, Limits }
 import ../model/rounding { Rounding }
 import ../model/rules { Rules, complete, exception_size }
+import ./cutoffs { guess_limits }
 import ./draft { Draft }
+import ./grounds { grounds_for }
 import ./items { Items }
 import ./plateaus { find_plateaus }
 import ./problem { Premise, Problem }
@@ -12,12 +16,22 @@ import ./tidy { Style }
 
 data Sketch { premise: Premise, draft: Draft }
 
+fn Sketch.first(items: Items, premise: Premise) -> Sketch {
+  Sketch { premise, draft: Draft.first(Problem(items, premise), premise.plateaus) }
+}
+
+fn Sketch.suggested_limits(self, items: Items) -> Limits {
+  @draft.suggested_limits(Problem(items, @premise))
+}
+
 // On a small grid, one block can change which kind of formula is best. So a first draft is given
 // up only if it costs this much more than twice the cheapest.
 const hopeless_margin = 1000
 
 // Whole numbers usually miss a tenth or more of a table that was rounded, and typos are much rarer.
 const amounts_per_small_typo = 50
+
+const max_limit_tries = 4
 
 // A plateau may be just a part of the grid where no label has an adjustment, so each kind and
 // rounding is tried without the plateaus too.
@@ -36,9 +50,7 @@ fn premises_for(items: Items, roundings: [Rounding]) -> List<Premise> {
 
 // Returns a loose fit for each premise that has a chance, with the cheapest first.
 fn promising_sketches(items: Items, premises: [Premise]) -> List<Sketch> {
-  var sketches = premises.map(premise => {
-    Sketch { premise, draft: Draft.first(Problem(items, premise), premise.plateaus) }
-  })
+  var sketches = premises.map(premise => Sketch.first(items, premise))
 
   // Plateaus give a draft a head start, so those without any are only compared with each other.
   plain = sketches.filter(sketch => sketch.premise.plateaus.is_empty())
@@ -51,8 +63,12 @@ fn promising_sketches(items: Items, premises: [Premise]) -> List<Sketch> {
   sketches.sorted_by(sketch => sketch.draft.cost())
 }
 
+spec fn are_sound(grid: Grid, rules: Rules) -> Bool {
+  rules.reproduces(grid) and rules.lists_departures(grid) and limits_are_earned(grid, rules.formula)
+}
+
 pub fn shortest_rules(grid: Grid, roundings: [Rounding]) -> Rules? {
-  claim if result is some(rules) { rules.reproduces(grid) and rules.lists_departures(grid) }
+  claim if result is some(rules) { are_sound(grid, rules) }
 
   if grid.size() == 0 { return none }
   items = Items(grid)
@@ -90,19 +106,83 @@ fn adds_fractions(formula: Formula) -> Bool {
     and numbers.any(number => number.digits % number.denominator() != 0)
 }
 
-// Returns the best rules for any of the premises. It doesn't pursue any that can't be shorter than
-// `size_limit`.
+// Returns the best rules for any of the premises, with limits if those make them shorter. It
+// doesn't pursue any that can't be shorter than `size_limit`.
 fn shortest_under(grid: Grid, items: Items, premises: [Premise], size_limit: Int) -> Rules? {
-  claim if result is some(rules) { rules.reproduces(grid) and rules.lists_departures(grid) }
+  claim if result is some(rules) { are_sound(grid, rules) }
+
+  sketches = promising_sketches(items, premises)
+  var best = shortest_from(grid, items, sketches, size_limit)
+  if best is some(rules) and mending_size(rules) == 0 { return best }
+
+  // A fit with one set of limits may show up a better one, so this list grows as it's tried.
+  var candidates = first_candidates(items, premises, sketches)
+  var to_beat = min(best?.size() else size_limit, size_limit)
+  coarsest = premises.map(premise => premise.rounding.step).max() else panic("there's a premise")
+  for at in 0..max_limit_tries {
+    limits = candidates.get(at) else break
+    limited = promising_sketches(items, with_limits(premises, limits))
+    propose(edit candidates, limited[0].suggested_limits(items))
+    found = shortest_from(grid, items, limited, to_beat)
+    grounds = Limit.all.map(limit => if found is some(rules) {
+      grounds_for(grid, rules, limit, coarsest)
+    } else {
+      none
+    })
+
+    if grounds[0] != :strong { propose(edit candidates, Limits { maximum: limits.maximum }) }
+    if grounds[1] != :strong { propose(edit candidates, Limits { minimum: limits.minimum }) }
+
+    // On weak grounds, a limit has to save an exception more than one that hid a typo would.
+    rules = found else continue
+    size = rules.size() + exception_size * grounds.count(it => it == :weak)
+    if size < to_beat and not grounds.has(:baseless) { (best, to_beat) = (some(rules), size) }
+  }
+
+  best
+}
+
+// The number of entries for blocks and exceptions, which is about the most that could be saved.
+fn mending_size(rules: Rules) -> Size {
+  rules.formula.blocks.sum(rule => rule.block.size()) + exception_size * rules.exception_count()
+}
+
+// `sketches` have no limits, and show those that hold just a few amounts.
+fn first_candidates(items: Items, premises: [Premise], sketches: [Sketch]) -> List<Limits> {
+  var candidates = List<Limits>()
+  guessed = guess_limits(items)
+    .flat_map(limits => with_limits(premises, limits).map(premise => Sketch.first(items, premise)))
+
+  if guessed.min_by(sketch => sketch.draft.cost()) is some(sketch) {
+    propose(edit candidates, sketch.suggested_limits(items))
+  }
+
+  propose(edit candidates, sketches[0].suggested_limits(items))
+  candidates
+}
+
+fn propose(edit candidates: List<Limits>, limits: Limits) {
+  if limits.count() > 0 { candidates.push_unique(limits) }
+}
+
+fn with_limits(premises: [Premise], limits: Limits) -> List<Premise> {
+  var found = List<Premise>()
+  for premise in premises { found.push_unique(premise.with_limits(limits)) }
+  found
+}
+
+// The sketches are in order, with the cheapest first.
+fn shortest_from(grid: Grid, items: Items, sketches: [Sketch], size_limit: Int) -> Rules? {
+  claim if result is some(rules) { are_sound(grid, rules) }
 
   // Each step costs more than the last and seldom makes the rules shorter, so once a draft is
   // longer than the best rules, it's dropped.
   var best: Rules? = none
-  for sketch in promising_sketches(items, premises) {
+  for sketch in sketches {
     limit = min(best?.size() else size_limit, size_limit)
     if sketch.draft.cost() >= limit { break }
     problem = Problem(items, sketch.premise)
-    if sketch.draft.guess(problem) is some(formula) and complete(grid, formula) is some(rules) {
+    if sketch.draft.guess(problem) is some(formula) and checked(grid, formula) is some(rules) {
       best = better(best, rules)
     }
 
@@ -110,7 +190,7 @@ fn shortest_under(grid: Grid, items: Items, premises: [Premise], size_limit: Int
     if draft.cost() >= limit { continue }
     for style in Style.all {
       formula = draft.formula(problem, style) else continue
-      rules = complete(grid, formula) else continue
+      rules = checked(grid, formula) else continue
       loses_cells = rules.exception_count() > draft.miss_count
       best = better(best, rules)
 
@@ -121,6 +201,12 @@ fn shortest_under(grid: Grid, items: Items, premises: [Premise], size_limit: Int
   }
 
   best
+}
+
+fn checked(grid: Grid, formula: Formula) -> Rules? {
+  claim if result is some(rules) { are_sound(grid, rules) }
+
+  if earns_limits(grid, formula) { complete(grid, formula) } else { none }
 }
 
 fn better(take best: Rules?, take rules: Rules) -> Rules {

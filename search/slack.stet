@@ -12,7 +12,8 @@ pub data Clue { row: Size, sign: F64, is_met: Bool = false }
 
 // `hits` are the rows that are within their targets.
 pub fn find_slacks(problem: Problem, system: System, hits: [Size]) -> List<Slack> {
-  met = hits.filter(row => not system.targets[row].is_approximate)
+  // A cell at a limit holds no label in place, even if it's met.
+  met = system.closed(hits).filter(row => not system.targets[row].is_approximate)
   if met.size == system.targets.size { return [] }
 
   // A cell that's free says nothing about its other labels.

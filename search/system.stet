@@ -26,6 +26,17 @@ pub fn System.add_row(edit self, terms: [Size], target: Target) {
 
 pub fn System.all_rows(self) -> List<Size> { List.filled_by(@targets.size, row => row) }
 
+// Leaves out the rows with open targets, which would bend a fit toward a limit.
+pub fn System.closed(self, rows: [Size]) -> List<Size> {
+  rows.filter(row => not @targets[row].is_open())
+}
+
+// If any of these rows has an open target, returns how far inside it a sum is well inside.
+pub fn System.inset(self, rows: [Size]) -> F64 {
+  rows.first_where(row => @targets[row].is_open()).map(row => @targets[row].step / 2.0)
+    else F64.infinity()
+}
+
 pub inline fn System.terms_of(self, row: Size) -> [Size] { @terms[@starts[row]..@starts[row + 1]] }
 
 pub inline fn System.sum(self, row: Size, values: [F64]) -> F64 {

@@ -3,6 +3,7 @@
 // The search works in floats, on a scale where adjustments add up. That's the amount itself for an
 // additive formula, and its logarithm for a multiplicative one.
 import ../model/formula { Kind }
+import ../model/limits { Limit }
 import ../model/rounding { Rounding }
 
 // The sums from `low` to `high` round to the amount. A nice formula often lands exactly on an end
@@ -13,6 +14,7 @@ import ../model/rounding { Rounding }
 // price would seem near it.
 // `allows_zero` says that a factor of 0, which has no logarithm, would give the amount too.
 // `is_approximate` says that no sum gives the amount, and that these only come close.
+// The target of an amount that's at a limit is *open*: one of its ends is infinite.
 pub data Target {
   low: F64,
   high: F64,
@@ -23,7 +25,14 @@ pub data Target {
   is_approximate: Bool = false,
 }
 
-pub fn Target.middle(self) -> F64 { (@low + @high) / 2.0 }
+// An open target keeps a sum on one side, but doesn't say where it is.
+pub fn Target.is_open(self) -> Bool { not (@high - @low).is_finite() }
+
+// For an open target, it's the middle of the step at its edge.
+pub fn Target.middle(self) -> F64 {
+  if not @is_open() { return (@low + @high) / 2.0 }
+  if @low.is_finite() { @low + @width / 2.0 } else { @high - @width / 2.0 }
+}
 
 pub fn Target.weight(self) -> F64 { 1.0 / (@width * @width) }
 
@@ -51,7 +60,9 @@ pub inline fn Target.pull(self, sum: F64, depth: F64) -> F64 {
 // Just the middle of the range, which leaves rounding too little room to change anything.
 pub fn Target.narrowed(self) -> Target {
   width = @width / 8.0
-  Target { ..self, low: @middle() - width / 2.0, high: @middle() + width / 2.0, width, step: width }
+  low = if @low.is_finite() { @middle() - width / 2.0 } else { @low }
+  high = if @high.is_finite() { @middle() + width / 2.0 } else { @high }
+  Target { ..self, low, high, width, step: width }
 }
 
 pub fn to_scale(kind: Kind, value: F64) -> F64 {
@@ -134,6 +145,33 @@ pub fn target_for(
   }
 }
 
+// Returns the open target for an amount that's at a limit, which needn't fit the rounding.
+pub fn target_at_limit(
+  kind: Kind,
+  rounding: Rounding,
+  amount: Int,
+  is_negated: Bool,
+  limit: Limit,
+) -> Target? {
+  mode = if limit == :minimum { Round.floor } else { :ceiling }
+  edge = try target_for(
+    kind,
+    rounding,
+    try round_amount(Rounding { ..rounding, mode }, amount),
+    is_negated,
+  )
+  if (limit == :minimum) != is_negated {
+    Target { ..edge, low: -F64.infinity(), allows_zero: false }
+  } else {
+    Target { ..edge, high: F64.infinity(), allows_zero: false }
+  }
+}
+
+fn round_amount(rounding: Rounding, amount: Int) -> Int? {
+  steps = try (i128(amount) - rounding.ending).div_round(rounding.step, rounding.mode)
+  Int.of(steps * rounding.step + rounding.ending)
+}
+
 // Floats can tell this many steps of an amount apart, with digits to spare.
 const max_steps = 10_000_000_000
 
@@ -146,10 +184,9 @@ pub fn approximate_target(
   is_negated: Bool,
 ) -> Target? {
   for nearby in [rounding, Rounding { step: 1 + (amount / max_steps).abs(), mode: :down }] {
-    steps = (i128(amount) - nearby.ending).div_round(nearby.step, nearby.mode) else continue
-    rounded = Int.of(steps * nearby.step + nearby.ending) else continue
-    target = target_for(kind, nearby, rounded, is_negated)
-      else target_for(kind, nearby, rounded, not is_negated)
+    closest = round_amount(nearby, amount) else continue
+    target = target_for(kind, nearby, closest, is_negated)
+      else target_for(kind, nearby, closest, not is_negated)
       else continue
 
     if target.allows_zero { return Target { ..target, is_approximate: true } }

@@ -97,7 +97,7 @@ fn longest_axis(problem: Problem) -> List<Size> {
 // A term with n rows is fixed to within a few nths of their width.
 fn doubts_of(system: System, rows: [Size]) -> List<F64> {
   var evidence = List.filled(system.rows_of.size, 0.0)
-  for row in rows {
+  for row in system.closed(rows) {
     if system.targets[row].allows_zero { continue }
     for term in system.terms_of(row) { evidence[term] += 1.0 / system.targets[row].width }
   }
@@ -240,7 +240,12 @@ fn Tidier.simplest_alone(self, sums: [F64], term: Size) -> Guess? {
   }
 
   (value, (down, up)) = (@values[term], room(@system, sums, term))
-  simplest(@kind, value + down, value + up, value)
+  (low, high) = (value + down, value + up)
+
+  // If all of its amounts are at a limit, it goes no more than twice as far as it has to.
+  if high < 0.0 and not low.is_finite() { return simplest(@kind, 2.0 * high, high, high) }
+  if low > 0.0 and not high.is_finite() { return simplest(@kind, low, 2.0 * low, low) }
+  simplest(@kind, low, high, value)
 }
 
 // Returns how far down and up a term can move alone, without losing a row that's met.

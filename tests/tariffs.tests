@@ -1,0 +1,140 @@
+// Tariffs of the kinds that people really have, with a fee, a minimum charge or a cap.
+import gridformula { Axis, Description, Grid, Limit, Limits, Rounding, Rules }
+import ./helpers { rules_for }
+
+const to_five = Rounding { step: 5 }
+
+// An amount that's typed over the formula's. Its cell is named as in "5kg / Z3 / Exp".
+data Typed { cell: Text, amount: Int }
+
+fn grid_from(axes: [Axis], typed: [Typed], amount_at: fn([Size]) -> Int) -> Grid {
+  var cell_count = 1
+  for axis in axes { cell_count *= axis.labels.size }
+  layout = Grid(axes, List.filled(cell_count, none)).layout
+  amounts = List<Int?>.filled_by(cell_count, cell => {
+    name = layout.labels(cell).join(" / ")
+    typed.first_where(it => it.cell == name)?.amount else amount_at(layout.position(cell))
+  })
+
+  Grid(axes, amounts, places: 2)
+}
+
+// `finish` is given each cell's position and its rounded amount.
+fn freight(fee: Int, typed: [Typed], finish: fn([Size], Int) -> Int) -> Grid {
+  kilos = [1, 2, 3, 5, 10, 15, 20, 30]
+  axes: List<Axis> = [
+    Axis { name: "Weight", labels: kilos[..].map(weight => "{weight}kg") },
+    Axis { name: "Zone", labels: ["Z1", "Z2", "Z3", "Z4", "Z5"] },
+    Axis { name: "Service", labels: ["Std", "Exp", "Night"] },
+  ]
+
+  grid_from(axes, typed, at => {
+    tenths = kilos[at[0]] * [80, 95, 130, 175, 240][at[1]] * [10, 15, 21][at[2]] + 10 * fee
+    finish(at, (tenths + 25) / 50 * 5)
+  })
+}
+
+fn allowances(sign: Int, cap: Int) -> Grid {
+  axes: List<Axis> = [
+    Axis { name: "Rank", labels: ["A", "B", "C", "D", "E"] },
+    Axis { name: "Place", labels: ["Town", "City", "Capital", "Abroad", "Sea"] },
+  ]
+
+  grid_from(axes, [], at => {
+    sign * min(cap, 100 * ([40, 55, 70, 82, 90][at[0]] + [0, 15, 35, 50, 60][at[1]]))
+  })
+}
+
+fn lines_of(rules: Rules) -> List<Text> {
+  "{Description.rules(rules)}".lines().map(line => "{line}")
+}
+
+fn exceptions_of(rules: Rules) -> List<(Text, Int)> {
+  rules.exceptions().map(exception => (exception.labels.join(" / "), exception.expected))
+}
+
+// Returns the cells that a limit holds, and what each would have been without it.
+fn held_by(rules: Rules, limit: Limit) -> List<(Text, Int?)> {
+  List<Size>
+    .filled_by(rules.layout.cell_count, cell => cell)
+    .filter(cell => rules.held_by(cell) == limit)
+    .map(cell => (rules.layout.labels(cell).join(" / "), rules.before_limits(cell)))
+}
+
+test "a minimum charge is found, and an amount that was left below it doesn't move it" {
+  typed: List<Typed> = [
+    Typed { cell: "5kg / Z3 / Exp", amount: 795 },
+    Typed { cell: "1kg / Z1 / Std", amount: 80 },
+  ]
+
+  rules = rules_for(freight(0, typed, (_, amount) => max(amount, 500)), [to_five])
+  expect rules.size() == 19 and rules.formula.blocks == []
+  expect lines_of(rules).last_items(3) == [
+    "Minimum: 5.00",
+    "Exception: 1kg / Z1 / Std is 0.80, but the formula gives 5.00 (below the minimum)",
+    "Exception: 5kg / Z3 / Exp is 7.95, but the formula gives 9.75 (perhaps two digits swapped)",
+  ]
+
+  expect rules.exceptions().map(exception => exception.beyond) == [some(Limit.minimum), none]
+  expect held_by(rules, :minimum).size == 30
+}
+
+test "a label may be wholly at the minimum" {
+  rules = rules_for(freight(0, [], (_, amount) => max(amount, 600)), [to_five])
+  expect rules.size() == 15 and lines_of(rules).has("Minimum: 6.00")
+  expect rules.formula.blocks == [] and rules.exceptions() == []
+}
+
+test "a product with one flat price stays a flat block, though it's the lowest" {
+  rules =
+    rules_for(freight(0, [], (at, amount) => if at[0] == 0 { 100 } else { amount }), [to_five])
+  expect rules.size() == 16 and lines_of(rules).has("Where Weight is 1kg: exactly 1.00")
+  expect rules.formula.limits == Limits {} and rules.exceptions() == []
+}
+
+test "a product with one flat price and a typo stays a flat block" {
+  cell = "1kg / {each("Z1 / Std", "Z3 / Exp", "Z5 / Night")}"
+  typed = Typed { cell, amount: each(10, 101, 1000) }
+  grid = freight(0, [typed], (at, amount) => if at[0] == 0 { 100 } else { amount })
+  rules = rules_for(grid, [to_five])
+  expect rules.formula.limits == Limits {} and exceptions_of(rules) == [(cell, 100)]
+}
+
+test "a capped pay scale with a typo has just that exception" {
+  axes: List<Axis> = [
+    Axis { name: "Grade", labels: List.filled_by(8, grade => "G{grade}") },
+    Axis { name: "Step", labels: List.filled_by(6, step => "S{step}") },
+    Axis { name: "City", labels: ["Rest", "Boston", "Denver", "NYC"] },
+  ]
+
+  grid = grid_from(axes, [Typed { cell: "G3 / S2 / Boston", amount: 4_626_300 }], at => {
+    city = [1.0, 1.3197, 1.2988, 1.3724][at[2]]
+    pay = F64(24_000 + 3100 * at[0]) * 1.03.powi(at[1]) * city
+    100 * min(60_000, pay.round().to_int() else panic("pay is small"))
+  })
+
+  rules = rules_for(grid, [Rounding { step: 100 }])
+  expect rules.size() == 19 and rules.formula.blocks == []
+  expect lines_of(rules).has("Maximum: 60000.00")
+  [(cell, expected)] = exceptions_of(rules) else panic("there should be one exception")
+  expect cell == "G3 / S2 / Boston" and (expected - 4_662_200).abs() <= 100
+}
+
+test "a cap on a sum says what it saves, and is a minimum for debts" {
+  (sign, limit, line) =
+    each((1, Limit.maximum, "Maximum: 135.00"), (-1, Limit.minimum, "Minimum: -135.00"))
+  rules = rules_for(allowances(sign, 13_500))
+  expect rules.size() == 10 and lines_of(rules).has(line) and rules.exceptions() == []
+  expect held_by(rules, limit) == [
+    ("D / Sea", some(sign * 14_200)),
+    ("E / Abroad", some(sign * 14_000)),
+    ("E / Sea", some(sign * 15_000)),
+  ]
+}
+
+// At 140.00, a third amount equals the cap but isn't cut.
+test "a cap that cuts only two amounts isn't shown" {
+  rules = rules_for(allowances(1, each(14_100, 14_000)))
+  expect rules.size() == 13 and rules.formula.limits == Limits {}
+  expect exceptions_of(rules) == [("D / Sea", 14_200), ("E / Sea", 15_000)]
+}
