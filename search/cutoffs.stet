@@ -95,7 +95,10 @@ pub fn suggest_limits(problem: Problem, sums: [F64]) -> Limits {
 // to be a flat block for each of its own cells that the fit doesn't bring as far.
 fn best_limit(tallies: [(Int, Tally)], limit: Limit) -> Int? {
   var best: Int? = none, best_gain = 0, lost = 0
+  good_count = tallies.sum(((_, tally)) => tally.near)
   for (amount, tally) in tallies {
+    // With most of the good cells beyond it, even the commonest amount is only a flat block.
+    if 2 * lost > good_count { break }
     (held, short) = if limit == :minimum {
       (tally.lower, tally.higher)
     } else {

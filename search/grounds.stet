@@ -16,24 +16,26 @@ pub type Grounds =
 pub fn grounds_for(grid: Grid, rules: Rules, limit: Limit, coarsest: Int) -> Grounds? {
   amount = try rules.formula.limits.get(limit)
   evidence = evidence_by_label(grid, rules, amount)
-  var changed = Set<Int>()
+  var changed = Set<Int>(), is_firm = false
   for cell, supplied in grid.amounts {
     if supplied != amount or rules.held_by(cell) != limit { continue }
     before = rules.before_limits(cell) else panic("the limit changed it")
 
     // A formula with a finer rounding may be standing in for that one, with a limit to do its job.
-    if rules.formula.rounding.step < coarsest and (i128(before) - amount).abs() < coarsest {
-      continue
-    }
+    is_finer = rules.formula.rounding.step < coarsest
+    if is_finer and (i128(before) - amount).abs() < coarsest { continue }
 
-    if is_telling(evidence, grid.layout.position(cell), are_close(rules, before, amount)) {
-      changed.add(before)
-    }
-
-    if changed.size >= min_holds { return :strong }
+    position = grid.layout.position(cell)
+    labels = List.filled_by(position.size, axis => evidence[axis][position[axis]])
+    if labels.any(label => label.could_be_flat()) { continue }
+    if labels.all(label => label.exact >= label.close + label.far) { is_firm = true }
+    changed.add(before)
   }
 
-  if changed.is_empty() { :baseless } else { :weak }
+  // Where a label is mostly exceptions, equal amounts may just be more of them.
+  least = changed.keys().min() else return :baseless
+  if not is_firm and changed.all(before => are_close(rules, before, least)) { return :baseless }
+  if changed.size >= min_holds { :strong } else { :weak }
 }
 
 // Whether two amounts are about as close as a rounded one and an unrounded one would be.
@@ -41,37 +43,33 @@ fn are_close(rules: Rules, one: Int, other: Int) -> Bool {
   (i128(one) - other).abs() <= 2 * i128(rules.formula.rounding.step)
 }
 
-// The amounts that show a label to be away from the limit: those that the formula gives, and those
-// that it comes close to. A typo shows nothing.
-data Evidence { exact: Int = 0, close: Int = 0 }
+// A label's amounts that are away from the limit, by how well the formula gives them.
+data Evidence { exact: Int = 0, close: Int = 0, far: Int = 0 }
 
-// The keys are an axis and a label. A cell in a block is left out, since the block could be what
-// takes it away from the limit.
-fn evidence_by_label(grid: Grid, rules: Rules, amount: Int) -> Map<(Size, Size), Evidence> {
-  var evidence = Map<(Size, Size), Evidence>()
+// An adjustment comes close to any one amount, even a typo.
+fn Evidence.could_be_flat(self) -> Bool { @exact == 0 and @close <= 1 }
+
+// There's a list for each axis. A cell in a block is left out, since the block could be what takes
+// it away from the limit.
+fn evidence_by_label(grid: Grid, rules: Rules, amount: Int) -> List<List<Evidence>> {
+  var evidence = grid.layout.axes.map(axis => List.filled(axis.labels.size, Evidence {}))
   for cell, supplied in grid.amounts {
     other = supplied else continue
     expected = rules.exception(cell)?.expected else other
-    if other == amount or expected == amount or not are_close(rules, expected, other) { continue }
+    if other == amount or expected == amount { continue }
     position = grid.layout.position(cell)
     if rules.formula.blocks.any(rule => rule.block.has(position)) { continue }
     for axis, label in position {
-      edit found = evidence.get_or_insert((axis, label), Evidence {})
-      if expected == other { found.exact += 1 } else { found.close += 1 }
+      edit found = evidence[axis][label]
+      if expected == other {
+        found.exact += 1
+      } else if are_close(rules, expected, other) {
+        found.close += 1
+      } else {
+        found.far += 1
+      }
     }
   }
 
   evidence
-}
-
-// `is_slight` says that the limit changed the amount about as little as rounding would have.
-fn is_telling(evidence: Map<(Size, Size), Evidence>, position: [Size], is_slight: Bool) -> Bool {
-  for axis, label in position {
-    found = evidence.get((axis, label)) else return false
-
-    // An adjustment comes close to any one amount.
-    if found.exact < found.close and (is_slight or found.close == 1) { return false }
-  }
-
-  true
 }

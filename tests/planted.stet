@@ -1,6 +1,6 @@
 // Makes grids from random formulas and edits, so that a test knows how short their rules can be.
 import gridformula {
-  Axis, Block, BlockRule, Choice, Effect, Formula, Grid, Kind, Layout, Number, Rounding,
+  Axis, Block, BlockRule, Choice, Effect, Formula, Grid, Kind, Layout, Limits, Number, Rounding,
 }
 import random { Rng }
 
@@ -25,6 +25,11 @@ pub data Plan {
 
   // Whether every edit is a single rounding step, which is the hardest kind to see.
   has_subtle_edits: Bool = false,
+
+  // About how many cells in a hundred are raised to a minimum, and how many are cut to a maximum.
+  // The minimum doesn't fit the rounding.
+  raised_percent: Size = 0,
+  cut_percent: Size = 0,
 }
 
 pub data Planted { grid: Grid, formula: Formula, edited: List<Size> }
@@ -39,7 +44,11 @@ pub fn plant(plan: Plan, seed: Int) -> Planted {
   })
 
   layout = Layout(axes)
-  formula = random_formula(plan, edit rng)
+  var formula = random_formula(plan, edit rng)
+  if plan.raised_percent + plan.cut_percent > 0 {
+    formula.limits = limits_for(plan, layout, formula)
+  }
+
   var amounts = List<Int?>(), edited = List<Size>()
   for cell in 0..layout.cell_count {
     if rng.chance(plan.blank_share) {
@@ -74,6 +83,21 @@ fn random_formula(plan: Plan, edit rng: Rng) -> Formula {
   }
 
   Formula { kind: plan.kind, base, adjustments, blocks, rounding: plan.rounding }
+}
+
+fn limits_for(plan: Plan, layout: Layout, formula: Formula) -> Limits {
+  amounts = List
+    .filled_by(
+      layout.cell_count,
+      cell => formula.before_limits(layout.position(cell)) else panic("planted amounts are small"),
+    )
+    .sorted()
+
+  (raised, cut) = (amounts.size * plan.raised_percent / 100, amounts.size * plan.cut_percent / 100)
+  Limits {
+    minimum: if raised > 0 { amounts[raised] - 1 } else { none },
+    maximum: if cut > 0 { amounts[amounts.size - 1 - cut] } else { none },
+  }
 }
 
 // The block has up to half of the labels of two axes.

@@ -1,11 +1,19 @@
 // What has to hold for any grid at all, checked only through what a caller can see.
 import big { Integer }
-import gridformula { Formula, Grid, Kind, Number, Rounding, Rules, explain }
+import gridformula { Formula, Grid, Kind, Limit, Number, Rounding, Rules, explain }
 import ./helpers { expect_readable, grid_of, rules_for, table_of }
 import ./planted { Plan, plant }
 
 // Works a cell out as a person would, without the package's arithmetic.
 fn by_hand(formula: Formula, position: [Size]) -> Int? {
+  (flat, rounded) = steps_by_hand(formula, position)
+  if flat is not none { return flat }
+  amount = max(try rounded, formula.limits.minimum else Int.min_value())
+  min(amount, formula.limits.maximum else Int.max_value())
+}
+
+// Returns a cell's flat amount, and what it comes to before the limits.
+fn steps_by_hand(formula: Formula, position: [Size]) -> (Int?, Int?) {
   var numbers: List<Number> = [formula.base], flat: Int? = none
   for axis, label in position { numbers.push(formula.adjustments[axis][label]) }
   for rule in formula.blocks {
@@ -20,8 +28,6 @@ fn by_hand(formula: Formula, position: [Size]) -> Int? {
     }
   }
 
-  if flat is not none { return flat }
-
   // Every number is taken to 18 places.
   ten = Integer.from_int(10)
   var value = Integer.from_int(Int(formula.kind == :multiplicative))
@@ -33,12 +39,37 @@ fn by_hand(formula: Formula, position: [Size]) -> Int? {
   unit = ten.pow(if formula.kind == :additive { 18 } else { 18 * numbers.size })
   Rounding { step, mode, ending } = formula.rounding
   value = value.add(unit.mul_int(formula.fee))
-  steps = try value.sub(unit.mul_int(ending)).div_rounded(unit.mul_int(step), mode)
-  rounded = try steps.mul_int(step).add_int(ending).to_int()
-  min(
-    max(rounded, formula.limits.minimum else rounded),
-    formula.limits.maximum else Int.max_value(),
-  )
+  steps =
+    value.sub(unit.mul_int(ending)).div_rounded(unit.mul_int(step), mode) else panic("a step of 0")
+  (flat, steps.mul_int(step).add_int(ending).to_int())
+}
+
+// Each limit holds three amounts in labels that have others too, and the rules say which it holds.
+fn expect_limits_earned(grid: Grid, rules: Rules) {
+  (layout, limits) = (grid.layout, rules.formula.limits)
+  cells = List<Size>.filled_by(layout.cell_count, cell => cell)
+  var counted = List<Limit>()
+  for cell, supplied in grid.amounts {
+    amount = supplied else continue
+    position = layout.position(cell)
+    (flat, rounded) = steps_by_hand(rules.formula, position)
+    is_raised = flat is none and limits.minimum == amount and rounded is some(low) and low < amount
+    is_cut = flat is none and limits.maximum == amount and rounded is some(high) and high > amount
+    held: Limit? = if is_raised { :minimum } else if is_cut { :maximum } else { none }
+    expect rules.before_limits(cell) == rounded and rules.held_by(cell) == held
+
+    limit = held else continue
+    others = cells.filter(other => (grid.amounts[other] else amount) != amount)
+    varies = List.filled_by(
+      position.size,
+      axis => others.any(other => layout.position(other)[axis] == position[axis]),
+    )
+    if not varies.has(false) { counted.push(limit) }
+  }
+
+  for limit in Limit.all {
+    expect limits.get(limit) is none or counted.count(it => it == limit) >= 3
+  }
 }
 
 fn expect_faithful(grid: Grid, roundings: [Rounding]) {
@@ -48,6 +79,7 @@ fn expect_faithful(grid: Grid, roundings: [Rounding]) {
   expect rules.size() < grid.amounts.count(amount => amount is not none)
   expect roundings.has(rules.formula.rounding) or rules.formula.rounding == Rounding {}
   expect_readable(rules, grid)
+  expect_limits_earned(grid, rules)
 
   var departures = List<(List<Text>, Int, Int?)>()
   for cell, supplied in grid.amounts {
@@ -83,6 +115,22 @@ test "any formula, with edits" (
 
   for (at, amount) in edits { amounts[Int(at) % 20] = amount }
   expect_faithful(grid_of([4, 5], amounts), [])
+}
+
+test "any formula between any limits" (
+  kind: Kind,
+  down: [i8; 5],
+  across: [i8; 5],
+  low: i8,
+  high: i8,
+  mode: Round,
+) {
+  grid = table_of(5, 5, (a, b) => {
+    amount = if kind == :additive { Int(down[a]) + across[b] } else { Int(down[a]) * across[b] }
+    min(max(amount, low), high)
+  })
+
+  expect_faithful(grid, [Rounding { step: 2, mode }])
 }
 
 test "planted blocks and edits" (seed: u16, kind: Kind, mode: Round) {

@@ -1,5 +1,5 @@
 // The search is a heuristic, so these tests hold it to grids whose rules are known.
-import gridformula { Formula, Grid, Kind, Number, Rounding }
+import gridformula { Formula, Grid, Kind, Limits, Number, Rounding, explain }
 import ./helpers { grid_of, rules_for, table_of }
 import ./planted { Plan, plant }
 
@@ -16,6 +16,7 @@ fn expect_edits_exposed(plan: Plan, seed: Int) {
   (rules, layout) = (rules_for(planted.grid, [plan.rounding]), planted.grid.layout)
   expect not planted.edited.is_empty()
   expect rules.formula.kind == plan.kind and rules.formula.blocks.size == plan.block_count
+  expect rules.formula.limits == planted.formula.limits
   expect rules.exceptions().map(exception => exception.labels)
     == planted.edited.map(cell => layout.labels(cell))
 
@@ -51,6 +52,74 @@ test "just the edits are exposed among blanks and blocks" {
   }
 
   expect_edits_exposed(plan, each(0..3))
+}
+
+test "just the edits are exposed among limits that hold few amounts or most of them" {
+  (raised_percent, cut_percent) = each((5, 0), (0, 5), (20, 20), (55, 0), (0, 55))
+  plan = Plan {
+    sizes: [8, 7, 6],
+    kind: each(Kind.all),
+    rounding: each(Rounding {}, Rounding { step: 10, mode: :ceiling, ending: 9 }),
+    blank_share: 0.1,
+    edit_share: 0.03,
+    raised_percent,
+    cut_percent,
+  }
+
+  expect_edits_exposed(plan, 0)
+}
+
+test "limits are found among blocks, and a flat one may be outside them" {
+  plan = Plan {
+    sizes: [16, 14],
+    kind: each(Kind.all),
+    rounding: Rounding { step: 5 },
+    edit_share: 0.03,
+    block_count: 1,
+    min_block_width: 3,
+    wide_flat: each(none, some(100)),
+    raised_percent: 10,
+    cut_percent: 10,
+  }
+
+  planted = plant(plan, each(0..3))
+  rules = rules_for(planted.grid, [plan.rounding])
+  expect rules.size() <= planted.size() and rules.formula.limits == planted.formula.limits
+}
+
+type Twin = Int where 0 <= it <= 2
+
+test "a plain formula with edits gets no fee or limit, however many of its amounts are equal" (
+  seed: u16,
+  kind: Kind,
+  twins: [Twin; 6],
+  has_subtle_edits: Bool,
+) {
+  plan = Plan {
+    sizes: [8, 6],
+    kind,
+    rounding: Rounding { step: 5 },
+    edit_share: 0.05,
+    has_subtle_edits,
+  }
+
+  planted = plant(plan, seed)
+  grid = table_of(8, 6, (a, b) => {
+    cell = 6 * a + b
+    amount = (try planted.grid.amounts[cell]) - (try planted.formula.amount([a, b]))
+    amount + (try planted.formula.amount([a, twins[b]]))
+  })
+
+  :rules(rules) = explain(grid, [plan.rounding]) else return
+  expect rules.formula.fee == 0 and rules.formula.limits == Limits {}
+}
+
+test "a cap doesn't hide a typo beside several amounts that are the largest anyway" {
+  rules = rules_for(table_of(6, 5, (a, b) => {
+    [2900, 4300, 3600, 5700, 3100, 14_100][a] - if b < 4 { 0 } else if a == 5 { 450 } else { 540 }
+  }))
+
+  expect rules.exceptions().map(it => (it.amount, it.expected)) == [(13_650, 13_560)]
 }
 
 test "a flat block over most of a grid is found, whatever its amount" {

@@ -432,3 +432,34 @@ test "an unrounded label is shown its own amounts, whichever labels are free or 
 
   expect_as_planted(grid, planted)
 }
+
+test "an unrounded label is shown its own amounts, though some of them are at the limits" {
+  rounding = Rounding { step: each(5, 100), mode: :ceiling, ending: 99 }
+  plan = Plan {
+    sizes: [10, 8],
+    kind: each(Kind.all),
+    rounding,
+    raised_percent: 15,
+    cut_percent: 20,
+  }
+
+  planted = plant(plan, each(0..3))
+  (axis, limits) = (each(0, 1), planted.formula.limits)
+  grid = left_unrounded(planted, position => {
+    amount = planted.formula.amount(position)
+    position[axis] == 1 and amount != limits.minimum and amount != limits.maximum
+  })
+
+  expect_as_planted(grid, planted)
+  expect rules_for(grid, [rounding]).formula.limits == limits
+}
+
+test "equal amounts in an unrounded label aren't a limit, though they're the largest" {
+  grid = table_of(8, 5, (item, tier) => {
+    twin = if item < 3 { jacket } else { item }
+    if tier == 0 { unrounded_price(twin, tier) } else { price(twin, tier) }
+  })
+
+  amounts = grid.amounts.filter_map(it => it).filter(amount => amount % 100 != 99)
+  expect_exceptions(rules_for(grid, [up_to_99]), amounts, amounts)
+}
