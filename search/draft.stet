@@ -6,9 +6,10 @@ import ../model/rules { exception_size }
 import ./anchor { Anchor }
 import ./cutoffs { suggest_limits }
 import ./exact_fit { center, exact_fit, near, rows_within }
+import ./fees { Estimate, estimate_fee }
 import ./patches { find_patches }
 import ./plateaus { Plateau }
-import ./problem { Patch, Problem }
+import ./problem { Patch, Problem, patches_of }
 import ./rough_fit { rough_fit, vote }
 import ./stand_ins { drop_stand_ins }
 import ./system { System }
@@ -34,7 +35,7 @@ const max_restarts = 16
 
 // A loose fit whose only patches are these plateaus.
 pub fn Draft.first(problem: Problem, plateaus: [Plateau]) -> Draft {
-  patches = plateaus.map(plateau => Patch { block: plateau.block, change: :flat(plateau.amount) })
+  patches = patches_of(plateaus)
   system = problem.system(patches)
   fit(problem, patches, system, rough_fit(system, List.filled(system.targets.size, 1.0)), :loose)
 }
@@ -87,6 +88,26 @@ pub fn Draft.suggested_limits(self, problem: Problem) -> Limits {
   }
 
   suggest_limits(problem, sums)
+}
+
+pub fn Draft.estimated_fee(self, problem: Problem) -> Estimate? {
+  estimate_fee(problem, @patches, problem.system(@patches), @values)
+}
+
+pub fn Draft.exact_cost(self, problem: Problem) -> Int {
+  fit(problem, @patches, problem.system(@patches), @values, :exact).cost()
+}
+
+// Fits the same patches to a problem whose fee is `change` more.
+pub fn Draft.refitted(self, problem: Problem, change: F64) -> Draft {
+  system = problem.system(@patches)
+  var values = copy @values
+  center(
+    system,
+    rows_within(system, values, near + change.abs() / F64(problem.rounding.step)),
+    edit values,
+  )
+  fit(problem, @patches, system, values, :loose)
 }
 
 // A formula from a loose fit.

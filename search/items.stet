@@ -71,6 +71,14 @@ pub fn Items.position(self, item: Size) -> List<Size> {
   List.filled_by(@tiers.size, axis => @label(item, axis))
 }
 
+// Returns the item that differs from this one only by having `label` on one axis, if it isn't
+// blank.
+pub fn Items.moved(self, item: Size, axis: Size, label: Size) -> Size? {
+  cell = @cells[item] + (label - @label(item, axis)) * @tiers[axis].stride
+  other = @cells.partition_point(it => it < cell)
+  if @cells.get(other) == cell { other } else { none }
+}
+
 // Returns the items that are in a block, in order.
 pub fn Items.within(self, block: Block) -> List<Size> {
   var groups: List<Size> = [0]

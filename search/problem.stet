@@ -17,6 +17,10 @@ pub const base_term = 0
 pub data Patch { block: Block, change: Change }
 pub type Change = shift(F64) | flat(Int)
 
+pub fn patches_of(plateaus: [Plateau]) -> List<Patch> {
+  plateaus.map(plateau => Patch { block: plateau.block, change: :flat(plateau.amount) })
+}
+
 // What one search takes for granted.
 pub data Premise {
   kind: Kind,
@@ -27,6 +31,7 @@ pub data Premise {
 
   // Whether the formula has to give each amount before it's rounded.
   is_unrounded: Bool = false,
+  fee: Int = 0,
   limits: Limits = Limits {},
 }
 
@@ -48,18 +53,28 @@ fn limit_at(limits: Limits, amount: Int) -> Limit? {
 
 fn Premise.target(self, amount: Int, is_negated: Bool) -> Target? {
   if @limits.passed_by(amount) is not none { return none }
+  (rounding, net) = try less_fee(@rounding, amount, @fee)
   target = match limit_at(@limits, amount) {
-    some(limit) => target_at_limit(@kind, @rounding, amount, is_negated, limit)
-    none => target_for(@kind, @rounding, amount, is_negated)
+    some(limit) => target_at_limit(@kind, rounding, net, is_negated, limit)
+    none => target_for(@kind, rounding, net, is_negated)
   }
 
   if @is_unrounded { target?.narrowed() } else { target }
+}
+
+// Adding a fee before rounding is the same as adding it after, if the ending is that much less.
+fn less_fee(rounding: Rounding, amount: Int, fee: Int) -> (Rounding, Int)? {
+  (
+    Rounding { ..rounding, ending: try rounding.ending.checked_sub(fee) },
+    try amount.checked_sub(fee),
+  )
 }
 
 pub data Problem {
   items: read Items,
   kind: Kind,
   rounding: Rounding,
+  fee: Int,
   limits: Limits,
   signs: Signs,
 
@@ -74,7 +89,7 @@ pub data Problem {
 }
 
 pub fn Problem.new(items: Items, premise: Premise) -> Problem {
-  (kind, rounding, limits) = (premise.kind, premise.rounding, premise.limits)
+  Premise { kind, rounding, fee, limits, .. } = premise
   var label_terms = List<List<Size>>(), term_count: Size = base_term + 1
   for label_count in items.label_counts {
     label_terms.push(List.filled_by(label_count, label => term_count + label))
@@ -82,7 +97,7 @@ pub fn Problem.new(items: Items, premise: Premise) -> Problem {
   }
 
   signs = if kind == :multiplicative {
-    Signs.of(items, premise.plateaus)
+    Signs.of(items, premise.plateaus, fee)
   } else {
     Signs.all_positive(items)
   }
@@ -91,7 +106,7 @@ pub fn Problem.new(items: Items, premise: Premise) -> Problem {
     premise.target(items.amounts[item], signs.is_negative_item[item])
   })
 
-  Problem { items, kind, rounding, limits, signs, targets, label_terms, term_count }
+  Problem { items, kind, rounding, fee, limits, signs, targets, label_terms, term_count }
 }
 
 // Has a row for each item that has a target and isn't in a flat patch.
@@ -103,8 +118,16 @@ pub fn Problem.whole_system(self, patches: [Patch]) -> System {
 }
 
 pub fn Problem.nearest_target(self, item: Size) -> Target? {
-  @targets[item]
-    else approximate_target(@kind, @rounding, @items.amounts[item], @signs.is_negative_item[item])
+  if @targets[item] is some(target) { return target }
+  (rounding, net) = try less_fee(@rounding, @items.amounts[item], @fee)
+  approximate_target(@kind, rounding, net, @signs.is_negative_item[item])
+}
+
+// Returns the item for each row of `system`.
+pub fn Problem.items_in_system(self, patches: [Patch]) -> List<Size> {
+  flats = @flats(patches)
+  items = List<Size>.filled_by(flats.size, item => item)
+  items.filter(item => @targets[item] is not none and flats[item] is none)
 }
 
 fn Problem.system_for(self, patches: [Patch], targets: [Target?]) -> System {
@@ -177,6 +200,7 @@ pub fn Problem.formula(self, patches: [Patch], system: System, numbers: [Number]
     adjustments,
     blocks,
     rounding: @rounding,
+    fee: @fee,
     limits: @limits,
   }
 
@@ -200,10 +224,10 @@ fn Problem.signs_outside(self, patches: [Patch], system: System) -> Signs {
     })
 
     has_say = List.filled_by(flats.size, item => {
-      flats[item] is none and @items.amounts[item] != 0 and is_open[@items.label(item, axis)]
+      flats[item] is none and @items.amounts[item] != @fee and is_open[@items.label(item, axis)]
     })
 
-    _ = signs.flip_labels(@items, has_say, axis)
+    _ = signs.flip_labels(@items, has_say, axis, @fee)
   }
 
   signs

@@ -7,22 +7,14 @@ import ../model/limits { Limit, Limits }
 import ../model/rounding { Rounding }
 import ../model/rules { Rules, complete, exception_size }
 import ./cutoffs { guess_limits }
-import ./draft { Draft }
+import ./exact_fee { with_exact_fee }
+import ./fees { with_fees }
 import ./grounds { grounds_for }
 import ./items { Items }
 import ./plateaus { find_plateaus }
 import ./problem { Premise, Problem }
+import ./sketch { Sketch }
 import ./tidy { Style }
-
-data Sketch { premise: Premise, draft: Draft }
-
-fn Sketch.first(items: Items, premise: Premise) -> Sketch {
-  Sketch { premise, draft: Draft.first(Problem(items, premise), premise.plateaus) }
-}
-
-fn Sketch.suggested_limits(self, items: Items) -> Limits {
-  @draft.suggested_limits(Problem(items, @premise))
-}
 
 // On a small grid, one block can change which kind of formula is best. So a first draft is given
 // up only if it costs this much more than twice the cheapest.
@@ -32,6 +24,9 @@ const hopeless_margin = 1000
 const amounts_per_small_typo = 50
 
 const max_limit_tries = 4
+
+// A fee lets a product bend a little everywhere, which could hide a typo or two.
+const min_fee_saving = 5
 
 // A plateau may be just a part of the grid where no label has an adjustment, so each kind and
 // rounding is tried without the plateaus too.
@@ -73,6 +68,24 @@ pub fn shortest_rules(grid: Grid, roundings: [Rounding]) -> Rules? {
   if grid.size() == 0 { return none }
   items = Items(grid)
   premises = premises_for(items, roundings)
+  without = shortest_without_fee(grid, items, premises, roundings)
+  if without is some(rules) and mending_size(rules) < min_fee_saving { return without }
+
+  size_limit = min(without?.size() else items.count(), items.count()) - min_fee_saving + 1
+  fee_premises = with_fees(items, premises)
+  if fee_premises.is_empty() { return without }
+  with_fee = shortest_under(grid, items, fee_premises, size_limit)
+  if with_fee is some(rules) and rules.size() < size_limit { with_fee } else { without }
+}
+
+fn shortest_without_fee(
+  grid: Grid,
+  items: Items,
+  premises: [Premise],
+  roundings: [Rounding],
+) -> Rules? {
+  claim if result is some(rules) { are_sound(grid, rules) }
+
   shortest = try shortest_under(grid, items, premises, items.count())
 
   // Adding 0.4 to a row and to a column raises just the cell where they cross, so fractions can
@@ -178,9 +191,10 @@ fn shortest_from(grid: Grid, items: Items, sketches: [Sketch], size_limit: Int) 
   // Each step costs more than the last and seldom makes the rules shorter, so once a draft is
   // longer than the best rules, it's dropped.
   var best: Rules? = none
-  for sketch in sketches {
+  for rough in sketches {
     limit = min(best?.size() else size_limit, size_limit)
-    if sketch.draft.cost() >= limit { break }
+    if rough.draft.cost() >= limit { break }
+    sketch = if rough.premise.fee == 0 { rough } else { with_exact_fee(items, rough) }
     problem = Problem(items, sketch.premise)
     if sketch.draft.guess(problem) is some(formula) and checked(grid, formula) is some(rules) {
       best = better(best, rules)

@@ -17,9 +17,9 @@ pub fn Signs.all_positive(items: Items) -> Signs {
 }
 
 // Flips each label whose amounts mostly have the other sign, until there are none. A plateau's
-// amount doesn't come from the factors, so it has no say.
-pub fn Signs.of(items: Items, plateaus: [Plateau]) -> Signs {
-  var has_say = items.amounts.map(amount => amount != 0)
+// amount doesn't come from the factors, so it has no say. Signs are taken without the fee.
+pub fn Signs.of(items: Items, plateaus: [Plateau], fee: Int) -> Signs {
+  var has_say = items.amounts.map(amount => amount != fee)
   for plateau in plateaus {
     for item in items.within(plateau.block) { has_say[item] = false }
   }
@@ -28,7 +28,7 @@ pub fn Signs.of(items: Items, plateaus: [Plateau]) -> Signs {
   for _ in 0..max_rounds {
     var has_changed = false
     for axis in 0..items.label_counts.size {
-      if signs.flip_labels(items, has_say, axis) { has_changed = true }
+      if signs.flip_labels(items, has_say, axis, fee) { has_changed = true }
     }
 
     if not has_changed { break }
@@ -37,14 +37,14 @@ pub fn Signs.of(items: Items, plateaus: [Plateau]) -> Signs {
   signs
 }
 
-pub fn Signs.flip_labels(edit self, items: Items, has_say: [Bool], axis: Size) -> Bool {
+pub fn Signs.flip_labels(edit self, items: Items, has_say: [Bool], axis: Size, fee: Int) -> Bool {
   // A label's first vote counts for a little more. Otherwise, a checkerboard would be all ties.
   var votes = List.filled(items.label_counts[axis], 0)
   for item, amount in items.amounts {
     if not has_say[item] { continue }
     edit total = votes[items.label(item, axis)]
     weight = if total == 0 { 3 } else { 2 }
-    total += if (amount < 0) == @is_negative_item[item] { -weight } else { weight }
+    total += if (amount < fee) == @is_negative_item[item] { -weight } else { weight }
   }
 
   for label, edit is_negative in @is_negative_label[axis] {

@@ -26,6 +26,8 @@ pub data Plan {
   // Whether every edit is a single rounding step, which is the hardest kind to see.
   has_subtle_edits: Bool = false,
 
+  fee: Int = 0,
+
   // About how many cells in a hundred are raised to a minimum, and how many are cut to a maximum.
   // The minimum doesn't fit the rounding.
   raised_percent: Size = 0,
@@ -82,7 +84,7 @@ fn random_formula(plan: Plan, edit rng: Rng) -> Formula {
     blocks.push(BlockRule { block: wide_block(plan, edit rng), effect: :flat(amount) })
   }
 
-  Formula { kind: plan.kind, base, adjustments, blocks, rounding: plan.rounding }
+  Formula { kind: plan.kind, base, adjustments, blocks, rounding: plan.rounding, fee: plan.fee }
 }
 
 fn limits_for(plan: Plan, layout: Layout, formula: Formula) -> Limits {

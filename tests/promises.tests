@@ -133,6 +133,11 @@ test "any formula between any limits" (
   expect_faithful(grid, [Rounding { step: 2, mode }])
 }
 
+test "any product with any fee" (down: [i16; 5], across: [i32; 5], fee: Int, rounding: Rounding) {
+  grid = table_of(5, 5, (a, b) => (Int(down[a]) * across[b]).checked_add(fee))
+  expect_faithful(grid, [rounding])
+}
+
 test "planted blocks and edits" (seed: u16, kind: Kind, mode: Round) {
   rounding = Rounding { step: 10, mode, ending: 9 }
   plan = Plan { sizes: [5, 6], kind, rounding, blank_share: 0.1, edit_share: 0.1, block_count: 1 }

@@ -17,6 +17,7 @@ fn expect_edits_exposed(plan: Plan, seed: Int) {
   expect not planted.edited.is_empty()
   expect rules.formula.kind == plan.kind and rules.formula.blocks.size == plan.block_count
   expect rules.formula.limits == planted.formula.limits
+  expect (rules.formula.fee == 0) == (plan.fee == 0)
   expect rules.exceptions().map(exception => exception.labels)
     == planted.edited.map(cell => layout.labels(cell))
 
@@ -85,6 +86,74 @@ test "limits are found among blocks, and a flat one may be outside them" {
   planted = plant(plan, each(0..3))
   rules = rules_for(planted.grid, [plan.rounding])
   expect rules.size() <= planted.size() and rules.formula.limits == planted.formula.limits
+}
+
+test "just the edits are exposed with a fee of any size or sign, under every rounding mode" {
+  plan = Plan {
+    sizes: [9, 8],
+    kind: :multiplicative,
+    rounding: Rounding { step: 10, mode: each(Round.all), ending: 9 },
+    blank_share: 0.1,
+    edit_share: 0.08,
+    fee: each(295, -1200, -20_000, 150_000),
+  }
+
+  expect_edits_exposed(plan, 0)
+}
+
+test "a fee is found among blocks and limits" {
+  plan = Plan {
+    sizes: [8, 7, 6],
+    kind: :multiplicative,
+    rounding: Rounding { step: 5 },
+    edit_share: 0.03,
+    block_count: each(0, 1),
+    min_block_width: 3,
+    fee: 437,
+    raised_percent: each(0, 30),
+    cut_percent: 10,
+  }
+
+  expect_edits_exposed(plan, each(0..2))
+}
+
+test "a fee is found in a list that's too sparse to have rectangles" {
+  plan = Plan {
+    sizes: [7, 7, 7, 7, 7],
+    kind: :multiplicative,
+    blank_share: 0.99,
+    fee: each(450, -3000),
+  }
+
+  expect rules_for(plant(plan, 0).grid).formula.fee == plan.fee
+}
+
+test "a fee is shown only if it saves five entries over the grid itself" {
+  // The rules have 9 entries.
+  (blank_count, fee) = each((6, 4500), (7, 0))
+  blanks = [0, 6, 12, 18, 4, 8, 17][..blank_count]
+  grid = table_of(4, 5, (a, b) => {
+    if blanks.has(5 * a + b) {
+      none
+    } else {
+      [100, 230, 370, 590][a] * [10, 17, 29, 43, 71][b] + 4500
+    }
+  })
+
+  expect (if explain(grid) is :rules(rules) { rules.formula.fee } else { 0 }) == fee
+}
+
+// Both grids have a fee of 20. Without it, a product bends to all but three cells, or all but two.
+test "a fee is shown only if it saves five entries over exceptions" {
+  rounding = Rounding { step: 10, mode: :floor }
+  (base, down, across, fee, exception_count): (Int, List<Int>, List<Int>, Int, Int) = each(
+    (4700, [37, 86, 100, 33, 87], [390, 100, 251, 52, 129], 20, 0),
+    (4700, [100, 64, 175, 246, 235], [100, 62, 160, 90, 283], 0, 2),
+  )
+
+  grid = table_of(down.size, across.size, (a, b) => base * down[a] * across[b] / 100_000 * 10 + 20)
+  rules = rules_for(grid, [rounding])
+  expect rules.formula.fee == fee and rules.exception_count() == exception_count
 }
 
 type Twin = Int where 0 <= it <= 2

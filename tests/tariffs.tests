@@ -138,3 +138,29 @@ test "a cap that cuts only two amounts isn't shown" {
   expect rules.size() == 13 and rules.formula.limits == Limits {}
   expect exceptions_of(rules) == [("D / Sea", 14_200), ("E / Sea", 15_000)]
 }
+
+test "a handling fee is found, and a typo's expected amount includes it" {
+  grid = freight(450, [Typed { cell: "5kg / Z3 / Exp", amount: 1245 }], (_, amount) => amount)
+  rules = rules_for(grid, [to_five])
+  expect rules.size() == 17 and lines_of(rules).has("Fee: +4.50") and rules.formula.fee == 450
+  expect rules.formula.limits == Limits {} and rules.formula.blocks == []
+  expect exceptions_of(rules) == [("5kg / Z3 / Exp", 1425)]
+}
+
+test "a fee, both limits and a flat block above them are found together" {
+  grid = freight(450, [], (at, amount) => {
+    if at[1] == 4 and at[2] == 2 { 12_000 } else { amount.clamp(699, 7999) }
+  })
+
+  rules = rules_for(grid, [to_five])
+  expect rules.size() == 21 and rules.formula.blocks.size == 1
+  expect lines_of(rules).last_items(5) == [
+    "Fee: +4.50",
+    "Round (ties away from zero) to a multiple of 0.05",
+    "Minimum: 6.99",
+    "Maximum: 79.99",
+    "Where Zone is Z5, and Service is Night: exactly 120.00",
+  ]
+
+  expect held_by(rules, :minimum).size == 14 and held_by(rules, :maximum).size == 4
+}

@@ -463,3 +463,21 @@ test "equal amounts in an unrounded label aren't a limit, though they're the lar
   amounts = grid.amounts.filter_map(it => it).filter(amount => amount % 100 != 99)
   expect_exceptions(rules_for(grid, [up_to_99]), amounts, amounts)
 }
+
+test "an unrounded label is shown its own amounts, with the fee" {
+  rounding = Rounding { step: each(5, 100), mode: :ceiling, ending: 99 }
+  plan = Plan {
+    sizes: [10, 8],
+    kind: :multiplicative,
+    rounding,
+    fee: 4500,
+    cut_percent: each(0, 15),
+  }
+
+  (planted, axis) = (plant(plan, each(0..3)), each(0, 1))
+  grid = left_unrounded(planted, position => {
+    position[axis] == 1 and planted.formula.amount(position) != planted.formula.limits.maximum
+  })
+
+  expect_as_planted(grid, planted)
+}

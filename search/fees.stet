@@ -1,0 +1,138 @@
+// Finds the fee of a product. With the right fee taken off, the amounts' logarithms are a sum
+// again.
+//
+// A small change of fee changes each logarithm in proportion to 1 / (amount - fee). The labels can
+// make up for most of that, and what they can't shows which way the fee is wrong, and by how much.
+import ../model/limits { Limits }
+import ./cutoffs { guess_limits }
+import ./items { Items }
+import ./least_squares { Pull, solve }
+import ./problem { Patch, Premise, Problem, patches_of }
+import ./rectangles { consensus, sample_rectangles }
+import ./rough_fit { median, rough_fit }
+import ./system { System }
+
+// `doubt` is the standard deviation of `fee`, and `scatter` is the typical miss, in steps.
+// `gap` is the typical amount less the fee.
+pub data Estimate { fee: F64, doubt: F64, scatter: F64, gap: F64 }
+
+const max_rounds = 12
+const reweighings = 4
+
+// Below this, the labels can make up for any change of fee, as they can on a single axis.
+const min_stiffness = 1e-18
+
+// An estimate is taken to be right to within this many of its deviations.
+pub const deviations = 3.0
+
+// A sum is like a product with an endless fee.
+pub fn Estimate.rules_out_a_sum(self) -> Bool { deviations * @doubt < @gap.abs() }
+
+// Returns the premises for a product that need a fee, each with about the right one.
+pub fn with_fees(items: Items, premises: [Premise]) -> List<Premise> {
+  (rectangles, guesses) = (sample_rectangles(items), [Limits {}] + guess_limits(items))
+  premises.filter(premise => premise.kind == :multiplicative).filter_map(premise => {
+    fee = match consensus(rectangles, premise.rounding) {
+      :clear(clear) => clear
+      :likely(start) => try needed_fee(items, Premise { ..premise, fee: start }, guesses)
+      :unknown => try needed_fee(items, premise, guesses)
+      :sum => return none
+    }
+
+    if fee == 0 { none } else { Premise { ..premise, fee } }
+  })
+}
+
+// The first close fit decides. It has to rule out both a plain product and a sum.
+fn needed_fee(items: Items, start: Premise, guesses: [Limits]) -> Int? {
+  for limits in guesses {
+    estimate = converge(items, start.with_limits(limits)) else continue
+    if estimate.scatter > 1.0 { continue }
+    is_needed = estimate.rules_out_a_sum() and deviations * estimate.doubt < estimate.fee.abs()
+    return if is_needed { estimate.fee.round().to_int() } else { none }
+  }
+
+  none
+}
+
+// Moves a premise's fee until a fit has nothing more to say about it.
+fn converge(items: Items, take premise: Premise) -> Estimate? {
+  patches = patches_of(premise.plateaus)
+  for _ in 0..max_rounds {
+    problem = Problem(items, premise)
+    system = problem.system(patches)
+    values = rough_fit(system, List.filled(system.targets.size, 1.0))
+    estimate = try estimate_fee(problem, patches, system, values)
+    is_settled = (estimate.fee - F64(premise.fee)).abs() <= max(1.0, estimate.doubt)
+    if is_settled { return estimate }
+    premise.fee = try estimate.fee.round().to_int()
+  }
+
+  none
+}
+
+// Estimates the fee from a fit that assumes the problem's. Returns none if the grid can't tell.
+pub fn estimate_fee(
+  problem: Problem,
+  patches: [Patch],
+  system: System,
+  values: [F64],
+) -> Estimate? {
+  items = problem.items_in_system(patches)
+  rows = system.closed(system.all_rows()).filter(row => not system.targets[row].allows_zero)
+  targets = rows.map(row => system.targets[row])
+  gaps = rows.map(row => {
+    size = system.targets[row].middle().exp()
+    if problem.signs.is_negative_item[items[row]] { -size } else { size }
+  })
+
+  gap = (try median(gaps.map(it => it.abs()))).copysign(try median(copy gaps))
+  var misses = rows.map(row => system.targets[row].middle() - system.sum(row, values))
+  var leans = gaps.map(it => 1.0 / it), change = 0.0, stiffness = 0.0, scatter = 0.0
+  for _ in 0..reweighings {
+    steps = List.filled_by(rows.size, at => misses[at].abs() / targets[at].width)
+    scatter = try median(copy steps)
+    reach = max(2.0, 4.0 * scatter)
+    weights = List.filled_by(
+      rows.size,
+      at => targets[at].weight() / (1.0 + (steps[at] / reach).powi(2)).powi(2),
+    )
+
+    remove_fit(system, rows, weights, edit misses)
+    remove_fit(system, rows, weights, edit leans)
+    stiffness = weighted_dot(weights, leans, leans)
+    if not (stiffness > min_stiffness) { return none }
+    more = weighted_dot(weights, leans, misses) / stiffness
+    for at, edit miss in misses { miss -= more * leans[at] }
+    change += more
+  }
+
+  // Rounding alone leaves a deviation of about 0.3 steps.
+  doubt = max(0.3, 1.5 * scatter) / stiffness.sqrt()
+  Estimate { fee: F64(problem.fee) + tempered(change, gap, gaps), doubt, scatter, gap }
+}
+
+// A large change overshoots, since the misses go more nearly with 1 / gap than with the fee. And
+// one that passed the smallest amounts would change their signs.
+fn tempered(change: F64, gap: F64, gaps: [F64]) -> F64 {
+  shares = gaps.map(it => it / gap).filter(share => share > 0.0).sorted_by(share => share)
+  gap * min(change / (gap + change), 0.75 * shares[shares.size / 8])
+}
+
+// Leaves only the part of some distances that no move of the terms could make.
+fn remove_fit(system: System, rows: [Size], weights: [F64], edit distances: [F64]) {
+  pulls = List.filled_by(rows.size, at => Pull {
+    row: rows[at],
+    distance: distances[at],
+    weight: weights[at],
+  })
+
+  change = solve(system, pulls, Set(), 1e-4)
+  for at, row in rows { distances[at] -= system.sum(row, change) }
+}
+
+fn weighted_dot(weights: [F64], a: [F64], b: [F64]) -> F64 {
+  var sum = 0.0
+  for at, weight in weights { sum += weight * a[at] * b[at] }
+  sum
+}
