@@ -87,7 +87,7 @@ pub fn Draft.suggested_limits(self, problem: Problem) -> Limits {
     for item in problem.items.within(patch.block) { sums[item] += shift }
   }
 
-  suggest_limits(problem, sums)
+  suggest_limits(problem, sums, problem.flats(@patches))
 }
 
 pub fn Draft.estimated_fee(self, problem: Problem) -> Estimate? {

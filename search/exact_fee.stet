@@ -25,7 +25,9 @@ pub fn with_exact_fee(items: Items, rough: Sketch) -> Sketch {
       draft = rough.draft.refitted(problem, F64(fee) - F64(rough.premise.fee))
       loose_cost = min(loose_cost, draft.cost())
       cost = draft.exact_cost(problem)
-      if cost < best_cost { (best, best_cost) = (Sketch { premise, draft }, cost) }
+      if cost < best_cost {
+        (best, best_cost) = (Sketch { ..rough, premise, draft }, cost)
+      }
 
       // No other fee can do better than to meet every cell that's near.
       if cost <= loose_cost { return best }

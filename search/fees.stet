@@ -4,12 +4,14 @@
 // A small change of fee changes each logarithm in proportion to 1 / (amount - fee). The labels can
 // make up for most of that, and what they can't shows which way the fee is wrong, and by how much.
 import ../model/limits { Limits }
+import ../model/rules { Rules }
 import ./cutoffs { guess_limits }
+import ./exact_fit { near, rows_within }
 import ./items { Items }
 import ./least_squares { Pull, solve }
 import ./problem { Patch, Premise, Problem, patches_of }
-import ./rectangles { consensus, sample_rectangles }
-import ./rough_fit { median, rough_fit }
+import ./rectangles { consensus_for_each }
+import ./rough_fit { median, rough_fit, vote }
 import ./system { System }
 
 // `doubt` is the standard deviation of `fee`, and `scatter` is the typical miss, in steps.
@@ -17,7 +19,7 @@ import ./system { System }
 pub data Estimate { fee: F64, doubt: F64, scatter: F64, gap: F64 }
 
 const max_rounds = 12
-const reweighings = 4
+const reweighings = 3
 
 // Below this, the labels can make up for any change of fee, as they can on a single axis.
 const min_stiffness = 1e-18
@@ -28,31 +30,65 @@ pub const deviations = 3.0
 // A sum is like a product with an endless fee.
 pub fn Estimate.rules_out_a_sum(self) -> Bool { deviations * @doubt < @gap.abs() }
 
-// Returns the premises for a product that need a fee, each with about the right one.
-pub fn with_fees(items: Items, premises: [Premise]) -> List<Premise> {
-  (rectangles, guesses) = (sample_rectangles(items), [Limits {}] + guess_limits(items))
-  premises.filter(premise => premise.kind == :multiplicative).filter_map(premise => {
-    fee = match consensus(rectangles, premise.rounding) {
-      :clear(clear) => clear
-      :likely(start) => try needed_fee(items, Premise { ..premise, fee: start }, guesses)
-      :unknown => try needed_fee(items, premise, guesses)
-      :sum => return none
+// Returns the premises for a product that need a fee, each with about the right one. `without` are
+// the best rules that have none.
+pub fn with_fees(items: Items, premises: [Premise], without: Rules?) -> List<Premise> {
+  products = premises.filter(premise => premise.kind == :multiplicative)
+  verdicts = consensus_for_each(items, products.map(premise => premise.rounding))
+  max_near_misses = near_misses_to_beat(items, without)
+  var guesses = List<Limits>()
+  if max_near_misses >= 3 { guesses = [Limits {}] + guess_limits(items, (_, _) => true) }
+
+  var found = List<Premise>()
+  for at, premise in products {
+    needed = match verdicts[at] {
+      :clear(fee) => some(fee)
+      :likely(fee) => needed_fee(items, Premise { ..copy premise, fee }, guesses, max_near_misses)
+      :unknown => needed_fee(items, premise, guesses, max_near_misses)
+      :no_product => none
     }
 
-    if fee == 0 { none } else { Premise { ..premise, fee } }
-  })
+    if needed is some(fee) and fee != 0 { found.push(Premise { ..copy premise, fee }) }
+  }
+
+  found
 }
 
-// The first close fit decides. It has to rule out both a plain product and a sum.
-fn needed_fee(items: Items, start: Premise, guesses: [Limits]) -> Int? {
+// If a large grid's rules explain most of it, any fee is small, and shows as cells that they miss
+// by one step. A fit with a fee has to leave fewer of those, or a whole search would be wasted on
+// it.
+fn near_misses_to_beat(items: Items, without: Rules?) -> Int {
+  rules = without else return items.count()
+  if items.is_small() or 2 * rules.size() >= items.count() { return items.count() }
+  step = rules.formula.rounding.step
+  rules.exceptions().count(it => (i128(it.amount) - it.expected).abs() == step)
+}
+
+// Fits with each guess at the limits, and the first close fit decides.
+fn needed_fee(items: Items, start: Premise, guesses: [Limits], max_near_misses: Int) -> Int? {
   for limits in guesses {
-    estimate = converge(items, start.with_limits(limits)) else continue
+    premise = start.with_limits(limits)
+    estimate = converge(items, premise) else continue
     if estimate.scatter > 1.0 { continue }
-    is_needed = estimate.rules_out_a_sum() and deviations * estimate.doubt < estimate.fee.abs()
-    return if is_needed { estimate.fee.round().to_int() } else { none }
+
+    // Amounts that are all within a step or two of the fee would fit any product.
+    is_needed = estimate.rules_out_a_sum()
+      and estimate.fee.abs() > deviations * estimate.doubt
+      and estimate.gap.abs() > 2.0 * F64(start.rounding.step)
+
+    if not is_needed { return none }
+    fee = try estimate.fee.round().to_int()
+    return if near_misses(items, Premise { ..premise, fee }) < max_near_misses { fee } else { none }
   }
 
   none
+}
+
+fn near_misses(items: Items, premise: Premise) -> Int {
+  system = Problem(items, premise).system(patches_of(premise.plateaus))
+  var values = rough_fit(system, List.filled(system.targets.size, 1.0))
+  for _ in 0..2 { vote(system, edit values) }
+  rows_within(system, values, near).size - system.hits(values).size
 }
 
 // Moves a premise's fee until a fit has nothing more to say about it.
@@ -65,6 +101,9 @@ fn converge(items: Items, take premise: Premise) -> Estimate? {
     estimate = try estimate_fee(problem, patches, system, values)
     is_settled = (estimate.fee - F64(premise.fee)).abs() <= max(1.0, estimate.doubt)
     if is_settled { return estimate }
+
+    // A sum would take it ever further.
+    if estimate.fee.abs() > 8.0 * (F64(premise.fee).abs() + estimate.gap.abs()) { return none }
     premise.fee = try estimate.fee.round().to_int()
   }
 

@@ -63,6 +63,9 @@ fn tier_of(cells: [Size], stride: Size, label_count: Size) -> Tier {
 
 pub fn Items.count(self) -> Size { @amounts.size }
 
+// Whether searching once more costs too little to notice.
+pub fn Items.is_small(self) -> Bool { @count() <= 500 }
+
 pub inline fn Items.label(self, item: Size, axis: Size) -> Size {
   @cells[item] / @tiers[axis].stride % @label_counts[axis]
 }

@@ -35,6 +35,12 @@ pub data Premise {
   limits: Limits = Limits {},
 }
 
+pub fn with_limits(premises: [Premise], limits: Limits) -> List<Premise> {
+  var found = List<Premise>()
+  for premise in premises { found.push_unique(premise.with_limits(limits)) }
+  found
+}
+
 // A plateau that's at a limit is explained by it.
 pub fn Premise.with_limits(self, limits: Limits) -> Premise {
   plateaus = @plateaus.filter(plateau => limit_at(limits, plateau.amount) is none)
@@ -165,7 +171,7 @@ pub fn Problem.label_sums(self, values: [F64]) -> List<F64> {
 }
 
 // Returns the amount that each item gets from the flat patches, if any.
-fn Problem.flats(self, patches: [Patch]) -> List<Int?> {
+pub fn Problem.flats(self, patches: [Patch]) -> List<Int?> {
   var flats = List<Int?>.filled(@targets.size, none)
   for patch in patches {
     :flat(amount) = patch.change else continue

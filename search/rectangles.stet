@@ -10,13 +10,13 @@ import ./rough_fit { most_covered }
 import ./target { target_for }
 
 // The amounts, with those of one diagonal first.
-pub data Rectangle { amounts: [Int; 4] }
+data Rectangle { amounts: [Int; 4] }
 
 const max_tries = 4000
 const tries_per_item = 16
 
 // Equal amounts may be flat or at a limit, so a rectangle has none.
-pub fn sample_rectangles(items: Items) -> List<Rectangle> {
+fn sample_rectangles(items: Items) -> List<Rectangle> {
   var rectangles = List<Rectangle>(), rng = random.new(0)
   axis_count = items.label_counts.size
   if axis_count < 2 { return rectangles }
@@ -36,20 +36,39 @@ pub fn sample_rectangles(items: Items) -> List<Rectangle> {
 pub type Consensus =
   | clear(Int)
   | likely(Int)  // About as many would agree to no fee, or to a sum.
-  | sum
-  | unknown
+  | no_product
+  | unknown  // There are too few rectangles to tell.
 
 const min_agreeing = 8
 
-pub fn consensus(rectangles: [Rectangle], rounding: Rounding) -> Consensus {
-  var lows = List<F64>(), highs = List<F64>(), sum_count = 0
+// With this many, a product that's there is bound to have some that agree.
+const plenty = 200
+
+pub fn consensus_for_each(items: Items, roundings: [Rounding]) -> List<Consensus> {
+  rectangles = sample_rectangles(items)
+  polls = roundings.map(rounding => poll(rectangles, rounding))
+  most = polls.map(it => it.for_fee).max() else 0
+  enough = max(min_agreeing, rectangles.size / 16)
+  polls.map(it => {
+    if it.for_fee >= max(enough, 2 * (it.for_none + it.for_sum)) { return :clear(it.fee) }
+    if it.for_sum > 8 * max(it.for_fee, 1) { return :no_product }
+    if rectangles.size >= plenty and it.for_fee < max(enough, most * 2 / 3) { return :no_product }
+    if it.for_fee >= min_agreeing { :likely(it.fee) } else { :unknown }
+  })
+}
+
+// How many rectangles agree to the best fee, to none and to a sum.
+data Poll { fee: Int = 0, for_fee: Int = 0, for_none: Int = 0, for_sum: Int }
+
+fn poll(rectangles: [Rectangle], rounding: Rounding) -> Poll {
+  var lows = List<F64>(), highs = List<F64>(), for_sum = 0
   for rectangle in rectangles {
     targets =
       rectangle.amounts[..].filter_map(amount => try target_for(:additive, rounding, amount))
     [a, b, c, d] = targets.map(target => target.middle()) else continue
     (twist, step) = (a + b - c - d, F64(rounding.step))
     if twist.abs() <= 2.0 * step {
-      sum_count += 1
+      for_sum += 1
       continue
     }
 
@@ -60,14 +79,13 @@ pub fn consensus(rectangles: [Rectangle], rounding: Rounding) -> Consensus {
   }
 
   fee = most_covered(edit lows, edit highs)
-  whole = fee.round().to_int() else return :unknown
-  (for_fee, for_none) = (agreeing(lows, highs, fee), agreeing(lows, highs, 0.0))
-  if for_fee >= max(max(min_agreeing, rectangles.size / 16), 2 * (for_none + sum_count)) {
-    return :clear(whole)
+  whole = fee.round().to_int() else return Poll { for_sum }
+  Poll {
+    fee: whole,
+    for_fee: agreeing(lows, highs, fee),
+    for_none: agreeing(lows, highs, 0.0),
+    for_sum,
   }
-
-  if sum_count > 8 * max(for_fee, 1) { return :sum }
-  if for_fee >= min_agreeing { :likely(whole) } else { :unknown }
 }
 
 fn agreeing(lows: [F64], highs: [F64], fee: F64) -> Int {

@@ -6,13 +6,13 @@ import ../model/holds { earns_limits, limits_are_earned }
 import ../model/limits { Limit, Limits }
 import ../model/rounding { Rounding }
 import ../model/rules { Rules, complete, exception_size }
-import ./cutoffs { guess_limits }
+import ./candidates { Candidates }
 import ./exact_fee { with_exact_fee }
 import ./fees { with_fees }
 import ./grounds { grounds_for }
 import ./items { Items }
 import ./plateaus { find_plateaus }
-import ./problem { Premise, Problem }
+import ./problem { Premise, Problem, with_limits }
 import ./sketch { Sketch }
 import ./tidy { Style }
 
@@ -72,7 +72,7 @@ pub fn shortest_rules(grid: Grid, roundings: [Rounding]) -> Rules? {
   if without is some(rules) and mending_size(rules) < min_fee_saving { return without }
 
   size_limit = min(without?.size() else items.count(), items.count()) - min_fee_saving + 1
-  fee_premises = with_fees(items, premises)
+  fee_premises = with_fees(items, premises, without)
   if fee_premises.is_empty() { return without }
   with_fee = shortest_under(grid, items, fee_premises, size_limit)
   if with_fee is some(rules) and rules.size() < size_limit { with_fee } else { without }
@@ -129,13 +129,14 @@ fn shortest_under(grid: Grid, items: Items, premises: [Premise], size_limit: Int
   if best is some(rules) and mending_size(rules) == 0 { return best }
 
   // A fit with one set of limits may show up a better one, so this list grows as it's tried.
-  var candidates = first_candidates(items, premises, sketches)
+  var candidates = Candidates(grid, items, best)
+  candidates.add_first(items, premises, sketches)
   var to_beat = min(best?.size() else size_limit, size_limit)
   coarsest = premises.map(premise => premise.rounding.step).max() else panic("there's a premise")
   for at in 0..max_limit_tries {
-    limits = candidates.get(at) else break
+    limits = candidates.limits.get(at) else break
     limited = promising_sketches(items, with_limits(premises, limits))
-    propose(edit candidates, limited[0].suggested_limits(items))
+    candidates.add(limited[0].suggested_limits(items))
     found = shortest_from(grid, items, limited, to_beat)
     grounds = Limit.all.map(limit => if found is some(rules) {
       grounds_for(grid, rules, limit, coarsest)
@@ -143,8 +144,8 @@ fn shortest_under(grid: Grid, items: Items, premises: [Premise], size_limit: Int
       none
     })
 
-    if grounds[0] != :strong { propose(edit candidates, Limits { maximum: limits.maximum }) }
-    if grounds[1] != :strong { propose(edit candidates, Limits { minimum: limits.minimum }) }
+    if grounds[0] != :strong { candidates.add(Limits { maximum: limits.maximum }) }
+    if grounds[1] != :strong { candidates.add(Limits { minimum: limits.minimum }) }
 
     // On weak grounds, a limit has to save an exception more than one that hid a typo would.
     rules = found else continue
@@ -158,30 +159,6 @@ fn shortest_under(grid: Grid, items: Items, premises: [Premise], size_limit: Int
 // The number of entries for blocks and exceptions, which is about the most that could be saved.
 fn mending_size(rules: Rules) -> Size {
   rules.formula.blocks.sum(rule => rule.block.size()) + exception_size * rules.exception_count()
-}
-
-// `sketches` have no limits, and show those that hold just a few amounts.
-fn first_candidates(items: Items, premises: [Premise], sketches: [Sketch]) -> List<Limits> {
-  var candidates = List<Limits>()
-  guessed = guess_limits(items)
-    .flat_map(limits => with_limits(premises, limits).map(premise => Sketch.first(items, premise)))
-
-  if guessed.min_by(sketch => sketch.draft.cost()) is some(sketch) {
-    propose(edit candidates, sketch.suggested_limits(items))
-  }
-
-  propose(edit candidates, sketches[0].suggested_limits(items))
-  candidates
-}
-
-fn propose(edit candidates: List<Limits>, limits: Limits) {
-  if limits.count() > 0 { candidates.push_unique(limits) }
-}
-
-fn with_limits(premises: [Premise], limits: Limits) -> List<Premise> {
-  var found = List<Premise>()
-  for premise in premises { found.push_unique(premise.with_limits(limits)) }
-  found
 }
 
 // The sketches are in order, with the cheapest first.
