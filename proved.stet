@@ -64,6 +64,23 @@ pub fn by_hand(grid: Grid, roundings: [Rounding], position: [Size]) -> Descripti
   explain(grid, roundings)
 }
 
+// Outside the flat blocks, nothing that the formula gives is beyond a limit. An amount that is
+// beyond one is an exception that says so, and no other exception does.
+pub fn against_limits(grid: Grid, roundings: [Rounding], cell: Size) -> Description {
+  proved require cell < grid.amounts.size
+
+  claim if result is :rules(rules) and grid.amounts[cell] is some(amount) {
+    (limits, exception) = (rules.formula.limits, rules.exception(cell))
+    is_limited = not rules.formula.is_flat(grid.layout.position(cell))
+    given = exception?.expected else amount
+    (not is_limited or (limits.minimum else given) <= given <= (limits.maximum else given))
+      and (exception?.beyond == :minimum) == (is_limited and amount < (limits.minimum else amount))
+      and (exception?.beyond == :maximum) == (is_limited and amount > (limits.maximum else amount))
+  }
+
+  explain(grid, roundings)
+}
+
 // A cell is in one of the blank blocks exactly when it was blank in the grid.
 pub fn blanks_of(grid: Grid, roundings: [Rounding]) -> List<Block>? {
   claim if result is some(blocks) {

@@ -53,7 +53,10 @@ fn earns(grid: Grid, formula: Formula, limit: Limit) -> Bool {
     position = grid.layout.position(cell)
     rounded = formula.before_limits(position) else continue
     if formula.limit_passed(position, rounded) != limit { continue }
-    if has_each(varied, position) { count += 1 }
+    if not has_each(varied, position) { continue }
+    prove every axis, label in position { has_other_amount(grid, axis, label, amount) }
+    prove counts(grid, formula, limit, cell)
+    count += 1
   }
 
   count >= min_holds

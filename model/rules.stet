@@ -78,6 +78,12 @@ pub fn Rules.amount(self, cell: Size) -> Int? {
 pub fn Rules.before_limits(self, cell: Size) -> Int? {
   require cell < @layout.cell_count
 
+  claim if @amount(cell) is not none {
+    every amount: Int {
+      (result == amount) == @formula.rounds_to(@layout.position(cell), amount)
+    }
+  }
+
   if @blanks.has(cell) { none } else { @formula.before_limits(@layout.position(cell)) }
 }
 
@@ -85,6 +91,15 @@ pub fn Rules.before_limits(self, cell: Size) -> Int? {
 // outside the flat blocks, and without the limit the formula would have given something beyond it.
 pub fn Rules.held_by(self, cell: Size) -> Limit? {
   require cell < @layout.cell_count
+
+  claim every limit: Limit {
+    (result == limit)
+      == (@amount(cell) is some(amount)
+        and @formula.limits.get(limit) == amount
+        and not @formula.is_flat(@layout.position(cell))
+        and @before_limits(cell) is some(rounded)
+        and if limit == :minimum { rounded < amount } else { rounded > amount })
+  }
 
   limit = try @formula.limit_passed(@layout.position(cell), try @before_limits(cell))
   if @amount(cell) == @formula.limits.get(limit) { limit } else { none }
