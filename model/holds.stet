@@ -81,11 +81,7 @@ fn varied_labels(grid: Grid, amount: Int) -> Set<(Size, Size)> {
     invariant every (axis, label) in varied { has_other_amount(grid, axis, label, amount) }
 
     if supplied is none or supplied == amount { continue }
-    for axis, label in grid.layout.position(cell) {
-      invariant every (at, other) in varied { has_other_amount(grid, at, other, amount) }
-
-      varied.add((axis, label))
-    }
+    for axis, label in grid.layout.position(cell) { varied.add((axis, label)) }
   }
 
   varied
