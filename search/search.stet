@@ -208,5 +208,8 @@ fn better(take best: Rules?, take rules: Rules) -> Rules {
 fn rank(rules: Rules) -> (Size, Size, Size) {
   formula = rules.formula
   digits = formula.adjustments.sum(numbers => numbers.sum(number => "{number.digits}".size))
-  (rules.size(), rules.exception_count(), digits + "{formula.base.digits}".size)
+
+  // Rounding up with a fee of 4.48 is the same as rounding to the nearest with one of 4.50.
+  fee_digits = "{formula.fee}".trim_chars("0").size
+  (rules.size(), rules.exception_count(), digits + "{formula.base.digits}".size + fee_digits)
 }

@@ -164,3 +164,23 @@ test "a fee, both limits and a flat block above them are found together" {
 
   expect held_by(rules, :minimum).size == 14 and held_by(rules, :maximum).size == 4
 }
+
+test "of roundings that fit as well, the one with the rounder fee is shown" {
+  roundings = [Rounding { step: 5, mode: :ceiling }, to_five, Rounding { step: 5, mode: :floor }]
+  rules = rules_for(freight(450, [], (_, amount) => amount), roundings)
+  expect rules.formula.fee == 450 and rules.formula.rounding == to_five
+}
+
+test "a deductible is a negative fee with a minimum of zero" {
+  // Amounts below zero round differently here, but they're all raised.
+  rules = rules_for(freight(-500, [], (_, amount) => max(amount, 0)), [to_five])
+  expect rules.size() == 16
+    and lines_of(rules).has("Fee: -5.00")
+    and lines_of(rules).has("Minimum: 0.00")
+}
+
+test "a typo that equals the minimum doesn't bend its labels" {
+  grid =
+    freight(0, [Typed { cell: "3kg / Z4 / Exp", amount: 500 }], (_, amount) => max(amount, 500))
+  expect exceptions_of(rules_for(grid, [to_five])) == [("3kg / Z4 / Exp", 790)]
+}
