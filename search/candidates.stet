@@ -64,6 +64,9 @@ pub fn Candidates.add(edit self, limits: Limits) {
   if paying.count() > 0 { @limits.push_unique(paying) }
 }
 
+// Whether a limit at this amount would mend any cell that it holds.
+pub fn Candidates.would_mend(self, amount: Int) -> Bool { @unexplained.has(amount) }
+
 fn Candidates.if_it_pays(self, limits: Limits, limit: Limit) -> Int? {
   amount = try limits.get(limit)
   if @could_pay(limit, amount) { amount } else { none }

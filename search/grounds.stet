@@ -13,7 +13,14 @@ pub type Grounds =
   | strong
 
 // Returns none if the rules don't have this limit. `coarsest` is the largest step on offer.
-pub fn grounds_for(grid: Grid, rules: Rules, limit: Limit, coarsest: Int) -> Grounds? {
+// `would_mend` says that the rules without limits needed a block or an exception for its amount.
+pub fn grounds_for(
+  grid: Grid,
+  rules: Rules,
+  limit: Limit,
+  coarsest: Int,
+  would_mend: Bool,
+) -> Grounds? {
   amount = try rules.formula.limits.get(limit)
   evidence = evidence_by_label(grid, rules, amount)
   var changed = Set<Int>(), is_firm = false
@@ -35,7 +42,7 @@ pub fn grounds_for(grid: Grid, rules: Rules, limit: Limit, coarsest: Int) -> Gro
   // Where a label is mostly exceptions, equal amounts may just be more of them.
   least = changed.keys().min() else return :baseless
   if not is_firm and changed.all(before => are_close(rules, before, least)) { return :baseless }
-  if changed.size >= min_holds { :strong } else { :weak }
+  if changed.size >= min_holds and would_mend { :strong } else { :weak }
 }
 
 // Whether two amounts are about as close as a rounded one and an unrounded one would be.

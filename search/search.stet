@@ -138,14 +138,14 @@ fn shortest_under(grid: Grid, items: Items, premises: [Premise], size_limit: Int
     limited = promising_sketches(items, with_limits(premises, limits))
     candidates.add(limited[0].suggested_limits(items))
     found = shortest_from(grid, items, limited, to_beat)
-    grounds = Limit.all.map(limit => if found is some(rules) {
-      grounds_for(grid, rules, limit, coarsest)
-    } else {
-      none
+    grounds = Limit.all.map(limit => {
+      would_mend = candidates.would_mend(try limits.get(limit))
+      grounds_for(grid, try found, limit, coarsest, would_mend)
     })
 
-    if grounds[0] != :strong { candidates.add(Limits { maximum: limits.maximum }) }
-    if grounds[1] != :strong { candidates.add(Limits { minimum: limits.minimum }) }
+    [for_minimum, for_maximum] = grounds else panic("there are two limits")
+    if for_minimum != :strong { candidates.add(Limits { maximum: limits.maximum }) }
+    if for_maximum != :strong { candidates.add(Limits { minimum: limits.minimum }) }
 
     // On weak grounds, a limit has to save an exception more than one that hid a typo would.
     rules = found else continue

@@ -191,6 +191,20 @@ test "a cap doesn't hide a typo beside several amounts that are the largest anyw
   expect rules.exceptions().map(it => (it.amount, it.expected)) == [(13_650, 13_560)]
 }
 
+test "a cap isn't made up to explain typos, where the largest amounts need no explaining" {
+  rows: List<List<Int?>> = [
+    [32_800, 32_800, none, 3280, none],
+    [39_400, 39_400, 23_201, 39_400, none],
+    [28_700, 28_700, none, none, 28_700],
+    [39_400, 39_400, 22_600, 39_400, none],
+    [39_400, none, 22_600, 39_400, none],
+  ]
+
+  rules = rules_for(table_of(5, 5, (a, b) => rows[a][b]), [Rounding { step: 100 }])
+  expect rules.exceptions().map(it => (it.amount, it.expected))
+    == [(3280, 32_800), (23_201, 22_600)]
+}
+
 test "a flat block over most of a grid is found, whatever its amount" {
   set_time_limit(120s)
   plan = Plan {
