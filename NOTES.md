@@ -1,5 +1,8 @@
 # Notes
 
+## Open questions
+- Some limits hold three amounts and are still not shown, since they would hide a typo or an unrounded label, against rule 9. The two lines below that begin "A limit also" say which. Is that too strict?
+
 ## Rules that must always hold
 1. The rules give back every amount that I supplied, exactly.
 2. A blank cell stays blank, and no other cell becomes blank.
@@ -18,6 +21,9 @@
 - Only a product has a fee. It's a whole number of the smallest unit, and may be negative. It's shown only if it saves at least five entries over the best answer without one, which may be the grid itself.
 - Limits needn't fit the rounding, they compare as signed numbers, and the minimum is less than the maximum.
 - A limit *holds* an amount that equals it, outside the flat blocks, where the rounding gave something beyond it. If all of a label's amounts are the same, they don't count toward the three that it has to hold.
+- A limit also has to make the rules shorter. If what it holds would have been just one or two different amounts, or if a formula without it explains all of those, it has to save three entries.
+- A limit also isn't shown if it only holds a flat price that has a typo, or only equal amounts in a label that's mostly exceptions. Nor is it if it only changes amounts by less than an offered rounding's step, in a formula with a finer rounding.
+- Of fees that explain as many cells, the roundest is shown.
 - Amounts at a limit don't bend their labels' adjustments. If all of a label's amounts are at a limit, any adjustment that keeps them there will do.
 - An amount beyond a limit is an exception, and doesn't move the limit. Outside the flat blocks, it's marked as below the minimum or above the maximum.
 - The formula explains as many cells as it can, so a bent one with no exceptions beats a neat one with a few. But whole numbers are preferred in a sum, as below.
@@ -37,4 +43,4 @@
 - Fractions can hide a typo of one unit. So unless I offered a rounding to the unit, a sum of whole numbers wins over a shorter one with fractions, if it's longer by no more than one exception and another for every 50 amounts.
 - A rounding's ending is taken off before rounding and put back after, so `:down` rounds toward the ending and not toward zero, and the printed rule says so. "Ties to even" picks the even multiple of the step.
 - A row may be given twice to `Grid.from_rows` if both agree.
-- A name that could be misread in the printed text, such as the label `Sat or Sun` or an axis called `Base`, is printed in quotes, as a JSON string. So is one with a character that can't be seen, such as a no-break space at its edge, and that character is written as an escape. Names that only look alike, such as a Latin and a Greek `A`, aren't quoted.
+- A name that could be misread in the printed text, such as the label `Sat or Sun` or an axis called `Base`, `Fee`, `Minimum` or `Maximum`, is printed in quotes, as a JSON string. So is one with a character that can't be seen, such as a no-break space at its edge, and that character is written as an escape. Names that only look alike, such as a Latin and a Greek `A`, aren't quoted.

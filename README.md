@@ -1,5 +1,5 @@
 # gridformula
-Price lists and allowance tables start from a formula and then collect hand edits. This Stet package finds the formula again. It rewrites a grid of amounts as a base, an adjustment for each label, a few rules for whole blocks and a list of exceptions, and the exceptions are where to look for mistakes.
+Price lists and allowance tables start from a formula and then collect hand edits. This Stet package finds the formula again. It rewrites a grid of amounts as a base, an adjustment for each label, a few rules for whole blocks and a list of exceptions, and the exceptions are where to look for mistakes. It also finds a fee, a minimum and a maximum, without being told that they're there.
 
 demo/main.stet reads the 56 prices in demo/prices.csv, and prints this:
 
@@ -15,6 +15,15 @@ demo/main.stet reads the 56 prices in demo/prices.csv, and prints this:
     Exception: A1 / Matte / Pickup is 59.95, but the formula gives 65.00
 
 Build it with `stet build demo/main.stet -o tmp/demo`, and run tmp/demo.
+
+A tariff with a fee and limits ends like this. The lines apply from the top down, so a flat block may be outside the limits.
+
+    Fee: +4.50
+    Round (ties away from zero) to a multiple of 0.05
+    Minimum: 6.99
+    Maximum: 79.99
+    Where Zone is Z5, and Service is Night: exactly 120.00
+    Exception: 1kg / Z1 / Std is 5.30, but the formula gives 6.99 (below the minimum)
 
 ## Using it
 Add the package to your project with `stet add PATH/TO/THIS/FOLDER local/gridformula`.
@@ -53,7 +62,10 @@ fn main() {
 | `Rounding { step, mode, ending }` | A rounding that may have been used. In cents, `{ step: 5 }` is to the nearest five, and `{ step: 100, mode: :ceiling, ending: 99 }` is up to the next x.99. |
 | `explain(grid, roundings)` | Returns `:rules(rules)`, or `:original(grid)` if nothing shorter was found. It tries adding and multiplying, with each rounding and with plain rounding to the smallest unit. Either result prints as text, and has `to_grid()`. |
 | `rules.formula` | The `kind`, `base`, `adjustments` (by axis and label), `blocks` and `rounding`. A block either adjusts its cells again or gives them a flat amount. |
-| `rules.exceptions()` | Each has its `labels`, its `amount`, what was `expected`, and a `slip()` if it looks like a typing mistake. |
+| `rules.formula.fee`, `rules.formula.limits` | The fee, which is 0 if there's none, and the `minimum` and `maximum`, each of which may be none. |
+| `rules.exceptions()` | Each has its `labels`, its `amount`, what was `expected`, and a `slip()` if it looks like a typing mistake. Outside the flat blocks, `beyond` is `:minimum` or `:maximum` if the amount is beyond that limit. |
+| `rules.held_by(cell)` | The limit that holds a cell's amount, if any. The amount equals it, and would have been beyond it. |
+| `rules.before_limits(cell)` | What the formula gave once it was rounded, before any limit or flat block, or none for a blank. For a cell that the maximum holds, this less the amount is what the cap saves. |
 | `rules.amount(cell)` | One amount, or none for a blank. `rules.layout.find(labels)` gives the cell. |
 | `rules.blank_blocks()` | The blank cells, gathered into blocks. |
 | `rules.size()`, `grid.size()` | How many entries each takes to write. NOTES.md says how they're counted. |
@@ -63,7 +75,6 @@ Making a grid fails with a `GridError` if names repeat, counts don't match or ro
 ## What to expect
 - The search is a heuristic, so shorter rules may exist. That's likeliest on a small grid with several overlapping blocks.
 - A real rule for just a few cells, or for a few scattered along one row, looks like hand edits. Its cells may be listed as exceptions.
-- A minimum charge or a cap isn't a block, so some good prices near it may be listed as exceptions.
 - A thin block, such as one that's only a label or two wide, may be listed as exceptions. And a block can't change the sign, so a block of refunds in a list of prices comes out as exceptions, mostly with the hint "the wrong sign".
 - An ending isn't mirrored below zero, so with the ending 99, -9.01 fits and -9.99 is an exception. For a list of debts such as -9.99, offer `Rounding { step: 100, mode: :floor, ending: 1 }`, which rounds down to 0.01 more than a multiple of 1.00.
 - A label whose amounts are all exceptions, such as a product that nobody rounded, gets its adjustment from the middle of what those amounts suggest. One typo among three or more doesn't drag the others along, and they're usually expected to within two rounding steps. If they follow no pattern, that's only a guess.
@@ -75,12 +86,23 @@ Making a grid fails with a `GridError` if names repeat, counts don't match or ro
 - A few thousand cells take a fraction of a second. A million took 2 to 25 seconds on one core, and over a minute when ten thousand of them were off by a single step.
 - Blanks cost little time: 300 amounts among ten million cells took 3 seconds, and 20,000 among four million took 1 second, or 12 with a tenth of the labels unrounded. But the text lists every blank block, and for 20,000 amounts scattered over nine million cells, it came to 77 MB.
 
+### Fees and limits
+- A limit is shown only if it holds at least three amounts, and a fee only if it saves at least five entries. Otherwise the amounts that it changed are exceptions or flat blocks. NOTES.md has the exact rules.
+- If all of a label's amounts are at a limit, the grid can't settle its adjustment. The one that's shown just keeps them there, so `before_limits` is only a guess for those cells. If just one of its amounts is away from the limit, that one sets the adjustment, and a typo in it can go unnoticed. For the same reason, a product with one flat price, the lowest or highest in the grid, can pass for a limit if a typo is in just the right cell and looks rounded.
+- The grid only fixes a fee to within a range, and you get the roundest one that fits. With coarse rounding, 4.50 may be shown as 5.00, with factors that make up for it.
+- A fee that's less than about a fifth of a rounding step may be missed, and then some good amounts are a step off.
+- On a grid of a few dozen amounts, the search can miss a fee or a limit that comes with a block, or limits that hold most of the amounts. It may then blame good amounts, or bring the grid back. Of planted grids of 30 to 240 amounts, it missed by five entries or more in none of 300 with a fee, 1 with limits, 1 with both, 5 with a fee and a block, 5 with limits and a block, and 10 with a fee, limits and a flat block.
+- In a very sparse list, a fee that's several times the rest of the amount may be missed. In a grid of more than 500 amounts, so may a limit that only holds labels in which nearly every amount is at it.
+- A large grid with none of the three takes about as long as it did before they were looked for. One that has them is searched several times: 60,000 amounts took from 1 to 60 seconds.
+
 ## What's proved
 These hold for every call that returns, whatever the search proposes:
 - **Your amounts come back.** Working the result out again gives the grid that you supplied, with every amount exact and the same cells blank. If you started from rows, looking up a row's labels gives that row's amount, and any other labels give nothing.
 - **Good input is accepted.** `Grid.from_rows` refuses only a repeated axis name, a row with the wrong number of labels, rows that disagree, or too many cells. `Grid(…)` refuses only a repeated name or label, the wrong number of amounts, or too many cells. Both always refuse those.
 - **Cells match their labels.** They're numbered with the last axis changing fastest, and `layout.find` gives the one cell that has some labels, or none if there isn't one.
-- **The formula is its numbers.** A cell's amount is that of the last flat block over it. If there's none, it's the exact sum or product of the base, its labels' adjustments and its blocks' adjustments, rounded once.
+- **The formula is its numbers.** A cell's amount is that of the last flat block over it. If there's none, it's the exact sum or product of the base, its labels' adjustments and its blocks' adjustments, plus the fee, rounded once and then brought within the limits.
+- **The limits are kept.** Outside the flat blocks, the formula never gives an amount beyond a limit. An amount of yours that's beyond one there is an exception, `beyond` names that limit, and no other exception has it.
+- **Each limit holds at least three of your amounts,** not counting those of a label whose amounts are all the same. `held_by` names a limit exactly when it holds the cell's amount, and `before_limits` gives the rounded amount for each cell that isn't blank, if that fits in an Int.
 - **Each rounding mode picks the right amount,** with the step and ending in `rules.formula.rounding`, at ties and below zero too.
 - **A cell is an exception exactly when the formula misses its amount.** The exception has the cell's labels, that amount and the formula's, and `exceptions()` lists it.
 - **The blank blocks have exactly the blank cells,** on a grid of any shape.
@@ -89,9 +111,10 @@ These hold for every call that returns, whatever the search proposes:
 The proofs stop at the values that you're given, and say nothing about the printed text. They don't say that rules are ever found, that an expected amount is a sensible one, or that a call doesn't panic. They rely on the claims of Stet's own libraries, such as its big integers. The laws that span several calls are in proved.stet.
 
 ## What's only tested
-- That the printed rules give the grid back. A separate reader works every cell out from the text alone, for found and generated formulas, every rounding mode, overlapping blocks and awkward names. No space, control character or mark of direction can hide at the edge of a name, or disturb its line.
+- That the printed rules give the grid back. A separate reader works every cell out from the text alone, for found and generated formulas, every rounding mode, fees, limits, overlapping blocks and awkward names. No space, control character or mark of direction can hide at the edge of a name, or disturb its line.
 - That sizes are counted as NOTES.md says, against the entries in the printed text.
 - That the search is good. On grids made from known formulas, its rules are as short as those. Its exceptions are just the planted edits, for both kinds of formula, among blanks, and among blocks that are at least three labels wide. With thinner blocks, the test is only that no edit is hidden, and with a flat block over most of the grid, only that the rules are as short. Most of these use fixed seeds, and the search does worse on a few others.
+- That a fee and limits are found, for both signs, among edits, blanks, blocks and unrounded labels. That a fee saves five entries, and that a plain formula with a few edits gets neither.
 - That a label that was left unrounded is shown its own amounts, to within two rounding steps. That's on drawn grids of both kinds, with a typo, with such labels crossing, among free labels and refunds, and where equal amounts could pass for a flat block.
 - That the rounding is one that you offered, or the plain one, and that a label with no amounts has no adjustment.
 - That a short list among millions of blanks is explained in seconds.
@@ -99,6 +122,6 @@ The proofs stop at the values that you're given, and say nothing about the print
 - Which `GridError` you get, the order of the exceptions, the hints, and the text of a grid that comes back.
 
 ## What's checked at run time
-A call panics if you pass it a cell's number that's outside the grid, or if `Formula.amount` needs an adjustment that the formula doesn't have. A `Block` that you make yourself isn't checked against a layout: one with too many axes panics, and one with a label that's out of range gives the wrong cells.
+Making `Limits` whose minimum isn't less than the maximum panics, and so does making a sum with a fee. A call panics if you pass it a cell's number that's outside the grid, or if `Formula.amount` needs an adjustment that the formula doesn't have. A `Block` that you make yourself isn't checked against a layout: one with too many axes panics, and one with a label that's out of range gives the wrong cells.
 
 The types are in model/, with their lemmas in model/lemmas/, and the search is in search/, starting from search.stet.
