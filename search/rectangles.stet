@@ -2,7 +2,6 @@
 //
 // Take four cells at the corners of a rectangle. With the fee taken off, the two diagonals have the
 // same product. Edits, blocks and limits spoil some rectangles, but the rest all agree.
-import arrays
 import random
 import ../model/rounding { Rounding }
 import ./items { Items }
@@ -10,7 +9,7 @@ import ./rough_fit { most_covered }
 import ./target { target_for }
 
 // The amounts, with those of one diagonal first.
-data Rectangle { amounts: [Int; 4] }
+data Rectangle { amounts: List<Int> }
 
 const max_tries = 4000
 const tries_per_item = 16
@@ -25,7 +24,7 @@ fn sample_rectangles(items: Items) -> List<Rectangle> {
       (rng.below(items.count()), rng.below(items.count()), rng.below(axis_count))
     third = items.moved(first, axis, items.label(second, axis)) else continue
     fourth = items.moved(second, axis, items.label(first, axis)) else continue
-    amounts = arrays.map([first, second, third, fourth], item => items.amounts[item])
+    amounts = [first, second, third, fourth][..].map(item => items.amounts[item])
     if Set.of(amounts).size == 4 { rectangles.push(Rectangle { amounts }) }
   }
 
@@ -63,8 +62,7 @@ data Poll { fee: Int = 0, for_fee: Int = 0, for_none: Int = 0, for_sum: Int }
 fn poll(rectangles: [Rectangle], rounding: Rounding) -> Poll {
   var lows = List<F64>(), highs = List<F64>(), for_sum = 0
   for rectangle in rectangles {
-    targets =
-      rectangle.amounts[..].filter_map(amount => try target_for(:additive, rounding, amount))
+    targets = rectangle.amounts.filter_map(amount => try target_for(:additive, rounding, amount))
     [a, b, c, d] = targets.map(target => target.middle()) else continue
     (twist, step) = (a + b - c - d, F64(rounding.step))
     if twist.abs() <= 2.0 * step {

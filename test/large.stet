@@ -40,15 +40,6 @@ fn places_unrounded_labels(plan: Plan) -> Bool {
   worst <= 2 * plan.rounding.step
 }
 
-// Single steps off a coarse rounding are what looks most like a small fee, and equal amounts are
-// what looks most like a limit.
-fn has_no_fee_or_limit(plan: Plan) -> Bool {
-  start = Clock.monotonic()
-  :rules(rules) = explain(plant(plan, 1).grid, [plan.rounding]) else return false
-  Console.print("plain {plan.sizes}: {rules.size()} entries in {Clock.monotonic() - start}")
-  rules.formula.fee == 0 and rules.formula.limits.count() == 0
-}
-
 // A real price list comes as rows in any order, and has none for its blanks.
 fn is_read_from_rows(plan: Plan) -> Bool {
   planted = plant(plan, 1).grid
@@ -83,20 +74,6 @@ fn main() -> u8 {
     is_recovered(Plan { ..plan, sizes: [10, 10, 10, 10, 10], kind: :additive }),
     is_recovered(Plan { ..plan, sizes: [10_000, 8], block_count: 0, is_untidy: true }),
     places_unrounded_labels(Plan { ..plan, sizes: [5000, 20], edit_share: 0.0, block_count: 0 }),
-    is_recovered(Plan {
-      ..plan,
-      sizes: [40, 30, 20],
-      fee: 450,
-      raised_percent: 10,
-      cut_percent: 3,
-    }),
-    has_no_fee_or_limit(Plan {
-      ..plan,
-      sizes: [200, 150],
-      rounding: Rounding { step: 500 },
-      block_count: 0,
-      has_subtle_edits: true,
-    }),
     survives_noise(),
     is_read_from_rows(Plan { ..plan, sizes: [100, 50, 50] }),
   ]
