@@ -63,7 +63,7 @@ pub fn most_covered(edit lows: [F64], edit highs: [F64], inset: F64 = F64.infini
     count = at + 1 - closed
     high = highs[closed]
     is_wide = high - low > 2.0 * inset
-    middle = if is_wide { 0.0.clamp(low + inset, high - inset) } else { (low + high) / 2.0 }
+    middle = if is_wide { max(low + inset, min(0.0, high - inset)) } else { (low + high) / 2.0 }
     if count > best_count or (count == best_count and middle.abs() < best.abs()) {
       (best, best_count) = (middle, count)
     }

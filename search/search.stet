@@ -49,8 +49,10 @@ fn promising_sketches(items: Items, premises: [Premise]) -> List<Sketch> {
 
   // Plateaus give a draft a head start, so those without any are only compared with each other.
   plain = sketches.filter(sketch => sketch.premise.plateaus.is_empty())
-  cheapest = plain.map(sketch => sketch.draft.cost()).min() else 0
-  sketches.retain(sketch => sketch.draft.cost() <= 2 * cheapest + hopeless_margin)
+  if plain.map(sketch => sketch.draft.cost()).min() is some(cheapest) {
+    sketches.retain(sketch => sketch.draft.cost() <= 2 * cheapest + hopeless_margin)
+  }
+
   for edit sketch in sketches {
     sketch.draft = sketch.draft.explore(Problem(items, sketch.premise))
   }
