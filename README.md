@@ -93,7 +93,7 @@ Making a grid fails with a `GridError` if names repeat, counts don't match or ro
 - A fee that's less than about a fifth of a rounding step may be missed, and then some good amounts are a step off.
 - On a grid of a few dozen amounts, the search can miss a fee or a limit that comes with a block, or limits that hold most of the amounts. It may then blame good amounts, or bring the grid back. Of planted grids of 30 to 240 amounts, it missed by five entries or more in none of 300 with a fee, 1 with limits, 1 with both, 5 with a fee and a block, 5 with limits and a block, and 10 with a fee, limits and a flat block.
 - In a very sparse list, a fee that's several times the rest of the amount may be missed. In a grid of more than 500 amounts, so may a limit that only holds labels in which nearly every amount is at it.
-- A large grid with none of the three takes about as long as it did before they were looked for. One that has them is searched several times: 60,000 amounts took from 1 to 60 seconds.
+- A large grid with none of the three takes about as long as it did before they were looked for. One that has them is searched several times, and the search without its fee is the slow one. 60,000 amounts took from 1 to 60 seconds. A million with a cap took 76 seconds, and a million with all three hadn't finished after 7 minutes.
 
 ## What's proved
 These hold for every call that returns, whatever the search proposes:
