@@ -1,7 +1,8 @@
 # Notes
 
 ## Open questions
-- Some limits hold three amounts and are still not shown, since they would hide a typo or an unrounded label, against rule 9. The two lines below that begin "A limit also" say which. Is that too strict?
+- If all of a starting label's amounts are at a limit, the grid can't settle its adjustment. The label is still used, so the base and the rest of its axis are measured from a guess. Should it count as one that can't be measured from?
+- A starting label can make the rules longer. If they'd no longer be shorter than the grid, the label isn't used, since rule 4 forbids those rules and rule 10 forbids giving the grid back. Is that what you want?
 
 ## Rules that must always hold
 1. The rules give back every amount that I supplied, exactly.
@@ -13,6 +14,8 @@
 7. What an exception says the formula gives is worked out for that cell's own labels, and is never borrowed from another label.
 8. Outside the flat blocks, the formula never gives an amount beyond a limit, and each limit that's shown holds at least three of my amounts.
 9. A grid from a plain formula and a few edits gets no fee or limit.
+10. Naming starting labels only changes how the formula is written. Which cells are exceptions, what they expect, the fee, the rounding, the limits and the flat blocks all stay as they were.
+11. A starting label that's said to be used has no adjustment.
 
 ## Other rules
 - "Shorter" counts entries. A grid has one for each amount. Rules have one for the base, one for each adjustment that changes anything, one each for a fee, a minimum and a maximum, two for each block rule and one for each label that it names, and two for each exception (its place and its amount). Neither side counts the labels, the blanks or the rounding. A saving of one entry is enough.
@@ -35,6 +38,9 @@
 - A few like edits that are scattered along a long row stay exceptions, even if a block rule for them would be slightly shorter.
 - Of equally short rules, those with fewer exceptions win, and then those with fewer digits.
 - Adjustments are measured from one label of each axis, which has none of its own. Where that would lose cells to ties that round both ways, the base is 1 and the longest axis has the prices.
+- I may name a starting label for any axis, in a sum or a product. Its axis is then measured from it, with short numbers, and the base changes to match. If every axis has one, the base is the formula's amount for that cell before any block, fee, rounding or limit, even if the cell is blank or an exception.
+- A starting label isn't used if it has no amounts outside the flat blocks, if its factor is 0, if no decimals that are measured from it give the same amounts, or if the rules would no longer be shorter than the grid. Its axis is then measured as if I hadn't named it. If my labels can't all be used together, those of earlier axes come first. None is used when the grid comes back.
+- An unknown axis, an unknown label or two different starting labels for one axis is an error that names it, even if the grid would have come back. Naming a label twice is the same as naming it once.
 - Every label with an amount outside the flat blocks takes its adjustment from its own amounts, even if they all remain exceptions. Where no adjustment explains any of them, it's the median of what they suggest, or one of the middle two. It's printed and counted like any other.
 - If most of a label's amounts are unrounded, they choose among the adjustments that explain the most of its cells. A cell in a free label says nothing about its other labels, and labels whose only good cells are with each other are placed by their other amounts.
 - A flat block doesn't stand in for an adjustment, even where it would be shorter. A label that it leaves with no adjustment needs two cells with its amount, unless that's the label's only cell in a block that names another axis too. And there's no flat block where one adjustment comes near more of the cells, as when two products in an unrounded tier share a price.
