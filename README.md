@@ -89,6 +89,9 @@ Making a grid fails with a `GridError` if names repeat, counts don't match or ro
 ### Fees and limits
 - A limit is shown only if it holds at least three amounts, and a fee only if it saves at least five entries. Otherwise the amounts that it changed are exceptions or flat blocks. NOTES.md has the exact rules.
 - If all of a label's amounts are at a limit, the grid can't settle its adjustment. The one that's shown just keeps them there, so `before_limits` is only a guess for those cells. If just one of its amounts is away from the limit, that one sets the adjustment, and a typo in it can go unnoticed. For the same reason, a product with one flat price, the lowest or highest in the grid, can pass for a limit if a typo is in just the right cell and looks rounded.
+- A false limit can appear in two more ways, both where many labels have equal adjustments, so that many amounts are equal too:
+  - If a label was also left unrounded, about 3 grids in 1,000 get one. In those that were looked at, the wrong rounding had been chosen as well.
+  - If there's also a flat block and another block, about 4 grids in 500 get one, since it makes the rules shorter. It may be a worse explanation than the blocks.
 - The grid only fixes a fee to within a range, and you get the roundest one that fits. With coarse rounding, 4.50 may be shown as 5.00, with factors that make up for it.
 - A fee that's less than about a fifth of a rounding step may be missed, and then some good amounts are a step off.
 - On a grid of a few dozen amounts, the search can miss a fee or a limit that comes with a block, or limits that hold most of the amounts. It may then blame good amounts, or bring the grid back. Of planted grids of 30 to 240 amounts, it missed by five entries or more in none of 300 with a fee, 1 with limits, 1 with both, 5 with a fee and a block, 5 with limits and a block, and 10 with a fee, limits and a flat block.
