@@ -15,6 +15,7 @@ import ./model/report
 import ./model/rounding as roundings
 import ./model/rules as rule_sets
 import ./model/slip as slips
+import ./model/start as starting { find_starts, used_starts }
 import ./search/search { shortest_rules }
 
 // What the caller supplies.
@@ -25,7 +26,9 @@ pub type Row = grids.Row
 pub type Places = numbers.Places
 pub type Rounding = roundings.Rounding
 pub type Step = roundings.Step
+pub type Start = starting.Start
 pub type GridError = errors.GridError
+pub type StartError = errors.StartError
 pub type Mismatch = errors.Mismatch
 
 // What comes back.
@@ -60,6 +63,20 @@ pub fn explain(grid: Grid, roundings: [Rounding] = []) -> Description uses Log {
   }
 
   :original(grid)
+}
+
+// `used` has the starting labels that the rules are measured from, in the order of the axes. It's
+// empty if the grid came back.
+pub data Explanation { description: Description, used: List<Start> }
+
+// Explains a grid as `explain` does, and measures the adjustments from the starting labels where it
+// can. That only changes how the formula is written.
+pub fn explain_from(grid: Grid, starts: [Start], roundings: [Rounding] = []) -> Explanation
+    fails StartError uses Log {
+  labels = find_starts(grid.layout, starts)
+  description = explain(grid, roundings)
+  :rules(rules) = description else return Explanation { description, used: [] }
+  Explanation { description, used: used_starts(grid, rules.formula, labels) }
 }
 
 pub fn Description.to_grid(self) -> Grid {

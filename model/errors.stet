@@ -1,4 +1,4 @@
-// Why a grid couldn't be made.
+// Why a grid couldn't be made or explained.
 
 pub type GridError =
   | repeated_axis(Text)
@@ -22,6 +22,22 @@ pub GridError is Shown {
       :conflicting_rows(labels) => "two rows disagree about {labels.join(", ")}"
       :too_many_cells => "the axes make more cells than a list can hold"
       :over_max_cells(limit) => "the labels make more than {limit} cells, which is max_cells"
+    }
+  }
+}
+
+// Why the starting labels don't fit a grid.
+pub type StartError =
+  | unknown_axis(Text)
+  | unknown_label(Text, Text)  // The axis, and then the label.
+  | two_labels(Text)           // The axis.
+
+pub StartError is Shown {
+  fn text(self) -> Text {
+    match self {
+      :unknown_axis(axis) => "no axis is named {axis}"
+      :unknown_label(axis, label) => "{axis} has no label {label}"
+      :two_labels(axis) => "{axis} can't start from two different labels"
     }
   }
 }

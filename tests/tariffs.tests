@@ -34,7 +34,7 @@ fn freight(fee: Int, typed: [Typed], finish: fn([Size], Int) -> Int) -> Grid {
   })
 }
 
-fn allowances(sign: Int, cap: Int) -> Grid {
+pub fn allowances(sign: Int, cap: Int) -> Grid {
   axes: List<Axis> = [
     Axis { name: "Rank", labels: ["A", "B", "C", "D", "E"] },
     Axis { name: "Place", labels: ["Town", "City", "Capital", "Abroad", "Sea"] },
