@@ -16,6 +16,7 @@ import ./model/rounding as roundings
 import ./model/rules as rule_sets
 import ./model/slip as slips
 import ./model/start as starting { find_starts, used_starts }
+import ./search/remeasure { remeasured }
 import ./search/search { shortest_rules }
 
 // What the caller supplies.
@@ -74,9 +75,13 @@ pub data Explanation { description: Description, used: List<Start> }
 pub fn explain_from(grid: Grid, starts: [Start], roundings: [Rounding] = []) -> Explanation
     fails StartError uses Log {
   labels = find_starts(grid.layout, starts)
-  description = explain(grid, roundings)
-  :rules(rules) = description else return Explanation { description, used: [] }
-  Explanation { description, used: used_starts(grid, rules.formula, labels) }
+  match take explain(grid, roundings) {
+    :rules(found) => {
+      rules = remeasured(grid, found, labels)
+      Explanation { used: used_starts(grid, rules.formula, labels), description: :rules(rules) }
+    }
+    :original(original) => Explanation { description: :original(original), used: [] }
+  }
 }
 
 pub fn Description.to_grid(self) -> Grid {

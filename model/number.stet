@@ -53,3 +53,29 @@ pub fn Fraction.times(self, number: Number) -> Fraction {
     denominator: @denominator.mul_int(number.denominator()),
   }
 }
+
+pub fn Fraction.minus(self, number: Number) -> Fraction {
+  Fraction {
+    numerator: @numerator.mul_int(number.denominator()).sub(@denominator.mul_int(number.digits)),
+    denominator: @denominator.mul_int(number.denominator()),
+  }
+}
+
+pub fn Fraction.over(self, number: Number) -> Fraction {
+  Fraction {
+    numerator: @numerator.mul_int(number.denominator()),
+    denominator: @denominator.mul_int(number.digits),
+  }
+}
+
+// Returns the same value with the fewest places, or none if no Number is equal to it.
+pub fn Fraction.to_number(self) -> Number? {
+  for places in 0..=18 {
+    division = try @numerator.mul_int(powers_of_ten[places]).div_rem_truncated(@denominator)
+    if division.remainder.is_zero() {
+      return Number { digits: try division.quotient.to_int(), places }
+    }
+  }
+
+  none
+}

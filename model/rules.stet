@@ -64,6 +64,11 @@ pub fn complete(grid: Grid, formula: Formula) -> Rules? {
   Rules { layout: grid.layout, places: grid.places, formula, blanks, exceptions_by_cell }
 }
 
+// The exceptions are kept, so the new formula has to give the same amounts as the old one.
+pub fn with_formula(take rules: Rules, take formula: Formula) -> Rules {
+  Rules { ..rules, formula }
+}
+
 // Returns the amount in a cell, or none if it's blank. `Layout.find` gives a cell from its labels.
 pub fn Rules.amount(self, cell: Size) -> Int? {
   require cell < @layout.cell_count

@@ -1,6 +1,9 @@
 // Choosing the labels that the adjustments are measured from.
-import gridformula { Axis, Explanation, Grid, Start, StartError, explain, explain_from }
-import ./tariffs { allowances }
+import gridformula {
+  Axis, Explanation, Formula, Grid, Rounding, Rules, Start, StartError, explain, explain_from,
+}
+import ./helpers { expect_readable, numbers_of, table_of }
+import ./tariffs { allowances, exceptions_of, full_freight, held_by, lines_of }
 
 const no_cap = Int.max_value()
 
@@ -20,6 +23,111 @@ fn typed_over(grid: Grid, labels: [Text], amount: Int?) -> Grid {
   })
 
   Grid(grid.layout.axes, amounts, grid.places)
+}
+
+// Returns the rules and the labels that were used, once it has seen that only the way in which the
+// formula is written has changed.
+fn measured_from(grid: Grid, starts: [Start], roundings: [Rounding]) -> (Rules, List<Start>) {
+  Explanation { description, used } = explain_from(grid, starts, roundings)
+  :rules(before) = explain(grid, roundings) else panic("no rules were found")
+  :rules(rules) = description else panic("the rules were lost")
+  (formula, axes) = (rules.formula, grid.layout.axes)
+  expect rules.to_grid() == grid and rules.size() < grid.size()
+  expect_readable(rules, grid)
+  expect rules.exceptions() == before.exceptions()
+  expect formula
+    == Formula { ..before.formula, base: formula.base, adjustments: formula.adjustments }
+  for cell in 0..grid.amounts.size {
+    if formula.is_flat(grid.layout.position(cell)) { continue }
+    expect rules.before_limits(cell) == before.before_limits(cell)
+  }
+
+  expect used.all(start => starts.has(start))
+  for at, axis in axes {
+    if used.first_where(start => start.axis == axis.name) is some(start) {
+      label = axis.labels.find(start.label) else panic("it was named")
+      expect formula.kind.is_neutral(formula.adjustments[at][label])
+    } else {
+      expect formula.adjustments[at] == before.formula.adjustments[at]
+    }
+  }
+
+  (rules, used)
+}
+
+// Expects each of the labels to be used.
+fn rules_from(grid: Grid, names: Str, roundings: [Rounding] = []) -> Rules {
+  (rules, used) = measured_from(grid, starts_of(names), roundings)
+  expect used == starts_of(names)
+  rules
+}
+
+const from_the_middle: List<Text> = [
+  "Base: 105.00",
+  "Rank: A -30.00, B -15.00, D +12.00, E +20.00",
+  "Place: Town -35.00, City -20.00, Abroad +15.00, Sea +25.00",
+]
+
+test "a capped sum is measured from its middle, and the cap holds what it did" {
+  rules = rules_from(allowances(1, 13_500), "Rank=C Place=Capital")
+  expect rules.size() == 10
+  expect lines_of(rules)
+    == from_the_middle + ["Round (ties away from zero) to a multiple of 0.01", "Maximum: 135.00"]
+
+  expect held_by(rules, :maximum)
+    == [("D / Sea", some(14_200)), ("E / Abroad", some(14_000)), ("E / Sea", some(15_000))]
+}
+
+test "the starting cell may be an exception or blank" {
+  (amount, size, exceptions): (Int?, Size, List<(Text, Int)>) =
+    each((15_000, 11, [("C / Capital", 10_500)]), (none, 9, []))
+
+  grid = typed_over(allowances(1, no_cap), ["C", "Capital"], amount)
+  rules = rules_from(grid, "Rank=C Place=Capital")
+  expect lines_of(rules)[..3] == from_the_middle
+  expect rules.size() == size and exceptions_of(rules) == exceptions
+}
+
+test "an axis isn't measured from a label with no amounts, but the others are from theirs" {
+  grid = typed_over(allowances(1, no_cap), ["Sea"], none)
+  (rules, used) = measured_from(grid, starts_of("Rank=C Place=Sea"), [])
+  expect used == starts_of("Rank=C") and rules.size() == 8
+  expect lines_of(rules)[..3]
+    == ["Base: 70.00", from_the_middle[1], "Place: City +15.00, Capital +35.00, Abroad +50.00"]
+}
+
+test "a label with no amounts, or with one flat price, isn't given an adjustment" {
+  grid = typed_over(allowances(1, no_cap), ["Sea"], each(none, some(99_900)))
+  expect lines_of(rules_from(grid, "Place=City"))[2]
+    == "Place: Town -15.00, Capital +20.00, Abroad +35.00"
+
+  expect measured_from(grid, starts_of("Place=Sea"), []).1 == []
+}
+
+test "naming a label twice is the same as naming it once" {
+  grid = allowances(1, no_cap)
+  expect explain_from(grid, starts_of("Rank=C Rank=C")) == explain_from(grid, starts_of("Rank=C"))
+}
+
+test "freight is measured from its lightest weight alone" {
+  rules = rules_from(full_freight(), "Weight=1kg", [Rounding { step: 5 }])
+  expect rules.size() == 21 and rules.exceptions() == []
+  expect lines_of(rules) == [
+    "Base: 0.80",
+    "Weight: 2kg ×2, 3kg ×3, 5kg ×5, 10kg ×10, 15kg ×15, 20kg ×20, 30kg ×30",
+    "Zone: Z2 ×1.1875, Z3 ×1.625, Z4 ×2.188, Z5 ×3",
+    "Service: Exp ×1.5, Night ×2.1",
+    "Fee: +4.50",
+    "Round (ties away from zero) to a multiple of 0.05",
+    "Minimum: 6.99",
+    "Maximum: 79.99",
+    "Where Zone is Z5, and Service is Night: exactly 120.00",
+  ]
+}
+
+test "measured from a refund, the base and the prices are negative" {
+  grid = table_of(4, 4, (a, b) => [400, 600, -1000, -1400][a] * [4, 5, -6, -8][b] / 4)
+  expect numbers_of(rules_from(grid, "A=a2")) == "-1000 | -0.4 -0.6 1 1.4 | 1 1.25 -1.5 -2"
 }
 
 test "with no starting labels, or with those that it would have chosen, nothing changes" {

@@ -34,6 +34,13 @@ fn freight(fee: Int, typed: [Typed], finish: fn([Size], Int) -> Int) -> Grid {
   })
 }
 
+// It has a fee, both limits and a flat block.
+pub fn full_freight() -> Grid {
+  freight(450, [], (at, amount) => {
+    if at[1] == 4 and at[2] == 2 { 12_000 } else { amount.clamp(699, 7999) }
+  })
+}
+
 pub fn allowances(sign: Int, cap: Int) -> Grid {
   axes: List<Axis> = [
     Axis { name: "Rank", labels: ["A", "B", "C", "D", "E"] },
@@ -45,16 +52,16 @@ pub fn allowances(sign: Int, cap: Int) -> Grid {
   })
 }
 
-fn lines_of(rules: Rules) -> List<Text> {
+pub fn lines_of(rules: Rules) -> List<Text> {
   "{Description.rules(rules)}".lines().map(line => "{line}")
 }
 
-fn exceptions_of(rules: Rules) -> List<(Text, Int)> {
+pub fn exceptions_of(rules: Rules) -> List<(Text, Int)> {
   rules.exceptions().map(exception => (exception.labels.join(" / "), exception.expected))
 }
 
 // Returns the cells that a limit holds, and what each would have been without it.
-fn held_by(rules: Rules, limit: Limit) -> List<(Text, Int?)> {
+pub fn held_by(rules: Rules, limit: Limit) -> List<(Text, Int?)> {
   List<Size>
     .filled_by(rules.layout.cell_count, cell => cell)
     .filter(cell => rules.held_by(cell) == limit)
@@ -148,11 +155,7 @@ test "a handling fee is found, and a typo's expected amount includes it" {
 }
 
 test "a fee, both limits and a flat block above them are found together" {
-  grid = freight(450, [], (at, amount) => {
-    if at[1] == 4 and at[2] == 2 { 12_000 } else { amount.clamp(699, 7999) }
-  })
-
-  rules = rules_for(grid, [to_five])
+  rules = rules_for(full_freight(), [to_five])
   expect rules.size() == 21 and rules.formula.blocks.size == 1
   expect lines_of(rules).last_items(5) == [
     "Fee: +4.50",
