@@ -57,7 +57,7 @@ fn limit_at(limits: Limits, amount: Int) -> Limit? {
   }
 }
 
-fn Premise.target(self, amount: Int, is_negated: Bool) -> Target? {
+pub fn Premise.target(self, amount: Int, is_negated: Bool) -> Target? {
   if @limits.passed_by(amount) is not none { return none }
   (rounding, net) = try less_fee(@rounding, amount, @fee)
   target = match limit_at(@limits, amount) {

@@ -4,8 +4,9 @@ import ../model/formula { Formula, Kind }
 import ../model/grid { Grid }
 import ../model/number { Fraction, Number }
 import ../model/rewriting { is_rewriting }
-import ../model/rules { Rules, with_formula }
+import ../model/rules { Rules, exception_size, with_formula }
 import ../model/start { measured_labels }
+import ./refit { refitted }
 
 // `starts` has the index of each axis's starting label, if it has one. An axis that can't be
 // measured from its label is left as it is.
@@ -13,19 +14,40 @@ pub fn remeasured(grid: Grid, take rules: Rules, starts: [Size?]) -> Rules {
   measured = measured_labels(grid, rules.formula)
   wanted = List<Size?>.filled_by(starts.size, axis => {
     label = try starts[axis]
-    if measured.has((axis, label)) { label } else { none }
+    number = rules.formula.adjustments[axis][label]
+    if measured.has((axis, label)) and is_movable(rules.formula.kind, number) { label } else { none }
   })
 
+  if wanted.all(label => label is none) { return rules }
   formula = rewritten(grid, rules, measured, wanted) else return rules
   with_formula(rules, formula)
+}
+
+// An axis that's already measured from its label keeps its numbers, and nothing can be measured
+// from a factor of 0.
+fn is_movable(kind: Kind, adjustment: Number) -> Bool {
+  not kind.is_neutral(adjustment) and adjustment.digits != 0
 }
 
 // Returns a formula that's measured from all of these labels, and keeps the rules shorter than the
 // grid.
 fn rewritten(grid: Grid, rules: Rules, measured: Set<(Size, Size)>, starts: [Size?]) -> Formula? {
-  formula = try shifted(rules.formula, measured, starts)
-  is_short = rules.size() - rules.formula.size() + formula.size() < grid.size()
-  if is_short and is_rewriting(grid, rules.formula, formula) { formula } else { none }
+  var candidates: List<Formula?> = [shifted(rules.formula, measured, starts)]
+  if rules.formula.kind == :multiplicative {
+    candidates.push(refitted(grid, rules.formula, measured, starts))
+  }
+
+  max_size = grid.size() - 1 - exception_size * rules.exception_count()
+  candidates
+    .filter_map(candidate => candidate)
+    .sorted_by(formula => (formula.size(), digit_count(formula)))
+    .first_where(formula => formula.size() <= max_size and is_rewriting(grid, rules.formula, formula))
+}
+
+// Zeros at either end aren't counted, so 24000 is shorter than 23999.
+fn digit_count(formula: Formula) -> Size {
+  numbers = [formula.base] + formula.adjustments.flat_map(numbers => numbers)
+  numbers.sum(number => "{number.digits}".trim_chars("0").size)
 }
 
 // Moves each starting label's adjustment into the base, if decimals can do that exactly.
@@ -33,7 +55,6 @@ fn shifted(formula: Formula, measured: Set<(Size, Size)>, starts: [Size?]) -> Fo
   var moved = copy formula
   for axis, start in starts {
     origin = formula.adjustments[axis][start else continue]
-    if formula.kind.is_neutral(origin) { continue }
     moved.base = try adjusted(formula.kind, moved.base, origin)
     for label, edit number in moved.adjustments[axis] {
       if measured.has((axis, label)) { number = try unadjusted(formula.kind, number, origin) }

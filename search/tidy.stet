@@ -41,12 +41,29 @@ pub fn tidy(
   style: Style,
 ) -> List<Number>? {
   var tidier = Tidier(problem, system, values, doubts_of(system, system.hits(values)), style)
+  tidier.settle_rest(longest_axis(problem))
+}
 
-  // No two labels of an axis share a row, so once the rest are settled, they don't get in each
-  // other's way. That lets a long axis do without tries, of which there wouldn't be enough.
-  (tries, longest) = (6 * system.affordable_tries(), longest_axis(problem))
-  tidier.settle_together(tries, Set.of(if longest.size > tries / 8 { longest } else { [] }))
-  tidier.settle_each()
+// The terms of an axis, and the one that they're to be measured from.
+pub data Origin { term: Size, axis: List<Size> }
+
+// Tidies a product again, with some of its axes measured from other terms. The `kept` terms already
+// have their numbers.
+pub fn retidy(
+  system: System,
+  take values: List<F64>,
+  origins: [Origin],
+  take kept: Map<Size, Number>,
+) -> List<Number>? {
+  doubts = doubts_of(system, system.hits(values))
+  var tidier = Tidier.unsettled(:multiplicative, system, values, doubts)
+  tidier.settled = kept
+  for origin in origins {
+    estimate = tidier.estimate(system.sums(tidier.values), origin.term)
+    tidier.measure_from(origin.axis, origin.term, estimate, tidier.kind.neutral())
+  }
+
+  tidier.settle_rest(origins.max_by(origin => origin.axis.size)?.axis else [])
 }
 
 // Takes each term of a least squares fit to the simplest number nearby, whatever rows that loses.
@@ -72,9 +89,7 @@ fn Tidier.new(
   take doubts: List<F64>,
   style: Style,
 ) -> Tidier {
-  open_rows = system.hits(values)
-  limits = List.filled(values.size, (-F64.infinity(), F64.infinity()))
-  var tidier = Tidier { kind: problem.kind, system, values, open_rows, doubts, limits }
+  var tidier = Tidier.unsettled(problem.kind, system, values, doubts)
   longest = longest_axis(problem)
   for terms in problem.label_terms {
     if style == :relative or terms != longest { tidier.settle_reference(terms, style) }
@@ -88,6 +103,17 @@ fn Tidier.new(
   base_doubt = tidier.doubts[base_term]
   for edit doubt in tidier.doubts[problem.term_count..] { doubt += base_doubt }
   tidier
+}
+
+fn Tidier.unsettled(
+  kind: Kind,
+  system: System,
+  take values: List<F64>,
+  take doubts: List<F64>,
+) -> Tidier {
+  open_rows = system.hits(values)
+  limits = List.filled(values.size, (-F64.infinity(), F64.infinity()))
+  Tidier { kind, system, values, open_rows, doubts, limits }
 }
 
 fn longest_axis(problem: Problem) -> List<Size> {
@@ -105,22 +131,27 @@ fn doubts_of(system: System, rows: [Size]) -> List<F64> {
   evidence.map(total => 3.0 / total)
 }
 
-// Settles one label of an axis, and moves the difference into the base, which changes no sum.
+// Chooses the label that an axis is measured from.
 fn Tidier.settle_reference(edit self, terms: [Size], style: Style) {
   known = terms.filter(term => @doubts[term].is_finite())
   if known.is_empty() { return }
   sums = @system.sums(@values)
-  estimates = known.map(term => {
-    (down, up) = room(@system, sums, term)
-    Estimate { value: @values[term], doubt: @doubts[term], room: max(-down, up) }
-  })
-
+  estimates = known.map(term => @estimate(sums, term))
   (chosen, number) = match style {
     :relative => (choose_reference(@kind, estimates), @kind.neutral())
     :priced => (0, choose_first_factor(estimates))
   }
 
-  estimate = estimates[chosen]
+  @measure_from(terms, known[chosen], estimates[chosen], number)
+}
+
+fn Tidier.estimate(self, sums: [F64], term: Size) -> Estimate {
+  (down, up) = room(@system, sums, term)
+  Estimate { value: @values[term], doubt: @doubts[term], room: max(-down, up) }
+}
+
+// Settles one label of an axis, and moves the difference into the base, which changes no sum.
+fn Tidier.measure_from(edit self, terms: [Size], chosen: Size, estimate: Estimate, number: Number) {
   shift = estimate.value - to_scale(@kind, number.to_float())
   for term in terms {
     @values[term] -= shift
@@ -129,7 +160,7 @@ fn Tidier.settle_reference(edit self, terms: [Size], style: Style) {
 
   @values[base_term] += shift
   @doubts[base_term] += estimate.doubt + estimate.room
-  @settled[known[chosen]] = number
+  @settled[chosen] = number
 }
 
 // Settles the base, and moves the difference into the labels of one axis.
@@ -142,6 +173,14 @@ fn Tidier.settle_base(edit self, terms: [Size], number: Number) {
 
   @values[base_term] -= shift
   @settled[base_term] = number
+}
+
+// No two labels of an axis share a row, so once the rest are settled, they don't get in each
+// other's way. That lets a long axis do without tries, of which there wouldn't be enough.
+fn Tidier.settle_rest(edit self, longest: [Size]) -> List<Number>? {
+  tries = 6 * @system.affordable_tries()
+  @settle_together(tries, Set.of(if longest.size > tries / 8 { longest } else { [] }))
+  @settle_each()
 }
 
 data Proposal { term: Size, guess: Guess, distance: F64 }

@@ -3,7 +3,7 @@ import gridformula {
   Axis, Explanation, Formula, Grid, Rounding, Rules, Start, StartError, explain, explain_from,
 }
 import ./helpers { expect_readable, numbers_of, table_of }
-import ./tariffs { allowances, exceptions_of, full_freight, held_by, lines_of }
+import ./tariffs { allowances, exceptions_of, full_freight, held_by, lines_of, pay_scale }
 
 const no_cap = Int.max_value()
 
@@ -68,6 +68,15 @@ const from_the_middle: List<Text> = [
   "Place: Town -35.00, City -20.00, Abroad +15.00, Sea +25.00",
 ]
 
+test "a pay scale is measured from its lowest pay, with short factors" {
+  rules = rules_from(pay_scale(), "Grade=G0 Step=S0 City=Rest", [Rounding { step: 100 }])
+  expect rules.size() == 19 and exceptions_of(rules) == [("G3 / S2 / Boston", 4_662_200)]
+  expect rules.formula.adjustments.all(factors => factors.all(factor => factor.places <= 8))
+  expect lines_of(rules)[0] == "Base: 24000.00" and lines_of(rules).has("Maximum: 60000.00")
+  expect lines_of(rules)[2].starts_with("Step: S1 ×1.03, ")
+  expect lines_of(rules)[3].starts_with("City: Boston ×1.3197, ")
+}
+
 test "a capped sum is measured from its middle, and the cap holds what it did" {
   rules = rules_from(allowances(1, 13_500), "Rank=C Place=Capital")
   expect rules.size() == 10
@@ -128,6 +137,19 @@ test "freight is measured from its lightest weight alone" {
 test "measured from a refund, the base and the prices are negative" {
   grid = table_of(4, 4, (a, b) => [400, 600, -1000, -1400][a] * [4, 5, -6, -8][b] / 4)
   expect numbers_of(rules_from(grid, "A=a2")) == "-1000 | -0.4 -0.6 1 1.4 | 1 1.25 -1.5 -2"
+}
+
+test "thirds are cut short, and labels that shared a factor still do" {
+  grid = table_of(5, 4, (a, b) => [400, 400, 400, 1200, 2000][a] * [4, 5, 6, 8][b] / 4)
+  expect numbers_of(rules_from(grid, "A=a3"))
+    == "1200 | 0.3335 0.3335 0.3335 1 1.6665 | 1 1.25 1.5 2"
+}
+
+test "a free label stays free, and nothing is measured from it" {
+  grid = table_of(4, 5, (a, b) => [0, 400, 600, 1000][a] * [4, 5, 0, 6, 8][b] / 4)
+  (rules, used) = measured_from(grid, starts_of("A=a2 B=b2"), [])
+  expect used == starts_of("A=a2")
+  expect numbers_of(rules) == "600 | 0 0.667 1 1.667 | 1 1.25 0 1.5 2"
 }
 
 test "with no starting labels, or with those that it would have chosen, nothing changes" {

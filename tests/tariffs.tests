@@ -41,6 +41,21 @@ pub fn full_freight() -> Grid {
   })
 }
 
+// It has a cap and a typo.
+pub fn pay_scale() -> Grid {
+  axes: List<Axis> = [
+    Axis { name: "Grade", labels: List.filled_by(8, grade => "G{grade}") },
+    Axis { name: "Step", labels: List.filled_by(6, step => "S{step}") },
+    Axis { name: "City", labels: ["Rest", "Boston", "Denver", "NYC"] },
+  ]
+
+  grid_from(axes, [Typed { cell: "G3 / S2 / Boston", amount: 4_626_300 }], at => {
+    city = [1.0, 1.3197, 1.2988, 1.3724][at[2]]
+    pay = F64(24_000 + 3100 * at[0]) * 1.03.powi(at[1]) * city
+    100 * min(60_000, pay.round().to_int() else panic("pay is small"))
+  })
+}
+
 pub fn allowances(sign: Int, cap: Int) -> Grid {
   axes: List<Axis> = [
     Axis { name: "Rank", labels: ["A", "B", "C", "D", "E"] },
@@ -108,19 +123,7 @@ test "a product with one flat price and a typo stays a flat block" {
 }
 
 test "a capped pay scale with a typo has just that exception" {
-  axes: List<Axis> = [
-    Axis { name: "Grade", labels: List.filled_by(8, grade => "G{grade}") },
-    Axis { name: "Step", labels: List.filled_by(6, step => "S{step}") },
-    Axis { name: "City", labels: ["Rest", "Boston", "Denver", "NYC"] },
-  ]
-
-  grid = grid_from(axes, [Typed { cell: "G3 / S2 / Boston", amount: 4_626_300 }], at => {
-    city = [1.0, 1.3197, 1.2988, 1.3724][at[2]]
-    pay = F64(24_000 + 3100 * at[0]) * 1.03.powi(at[1]) * city
-    100 * min(60_000, pay.round().to_int() else panic("pay is small"))
-  })
-
-  rules = rules_for(grid, [Rounding { step: 100 }])
+  rules = rules_for(pay_scale(), [Rounding { step: 100 }])
   expect rules.size() == 19 and rules.formula.blocks == []
   expect lines_of(rules).has("Maximum: 60000.00")
   [(cell, expected)] = exceptions_of(rules) else panic("there should be one exception")
