@@ -19,7 +19,9 @@ pub fn remeasured(grid: Grid, take rules: Rules, starts: [Size?]) -> Rules {
   })
 
   if wanted.all(label => label is none) { return rules }
-  formula = rewritten(grid, rules, measured, wanted) else return rules
+  formula = rewritten(grid, rules, measured, wanted)
+    else partly_rewritten(grid, rules, measured, wanted)
+
   with_formula(rules, formula)
 }
 
@@ -27,6 +29,21 @@ pub fn remeasured(grid: Grid, take rules: Rules, starts: [Size?]) -> Rules {
 // from a factor of 0.
 fn is_movable(kind: Kind, adjustment: Number) -> Bool {
   not kind.is_neutral(adjustment) and adjustment.digits != 0
+}
+
+// For labels that can't all be used. It takes each in turn, if it works with those already taken.
+fn partly_rewritten(grid: Grid, rules: Rules, measured: Set<(Size, Size)>, wanted: [Size?]) -> Formula {
+  var formula = copy rules.formula, taken = List<Size?>.filled(wanted.size, none)
+  for axis, label in wanted {
+    taken[axis] = label
+    if label is none or taken == wanted { continue }
+    match take rewritten(grid, rules, measured, taken) {
+      some(found) => formula = found
+      none => taken[axis] = none
+    }
+  }
+
+  formula
 }
 
 // Returns a formula that's measured from all of these labels, and keeps the rules shorter than the

@@ -2,7 +2,7 @@
 import gridformula {
   Axis, Explanation, Formula, Grid, Rounding, Rules, Start, StartError, explain, explain_from,
 }
-import ./helpers { expect_readable, numbers_of, table_of }
+import ./helpers { expect_readable, grid_of, numbers_of, table_of }
 import ./tariffs { allowances, exceptions_of, full_freight, held_by, lines_of, pay_scale }
 
 const no_cap = Int.max_value()
@@ -150,6 +150,27 @@ test "a free label stays free, and nothing is measured from it" {
   (rules, used) = measured_from(grid, starts_of("A=a2 B=b2"), [])
   expect used == starts_of("A=a2")
   expect numbers_of(rules) == "600 | 0 0.667 1 1.667 | 1 1.25 0 1.5 2"
+}
+
+test "a label isn't used if the rules would no longer be shorter than the grid" {
+  // The rules have three entries, and measuring from a3 or from b3 takes two more.
+  (corner, names, size) = each((some(655), "A=a3 B=b3", 7), (none, "A=a3", 5))
+  edges = table_of(4, 4, (a, b) => {
+    if a == 0 or b == 0 { 500 + 45 * Int(a == 3) + 110 * Int(b == 3) } else { none }
+  })
+
+  (rules, used) = measured_from(typed_over(edges, ["a3", "b3"], corner), starts_of("B=b3 A=a3"), [])
+  expect used == starts_of(names) and rules.size() == size
+}
+
+test "prices whose ties round both ways can't be measured from one of them, but sizes can" {
+  // Nearly every cell is a tie, so only exact ratios would do, and the prices' have no end.
+  (prices, sizes) = ([1050, 1150, 1350, 1850, 2350, 2650, 3950], [100, 125, 103, 107, 109, 131])
+  grid = table_of(7, 6, (a, b) => prices[a].mul_div(sizes[b], 100, :half_even))
+  (rules, used) = measured_from(grid, starts_of("A=a0 B=b1"), [Rounding { mode: :half_even }])
+  expect used == starts_of("B=b1")
+  expect numbers_of(rules)
+    == "1.25 | 1050 1150 1350 1850 2350 2650 3950 | 0.8 1 0.824 0.856 0.872 1.048"
 }
 
 test "with no starting labels, or with those that it would have chosen, nothing changes" {
