@@ -1,10 +1,12 @@
 // Measures a product from other labels, when dividing its factors would leave long ones. Rounding
 // leaves each amount some room, so this looks for short factors that round the same way.
-import ../model/formula { Formula }
+import ../model/formula { Formula, Kind }
 import ../model/grid { Grid }
 import ../model/number { Number }
+import ./meet { meet }
 import ./problem { Premise, base_term }
 import ./system { System }
+import ./target { Target }
 import ./tidy { Origin, retidy }
 
 // A formula's numbers, each as a term of a system. Labels of one axis that share a factor share a
@@ -50,41 +52,70 @@ fn Terms.at(self, formula: Formula, position: [Size]) -> List<Size> {
   found
 }
 
-// Only the base and the axes that have a starting label get new numbers. No such label's factor
-// may be 0.
+// Which numbers may change, besides the base.
+pub type Scope =
+  // Those of the axes that have a starting label.
+  | named_axes
+  // Any label's that has an adjustment, and every amount has to come off the edge of its range. Ties
+  // that round both ways can hold a factor to one value, whose digits may now have no end.
+  | off_the_ties
+
+// How far inside its range an amount is no longer a tie, in rounding steps.
+const tie_clearance = 1e-5
+
+// No starting label's factor may be 0.
 pub fn refitted(
   grid: Grid,
   formula: Formula,
   measured: Set<(Size, Size)>,
   starts: [Size?],
+  scope: Scope,
 ) -> Formula? {
   terms = Terms(formula)
-  var origins = List<Origin>(), is_kept = List.filled_by(terms.numbers.size, term => term != base_term)
+  var origins = List<Origin>()
   for axis, start in starts {
     of_label = terms.of_label[axis]
     origins.push(Origin { term: of_label[start else continue], axis: Set.of(of_label).keys() })
-    for term in of_label { is_kept[term] = false }
   }
 
-  var kept = Map<Size, Number>()
-  for term, number in terms.numbers {
-    if is_kept[term] or number.digits == 0 { kept[term] = number }
+  kept = terms.kept(starts, scope)
+  system = system_for(grid, formula, terms, if scope == :off_the_ties { tie_clearance } else { 0.0 })
+  var values = terms.numbers.map(number => number.to_float().abs().ln())
+  if scope == :off_the_ties and not meet(system, system.all_rows(), Set.of(kept.keys()), edit values) {
+    return none
   }
 
-  values = terms.numbers.map(number => number.to_float().abs().ln())
-  sizes = try retidy(system_for(grid, formula, terms), values, origins, kept)
-
+  sizes = try retidy(system, values, origins, kept)
   var moved = Formula { ..formula, base: with_sign(sizes[base_term], formula.base.digits.sign()) }
   for axis, start in starts {
-    sign = formula.adjustments[axis][start else continue].digits.sign()
+    sign = start.map(label => formula.adjustments[axis][label].digits.sign()) else 1
     moved.base = with_sign(moved.base, sign)
     for label, edit factor in moved.adjustments[axis] {
-      if not measured.has((axis, label)) { continue }
-      factor = with_sign(sizes[terms.of_label[axis][label]], sign * factor.digits.sign())
+      term = terms.of_label[axis][label]
+      if kept.has(term) or not measured.has((axis, label)) { continue }
+      factor = with_sign(sizes[term], sign * factor.digits.sign())
     }
   }
 
   moved
+}
+
+// Returns the terms that keep their numbers.
+fn Terms.kept(self, starts: [Size?], scope: Scope) -> Map<Size, Number> {
+  var is_open = List.filled_by(@numbers.size, term => term == base_term)
+  for axis, start in starts {
+    for term in @of_label[axis] {
+      is_open[term] = start is not none
+        or (scope == :off_the_ties and not Kind.multiplicative.is_neutral(@numbers[term]))
+    }
+  }
+
+  var kept = Map<Size, Number>()
+  for term, number in @numbers {
+    if not is_open[term] or number.digits == 0 { kept[term] = number }
+  }
+
+  kept
 }
 
 fn with_sign(number: Number, sign: Int) -> Number {
@@ -93,7 +124,7 @@ fn with_sign(number: Number, sign: Int) -> Number {
 
 // Has a row for each amount outside the flat blocks, unless it has a factor of 0. The target is
 // what the formula gives before the limits, so an exception or a capped amount is a row like any.
-fn system_for(grid: Grid, formula: Formula, terms: Terms) -> System {
+fn system_for(grid: Grid, formula: Formula, terms: Terms, clearance: F64) -> System {
   premise = Premise { kind: formula.kind, rounding: formula.rounding, fee: formula.fee }
   var system = System(terms.numbers.size)
   for cell, supplied in grid.amounts {
@@ -104,7 +135,9 @@ fn system_for(grid: Grid, formula: Formula, terms: Terms) -> System {
     if row.any(term => terms.numbers[term].digits == 0) { continue }
     rounded = formula.before_limits(position) else panic("the rules have an amount for it")
     is_negative = row.count(term => terms.numbers[term].digits < 0) % 2 == 1
-    system.add_row(row, premise.target(rounded, is_negative) else continue)
+    target = premise.target(rounded, is_negative) else continue
+    inset = clearance * target.step
+    system.add_row(row, Target { ..target, low: target.low + inset, high: target.high - inset })
   }
 
   system

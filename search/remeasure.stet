@@ -49,11 +49,14 @@ fn partly_rewritten(grid: Grid, rules: Rules, measured: Set<(Size, Size)>, wante
 // Returns a formula that's measured from all of these labels, and keeps the rules shorter than the
 // grid.
 fn rewritten(grid: Grid, rules: Rules, measured: Set<(Size, Size)>, starts: [Size?]) -> Formula? {
-  var candidates: List<Formula?> = [shifted(rules.formula, measured, starts)]
-  if rules.formula.kind == :multiplicative {
-    candidates.push(refitted(grid, rules.formula, measured, starts))
-  }
+  formula = rules.formula
+  exact = shifted(formula, measured, starts)
+  if formula.kind == :additive { return shortest_sound(grid, rules, [exact]) }
+  shortest_sound(grid, rules, [exact, refitted(grid, formula, measured, starts, :named_axes)])
+    else shortest_sound(grid, rules, [refitted(grid, formula, measured, starts, :off_the_ties)])
+}
 
+fn shortest_sound(grid: Grid, rules: Rules, candidates: [Formula?]) -> Formula? {
   max_size = grid.size() - 1 - exception_size * rules.exception_count()
   candidates
     .filter_map(candidate => candidate)

@@ -47,8 +47,12 @@ fn measured_from(grid: Grid, starts: [Start], roundings: [Rounding]) -> (Rules, 
     if used.first_where(start => start.axis == axis.name) is some(start) {
       label = axis.labels.find(start.label) else panic("it was named")
       expect formula.kind.is_neutral(formula.adjustments[at][label])
-    } else {
+    } else if formula.rounding.mode != :half_even {
       expect formula.adjustments[at] == before.formula.adjustments[at]
+    } else {
+      for label, number in before.formula.adjustments[at] {
+        expect not formula.kind.is_neutral(number) or formula.adjustments[at][label] == number
+      }
     }
   }
 
@@ -171,6 +175,14 @@ test "prices whose ties round both ways can't be measured from one of them, but 
   expect used == starts_of("B=b1")
   expect numbers_of(rules)
     == "1.25 | 1050 1150 1350 1850 2350 2650 3950 | 0.8 1 0.824 0.856 0.872 1.048"
+}
+
+test "where ties round both ways, another axis's last digits may move to make room" {
+  // In a0, 1050 × 1.03 rounds up and 1050 × 1.01 rounds down, and 1050 / 2900 has no end.
+  (prices, sizes) = ([1050, 2100, 2900, 4200], [100, 101, 103, 120])
+  grid = table_of(4, 4, (a, b) => prices[a].mul_div(sizes[b], 100, :half_even))
+  expect numbers_of(rules_from(grid, "A=a2", [Rounding { mode: :half_even }]))
+    == "2900 | 0.36207 0.724 1 1.4482 | 1 1.00997 1.03 1.2"
 }
 
 test "with no starting labels, or with those that it would have chosen, nothing changes" {
