@@ -1,8 +1,9 @@
 // Choosing the labels that the adjustments are measured from.
 import gridformula {
-  Axis, Explanation, Formula, Grid, Rounding, Rules, Start, StartError, explain, explain_from,
+  Axis, Explanation, Formula, Grid, Kind, Rounding, Rules, Start, StartError, explain, explain_from,
 }
 import ./helpers { expect_readable, grid_of, numbers_of, table_of }
+import ./planted { Plan, plant }
 import ./tariffs { allowances, exceptions_of, full_freight, held_by, lines_of, pay_scale }
 
 const no_cap = Int.max_value()
@@ -226,4 +227,83 @@ test "a grid that comes back uses no label, and its names are still checked" {
     == Explanation { description: :original(grid), used: [] }
 
   expect explain_from(grid, starts_of("Size=M")) fails :unknown_label("Size", "M")
+}
+
+// Each pick names a label of its axis, or none.
+fn picked_starts(grid: Grid, picks: [u8?]) -> List<Start> {
+  var starts = List<Start>()
+  for at, axis in grid.layout.axes {
+    pick = picks[at] else continue
+    starts.push(Start { axis: axis.name, label: axis.labels[Int(pick) % axis.labels.size] })
+  }
+
+  starts
+}
+
+fn expect_only_rewritten(grid: Grid, picks: [u8?], roundings: [Rounding]) {
+  starts = picked_starts(grid, picks)
+  if explain(grid, roundings) is :rules(_) {
+    _ = measured_from(grid, starts, roundings)
+  } else {
+    expect explain_from(grid, starts, roundings)
+      == Explanation { description: :original(grid), used: [] }
+  }
+}
+
+test "any labels only rewrite any formula, with any edits" (
+  kind: Kind,
+  down: [i32; 4],
+  across: [i32; 5],
+  edits: [(u8, Int?); 3],
+  picks: [u8?; 2],
+) {
+  var amounts = List<Int?>.filled_by(20, at => {
+    (a, b) = (Int(down[at / 5]), Int(across[at % 5]))
+    if kind == :additive { a + b } else { a * b }
+  })
+
+  for (at, amount) in edits { amounts[Int(at) % 20] = amount }
+  expect_only_rewritten(grid_of([4, 5], amounts), picks, [])
+}
+
+test "any labels only rewrite small amounts, with many zeros and repeats" (
+  amounts: [i8?; 18],
+  mode: Round,
+  picks: [u8?; 3],
+) {
+  grid = grid_of([2, 3, 3], amounts.map(amount => amount.map(it => Int(it) % 4)))
+  expect_only_rewritten(grid, picks, [Rounding { step: 2, mode }])
+}
+
+test "any labels of a product are used, among blanks, edits, a block, a fee and limits" {
+  (mode, seed) = (each(Round.half_up, :floor, :up), each(0..4))
+  rounding = Rounding { step: 10, mode, ending: 9 }
+  plain = Plan {
+    sizes: [6, 5, 4],
+    kind: :multiplicative,
+    rounding,
+    blank_share: 0.1,
+    edit_share: 0.02,
+  }
+
+  plan = each(
+    Plan { ..plain, is_untidy: true },
+    Plan { ..plain, block_count: 1 },
+    Plan { ..plain, fee: 450, raised_percent: 10, cut_percent: 10 },
+  )
+
+  grid = plant(plan, seed).grid
+  starts = picked_starts(grid, [u8(seed), u8(seed + 1), u8(seed + 2)])
+  (rules, used) = measured_from(grid, starts, [rounding])
+  expect used == starts
+  expect rules.formula.adjustments.all(factors => factors.all(factor => factor.places <= 9))
+}
+
+test "a sum with fractions gains no needless zeros" {
+  rounding = Rounding { step: 5 }
+  grid = plant(Plan { sizes: [8, 7], kind: :additive, rounding, is_untidy: true }, each(0..4)).grid
+  starts = picked_starts(grid, [3, 4])
+  (rules, used) = measured_from(grid, starts, [rounding])
+  numbers = [rules.formula.base] + rules.formula.adjustments.flat_map(numbers => numbers)
+  expect used == starts and numbers.all(number => number.places == 0 or number.digits % 10 != 0)
 }
