@@ -68,14 +68,15 @@ pub fn Fraction.over(self, number: Number) -> Fraction {
   }
 }
 
-// Returns the same value with the fewest places, or none if no Number is equal to it.
+// Returns the same value with the fewest places. If no Number is equal to it, it's cut off after as
+// many places as fit. It's none if the value is too large, or its denominator is 0.
 pub fn Fraction.to_number(self) -> Number? {
+  var closest: Number? = none
   for places in 0..=18 {
     division = try @numerator.mul_int(powers_of_ten[places]).div_rem_truncated(@denominator)
-    if division.remainder.is_zero() {
-      return Number { digits: try division.quotient.to_int(), places }
-    }
+    closest = Number { digits: division.quotient.to_int() else break, places }
+    if division.remainder.is_zero() { break }
   }
 
-  none
+  closest
 }

@@ -50,9 +50,9 @@ fn partly_rewritten(grid: Grid, rules: Rules, measured: Set<(Size, Size)>, wante
 // grid.
 fn rewritten(grid: Grid, rules: Rules, measured: Set<(Size, Size)>, starts: [Size?]) -> Formula? {
   formula = rules.formula
-  exact = shifted(formula, measured, starts)
-  if formula.kind == :additive { return shortest_sound(grid, rules, [exact]) }
-  shortest_sound(grid, rules, [exact, refitted(grid, formula, measured, starts, :named_axes)])
+  direct = shifted(formula, measured, starts)
+  if formula.kind == :additive { return shortest_sound(grid, rules, [direct]) }
+  shortest_sound(grid, rules, [direct, refitted(grid, formula, measured, starts, :named_axes)])
     else shortest_sound(grid, rules, [refitted(grid, formula, measured, starts, :off_the_ties)])
 }
 
@@ -70,7 +70,8 @@ fn digit_count(formula: Formula) -> Size {
   numbers.sum(number => "{number.digits}".trim_chars("0").size)
 }
 
-// Moves each starting label's adjustment into the base, if decimals can do that exactly.
+// Moves each starting label's adjustment into the base. That's exact, unless it takes more digits
+// than a Number has.
 fn shifted(formula: Formula, measured: Set<(Size, Size)>, starts: [Size?]) -> Formula? {
   var moved = copy formula
   for axis, start in starts {

@@ -53,7 +53,7 @@ pub fn retidy(
   system: System,
   take values: List<F64>,
   origins: [Origin],
-  take kept: Map<Size, Number>,
+  kept: Map<Size, Number>,
 ) -> List<Number>? {
   doubts = doubts_of(system, system.hits(values))
   var tidier = Tidier.unsettled(:multiplicative, system, values, doubts)

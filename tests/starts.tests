@@ -186,6 +186,12 @@ test "where ties round both ways, another axis's last digits may move to make ro
     == "2900 | 0.36207 0.724 1 1.4482 | 1 1.00997 1.03 1.2"
 }
 
+test "amounts that are too large for floats to refit are measured by long division" {
+  prices = [158_396_822_573, 211_574_211_907, 63_596_937_011, 250_699_743_169, 287_089_575_847]
+  grid = table_of(5, 5, (a, b) => prices[a].mul_div([33, 197, 149, 89, 212][b], 100, :half_up))
+  _ = rules_from(grid, "A=a{each(0..5)} B=b1")
+}
+
 test "with no starting labels, or with those that it would have chosen, nothing changes" {
   (names, used) = each(("", ""), ("Place=Town Rank=A Place=Town", "Rank=A Place=Town"))
   grid = allowances(1, 13_500)
