@@ -12,10 +12,11 @@ import ./model/layout as layouts
 import ./model/limits as formula_limits
 import ./model/number as numbers
 import ./model/report
+import ./model/rewriting { is_rewritten }
 import ./model/rounding as roundings
 import ./model/rules as rule_sets
 import ./model/slip as slips
-import ./model/start as starting { find_starts, used_starts }
+import ./model/start as starting { are_valid, find_starts, is_unadjusted, used_starts }
 import ./search/remeasure { remeasured }
 import ./search/search { shortest_rules }
 
@@ -74,6 +75,30 @@ pub data Explanation { description: Description, used: List<Start> }
 // can. That only changes how the formula is written.
 pub fn explain_from(grid: Grid, starts: [Start], roundings: [Rounding] = []) -> Explanation
     fails StartError uses Log {
+  claim succeeds == are_valid(grid.layout.axes, starts)
+  claim if succeeds and result.description is :original(original) {
+    original == grid and result.used.is_empty() and explain(grid, roundings) is :original(_)
+  }
+
+  claim if succeeds and result.description is :rules(rules) {
+    rules.reproduces(grid)
+      and rules.lists_departures(grid)
+      and rules.size() < grid.size()
+      and limits_are_earned(grid, rules.formula)
+  }
+
+  claim if succeeds and result.description is :rules(rules) {
+    explain(grid, roundings) is :rules(before)
+      and is_rewritten(grid, before.formula, rules.formula)
+      and rules.has_exceptions_of(before)
+  }
+
+  claim if succeeds and result.description is :rules(rules) {
+    every start in result.used {
+      starts.has(start) and is_unadjusted(grid.layout.axes, rules.formula, start)
+    }
+  }
+
   labels = find_starts(grid.layout, starts)
   match take explain(grid, roundings) {
     :rules(found) => {

@@ -6,6 +6,7 @@ import ./grid as grids { Grid }
 import ./layout { Layout }
 import ./limits { Limit }
 import ./number { Places }
+import ./rewriting { is_rewritten }
 import ./slip { Slip, slip_between }
 
 // A cell that departs from the pattern. `expected` is what the formula would have given.
@@ -64,8 +65,14 @@ pub fn complete(grid: Grid, formula: Formula) -> Rules? {
   Rules { layout: grid.layout, places: grid.places, formula, blanks, exceptions_by_cell }
 }
 
-// The exceptions are kept, so the new formula has to give the same amounts as the old one.
-pub fn with_formula(take rules: Rules, take formula: Formula) -> Rules {
+// Writes a grid's rules with another formula that gives the same amounts.
+pub fn with_formula(grid: Grid, take rules: Rules, take formula: Formula) -> Rules {
+  proved require rules.reproduces(grid) and rules.lists_departures(grid)
+  proved require is_rewritten(grid, rules.formula, formula)
+
+  claim result.reproduces(grid) and result.lists_departures(grid)
+  claim result.formula == old formula and result.has_exceptions_of(old rules)
+
   Rules { ..rules, formula }
 }
 
@@ -150,6 +157,10 @@ pub spec fn Rules.reproduces(self, grid: Grid) -> Bool {
   @layout == grid.layout and @places == grid.places and every cell, supplied in grid.amounts {
     @amount(cell) == supplied and @blanks.has(cell) == (supplied is none)
   }
+}
+
+pub spec fn Rules.has_exceptions_of(self, other: Rules) -> Bool {
+  identical(@exceptions_by_cell, other.exceptions_by_cell)
 }
 
 // The exceptions are just the supplied amounts that the formula misses, and each shows both.

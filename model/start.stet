@@ -2,15 +2,65 @@
 import ./errors { StartError }
 import ./formula { Formula }
 import ./grid { Grid }
-import ./layout { Layout }
+import ./layout { Axis, Layout }
 
 // A starting label, by its axis's name and its own.
 pub data Start { axis: Text, label: Text }
 
+// Each start names a label of some axis, and no two name different labels of the same one.
+pub spec fn are_valid(axes: [Axis], starts: [Start]) -> Bool {
+  every start in starts {
+    has_label(axes, start.axis, start.label)
+      and every other in starts { other.axis != start.axis or other.label == start.label }
+  }
+}
+
+spec fn has_label(axes: [Axis], name: Str, label: Text) -> Bool {
+  any axis in axes { axis.name == name and axis.labels.has(label) }
+}
+
+spec fn names(starts: [Start], axis: Text, label: Text) -> Bool {
+  any start in starts { start.axis == axis and start.label == label }
+}
+
+// Each axis's index is that of a label that one of the starts names.
+pub spec fn are_named(axes: [Axis], starts: [Start], labels: [Size?]) -> Bool {
+  labels.size == axes.size and every at, axis in axes {
+    if labels[at] is some(label) {
+      label < axis.labels.size and names(starts, axis.name, axis.labels[label])
+    }
+  }
+}
+
+// The formula has no adjustment for the start's label.
+pub spec fn is_unadjusted(axes: [Axis], formula: Formula, start: Start) -> Bool {
+  any at, axis in axes {
+    axis.name == start.axis and any label, name in axis.labels {
+      name == start.label
+        and formula.adjustments.get(at) is some(numbers)
+        and numbers.get(label) is some(number)
+        and number.digits == if formula.kind == :additive { 0 } else { 10.power(number.places) }
+    }
+  }
+}
+
 // Returns the index of each axis's starting label, if it has one.
 pub fn find_starts(layout: Layout, starts: [Start]) -> List<Size?> fails StartError {
+  claim succeeds == are_valid(layout.axes, starts)
+  claim if succeeds { are_named(layout.axes, starts, result) }
+
   var labels = List<Size?>.filled(layout.axes.size, none)
-  for start in starts {
+  for done, start in starts {
+    invariant are_valid(layout.axes, starts[..done])
+      and are_named(layout.axes, starts[..done], labels)
+    invariant every earlier in starts[..done] {
+      every at, axis in layout.axes {
+        if axis.name == earlier.axis {
+          labels[at] is some(label) and axis.labels[label] == earlier.label
+        }
+      }
+    }
+
     at = layout.axes.find_where(axis => axis.name == start.axis)
       else fail StartError.unknown_axis(start.axis)
 
@@ -40,6 +90,15 @@ pub fn measured_labels(grid: Grid, formula: Formula) -> Set<(Size, Size)> {
 
 // Returns the starting labels that a formula is measured from, in the order of the axes.
 pub fn used_starts(grid: Grid, formula: Formula, labels: [Size?]) -> List<Start> {
+  claim every start in result { is_unadjusted(grid.layout.axes, formula, start) }
+  claim every start in result {
+    any at, axis in grid.layout.axes {
+      labels.get(at) is some(some(label))
+        and start.axis == axis.name
+        and axis.labels.get(label) == start.label
+    }
+  }
+
   measured = measured_labels(grid, formula)
   var used = List<Start>()
   for at, axis in grid.layout.axes {

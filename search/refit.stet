@@ -25,7 +25,10 @@ fn Terms.new(formula: Formula) -> Terms {
   var terms = Terms { numbers: [formula.base] }
   for factors in formula.adjustments {
     var known = Map<Number, Size>(), of_label = List<Size>()
-    for factor in factors { of_label.push(known.get_or_insert_by(factor, () => terms.add(factor))) }
+    for factor in factors {
+      of_label.push(known.get_or_insert_by(factor, () => terms.add(factor)))
+    }
+
     terms.of_label.push(of_label)
   }
 
@@ -56,8 +59,8 @@ fn Terms.at(self, formula: Formula, position: [Size]) -> List<Size> {
 pub type Scope =
   // Those of the axes that have a starting label.
   | named_axes
-  // Any label's that has an adjustment, and every amount has to come off the edge of its range. Ties
-  // that round both ways can hold a factor to one value, whose digits may now have no end.
+  // Any label's that has an adjustment, and every amount has to come off the edge of its range.
+  // Ties that round both ways can hold a factor to one value, whose digits may now have no end.
   | off_the_ties
 
 // How far inside its range an amount is no longer a tie, in rounding steps.
@@ -79,9 +82,11 @@ pub fn refitted(
   }
 
   kept = terms.kept(starts, scope)
-  system = system_for(grid, formula, terms, if scope == :off_the_ties { tie_clearance } else { 0.0 })
+  system =
+    system_for(grid, formula, terms, if scope == :off_the_ties { tie_clearance } else { 0.0 })
   var values = terms.numbers.map(number => number.to_float().abs().ln())
-  if scope == :off_the_ties and not meet(system, system.all_rows(), Set.of(kept.keys()), edit values) {
+  if scope == :off_the_ties
+      and not meet(system, system.all_rows(), Set.of(kept.keys()), edit values) {
     return none
   }
 

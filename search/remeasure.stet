@@ -3,7 +3,7 @@
 import ../model/formula { Formula, Kind }
 import ../model/grid { Grid }
 import ../model/number { Fraction, Number }
-import ../model/rewriting { is_rewriting }
+import ../model/rewriting { is_rewriting, is_rewritten }
 import ../model/rules { Rules, exception_size, with_formula }
 import ../model/start { measured_labels }
 import ./refit { refitted }
@@ -11,18 +11,36 @@ import ./refit { refitted }
 // `starts` has the index of each axis's starting label, if it has one. An axis that can't be
 // measured from its label is left as it is.
 pub fn remeasured(grid: Grid, take rules: Rules, starts: [Size?]) -> Rules {
+  proved require rules.reproduces(grid)
+    and rules.lists_departures(grid)
+    and rules.size() < grid.size()
+
+  claim result.reproduces(grid) and result.lists_departures(grid) and result.size() < grid.size()
+  claim is_rewritten(grid, (old rules).formula, result.formula)
+    and result.has_exceptions_of(old rules)
+
   measured = measured_labels(grid, rules.formula)
   wanted = List<Size?>.filled_by(starts.size, axis => {
     label = try starts[axis]
     number = rules.formula.adjustments[axis][label]
-    if measured.has((axis, label)) and is_movable(rules.formula.kind, number) { label } else { none }
+    if measured.has((axis, label)) and is_movable(rules.formula.kind, number) {
+      label
+    } else {
+      none
+    }
   })
 
   if wanted.all(label => label is none) { return rules }
   formula = rewritten(grid, rules, measured, wanted)
     else partly_rewritten(grid, rules, measured, wanted)
+    else return rules
 
-  with_formula(rules, formula)
+  with_formula(grid, rules, formula)
+}
+
+spec fn is_sound(grid: Grid, rules: Rules, formula: Formula) -> Bool {
+  is_rewritten(grid, rules.formula, formula)
+    and formula.size() + exception_size * rules.exception_count() < grid.size()
 }
 
 // An axis that's already measured from its label keeps its numbers, and nothing can be measured
@@ -32,8 +50,15 @@ fn is_movable(kind: Kind, adjustment: Number) -> Bool {
 }
 
 // For labels that can't all be used. It takes each in turn, if it works with those already taken.
-fn partly_rewritten(grid: Grid, rules: Rules, measured: Set<(Size, Size)>, wanted: [Size?]) -> Formula {
-  var formula = copy rules.formula, taken = List<Size?>.filled(wanted.size, none)
+fn partly_rewritten(
+  grid: Grid,
+  rules: Rules,
+  measured: Set<(Size, Size)>,
+  wanted: [Size?],
+) -> Formula? {
+  claim if result is some(found) { is_sound(grid, rules, found) }
+
+  var formula: Formula? = none, taken = List<Size?>.filled(wanted.size, none)
   for axis, label in wanted {
     taken[axis] = label
     if label is none or taken == wanted { continue }
@@ -49,6 +74,8 @@ fn partly_rewritten(grid: Grid, rules: Rules, measured: Set<(Size, Size)>, wante
 // Returns a formula that's measured from all of these labels, and keeps the rules shorter than the
 // grid.
 fn rewritten(grid: Grid, rules: Rules, measured: Set<(Size, Size)>, starts: [Size?]) -> Formula? {
+  claim if result is some(found) { is_sound(grid, rules, found) }
+
   formula = rules.formula
   direct = shifted(formula, measured, starts)
   if formula.kind == :additive { return shortest_sound(grid, rules, [direct]) }
@@ -57,11 +84,15 @@ fn rewritten(grid: Grid, rules: Rules, measured: Set<(Size, Size)>, starts: [Siz
 }
 
 fn shortest_sound(grid: Grid, rules: Rules, candidates: [Formula?]) -> Formula? {
+  claim if result is some(found) { is_sound(grid, rules, found) }
+
   max_size = grid.size() - 1 - exception_size * rules.exception_count()
   candidates
     .filter_map(candidate => candidate)
     .sorted_by(formula => (formula.size(), digit_count(formula)))
-    .first_where(formula => formula.size() <= max_size and is_rewriting(grid, rules.formula, formula))
+    .first_where(
+      formula => formula.size() <= max_size and is_rewriting(grid, rules.formula, formula)
+    )
 }
 
 // Zeros at either end aren't counted, so 24000 is shorter than 23999.
