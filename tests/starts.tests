@@ -118,6 +118,12 @@ test "a label with no amounts, or with one flat price, isn't given an adjustment
   expect measured_from(grid, starts_of("Place=Sea"), []).1 == []
 }
 
+test "a label that's wholly at a limit is used" {
+  // The cap holds enough of the other labels' amounts for a5 not to be a flat block.
+  grid = table_of(6, 6, (a, b) => min(700, [100, 230, 370, 520, 680, 1500][a] + 17 * b * b))
+  expect rules_from(grid, "A=a5").formula.limits.maximum == 700
+}
+
 test "naming a label twice is the same as naming it once" {
   grid = allowances(1, no_cap)
   expect explain_from(grid, starts_of("Rank=C Rank=C")) == explain_from(grid, starts_of("Rank=C"))
