@@ -44,7 +44,8 @@ fn main() {
     16_000, 18_000, 20_500, 26_000,
   ]
 
-  description = explain(Grid(axes, amounts, places: 2), [Rounding { step: 50 }])
+  grid = Grid(axes, amounts, places: 2)
+  description = explain(grid, [Rounding { step: 50 }])
   Console.print("{description}")
 
   if description is :rules(rules) {
@@ -55,12 +56,30 @@ fn main() {
 }
 ```
 
+To choose the labels that the adjustments are measured from, import `Start` and `explain_from`, and name a starting label for any of the axes.
+
+```stet
+starts = [Start { axis: "Grade", label: "Senior" }, Start { axis: "City", label: "Bristol" }]
+explanation = explain_from(grid, starts, [Rounding { step: 50 }])
+Console.print("{explanation.description}")
+for start in starts {
+  if not explanation.used.has(start) { Console.print("Couldn't start from {start.label}") }
+}
+```
+
+The base is then the formula's amount for Senior in Bristol, even though that cell is blank:
+
+    Base: 157.00
+    Grade: Junior -37.00, Lead +23.00
+    City: Leeds -20.00, Oxford +25.00, London +80.00
+
 | Call | What it does |
 |-|-|
 | `Grid(axes, amounts, places)` | Makes a grid with any number of axes. The last one changes fastest. `places` is for printing. |
 | `Grid.from_rows(axis_names, rows, places)` | Makes one from `Row { labels, amount }`s in any order. A cell with no row is blank. It refuses labels that make more than `max_cells` cells, which is ten million unless you pass another. |
 | `Rounding { step, mode, ending }` | A rounding that may have been used. In cents, `{ step: 5 }` is to the nearest five, and `{ step: 100, mode: :ceiling, ending: 99 }` is up to the next x.99. |
 | `explain(grid, roundings)` | Returns `:rules(rules)`, or `:original(grid)` if nothing shorter was found. It tries adding and multiplying, with each rounding and with plain rounding to the smallest unit. Either result prints as text, and has `to_grid()`. |
+| `explain_from(grid, starts, roundings)` | The same, measured from each `Start { axis, label }`. It returns the `description`, and the starts that were `used`, in the order of the axes. |
 | `rules.formula` | The `kind`, `base`, `adjustments` (by axis and label), `blocks` and `rounding`. A block either adjusts its cells again or gives them a flat amount. |
 | `rules.formula.fee`, `rules.formula.limits` | The fee, which is 0 if there's none, and the `minimum` and `maximum`, each of which may be none. |
 | `rules.exceptions()` | Each has its `labels`, its `amount`, what was `expected`, and a `slip()` if it looks like a typing mistake. Outside the flat blocks, `beyond` is `:minimum` or `:maximum` if the amount is beyond that limit. |
@@ -70,7 +89,7 @@ fn main() {
 | `rules.blank_blocks()` | The blank cells, gathered into blocks. |
 | `rules.size()`, `grid.size()` | How many entries each takes to write. NOTES.md says how they're counted. |
 
-Making a grid fails with a `GridError` if names repeat, counts don't match or rows disagree.
+Making a grid fails with a `GridError` if names repeat, counts don't match or rows disagree. `explain_from` fails with a `StartError` for an unknown axis, an unknown label or two different labels for one axis, and it says which name is wrong.
 
 ## What to expect
 - The search is a heuristic, so shorter rules may exist. That's likeliest on a small grid with several overlapping blocks.
@@ -98,6 +117,15 @@ Making a grid fails with a `GridError` if names repeat, counts don't match or ro
 - In a very sparse list, a fee that's several times the rest of the amount may be missed. In a grid of more than 500 amounts, so may a limit that only holds labels in which nearly every amount is at it.
 - A large grid with none of the three takes about as long as it did before they were looked for. One that has them is searched several times, and the search without its fee is the slow one. 60,000 amounts took from 1 to 60 seconds. A million with a cap took 76 seconds, and a million with all three hadn't finished after 7 minutes.
 
+### Starting labels
+- The search runs as usual, and its formula is then written another way. A sum's numbers are just moved. A product's are divided, and then shortened in ways that change no amount, so 1/3 may appear as 0.3335, and its base may be a little off the old numbers' product.
+- What a limit saves doesn't change either. The grid doesn't quite settle that, so keeping it can cost a factor a digit or two. But inside a flat block, `before_limits` may change.
+- A label isn't used if it has no amounts outside the flat blocks, if its factor is 0, or if the rules would no longer be shorter than the grid. That last can happen when most of its axis had no adjustment, since each of those labels then needs one.
+- In a product, ties that round both ways can also rule a label out. With ties to even, that was about one label in 40 on small planted grids, and it's commoner on large ones. From about 11 digits, so can any tie: up to one label in eight.
+- The other axes keep their numbers, unless a product's only make room for your label by moving a little. That's seen with ties to even, where 1.01 may become 1.00997.
+- If all of a starting label's amounts are at a limit, its adjustment was a guess. So are the base and its axis's adjustments, though their ratios to each other, or their differences in a sum, are not.
+- On a million amounts, starting labels added 2 to 23 seconds to the search.
+
 ## What's proved
 These hold for every call that returns, whatever the search proposes:
 - **Your amounts come back.** Working the result out again gives the grid that you supplied, with every amount exact and the same cells blank. If you started from rows, looking up a row's labels gives that row's amount, and any other labels give nothing.
@@ -110,8 +138,11 @@ These hold for every call that returns, whatever the search proposes:
 - **A cell is an exception exactly when the formula misses its amount.** The exception has the cell's labels, that amount and the formula's, and `exceptions()` lists it.
 - **The blank blocks have exactly the blank cells,** on a grid of any shape.
 - **You get rules only if their `size()` is less than the grid's.** Otherwise you get the grid unchanged.
+- **Starting labels only change how the formula is written.** `explain_from` gives rules exactly when `explain` does, with the same exceptions, expected amounts, kind, blocks, fee, rounding and limits, and the same `before_limits` outside the flat blocks. Your amounts still come back, each limit still holds three, and the rules are still shorter than the grid. The new numbers are checked for this on every call, and if they fail, the label isn't used.
+- **A label that's said to be used is one that you named, and has no adjustment.** That's read off the final formula on every call.
+- **`explain_from` fails exactly when a name is unknown or an axis has two different labels,** even if the grid would have come back.
 
-The proofs stop at the values that you're given, and say nothing about the printed text. They don't say that rules are ever found, that an expected amount is a sensible one, or that a call doesn't panic. They rely on the claims of Stet's own libraries, such as its big integers. The laws that span several calls are in proved.stet.
+The proofs stop at the values that you're given, and say nothing about the printed text. They don't say that rules are ever found, that a starting label is ever used, that an expected amount is a sensible one, or that a call doesn't panic. They rely on the claims of Stet's own libraries, such as its big integers. The laws that span several calls are in proved.stet.
 
 ## What's only tested
 - That the printed rules give the grid back. A separate reader works every cell out from the text alone, for found and generated formulas, every rounding mode, fees, limits, overlapping blocks and awkward names. No space, control character or mark of direction can hide at the edge of a name, or disturb its line.
@@ -120,11 +151,12 @@ The proofs stop at the values that you're given, and say nothing about the print
 - That a fee and limits are found, for both signs, among edits, blanks, blocks and unrounded labels. That a fee saves five entries, and that a plain formula with a few edits gets neither.
 - That a label that was left unrounded is shown its own amounts, to within two rounding steps. That's on drawn grids of both kinds, with a typo, with such labels crossing, among free labels and refunds, and where equal amounts could pass for a flat block.
 - That the rounding is one that you offered, or the plain one, and that a label with no amounts has no adjustment.
+- That starting labels are used where they can be, with short numbers, that a label with no amounts isn't, and that the other axes are measured as before.
 - That a short list among millions of blanks is explained in seconds.
 - That nothing panics, on generated and extreme grids.
-- Which `GridError` you get, the order of the exceptions, the hints, and the text of a grid that comes back.
+- Which `GridError` or `StartError` you get, the order of the exceptions, the hints, and the text of a grid that comes back.
 
 ## What's checked at run time
 Making `Limits` whose minimum isn't less than the maximum panics, and so does making a sum with a fee. A call panics if you pass it a cell's number that's outside the grid, or if `Formula.amount` needs an adjustment that the formula doesn't have. A `Block` that you make yourself isn't checked against a layout: one with too many axes panics, and one with a label that's out of range gives the wrong cells.
 
-The types are in model/, with their lemmas in model/lemmas/, and the search is in search/, starting from search.stet.
+The types are in model/, with their lemmas in model/lemmas/, and the search is in search/, starting from search.stet. Starting labels are applied in search/remeasure.stet.
