@@ -133,12 +133,14 @@ These hold for every call that returns, whatever the search proposes:
 - **Cells match their labels.** They're numbered with the last axis changing fastest, and `layout.find` gives the one cell that has some labels, or none if there isn't one.
 - **The formula is its numbers.** A cell's amount is that of the last flat block over it. If there's none, it's the exact sum or product of the base, its labels' adjustments and its blocks' adjustments, plus the fee, rounded once and then brought within the limits.
 - **The limits are kept.** Outside the flat blocks, the formula never gives an amount beyond a limit. An amount of yours that's beyond one there is an exception, `beyond` names that limit, and no other exception has it.
-- **Each limit holds at least three of your amounts,** not counting those of a label whose amounts are all the same. `held_by` names a limit exactly when it holds the cell's amount, and `before_limits` gives the rounded amount for each cell that isn't blank, if that fits in an Int.
+- **Each limit holds at least three of your amounts,** not counting those of a label whose amounts are all the same. That's checked on every call, and a formula that fails is dropped. It doesn't show that your grid was really made with that limit.
+- **You're told what the limits changed.** `held_by` names a limit exactly when it holds the cell's amount. `before_limits` gives the rounded amount for each cell that isn't blank, if that fits in an Int.
 - **Each rounding mode picks the right amount,** with the step and ending in `rules.formula.rounding`, at ties and below zero too.
 - **A cell is an exception exactly when the formula misses its amount.** The exception has the cell's labels, that amount and the formula's, and `exceptions()` lists it.
 - **The blank blocks have exactly the blank cells,** on a grid of any shape.
 - **You get rules only if their `size()` is less than the grid's.** Otherwise you get the grid unchanged.
-- **Starting labels only change how the formula is written.** `explain_from` gives rules exactly when `explain` does, with the same exceptions, expected amounts, kind, blocks, fee, rounding and limits, and the same `before_limits` outside the flat blocks. Your amounts still come back, each limit still holds three, and the rules are still shorter than the grid. The new numbers are checked for this on every call, and if they fail, the label isn't used.
+- **Starting labels only change how the formula is written, for the cells that have amounts.** `explain_from` gives rules exactly when `explain` does, and only the base and the labels' adjustments can differ. The exceptions and what they expect stay the same, and so does `before_limits` outside the flat blocks. The rules above still hold. The new numbers are checked for this on every call, and if they fail, the label isn't used.
+  - Blank cells stay blank, but what the formula would give for one isn't covered. In a product it can move by a rounding step or more, and so can the base if you start from a blank cell.
 - **A label that's said to be used is one that you named, and has no adjustment.** That's read off the final formula on every call.
 - **`explain_from` fails exactly when a name is unknown or an axis has two different labels,** even if the grid would have come back.
 
