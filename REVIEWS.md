@@ -55,3 +55,59 @@ Below, the axes are A, B and C, their labels are a0, a1 and so on, and amounts h
 
 ### What's called proved
 I read each of README.md's sentences against its claims, and corrected two things. What's proved of starting labels leaves out the blank cells, where the formula can change. And that a limit holds three amounts is checked on every call.
+
+## 2027-01-09, second review, at d87f534
+I looked where the review above didn't, with about 40,000 grids from known formulas, named as above. I found four more bugs. Nothing panicked, and every result gave its grid back exactly. I didn't check what's called proved, since the issue left that out.
+
+The bugs came from trying small supplements, free labels as starting labels, refunds among blanks, and several roundings on offer. These gave little or nothing: triangular, banded and nested grids of positive amounts, long lists of two or three columns, up to 17 axes of two labels, compound rises, instalments, sums that cross zero, stand-ins such as 0, -1 or a barcode, and the time to print many blanks.
+
+### Bugs, worst first
+**1. A supplement of a few rounding steps or less can be missed, and correct amounts are blamed.** Offer `Rounding { step: 100 }`. The grid is 20.00 × A (1, 1.2, 1.4, 1.6, 1.9, 2, 2.1, 2.4, 2.7, 2.8) × B (1, 1.4, 1.9, 2.1, 2.2, 2.3, 2.5, 2.6, 2.9, 3.3), with ×1.02 where a6 to a9 meet b6 to b9, and no edits.
+
+    20  28   38   42   44   46   50   52   58   66
+    24  34   46   50   53   55   60   62   70   79
+    28  39   53   59   62   64   70   73   81   92
+    32  45   61   67   70   74   80   83   93  106
+    38  53   72   80   84   87   95   99  110  125
+    40  56   76   84   88   92  100  104  116  132
+    42  59   80   88   92   97  107  111  124  141
+    48  67   91  101  106  110  122  127  142  162
+    54  76  103  113  119  124  138  143  160  182
+    56  78  106  118  123  129  143  149  166  188
+
+- Right: that formula and block, in 29 entries with no exception (rule 6). The block adds about 2.00 to 4.00 to each of 16 cells, and it's neither thin nor overlapped. With ×1.05, the program finds it.
+- Got: 42 entries, with two made-up blocks, such as "Where A is a7 or a8 or a9, and B is b1 or b2 or b4 or b5: ×0.984". Four correct amounts outside the real block are exceptions, such as "a5 / b3 is 84.00, but the formula gives 83.00".
+- Correct amounts were blamed in 57 of 100 such grids. So they were in 91 of 100 sums of 30 × 30 that were rounded to 1.00 and had +1.00 on a 10 × 10 corner, and in 20 of 24 products of 100 × 100 with a block of ×1.01.
+
+**2. A free label gets a tiny factor and not 0, so starting from it gives nonsense.** No rounding is offered. The grid is 10.00 × A (1, 1.5, 2.2, 3.4) × B (0, 1, 1.6, 2.5), as when collection is free.
+
+    0  10  16.00  25.00
+    0  15  24.00  37.50
+    0  22  35.20  55.00
+    0  34  54.40  85.00
+
+- Right: "b0 ×0", the shortest number that fits. Starting from b0, that label isn't used, since README.md and NOTES.md both say so of a factor of 0, and nothing can be measured from it.
+- Got: "b0 ×0.000005". Starting from b0, it's said to be used, and the rules have "Base: 0.00005" and "B: b1 ×200000, b2 ×320000, b3 ×500000".
+- A free label got such a factor in 974 of 1,000 small products rounded to the cent, and was used as a start in 183 of 200. Rounding to 0.05 or 0.10 does it too.
+
+**3. With refund labels and blanks, correct amounts are said to have the wrong sign.** No rounding is offered. The grid is 10.00 × A (1, 1.6, 2.5, 2.7, 3.2, 3.3) × B (1, 1.1, 1.8, 2.3, -2.5, -2.7, 3.1, 3.2), with no edits. A dot is a blank.
+
+    10.00  11.00  18.00      .       .       .       .       .
+        .  17.60  28.80  36.80       .       .       .       .
+        .      .  45.00  57.50  -62.50       .       .       .
+        .      .      .  62.10  -67.50  -72.90       .       .
+        .      .      .      .  -80.00  -86.40   99.20       .
+        .      .      .      .       .  -89.10  102.30  105.60
+
+- Right: 13 entries and no exception (rule 6). All of b4 and b5 is negative, and nothing else is. The program finds the formula without the blanks, or without the minus signs. README.md only warns of refunds in a block.
+- Got: 17 entries, with negative factors for a3 to a5, b6 and b7, and positive ones for b4 and b5. The correct a2 / b4 and a3 / b3 are exceptions, with "perhaps the wrong sign".
+- With about 3 labels in 10 negative, 323 of 1,000 grids of this shape went wrong, and 83 of those came back with no rules. So did 31 of 1,000 grids of 10 × 10 with half of their cells blank at random, 20 of them with no rules. I never saw it with just one negative label on an axis and none on the other.
+
+**4. Offering to round up or down as well turns seconds into minutes.** The grid is 100 × 100 × 100, with a base of 50.00 and no edits, rounded to the nearest 1.00. On each axis, label 0 has the factor 1, and label i has (50 + m × i mod 251) / 100, where m is 37 for A, 101 for B and 59 for C. Offer the step 100 with `:half_up`, `:floor` and `:ceiling`, as anyone would who knows the step but not the mode.
+- Right: README.md's 2 to 25 seconds, or at worst three times the 10 that it takes with `:half_up` alone.
+- Got: the same 298 entries, after 147 seconds. 300 × 300 took 25 seconds against 0.7, and 60 × 60 took 2 against 0.15. No ties to even are involved, so it isn't bug 4 above.
+
+### For the owner to decide
+- **Should two overlapping blocks be found on a large grid?** README.md says that shorter rules are likeliest on a small grid with several. But take 20 + 3i + 7j for ai and bj, on 100 × 100, with +5.00 where a0 to a9 meet b0 to b9, and +8.00 where a1 to a10 meet b1 to b10. It gets one block of +13.00 and 38 correct amounts as exceptions, in 295 entries against 243. On grids of 64 to 196 amounts, two blocks at least three labels wide got correct amounts blamed in 50 of 600, and in 270 of 600 when both added the same amount.
+- **Should a list that was rounded twice be recognized?** That's what adding tax to a price list does, and nothing warns of it. Take bug 4's factors and base, round to the cent, multiply by 1.2 and round again. 60 × 60 gets 31 exceptions and five made-up blocks, and 100 × 100 × 100 gets 283,235 exceptions. Each is a cent off.
+- **Should a typo that looks rounded outvote the rest of an unrounded label?** README.md says that it does. Take 10.00 × A (1, 1.37, 1.83, 2.41, 3.07) × B (1, 1.21, 1.63, 2.17, 2.89), to the nearest 1.00, but with a2 left in cents, and its 18.30 typed as 183.00. The typo isn't listed, and a2's four good amounts are, as in "22.14, but the formula gives 220.00". Someone who follows the list would raise four prices tenfold.
