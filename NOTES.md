@@ -1,8 +1,7 @@
 # Notes
 
 ## Open questions
-- If all of a starting label's amounts are at a limit, the grid can't settle its adjustment. The label is still used, so the base and the rest of its axis are measured from a guess. Should it count as one that can't be measured from?
-- A starting label can make the rules longer. If they'd no longer be shorter than the grid, the label isn't used, since rule 4 forbids those rules and rule 10 forbids giving the grid back. Is that what you want?
+None.
 
 ## Rules that must always hold
 1. The rules give back every amount that I supplied, exactly.
@@ -40,6 +39,7 @@
 - Adjustments are measured from one label of each axis, which has none of its own. Where that would lose cells to ties that round both ways, the base is 1 and the longest axis has the prices.
 - I may name a starting label for any axis, in a sum or a product. Its axis is then measured from it, with short numbers, and the base changes to match. If every axis has one, the base is the formula's amount for that cell before any block, fee, rounding or limit, even if the cell is blank or an exception.
 - A starting label isn't used if it has no amounts outside the flat blocks, if its factor is 0, if no decimals that are measured from it give the same amounts, or if the rules would no longer be shorter than the grid. Its axis is then measured as if I hadn't named it. If my labels can't all be used together, those of earlier axes come first. None is used when the grid comes back.
+- A starting label is used even if all of its amounts are at a limit, though the base and the rest of its axis are then measured from a guess.
 - An axis that I don't name, or that's already measured from my label, keeps its numbers. Only if my labels can't be used otherwise, as with ties that round both ways, may its factors move a little. The label that it's measured from never changes.
 - Starting labels don't change what a cell came to before the limits, outside the flat blocks. Labels of one axis that shared an adjustment still share one.
 - An unknown axis, an unknown label or two different starting labels for one axis is an error that names it, even if the grid would have come back. Naming a label twice is the same as naming it once.

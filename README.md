@@ -93,21 +93,24 @@ Making a grid fails with a `GridError` if names repeat, counts don't match or ro
 
 ## What to expect
 - The search is a heuristic, so shorter rules may exist. That's likeliest on a small grid with several overlapping blocks.
+- Blocks that overlap can get correct amounts blamed, even on a large grid.
+- A list that was rounded twice, as when tax is added to rounded prices, gets many exceptions of one step.
 - A real rule for just a few cells, or for a few scattered along one row, looks like hand edits. Its cells may be listed as exceptions.
 - A thin block, such as one that's only a label or two wide, may be listed as exceptions. And a block can't change the sign, so a block of refunds in a list of prices comes out as exceptions, mostly with the hint "the wrong sign".
 - An ending isn't mirrored below zero, so with the ending 99, -9.01 fits and -9.99 is an exception. For a list of debts such as -9.99, offer `Rounding { step: 100, mode: :floor, ending: 1 }`, which rounds down to 0.01 more than a multiple of 1.00.
 - A label whose amounts are all exceptions, such as a product that nobody rounded, gets its adjustment from the middle of what those amounts suggest. One typo among three or more doesn't drag the others along, and they're usually expected to within two rounding steps. If they follow no pattern, that's only a guess.
-- But if any of a label's amounts looks rounded, the adjustment explains that one, even if it's a typo, and the rest are expected to match it. With three or more axes, unrounded labels can also be misplaced if their only good cells tie three of them together in a chain.
+- But if any of a label's amounts looks rounded, the adjustment explains that one, even if it's a typo, and the rest are expected to match it. So when most of a label's amounts are exceptions, the one that isn't may be the typo. Check it before you change the others. With three or more axes, unrounded labels can also be misplaced if their only good cells tie three of them together in a chain.
 - It explains as many cells as it can. So an edit of a single rounding step usually goes unnoticed, since slightly different numbers would give it too. A label with only one or two amounts outside flat blocks can't show which is wrong.
 - In a table that just adds whole units, even a typo of one unit is exposed, if such typos are rare. If your sums really were rounded to the unit, offer `Rounding {}`, or a small table may get an exception that's only rounding.
 - In a product that rounds ties to even, about one small grid in 60 gets a false exception.
 - The search uses floats. From about 11 digits, a multiplicative grid gets false exceptions, and from about 14 no pattern is found in it. An additive one works up to about 15. The result is still exact.
-- A few thousand cells take a fraction of a second. A million took 2 to 25 seconds on one core, and over a minute when ten thousand of them were off by a single step.
+- A few thousand cells take a fraction of a second. A million took 2 to 25 seconds on one core, and over a minute when ten thousand of them were off by a single step. A million can take minutes with ties to even, or when rounding up and down are offered beside the right rounding.
 - Blanks cost little time: 300 amounts among ten million cells took 3 seconds, and 20,000 among four million took 1 second, or 12 with a tenth of the labels unrounded. But the text lists every blank block, and for 20,000 amounts scattered over nine million cells, it came to 77 MB.
 
 ### Fees and limits
 - A limit is shown only if it holds at least three amounts, and a fee only if it saves at least five entries. Otherwise the amounts that it changed are exceptions or flat blocks. NOTES.md has the exact rules.
 - If all of a label's amounts are at a limit, the grid can't settle its adjustment. The one that's shown just keeps them there, so `before_limits` is only a guess for those cells. If just one of its amounts is away from the limit, that one sets the adjustment, and a typo in it can go unnoticed. For the same reason, a product with one flat price, the lowest or highest in the grid, can pass for a limit if a typo is in just the right cell and looks rounded.
+- A real cap that holds a whole label can get correct amounts blamed, even on a large grid. That label's amounts don't count toward the three, so it may become a flat block, and the other capped amounts exceptions.
 - A false limit can appear in two more ways, both where many labels have equal adjustments, so that many amounts are equal too:
   - If a label was also left unrounded, about 3 grids in 1,000 get one. In those that were looked at, the wrong rounding had been chosen as well.
   - If there's also a flat block and another block, about 4 grids in 500 get one, since it makes the rules shorter. It may be a worse explanation than the blocks.
@@ -121,9 +124,10 @@ Making a grid fails with a `GridError` if names repeat, counts don't match or ro
 - The search runs as usual, and its formula is then written another way. A sum's numbers are just moved. A product's are divided, and then shortened in ways that change no amount, so 1/3 may appear as 0.3335, and its base may be a little off the old numbers' product.
 - What a limit saves doesn't change either. The grid doesn't quite settle that, so keeping it can cost a factor a digit or two. But inside a flat block, `before_limits` may change.
 - A label isn't used if it has no amounts outside the flat blocks, if its factor is 0, or if the rules would no longer be shorter than the grid. That last can happen when most of its axis had no adjustment, since each of those labels then needs one.
-- In a product, ties that round both ways can also rule a label out. With ties to even, that was about one label in 40 on small planted grids, and it's commoner on large ones. From about 11 digits, so can any tie: up to one label in eight.
+- In a product, ties that round both ways can also rule a label out. With ties to even, that was about one label in 40 on small planted grids, and it's commoner on large ones. So can a refund label, since its amounts round the other way in size. From about 11 digits, so can any tie: up to one label in eight.
 - The other axes keep their numbers, unless a product's only make room for your label by moving a little. That's seen with ties to even, where 1.01 may become 1.00997.
 - If all of a starting label's amounts are at a limit, its adjustment was a guess. So are the base and its axis's adjustments, though their ratios to each other, or their differences in a sum, are not.
+- The base is a guess too when no amounts link the starting labels, as when the grid is two separate lists.
 - On a million amounts, starting labels added 2 to 23 seconds to the search.
 
 ## What's proved
