@@ -1,4 +1,4 @@
-import gridformula { Axis, Description, Grid, Rounding, Rules, explain }
+import gridformula { Axis, Description, Formula, Grid, Kind, Number, Rounding, Rules, explain }
 import ./reader { Exact, Reading }
 
 // Makes a grid whose axes are A, B, …, with the labels a0, a1, ….
@@ -14,6 +14,30 @@ pub fn grid_of(sizes: [Size], amounts: [Int?]) -> Grid {
 // Makes a grid with two axes.
 pub fn table_of(down: Size, across: Size, amount_at: fn(Size, Size) -> Int?) -> Grid {
   grid_of([down, across], List.filled_by(down * across, at => amount_at(at / across, at % across)))
+}
+
+// Reads a formula's base and adjustments, as `numbers_of` prints them.
+pub fn formula_of(kind: Kind, numbers: Str, rounding: Rounding = Rounding {}) -> Formula {
+  lists = numbers.split('|').map(list => list.words().map(word => {
+    digits = word.replace(".", "").to_int() else panic("{word} isn't a number")
+    Number { digits, places: word.cut('.').1?.size else 0 }
+  }))
+
+  Formula { kind, base: lists[0][0], adjustments: copy lists[1..], rounding }
+}
+
+// Makes a formula's grid, with two places. `finish` is given each cell's position and its amount.
+pub fn worked_out(formula: Formula, finish: fn([Size], Int) -> Int?) -> Grid {
+  sizes = formula.adjustments.map(numbers => Size(numbers.size))
+  var cell_count = 1
+  for size in sizes { cell_count *= size }
+  layout = grid_of(sizes, List.filled(cell_count, none)).layout
+  amounts = List<Int?>.filled_by(cell_count, cell => {
+    position = layout.position(cell)
+    finish(position, formula.amount(position) else panic("the amounts are small"))
+  })
+
+  Grid(layout.axes, amounts, places: 2)
 }
 
 pub fn rules_for(grid: Grid, roundings: [Rounding] = []) -> Rules {

@@ -1,6 +1,6 @@
 // Tariffs of the kinds that people really have, with a fee, a minimum charge or a cap.
-import gridformula { Axis, Description, Grid, Limit, Limits, Rounding, Rules }
-import ./helpers { rules_for }
+import gridformula { Axis, Block, BlockRule, Description, Grid, Limit, Limits, Rounding, Rules }
+import ./helpers { formula_of, numbers_of, rules_for, worked_out }
 
 const to_five = Rounding { step: 5 }
 
@@ -189,4 +189,16 @@ test "a typo that equals the minimum doesn't bend its labels" {
   grid =
     freight(0, [Typed { cell: "3kg / Z4 / Exp", amount: 500 }], (_, amount) => max(amount, 500))
   expect exceptions_of(rules_for(grid, [to_five])) == [("3kg / Z4 / Exp", 790)]
+}
+
+test "a free block with a typo stays a free block, though a minimum would be shorter" {
+  numbers = "2000 | 0 1800 2700 2900 4000 4900 | 0 900 1600 2500 3100 4300 4700 5700 5900"
+  var formula = formula_of(:additive, numbers)
+  block = Block { choices: [:only([2, 5]), :only([1, 2, 3, 4, 6, 7])] }
+  formula.blocks.push(BlockRule { block, effect: :flat(0) })
+
+  rules = rules_for(worked_out(formula, (at, amount) => if at == [5, 7] { 1000 } else { amount }))
+  expect rules.size() == 26 and numbers_of(rules) == numbers
+  expect rules.formula.blocks == formula.blocks and rules.formula.limits == Limits {}
+  expect exceptions_of(rules) == [("a5 / b7", 0)]
 }
