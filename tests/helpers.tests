@@ -1,4 +1,5 @@
 import gridformula { Axis, Description, Formula, Grid, Kind, Number, Rounding, Rules, explain }
+import random { Rng }
 import ./reader { Exact, Reading }
 
 // Makes a grid whose axes are A, B, …, with the labels a0, a1, ….
@@ -24,6 +25,23 @@ pub fn formula_of(kind: Kind, numbers: Str, rounding: Rounding = Rounding {}) ->
   }))
 
   Formula { kind, base: lists[0][0], adjustments: copy lists[1..], rounding }
+}
+
+// Draws a formula like a real price list's. Each axis rises from a label with no adjustment, by
+// factors of one place up to 5, or by amounts up to 100.00. It has up to 40 labels.
+pub fn drawn_formula(kind: Kind, sizes: [Size], base: Int, rounding: Rounding, edit rng: Rng) -> Formula {
+  adjustments = sizes.map(size => {
+    [kind.neutral()] + rng.sample(List.filled_by(40, at => at), size - 1).sorted().map(at => match kind {
+      :additive => Number { digits: 250 * at + rng.between(1, 250) }
+      :multiplicative => Number { digits: 11 + at, places: 1 }
+    })
+  })
+
+  Formula { kind, base: Number { digits: base }, adjustments, rounding }
+}
+
+pub fn drawn_labels(label_count: Size, width: Size, edit rng: Rng) -> List<Size> {
+  rng.sample(List<Size>.filled_by(label_count, label => label), width).sorted()
 }
 
 // Makes a formula's grid, with two places. `finish` is given each cell's position and its amount.

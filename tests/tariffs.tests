@@ -1,6 +1,9 @@
 // Tariffs of the kinds that people really have, with a fee, a minimum charge or a cap.
-import gridformula { Axis, Block, BlockRule, Description, Grid, Limit, Limits, Rounding, Rules }
-import ./helpers { formula_of, numbers_of, rules_for, worked_out }
+import gridformula {
+  Axis, Block, BlockRule, Description, Grid, Kind, Limit, Limits, Rounding, Rules,
+}
+import random
+import ./helpers { drawn_formula, drawn_labels, formula_of, numbers_of, rules_for, worked_out }
 
 const to_five = Rounding { step: 5 }
 
@@ -201,4 +204,39 @@ test "a free block with a typo stays a free block, though a minimum would be sho
   expect rules.size() == 26 and numbers_of(rules) == numbers
   expect rules.formula.blocks == formula.blocks and rules.formula.limits == Limits {}
   expect exceptions_of(rules) == [("a5 / b7", 0)]
+}
+
+// A limit is cheapest to make up where the block has most of its labels' cells, and where the typo
+// is in the cell that would pass the limit first.
+test "a flat block beyond every other amount isn't a limit, and a typo in it is exposed" {
+  var rng = random.new(each(0..6))
+  (kind, is_free, has_typo) = (each(Kind.all), each(true, false), each(true, false))
+  var formula = drawn_formula(kind, [6, 9], 2000, Rounding {}, edit rng)
+  (down, across) = (drawn_labels(6, 2, edit rng), drawn_labels(9, 6, edit rng))
+  (flat, typed, corner) = if is_free {
+    (0, 100, [down[1], across[5]])
+  } else {
+    (90_000, 89_900, [down[0], across[0]])
+  }
+
+  block = Block { choices: [:only(down), :only(across)] }
+  formula.blocks.push(BlockRule { block, effect: :flat(flat) })
+
+  grid = worked_out(formula, (at, amount) => if has_typo and at == corner { typed } else { amount })
+  rules = rules_for(grid)
+  expect rules.formula.blocks == formula.blocks and rules.formula.limits == Limits {}
+  expect rules.exceptions().map(it => (it.amount, it.expected))
+    == if has_typo { [(typed, flat)] } else { [] }
+}
+
+test "a free block isn't a minimum beside a real cap" {
+  var formula =
+    formula_of(:additive, "1600 | 0 3800 4200 4700 5700 | 0 1700 3200 3500 4000 4200 4400 5300")
+  block = Block { choices: [:only([1, 2]), :only([0, 3, 4, 5, 6])] }
+  formula.blocks.push(BlockRule { block, effect: :flat(0) })
+  formula.limits = Limits { maximum: 10_699 }
+
+  rules = rules_for(worked_out(formula, (at, amount) => if at == [2, 6] { 100 } else { amount }))
+  expect rules.formula.blocks == formula.blocks and rules.formula.limits == formula.limits
+  expect exceptions_of(rules) == [("a2 / b6", 0)]
 }
