@@ -25,6 +25,7 @@ None.
 - A limit *holds* an amount that equals it, outside the flat blocks, where the rounding gave something beyond it. If all of a label's amounts are the same, they don't count toward the three that it has to hold.
 - A limit also has to make the rules shorter. If what it holds would have been just one or two different amounts, or if a formula without it explains all of those, it has to save three entries.
 - A limit also isn't shown if it only holds a flat price that has a typo, or only equal amounts in a label that's mostly exceptions. Nor is it if it only changes amounts by less than an offered rounding's step, in a formula with a finer rounding.
+- Nor is a limit shown if one flat block gives all that it holds, and the limit leaves at least three entries more of other blocks and exceptions than that block does. The flat block and any typo in it are shown instead, even though they're longer.
 - Of fees that explain as many cells, the roundest is shown.
 - Amounts at a limit don't bend their labels' adjustments. If all of a label's amounts are at a limit, any adjustment that keeps them there will do.
 - An amount beyond a limit is an exception, and doesn't move the limit. Outside the flat blocks, it's marked as below the minimum or above the maximum.

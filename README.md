@@ -111,9 +111,10 @@ Making a grid fails with a `GridError` if names repeat, counts don't match or ro
 - A limit is shown only if it holds at least three amounts, and a fee only if it saves at least five entries. Otherwise the amounts that it changed are exceptions or flat blocks. NOTES.md has the exact rules.
 - If all of a label's amounts are at a limit, the grid can't settle its adjustment. The one that's shown just keeps them there, so `before_limits` is only a guess for those cells. If just one of its amounts is away from the limit, that one sets the adjustment, and a typo in it can go unnoticed. For the same reason, a product with one flat price, the lowest or highest in the grid, can pass for a limit if a typo is in just the right cell and looks rounded.
 - A real cap that holds a whole label can get correct amounts blamed, even on a large grid. That label's amounts don't count toward the three, so it may become a flat block, and the other capped amounts exceptions.
+- A flat block that's below or above every other amount isn't taken for a limit, even where that would be shorter. But with blanks or a real limit as well, about one small grid in 1,000 still gets a false one.
 - A false limit can appear in two more ways, both where many labels have equal adjustments, so that many amounts are equal too:
   - If a label was also left unrounded, about 3 grids in 1,000 get one. In those that were looked at, the wrong rounding had been chosen as well.
-  - If there's also a flat block and another block, about 4 grids in 500 get one, since it makes the rules shorter. It may be a worse explanation than the blocks.
+  - If there's also a flat block and another block, up to 4 grids in 500 get one, since it makes the rules shorter. It may be a worse explanation than the blocks.
 - The grid only fixes a fee to within a range, and you get the roundest one that fits. With coarse rounding, 4.50 may be shown as 5.00, with factors that make up for it.
 - A fee that's less than about a fifth of a rounding step may be missed, and then some good amounts are a step off.
 - On a grid of a few dozen amounts, the search can miss a fee or a limit that comes with a block, or limits that hold most of the amounts. It may then blame good amounts, or bring the grid back. Of planted grids of 30 to 240 amounts, it missed by five entries or more in none of 300 with a fee, 1 with limits, 1 with both, 5 with a fee and a block, 5 with limits and a block, and 10 with a fee, limits and a flat block.
@@ -154,7 +155,7 @@ The proofs stop at the values that you're given, and say nothing about the print
 - That the printed rules give the grid back. A separate reader works every cell out from the text alone, for found and generated formulas, every rounding mode, fees, limits, overlapping blocks and awkward names. No space, control character or mark of direction can hide at the edge of a name, or disturb its line.
 - That sizes are counted as NOTES.md says, against the entries in the printed text.
 - That the search is good. On grids made from known formulas, its rules are as short as those. Its exceptions are just the planted edits, for both kinds of formula, among blanks, and among blocks that are at least three labels wide. With thinner blocks, the test is only that no edit is hidden, and with a flat block over most of the grid, only that the rules are as short. Most of these use fixed seeds, and the search does worse on a few others.
-- That a fee and limits are found, for both signs, among edits, blanks, blocks and unrounded labels. That a fee saves five entries, and that a plain formula with a few edits gets neither.
+- That a fee and limits are found, for both signs, among edits, blanks, blocks and unrounded labels. That a fee saves five entries, and that a plain formula with a few edits gets neither. That a flat block isn't taken for a limit, and a typo in it is exposed.
 - That a label that was left unrounded is shown its own amounts, to within two rounding steps. That's on drawn grids of both kinds, with a typo, with such labels crossing, among free labels and refunds, and where equal amounts could pass for a flat block.
 - That the rounding is one that you offered, or the plain one, and that a label with no amounts has no adjustment.
 - That starting labels are used where they can be, with short numbers, that a label with no amounts isn't, and that the other axes are measured as before.

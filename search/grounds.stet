@@ -1,5 +1,6 @@
 // Equal amounts have other causes than a limit, such as labels with the same adjustment. This tells
 // how good the grounds for one are, beyond the three amounts that it has to hold.
+import ../model/block { Block }
 import ../model/grid { Grid }
 import ../model/holds { min_holds }
 import ../model/limits { Limit }
@@ -43,6 +44,19 @@ pub fn grounds_for(
   least = changed.keys().min() else return :baseless
   if not is_firm and changed.all(before => are_close(rules, before, least)) { return :baseless }
   if changed.size >= min_holds and would_mend { :strong } else { :weak }
+}
+
+// Returns a flat block of the `rival` rules that gives every amount that a limit holds, if any.
+pub fn flat_block_for(rules: Rules, limit: Limit, rival: Rules) -> Block? {
+  amount = try rules.formula.limits.get(limit)
+  var blocks = rival.formula.blocks.filter(rule => rule.effect == :flat(amount))
+  for cell in 0..rules.layout.cell_count {
+    if blocks.is_empty() { break }
+    if rules.held_by(cell) != limit { continue }
+    blocks.retain(rule => rule.block.has(rules.layout.position(cell)))
+  }
+
+  blocks.first()?.block
 }
 
 // Whether two amounts are about as close as a rounded one and an unrounded one would be.

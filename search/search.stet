@@ -9,7 +9,7 @@ import ../model/rules { Rules, complete, exception_size }
 import ./candidates { Candidates }
 import ./exact_fee { with_exact_fee }
 import ./fees { with_fees }
-import ./grounds { grounds_for }
+import ./grounds { flat_block_for, grounds_for }
 import ./items { Items }
 import ./plateaus { find_plateaus }
 import ./problem { Premise, Problem, with_limits }
@@ -127,11 +127,11 @@ fn shortest_under(grid: Grid, items: Items, premises: [Premise], size_limit: Int
   claim if result is some(rules) { are_sound(grid, rules) }
 
   sketches = promising_sketches(items, premises)
-  var best = shortest_from(grid, items, sketches, size_limit)
-  if best is some(rules) and mending_size(rules) == 0 { return best }
+  plain = shortest_from(grid, items, sketches, size_limit)
+  if plain is some(rules) and mending_size(rules) == 0 { return plain }
 
   // A fit with one set of limits may show up a better one, so this list grows as it's tried.
-  var candidates = Candidates(grid, items, best)
+  var candidates = Candidates(grid, items, plain), best = copy plain
   candidates.add_first(items, premises, sketches)
   var to_beat = min(best?.size() else size_limit, size_limit)
   coarsest = premises.map(premise => premise.rounding.step).max() else panic("there's a premise")
@@ -141,6 +141,7 @@ fn shortest_under(grid: Grid, items: Items, premises: [Premise], size_limit: Int
     candidates.add(limited[0].suggested_limits(items))
     found = shortest_from(grid, items, limited, to_beat)
     grounds = Limit.all.map(limit => {
+      if fakes_flat_block(grid, items, premises, try found, limit, plain) { return :baseless }
       would_mend = candidates.would_mend(try limits.get(limit))
       grounds_for(grid, try found, limit, coarsest, would_mend)
     })
@@ -156,6 +157,37 @@ fn shortest_under(grid: Grid, items: Items, premises: [Premise], size_limit: Int
   }
 
   best
+}
+
+// A limit can fake a flat block. The block's labels are moved beyond it, as far as a typo may ask,
+// and their other amounts are brought back by a block or by exceptions. That can be shorter, but it
+// shows as a limit that only holds what a flat block would, and leaves more to mend than the block
+// does.
+fn fakes_flat_block(
+  grid: Grid,
+  items: Items,
+  premises: [Premise],
+  rules: Rules,
+  limit: Limit,
+  plain: Rules?,
+) -> Bool {
+  var rival = plain else return false
+  if flat_block_for(rules, limit, rival) is none { return false }
+
+  // The other limit may be real, so the flat block gets its help too.
+  Limits { minimum, maximum } = rules.formula.limits
+  other = if limit == :minimum { Limits { maximum } } else { Limits { minimum } }
+  if other.count() > 0 {
+    sketches = promising_sketches(items, with_limits(premises, other))
+    rival = shortest_from(grid, items, sketches, items.count()) else return false
+  }
+
+  block = flat_block_for(rules, limit, rival) else return false
+
+  // A rival that blames more cells outside the block has gone astray, and shows nothing.
+  typo_count = block.cells(grid.layout).count(cell => rival.exception(cell) is not none)
+  mending_size(rules) > mending_size(rival) - block.size() + exception_size
+    and rules.exception_count() >= rival.exception_count() - typo_count
 }
 
 // The number of entries for blocks and exceptions, which is about the most that could be saved.

@@ -29,12 +29,19 @@ pub fn formula_of(kind: Kind, numbers: Str, rounding: Rounding = Rounding {}) ->
 
 // Draws a formula like a real price list's. Each axis rises from a label with no adjustment, by
 // factors of one place up to 5, or by amounts up to 100.00. It has up to 40 labels.
-pub fn drawn_formula(kind: Kind, sizes: [Size], base: Int, rounding: Rounding, edit rng: Rng) -> Formula {
+pub fn drawn_formula(
+  kind: Kind,
+  sizes: [Size],
+  base: Int,
+  rounding: Rounding,
+  edit rng: Rng,
+) -> Formula {
   adjustments = sizes.map(size => {
-    [kind.neutral()] + rng.sample(List.filled_by(40, at => at), size - 1).sorted().map(at => match kind {
-      :additive => Number { digits: 250 * at + rng.between(1, 250) }
-      :multiplicative => Number { digits: 11 + at, places: 1 }
-    })
+    [kind.neutral()]
+      + rng.sample(List.filled_by(40, at => at), size - 1).sorted().map(at => match kind {
+        :additive => Number { digits: 250 * at + rng.between(1, 250) }
+        :multiplicative => Number { digits: 11 + at, places: 1 }
+      })
   })
 
   Formula { kind, base: Number { digits: base }, adjustments, rounding }
