@@ -1,6 +1,7 @@
 // A block that moves its amounts by only a rounding step or a few is found like a larger one.
-import gridformula { Block, BlockRule, Number, Rounding }
-import ./helpers { formula_of, rules_for, worked_out }
+import gridformula { Block, BlockRule, Choice, Formula, Kind, Number, Rounding }
+import random { Rng }
+import ./helpers { drawn_formula, drawn_labels, formula_of, rules_for, worked_out }
 
 const to_whole = Rounding { step: 100 }
 
@@ -30,4 +31,62 @@ test "a supplement of one step on a corner of a rounded sum is one block" {
 
   rules = rules_for(worked_out(formula, (_, amount) => amount), [to_whole])
   expect rules.size() <= 81 and rules.formula.blocks.size == 1 and rules.exceptions() == []
+}
+
+// Adds a block on the first two axes, which moves each of its amounts by at least this many cents.
+fn add_block(edit formula: Formula, width: Size, cents: Int, edit rng: Rng) {
+  var choices = formula.adjustments.map(_ => Choice.all), cheapest = choices.map(_ => Size(0))
+  for axis in 0..2 {
+    labels = drawn_labels(formula.adjustments[axis].size, width, edit rng)
+    (choices[axis], cheapest[axis]) = (:only(labels), labels[0])
+  }
+
+  least = formula.amount(cheapest) else panic("the amounts are small")
+  number = match formula.kind {
+    :additive => Number { digits: cents }
+    :multiplicative => Number { digits: 100_000 + 100_000 * cents / least, places: 5 }
+  }
+
+  formula.blocks.push(BlockRule { block: Block { choices }, effect: :adjust(number) })
+}
+
+test "a block of a step or two blames no correct amount, and hides no typo" {
+  set_time_limit(120s)
+  (sizes, width): (List<Size>, Size) = each(([10, 10], 4), ([14, 12], 3), ([8, 7, 3], 3))
+  (kind, cents) = (each(Kind.all), each(100, -150, 200))
+  for seed, mode in [Round.half_up, :floor, :ceiling] {
+    var rng = random.new(seed)
+    rounding = Rounding { step: 100, mode }
+    var formula = drawn_formula(kind, sizes, 2000, rounding, edit rng)
+    add_block(edit formula, width, cents, edit rng)
+
+    typo = sizes.map(size => Size(rng.below(size)))
+    grid = worked_out(formula, (at, amount) => if at == typo { 10 * amount } else { amount })
+    rules = rules_for(grid, [rounding])
+    expect rules.formula.kind == kind and rules.formula.blocks.size == 1
+    expect rules.exceptions().map(it => some(it.amount / 10)) == [formula.amount(typo)]
+  }
+}
+
+test "two small supplements are two blocks" {
+  var rng = random.new(each(0..4))
+  var formula = drawn_formula(:additive, [16, 16], 2000, to_whole, edit rng)
+  formula.blocks = [
+    BlockRule { block: corner(0, 5), effect: :adjust(Number { digits: 100 }) },
+    BlockRule { block: corner(11, 16), effect: :adjust(Number { digits: -150 }) },
+  ]
+
+  rules = rules_for(worked_out(formula, (_, amount) => amount), [to_whole])
+  expect rules.formula.blocks.size == 2 and rules.exceptions() == []
+}
+
+test "an edit or two of a few steps aren't taken for a block" {
+  var rng = random.new(each(0..20))
+  formula = drawn_formula(each(Kind.all), [9, 8], 2000, to_whole, edit rng)
+  edits = List.filled_by(2, _ => (rng.below(9), rng.below(8), 100 * rng.between(-3, 3)))
+  grid = worked_out(formula, (at, amount) => {
+    amount + edits.sum(((a, b, change)) => if at == [a, b] { change } else { 0 })
+  })
+
+  expect rules_for(grid, [to_whole]).formula.blocks == []
 }
