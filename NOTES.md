@@ -30,6 +30,8 @@ None.
 - Amounts at a limit don't bend their labels' adjustments. If all of a label's amounts are at a limit, any adjustment that keeps them there will do.
 - An amount beyond a limit is an exception, and doesn't move the limit. Outside the flat blocks, it's marked as below the minimum or above the maximum.
 - The formula explains as many cells as it can, so a bent one with no exceptions beats a neat one with a few. But whole numbers are preferred in a sum, as below.
+- A block that's at least three labels wide, and moves its amounts by a rounding step or more, is found like a larger one. A fainter one may be missed.
+- Such a block may take up to nine entries more than a bent formula with exceptions, if it mends at least two of those and leaves none that's just a few steps off. A fee that would only stand in for it isn't shown.
 - A thin block may be listed as exceptions, where that's cheaper or it could be coincidence.
 - A block's factor can't change the sign.
 - An ending isn't mirrored below zero. With the ending 99, -9.01 fits and -9.99 doesn't.

@@ -93,6 +93,8 @@ Making a grid fails with a `GridError` if names repeat, counts don't match or ro
 
 ## What to expect
 - The search is a heuristic, so shorter rules may exist. That's likeliest on a small grid with several overlapping blocks.
+- A block that's at least three labels wide is found even if it only moves its amounts by a rounding step. A fainter one may be missed, and then correct amounts can be blamed, even on a large grid.
+- A block of about one step can still be missed where it's nearly the same as an edit or two: about 3 in 100 blocks of just three labels by three, and 1 in 100 wider ones. It's commoner if the block leaves out only one or two labels of an axis, which makes it as hard to see as a thin one. The other way round, about one grid in 700 with edits of a step or two gets a block for them.
 - Blocks that overlap can get correct amounts blamed, even on a large grid.
 - A list that was rounded twice, as when tax is added to rounded prices, gets many exceptions of one step.
 - A real rule for just a few cells, or for a few scattered along one row, looks like hand edits. Its cells may be listed as exceptions.
@@ -154,7 +156,7 @@ The proofs stop at the values that you're given, and say nothing about the print
 ## What's only tested
 - That the printed rules give the grid back. A separate reader works every cell out from the text alone, for found and generated formulas, every rounding mode, fees, limits, overlapping blocks and awkward names. No space, control character or mark of direction can hide at the edge of a name, or disturb its line.
 - That sizes are counted as NOTES.md says, against the entries in the printed text.
-- That the search is good. On grids made from known formulas, its rules are as short as those. Its exceptions are just the planted edits, for both kinds of formula, among blanks, and among blocks that are at least three labels wide. With thinner blocks, the test is only that no edit is hidden, and with a flat block over most of the grid, only that the rules are as short. Most of these use fixed seeds, and the search does worse on a few others.
+- That the search is good. On grids made from known formulas, its rules are as short as those. Its exceptions are just the planted edits, for both kinds of formula, among blanks, and among blocks that are at least three labels wide, even of just a step or two. With thinner blocks, the test is only that no edit is hidden, and with a flat block over most of the grid, only that the rules are as short. Most of these use fixed seeds, and the search does worse on a few others.
 - That a fee and limits are found, for both signs, among edits, blanks, blocks and unrounded labels. That a fee saves five entries, and that a plain formula with a few edits gets neither. That a flat block isn't taken for a limit, and a typo in it is exposed.
 - That a label that was left unrounded is shown its own amounts, to within two rounding steps. That's on drawn grids of both kinds, with a typo, with such labels crossing, among free labels and refunds, and where equal amounts could pass for a flat block.
 - That the rounding is one that you offered, or the plain one, and that a label with no amounts has no adjustment.

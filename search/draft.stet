@@ -23,7 +23,11 @@ pub table Stage | slack: F64 {
 }
 
 // `values` has the base's and the labels' values, and then one for each patch.
-pub type Draft { patches: List<Patch>, values: List<F64>, pub readonly miss_count: Int }
+pub type Draft {
+  pub readonly patches: List<Patch>,
+  pub readonly values: List<F64>,
+  pub readonly miss_count: Int,
+}
 
 // The number of entries for the patches and the exceptions.
 pub fn Draft.cost(self) -> Int {
@@ -160,11 +164,11 @@ fn Draft.without_stand_ins(take self, problem: Problem, stage: Stage) -> Draft {
   fit(problem, patches, problem.system(patches), values, stage).without_stand_ins(problem, stage)
 }
 
-fn shifts_of(patches: [Patch]) -> List<F64> {
+pub fn shifts_of(patches: [Patch]) -> List<F64> {
   patches.map(patch => if patch.change is :shift(shift) { shift } else { 0.0 })
 }
 
-fn fit(
+pub fn fit(
   problem: Problem,
   take patches: List<Patch>,
   system: System,

@@ -7,7 +7,9 @@ import ../model/limits { Limit, Limits }
 import ../model/rounding { Rounding }
 import ../model/rules { Rules, complete, exception_size }
 import ./candidates { Candidates }
+import ./draft { Draft }
 import ./exact_fee { with_exact_fee }
+import ./faint { outweighs, straightened }
 import ./fees { with_fees }
 import ./grounds { flat_block_for, grounds_for }
 import ./items { Items }
@@ -76,8 +78,16 @@ pub fn shortest_rules(grid: Grid, roundings: [Rounding]) -> Rules? {
   size_limit = min(without?.size() else items.count(), items.count()) - min_fee_saving + 1
   fee_premises = with_fees(items, premises, without)
   if fee_premises.is_empty() { return without }
-  with_fee = shortest_under(grid, items, fee_premises, size_limit)
-  if with_fee is some(rules) and rules.size() < size_limit { with_fee } else { without }
+  with_fee = shortest_under(grid, items, fee_premises, size_limit) else return without
+
+  // A fee can stand in for a faint block over the largest amounts.
+  if without is some(rules)
+      and rules.formula.blocks.size > with_fee.formula.blocks.size
+      and outweighs(rules, with_fee) {
+    return without
+  }
+
+  if with_fee.size() < size_limit { with_fee } else { without }
 }
 
 fn shortest_without_fee(
@@ -201,7 +211,7 @@ fn shortest_from(grid: Grid, items: Items, sketches: [Sketch], size_limit: Int) 
 
   // Each step costs more than the last and seldom makes the rules shorter, so once a draft is
   // longer than the best rules, it's dropped.
-  var best: Rules? = none
+  var best: Rules? = none, finished = List<Sketch>()
   for rough in sketches {
     limit = min(best?.size() else size_limit, size_limit)
     if rough.draft.cost() >= limit { break }
@@ -212,17 +222,51 @@ fn shortest_from(grid: Grid, items: Items, sketches: [Sketch], size_limit: Int) 
     }
 
     draft = sketch.draft.finish(problem)
-    if draft.cost() >= limit { continue }
-    for style in Style.all {
-      formula = draft.formula(problem, style) else continue
-      rules = checked(grid, formula) else continue
-      loses_cells = rules.exception_count() > draft.miss_count
+    if draft.cost() < limit and rules_from(grid, problem, draft) is some(rules) {
       best = better(best, rules)
-
-      // Ties that round both ways can only be met by the very numbers that the grid was made with.
-      // If cells were lost in going to decimals, those may be prices.
-      if problem.kind == :additive or not loses_cells { break }
     }
+
+    finished.push(Sketch { ..sketch, draft })
+  }
+
+  with_faint_blocks(grid, items, finished, best)
+}
+
+// Returns better rules than `best`, if the cheapest of some exact fits had bent to a faint block.
+fn with_faint_blocks(grid: Grid, items: Items, finished: [Sketch], take best: Rules?) -> Rules? {
+  proved require if best is some(rules) { are_sound(grid, rules) }
+
+  claim if result is some(rules) { are_sound(grid, rules) }
+
+  cheapest = finished.map(sketch => sketch.draft.cost()).min() else return best
+  var clear: Rules? = none
+  for sketch in finished {
+    if sketch.draft.cost() > 2 * cheapest { continue }
+    if best is some(rules) and mending_size(rules) == 0 { break }
+    problem = Problem(items, sketch.premise)
+    found = straightened(problem, sketch.draft) else continue
+    if found.cost() >= (best?.size() else grid.size()) { continue }
+    rules = rules_from(grid, problem, found.draft) else continue
+    if found.is_clear and rules.size() < grid.size() { clear = better(clear, rules) }
+    best = better(best, rules)
+  }
+
+  if clear is some(rules) and best is some(bent) and outweighs(rules, bent) { rules } else { best }
+}
+
+fn rules_from(grid: Grid, problem: Problem, draft: Draft) -> Rules? {
+  claim if result is some(rules) { are_sound(grid, rules) }
+
+  var best: Rules? = none
+  for style in Style.all {
+    formula = draft.formula(problem, style) else continue
+    rules = checked(grid, formula) else continue
+    loses_cells = rules.exception_count() > draft.miss_count
+    best = better(best, rules)
+
+    // Ties that round both ways can only be met by the very numbers that the grid was made with.
+    // If cells were lost in going to decimals, those may be prices.
+    if problem.kind == :additive or not loses_cells { break }
   }
 
   best

@@ -1,0 +1,179 @@
+// Straightens an exact fit that has bent to a faint block, which is one that moves its amounts by
+// only a few steps.
+import ../model/block { Block }
+import ../model/rules { Rules }
+import ./draft { Draft, fit, shifts_of }
+import ./exact_fit { center, near, rows_within }
+import ./leftovers { Leftovers, is_as_wide, min_lead_width, min_width }
+import ./problem { Patch, Problem }
+import ./system { System }
+
+// A block is faint up to this many steps, and the labels that bend to it miss cells by as many.
+const faint_steps = 3.0
+
+// How many new patches there are after each round. One that's found while another is missing may
+// have the wrong labels, so where the count stays the same, the oldest is looked for again.
+const patch_counts = [1, 2, 2, 2, 3]
+
+const max_leads = 6
+const max_tries = 24
+
+// The labels can soak up so much of a small block that the cells which they still miss are cheaper
+// to list. So a block that's clearly there may take this many entries more than those do.
+const allowance = 10
+
+// `is_clear` says that its last patch is clearly there, and leaves no cell just missed.
+pub data Straightened { draft: Draft, is_clear: Bool }
+
+pub fn Straightened.cost(self) -> Int {
+  @draft.cost() - if @is_clear { allowance } else { 0 }
+}
+
+// Whether rules with a block are better than shorter ones that have bent to it. Nearly any one edit
+// of a step could be explained by some block, so it has to mend two cells.
+pub fn outweighs(rules: Rules, bent: Rules) -> Bool {
+  rules.exception_count() + 2 <= bent.exception_count() and rules.size() - allowance < bent.size()
+}
+
+// Looks for a draft's faint patches afresh, if it shows signs of having bent. Returns none unless
+// that does better.
+pub fn straightened(problem: Problem, bent: Draft) -> Straightened? {
+  faint = bent.patches.filter(patch => is_faint(problem, patch))
+  if faint.size <= 1 and missed_items(problem, bent, faint_steps).is_empty() { return none }
+
+  rows = rows_within(problem.system(bent.patches), bent.values, faint_steps)
+  var patches = bent.patches.filter(patch => not faint.has(patch)), best: Straightened? = none
+  (label_values, first_new) = (bent.values[..problem.term_count], patches.size)
+  for count in patch_counts {
+    if patches.size - first_new == count { _ = patches.remove(first_new) }
+    (system, values) = centered(problem, patches, label_values, rows)
+    var leads = Leftovers(problem, patches, system, rows, values).patches(system.affordable_tries())
+
+    // A lead is no use if it takes more entries than all that there is to mend.
+    room = bent.cost() + allowance - patches.sum(patch => patch.block.size())
+    leads.retain(lead => lead.block.size() < room)
+    leads.truncate(max_leads)
+    first = leads.first() else break
+
+    // Exact fits are slow, and no use while there's more to find.
+    (first_system, first_values) = centered(problem, patches + [first], label_values, rows)
+    if is_close(first_system, rows, first_values) {
+      found = with_best_lead(problem, patches, label_values, rows, leads + faint) else break
+      if best is none or (best is some(rival) and found.cost() < rival.cost()) { best = found }
+      if missed_items(problem, found.draft, near).is_empty() { break }
+    }
+
+    patches.push(first)
+  }
+
+  if (try best).cost() < bent.cost() { best } else { none }
+}
+
+// Fits each lead in turn as one more patch, until one leaves no cell just missed. A label may be on
+// the wrong side of the best one's edge, so it also tries moving those of such cells across.
+fn with_best_lead(
+  problem: Problem,
+  patches: [Patch],
+  label_values: [F64],
+  rows: [Size],
+  leads: [Patch],
+) -> Straightened? {
+  var best: Straightened? = none, waiting = copy leads, tried = List<Block>()
+  (before, old_values) = centered(problem, patches, label_values, rows)
+  (tries, loss_before) =
+    (min(max_tries, before.affordable_tries() / 4), loss(before, rows, old_values))
+  while tried.size < tries and not waiting.is_empty() {
+    lead = waiting.remove(0)
+    if tried.has(lead.block) or not is_as_wide(problem.items, lead.block, min_lead_width) {
+      continue
+    }
+
+    tried.push(lead.block)
+    (system, values) = centered(problem, patches + [lead], label_values, rows)
+    if loss(system, rows, values) >= loss_before { continue }
+    draft = fit(problem, patches + [lead], system, values, :exact)
+
+    missed = missed_items(problem, draft, faint_steps)
+    is_clear = missed.is_empty() and is_clearly_there(problem, draft.patches[patches.size])
+    found = Straightened { draft, is_clear }
+    if best is some(rival) and rival.cost() <= found.cost() { continue }
+    best = found
+    if is_clear { break }
+    positions = missed.first_items(tries).map(item => problem.items.position(item))
+    waiting = leads + positions.flat_map(position => with_labels_moved(lead, position))
+  }
+
+  best
+}
+
+// Returns the system for some patches, and the least squares fit of these rows.
+fn centered(
+  problem: Problem,
+  patches: [Patch],
+  label_values: [F64],
+  rows: [Size],
+) -> (System, List<F64>) {
+  system = problem.system(patches)
+  var values = label_values + shifts_of(patches)
+  center(system, rows, edit values)
+  (system, values)
+}
+
+// The sum of the squared misses. A lead that only follows the way that amounts round adds to it.
+fn loss(system: System, rows: [Size], values: [F64]) -> F64 {
+  rows.sum(row => min(system.miss(row, values), 0.5).powi(2))
+}
+
+// Whether a least squares fit misses no more rows than rounding and a few edits would explain.
+fn is_close(system: System, rows: [Size], values: [F64]) -> Bool {
+  rows.count(row => system.miss(row, values) > 0.25) <= 3 + rows.size / 32
+}
+
+// Returns the items that a draft misses by no more than some steps.
+fn missed_items(problem: Problem, draft: Draft, steps: F64) -> List<Size> {
+  (system, item_of) = (problem.system(draft.patches), problem.items_in_system(draft.patches))
+  rows_within(system, draft.values, steps)
+    .filter(row => system.miss(row, draft.values) > 0.0)
+    .map(row => item_of[row])
+}
+
+// Returns a patch for each label of a position, with that label taken out or put in.
+fn with_labels_moved(patch: Patch, position: [Size]) -> List<Patch> {
+  var moved = List<Patch>()
+  for axis, label in position {
+    :only(labels) = patch.block.choices[axis] else continue
+    others = if labels.has(label) { labels.filter(it => it != label) } else { labels + [label] }
+    if others.is_empty() { continue }
+    var other = copy patch
+
+    // allow(slow-guard): it's one more pass over the labels
+    other.block.choices[axis] = :only(others.sorted())
+    moved.push(other)
+  }
+
+  moved
+}
+
+fn is_faint(problem: Problem, patch: Patch) -> Bool {
+  steps_moved(problem, patch).any(steps => steps <= faint_steps)
+}
+
+// A fit may put a shift of one step as low as this.
+const clear_steps = 0.75
+
+// Fewer cells than this could be a few like edits.
+const clear_count = 6
+
+fn is_clearly_there(problem: Problem, patch: Patch) -> Bool {
+  moved = steps_moved(problem, patch)
+  is_as_wide(problem.items, patch.block, min_width)
+    and moved.size >= clear_count
+    and moved.all(steps => steps >= clear_steps)
+}
+
+// How far a patch shifts each of its items. A flat one shifts none.
+fn steps_moved(problem: Problem, patch: Patch) -> List<F64> {
+  :shift(shift) = patch.change else return []
+  problem.items.within(patch.block)
+    .filter_map(item => shift.abs() / (try problem.targets[item]).step)
+}
