@@ -16,7 +16,7 @@ import ./model/rewriting { is_rewritten }
 import ./model/rounding as roundings
 import ./model/rules as rule_sets
 import ./model/slip as slips
-import ./model/start as starting { are_valid, find_starts, is_unadjusted, used_starts }
+import ./model/start as starting { are_valid, find_starts, is_charged, is_unadjusted, used_starts }
 import ./search/remeasure { remeasured }
 import ./search/search { shortest_rules }
 
@@ -95,7 +95,9 @@ pub fn explain_from(grid: Grid, starts: [Start], roundings: [Rounding] = []) -> 
 
   claim if succeeds and result.description is :rules(rules) {
     every start in result.used {
-      starts.has(start) and is_unadjusted(grid.layout.axes, rules.formula, start)
+      starts.has(start)
+        and is_unadjusted(grid.layout.axes, rules.formula, start)
+        and is_charged(grid, rules.formula, start)
     }
   }
 

@@ -44,6 +44,25 @@ pub spec fn is_unadjusted(axes: [Axis], formula: Formula, start: Start) -> Bool 
   }
 }
 
+// The start's label isn't free. It has a cell where neither the amount nor the formula's is 0.
+pub spec fn is_charged(grid: Grid, formula: Formula, start: Start) -> Bool {
+  any at, axis in grid.layout.axes {
+    axis.name == start.axis and any label, name in axis.labels {
+      name == start.label and has_charge(grid, formula, at, label)
+    }
+  }
+}
+
+spec fn has_charge(grid: Grid, formula: Formula, axis: Int, label: Int) -> Bool {
+  any cell, supplied in grid.amounts {
+    position = grid.layout.position(cell)
+    position.get(axis) == label
+      and supplied is not none
+      and supplied != 0
+      and formula.amount(position) != 0
+  }
+}
+
 // Returns the index of each axis's starting label, if it has one.
 pub fn find_starts(layout: Layout, starts: [Start]) -> List<Size?> fails StartError {
   claim succeeds == are_valid(layout.axes, starts)
@@ -91,6 +110,7 @@ pub fn measured_labels(grid: Grid, formula: Formula) -> Set<(Size, Size)> {
 // Returns the starting labels that a formula is measured from, in the order of the axes.
 pub fn used_starts(grid: Grid, formula: Formula, labels: [Size?]) -> List<Start> {
   claim every start in result { is_unadjusted(grid.layout.axes, formula, start) }
+  claim every start in result { is_charged(grid, formula, start) }
   claim every start in result {
     any at, axis in grid.layout.axes {
       labels.get(at) is some(some(label))

@@ -1,6 +1,7 @@
 // In a product, a free label has a factor of 0, and nothing is measured from it.
-import gridformula { Start, explain_from }
-import ./helpers { formula_of, numbers_of, rules_for, worked_out }
+import gridformula { Number, Rounding, Start, explain_from }
+import random
+import ./helpers { drawn_formula, formula_of, numbers_of, rules_for, table_of, worked_out }
 import ./tariffs { exceptions_of }
 
 const with_collection = "1000 | 1 1.5 2.2 3.4 | 0 1 1.6 2.5"
@@ -21,4 +22,53 @@ test "a free label isn't used as a starting label, though another axis's is" {
   explanation = explain_from(grid, starts)
   :rules(rules) = explanation.description else panic("no rules were found")
   expect explanation.used == starts[..1] and numbers_of(rules).ends_with("| 0 1 1.6 2.5")
+}
+
+// A typo of just one step could be a small label's only real amount, so these are larger.
+type Typo = Int where 5 <= it <= 100_000
+
+test "just the free labels have a factor of 0, and none is used, whatever the rounding" (
+  seed: u16,
+  mode: Round,
+  is_coarse: Bool,
+  free_down: u8?,
+  free_across: u8,
+  typo: Typo?,
+) {
+  var rng = random.new(seed)
+  rounding = Rounding { step: if is_coarse { 100 } else { 1 }, mode }
+  var formula = drawn_formula(:multiplicative, [6, 6], 10_000, rounding, edit rng)
+  free = [free_down, some(free_across)][..].map(pick => pick.map(it => Int(it) % 6))
+  var starts = List<Start>()
+  for axis, pick in free {
+    label = pick else continue
+    formula.adjustments[axis][label] = Number { digits: 0 }
+    starts.push(Start { axis: ["A", "B"][axis], label: "{["a", "b"][axis]}{label}" })
+  }
+
+  typed_at = [rng.below(6), Int(free_across) % 6]
+  grid = worked_out(formula, (at, amount) => {
+    if at == typed_at and typo is some(steps) { steps * rounding.step } else { amount }
+  })
+
+  explanation = explain_from(grid, starts, [rounding])
+  :rules(rules) = explanation.description else panic("no rules were found")
+  expect explanation.used == [] and rules.formula.blocks == []
+  expect rules.formula.adjustments.map(factors => factors.map(it => it.digits == 0))
+    == formula.adjustments.map(factors => factors.map(it => it.digits == 0))
+
+  expect rules.exceptions().count(it => it.expected == 0) == Int(typo is not none)
+}
+
+test "a label with small but real amounts keeps its own factor, even if some round to 0" {
+  rounding = Rounding { mode: each(Round.half_up, :floor, :ceiling) }
+  numbers = "1000 | 1 1.5 2.2 3.4 4.1 | {each("0.0003", "0.0006", "0.001")} 1 1.6 2.5"
+  grid = worked_out(formula_of(:multiplicative, numbers, rounding), (_, amount) => amount)
+  rules = rules_for(grid, [rounding])
+  expect rules.formula.adjustments[1][0].digits > 0 and rules.exceptions() == []
+}
+
+test "a free label isn't used in a sum either, where it could have been the base" {
+  grid = table_of(4, 4, (_, b) => [0, 500, -700, 1300][b])
+  expect explain_from(grid, [Start { axis: "B", label: "b0" }]).used == []
 }
