@@ -15,6 +15,7 @@ None.
 9. A grid from a plain formula and a few edits gets no fee or limit.
 10. Naming starting labels only changes how the formula is written. Which cells are exceptions, what they expect, the fee, the rounding, the limits and the flat blocks all stay as they were.
 11. A starting label that's said to be used has no adjustment.
+12. A free label is never said to be used as a starting label.
 
 ## Other rules
 - "Shorter" counts entries. A grid has one for each amount. Rules have one for the base, one for each adjustment that changes anything, one each for a fee, a minimum and a maximum, two for each block rule and one for each label that it names, and two for each exception (its place and its amount). Neither side counts the labels, the blanks or the rounding. A saving of one entry is enough.
@@ -41,7 +42,7 @@ None.
 - Of equally short rules, those with fewer exceptions win, and then those with fewer digits.
 - Adjustments are measured from one label of each axis, which has none of its own. Where that would lose cells to ties that round both ways, the base is 1 and the longest axis has the prices.
 - I may name a starting label for any axis, in a sum or a product. Its axis is then measured from it, with short numbers, and the base changes to match. If every axis has one, the base is the formula's amount for that cell before any block, fee, rounding or limit, even if the cell is blank or an exception.
-- A starting label isn't used if it has no amounts outside the flat blocks, if its factor is 0, if no decimals that are measured from it give the same amounts, or if the rules would no longer be shorter than the grid. Its axis is then measured as if I hadn't named it. If my labels can't all be used together, those of earlier axes come first. None is used when the grid comes back.
+- A starting label isn't used if it has no amounts outside the flat blocks, if it's free or its factor is 0, if no decimals that are measured from it give the same amounts, or if the rules would no longer be shorter than the grid. Its axis is then measured as if I hadn't named it. If my labels can't all be used together, those of earlier axes come first. None is used when the grid comes back.
 - A starting label is used even if all of its amounts are at a limit, though the base and the rest of its axis are then measured from a guess.
 - An axis that I don't name, or that's already measured from my label, keeps its numbers. Only if my labels can't be used otherwise, as with ties that round both ways, may its factors move a little. The label that it's measured from never changes.
 - Starting labels don't change what a cell came to before the limits, outside the flat blocks. Labels of one axis that shared an adjustment still share one.
@@ -49,6 +50,9 @@ None.
 - Every label with an amount outside the flat blocks takes its adjustment from its own amounts, even if they all remain exceptions. Where no adjustment explains any of them, it's the median of what they suggest, or one of the middle two. It's printed and counted like any other.
 - If most of a label's amounts are unrounded, they choose among the adjustments that explain the most of its cells. A cell in a free label says nothing about its other labels, and labels whose only good cells are with each other are placed by their other amounts.
 - A flat block doesn't stand in for an adjustment, even where it would be shorter. A label that it leaves with no adjustment needs two cells with its amount, unless that's the label's only cell in a block that names another axis too. And there's no flat block where one adjustment comes near more of the cells, as when two products in an unrounded tier share a price.
+- A label is *free* if, in each of its cells outside the flat blocks, either my amount or the formula's is 0. That goes for a sum too.
+- In a product, a label gets ×0 if most of its amounts are what that gives, unless another factor explains more of them. So a lone amount of one step, in the label's largest cell, makes it a small label and not a free one with a typo.
+- Where ×0 can't give 0, because of a fee, a minimum or an ending such as 99, a free label is a flat block.
 - A label with no amounts, or with all of them in flat blocks, has no adjustment.
 - The base and additive adjustments are in the grid's smallest unit, and may have a fraction of one.
 - Fractions can hide a typo of one unit. So unless I offered a rounding to the unit, a sum of whole numbers wins over a shorter one with fractions, if it's longer by no more than one exception and another for every 50 amounts.

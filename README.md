@@ -102,6 +102,7 @@ Making a grid fails with a `GridError` if names repeat, counts don't match or ro
 - An ending isn't mirrored below zero, so with the ending 99, -9.01 fits and -9.99 is an exception. For a list of debts such as -9.99, offer `Rounding { step: 100, mode: :floor, ending: 1 }`, which rounds down to 0.01 more than a multiple of 1.00.
 - A label whose amounts are all exceptions, such as a product that nobody rounded, gets its adjustment from the middle of what those amounts suggest. One typo among three or more doesn't drag the others along, and they're usually expected to within two rounding steps. If they follow no pattern, that's only a guess.
 - But if any of a label's amounts looks rounded, the adjustment explains that one, even if it's a typo, and the rest are expected to match it. So when most of a label's amounts are exceptions, the one that isn't may be the typo. Check it before you change the others. With three or more axes, unrounded labels can also be misplaced if their only good cells tie three of them together in a chain.
+- In a product, a free label gets ×0, even with a typo in it. If a fee, a minimum or an ending such as 99 means that ×0 wouldn't give 0, it's a flat block. A label with small but real amounts keeps its own factor.
 - It explains as many cells as it can. So an edit of a single rounding step usually goes unnoticed, since slightly different numbers would give it too. A label with only one or two amounts outside flat blocks can't show which is wrong.
 - In a table that just adds whole units, even a typo of one unit is exposed, if such typos are rare. If your sums really were rounded to the unit, offer `Rounding {}`, or a small table may get an exception that's only rounding.
 - In a product that rounds ties to even, about one small grid in 60 gets a false exception.
@@ -126,7 +127,7 @@ Making a grid fails with a `GridError` if names repeat, counts don't match or ro
 ### Starting labels
 - The search runs as usual, and its formula is then written another way. A sum's numbers are just moved. A product's are divided, and then shortened in ways that change no amount, so 1/3 may appear as 0.3335, and its base may be a little off the old numbers' product.
 - What a limit saves doesn't change either. The grid doesn't quite settle that, so keeping it can cost a factor a digit or two. But inside a flat block, `before_limits` may change.
-- A label isn't used if it has no amounts outside the flat blocks, if its factor is 0, or if the rules would no longer be shorter than the grid. That last can happen when most of its axis had no adjustment, since each of those labels then needs one.
+- A label isn't used if it has no amounts outside the flat blocks, if it's free or its factor is 0, or if the rules would no longer be shorter than the grid. That last can happen when most of its axis had no adjustment, since each of those labels then needs one.
 - In a product, ties that round both ways can also rule a label out. With ties to even, that was about one label in 40 on small planted grids, and it's commoner on large ones. So can a refund label, since its amounts round the other way in size. From about 11 digits, so can any tie: up to one label in eight.
 - The other axes keep their numbers, unless a product's only make room for your label by moving a little. That's seen with ties to even, where 1.01 may become 1.00997.
 - If all of a starting label's amounts are at a limit, its adjustment was a guess. So are the base and its axis's adjustments, though their ratios to each other, or their differences in a sum, are not.
@@ -148,7 +149,7 @@ These hold for every call that returns, whatever the search proposes:
 - **You get rules only if their `size()` is less than the grid's.** Otherwise you get the grid unchanged.
 - **Starting labels only change how the formula is written, for the cells that have amounts.** `explain_from` gives rules exactly when `explain` does, and only the base and the labels' adjustments can differ. The exceptions and what they expect stay the same, and so does `before_limits` outside the flat blocks. The rules above still hold. The new numbers are checked for this on every call, and if they fail, the label isn't used.
   - Blank cells stay blank, but what the formula would give for one isn't covered. In a product it can move by a rounding step or more, and so can the base if you start from a blank cell.
-- **A label that's said to be used is one that you named, and has no adjustment.** That's read off the final formula on every call.
+- **A label that's said to be used is one that you named, has no adjustment, and isn't free.** It has a cell where neither your amount nor the formula's is 0. That's read off the final formula on every call.
 - **`explain_from` fails exactly when a name is unknown or an axis has two different labels,** even if the grid would have come back.
 
 The proofs stop at the values that you're given, and say nothing about the printed text. They don't say that rules are ever found, that a starting label is ever used, that an expected amount is a sensible one, or that a call doesn't panic. They rely on the claims of Stet's own libraries, such as its big integers. The laws that span several calls are in proved.stet.
@@ -159,6 +160,7 @@ The proofs stop at the values that you're given, and say nothing about the print
 - That the search is good. On grids made from known formulas, its rules are as short as those. Its exceptions are just the planted edits, for both kinds of formula, among blanks, and among blocks that are at least three labels wide, even of just a step or two. With thinner blocks, the test is only that no edit is hidden, and with a flat block over most of the grid, only that the rules are as short. Most of these use fixed seeds, and the search does worse on a few others.
 - That a fee and limits are found, for both signs, among edits, blanks, blocks and unrounded labels. That a fee saves five entries, and that a plain formula with a few edits gets neither. That a flat block isn't taken for a limit, and a typo in it is exposed.
 - That a label that was left unrounded is shown its own amounts, to within two rounding steps. That's on drawn grids of both kinds, with a typo, with such labels crossing, among free labels and refunds, and where equal amounts could pass for a flat block.
+- That a free label gets ×0 under every rounding mode, with or without a typo, and that a small one doesn't.
 - That the rounding is one that you offered, or the plain one, and that a label with no amounts has no adjustment.
 - That starting labels are used where they can be, with short numbers, that a label with no amounts isn't, and that the other axes are measured as before.
 - That a short list among millions of blanks is explained in seconds.

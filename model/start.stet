@@ -107,6 +107,20 @@ pub fn measured_labels(grid: Grid, formula: Formula) -> Set<(Size, Size)> {
   measured
 }
 
+// Whether a label has an amount outside the flat blocks, and isn't free.
+pub fn can_start_from(grid: Grid, formula: Formula, axis: Size, label: Size) -> Bool {
+  claim if result { has_charge(grid, formula, axis, label) }
+
+  for cell, supplied in grid.amounts {
+    if supplied is none or supplied == 0 { continue }
+    position = grid.layout.position(cell)
+    if position[axis] != label or formula.is_flat(position) { continue }
+    if formula.amount(position) != 0 { return true }
+  }
+
+  false
+}
+
 // Returns the starting labels that a formula is measured from, in the order of the axes.
 pub fn used_starts(grid: Grid, formula: Formula, labels: [Size?]) -> List<Start> {
   claim every start in result { is_unadjusted(grid.layout.axes, formula, start) }
@@ -119,11 +133,11 @@ pub fn used_starts(grid: Grid, formula: Formula, labels: [Size?]) -> List<Start>
     }
   }
 
-  measured = measured_labels(grid, formula)
   var used = List<Start>()
   for at, axis in grid.layout.axes {
     label = labels[at] else continue
-    if measured.has((at, label)) and formula.kind.is_neutral(formula.adjustments[at][label]) {
+    if formula.kind.is_neutral(formula.adjustments[at][label])
+        and can_start_from(grid, formula, at, label) {
       used.push(Start { axis: axis.name, label: axis.labels[label] })
     }
   }

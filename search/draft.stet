@@ -7,6 +7,7 @@ import ./anchor { Anchor }
 import ./cutoffs { suggest_limits }
 import ./exact_fit { center, exact_fit, near, rows_within }
 import ./fees { Estimate, estimate_fee }
+import ./free { free_patches, with_zero_factors }
 import ./patches { find_patches }
 import ./plateaus { Plateau }
 import ./problem { Patch, Problem, patches_of }
@@ -80,7 +81,15 @@ pub fn Draft.finish(self, problem: Problem) -> Draft {
 }
 
 pub fn Draft.formula(self, problem: Problem, style: Style) -> Formula? {
-  @tidied(problem, Anchor.of(problem, @patches, @values, Stage.exact.slack), @values, style)
+  draft = @with_free_patches(problem)
+  anchor = Anchor.of(problem, draft.patches, draft.values, Stage.exact.slack)
+  with_zero_factors(problem, try draft.tidied(problem, anchor, draft.values, style))
+}
+
+// They go beneath the other patches.
+fn Draft.with_free_patches(self, problem: Problem) -> Draft {
+  patches = free_patches(problem, @patches, @values) + @patches
+  Draft { ..self, values: @values[..problem.term_count] + shifts_of(patches), patches }
 }
 
 // The limits that would mend the most cells.
@@ -116,6 +125,10 @@ pub fn Draft.refitted(self, problem: Problem, change: F64) -> Draft {
 
 // A formula from a loose fit.
 pub fn Draft.guess(self, problem: Problem) -> Formula? {
+  with_zero_factors(problem, try @with_free_patches(problem).guessed(problem))
+}
+
+fn Draft.guessed(self, problem: Problem) -> Formula? {
   system = problem.system(@patches)
   numbers = try guess_outright(problem, system, @values)
   anchor = Anchor.of(problem, @patches, @values, Stage.loose.slack)

@@ -84,6 +84,9 @@ pub data Problem {
   limits: Limits,
   signs: Signs,
 
+  // What a product with a factor of 0 gives before the limits, which is just its fee, rounded.
+  free_amount: Int,
+
   // For each item. There's none for an amount that the formula can't give.
   targets: List<Target?>,
 
@@ -102,6 +105,8 @@ pub fn Problem.new(items: Items, premise: Premise) -> Problem {
     term_count += label_count
   }
 
+  free = Formula { kind: :additive, base: Number { digits: fee }, adjustments: [], rounding }
+  free_amount = free.amount([]) else fee
   signs = if kind == :multiplicative {
     Signs.of(items, premise.plateaus, fee)
   } else {
@@ -112,7 +117,18 @@ pub fn Problem.new(items: Items, premise: Premise) -> Problem {
     premise.target(items.amounts[item], signs.is_negative_item[item])
   })
 
-  Problem { items, kind, rounding, fee, limits, signs, targets, label_terms, term_count }
+  Problem {
+    items,
+    kind,
+    rounding,
+    fee,
+    limits,
+    signs,
+    free_amount,
+    targets,
+    label_terms,
+    term_count,
+  }
 }
 
 // Has a row for each item that has a target and isn't in a flat patch.

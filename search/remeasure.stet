@@ -5,7 +5,7 @@ import ../model/grid { Grid }
 import ../model/number { Fraction, Number }
 import ../model/rewriting { is_rewriting, is_rewritten }
 import ../model/rules { Rules, exception_size, with_formula }
-import ../model/start { measured_labels }
+import ../model/start { can_start_from, measured_labels }
 import ./refit { refitted }
 
 // `starts` has the index of each axis's starting label, if it has one. An axis that can't be
@@ -23,7 +23,7 @@ pub fn remeasured(grid: Grid, take rules: Rules, starts: [Size?]) -> Rules {
   wanted = List<Size?>.filled_by(starts.size, axis => {
     label = try starts[axis]
     number = rules.formula.adjustments[axis][label]
-    if measured.has((axis, label)) and is_movable(rules.formula.kind, number) {
+    if is_movable(rules.formula.kind, number) and can_start_from(grid, rules.formula, axis, label) {
       label
     } else {
       none
