@@ -6,7 +6,7 @@ import ../model/number { Number }
 import ../model/rounding { Rounding }
 import ./items { Items }
 import ./plateaus { Plateau }
-import ./signs { Signs }
+import ./signs { Signs, shows_sign }
 import ./system { System }
 import ./target { Target, approximate_target, target_at_limit, target_for }
 
@@ -108,7 +108,7 @@ pub fn Problem.new(items: Items, premise: Premise) -> Problem {
   free = Formula { kind: :additive, base: Number { digits: fee }, adjustments: [], rounding }
   free_amount = free.amount([]) else fee
   signs = if kind == :multiplicative {
-    Signs.of(items, premise.plateaus, fee)
+    Signs.of(items, premise.plateaus, fee, free_amount)
   } else {
     Signs.all_positive(items)
   }
@@ -246,7 +246,9 @@ fn Problem.signs_outside(self, patches: [Patch], system: System) -> Signs {
     })
 
     has_say = List.filled_by(flats.size, item => {
-      flats[item] is none and @items.amounts[item] != @fee and is_open[@items.label(item, axis)]
+      flats[item] is none
+        and shows_sign(@items.amounts[item], @fee, @free_amount)
+        and is_open[@items.label(item, axis)]
     })
 
     _ = signs.flip_labels(@items, has_say, axis, @fee)

@@ -1,13 +1,19 @@
-// Logarithms lose signs, so a multiplicative formula's are worked out first, by majority.
+// Logarithms lose signs, so a multiplicative formula's are worked out first.
+import random
 import ../model/formula { Formula }
 import ../model/number { Number }
 import ./items { Items }
+import ./parity { Parity }
 import ./plateaus { Plateau }
 
 // Which factors are negative, and so which items are.
 pub data Signs { is_negative_label: List<List<Bool>>, is_negative_item: List<Bool> }
 
 const max_rounds = 4
+
+// A grid gets one fresh start, and about as many more as add up to this many items.
+const restart_allowance = 4000
+const max_restarts = 8
 
 pub fn Signs.all_positive(items: Items) -> Signs {
   Signs {
@@ -16,25 +22,81 @@ pub fn Signs.all_positive(items: Items) -> Signs {
   }
 }
 
-// Flips each label whose amounts mostly have the other sign, until there are none. A plateau's
-// amount doesn't come from the factors, so it has no say. Signs are taken without the fee.
-pub fn Signs.of(items: Items, plateaus: [Plateau], fee: Int) -> Signs {
-  var has_say = items.amounts.map(amount => amount != fee)
+// Values on both sides of the fee may round to the same amount as it does.
+pub fn shows_sign(amount: Int, fee: Int, free_amount: Int) -> Bool {
+  amount != fee and amount != free_amount
+}
+
+// Looks for the signs that the most amounts agree with. A plateau's amount doesn't come from the
+// factors, so it has no say. Signs are taken without the fee.
+pub fn Signs.of(items: Items, plateaus: [Plateau], fee: Int, free_amount: Int) -> Signs {
+  var has_say = items.amounts.map(amount => shows_sign(amount, fee, free_amount))
   for plateau in plateaus {
     for item in items.within(plateau.block) { has_say[item] = false }
   }
 
-  var signs = Signs.all_positive(items)
+  var best = Signs.all_positive(items)
+  best.vote(items, has_say, fee)
+  var wrong_count = best.split(items, has_say, fee).1.size, rng = random.new(0)
+
+  // Among blanks, votes can leave a whole group of labels the wrong way round, each backing the
+  // others. Solving for the signs mends that, but follows any typo that comes early in its order.
+  for restart in 0..=1 + min(max_restarts, restart_allowance / items.count()) {
+    if wrong_count == 0 { break }
+    var signs = copy best
+    if restart > 0 {
+      var order = List<Size>.filled_by(items.count(), item => item).filter(item => has_say[item])
+      rng.shuffle(edit order)
+      signs.solve(items, order, fee)
+      signs.vote(items, has_say, fee)
+    }
+
+    // With the right items first, none of them is lost.
+    (right, wrong) = signs.split(items, has_say, fee)
+    signs.solve(items, right + wrong, fee)
+    count = signs.split(items, has_say, fee).1.size
+    if count < wrong_count { (best, wrong_count) = (signs, count) }
+  }
+
+  best
+}
+
+// Returns the items whose amounts have these signs, and those that have the other.
+fn Signs.split(self, items: Items, has_say: [Bool], fee: Int) -> (List<Size>, List<Size>) {
+  var right = List<Size>(), wrong = List<Size>()
+  for item, amount in items.amounts {
+    if not has_say[item] { continue }
+    if (amount < fee) == @is_negative_item[item] { right.push(item) } else { wrong.push(item) }
+  }
+
+  (right, wrong)
+}
+
+// Gives each of these items its amount's sign in turn, unless those before it rule that out.
+fn Signs.solve(edit self, items: Items, order: [Size], fee: Int) {
+  counts = items.label_counts
+  starts = List.filled_by(counts.size, axis => counts[..axis].sum())
+  var parity = Parity(counts.sum())
+  for item in order {
+    labels = List<Size>.filled_by(counts.size, axis => starts[axis] + items.label(item, axis))
+    parity.demand(labels, (items.amounts[item] < fee) != @is_negative_item[item])
+  }
+
+  for axis, start in starts {
+    @flip(items, axis, parity.is_flipped[start..start + counts[axis]])
+  }
+}
+
+// Flips each label whose amounts mostly have the other sign, until there are none.
+fn Signs.vote(edit self, items: Items, has_say: [Bool], fee: Int) {
   for _ in 0..max_rounds {
     var has_changed = false
     for axis in 0..items.label_counts.size {
-      if signs.flip_labels(items, has_say, axis, fee) { has_changed = true }
+      if @flip_labels(items, has_say, axis, fee) { has_changed = true }
     }
 
     if not has_changed { break }
   }
-
-  signs
 }
 
 pub fn Signs.flip_labels(edit self, items: Items, has_say: [Bool], axis: Size, fee: Int) -> Bool {
@@ -47,15 +109,19 @@ pub fn Signs.flip_labels(edit self, items: Items, has_say: [Bool], axis: Size, f
     total += if (amount < fee) == @is_negative_item[item] { -weight } else { weight }
   }
 
+  is_flipped = votes.map(total => total > 0)
+  @flip(items, axis, is_flipped)
+  is_flipped.has(true)
+}
+
+fn Signs.flip(edit self, items: Items, axis: Size, is_flipped: [Bool]) {
   for label, edit is_negative in @is_negative_label[axis] {
-    if votes[label] > 0 { is_negative = not is_negative }
+    if is_flipped[label] { is_negative = not is_negative }
   }
 
   for item, edit is_negative in @is_negative_item {
-    if votes[items.label(item, axis)] > 0 { is_negative = not is_negative }
+    if is_flipped[items.label(item, axis)] { is_negative = not is_negative }
   }
-
-  votes.any(total => total > 0)
 }
 
 // Gives a sign to the factors of the `fitted` labels of each axis, and leaves the others neutral.
