@@ -1,0 +1,17 @@
+// When amounts are rounded up, the cheapest may be a single step, which any smaller value gives
+// too.
+import gridformula { Rounding, Start, explain_from }
+import ./helpers { formula_of, rules_for, worked_out }
+
+test "rounding up doesn't blame a cheapest price of one step" {
+  rounding = Rounding { step: 500, mode: :ceiling }
+  formula = formula_of(:multiplicative, "500 | 1 1.5 2.1 3.2 | 1 1.6 2.9 4.7", rounding)
+  grid = worked_out(formula, (_, amount) => amount)
+  rules = rules_for(grid, [rounding])
+  expect rules.size() <= 7 and rules.exceptions() == []
+
+  starts = [Start { axis: "A", label: "a0" }, Start { axis: "B", label: "b0" }]
+  explanation = explain_from(grid, starts, [rounding])
+  :rules(measured) = explanation.description else panic("no rules were found")
+  expect explanation.used == starts and measured.formula.base.to_float() <= 500.0
+}
