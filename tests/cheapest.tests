@@ -1,7 +1,8 @@
 // When amounts are rounded up, the cheapest may be a single step, which any smaller value gives
 // too.
 import gridformula { Rounding, Start, explain_from }
-import ./helpers { formula_of, rules_for, worked_out }
+import random
+import ./helpers { drawn_formula, formula_of, rules_for, worked_out }
 
 test "rounding up doesn't blame a cheapest price of one step" {
   rounding = Rounding { step: 500, mode: :ceiling }
@@ -14,4 +15,15 @@ test "rounding up doesn't blame a cheapest price of one step" {
   explanation = explain_from(grid, starts, [rounding])
   :rules(measured) = explanation.description else panic("no rules were found")
   expect explanation.used == starts and measured.formula.base.to_float() <= 500.0
+}
+
+test "no correct price is blamed in a list that starts from a step or less" {
+  set_time_limit(120s)
+  rounding = Rounding { step: 500, mode: each(Round.ceiling, :up) }
+  (base, sizes): (Int, List<Size>) = (each(500, 400, 250), each([4, 4], [4, 5]))
+  for seed in 0..20 {
+    var rng = random.new(seed)
+    formula = drawn_formula(:multiplicative, sizes, base, rounding, edit rng)
+    expect rules_for(worked_out(formula, (_, amount) => amount), [rounding]).exceptions() == []
+  }
 }
