@@ -162,6 +162,7 @@ The proofs stop at the values that you're given, and say nothing about the print
 - That a label that was left unrounded is shown its own amounts, to within two rounding steps. That's on drawn grids of both kinds, with a typo, with such labels crossing, among free labels and refunds, and where equal amounts could pass for a flat block.
 - That a free label gets ×0 under every rounding mode, with or without a typo, and that a small one doesn't.
 - That negative labels are found on any axis, in a band of amounts and among scattered blanks, and that an amount with the wrong sign is then the only exception.
+- That rounding up blames no correct amount, even where the cheapest are a single step.
 - That the rounding is one that you offered, or the plain one, and that a label with no amounts has no adjustment.
 - That starting labels are used where they can be, with short numbers, that a label with no amounts isn't, and that the other axes are measured as before.
 - That a short list among millions of blanks is explained in seconds.

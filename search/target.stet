@@ -105,6 +105,11 @@ const nearly_zero = 1e-6
 // No range that stays clear of 0 is wider than the one from half a step to one and a half.
 const widest_log_step = 3.0.ln()
 
+// On a log scale, a small amount has a wide range. If its margin were as much wider, it would outdo
+// what larger amounts' ends are moved in by, and a fit could meet cells that no numbers give
+// together.
+const widest_for_margin = 0.1
+
 // Returns none if no formula of this kind and rounding could give the amount, or if floats are too
 // coarse to tell it from its neighbors. With `is_negated`, the target is for minus the value.
 pub fn target_for(
@@ -134,7 +139,8 @@ pub fn target_for(
   float_error = 8.0 * F64.epsilon() * max(1.0, max(low.abs(), high.abs()))
   if width < float_error { return none }
 
-  margin = min(1e-9 * width + float_error, width / 32.0)
+  room = if kind == :additive { width } else { min(width, widest_for_margin) }
+  margin = min(1e-9 * room + float_error, width / 32.0)
   Target {
     low: low - outward(lower, margin),
     high: high + outward(upper, margin),
