@@ -1,0 +1,25 @@
+// Freight whose lightest parcels cost little more than the fee, and may be only a step above it.
+import gridformula { Formula, Grid, Rounding }
+import ./helpers { formula_of, rules_for, worked_out }
+
+const up_to_99 = Rounding { step: 100, mode: :ceiling, ending: 99 }
+const weights = "1 2 3 5 10 15 20 30"
+
+// The prices of one weight may have been left at the nearest cent.
+fn freight_of(formula: Formula, unrounded: Size?) -> Grid {
+  to_the_cent = Formula { ..formula, rounding: Rounding {} }
+  worked_out(formula, (at, amount) => if at[0] == unrounded {
+    to_the_cent.amount(at)
+  } else {
+    amount
+  })
+}
+
+test "with a fee, an unrounded weight's prices are the only exceptions" {
+  numbers = "100 | {weights} | 0.8 0.95 1.3 1.75 2.4 | 1 1.5 2.1"
+  formula = Formula { ..formula_of(:multiplicative, numbers, up_to_99), fee: 450 }
+  rules = rules_for(freight_of(formula, 5), [up_to_99])
+  expect rules.size() == 45 and rules.formula.fee != 0 and rules.exception_count() == 15
+  expect rules.exceptions()
+    .all(it => it.labels[0] == "a5" and (it.expected - it.amount).abs() <= 200)
+}
