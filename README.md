@@ -158,7 +158,7 @@ The proofs stop at the values that you're given, and say nothing about the print
 - That the printed rules give the grid back. A separate reader works every cell out from the text alone, for found and generated formulas, every rounding mode, fees, limits, overlapping blocks and awkward names. No space, control character or mark of direction can hide at the edge of a name, or disturb its line.
 - That sizes are counted as NOTES.md says, against the entries in the printed text.
 - That the search is good. On grids made from known formulas, its rules are as short as those. Its exceptions are just the planted edits, for both kinds of formula, among blanks, and among blocks that are at least three labels wide, even of just a step or two. With thinner blocks, the test is only that no edit is hidden, and with a flat block over most of the grid, only that the rules are as short. Most of these use fixed seeds, and the search does worse on a few others.
-- That a fee and limits are found, for both signs, among edits, blanks, blocks and unrounded labels. That a fee saves five entries, and that a plain formula with a few edits gets neither. That a flat block isn't taken for a limit, and a typo in it is exposed.
+- That a fee and limits are found, for both signs, among edits, blanks, blocks and unrounded labels, and where the cheapest amounts are only a step above the fee. That a fee saves five entries, and that a plain formula with a few edits gets neither. That a flat block isn't taken for a limit, and a typo in it is exposed.
 - That a label that was left unrounded is shown its own amounts, to within two rounding steps. That's on drawn grids of both kinds, with a typo, with such labels crossing, among free labels and refunds, and where equal amounts could pass for a flat block.
 - That a free label gets ×0 under every rounding mode, with or without a typo, and that a small one doesn't.
 - That negative labels are found on any axis, in a band of amounts and among scattered blanks, and that an amount with the wrong sign is then the only exception.

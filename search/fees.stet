@@ -117,8 +117,10 @@ pub fn estimate_fee(
   system: System,
   values: [F64],
 ) -> Estimate? {
+  // A range that nearly reaches the fee is so wide on a log scale that its middle means nothing,
+  // and would hold the fee where it is.
+  rows = system.closed(system.all_rows()).filter(row => not system.targets[row].is_near_zero())
   items = problem.items_in_system(patches)
-  rows = system.closed(system.all_rows()).filter(row => not system.targets[row].allows_zero)
   targets = rows.map(row => system.targets[row])
   gaps = rows.map(row => {
     size = system.targets[row].middle().exp()

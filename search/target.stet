@@ -28,6 +28,9 @@ pub data Target {
 // An open target keeps a sum on one side, but doesn't say where it is.
 pub fn Target.is_open(self) -> Bool { not (@high - @low).is_finite() }
 
+// Whether the range of a product starts less than half a step from 0.
+pub fn Target.is_near_zero(self) -> Bool { @width > @step }
+
 // For an open target, it's the middle of the step at its edge.
 pub fn Target.middle(self) -> F64 {
   if not @is_open() { return (@low + @high) / 2.0 }
