@@ -2,7 +2,7 @@
 import gridformula {
   Axis, Explanation, Formula, Grid, Kind, Rounding, Rules, Start, StartError, explain, explain_from,
 }
-import ./helpers { expect_readable, grid_of, numbers_of, table_of }
+import ./helpers { expect_readable, formula_of, grid_of, numbers_of, table_of, worked_out }
 import ./planted { Plan, plant }
 import ./tariffs { allowances, exceptions_of, full_freight, held_by, lines_of, pay_scale }
 
@@ -190,6 +190,18 @@ test "where ties round both ways, another axis's last digits may move to make ro
   grid = table_of(4, 4, (a, b) => prices[a].mul_div(sizes[b], 100, :half_even))
   expect numbers_of(rules_from(grid, "A=a2", [Rounding { mode: :half_even }]))
     == "2900 | 0.36207 0.724 1 1.4482 | 1 1.00997 1.03 1.2"
+}
+
+fn most_places(rules: Rules) -> Int {
+  numbers = [rules.formula.base] + rules.formula.adjustments.flat_map(numbers => numbers)
+  numbers.map(number => Int(number.places)).max() else panic("there's a base")
+}
+
+test "factors are short even if the search's own numbers were on ties" {
+  rounding = Rounding { step: 50, mode: :half_even }
+  formula = formula_of(:multiplicative, "250 | 1 2.2 2.4 3.2 | 1 1.2 1.8 2.2 2.9", rounding)
+  rules = rules_from(worked_out(formula, (_, amount) => amount), "A=a0 B=b0", [rounding])
+  expect rules.size() == 8 and rules.exceptions() == [] and most_places(rules) <= 6
 }
 
 test "amounts that are too large for floats to refit are measured by long division" {
