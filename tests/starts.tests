@@ -2,7 +2,10 @@
 import gridformula {
   Axis, Explanation, Formula, Grid, Kind, Rounding, Rules, Start, StartError, explain, explain_from,
 }
-import ./helpers { expect_readable, formula_of, grid_of, numbers_of, table_of, worked_out }
+import random
+import ./helpers {
+  drawn_formula, expect_readable, formula_of, grid_of, numbers_of, table_of, worked_out,
+}
 import ./planted { Plan, plant }
 import ./tariffs { allowances, exceptions_of, full_freight, held_by, lines_of, pay_scale }
 
@@ -202,6 +205,19 @@ test "factors are short even if the search's own numbers were on ties" {
   formula = formula_of(:multiplicative, "250 | 1 2.2 2.4 3.2 | 1 1.2 1.8 2.2 2.9", rounding)
   rules = rules_from(worked_out(formula, (_, amount) => amount), "A=a0 B=b0", [rounding])
   expect rules.size() == 8 and rules.exceptions() == [] and most_places(rules) <= 6
+}
+
+test "any starting labels give short numbers, where a coarse rounding makes many ties" {
+  set_time_limit(120s)
+  rounding = Rounding { step: each(50, 500), mode: each(Round.half_even, :half_up, :ceiling) }
+  base = each(3, 5) * rounding.step
+  for seed in 0..80 {
+    var rng = random.new(seed)
+    formula = drawn_formula(:multiplicative, [4, 5], base, rounding, edit rng)
+    grid = worked_out(formula, (_, amount) => amount)
+    starts = picked_starts(grid, [u8(rng.below(4)), u8(rng.below(5))])
+    expect most_places(measured_from(grid, starts, [rounding]).0) <= 6
+  }
 }
 
 test "amounts that are too large for floats to refit are measured by long division" {
