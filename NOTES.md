@@ -44,7 +44,7 @@ None.
 - I may name a starting label for any axis, in a sum or a product. Its axis is then measured from it, with short numbers, and the base changes to match. If every axis has one, the base is the formula's amount for that cell before any block, fee, rounding or limit, even if the cell is blank or an exception.
 - A starting label isn't used if it has no amounts outside the flat blocks, if it's free or its factor is 0, if no decimals that are measured from it give the same amounts, or if the rules would no longer be shorter than the grid. Its axis is then measured as if I hadn't named it. If my labels can't all be used together, those of earlier axes come first. None is used when the grid comes back.
 - A starting label is used even if all of its amounts are at a limit, though the base and the rest of its axis are then measured from a guess.
-- An axis that I don't name, or that's already measured from my label, keeps its numbers. Only if my labels can't be used otherwise, as with ties that round both ways, may its factors move a little. The label that it's measured from never changes.
+- An axis that I don't name, or that's already measured from my label, keeps its numbers. Only if my labels can't otherwise be used with numbers of up to eight places, as with ties that round both ways, may its factors move a little. The label that it's measured from never changes.
 - Starting labels don't change what a cell came to before the limits, outside the flat blocks. Labels of one axis that shared an adjustment still share one.
 - An unknown axis, an unknown label or two different starting labels for one axis is an error that names it, even if the grid would have come back. Naming a label twice is the same as naming it once.
 - Every label with an amount outside the flat blocks takes its adjustment from its own amounts, even if they all remain exceptions. Where no adjustment explains any of them, it's the median of what they suggest, or one of the middle two. It's printed and counted like any other.

@@ -129,6 +129,7 @@ Making a grid fails with a `GridError` if names repeat, counts don't match or ro
 - What a limit saves doesn't change either. The grid doesn't quite settle that, so keeping it can cost a factor a digit or two. But inside a flat block, `before_limits` may change.
 - A label isn't used if it has no amounts outside the flat blocks, if it's free or its factor is 0, or if the rules would no longer be shorter than the grid. That last can happen when most of its axis had no adjustment, since each of those labels then needs one.
 - In a product, ties that round both ways can also rule a label out. With ties to even, that was about one label in 40 on small planted grids, and it's commoner on large ones. So can a refund label, since its amounts round the other way in size. From about 11 digits, so can any tie: up to one label in eight.
+- A factor can still be long if the amounts leave it no room: from about 11 digits, or in about one small grid in 700 where ties round both ways and have cost an exception too.
 - The other axes keep their numbers, unless a product's only make room for your label by moving a little. That's seen with ties to even, where 1.01 may become 1.00997.
 - If all of a starting label's amounts are at a limit, its adjustment was a guess. So are the base and its axis's adjustments, though their ratios to each other, or their differences in a sum, are not.
 - The base is a guess too when no amounts link the starting labels, as when the grid is two separate lists.

@@ -8,6 +8,7 @@ import ./cutoffs { suggest_limits }
 import ./exact_fit { center, exact_fit, near, rows_within }
 import ./fees { Estimate, estimate_fee }
 import ./free { free_patches, with_zero_factors }
+import ./meet { meet }
 import ./patches { find_patches }
 import ./plateaus { Plateau }
 import ./problem { Patch, Problem, patches_of }
@@ -144,7 +145,13 @@ fn Draft.tidied(
   take values: List<F64>,
   style: Style,
 ) -> Formula? {
-  system = if anchor is some(it) { it.place(edit values) } else { problem.system(@patches) }
+  var system = if anchor is some(it) { it.place(edit values) } else { problem.system(@patches) }
+  if style == :off_the_ties {
+    met = system.hits(values)
+    system.rule_out_ties()
+    if not meet(system, met, Set(), edit values) { return none }
+  }
+
   problem.formula(@patches, system, try tidy(problem, system, values, style))
 }
 

@@ -6,7 +6,6 @@ import ../model/number { Number }
 import ./meet { meet }
 import ./problem { Premise, base_term }
 import ./system { System }
-import ./target { Target }
 import ./tidy { Origin, retidy }
 
 // A formula's numbers, each as a term of a system. Labels of one axis that share a factor share a
@@ -55,16 +54,16 @@ fn Terms.at(self, formula: Formula, position: [Size]) -> List<Size> {
   found
 }
 
-// Which numbers may change, besides the base.
-pub type Scope =
-  // Those of the axes that have a starting label.
-  | named_axes
-  // Any label's that has an adjustment, and every amount has to come off the edge of its range.
-  // Ties that round both ways can hold a factor to one value, whose digits may now have no end.
-  | off_the_ties
-
-// How far inside its range an amount is no longer a tie, in rounding steps.
-const tie_clearance = 1e-5
+// The base and the axes that have a starting label may always change. With `moves_other_axes`, so
+// may any label that has an adjustment.
+//
+// Ties that round both ways can hold a factor to one value, whose digits may now have no end. With
+// `avoids_ties`, every amount has to come off the edge of its range.
+pub table Scope | avoids_ties: Bool | moves_other_axes: Bool {
+  named_axes    | false             | false
+  off_the_ties  | true              | false
+  every_axis    | true              | true
+}
 
 // No starting label's factor may be 0.
 pub fn refitted(
@@ -82,11 +81,10 @@ pub fn refitted(
   }
 
   kept = terms.kept(starts, scope)
-  system =
-    system_for(grid, formula, terms, if scope == :off_the_ties { tie_clearance } else { 0.0 })
+  var system = system_for(grid, formula, terms)
+  if scope.avoids_ties { system.rule_out_ties() }
   var values = terms.numbers.map(number => number.to_float().abs().ln())
-  if scope == :off_the_ties
-      and not meet(system, system.all_rows(), Set.of(kept.keys()), edit values) {
+  if scope.avoids_ties and not meet(system, system.all_rows(), Set.of(kept.keys()), edit values) {
     return none
   }
 
@@ -111,7 +109,7 @@ fn Terms.kept(self, starts: [Size?], scope: Scope) -> Map<Size, Number> {
   for axis, start in starts {
     for term in @of_label[axis] {
       is_open[term] = start is not none
-        or (scope == :off_the_ties and not Kind.multiplicative.is_neutral(@numbers[term]))
+        or (scope.moves_other_axes and not Kind.multiplicative.is_neutral(@numbers[term]))
     }
   }
 
@@ -129,7 +127,7 @@ fn with_sign(number: Number, sign: Int) -> Number {
 
 // Has a row for each amount outside the flat blocks, unless it has a factor of 0. The target is
 // what the formula gives before the limits, so an exception or a capped amount is a row like any.
-fn system_for(grid: Grid, formula: Formula, terms: Terms, clearance: F64) -> System {
+fn system_for(grid: Grid, formula: Formula, terms: Terms) -> System {
   premise = Premise { kind: formula.kind, rounding: formula.rounding, fee: formula.fee }
   var system = System(terms.numbers.size)
   for cell, supplied in grid.amounts {
@@ -140,9 +138,7 @@ fn system_for(grid: Grid, formula: Formula, terms: Terms, clearance: F64) -> Sys
     if row.any(term => terms.numbers[term].digits == 0) { continue }
     rounded = formula.before_limits(position) else panic("the rules have an amount for it")
     is_negative = row.count(term => terms.numbers[term].digits < 0) % 2 == 1
-    target = premise.target(rounded, is_negative) else continue
-    inset = clearance * target.step
-    system.add_row(row, Target { ..target, low: target.low + inset, high: target.high - inset })
+    system.add_row(row, premise.target(rounded, is_negative) else continue)
   }
 
   system

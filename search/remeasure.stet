@@ -6,7 +6,10 @@ import ../model/number { Fraction, Number }
 import ../model/rewriting { is_rewriting, is_rewritten }
 import ../model/rules { Rules, exception_size, with_formula }
 import ../model/start { can_start_from, measured_labels }
-import ./refit { refitted }
+import ./refit { Scope, refitted }
+
+// A number with more places than this is too long to compare with a policy.
+const max_short_places = 8
 
 // `starts` has the index of each axis's starting label, if it has one. An axis that can't be
 // measured from its label is left as it is.
@@ -79,8 +82,31 @@ fn rewritten(grid: Grid, rules: Rules, measured: Set<(Size, Size)>, starts: [Siz
   formula = rules.formula
   direct = shifted(formula, measured, starts)
   if formula.kind == :additive { return shortest_sound(grid, rules, [direct]) }
-  shortest_sound(grid, rules, [direct, refitted(grid, formula, measured, starts, :named_axes)])
-    else shortest_sound(grid, rules, [refitted(grid, formula, measured, starts, :off_the_ties)])
+  refit = refitted(grid, formula, measured, starts, :named_axes)
+  var first = shortest_sound(grid, rules, [direct, refit])
+  if first is some(found) and has_short_numbers(found, starts) { return first }
+
+  // Each scope disturbs more than the last, so it's only tried if the numbers are still long.
+  for scope in [Scope.off_the_ties, :every_axis] {
+    found =
+      shortest_sound(grid, rules, [refitted(grid, formula, measured, starts, scope)]) else continue
+
+    if has_short_numbers(found, starts) { return found }
+    if first is none { first = found }
+  }
+
+  first
+}
+
+// Only the base and the axes that have a starting label are looked at.
+fn has_short_numbers(formula: Formula, starts: [Size?]) -> Bool {
+  for axis, numbers in formula.adjustments {
+    if starts[axis] is not none and numbers.any(number => number.places > max_short_places) {
+      return false
+    }
+  }
+
+  formula.base.places <= max_short_places
 }
 
 fn shortest_sound(grid: Grid, rules: Rules, candidates: [Formula?]) -> Formula? {

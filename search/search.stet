@@ -265,7 +265,7 @@ fn rules_from(grid: Grid, problem: Problem, draft: Draft) -> Rules? {
     best = better(best, rules)
 
     // Ties that round both ways can only be met by the very numbers that the grid was made with.
-    // If cells were lost in going to decimals, those may be prices.
+    // If cells were lost in going to decimals, those may be prices, or the ties may be needless.
     if problem.kind == :additive or not loses_cells { break }
   }
 

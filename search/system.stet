@@ -24,6 +24,17 @@ pub fn System.add_row(edit self, terms: [Size], target: Target) {
   @targets.push(target)
 }
 
+// How far inside its range a sum is no longer a tie, in rounding steps.
+const tie_clearance = 1e-5
+
+// Takes a little off both ends of each target.
+pub fn System.rule_out_ties(edit self) {
+  for edit target in @targets {
+    target.low += tie_clearance * target.step
+    target.high -= tie_clearance * target.step
+  }
+}
+
 pub fn System.all_rows(self) -> List<Size> { List.filled_by(@targets.size, row => row) }
 
 // Leaves out the rows with open targets, which would bend a fit toward a limit.

@@ -32,6 +32,9 @@ pub type Style =
   // The base is one whole unit, the longest axis has prices, and the others have any short factors.
   // It's for multiplying prices whose ratios have no end to their digits.
   | priced
+  // As `relative`, but with no amount on a tie. One short number after another can leave the last
+  // between two ties, with just one value, whose digits have no end.
+  | off_the_ties
 
 // Returns a number for each term, or none if one is too large or too small to write.
 pub fn tidy(
@@ -92,7 +95,7 @@ fn Tidier.new(
   var tidier = Tidier.unsettled(problem.kind, system, values, doubts)
   longest = longest_axis(problem)
   for terms in problem.label_terms {
-    if style == :relative or terms != longest { tidier.settle_reference(terms, style) }
+    if style != :priced or terms != longest { tidier.settle_reference(terms, style) }
   }
 
   if style == :priced {
@@ -138,7 +141,7 @@ fn Tidier.settle_reference(edit self, terms: [Size], style: Style) {
   sums = @system.sums(@values)
   estimates = known.map(term => @estimate(sums, term))
   (chosen, number) = match style {
-    :relative => (choose_reference(@kind, estimates), @kind.neutral())
+    :relative | :off_the_ties => (choose_reference(@kind, estimates), @kind.neutral())
     :priced => (0, choose_first_factor(estimates))
   }
 
