@@ -53,17 +53,17 @@ pub fn straightened(problem: Problem, bent: Draft) -> Straightened? {
     room = bent.cost() + allowance - patches.sum(patch => patch.block.size())
     leads.retain(lead => lead.block.size() < room)
     leads.truncate(max_leads)
-    first = leads.first() else break
+    patches.push(leads.first() else break)
 
     // Exact fits are slow, and no use while there's more to find.
-    (first_system, first_values) = centered(problem, patches + [first], label_values, rows)
-    if is_close(first_system, rows, first_values) {
-      found = with_best_lead(problem, patches, label_values, rows, leads + faint) else break
-      if best is none or (best is some(rival) and found.cost() < rival.cost()) { best = found }
-      if missed_items(problem, found.draft, near).is_empty() { break }
-    }
+    (first_system, first_values) = centered(problem, patches, label_values, rows)
+    if not is_close(first_system, rows, first_values) { continue }
 
-    patches.push(first)
+    leads += faint
+    earlier = patches[..patches.size - 1]
+    found = with_best_lead(problem, earlier, label_values, rows, leads) else break
+    if best is none or (best is some(rival) and found.cost() < rival.cost()) { best = found }
+    if missed_items(problem, found.draft, near).is_empty() { break }
   }
 
   if (try best).cost() < bent.cost() { best } else { none }
