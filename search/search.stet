@@ -241,6 +241,8 @@ fn with_faint_blocks(grid: Grid, items: Items, finished: [Sketch], take best: Ru
   cheapest = finished.map(sketch => sketch.draft.cost()).min() else return best
   var clear: Rules? = none
   for sketch in finished {
+    invariant if clear is some(rules) { are_sound(grid, rules) }
+
     if sketch.draft.cost() > 2 * cheapest { continue }
     if best is some(rules) and mending_size(rules) == 0 { break }
     problem = Problem(items, sketch.premise)
