@@ -102,7 +102,7 @@ Making a grid fails with a `GridError` if names repeat, counts don't match or ro
 - An ending isn't mirrored below zero, so with the ending 99, -9.01 fits and -9.99 is an exception. For a list of debts such as -9.99, offer `Rounding { step: 100, mode: :floor, ending: 1 }`, which rounds down to 0.01 more than a multiple of 1.00.
 - A label whose amounts are all exceptions, such as a product that nobody rounded, gets its adjustment from the middle of what those amounts suggest. One typo among three or more doesn't drag the others along, and they're usually expected to within two rounding steps. If they follow no pattern, that's only a guess.
 - But if any of a label's amounts looks rounded, the adjustment explains that one, even if it's a typo, and the rest are expected to match it. So when most of a label's amounts are exceptions, the one that isn't may be the typo. Check it before you change the others. With three or more axes, unrounded labels can also be misplaced if their only good cells tie three of them together in a chain.
-- In a product, a free label gets ×0, even with a typo in it. If a fee, a minimum or an ending such as 99 means that ×0 wouldn't give 0, it's a flat block. A label with small but real amounts keeps its own factor.
+- In a product, a free label gets ×0, even with a typo in it. If a fee, a minimum or an ending such as 99 means that ×0 wouldn't give 0, it's a flat block. A label with small but real amounts keeps its own factor, unless they were left unrounded and most would have rounded to what ×0 gives.
 - It explains as many cells as it can. So an edit of a single rounding step usually goes unnoticed, since slightly different numbers would give it too. A label with only one or two amounts outside flat blocks can't show which is wrong.
 - In a table that just adds whole units, even a typo of one unit is exposed, if such typos are rare. If your sums really were rounded to the unit, offer `Rounding {}`, or a small table may get an exception that's only rounding.
 - In a product that rounds ties to even, about one small grid in 60 gets a false exception.
