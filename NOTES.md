@@ -14,48 +14,39 @@ None.
 8. Outside the flat blocks, the formula never gives an amount beyond a limit, and each limit that's shown holds at least three of my amounts.
 9. A grid from a plain formula and a few edits gets no fee or limit.
 10. Naming starting labels only changes how the formula is written. Which cells are exceptions, what they expect, the fee, the rounding, the limits and the flat blocks all stay as they were.
-11. A starting label that's said to be used has no adjustment.
-12. A free label is never said to be used as a starting label.
+11. A starting label that's said to be used has no adjustment, and isn't free. A label is *free* if, in each of its cells outside the flat blocks, either my amount or the formula's is 0. That goes for a sum too.
 
 ## Other rules
+These are the ones that neither SPEC.md nor README.md gives.
+
+### Which rules win
 - "Shorter" counts entries. A grid has one for each amount. Rules have one for the base, one for each adjustment that changes anything, one each for a fee, a minimum and a maximum, two for each block rule and one for each label that it names, and two for each exception (its place and its amount). Neither side counts the labels, the blanks or the rounding. A saving of one entry is enough.
-- A category is a label, so there's one adjustment for each label of each axis, such as the size Large or the region North.
-- One formula only adds or only multiplies. It may have a fee, a minimum and a maximum, and a cell is worked out in this order: the base and all adjustments, the fee, the rounding, the limits, and then a flat block, which replaces all that and may be outside the limits.
-- Only a product has a fee. It's a whole number of the smallest unit, and may be negative. It's shown only if it saves at least five entries over the best answer without one, which may be the grid itself.
-- Limits needn't fit the rounding, they compare as signed numbers, and the minimum is less than the maximum.
-- A limit *holds* an amount that equals it, outside the flat blocks, where the rounding gave something beyond it. If all of a label's amounts are the same, they don't count toward the three that it has to hold.
-- A limit also has to make the rules shorter. If what it holds would have been just one or two different amounts, or if a formula without it explains all of those, it has to save three entries.
-- A limit also isn't shown if it only holds a flat price that has a typo, or only equal amounts in a label that's mostly exceptions. Nor is it if it only changes amounts by less than an offered rounding's step, in a formula with a finer rounding.
-- Nor is a limit shown if one flat block gives all that it holds, and the limit leaves at least three entries more of other blocks and exceptions than that block does. The flat block and any typo in it are shown instead, even though they're longer.
-- Of fees that explain as many cells, the roundest is shown.
-- Amounts at a limit don't bend their labels' adjustments. If all of a label's amounts are at a limit, any adjustment that keeps them there will do.
-- An amount beyond a limit is an exception, and doesn't move the limit. Outside the flat blocks, it's marked as below the minimum or above the maximum.
-- The formula explains as many cells as it can, so a bent one with no exceptions beats a neat one with a few. But whole numbers are preferred in a sum, as below.
-- A block that's at least three labels wide, and moves its amounts by a rounding step or more, is found like a larger one. A fainter one may be missed.
-- Such a block may take up to nine entries more than a bent formula with exceptions, if it mends at least two of those and leaves none that's just a few steps off. A fee that would only stand in for it isn't shown.
-- A thin block may be listed as exceptions, where that's cheaper or it could be coincidence.
-- A block's factor can't change the sign.
-- An ending isn't mirrored below zero. With the ending 99, -9.01 fits and -9.99 doesn't.
-- Each exception's `expected` amount includes the block rules that cover it, the fee and the limits.
-- Where flat blocks overlap, the last one wins. A flat amount isn't rounded.
-- A few like edits that are scattered along a long row stay exceptions, even if a block rule for them would be slightly shorter.
-- Of equally short rules, those with fewer exceptions win, and then those with fewer digits.
-- Adjustments are measured from one label of each axis, which has none of its own. Where that would lose cells to ties that round both ways, the base is 1 and the longest axis has the prices.
-- I may name a starting label for any axis, in a sum or a product. Its axis is then measured from it, with short numbers, and the base changes to match. If every axis has one, the base is the formula's amount for that cell before any block, fee, rounding or limit, even if the cell is blank or an exception.
-- A starting label isn't used if it has no amounts outside the flat blocks, if it's free or its factor is 0, if no decimals that are measured from it give the same amounts, or if the rules would no longer be shorter than the grid. Its axis is then measured as if I hadn't named it. If my labels can't all be used together, those of earlier axes come first. None is used when the grid comes back.
-- A starting label is used even if all of its amounts are at a limit, though the base and the rest of its axis are then measured from a guess.
-- An axis that I don't name, or that's already measured from my label, keeps its numbers. Only if my labels can't otherwise be used with numbers of up to eight places, as with ties that round both ways, may its factors move a little. The label that it's measured from never changes.
-- Starting labels don't change what a cell came to before the limits, outside the flat blocks. Labels of one axis that shared an adjustment still share one.
-- An unknown axis, an unknown label or two different starting labels for one axis is an error that names it, even if the grid would have come back. Naming a label twice is the same as naming it once.
-- Every label with an amount outside the flat blocks takes its adjustment from its own amounts, even if they all remain exceptions. Where no adjustment explains any of them, it's the median of what they suggest, or one of the middle two. It's printed and counted like any other.
-- If most of a label's amounts are unrounded, they choose among the adjustments that explain the most of its cells. A cell in a free label says nothing about its other labels, and labels whose only good cells are with each other are placed by their other amounts.
-- A flat block doesn't stand in for an adjustment, even where it would be shorter. A label that it leaves with no adjustment needs two cells with its amount, unless that's the label's only cell in a block that names another axis too. And there's no flat block where one adjustment comes near more of the cells, as when two products in an unrounded tier share a price.
-- A label is *free* if, in each of its cells outside the flat blocks, either my amount or the formula's is 0. That goes for a sum too.
-- In a product, a label gets ×0 if most of its amounts are what that gives, unless another factor explains more of them. So a lone amount of one step, in the label's largest cell, makes it a small label and not a free one with a typo.
-- Where ×0 can't give 0, because of a fee, a minimum or an ending such as 99, a free label is a flat block.
-- A label with no amounts, or with all of them in flat blocks, has no adjustment.
-- The base and additive adjustments are in the grid's smallest unit, and may have a fraction of one.
+- Of equally short rules, those with fewer exceptions win, and then those with fewer digits. So a bent formula with no exceptions beats a neat one with a few.
 - Fractions can hide a typo of one unit. So unless I offered a rounding to the unit, a sum of whole numbers wins over a shorter one with fractions, if it's longer by no more than one exception and another for every 50 amounts.
+- A block that's at least three labels wide, and moves its amounts by a rounding step or a few, may take up to nine entries more than a bent formula with exceptions. It has to mend at least two of those, and leave none that's just a few steps off.
+- A few like edits that are scattered along a long row stay exceptions, even if a block rule for them would be slightly shorter.
+- A flat block doesn't stand in for an adjustment, even where it would be shorter. A label that it leaves with no adjustment needs two cells with its amount, unless that's the label's only cell in a block that names another axis too. And there's no flat block where one adjustment comes near more of the cells, as when two products in an unrounded tier share a price.
+
+### Fees and limits
+- Only a product has a fee. It's a whole number of the smallest unit, and may be negative. The five entries that it has to save are counted against the best answer without one, which may be the grid itself. It isn't shown if it would only stand in for a block of a step or a few.
+- Limits needn't fit the rounding, and they compare as signed numbers. Amounts at a limit don't bend their labels' adjustments, and an amount beyond one doesn't move it.
+- Besides holding three amounts, a limit has to make the rules shorter. It has to save three entries if what it holds would have been just one or two different amounts, or if a formula without it explains all of those. And whatever it saves, it isn't shown if:
+  - it only holds a flat price that has a typo, or only equal amounts in a label that's mostly exceptions
+  - it only changes amounts by less than an offered rounding's step, in a formula with a finer rounding
+  - one flat block gives all that it holds, and the limit leaves at least three entries more of other blocks and exceptions than that block does. The flat block and any typo in it are shown instead.
+
+### Adjustments
+- The base and additive adjustments are in the grid's smallest unit, and may have a fraction of one.
+- Adjustments are measured from one label of each axis, which has none of its own. Where that would lose cells to ties that round both ways, the base is 1 and the longest axis has the prices.
+- A label with no amounts, or with all of them in flat blocks, has no adjustment. Every other label takes its adjustment from its own amounts, even if they all remain exceptions, and it's printed and counted like any other. Where no adjustment explains any of them, it's the median of what they suggest, or one of the middle two. If most of them are unrounded, they choose among the adjustments that explain the most of its cells. Labels whose only good cells are with each other are placed by their other amounts.
+- In a product, a label gets ×0 if most of its amounts are what that gives, unless another factor explains more of them. So a lone amount of one step, in the label's largest cell, makes it a small label and not a free one with a typo. A cell in a free label says nothing about its other labels.
+
+### Starting labels
+- If every axis has a starting label, the base is the formula's amount for that cell before any block, fee, rounding or limit, even if the cell is blank or an exception. Labels of one axis that shared an adjustment still share one.
+- If a label isn't used, its axis is measured as if I hadn't named it. If my labels can't all be used together, those of earlier axes come first. None is used when the grid comes back. Naming a label twice is the same as naming it once.
+- The factors of an axis that I don't name, or that's already measured from my label, move only if my labels can't otherwise be used with numbers of up to eight places. The label that such an axis is measured from never changes.
+
+### Input and printing
 - A rounding's ending is taken off before rounding and put back after, so `:down` rounds toward the ending and not toward zero, and the printed rule says so. "Ties to even" picks the even multiple of the step.
 - A row may be given twice to `Grid.from_rows` if both agree.
 - A name that could be misread in the printed text, such as the label `Sat or Sun` or an axis called `Base`, `Fee`, `Minimum` or `Maximum`, is printed in quotes, as a JSON string. So is one with a character that can't be seen, such as a no-break space at its edge, and that character is written as an escape. Names that only look alike, such as a Latin and a Greek `A`, aren't quoted.
