@@ -1,5 +1,6 @@
-import gridformula { Exception, Rounding, explain }
+import gridformula { Exception, Grid, Rounding, explain }
 import ./helpers { grid_of, numbers_of, rules_for, table_of }
+import ./tariffs { lines_of }
 
 test "an allowance table is a base plus adjustments, with a typo and a blank" {
   rules = rules_for(grid_of([3, 4], [100, 120, 145, 200, 137, none, 128, 237, 160, 180, 205, 260]))
@@ -80,4 +81,11 @@ test "a typo of one day in a table of whole days is exposed" {
   rules = rules_for(table_of(6, 6, (a, b) => 20 + a + 2 * b + Int((a, b) == (2, 3))))
   expect numbers_of(rules) == "20 | 0 1 2 3 4 5 | 0 2 4 6 8 10"
   expect rules.exceptions() == [Exception { labels: ["a2", "b3"], amount: 29, expected: 28 }]
+}
+
+test "a list with one axis is a base and the one label that differs" {
+  list = grid_of([6], [1200, 1200, 1500, 1200, 1200, 1200])
+  rules = rules_for(Grid(list.layout.axes, list.amounts, places: 2))
+  expect rules.size() == 2 and rules.exceptions() == []
+  expect lines_of(rules)[..2] == ["Base: 12.00", "A: a2 +3.00"]
 }

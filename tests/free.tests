@@ -1,8 +1,8 @@
 // In a product, a free label has a factor of 0, and nothing is measured from it.
-import gridformula { Number, Rounding, Start, explain_from }
+import gridformula { Formula, Grid, Number, Rounding, Rules, Start, explain_from }
 import random
 import ./helpers { drawn_formula, formula_of, numbers_of, rules_for, table_of, worked_out }
-import ./tariffs { exceptions_of }
+import ./tariffs { exceptions_of, lines_of }
 
 const with_collection = "1000 | 1 1.5 2.2 3.4 | 0 1 1.6 2.5"
 
@@ -71,4 +71,57 @@ test "a label with small but real amounts keeps its own factor, even if some rou
 test "a free label isn't used in a sum either, where it could have been the base" {
   grid = table_of(4, 4, (_, b) => [0, 500, -700, 1300][b])
   expect explain_from(grid, [Start { axis: "B", label: "b0" }]).used == []
+}
+
+// In this list, b0 is free.
+fn list(rounding: Rounding = Rounding {}) -> Formula {
+  formula_of(:multiplicative, "1000 | 1 1.5 2.2 3.4 4.1 | 0 1 1.6 2.5 3.2", rounding)
+}
+
+fn rules_without_b0_as_start(grid: Grid, roundings: [Rounding] = []) -> Rules {
+  explanation = explain_from(grid, [Start { axis: "B", label: "b0" }], roundings)
+  rules = rules_for(grid, roundings)
+  expect explanation.used == [] and explanation.description == :rules(rules)
+  rules
+}
+
+test "where prices end in 99, a free label is a flat block with no adjustment" {
+  rounding = Rounding { step: 100, mode: :ceiling, ending: 99 }
+  grid = worked_out(list(rounding), (at, amount) => if at[1] == 0 { 0 } else { amount })
+  rules = rules_without_b0_as_start(grid, [rounding])
+  expect rules.size() == 11 and rules.exceptions() == []
+  expect lines_of(rules).has("Where B is b0: exactly 0.00")
+  expect rules.formula.kind.is_neutral(rules.formula.adjustments[1][0])
+}
+
+test "where there's a fee, a free label is a flat block" {
+  formula = Formula { ..list(), fee: 450 }
+  grid = worked_out(formula, (at, amount) => if at[1] == 0 { 0 } else { amount })
+  rules = rules_without_b0_as_start(grid)
+  expect rules.size() == 12 and rules.exceptions() == []
+  expect lines_of(rules).has("Fee: +4.50") and lines_of(rules).has("Where B is b0: exactly 0.00")
+}
+
+test "a lone step in a label's largest cell makes it small, and not free" {
+  rules = rules_for(worked_out(list(), (at, amount) => if at == [4, 0] { 1 } else { amount }))
+  expect rules.size() == 9 and rules.exceptions() == []
+  expect rules.formula.adjustments[1][0].digits > 0
+}
+
+test "a lone step in a free label's smallest cell is a typo" {
+  rules = rules_for(worked_out(list(), (at, amount) => if at == [0, 0] { 1 } else { amount }))
+  expect rules.size() == 11 and exceptions_of(rules) == [("a0 / b0", 0)]
+  expect lines_of(rules)[2].starts_with("B: b0 ×0, ")
+}
+
+test "a label that's free outside a flat block isn't used as a starting label" {
+  numbers = "1000 | 1 1.5 2.2 3.4 4.1 4.6 5.3 6.2 | 0 1 1.6 2.5 3.2"
+  grid = worked_out(formula_of(:multiplicative, numbers), (at, amount) => {
+    if at[0] >= 5 and at[1] <= 2 { 700 } else { amount }
+  })
+
+  rules = rules_without_b0_as_start(grid)
+  expect rules.size() == 20 and rules.exceptions() == []
+  expect lines_of(rules)[2].starts_with("B: b0 ×0, ")
+  expect lines_of(rules).has("Where A is a5 or a6 or a7, and B is b0 or b1 or b2: exactly 7.00")
 }

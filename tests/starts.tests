@@ -1,6 +1,7 @@
 // Choosing the labels that the adjustments are measured from.
 import gridformula {
-  Axis, Explanation, Formula, Grid, Kind, Rounding, Rules, Start, StartError, explain, explain_from,
+  Axis, Block, BlockRule, Explanation, Formula, Grid, Kind, Number, Rounding, Rules, Start,
+  StartError, explain, explain_from,
 }
 import random
 import ./helpers {
@@ -346,4 +347,28 @@ test "a sum with fractions gains no needless zeros" {
   (rules, used) = measured_from(grid, starts, [rounding])
   numbers = [rules.formula.base] + rules.formula.adjustments.flat_map(numbers => numbers)
   expect used == starts and numbers.all(number => number.places == 0 or number.digits % 10 != 0)
+}
+
+test "a band of amounts is measured from a refund" {
+  numbers = "1000 | 1 1.6 2.5 2.7 3.2 3.3 | 1 1.1 1.8 2.3 -2.5 -2.7 3.1 3.2"
+  grid = worked_out(formula_of(:multiplicative, numbers), (at, amount) => {
+    if 0 <= at[1] - at[0] <= 2 { amount } else { none }
+  })
+
+  rules = rules_from(grid, "A=a2 B=b4")
+  expect rules.size() == 13 and rules.exceptions() == []
+  expect lines_of(rules)[0] == "Base: -62.50" and lines_of(rules)[2].contains(" b5 ×1.08, ")
+  expect rules.formula.adjustments[1].map(it => it.digits.sign()) == [-1, -1, -1, -1, 1, 1, -1, -1]
+}
+
+test "a list with a supplement of 2% is measured from its middle, and keeps its block" {
+  rounding = Rounding { step: 100 }
+  numbers = "2000 | 1 1.2 1.4 1.6 1.9 2 2.1 2.4 2.7 2.8 | 1 1.4 1.9 2.1 2.2 2.3 2.5 2.6 2.9 3.3"
+  var formula = formula_of(:multiplicative, numbers, rounding)
+  block = Block { choices: [:only([6, 7, 8, 9]), :only([6, 7, 8, 9])] }
+  formula.blocks.push(BlockRule { block, effect: :adjust(Number { digits: 102, places: 2 }) })
+
+  rules = rules_from(worked_out(formula, (_, amount) => amount), "A=a5 B=b0", [rounding])
+  expect rules.size() == 29 and rules.exceptions() == [] and rules.formula.blocks == formula.blocks
+  expect lines_of(rules)[0] == "Base: 40.00" and lines_of(rules)[1].starts_with("A: a0 ×0.5, ")
 }
