@@ -1,10 +1,10 @@
 // Straightens an exact fit that has bent to a faint block, which is one that moves its amounts by
 // only a few steps.
 import ../model/block { Block }
-import ../model/rules { Rules }
 import ./draft { Draft, fit, shifts_of }
 import ./exact_fit { center, near, rows_within }
 import ./leftovers { Leftovers, is_as_wide, min_lead_width, min_width }
+import ./preference { faint_allowance, handicapped_cost }
 import ./problem { Patch, Problem }
 import ./system { System }
 
@@ -18,22 +18,9 @@ const patch_counts = [1, 2, 2, 2, 3]
 const max_leads = 6
 const max_tries = 24
 
-// The labels can soak up so much of a small block that the cells which they still miss are cheaper
-// to list. So a block that's clearly there may take this many entries more than those do.
-const allowance = 10
-
-// `is_clear` says that its last patch is clearly there, and leaves no cell just missed.
-pub data Straightened { draft: Draft, is_clear: Bool }
-
-pub fn Straightened.cost(self) -> Int {
-  @draft.cost() - if @is_clear { allowance } else { 0 }
-}
-
-// Whether rules with a block are better than shorter ones that have bent to it. Nearly any one edit
-// of a step could be explained by some block, so it has to mend two cells.
-pub fn outweighs(rules: Rules, bent: Rules) -> Bool {
-  rules.exception_count() + 2 <= bent.exception_count() and rules.size() - allowance < bent.size()
-}
+// `is_clear` says that its last patch is clearly there, and leaves no cell just missed. `cost`
+// has the allowance for that taken off.
+pub data Straightened { draft: Draft, is_clear: Bool, cost: Int }
 
 // Looks for a draft's faint patches afresh, if it shows signs of having bent. Returns none unless
 // that does better.
@@ -50,7 +37,7 @@ pub fn straightened(problem: Problem, bent: Draft) -> Straightened? {
     var leads = Leftovers(problem, patches, system, rows, values).patches(system.affordable_tries())
 
     // A lead is no use if it takes more entries than all that there is to mend.
-    room = bent.cost() + allowance - patches.sum(patch => patch.block.size())
+    room = bent.cost() + faint_allowance - patches.sum(patch => patch.block.size())
     leads.retain(lead => lead.block.size() < room)
     leads.truncate(max_leads)
     patches.push(leads.first() else break)
@@ -62,11 +49,11 @@ pub fn straightened(problem: Problem, bent: Draft) -> Straightened? {
     leads += faint
     earlier = patches[..patches.size - 1]
     found = with_best_lead(problem, earlier, label_values, rows, leads) else break
-    if best is none or (best is some(rival) and found.cost() < rival.cost()) { best = found }
+    if best is none or (best is some(rival) and found.cost < rival.cost) { best = found }
     if missed_items(problem, found.draft, near).is_empty() { break }
   }
 
-  if (try best).cost() < bent.cost() { best } else { none }
+  if (try best).cost < bent.cost() { best } else { none }
 }
 
 // Fits each lead in turn as one more patch, until one leaves no cell just missed. A label may be on
@@ -95,8 +82,8 @@ fn with_best_lead(
 
     missed = missed_items(problem, draft, faint_steps)
     is_clear = missed.is_empty() and is_clearly_there(problem, draft.patches[patches.size])
-    found = Straightened { draft, is_clear }
-    if best is some(rival) and rival.cost() <= found.cost() { continue }
+    found = Straightened { draft, is_clear, cost: handicapped_cost(draft.cost(), is_clear) }
+    if best is some(rival) and rival.cost <= found.cost { continue }
     best = found
     if is_clear { break }
     positions = missed.first_items(tries).map(item => problem.items.position(item))

@@ -9,11 +9,15 @@ import ../model/rules { Rules, complete, exception_size }
 import ./candidates { Candidates }
 import ./draft { Draft }
 import ./exact_fee { with_exact_fee }
-import ./faint { outweighs, straightened }
+import ./faint { straightened }
 import ./fees { with_fees }
 import ./grounds { flat_block_for, grounds_for }
 import ./items { Items }
 import ./plateaus { find_plateaus }
+import ./preference {
+  better, could_fee_pay, does_faint_block_win, does_fee_win, handicapped_size,
+  has_doubtful_fractions, mending_size, size_for_fee_to_beat, size_for_whole_numbers_to_beat,
+}
 import ./problem { Premise, Problem, with_limits }
 import ./sketch { Sketch }
 import ./tidy { Style }
@@ -22,13 +26,7 @@ import ./tidy { Style }
 // up only if it costs this much more than twice the cheapest.
 const hopeless_margin = 1000
 
-// Whole numbers usually miss a tenth or more of a table that was rounded, and typos are much rarer.
-const amounts_per_small_typo = 50
-
 const max_limit_tries = 4
-
-// A fee lets a product bend a little everywhere, which could hide a typo or two.
-const min_fee_saving = 5
 
 // A plateau may be just a part of the grid where no label has an adjustment, so each kind and
 // rounding is tried without the plateaus too.
@@ -73,21 +71,13 @@ pub fn shortest_rules(grid: Grid, roundings: [Rounding]) -> Rules? {
   items = Items(grid)
   premises = premises_for(items, roundings)
   without = shortest_without_fee(grid, items, premises, roundings)
-  if without is some(rules) and mending_size(rules) < min_fee_saving { return without }
+  if without is some(rules) and not could_fee_pay(rules) { return without }
 
-  size_limit = min(without?.size() else items.count(), items.count()) - min_fee_saving + 1
   fee_premises = with_fees(items, premises, without)
   if fee_premises.is_empty() { return without }
-  with_fee = shortest_under(grid, items, fee_premises, size_limit) else return without
-
-  // A fee can stand in for a faint block over the largest amounts.
-  if without is some(rules)
-      and rules.formula.blocks.size > with_fee.formula.blocks.size
-      and outweighs(rules, with_fee) {
-    return without
-  }
-
-  if with_fee.size() < size_limit { with_fee } else { without }
+  size_to_beat = size_for_fee_to_beat(without, items.count())
+  with_fee = shortest_under(grid, items, fee_premises, size_to_beat) else return without
+  if does_fee_win(with_fee, without, items.count()) { with_fee } else { without }
 }
 
 fn shortest_without_fee(
@@ -98,19 +88,12 @@ fn shortest_without_fee(
 ) -> Rules? {
   claim if result is some(rules) { are_sound(grid, rules) }
 
-  shortest = try shortest_under(grid, items, premises, items.count())
+  best = try shortest_under(grid, items, premises, items.count())
+  if not has_doubtful_fractions(best, roundings) { return best }
 
-  // Adding 0.4 to a row and to a column raises just the cell where they cross, so fractions can
-  // explain away any typo of one unit. Unless the caller said that the grid may have been rounded
-  // to the unit, they have to explain more than a few cells.
-  if adds_fractions(shortest.formula) and not roundings.any(rounding => rounding.step == 1) {
-    few = 1 + items.count() / amounts_per_small_typo
-    size_limit = min(shortest.size() + exception_size * few + 1, items.count())
-    whole = shortest_under(grid, items, unrounded_sums(premises), size_limit)
-    if whole is some(rules) and rules.size() < size_limit { return rules }
-  }
-
-  shortest
+  size_to_beat = size_for_whole_numbers_to_beat(best, items.count())
+  whole = shortest_under(grid, items, unrounded_sums(premises), size_to_beat) else return best
+  if whole.size() < size_to_beat { whole } else { best }
 }
 
 fn unrounded_sums(premises: [Premise]) -> List<Premise> {
@@ -119,31 +102,19 @@ fn unrounded_sums(premises: [Premise]) -> List<Premise> {
     .map(premise => Premise { ..premise, is_unrounded: true })
 }
 
-// Whether a sum has a fraction of a unit, which is only rounded to the unit.
-fn adds_fractions(formula: Formula) -> Bool {
-  var numbers = [formula.base] + formula.adjustments.flat_map(numbers => numbers)
-  for rule in formula.blocks {
-    if rule.effect is :adjust(number) { numbers.push(number) }
-  }
-
-  formula.kind == :additive
-    and formula.rounding.step == 1
-    and numbers.any(number => number.digits % number.denominator() != 0)
-}
-
 // Returns the best rules for any of the premises, with limits if those make them shorter. It
-// doesn't pursue any that can't be shorter than `size_limit`.
-fn shortest_under(grid: Grid, items: Items, premises: [Premise], size_limit: Int) -> Rules? {
+// doesn't pursue any that can't be shorter than `size_to_beat`.
+fn shortest_under(grid: Grid, items: Items, premises: [Premise], size_to_beat: Int) -> Rules? {
   claim if result is some(rules) { are_sound(grid, rules) }
 
   sketches = promising_sketches(items, premises)
-  plain = shortest_from(grid, items, sketches, size_limit)
+  plain = shortest_from(grid, items, sketches, size_to_beat)
   if plain is some(rules) and mending_size(rules) == 0 { return plain }
 
   // A fit with one set of limits may show up a better one, so this list grows as it's tried.
   var candidates = Candidates(grid, items, plain), best = copy plain
   candidates.add_first(items, premises, sketches)
-  var to_beat = min(best?.size() else size_limit, size_limit)
+  var to_beat = min(best?.size() else size_to_beat, size_to_beat)
   coarsest = premises.map(premise => premise.rounding.step).max() else panic("there's a premise")
   for at in 0..max_limit_tries {
     limits = candidates.limits.get(at) else break
@@ -160,10 +131,9 @@ fn shortest_under(grid: Grid, items: Items, premises: [Premise], size_limit: Int
     if for_minimum != :strong { candidates.add(Limits { maximum: limits.maximum }) }
     if for_maximum != :strong { candidates.add(Limits { minimum: limits.minimum }) }
 
-    // On weak grounds, a limit has to save an exception more than one that hid a typo would.
     rules = found else continue
-    size = rules.size() + exception_size * grounds.count(it => it == :weak)
-    if size < to_beat and not grounds.has(:baseless) { (best, to_beat) = (some(rules), size) }
+    size = handicapped_size(rules, grounds) else continue
+    if size < to_beat { (best, to_beat) = (some(rules), size) }
   }
 
   best
@@ -200,21 +170,16 @@ fn fakes_flat_block(
     and rules.exception_count() >= rival.exception_count() - typo_count
 }
 
-// The number of entries for blocks and exceptions, which is about the most that could be saved.
-fn mending_size(rules: Rules) -> Size {
-  rules.formula.blocks.sum(rule => rule.block.size()) + exception_size * rules.exception_count()
-}
-
 // The sketches are in order, with the cheapest first.
-fn shortest_from(grid: Grid, items: Items, sketches: [Sketch], size_limit: Int) -> Rules? {
+fn shortest_from(grid: Grid, items: Items, sketches: [Sketch], size_to_beat: Int) -> Rules? {
   claim if result is some(rules) { are_sound(grid, rules) }
 
   // Each step costs more than the last and seldom makes the rules shorter, so once a draft is
   // longer than the best rules, it's dropped.
   var best: Rules? = none, finished = List<Sketch>()
   for rough in sketches {
-    limit = min(best?.size() else size_limit, size_limit)
-    if rough.draft.cost() >= limit { break }
+    to_beat = min(best?.size() else size_to_beat, size_to_beat)
+    if rough.draft.cost() >= to_beat { break }
     sketch = if rough.premise.fee == 0 { rough } else { with_exact_fee(items, rough) }
     problem = Problem(items, sketch.premise)
     if sketch.draft.guess(problem) is some(formula) and checked(grid, formula) is some(rules) {
@@ -222,7 +187,7 @@ fn shortest_from(grid: Grid, items: Items, sketches: [Sketch], size_limit: Int) 
     }
 
     draft = sketch.draft.finish(problem)
-    if draft.cost() < limit and rules_from(grid, problem, draft) is some(rules) {
+    if draft.cost() < to_beat and rules_from(grid, problem, draft) is some(rules) {
       best = better(best, rules)
     }
 
@@ -247,13 +212,17 @@ fn with_faint_blocks(grid: Grid, items: Items, finished: [Sketch], take best: Ru
     if best is some(rules) and mending_size(rules) == 0 { break }
     problem = Problem(items, sketch.premise)
     found = straightened(problem, sketch.draft) else continue
-    if found.cost() >= (best?.size() else grid.size()) { continue }
+    if found.cost >= (best?.size() else grid.size()) { continue }
     rules = rules_from(grid, problem, found.draft) else continue
     if found.is_clear and rules.size() < grid.size() { clear = better(clear, rules) }
     best = better(best, rules)
   }
 
-  if clear is some(rules) and best is some(bent) and outweighs(rules, bent) { rules } else { best }
+  if clear is some(rules) and best is some(bent) and does_faint_block_win(rules, bent) {
+    rules
+  } else {
+    best
+  }
 }
 
 fn rules_from(grid: Grid, problem: Problem, draft: Draft) -> Rules? {
@@ -278,18 +247,4 @@ fn checked(grid: Grid, formula: Formula) -> Rules? {
   claim if result is some(rules) { are_sound(grid, rules) }
 
   if earns_limits(grid, formula) { complete(grid, formula) } else { none }
-}
-
-fn better(take best: Rules?, take rules: Rules) -> Rules {
-  if best is some(rival) and rank(rival) <= rank(rules) { rival } else { rules }
-}
-
-// Of equally short rules, the better ones explain more cells, and then have fewer digits.
-fn rank(rules: Rules) -> (Size, Size, Size) {
-  formula = rules.formula
-  digits = formula.adjustments.sum(numbers => numbers.sum(number => "{number.digits}".size))
-
-  // Rounding up with a fee of 4.48 is the same as rounding to the nearest with one of 4.50.
-  fee_digits = "{formula.fee}".trim_chars("0").size
-  (rules.size(), rules.exception_count(), digits + "{formula.base.digits}".size + fee_digits)
 }
