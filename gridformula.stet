@@ -18,7 +18,7 @@ import ./model/rules as rule_sets
 import ./model/slip as slips
 import ./model/start as starting { are_valid, find_starts, is_charged, is_unadjusted, used_starts }
 import ./search/remeasure { remeasured }
-import ./search/search { shortest_rules }
+import ./search/search { best_rules }
 
 // What the caller supplies.
 pub type Axis = layouts.Axis
@@ -60,7 +60,7 @@ pub fn explain(grid: Grid, roundings: [Rounding] = []) -> Description uses Log {
   claim if result is :rules(rules) { limits_are_earned(grid, rules.formula) }
   claim if result is :original(original) { original == grid }
 
-  if shortest_rules(grid, roundings) is some(rules) and rules.size() < grid.size() {
+  if best_rules(grid, roundings) is some(rules) and rules.size() < grid.size() {
     return :rules(rules)
   }
 

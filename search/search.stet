@@ -64,23 +64,24 @@ spec fn are_sound(grid: Grid, rules: Rules) -> Bool {
   rules.reproduces(grid) and rules.lists_departures(grid) and limits_are_earned(grid, rules.formula)
 }
 
-pub fn shortest_rules(grid: Grid, roundings: [Rounding]) -> Rules? {
+pub fn best_rules(grid: Grid, roundings: [Rounding]) -> Rules? {
   claim if result is some(rules) { are_sound(grid, rules) }
 
   if grid.size() == 0 { return none }
   items = Items(grid)
   premises = premises_for(items, roundings)
-  without = shortest_without_fee(grid, items, premises, roundings)
+  without = best_without_fee(grid, items, premises, roundings)
   if without is some(rules) and not could_fee_pay(rules) { return without }
 
   fee_premises = with_fees(items, premises, without)
   if fee_premises.is_empty() { return without }
   size_to_beat = size_for_fee_to_beat(without, items.count())
-  with_fee = shortest_under(grid, items, fee_premises, size_to_beat) else return without
+  with_fee =
+    best_with_or_without_limits(grid, items, fee_premises, size_to_beat) else return without
   if does_fee_win(with_fee, without, items.count()) { with_fee } else { without }
 }
 
-fn shortest_without_fee(
+fn best_without_fee(
   grid: Grid,
   items: Items,
   premises: [Premise],
@@ -88,11 +89,12 @@ fn shortest_without_fee(
 ) -> Rules? {
   claim if result is some(rules) { are_sound(grid, rules) }
 
-  best = try shortest_under(grid, items, premises, items.count())
+  best = try best_with_or_without_limits(grid, items, premises, items.count())
   if not has_doubtful_fractions(best, roundings) { return best }
 
   size_to_beat = size_for_whole_numbers_to_beat(best, items.count())
-  whole = shortest_under(grid, items, unrounded_sums(premises), size_to_beat) else return best
+  whole = best_with_or_without_limits(grid, items, unrounded_sums(premises), size_to_beat)
+    else return best
   if whole.size() < size_to_beat { whole } else { best }
 }
 
@@ -104,11 +106,16 @@ fn unrounded_sums(premises: [Premise]) -> List<Premise> {
 
 // Returns the best rules for any of the premises, with limits if those make them shorter. It
 // doesn't pursue any that can't be shorter than `size_to_beat`.
-fn shortest_under(grid: Grid, items: Items, premises: [Premise], size_to_beat: Int) -> Rules? {
+fn best_with_or_without_limits(
+  grid: Grid,
+  items: Items,
+  premises: [Premise],
+  size_to_beat: Int,
+) -> Rules? {
   claim if result is some(rules) { are_sound(grid, rules) }
 
   sketches = promising_sketches(items, premises)
-  plain = shortest_from(grid, items, sketches, size_to_beat)
+  plain = finish_sketches(grid, items, sketches, size_to_beat)
   if plain is some(rules) and mending_size(rules) == 0 { return plain }
 
   // A fit with one set of limits may show up a better one, so this list grows as it's tried.
@@ -120,7 +127,7 @@ fn shortest_under(grid: Grid, items: Items, premises: [Premise], size_to_beat: I
     limits = candidates.limits.get(at) else break
     limited = promising_sketches(items, with_limits(premises, limits))
     candidates.add(limited[0].suggested_limits(items))
-    found = shortest_from(grid, items, limited, to_beat)
+    found = finish_sketches(grid, items, limited, to_beat)
     grounds = Limit.all.map(limit => {
       if fakes_flat_block(grid, items, premises, try found, limit, plain) { return :baseless }
       would_mend = candidates.would_mend(try limits.get(limit))
@@ -159,7 +166,7 @@ fn fakes_flat_block(
   other = if limit == :minimum { Limits { maximum } } else { Limits { minimum } }
   if other.count() > 0 {
     sketches = promising_sketches(items, with_limits(premises, other))
-    rival = shortest_from(grid, items, sketches, items.count()) else return false
+    rival = finish_sketches(grid, items, sketches, items.count()) else return false
   }
 
   block = flat_block_for(rules, limit, rival) else return false
@@ -171,7 +178,7 @@ fn fakes_flat_block(
 }
 
 // The sketches are in order, with the cheapest first.
-fn shortest_from(grid: Grid, items: Items, sketches: [Sketch], size_to_beat: Int) -> Rules? {
+fn finish_sketches(grid: Grid, items: Items, sketches: [Sketch], size_to_beat: Int) -> Rules? {
   claim if result is some(rules) { are_sound(grid, rules) }
 
   // Each step costs more than the last and seldom makes the rules shorter, so once a draft is
