@@ -2,15 +2,15 @@
 // product that was never rounded, would be left with another label's amounts. This gives it its
 // own.
 import ./exact_fit { near, rows_within }
+import ./leeway { Clue, Leeway, find_leeways }
 import ./meet { meet }
 import ./problem { Patch, Problem }
 import ./rough_fit { median, most_covered }
-import ./slack { Clue, Slack, find_slacks }
 import ./system { System }
 import ./target { Target }
 
 // `whole` has a row for every item outside the flat patches.
-pub type Anchor { whole: System, slacks: List<Slack> }
+pub type Anchor { whole: System, leeways: List<Leeway> }
 
 const max_rounds = 8
 
@@ -21,32 +21,32 @@ const reaches = [1.0, 4.0]
 // Returns none if the cells that are met, to within `steps`, already hold every label in place.
 pub fn Anchor.of(problem: Problem, patches: [Patch], values: [F64], steps: F64) -> Anchor? {
   whole = problem.whole_system(patches)
-  slacks = find_slacks(problem, whole, rows_within(whole, values, steps))
-  if slacks.is_empty() { none } else { Anchor { whole, slacks } }
+  leeways = find_leeways(problem, whole, rows_within(whole, values, steps))
+  if leeways.is_empty() { none } else { Anchor { whole, leeways } }
 }
 
 // Moves the labels to where their own amounts suggest, and returns a system that holds them there.
 pub fn Anchor.place(self, edit values: List<F64>) -> System {
   @place_in_order(edit values)
   for _ in 0..max_rounds {
-    for slack in @slacks { @move_to_middle(slack, slack.clues, edit values) }
+    for leeway in @leeways { @move_to_middle(leeway, leeway.clues, edit values) }
   }
 
-  clues = Set.of(@slacks.flat_map(slack => slack.clues.map(clue => clue.row)))
+  clues = Set.of(@leeways.flat_map(leeway => leeway.clues.map(clue => clue.row)))
   var system = System(values.size)
   for row, target in @whole.targets {
     if not target.is_approximate or clues.has(row) { system.add_row(@whole.terms_of(row), target) }
   }
 
   meet_unrounded(system, edit values)
-  for slack in @slacks { @pin(slack, values, edit system) }
+  for leeway in @leeways { @pin(leeway, values, edit system) }
   system
 }
 
 // To keep a cell at its limit, a label may have left all of its other amounts behind. Only one side
 // would then hold it, so this adds a row for where it is.
-fn Anchor.pin(self, slack: Slack, values: [F64], edit system: System) {
-  rows = slack.clues.map(clue => clue.row)
+fn Anchor.pin(self, leeway: Leeway, values: [F64], edit system: System) {
+  rows = leeway.clues.map(clue => clue.row)
   closed = @whole.closed(rows)
   row = closed.min_by(row => @whole.miss(row, values)) else return
   if closed.size == rows.size or @whole.miss(row, values) == 0.0 { return }
@@ -73,27 +73,27 @@ fn meet_unrounded(system: System, edit values: List<F64>) {
   }
 }
 
-// A missed cell means little while it depends on another slack that hasn't been placed. So those
+// A missed cell means little while it depends on another leeway that hasn't been placed. So those
 // with a clue of their own go first, and the others wait for as long as any can be placed that way.
 fn Anchor.place_in_order(self, edit values: [F64]) {
   var unplaced_counts = List.filled(@whole.targets.size, 0)
-  for slack in @slacks {
-    for clue in slack.clues { unplaced_counts[clue.row] += 1 }
+  for leeway in @leeways {
+    for clue in leeway.clues { unplaced_counts[clue.row] += 1 }
   }
 
-  var waiting = List<Size>.filled_by(@slacks.size, at => at), max_unplaced = 1
+  var waiting = List<Size>.filled_by(@leeways.size, at => at), max_unplaced = 1
   while not waiting.is_empty() {
     var still_waiting = List<Size>()
     for at in waiting {
-      slack = @slacks[at]
-      clues = slack.clues.filter(clue => clue.is_met or unplaced_counts[clue.row] <= max_unplaced)
+      leeway = @leeways[at]
+      clues = leeway.clues.filter(clue => clue.is_met or unplaced_counts[clue.row] <= max_unplaced)
       if clues.is_empty() {
         still_waiting.push(at)
         continue
       }
 
-      @move_to_middle(slack, clues, edit values)
-      for clue in slack.clues { unplaced_counts[clue.row] -= 1 }
+      @move_to_middle(leeway, clues, edit values)
+      for clue in leeway.clues { unplaced_counts[clue.row] -= 1 }
       max_unplaced = 1
     }
 
@@ -104,7 +104,7 @@ fn Anchor.place_in_order(self, edit values: [F64]) {
 
 // Takes the median of what the clues suggest. If some can be met, it goes on to the nearest place
 // that meets the most. A clue at a limit suggests nothing, but can be met.
-fn Anchor.move_to_middle(self, slack: Slack, clues: [Clue], edit values: [F64]) {
+fn Anchor.move_to_middle(self, leeway: Leeway, clues: [Clue], edit values: [F64]) {
   closed = clues.filter(clue => not @whole.targets[clue.row].is_open())
   middle = median(closed.map(clue => {
     clue.sign * (@whole.targets[clue.row].middle() - @whole.sum(clue.row, values))
@@ -127,6 +127,6 @@ fn Anchor.move_to_middle(self, slack: Slack, clues: [Clue], edit values: [F64]) 
 
   inset = @whole.inset(clues.map(clue => clue.row)) / 2.0
   shift = middle + most_covered(edit lows, edit highs, inset)
-  for term in slack.raised { values[term] += shift }
-  for term in slack.lowered { values[term] -= shift }
+  for term in leeway.raised { values[term] += shift }
+  for term in leeway.lowered { values[term] -= shift }
 }

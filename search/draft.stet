@@ -6,7 +6,7 @@ import ../model/rules { exception_size }
 import ./anchor { Anchor }
 import ./cutoffs { suggest_limits }
 import ./exact_fit { center, exact_fit, near, rows_within }
-import ./fees { Estimate, estimate_fee }
+import ./fees { FeeEstimate, estimate_fee }
 import ./free { free_patches, with_zero_factors }
 import ./meet { meet }
 import ./patches { find_patches }
@@ -104,7 +104,7 @@ pub fn Draft.suggested_limits(self, problem: Problem) -> Limits {
   suggest_limits(problem, sums, problem.flats(@patches))
 }
 
-pub fn Draft.estimated_fee(self, problem: Problem) -> Estimate? {
+pub fn Draft.estimated_fee(self, problem: Problem) -> FeeEstimate? {
   estimate_fee(problem, @patches, problem.system(@patches), @values)
 }
 
@@ -113,7 +113,7 @@ pub fn Draft.exact_cost(self, problem: Problem) -> Int {
 }
 
 // Fits the same patches to a problem whose fee is `change` more.
-pub fn Draft.refitted(self, problem: Problem, change: F64) -> Draft {
+pub fn Draft.with_other_fee(self, problem: Problem, change: F64) -> Draft {
   system = problem.system(@patches)
   var values = copy @values
   center(

@@ -48,7 +48,7 @@ fn Hunt.narrow(edit self, items: Items, rough: Sketch, take center: F64, take re
       @tried.add(fee)
       premise = Premise { ..rough.premise, fee }
       problem = Problem(items, premise)
-      draft = rough.draft.refitted(problem, F64(fee) - F64(rough.premise.fee))
+      draft = rough.draft.with_other_fee(problem, F64(fee) - F64(rough.premise.fee))
       @loose_cost = min(@loose_cost, draft.cost())
       cost = draft.exact_cost(problem)
       if cost < @best_cost {

@@ -16,7 +16,7 @@ import ./system { System }
 
 // `doubt` is the standard deviation of `fee`, and `scatter` is the typical miss, in steps.
 // `gap` is the typical amount less the fee.
-pub data Estimate { fee: F64, doubt: F64, scatter: F64, gap: F64 }
+pub data FeeEstimate { fee: F64, doubt: F64, scatter: F64, gap: F64 }
 
 const max_rounds = 12
 const reweighings = 3
@@ -28,7 +28,7 @@ const min_stiffness = 1e-18
 pub const deviations = 3.0
 
 // A sum is like a product with an endless fee.
-pub fn Estimate.rules_out_a_sum(self) -> Bool { deviations * @doubt < @gap.abs() }
+pub fn FeeEstimate.rules_out_a_sum(self) -> Bool { deviations * @doubt < @gap.abs() }
 
 // Returns the premises for a product that need a fee, each with about the right one. `without` are
 // the best rules that have none.
@@ -92,7 +92,7 @@ fn near_misses(items: Items, premise: Premise) -> Int {
 }
 
 // Moves a premise's fee until a fit has nothing more to say about it.
-fn converge(items: Items, take premise: Premise) -> Estimate? {
+fn converge(items: Items, take premise: Premise) -> FeeEstimate? {
   patches = patches_of(premise.plateaus)
   for _ in 0..max_rounds {
     problem = Problem(items, premise)
@@ -116,7 +116,7 @@ pub fn estimate_fee(
   patches: [Patch],
   system: System,
   values: [F64],
-) -> Estimate? {
+) -> FeeEstimate? {
   // A range that nearly reaches the fee is so wide on a log scale that its middle means nothing,
   // and would hold the fee where it is.
   rows = system.closed(system.all_rows()).filter(row => not system.targets[row].is_near_zero())
@@ -150,7 +150,7 @@ pub fn estimate_fee(
 
   // Rounding alone leaves a deviation of about 0.3 steps.
   doubt = max(0.3, 1.5 * scatter) / stiffness.sqrt()
-  Estimate { fee: F64(problem.fee) + tempered(change, gap, gaps), doubt, scatter, gap }
+  FeeEstimate { fee: F64(problem.fee) + tempered(change, gap, gaps), doubt, scatter, gap }
 }
 
 // A large change overshoots, since the misses go more nearly with 1 / gap than with the fee. And

@@ -25,9 +25,9 @@ pub fn meet(system: System, rows: [Size], pinned: Set<Size>, edit values: [F64])
     var inside = depths.filter(depth => depth >= 0.0)
     if inside.size == rows.size { return true }
     sort_floats(edit inside)
-    limit = inside.get(watch_count) else F64.infinity()
+    safe_depth = inside.get(watch_count) else F64.infinity()
     for at, row in rows {
-      if depths[at] < limit and not is_watched[at] {
+      if depths[at] < safe_depth and not is_watched[at] {
         is_watched[at] = true
         watched.push(row)
       }

@@ -42,7 +42,7 @@ pub fn find_patches(
   }
 
   proposals = canvas.proposals()
-  max_work = canvas.work + canvas.allowance()
+  max_work = canvas.work + canvas.work_allowance()
   for patch in proposals {
     if canvas.work > max_work { break }
     canvas.add_if_useful(patch, edit patches)
@@ -54,7 +54,7 @@ pub fn find_patches(
 
 // How many items one pass may look at. On a grid without a pattern, it would otherwise take time
 // that grows with the square of the size.
-fn Canvas.allowance(self) -> Int { 2_000_000 + 24 * @sums.size }
+fn Canvas.work_allowance(self) -> Int { 2_000_000 + 24 * @sums.size }
 
 fn Canvas.shift(edit self, patch: Patch, sign: F64) {
   :shift(distance) = patch.change else return
@@ -139,7 +139,7 @@ fn Canvas.proposals(edit self) -> List<Patch> {
   var rng = random.new(0)
   rng.shuffle(edit seeds)
 
-  max_work = @work + @allowance()
+  max_work = @work + @work_allowance()
   var found = List<(Patch, Int)>(), covered = Set<(Size, Bool)>()
   for seed in seeds {
     if @work > max_work { break }

@@ -20,10 +20,10 @@ const sample_size = 24
 
 // A label's value is usually known to within `doubt`. But a nice number leaves the same few
 // remainders in all of its cells, and then it can be out by `room` more.
-pub data Estimate { value: F64, doubt: F64, room: F64 }
+pub data LabelEstimate { value: F64, doubt: F64, room: F64 }
 
 // Returns an index into `labels`.
-pub fn choose_reference(kind: Kind, labels: [Estimate]) -> Size {
+pub fn choose_reference(kind: Kind, labels: [LabelEstimate]) -> Size {
   // Differences of short decimals are short whichever one they're taken from, but ratios aren't.
   scores = List.filled_by(labels.size, at => {
     digits = if kind == :additive { 0.0 } else { digits_saved(labels, at, 1.0) }
@@ -44,7 +44,7 @@ pub fn choose_reference(kind: Kind, labels: [Estimate]) -> Size {
 }
 
 // Returns the factor of up to three digits for the first label that makes the others simplest.
-pub fn choose_first_factor(labels: [Estimate]) -> Number {
+pub fn choose_first_factor(labels: [LabelEstimate]) -> Number {
   factors = List.filled_by(900, at => {
     hundredths = 100 + at
     if hundredths % 100 == 0 { return Number { digits: hundredths / 100 } }
@@ -61,7 +61,7 @@ pub fn choose_first_factor(labels: [Estimate]) -> Number {
 
 // Estimates how many digits shorter each factor is than chance would make it, if the reference has
 // this one.
-fn digits_saved(labels: [Estimate], reference: Size, factor: F64) -> F64 {
+fn digits_saved(labels: [LabelEstimate], reference: Size, factor: F64) -> F64 {
   var total = 0.0, count = 0
   for at in 0..labels.size by labels.size.ceil_div(sample_size) {
     if at == reference { continue }

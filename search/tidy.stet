@@ -5,7 +5,7 @@ import ./decimals { Guess, simplest }
 import ./exact_fit { near, rows_within, variances_of }
 import ./meet { meet }
 import ./problem { Problem, base_term }
-import ./reference { Estimate, choose_first_factor, choose_reference }
+import ./reference { LabelEstimate, choose_first_factor, choose_reference }
 import ./system { System }
 import ./target { to_scale }
 
@@ -21,7 +21,7 @@ type Tidier {
   doubts: List<F64>,
 
   // What each term is still known to be between, after the guesses that failed.
-  limits: List<(F64, F64)>,
+  bounds: List<(F64, F64)>,
   settled: Map<Size, Number> = Map(),
 }
 
@@ -115,8 +115,8 @@ fn Tidier.unsettled(
   take doubts: List<F64>,
 ) -> Tidier {
   open_rows = system.hits(values)
-  limits = List.filled(values.size, (-F64.infinity(), F64.infinity()))
-  Tidier { kind, system, values, open_rows, doubts, limits }
+  bounds = List.filled(values.size, (-F64.infinity(), F64.infinity()))
+  Tidier { kind, system, values, open_rows, doubts, bounds }
 }
 
 fn longest_axis(problem: Problem) -> List<Size> {
@@ -148,13 +148,19 @@ fn Tidier.settle_reference(edit self, terms: [Size], style: Style) {
   @measure_from(terms, known[chosen], estimates[chosen], number)
 }
 
-fn Tidier.estimate(self, sums: [F64], term: Size) -> Estimate {
+fn Tidier.estimate(self, sums: [F64], term: Size) -> LabelEstimate {
   (down, up) = room(@system, sums, term)
-  Estimate { value: @values[term], doubt: @doubts[term], room: max(-down, up) }
+  LabelEstimate { value: @values[term], doubt: @doubts[term], room: max(-down, up) }
 }
 
 // Settles one label of an axis, and moves the difference into the base, which changes no sum.
-fn Tidier.measure_from(edit self, terms: [Size], chosen: Size, estimate: Estimate, number: Number) {
+fn Tidier.measure_from(
+  edit self,
+  terms: [Size],
+  chosen: Size,
+  estimate: LabelEstimate,
+  number: Number,
+) {
   shift = estimate.value - to_scale(@kind, number.to_float())
   for term in terms {
     @values[term] -= shift
@@ -216,7 +222,7 @@ fn Tidier.proposals(self, put_off: Set<Size>) -> List<Proposal> {
     // A term that no row says much about will be neutral or 0, and needs no guess.
     if not @doubts[term].is_finite() { continue }
     (down, up) = room(@system, sums, term)
-    (doubt, (low, high)) = (@doubts[term], @limits[term])
+    (doubt, (low, high)) = (@doubts[term], @bounds[term])
     guess = simplest(@kind, max(low, value + down - doubt), min(high, value + up + doubt), value)
       else continue
 
@@ -254,8 +260,8 @@ fn Tidier.try_to_settle(edit self, batch: [Proposal]) -> Bool {
 // The values that work for a term form a range, so nothing beyond a failed guess works either.
 fn Tidier.rule_out(edit self, proposal: Proposal) {
   value = @values[proposal.term]
-  limit = value + 0.99 * (proposal.guess.value - value)
-  if limit > value { @limits[proposal.term].1 = limit } else { @limits[proposal.term].0 = limit }
+  bound = value + 0.99 * (proposal.guess.value - value)
+  if bound > value { @bounds[proposal.term].1 = bound } else { @bounds[proposal.term].0 = bound }
 }
 
 // Gives each remaining term the simplest number that it can have while the others stay put.

@@ -5,13 +5,13 @@ import ./system { System }
 
 // Adding the same amount to the `raised` terms, and taking it from the `lowered` ones, changes the
 // sums of just the `clues`.
-pub data Slack { raised: List<Size>, lowered: List<Size> = [], clues: List<Clue> = [] }
+pub data Leeway { raised: List<Size>, lowered: List<Size> = [], clues: List<Clue> = [] }
 
 // `sign` is -1 if the row has a lowered term, and 1 if it has a raised one.
 pub data Clue { row: Size, sign: F64, is_met: Bool = false }
 
 // `hits` are the rows that are within their targets.
-pub fn find_slacks(problem: Problem, system: System, hits: [Size]) -> List<Slack> {
+pub fn find_leeways(problem: Problem, system: System, hits: [Size]) -> List<Leeway> {
   // A cell at a limit holds no label in place, even if it's met.
   met = system.closed(hits).filter(row => not system.targets[row].is_approximate)
   if met.size == system.targets.size { return [] }
@@ -23,15 +23,15 @@ pub fn find_slacks(problem: Problem, system: System, hits: [Size]) -> List<Slack
     for row in system.rows_of[term] { states[row] = :free }
   }
 
-  var slacks = problem.label_terms
+  var leeways = problem.label_terms
     .flat_map(terms => terms)
-    .filter_map(term => slack_of_label(system, states, term))
+    .filter_map(term => leeway_of_label(system, states, term))
 
   for second in 0..problem.label_terms.size {
-    for first in 0..second { slacks.append(islands(system, states, first, second)) }
+    for first in 0..second { leeways.append(islands(system, states, first, second)) }
   }
 
-  slacks
+  leeways
 }
 
 type State = met | missed | free
@@ -54,13 +54,13 @@ fn zero_factors(system: System, met: [Size]) -> Set<Size> {
   Set.of(likeliest.filter(term => shares[term] > 0.0))
 }
 
-// A label has slack if none of its cells are met, or if it has more that weren't rounded.
-fn slack_of_label(system: System, states: [State], term: Size) -> Slack? {
+// A label has leeway if none of its cells are met, or if it has more that weren't rounded.
+fn leeway_of_label(system: System, states: [State], term: Size) -> Leeway? {
   rows = system.rows_of[term].filter(row => states[row] != :free)
   met_count = rows.count(row => states[row] == :met)
   is_held = met_count >= max(1, rows.count(row => system.targets[row].is_approximate))
   if rows.is_empty() or is_held { return none }
-  Slack {
+  Leeway {
     raised: [term],
     clues: rows.map(row => Clue { row, sign: 1.0, is_met: states[row] == :met }),
   }
@@ -68,7 +68,7 @@ fn slack_of_label(system: System, states: [State], term: Size) -> Slack? {
 
 // Met cells tie the labels of two axes together. A group that isn't tied to the largest one can
 // trade an amount between its two sides, as can a product and a tier that only it has.
-fn islands(system: System, states: [State], first: Size, second: Size) -> List<Slack> {
+fn islands(system: System, states: [State], first: Size, second: Size) -> List<Leeway> {
   ends = List.filled_by(states.size, row => {
     terms = system.terms_of(row)
     (terms[1 + first], terms[1 + second])
@@ -81,10 +81,10 @@ fn islands(system: System, states: [State], first: Size, second: Size) -> List<S
     (sides[raised], sides[lowered]) = (:raised, :lowered)
   }
 
-  var groups = Map<Size, Slack>()
+  var groups = Map<Size, Leeway>()
   for term, side in sides {
     if side == :neither { continue }
-    edit group = groups.get_or_insert(ties.find(term), Slack { raised: [] })
+    edit group = groups.get_or_insert(ties.find(term), Leeway { raised: [] })
     if side == :raised { group.raised.push(term) } else { group.lowered.push(term) }
   }
 
