@@ -52,8 +52,10 @@ pub type Description =
   | rules(Rules)
   | original(Grid)  // No shorter description was found.
 
-// Returns the shortest description of a grid that the search finds. It tries each of `roundings`,
-// and always tries plain rounding to the smallest unit too. The same input gives the same answer.
+// Returns rules that are shorter than the grid, or else the grid. They're the shortest that the
+// search finds, unless those are likely to hide a typo or a block, as NOTES.md says. It tries each
+// of `roundings`, and always tries plain rounding to the smallest unit too. The same input gives
+// the same answer.
 pub fn explain(grid: Grid, roundings: [Rounding] = []) -> Description uses Log {
   claim if result is :rules(rules) { rules.reproduces(grid) and rules.lists_departures(grid) }
   claim if result is :rules(rules) { rules.size() < grid.size() }

@@ -5,7 +5,7 @@ import ../model/limits { Limit, Limits }
 import ../model/rules { Rules }
 import ./cutoffs { guess_limits }
 import ./items { Items }
-import ./problem { Premise, with_limits }
+import ./premise { Premise, with_limits }
 import ./sketch { Sketch }
 
 pub type Candidates {

@@ -1,7 +1,8 @@
 // Takes a fee that's about right to the one that meets the most cells.
 import ./fees { deviations }
 import ./items { Items }
-import ./problem { Premise, Problem }
+import ./premise { Premise }
+import ./problem { Problem }
 import ./sketch { Sketch }
 
 // From 5 × 10^17 down to 50, 10, 5 and 1.

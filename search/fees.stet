@@ -9,7 +9,8 @@ import ./cutoffs { guess_limits }
 import ./exact_fit { near, rows_within }
 import ./items { Items }
 import ./least_squares { Pull, solve }
-import ./problem { Patch, Premise, Problem, patches_of }
+import ./premise { Premise }
+import ./problem { Patch, Problem, patches_of }
 import ./rectangles { consensus_for_each }
 import ./rough_fit { median, rough_fit, vote }
 import ./system { System }

@@ -3,8 +3,13 @@
 import ../model/block { Block }
 import ../model/grid { Grid }
 import ../model/holds { min_holds }
-import ../model/limits { Limit }
-import ../model/rules { Rules }
+import ../model/limits { Limit, Limits }
+import ../model/rules { Rules, exception_size }
+import ./finish { finish_sketches }
+import ./items { Items }
+import ./preference { mending_size }
+import ./premise { Premise, with_limits }
+import ./sketch { promising_sketches }
 
 pub type Grounds =
   // It holds only a flat price that has a typo, or equal amounts that nobody rounded.
@@ -93,4 +98,35 @@ fn evidence_by_label(grid: Grid, rules: Rules, amount: Int) -> List<List<Evidenc
   }
 
   evidence
+}
+
+// A limit can fake a flat block. The block's labels are moved beyond it, as far as a typo may ask,
+// and their other amounts are brought back by a block or by exceptions. That can be shorter, but it
+// shows as a limit that only holds what a flat block would, and leaves more to mend than the block
+// does.
+pub fn fakes_flat_block(
+  grid: Grid,
+  items: Items,
+  premises: [Premise],
+  rules: Rules,
+  limit: Limit,
+  plain: Rules?,
+) -> Bool {
+  var rival = plain else return false
+  if flat_block_for(rules, limit, rival) is none { return false }
+
+  // The other limit may be real, so the flat block gets its help too.
+  Limits { minimum, maximum } = rules.formula.limits
+  other = if limit == :minimum { Limits { maximum } } else { Limits { minimum } }
+  if other.count() > 0 {
+    sketches = promising_sketches(items, with_limits(premises, other))
+    rival = finish_sketches(grid, items, sketches, items.count()) else return false
+  }
+
+  block = flat_block_for(rules, limit, rival) else return false
+
+  // A rival that blames more cells outside the block has gone astray, and shows nothing.
+  typo_count = block.cells(grid.layout).count(cell => rival.exception(cell) is not none)
+  mending_size(rules) > mending_size(rival) - block.size() + exception_size
+    and rules.exception_count() >= rival.exception_count() - typo_count
 }

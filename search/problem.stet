@@ -1,14 +1,15 @@
 // A grid, as it looks to the search for one kind of formula with one rounding.
 import ../model/block { Block }
 import ../model/formula { BlockRule, Effect, Formula, Kind }
-import ../model/limits { Limit, Limits }
+import ../model/limits { Limits }
 import ../model/number { Number }
 import ../model/rounding { Rounding }
 import ./items { Items }
 import ./plateaus { Plateau }
+import ./premise { Premise, less_fee }
 import ./signs { Signs, shows_sign }
 import ./system { System }
-import ./target { Target, approximate_target, target_at_limit, target_for }
+import ./target { Target, approximate_target }
 
 // The base is the first term. Each axis's labels follow in order, and then the patches.
 pub const base_term = 0
@@ -19,61 +20,6 @@ pub type Change = shift(F64) | flat(Int)
 
 pub fn patches_of(plateaus: [Plateau]) -> List<Patch> {
   plateaus.map(plateau => Patch { block: plateau.block, change: :flat(plateau.amount) })
-}
-
-// What one search takes for granted.
-pub data Premise {
-  kind: Kind,
-  rounding: Rounding,
-
-  // The search starts with these as patches.
-  plateaus: List<Plateau> = [],
-
-  // Whether the formula has to give each amount before it's rounded.
-  is_unrounded: Bool = false,
-  fee: Int = 0,
-  limits: Limits = Limits {},
-}
-
-pub fn with_limits(premises: [Premise], limits: Limits) -> List<Premise> {
-  var found = List<Premise>()
-  for premise in premises { found.push_unique(premise.with_limits(limits)) }
-  found
-}
-
-// A plateau that's at a limit is explained by it.
-pub fn Premise.with_limits(self, limits: Limits) -> Premise {
-  plateaus = @plateaus.filter(plateau => limit_at(limits, plateau.amount) is none)
-  Premise { ..self, limits, plateaus }
-}
-
-fn limit_at(limits: Limits, amount: Int) -> Limit? {
-  if limits.minimum == amount {
-    :minimum
-  } else if limits.maximum == amount {
-    :maximum
-  } else {
-    none
-  }
-}
-
-pub fn Premise.target(self, amount: Int, is_negated: Bool) -> Target? {
-  if @limits.passed_by(amount) is not none { return none }
-  (rounding, net) = try less_fee(@rounding, amount, @fee)
-  target = match limit_at(@limits, amount) {
-    some(limit) => target_at_limit(@kind, rounding, net, is_negated, limit)
-    none => target_for(@kind, rounding, net, is_negated)
-  }
-
-  if @is_unrounded { target?.narrowed() } else { target }
-}
-
-// Adding a fee before rounding is the same as adding it after, if the ending is that much less.
-fn less_fee(rounding: Rounding, amount: Int, fee: Int) -> (Rounding, Int)? {
-  (
-    Rounding { ..rounding, ending: try rounding.ending.checked_sub(fee) },
-    try amount.checked_sub(fee),
-  )
 }
 
 pub data Problem {

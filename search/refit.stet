@@ -4,7 +4,8 @@ import ../model/formula { Formula, Kind }
 import ../model/grid { Grid }
 import ../model/number { Number }
 import ./meet { meet }
-import ./problem { Premise, base_term }
+import ./premise { Premise }
+import ./problem { base_term }
 import ./system { System }
 import ./tidy { Origin, retidy }
 

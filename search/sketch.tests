@@ -1,6 +1,8 @@
 import random
 import ../model/block { Block }
+import ../model/grid { Grid }
 import ../model/layout { Axis }
+import ../model/rounding { Rounding }
 import ./plateaus { Plateau }
 
 // A fee may only fit once a plateau is out of the way, and then there's no premise without one.

@@ -1,0 +1,98 @@
+// Takes loose fits to rules. The rest of this folder only proposes formulas, and `checked` is where
+// each one is made to give the grid back.
+import ../model/formula { Formula }
+import ../model/grid { Grid }
+import ../model/holds { earns_limits, limits_are_earned }
+import ../model/rules { Rules, complete }
+import ./draft { Draft }
+import ./exact_fee { with_exact_fee }
+import ./faint { straightened }
+import ./items { Items }
+import ./preference { better, does_faint_block_win, mending_size }
+import ./problem { Problem }
+import ./sketch { Sketch }
+import ./tidy { Style }
+
+pub spec fn are_sound(grid: Grid, rules: Rules) -> Bool {
+  rules.reproduces(grid) and rules.lists_departures(grid) and limits_are_earned(grid, rules.formula)
+}
+
+// Returns the best rules that any of the sketches comes to, with its premise's own limits. They're
+// in order, with the cheapest first, and it doesn't pursue any that can't beat the size.
+pub fn finish_sketches(grid: Grid, items: Items, sketches: [Sketch], size_to_beat: Int) -> Rules? {
+  claim if result is some(rules) { are_sound(grid, rules) }
+
+  // Each step costs more than the last and seldom makes the rules shorter, so once a draft is
+  // longer than the best rules, it's dropped.
+  var best: Rules? = none, finished = List<Sketch>()
+  for rough in sketches {
+    to_beat = min(best?.size() else size_to_beat, size_to_beat)
+    if rough.draft.cost() >= to_beat { break }
+    sketch = if rough.premise.fee == 0 { rough } else { with_exact_fee(items, rough) }
+    problem = Problem(items, sketch.premise)
+    if sketch.draft.guess(problem) is some(formula) and checked(grid, formula) is some(rules) {
+      best = better(best, rules)
+    }
+
+    draft = sketch.draft.finish(problem)
+    if draft.cost() < to_beat and rules_from(grid, problem, draft) is some(rules) {
+      best = better(best, rules)
+    }
+
+    finished.push(Sketch { ..sketch, draft })
+  }
+
+  with_faint_blocks(grid, items, finished, best)
+}
+
+// Returns better rules than `best`, if the cheapest of some exact fits had bent to a faint block.
+fn with_faint_blocks(grid: Grid, items: Items, finished: [Sketch], take best: Rules?) -> Rules? {
+  proved require if best is some(rules) { are_sound(grid, rules) }
+
+  claim if result is some(rules) { are_sound(grid, rules) }
+
+  cheapest = finished.map(sketch => sketch.draft.cost()).min() else return best
+  var clear: Rules? = none
+  for sketch in finished {
+    invariant if clear is some(rules) { are_sound(grid, rules) }
+
+    if sketch.draft.cost() > 2 * cheapest { continue }
+    if best is some(rules) and mending_size(rules) == 0 { break }
+    problem = Problem(items, sketch.premise)
+    found = straightened(problem, sketch.draft) else continue
+    if found.cost >= (best?.size() else grid.size()) { continue }
+    rules = rules_from(grid, problem, found.draft) else continue
+    if found.is_clear and rules.size() < grid.size() { clear = better(clear, rules) }
+    best = better(best, rules)
+  }
+
+  if clear is some(rules) and best is some(bent) and does_faint_block_win(rules, bent) {
+    rules
+  } else {
+    best
+  }
+}
+
+fn rules_from(grid: Grid, problem: Problem, draft: Draft) -> Rules? {
+  claim if result is some(rules) { are_sound(grid, rules) }
+
+  var best: Rules? = none
+  for style in Style.all {
+    formula = draft.formula(problem, style) else continue
+    rules = checked(grid, formula) else continue
+    loses_cells = rules.exception_count() > draft.miss_count
+    best = better(best, rules)
+
+    // Ties that round both ways can only be met by the very numbers that the grid was made with.
+    // If cells were lost in going to decimals, those may be prices, or the ties may be needless.
+    if problem.kind == :additive or not loses_cells { break }
+  }
+
+  best
+}
+
+fn checked(grid: Grid, formula: Formula) -> Rules? {
+  claim if result is some(rules) { are_sound(grid, rules) }
+
+  if earns_limits(grid, formula) { complete(grid, formula) } else { none }
+}
