@@ -5,6 +5,7 @@ import ../model/grid { Grid }
 import ../model/holds { min_holds }
 import ../model/limits { Limit, Limits }
 import ../model/rules { Rules, exception_size }
+import ./candidates { Candidates }
 import ./finish { finish_sketches }
 import ./items { Items }
 import ./preference { mending_size }
@@ -12,22 +13,28 @@ import ./premise { Premise, with_limits }
 import ./sketch { promising_sketches }
 
 pub type Grounds =
-  // It holds only a flat price that has a typo, or equal amounts that nobody rounded.
+  // It fakes a flat block, or holds only a flat price that has a typo, or equal amounts that nobody
+  // rounded.
   | baseless
   // What it holds might have been equal anyway. Then it only frees a label to bend to a typo.
   | weak
   | strong
 
-// Returns none if the rules don't have this limit. `coarsest` is the largest step on offer.
-// `would_mend` says that the rules without limits needed a block or an exception for its amount.
+// Returns none if the rules don't have this limit. `plain` are the best rules for the `premises`,
+// which have no limits.
 pub fn grounds_for(
   grid: Grid,
+  items: Items,
+  premises: [Premise],
+  plain: Rules?,
+  candidates: Candidates,
   rules: Rules,
   limit: Limit,
-  coarsest: Int,
-  would_mend: Bool,
 ) -> Grounds? {
   amount = try rules.formula.limits.get(limit)
+  if fakes_flat_block(grid, items, premises, rules, limit, plain) { return :baseless }
+
+  coarsest = premises.map(premise => premise.rounding.step).max() else panic("there's a premise")
   evidence = evidence_by_label(grid, rules, amount)
   var changed = Set<Int>(), is_firm = false
   for cell, supplied in grid.amounts {
@@ -48,20 +55,7 @@ pub fn grounds_for(
   // Where a label is mostly exceptions, equal amounts may just be more of them.
   least = changed.keys().min() else return :baseless
   if not is_firm and changed.all(before => are_close(rules, before, least)) { return :baseless }
-  if changed.size >= min_holds and would_mend { :strong } else { :weak }
-}
-
-// Returns a flat block of the `rival` rules that gives every amount that a limit holds, if any.
-pub fn flat_block_for(rules: Rules, limit: Limit, rival: Rules) -> Block? {
-  amount = try rules.formula.limits.get(limit)
-  var blocks = rival.formula.blocks.filter(rule => rule.effect == :flat(amount))
-  for cell in 0..rules.layout.cell_count {
-    if blocks.is_empty() { break }
-    if rules.held_by(cell) != limit { continue }
-    blocks.retain(rule => rule.block.has(rules.layout.position(cell)))
-  }
-
-  blocks.first()?.block
+  if changed.size >= min_holds and candidates.would_mend(amount) { :strong } else { :weak }
 }
 
 // Whether two amounts are about as close as a rounded one and an unrounded one would be.
@@ -104,7 +98,7 @@ fn evidence_by_label(grid: Grid, rules: Rules, amount: Int) -> List<List<Evidenc
 // and their other amounts are brought back by a block or by exceptions. That can be shorter, but it
 // shows as a limit that only holds what a flat block would, and leaves more to mend than the block
 // does.
-pub fn fakes_flat_block(
+fn fakes_flat_block(
   grid: Grid,
   items: Items,
   premises: [Premise],
@@ -129,4 +123,17 @@ pub fn fakes_flat_block(
   typo_count = block.cells(grid.layout).count(cell => rival.exception(cell) is not none)
   mending_size(rules) > mending_size(rival) - block.size() + exception_size
     and rules.exception_count() >= rival.exception_count() - typo_count
+}
+
+// Returns a flat block of the `rival` rules that gives every amount that a limit holds, if any.
+fn flat_block_for(rules: Rules, limit: Limit, rival: Rules) -> Block? {
+  amount = try rules.formula.limits.get(limit)
+  var blocks = rival.formula.blocks.filter(rule => rule.effect == :flat(amount))
+  for cell in 0..rules.layout.cell_count {
+    if blocks.is_empty() { break }
+    if rules.held_by(cell) != limit { continue }
+    blocks.retain(rule => rule.block.has(rules.layout.position(cell)))
+  }
+
+  blocks.first()?.block
 }

@@ -4,7 +4,7 @@ import ../model/limits { Limit, Limits }
 import ../model/rules { Rules }
 import ./candidates { Candidates }
 import ./finish { are_sound, finish_sketches }
-import ./grounds { fakes_flat_block, grounds_for }
+import ./grounds { grounds_for }
 import ./items { Items }
 import ./preference { handicapped_size, mending_size }
 import ./premise { Premise, with_limits }
@@ -30,18 +30,16 @@ pub fn best_with_or_without_limits(
   var candidates = Candidates(grid, items, plain), best = copy plain
   candidates.add_first(items, premises, sketches)
   var to_beat = min(best?.size() else size_to_beat, size_to_beat)
-  coarsest = premises.map(premise => premise.rounding.step).max() else panic("there's a premise")
   for at in 0..max_limit_tries {
     limits = candidates.limits.get(at) else break
     limited = promising_sketches(items, with_limits(premises, limits))
     candidates.add(limited[0].suggested_limits(items))
     found = finish_sketches(grid, items, limited, to_beat)
     grounds = Limit.all.map(limit => {
-      if fakes_flat_block(grid, items, premises, try found, limit, plain) { return :baseless }
-      would_mend = candidates.would_mend(try limits.get(limit))
-      grounds_for(grid, try found, limit, coarsest, would_mend)
+      grounds_for(grid, items, premises, plain, candidates, try found, limit)
     })
 
+    // Where one limit is in doubt, the other is tried alone.
     [for_minimum, for_maximum] = grounds else panic("there are two limits")
     if for_minimum != :strong { candidates.add(Limits { maximum: limits.maximum }) }
     if for_maximum != :strong { candidates.add(Limits { minimum: limits.minimum }) }
