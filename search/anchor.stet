@@ -4,7 +4,8 @@
 import ./exact_fit { near, rows_within }
 import ./leeway { Clue, Leeway, find_leeways }
 import ./meet { meet }
-import ./problem { Patch, Problem }
+import ./patch { Patch }
+import ./problem { Problem }
 import ./rough_fit { median, most_covered }
 import ./system { System }
 import ./target { Target }

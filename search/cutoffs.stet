@@ -105,9 +105,9 @@ pub fn suggest_limits(problem: Problem, sums: [F64], flats: [Int?]) -> Limits {
 // How many steps above an item's amount a sum puts it.
 fn steps_above(problem: Problem, item: Size, sum: F64) -> F64? {
   (target, is_negative) = (try problem.nearest_target(item), problem.signs.is_negative_item[item])
-  has_wrong_sign = problem.kind == :multiplicative
+  has_wrong_sign = problem.premise.kind == :multiplicative
     and target.is_approximate
-    and (problem.items.amounts[item] < problem.fee) != is_negative
+    and (problem.items.amounts[item] < problem.premise.fee) != is_negative
 
   steps = if has_wrong_sign { F64.infinity() } else { (sum - target.middle()) / target.step }
   if is_negative { -steps } else { steps }

@@ -9,9 +9,9 @@ import ./exact_fit { center, exact_fit, near, rows_within }
 import ./fees { FeeEstimate, estimate_fee }
 import ./free { free_patches, with_zero_factors }
 import ./meet { meet }
-import ./patches { find_patches }
-import ./plateaus { Plateau }
-import ./problem { Patch, Problem, patches_of }
+import ./patch { Patch, shifts_of }
+import ./patch_search { find_patches }
+import ./problem { Problem }
 import ./rough_fit { rough_fit, vote }
 import ./stand_ins { drop_stand_ins }
 import ./system { System }
@@ -39,9 +39,9 @@ pub fn Draft.cost(self) -> Int {
 const max_rounds = 6
 const max_restarts = 16
 
-// A loose fit whose only patches are these plateaus.
-pub fn Draft.first(problem: Problem, plateaus: [Plateau]) -> Draft {
-  patches = patches_of(plateaus)
+// A loose fit whose only patches are the plateaus.
+pub fn Draft.first(problem: Problem) -> Draft {
+  patches = problem.premise.plateaus
   system = problem.system(patches)
   fit(problem, patches, system, rough_fit(system, List.filled(system.targets.size, 1.0)), :loose)
 }
@@ -118,7 +118,7 @@ pub fn Draft.with_other_fee(self, problem: Problem, change: F64) -> Draft {
   var values = copy @values
   center(
     system,
-    rows_within(system, values, near + change.abs() / F64(problem.rounding.step)),
+    rows_within(system, values, near + change.abs() / F64(problem.premise.rounding.step)),
     edit values,
   )
   fit(problem, @patches, system, values, :loose)
@@ -134,7 +134,7 @@ fn Draft.guessed(self, problem: Problem) -> Formula? {
   numbers = try guess_outright(problem, system, @values)
   anchor = Anchor.of(problem, @patches, @values, Stage.loose.slack)
   if anchor is none { return problem.formula(@patches, system, numbers) }
-  values = numbers.map(number => to_scale(problem.kind, number.to_float()))
+  values = numbers.map(number => to_scale(problem.premise.kind, number.to_float()))
   @tidied(problem, anchor, values, :relative)
 }
 
@@ -182,10 +182,6 @@ fn Draft.without_stand_ins(take self, problem: Problem, stage: Stage) -> Draft {
 
   // allow(may-not-terminate): the patches name fewer labels each time
   fit(problem, patches, problem.system(patches), values, stage).without_stand_ins(problem, stage)
-}
-
-pub fn shifts_of(patches: [Patch]) -> List<F64> {
-  patches.map(patch => if patch.change is :shift(shift) { shift } else { 0.0 })
 }
 
 pub fn fit(

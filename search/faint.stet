@@ -1,11 +1,12 @@
 // Straightens an exact fit that has bent to a faint block, which is one that moves its amounts by
 // only a few steps.
 import ../model/block { Block }
-import ./draft { Draft, fit, shifts_of }
+import ./draft { Draft, fit }
 import ./exact_fit { center, near, rows_within }
 import ./leftovers { Leftovers, is_as_wide, min_lead_width, min_width }
+import ./patch { Patch, shifts_of }
 import ./preference { faint_allowance, handicapped_cost }
-import ./problem { Patch, Problem }
+import ./problem { Problem }
 import ./system { System }
 
 // A block is faint up to this many steps, and the labels that bend to it miss cells by as many.

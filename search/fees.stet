@@ -9,8 +9,9 @@ import ./cutoffs { guess_limits }
 import ./exact_fit { near, rows_within }
 import ./items { Items }
 import ./least_squares { Pull, solve }
+import ./patch { Patch }
 import ./premise { Premise }
-import ./problem { Patch, Problem, patches_of }
+import ./problem { Problem }
 import ./rectangles { consensus_for_each }
 import ./rough_fit { median, rough_fit, vote }
 import ./system { System }
@@ -86,7 +87,7 @@ fn needed_fee(items: Items, start: Premise, guesses: [Limits], max_near_misses: 
 }
 
 fn near_misses(items: Items, premise: Premise) -> Int {
-  system = Problem(items, premise).system(patches_of(premise.plateaus))
+  system = Problem(items, premise).system(premise.plateaus)
   var values = rough_fit(system, List.filled(system.targets.size, 1.0))
   for _ in 0..2 { vote(system, edit values) }
   rows_within(system, values, near).size - system.hits(values).size
@@ -94,12 +95,11 @@ fn near_misses(items: Items, premise: Premise) -> Int {
 
 // Moves a premise's fee until a fit has nothing more to say about it.
 fn converge(items: Items, take premise: Premise) -> FeeEstimate? {
-  patches = patches_of(premise.plateaus)
   for _ in 0..max_rounds {
     problem = Problem(items, premise)
-    system = problem.system(patches)
+    system = problem.system(premise.plateaus)
     values = rough_fit(system, List.filled(system.targets.size, 1.0))
-    estimate = try estimate_fee(problem, patches, system, values)
+    estimate = try estimate_fee(problem, premise.plateaus, system, values)
     is_settled = (estimate.fee - F64(premise.fee)).abs() <= max(1.0, estimate.doubt)
     if is_settled { return estimate }
 
@@ -151,7 +151,7 @@ pub fn estimate_fee(
 
   // Rounding alone leaves a deviation of about 0.3 steps.
   doubt = max(0.3, 1.5 * scatter) / stiffness.sqrt()
-  FeeEstimate { fee: F64(problem.fee) + tempered(change, gap, gaps), doubt, scatter, gap }
+  FeeEstimate { fee: F64(problem.premise.fee) + tempered(change, gap, gaps), doubt, scatter, gap }
 }
 
 // A large change overshoots, since the misses go more nearly with 1 / gap than with the fee. And

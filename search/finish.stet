@@ -85,7 +85,7 @@ fn rules_from(grid: Grid, problem: Problem, draft: Draft) -> Rules? {
 
     // Ties that round both ways can only be met by the very numbers that the grid was made with.
     // If cells were lost in going to decimals, those may be prices, or the ties may be needless.
-    if problem.kind == :additive or not loses_cells { break }
+    if problem.premise.kind == :additive or not loses_cells { break }
   }
 
   best

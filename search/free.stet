@@ -5,7 +5,8 @@ import ../model/block { Block, Choice }
 import ../model/formula { Formula }
 import ../model/number { Number }
 import ./items { Items }
-import ./problem { Patch, Problem }
+import ./patch { Patch }
+import ./problem { Problem }
 
 // Returns a flat patch for each axis that has free labels. A label is free if a fit meets just its
 // free amounts, or if those are most of its amounts and the fit meets no more.
@@ -40,7 +41,8 @@ pub fn free_patches(problem: Problem, patches: [Patch], values: [F64]) -> List<P
 }
 
 fn can_be_free(problem: Problem) -> Bool {
-  problem.kind == :multiplicative and problem.limits.passed_by(problem.free_amount) is none
+  problem.premise.kind == :multiplicative
+    and problem.premise.limits.passed_by(problem.free_amount) is none
 }
 
 // Returns the axis and label of each label that has this amount, with the largest share of it

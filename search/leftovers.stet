@@ -5,7 +5,8 @@
 // But what a least squares fit leaves over still leans one way all through it.
 import ../model/block { Block }
 import ./items { Items }
-import ./problem { Patch, Problem }
+import ./patch { Patch }
+import ./problem { Problem }
 import ./system { System }
 
 // Rounding alone can look like a block that's thinner than this, or that moves its amounts by fewer

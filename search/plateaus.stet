@@ -1,19 +1,18 @@
 // Finds large blocks that have one amount throughout, such as everything that's free.
 //
 // A fit follows most of each label's amounts. Where those are flat, it takes them for the pattern
-// and the rest for mistakes. So these blocks are found before any fit, from the amounts alone.
+// and the rest for mistakes. So these *plateaus* are found before any fit, from the amounts alone.
 import ../model/block { Block }
 import ./grow { grow }
 import ./items { Items }
-
-pub data Plateau { block: Block, amount: Int }
+import ./patch { Patch }
 
 const max_amounts = 4
 const seeds_per_amount = 4
 
-// Where plateaus overlap, the last one wins.
-pub fn find_plateaus(items: Items) -> List<Plateau> {
-  var plateaus = List<Plateau>(), is_covered = List.filled(items.count(), false)
+// Returns a flat patch for each. Where they overlap, the last one wins.
+pub fn find_plateaus(items: Items) -> List<Patch> {
+  var plateaus = List<Patch>(), is_covered = List.filled(items.count(), false)
   for amount in commonest(items.amounts) {
     seeds = List<Size>
       .filled_by(items.count(), item => item)
@@ -27,7 +26,7 @@ pub fn find_plateaus(items: Items) -> List<Plateau> {
 
       if grown.saving <= 0 or not could_sway_a_label(items, grown.block) { continue }
       for item in items.within(grown.block) { is_covered[item] = true }
-      plateaus.insert(0, Plateau { block: grown.block, amount })
+      plateaus.insert(0, Patch { block: grown.block, change: :flat(amount) })
     }
   }
 

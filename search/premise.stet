@@ -3,15 +3,16 @@ import ../model/formula { Kind }
 import ../model/limits { Limit, Limits }
 import ../model/rounding { Rounding }
 import ./items { Items }
-import ./plateaus { Plateau, find_plateaus }
+import ./patch { Patch }
+import ./plateaus { find_plateaus }
 import ./target { Target, target_at_limit, target_for }
 
 pub data Premise {
   kind: Kind,
   rounding: Rounding,
 
-  // The search starts with these as patches.
-  plateaus: List<Plateau> = [],
+  // The search starts with these flat patches.
+  plateaus: List<Patch> = [],
 
   // Whether the formula has to give each amount before it's rounded.
   is_unrounded: Bool = false,
@@ -48,7 +49,10 @@ pub fn with_limits(premises: [Premise], limits: Limits) -> List<Premise> {
 
 // A plateau that's at a limit is explained by it.
 pub fn Premise.with_limits(self, limits: Limits) -> Premise {
-  plateaus = @plateaus.filter(plateau => limit_at(limits, plateau.amount) is none)
+  plateaus = @plateaus.filter(plateau => {
+    not (plateau.change is :flat(amount) and limit_at(limits, amount) is not none)
+  })
+
   Premise { ..self, limits, plateaus }
 }
 

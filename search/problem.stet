@@ -1,11 +1,8 @@
-// A grid, as it looks to the search for one kind of formula with one rounding.
-import ../model/block { Block }
-import ../model/formula { BlockRule, Effect, Formula, Kind }
-import ../model/limits { Limits }
+// A grid, as it looks to the search under one premise.
+import ../model/formula { BlockRule, Effect, Formula }
 import ../model/number { Number }
-import ../model/rounding { Rounding }
 import ./items { Items }
-import ./plateaus { Plateau }
+import ./patch { Patch }
 import ./premise { Premise, less_fee }
 import ./signs { Signs, shows_sign }
 import ./system { System }
@@ -14,20 +11,9 @@ import ./target { Target, approximate_target }
 // The base is the first term. Each axis's labels follow in order, and then the patches.
 pub const base_term = 0
 
-// A block rule, with its adjustment still on the search's scale.
-pub data Patch { block: Block, change: Change }
-pub type Change = shift(F64) | flat(Int)
-
-pub fn patches_of(plateaus: [Plateau]) -> List<Patch> {
-  plateaus.map(plateau => Patch { block: plateau.block, change: :flat(plateau.amount) })
-}
-
 pub data Problem {
   items: read Items,
-  kind: Kind,
-  rounding: Rounding,
-  fee: Int,
-  limits: Limits,
+  premise: Premise,
   signs: Signs,
 
   // What a product with a factor of 0 gives before the limits, which is just its fee, rounded.
@@ -43,8 +29,8 @@ pub data Problem {
   term_count: Size,
 }
 
-pub fn Problem.new(items: Items, premise: Premise) -> Problem {
-  Premise { kind, rounding, fee, limits, .. } = premise
+pub fn Problem.new(items: Items, take premise: Premise) -> Problem {
+  Premise { kind, rounding, fee, .. } = premise
   var label_terms = List<List<Size>>(), term_count: Size = base_term + 1
   for label_count in items.label_counts {
     label_terms.push(List.filled_by(label_count, label => term_count + label))
@@ -63,18 +49,7 @@ pub fn Problem.new(items: Items, premise: Premise) -> Problem {
     premise.target(items.amounts[item], signs.is_negative_item[item])
   })
 
-  Problem {
-    items,
-    kind,
-    rounding,
-    fee,
-    limits,
-    signs,
-    free_amount,
-    targets,
-    label_terms,
-    term_count,
-  }
+  Problem { items, premise, signs, free_amount, targets, label_terms, term_count }
 }
 
 // Has a row for each item that has a target and isn't in a flat patch.
@@ -87,8 +62,8 @@ pub fn Problem.whole_system(self, patches: [Patch]) -> System {
 
 pub fn Problem.nearest_target(self, item: Size) -> Target? {
   if @targets[item] is some(target) { return target }
-  (rounding, net) = try less_fee(@rounding, @items.amounts[item], @fee)
-  approximate_target(@kind, rounding, net, @signs.is_negative_item[item])
+  (rounding, net) = try less_fee(@premise.rounding, @items.amounts[item], @premise.fee)
+  approximate_target(@premise.kind, rounding, net, @signs.is_negative_item[item])
 }
 
 // Returns the item for each row of `system`.
@@ -153,26 +128,18 @@ pub fn Problem.flat_hits(self, patches: [Patch]) -> Int {
 
 // Makes a formula from a number for each term of a system.
 pub fn Problem.formula(self, patches: [Patch], system: System, numbers: [Number]) -> Formula {
+  Premise { kind, rounding, fee, limits, .. } = @premise
   var blocks = List<BlockRule>()
   for at, patch in patches {
     number = numbers[@term_count + at]
     effect = if patch.change is :flat(amount) { Effect.flat(amount) } else { :adjust(number) }
-    if effect != :adjust(@kind.neutral()) { blocks.push(BlockRule { block: patch.block, effect }) }
+    if effect != :adjust(kind.neutral()) { blocks.push(BlockRule { block: patch.block, effect }) }
   }
 
   adjustments = @label_terms.map(terms => terms.map(term => numbers[term]))
   base = numbers[base_term]
-  var formula = Formula {
-    kind: @kind,
-    base,
-    adjustments,
-    blocks,
-    rounding: @rounding,
-    fee: @fee,
-    limits: @limits,
-  }
-
-  if @kind == :multiplicative {
+  var formula = Formula { kind, base, adjustments, blocks, rounding, fee, limits }
+  if kind == :multiplicative {
     @signs_outside(patches, system).apply(edit formula, @fitted_labels(system))
   }
 
@@ -193,11 +160,11 @@ fn Problem.signs_outside(self, patches: [Patch], system: System) -> Signs {
 
     has_say = List.filled_by(flats.size, item => {
       flats[item] is none
-        and shows_sign(@items.amounts[item], @fee, @free_amount)
+        and shows_sign(@items.amounts[item], @premise.fee, @free_amount)
         and is_open[@items.label(item, axis)]
     })
 
-    _ = signs.flip_labels(@items, has_say, axis, @fee)
+    _ = signs.flip_labels(@items, has_say, axis, @premise.fee)
   }
 
   signs

@@ -4,7 +4,7 @@ import ../model/formula { Formula }
 import ../model/number { Number }
 import ./items { Items }
 import ./parity { Parity }
-import ./plateaus { Plateau }
+import ./patch { Patch }
 
 // Which factors are negative, and so which items are.
 pub data Signs { is_negative_label: List<List<Bool>>, is_negative_item: List<Bool> }
@@ -29,7 +29,7 @@ pub fn shows_sign(amount: Int, fee: Int, free_amount: Int) -> Bool {
 
 // Looks for the signs that the most amounts agree with. A plateau's amount doesn't come from the
 // factors, so it has no say. Signs are taken without the fee.
-pub fn Signs.of(items: Items, plateaus: [Plateau], fee: Int, free_amount: Int) -> Signs {
+pub fn Signs.of(items: Items, plateaus: [Patch], fee: Int, free_amount: Int) -> Signs {
   var has_say = items.amounts.map(amount => shows_sign(amount, fee, free_amount))
   for plateau in plateaus {
     for item in items.within(plateau.block) { has_say[item] = false }

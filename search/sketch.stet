@@ -9,7 +9,7 @@ import ./problem { Problem }
 pub data Sketch { premise: Premise, draft: Draft, first_cost: Int }
 
 pub fn Sketch.first(items: Items, premise: Premise) -> Sketch {
-  draft = Draft.first(Problem(items, premise), premise.plateaus)
+  draft = Draft.first(Problem(items, premise))
   Sketch { premise, first_cost: draft.cost(), draft }
 }
 

@@ -1,7 +1,8 @@
 // A flat amount can explain an unrounded cell, which no adjustment can. So it saves entries even
 // where it's only coincidence, and then the cells that it misses are shown another cell's amount.
 import ../model/block { Block }
-import ./problem { Patch, Problem }
+import ./patch { Patch }
+import ./problem { Problem }
 import ./rough_fit { median }
 
 type Inspector {

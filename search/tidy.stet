@@ -78,7 +78,7 @@ pub fn guess_outright(problem: Problem, system: System, take values: List<F64>) 
   var numbers = List<Number>()
   for term, value in tidier.values {
     doubt = tidier.doubts[term]
-    numbers.push((try simplest(problem.kind, value - doubt, value + doubt, value)).number)
+    numbers.push((try simplest(problem.premise.kind, value - doubt, value + doubt, value)).number)
   }
 
   numbers
@@ -92,7 +92,7 @@ fn Tidier.new(
   take doubts: List<F64>,
   style: Style,
 ) -> Tidier {
-  var tidier = Tidier.unsettled(problem.kind, system, values, doubts)
+  var tidier = Tidier.unsettled(problem.premise.kind, system, values, doubts)
   longest = longest_axis(problem)
   for terms in problem.label_terms {
     if style != :priced or terms != longest { tidier.settle_reference(terms, style) }

@@ -2,7 +2,8 @@
 import random
 import ../model/block { Block }
 import ./grow { Grown, grow }
-import ./problem { Change, Patch, Problem }
+import ./patch { Change, Patch }
+import ./problem { Problem }
 import ./rough_fit { most_covered }
 
 // A shift that comes from one cell is only known to about a rounding step. So at first, it's taken
