@@ -2,6 +2,7 @@
 part lemmas/blanks
 
 import ./block { Block }
+import ./indexes { indexes }
 import ./layout { Layout, count_of, move_along }
 
 // The block belongs to the layout, and every cell in it is blank.
@@ -100,7 +101,7 @@ fn blank_labels(layout: Layout, is_blank: [Bool], block: Block, at: Size) -> Lis
   var across = copy block
   across.choices[at] = :only([0])
   (firsts, stride) = (across.cells(layout), layout.stride(at))
-  var labels = List<Size>.filled_by(layout.axes[at].labels.size, label => label)
+  var labels = indexes(layout.axes[at].labels.size)
   labels.retain(label => firsts.all(first => is_blank[first + label * stride]))
   prove every label in 0..count {
     is_blank_across(layout, is_blank, block, at, label)

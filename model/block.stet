@@ -131,3 +131,6 @@ pub fn Block.size(self) -> Size { 2 + @named_count() }
 pub fn Block.named_count(self) -> Size {
   @choices.sum(choice => if choice is :only(labels) { labels.size } else { 0 })
 }
+
+// The number of axes of which it has only some labels.
+pub fn Block.named_axis_count(self) -> Size { @choices.count(choice => choice != :all) }

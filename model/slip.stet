@@ -1,4 +1,5 @@
 // Recognizes the commonest ways to mistype an amount.
+import ./indexes { indexes }
 
 pub table Slip   | hint: Str {
   wrong_sign     | "the wrong sign"
@@ -16,7 +17,7 @@ pub fn slip_between(expected: Int, amount: Int) -> Slip? {
   }
 
   if meant.size != typed.size { return none }
-  differences = List.filled_by(meant.size, at => at).filter(at => meant[at] != typed[at])
+  differences = indexes(meant.size).filter(at => meant[at] != typed[at])
   [left, right] = differences else return none
   is_swap = right == left + 1 and meant[left] == typed[right] and meant[right] == typed[left]
   if is_swap { :swapped_digits } else { none }

@@ -1,6 +1,7 @@
 // A fit only follows the cells that it meets. A label that they don't hold in place, such as a
 // product that was never rounded, would be left with another label's amounts. This gives it its
 // own.
+import ../model/indexes { indexes }
 import ./exact_fit { near, rows_within }
 import ./leeway { Clue, Leeway, find_leeways }
 import ./meet { meet }
@@ -82,7 +83,7 @@ fn Anchor.place_in_order(self, edit values: [F64]) {
     for clue in leeway.clues { unplaced_counts[clue.row] += 1 }
   }
 
-  var waiting = List<Size>.filled_by(@leeways.size, at => at), max_unplaced = 1
+  var waiting = indexes(@leeways.size), max_unplaced = 1
   while not waiting.is_empty() {
     var still_waiting = List<Size>()
     for at in waiting {

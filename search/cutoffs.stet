@@ -1,5 +1,6 @@
 // Proposes a minimum and a maximum. Either one shows as many equal amounts, with few beyond them.
 import ../model/holds { min_holds }
+import ../model/indexes { indexes }
 import ../model/limits { Limit, Limits, are_in_order }
 import ./exact_fit { near }
 import ./items { Items }
@@ -54,7 +55,7 @@ const amounts_per_typo = 32
 
 // Leaves out the labels that have one amount throughout, since any limit at that amount would fit.
 fn telling_items(items: Items) -> List<Size> {
-  var telling = List<Size>.filled_by(items.count(), item => item)
+  var telling = indexes(items.count())
   for axis, label_count in items.label_counts {
     var by_label = List.filled(label_count, List<Int>())
     for item, amount in items.amounts { by_label[items.label(item, axis)].push(amount) }

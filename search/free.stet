@@ -78,7 +78,7 @@ pub fn with_zero_factors(problem: Problem, take formula: Formula) -> Formula {
   if not can_be_free(problem) { return formula }
   for at in reverse 0..formula.blocks.size {
     rule = copy formula.blocks[at]
-    names_one_axis = rule.block.choices.count(choice => choice != :all) == 1
+    names_one_axis = rule.block.named_axis_count() == 1
     if rule.effect != :flat(problem.free_amount) or not names_one_axis { continue }
     var freed = copy formula
     _ = freed.blocks.remove(at)

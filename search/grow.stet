@@ -1,5 +1,6 @@
 // Grows a block from a start, to take in the cells that a rule would help and avoid the rest.
 import ../model/block { Block, Choice }
+import ../model/indexes { indexes }
 import ../model/rules { exception_size }
 import ./items { Items }
 
@@ -54,7 +55,7 @@ fn is_coincidence(items: Items, block: Block, mended: Int) -> Bool {
 // Given what each label saves, returns the best choice and what its labels save together. Naming a
 // label costs an entry, and taking the whole axis is free.
 fn best_choice(savings: [Int]) -> (Choice, Int) {
-  labels = List<Size>.filled_by(savings.size, label => label).filter(label => savings[label] > 1)
+  labels = indexes(savings.size).filter(label => savings[label] > 1)
   (named, whole) = (labels.sum(label => savings[label]), savings.sum())
   if whole >= named - labels.size { (:all, whole) } else { (:only(labels), named) }
 }

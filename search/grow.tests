@@ -1,4 +1,5 @@
 import ../model/grid { Grid }
+import ../model/indexes { indexes }
 import ../model/layout { Axis, Layout }
 
 // In a picture, a rule helps at a +, does harm at a -, and makes no difference at a dot.
@@ -35,6 +36,5 @@ test "a block's cells are those that it has" (picks: [[Bool; 3]; 3]) {
     }),
   }
 
-  expect block.cells(layout)
-    == List.filled_by(27, cell => cell).filter(cell => block.has(layout.position(cell)))
+  expect block.cells(layout) == indexes(27).filter(cell => block.has(layout.position(cell)))
 }

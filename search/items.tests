@@ -1,4 +1,5 @@
 import ../model/block { Choice }
+import ../model/indexes { indexes }
 import ../model/layout { Axis }
 
 test "the items in a block are its cells that have amounts" (
@@ -18,7 +19,7 @@ test "the items in a block are its cells that have amounts" (
 
   block = Block {
     choices: List.filled_by(3, at => {
-      labels = List<Size>.filled_by(sizes[at], label => label).filter(label => picks[at][label])
+      labels = indexes(sizes[at]).filter(label => picks[at][label])
       if labels.size == sizes[at] { Choice.all } else { :only(labels) }
     }),
   }

@@ -4,6 +4,7 @@
 // then missed are scattered, in and out of the block, so counting them doesn't show where it is.
 // But what a least squares fit leaves over still leans one way all through it.
 import ../model/block { Block }
+import ../model/indexes { indexes }
 import ./items { Items }
 import ./patch { Patch }
 import ./problem { Problem }
@@ -93,7 +94,7 @@ fn Leftovers.steps(self, item: Size) -> F64 { @distances[item].abs() * @weights[
 // Returns some of the items that are furthest off. They're spread over all that are further than
 // rounding would leave them, since the very furthest may be edits.
 fn Leftovers.seeds(self, wanted: Size) -> List<Size> {
-  var pool = List<Size>.filled_by(@distances.size, item => item)
+  var pool = indexes(@distances.size)
   if pool.count(item => @steps(item) > 0.55) >= wanted {
     pool.retain(item => @steps(item) > 0.55)
   } else {
@@ -158,8 +159,7 @@ const negligible = 1e-9
 // Puts the labels in order of the shift that they ask for, and takes as many as gain the most.
 fn Leftovers.with_best_labels(self, lead: Lead, axis: Size) -> Lead? {
   parts = @parts(lead, axis)
-  labels = List<Size>
-    .filled_by(parts.size, label => label)
+  labels = indexes(parts.size)
     .filter(label => parts[label].stiffness > negligible * parts[label].weight)
     .sorted_by(label => -parts[label].force / parts[label].stiffness)
 
@@ -203,11 +203,10 @@ fn Leftovers.soaked_share(self, block: Block, axis: Size) -> F64 {
 
 // If a block names two axes, the opposite shift on the other labels of either one does as well.
 fn Leftovers.shortened(self, take lead: Lead) -> Lead {
-  if lead.block.choices.count(choice => choice != :all) != 2 { return lead }
+  if lead.block.named_axis_count() != 2 { return lead }
   for axis, edit choice in lead.block.choices {
     :only(labels) = choice else continue
-    others = List<Size>
-      .filled_by(@items.label_counts[axis], label => label)
+    others = indexes(@items.label_counts[axis])
       .filter(label => @label_weights[axis][label] > 0.0 and not choice.has(label))
 
     // allow(slow-guard): it's one more pass over the labels

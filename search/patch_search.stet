@@ -1,6 +1,7 @@
 // Finds rules for whole blocks, among the cells that the labels' adjustments miss.
 import random
 import ../model/block { Block }
+import ../model/indexes { indexes }
 import ./grow { Grown, grow }
 import ./patch { Change, Patch }
 import ./problem { Problem }
@@ -86,7 +87,7 @@ fn Canvas.add_if_useful(edit self, start: Patch, edit patches: List<Patch>) {
 
 // A block that names labels of just one axis needs no rule, since their adjustments can do its job.
 fn Canvas.move_into_labels(edit self, block: Block, distance: F64) -> Bool {
-  if block.choices.count(choice => choice != :all) != 1 { return false }
+  if block.named_axis_count() != 1 { return false }
   for axis, choice in block.choices {
     :only(labels) = choice else continue
     for label in labels { @values[@problem.label_terms[axis][label]] += distance }
@@ -135,7 +136,7 @@ fn Canvas.reclaim(edit self, take block: Block, distance: F64) -> Block {
 // Grows patches from the missed cells, and returns them with the largest saving first. If there are
 // too many such cells to try, it samples them, which is least likely to overlook a large block.
 fn Canvas.proposals(edit self) -> List<Patch> {
-  var seeds = List<Size>.filled_by(@sums.size, item => item)
+  var seeds = indexes(@sums.size)
   seeds.retain(item => not @is_met(item))
   var rng = random.new(0)
   rng.shuffle(edit seeds)

@@ -3,6 +3,7 @@
 // A fit follows most of each label's amounts. Where those are flat, it takes them for the pattern
 // and the rest for mistakes. So these *plateaus* are found before any fit, from the amounts alone.
 import ../model/block { Block }
+import ../model/indexes { indexes }
 import ./grow { grow }
 import ./items { Items }
 import ./patch { Patch }
@@ -14,9 +15,7 @@ const seeds_per_amount = 4
 pub fn find_plateaus(items: Items) -> List<Patch> {
   var plateaus = List<Patch>(), is_covered = List.filled(items.count(), false)
   for amount in commonest(items.amounts) {
-    seeds = List<Size>
-      .filled_by(items.count(), item => item)
-      .filter(item => items.amounts[item] == amount)
+    seeds = indexes(items.count()).filter(item => items.amounts[item] == amount)
 
     for at in 0..seeds.size by seeds.size.ceil_div(seeds_per_amount) {
       if is_covered[seeds[at]] { continue }

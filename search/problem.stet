@@ -1,5 +1,6 @@
 // A grid, as it looks to the search under one premise.
 import ../model/formula { BlockRule, Effect, Formula }
+import ../model/indexes { indexes }
 import ../model/number { Number }
 import ./items { Items }
 import ./patch { Patch }
@@ -69,8 +70,7 @@ pub fn Problem.nearest_target(self, item: Size) -> Target? {
 // Returns the item for each row of `system`.
 pub fn Problem.items_in_system(self, patches: [Patch]) -> List<Size> {
   flats = @flats(patches)
-  items = List<Size>.filled_by(flats.size, item => item)
-  items.filter(item => @targets[item] is not none and flats[item] is none)
+  indexes(flats.size).filter(item => @targets[item] is not none and flats[item] is none)
 }
 
 fn Problem.system_for(self, patches: [Patch], targets: [Target?]) -> System {
@@ -173,7 +173,6 @@ fn Problem.signs_outside(self, patches: [Patch], system: System) -> Signs {
 // Returns the labels of each axis that are in some row of a system.
 fn Problem.fitted_labels(self, system: System) -> List<List<Size>> {
   @label_terms.map(terms => {
-    labels = List<Size>.filled_by(terms.size, label => label)
-    labels.filter(label => not system.rows_of[terms[label]].is_empty())
+    indexes(terms.size).filter(label => not system.rows_of[terms[label]].is_empty())
   })
 }

@@ -1,6 +1,7 @@
 // Logarithms lose signs, so a multiplicative formula's are worked out first.
 import random
 import ../model/formula { Formula }
+import ../model/indexes { indexes }
 import ../model/number { Number }
 import ./items { Items }
 import ./parity { Parity }
@@ -45,7 +46,7 @@ pub fn Signs.of(items: Items, plateaus: [Patch], fee: Int, free_amount: Int) -> 
     if wrong_count == 0 { break }
     var signs = copy best
     if restart > 0 {
-      var order = List<Size>.filled_by(items.count(), item => item).filter(item => has_say[item])
+      var order = indexes(items.count()).filter(item => has_say[item])
       rng.shuffle(edit order)
       signs.solve(items, order, fee)
       signs.vote(items, has_say, fee)

@@ -58,7 +58,7 @@ fn Inspector.new(problem: Problem, patches: [Patch], values: [F64]) -> Inspector
 // Returns none if no labels are left on some axis.
 fn Inspector.trimmed(self, take block: Block, amount: Int) -> Block? {
   // A block that names other axes too, such as a free zone, may well have a label's only amount.
-  names_one_axis = block.choices.count(choice => choice != :all) == 1
+  names_one_axis = block.named_axis_count() == 1
   for axis, terms in @problem.label_terms {
     :only(named) = block.choices[axis] else continue
     by_label = @problem.items.within(block).group_by(item => @problem.items.label(item, axis))

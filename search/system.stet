@@ -1,5 +1,6 @@
 // The search's problem, with the grid left behind. Each *row* stands for a cell, and asks that the
 // values of some *terms* add up to a sum within its target. A term is the base or an adjustment.
+import ../model/indexes { indexes }
 import ./target { Target }
 
 pub type System {
@@ -35,7 +36,7 @@ pub fn System.rule_out_ties(edit self) {
   }
 }
 
-pub fn System.all_rows(self) -> List<Size> { List.filled_by(@targets.size, row => row) }
+pub fn System.all_rows(self) -> List<Size> { indexes(@targets.size) }
 
 // Leaves out the rows with open targets, which would bend a fit toward a limit.
 pub fn System.closed(self, rows: [Size]) -> List<Size> {
