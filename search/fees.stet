@@ -67,16 +67,16 @@ fn near_misses_to_beat(items: Items, without: Rules?) -> Int {
 }
 
 // Fits with each guess at the limits, and the first close fit decides.
-fn needed_fee(items: Items, start: Premise, guesses: [Limits], max_near_misses: Int) -> Int? {
+fn needed_fee(items: Items, guessed: Premise, guesses: [Limits], max_near_misses: Int) -> Int? {
   for limits in guesses {
-    premise = start.with_limits(limits)
+    premise = guessed.with_limits(limits)
     estimate = converge(items, premise) else continue
     if estimate.scatter > 1.0 { continue }
 
     // Amounts that are all within a step or two of the fee would fit any product.
     is_needed = estimate.rules_out_a_sum()
       and estimate.fee.abs() > deviations * estimate.doubt
-      and estimate.gap.abs() > 2.0 * F64(start.rounding.step)
+      and estimate.gap.abs() > 2.0 * F64(guessed.rounding.step)
 
     if not is_needed { return none }
     fee = try estimate.fee.round().to_int()

@@ -1,4 +1,4 @@
-// Grows a block from a start, to take in the cells that a rule would help and avoid the rest.
+// Grows a block from a seed, to take in the cells that a rule would help and avoid the rest.
 import ../model/block { Block, Choice }
 import ../model/indexes { indexes }
 import ../model/rules { exception_size }
@@ -12,8 +12,8 @@ const max_rounds = 4
 
 // `gain` says how many exceptions the rule removes at an item: 1, 0 or -1. One axis at a time gets
 // the best labels for the others' choices, until nothing improves.
-pub fn grow(items: Items, take start: Block, gain: fn(Size) -> Int) -> Grown {
-  var block = start, saving = Int.min_value(), work = 0
+pub fn grow(items: Items, take seed: Block, gain: fn(Size) -> Int) -> Grown {
+  var block = seed, saving = Int.min_value(), work = 0
   for _ in 0..max_rounds {
     saving_before = saving
     for at, label_count in items.label_counts {

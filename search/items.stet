@@ -24,7 +24,7 @@ data Tier {
   labels: List<Size> = [],
 
   // Where the parts of each earlier group begin, and then where the last one's end.
-  starts: List<Size> = [],
+  offsets: List<Size> = [],
 }
 
 pub fn Items.new(grid: Grid) -> Items {
@@ -50,14 +50,14 @@ fn tier_of(cells: [Size], stride: Size, label_count: Size) -> Tier {
     group = cell / stride
     if last == group { continue }
     if last.map(it => it / label_count) != group / label_count {
-      tier.starts.push(tier.labels.size)
+      tier.offsets.push(tier.labels.size)
     }
 
     tier.labels.push(group % label_count)
     last = group
   }
 
-  tier.starts.push(tier.labels.size)
+  tier.offsets.push(tier.labels.size)
   tier
 }
 
@@ -88,14 +88,14 @@ pub fn Items.within(self, block: Block) -> List<Size> {
   for axis, tier in @tiers {
     var parts = List<Size>()
     for group in groups {
-      (start, end) = (tier.starts[group], tier.starts[group + 1])
+      (first, end) = (tier.offsets[group], tier.offsets[group + 1])
       match block.choices[axis] {
-        :all => for part in start..end { parts.push(part) }
-        :only(labels) if end - start == @label_counts[axis] => for label in labels {
-          parts.push(start + label)
+        :all => for part in first..end { parts.push(part) }
+        :only(labels) if end - first == @label_counts[axis] => for label in labels {
+          parts.push(first + label)
         }
         :only(labels) => for label in labels {
-          part = start + tier.labels[start..end].partition_point(other => other < label)
+          part = first + tier.labels[first..end].partition_point(other => other < label)
           if part < end and tier.labels[part] == label { parts.push(part) }
         }
       }

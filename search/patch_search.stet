@@ -63,8 +63,8 @@ fn Canvas.shift(edit self, patch: Patch, sign: F64) {
   for item in @problem.items.within(patch.block) { @sums[item] += sign * distance }
 }
 
-fn Canvas.add_if_useful(edit self, start: Patch, edit patches: List<Patch>) {
-  (patch, _) = @improve(start) else return
+fn Canvas.add_if_useful(edit self, seed: Patch, edit patches: List<Patch>) {
+  (patch, _) = @improve(seed) else return
   @shift(patch, 1.0)
   match patch.change {
     :flat(amount) => {

@@ -7,7 +7,7 @@ import ./meet { meet }
 import ./premise { Premise }
 import ./problem { base_term }
 import ./system { System }
-import ./tidy { Origin, retidy }
+import ./tidy { AxisTerms, retidy }
 
 // A formula's numbers, each as a term of a system. Labels of one axis that share a factor share a
 // term, so they'll still share a factor.
@@ -75,10 +75,10 @@ pub fn refitted(
   scope: Scope,
 ) -> Formula? {
   terms = Terms(formula)
-  var origins = List<Origin>()
+  var axes = List<AxisTerms>()
   for axis, start in starts {
     of_label = terms.of_label[axis]
-    origins.push(Origin { term: of_label[start else continue], axis: Set.of(of_label).keys() })
+    axes.push(AxisTerms { start: of_label[start else continue], all: Set.of(of_label).keys() })
   }
 
   kept = terms.kept(starts, scope)
@@ -89,7 +89,7 @@ pub fn refitted(
     return none
   }
 
-  sizes = try retidy(system, values, origins, kept)
+  sizes = try retidy(system, values, axes, kept)
   var moved = Formula { ..formula, base: with_sign(sizes[base_term], formula.base.digits.sign()) }
   for axis, start in starts {
     sign = start.map(label => formula.adjustments[axis][label].digits.sign()) else 1

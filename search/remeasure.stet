@@ -132,10 +132,10 @@ fn digit_count(formula: Formula) -> Size {
 fn shifted(formula: Formula, measured: Set<(Size, Size)>, starts: [Size?]) -> Formula? {
   var moved = copy formula
   for axis, start in starts {
-    origin = formula.adjustments[axis][start else continue]
-    moved.base = try adjusted(formula.kind, moved.base, origin)
+    of_start = formula.adjustments[axis][start else continue]
+    moved.base = try adjusted(formula.kind, moved.base, of_start)
     for label, edit number in moved.adjustments[axis] {
-      if measured.has((axis, label)) { number = try unadjusted(formula.kind, number, origin) }
+      if measured.has((axis, label)) { number = try unadjusted(formula.kind, number, of_start) }
     }
   }
 

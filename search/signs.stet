@@ -76,15 +76,15 @@ fn Signs.split(self, items: Items, has_say: [Bool], fee: Int) -> (List<Size>, Li
 // Gives each of these items its amount's sign in turn, unless those before it rule that out.
 fn Signs.solve(edit self, items: Items, order: [Size], fee: Int) {
   counts = items.label_counts
-  starts = List.filled_by(counts.size, axis => counts[..axis].sum())
+  offsets = List.filled_by(counts.size, axis => counts[..axis].sum())
   var parity = Parity(counts.sum())
   for item in order {
-    labels = List<Size>.filled_by(counts.size, axis => starts[axis] + items.label(item, axis))
+    labels = List<Size>.filled_by(counts.size, axis => offsets[axis] + items.label(item, axis))
     parity.demand(labels, (items.amounts[item] < fee) != @is_negative_item[item])
   }
 
-  for axis, start in starts {
-    @flip(items, axis, parity.is_flipped[start..start + counts[axis]])
+  for axis, offset in offsets {
+    @flip(items, axis, parity.is_flipped[offset..offset + counts[axis]])
   }
 }
 

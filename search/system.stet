@@ -9,19 +9,19 @@ pub type System {
   // The rows that each term is part of.
   pub readonly rows_of: List<List<Size>>,
 
-  // Every row's terms, one row after another. A row's begin at `starts[row]`.
+  // Every row's terms, one row after another. A row's begin at `offsets[row]`.
   terms: List<Size>,
-  starts: List<Size>,
+  offsets: List<Size>,
 }
 
 pub fn System.new(term_count: Size) -> System {
-  System { targets: [], rows_of: List.filled(term_count, List<Size>()), terms: [], starts: [0] }
+  System { targets: [], rows_of: List.filled(term_count, List<Size>()), terms: [], offsets: [0] }
 }
 
 pub fn System.add_row(edit self, terms: [Size], target: Target) {
   for term in terms { @rows_of[term].push(@targets.size) }
   @terms.extend(terms)
-  @starts.push(@terms.size)
+  @offsets.push(@terms.size)
   @targets.push(target)
 }
 
@@ -49,7 +49,9 @@ pub fn System.inset(self, rows: [Size]) -> F64 {
     else F64.infinity()
 }
 
-pub inline fn System.terms_of(self, row: Size) -> [Size] { @terms[@starts[row]..@starts[row + 1]] }
+pub inline fn System.terms_of(self, row: Size) -> [Size] {
+  @terms[@offsets[row]..@offsets[row + 1]]
+}
 
 pub inline fn System.sum(self, row: Size, values: [F64]) -> F64 {
   var sum = 0.0

@@ -1,11 +1,11 @@
 // Turns a fit's floats into short decimals that meet the same rows.
 import ../model/formula { Kind }
 import ../model/number { Number }
+import ./choose_start { LabelEstimate, choose_first_factor, choose_start }
 import ./decimals { Guess, simplest }
 import ./exact_fit { near, rows_within, variances_of }
 import ./meet { meet }
 import ./problem { Problem, base_term }
-import ./reference { LabelEstimate, choose_first_factor, choose_reference }
 import ./system { System }
 import ./target { to_scale }
 
@@ -48,25 +48,25 @@ pub fn tidy(
 }
 
 // The terms of an axis, and the one that they're to be measured from.
-pub data Origin { term: Size, axis: List<Size> }
+pub data AxisTerms { all: List<Size>, start: Size }
 
 // Tidies a product again, with some of its axes measured from other terms. The `kept` terms already
 // have their numbers.
 pub fn retidy(
   system: System,
   take values: List<F64>,
-  origins: [Origin],
+  axes: [AxisTerms],
   kept: Map<Size, Number>,
 ) -> List<Number>? {
   doubts = doubts_of(system, system.hits(values))
   var tidier = Tidier.unsettled(:multiplicative, system, values, doubts)
   tidier.settled = kept
-  for origin in origins {
-    estimate = tidier.estimate(system.sums(tidier.values), origin.term)
-    tidier.measure_from(origin.axis, origin.term, estimate, tidier.kind.neutral())
+  for axis in axes {
+    estimate = tidier.estimate(system.sums(tidier.values), axis.start)
+    tidier.measure_from(axis.all, axis.start, estimate, tidier.kind.neutral())
   }
 
-  tidier.settle_rest(origins.max_by(origin => origin.axis.size)?.axis else [])
+  tidier.settle_rest(axes.max_by(axis => axis.all.size)?.all else [])
 }
 
 // Takes each term of a least squares fit to the simplest number nearby, whatever rows that loses.
@@ -84,7 +84,7 @@ pub fn guess_outright(problem: Problem, system: System, take values: List<F64>) 
   numbers
 }
 
-// Starts by settling how the amounts are divided between the base and the axes.
+// Begins by settling how the amounts are divided between the base and the axes.
 fn Tidier.new(
   problem: Problem,
   system: System,
@@ -95,7 +95,7 @@ fn Tidier.new(
   var tidier = Tidier.unsettled(problem.premise.kind, system, values, doubts)
   longest = longest_axis(problem)
   for terms in problem.label_terms {
-    if style != :priced or terms != longest { tidier.settle_reference(terms, style) }
+    if style != :priced or terms != longest { tidier.settle_start(terms, style) }
   }
 
   if style == :priced {
@@ -135,13 +135,13 @@ fn doubts_of(system: System, rows: [Size]) -> List<F64> {
 }
 
 // Chooses the label that an axis is measured from.
-fn Tidier.settle_reference(edit self, terms: [Size], style: Style) {
+fn Tidier.settle_start(edit self, terms: [Size], style: Style) {
   known = terms.filter(term => @doubts[term].is_finite())
   if known.is_empty() { return }
   sums = @system.sums(@values)
   estimates = known.map(term => @estimate(sums, term))
   (chosen, number) = match style {
-    :relative | :off_the_ties => (choose_reference(@kind, estimates), @kind.neutral())
+    :relative | :off_the_ties => (choose_start(@kind, estimates), @kind.neutral())
     :priced => (0, choose_first_factor(estimates))
   }
 
@@ -157,7 +157,7 @@ fn Tidier.estimate(self, sums: [F64], term: Size) -> LabelEstimate {
 fn Tidier.measure_from(
   edit self,
   terms: [Size],
-  chosen: Size,
+  start: Size,
   estimate: LabelEstimate,
   number: Number,
 ) {
@@ -169,7 +169,7 @@ fn Tidier.measure_from(
 
   @values[base_term] += shift
   @doubts[base_term] += estimate.doubt + estimate.room
-  @settled[chosen] = number
+  @settled[start] = number
 }
 
 // Settles the base, and moves the difference into the labels of one axis.

@@ -1,4 +1,5 @@
-// Picks the label of an axis that the others are measured from.
+// Picks an axis's *start*, which is the label that the others are measured from. A caller may name
+// another, which remeasure.stet applies afterward.
 //
 // Any label would give the same amounts. But if the factors were 1, 1.15 and 1.4, only the first
 // brings those numbers back, and if most labels have no surcharge, they should be the neutral ones.
@@ -6,7 +7,7 @@ import ../model/formula { Kind }
 import ../model/number { Number }
 import ./decimals { simplest }
 
-// References that save the same digits for each label, to within this, are about as good.
+// Starts that save the same digits for each label, to within this, are about as good.
 const close_score = 0.75
 
 // Other things being about equal, people measure from the first label.
@@ -15,7 +16,7 @@ const first_score = 0.1
 // Halving every factor keeps them as simple, but 1.07 is likelier to have been chosen than 0.535.
 const place_score = 0.6
 
-// This many labels are enough to tell whether a reference makes the rest simple.
+// This many labels are enough to tell whether a start makes the rest simple.
 const sample_size = 24
 
 // A label's value is usually known to within `doubt`. But a nice number leaves the same few
@@ -23,7 +24,7 @@ const sample_size = 24
 pub data LabelEstimate { value: F64, doubt: F64, room: F64 }
 
 // Returns an index into `labels`.
-pub fn choose_reference(kind: Kind, labels: [LabelEstimate]) -> Size {
+pub fn choose_start(kind: Kind, labels: [LabelEstimate]) -> Size {
   // Differences of short decimals are short whichever one they're taken from, but ratios aren't.
   scores = List.filled_by(labels.size, at => {
     digits = if kind == :additive { 0.0 } else { digits_saved(labels, at, 1.0) }
@@ -59,18 +60,18 @@ pub fn choose_first_factor(labels: [LabelEstimate]) -> Number {
   }) else panic("there are 900")
 }
 
-// Estimates how many digits shorter each factor is than chance would make it, if the reference has
-// this one.
-fn digits_saved(labels: [LabelEstimate], reference: Size, factor: F64) -> F64 {
+// Estimates how many digits shorter each factor is than chance would make it, if the start has this
+// one.
+fn digits_saved(labels: [LabelEstimate], start: Size, factor: F64) -> F64 {
   var total = 0.0, count = 0
   for at in 0..labels.size by labels.size.ceil_div(sample_size) {
-    if at == reference { continue }
-    (label, base) = (labels[at], labels[reference])
-    (value, doubt) = (label.value - base.value + factor.ln(), label.doubt + base.doubt)
-    reach = doubt + label.room + base.room
+    if at == start { continue }
+    (label, from) = (labels[at], labels[start])
+    (value, doubt) = (label.value - from.value + factor.ln(), label.doubt + from.doubt)
+    reach = doubt + label.room + from.room
     count += 1
     if simplest(:multiplicative, value - reach, value + reach, value) is some(guess) {
-      distance = doubt / 2.0 + max(0.0, (guess.value - value).abs() - label.room - base.room)
+      distance = doubt / 2.0 + max(0.0, (guess.value - value).abs() - label.room - from.room)
       total += (min(guess.spacing, 1.0) / distance).log10()
       total -= place_score * F64(guess.number.places)
     }
