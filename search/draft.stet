@@ -1,22 +1,16 @@
 // A formula while it's still in floats, and the steps that improve it.
 import random { Rng }
-import ../model/formula { Formula }
 import ../model/limits { Limits }
 import ../model/rules { exception_size }
-import ./anchor { Anchor }
 import ./cutoffs { suggest_limits }
 import ./exact_fit { center, exact_fit, near, rows_within }
 import ./fees { FeeEstimate, estimate_fee }
-import ./free { free_patches, with_zero_factors }
-import ./meet { meet }
 import ./patch { Patch, shifts_of }
 import ./patch_search { find_patches }
 import ./problem { Problem }
 import ./rough_fit { rough_fit, vote }
 import ./stand_ins { drop_stand_ins }
 import ./system { System }
-import ./target { to_scale }
-import ./tidy { Style, guess_outright, tidy }
 
 // A loose fit is cheap, and counts a cell as met if it's near. An exact one has to meet it.
 pub table Stage | slack: F64 {
@@ -81,18 +75,6 @@ pub fn Draft.finish(self, problem: Problem) -> Draft {
   }
 }
 
-pub fn Draft.formula(self, problem: Problem, style: Style) -> Formula? {
-  draft = @with_free_patches(problem)
-  anchor = Anchor.of(problem, draft.patches, draft.values, Stage.exact.slack)
-  with_zero_factors(problem, try draft.tidied(problem, anchor, draft.values, style))
-}
-
-// They go beneath the other patches.
-fn Draft.with_free_patches(self, problem: Problem) -> Draft {
-  patches = free_patches(problem, @patches, @values) + @patches
-  Draft { ..self, values: @values[..problem.term_count] + shifts_of(patches), patches }
-}
-
 // The limits that would mend the most cells.
 pub fn Draft.suggested_limits(self, problem: Problem) -> Limits {
   var sums = problem.label_sums(@values)
@@ -122,37 +104,6 @@ pub fn Draft.with_other_fee(self, problem: Problem, change: F64) -> Draft {
     edit values,
   )
   fit(problem, @patches, system, values, :loose)
-}
-
-// A formula from a loose fit.
-pub fn Draft.guess(self, problem: Problem) -> Formula? {
-  with_zero_factors(problem, try @with_free_patches(problem).guessed(problem))
-}
-
-fn Draft.guessed(self, problem: Problem) -> Formula? {
-  system = problem.system(@patches)
-  numbers = try guess_outright(problem, system, @values)
-  anchor = Anchor.of(problem, @patches, @values, Stage.loose.slack)
-  if anchor is none { return problem.formula(@patches, system, numbers) }
-  values = numbers.map(number => to_scale(problem.premise.kind, number.to_float()))
-  @tidied(problem, anchor, values, :relative)
-}
-
-fn Draft.tidied(
-  self,
-  problem: Problem,
-  anchor: Anchor?,
-  take values: List<F64>,
-  style: Style,
-) -> Formula? {
-  var system = if anchor is some(it) { it.place(edit values) } else { problem.system(@patches) }
-  if style == :off_the_ties {
-    met = system.hits(values)
-    system.rule_out_ties()
-    if not meet(system, met, Set(), edit values) { return none }
-  }
-
-  problem.formula(@patches, system, try tidy(problem, system, values, style))
 }
 
 // Takes turns at finding patches for the adjustments, and adjustments for the patches.

@@ -1,6 +1,5 @@
-// Takes loose fits to rules. The rest of this folder only proposes formulas, and `checked` is where
-// each one is made to give the grid back.
-import ../model/formula { Formula }
+// Takes loose fits to rules. The rest of this folder only proposes formulas, and `rules_in_style`
+// is where each one is made to give the grid back.
 import ../model/grid { Grid }
 import ../model/holds { earns_limits, limits_are_earned }
 import ../model/rules { Rules, complete }
@@ -11,7 +10,7 @@ import ./items { Items }
 import ./preference { better, does_faint_block_win, mending_size }
 import ./problem { Problem }
 import ./sketch { Sketch }
-import ./tidy { Style }
+import ./writing { Style, written }
 
 pub spec fn are_sound(grid: Grid, rules: Rules) -> Bool {
   rules.reproduces(grid) and rules.lists_departures(grid) and limits_are_earned(grid, rules.formula)
@@ -30,7 +29,7 @@ pub fn finish_sketches(grid: Grid, items: Items, sketches: [Sketch], size_to_bea
     if rough.draft.cost() >= to_beat { break }
     sketch = if rough.premise.fee == 0 { rough } else { with_exact_fee(items, rough) }
     problem = Problem(items, sketch.premise)
-    if sketch.draft.guess(problem) is some(formula) and checked(grid, formula) is some(rules) {
+    if rules_in_style(grid, problem, sketch.draft, :outright) is some(rules) {
       best = better(best, rules)
     }
 
@@ -73,13 +72,13 @@ fn with_faint_blocks(grid: Grid, items: Items, finished: [Sketch], take best: Ru
   }
 }
 
+// Returns the best way to write an exact draft.
 fn rules_from(grid: Grid, problem: Problem, draft: Draft) -> Rules? {
   claim if result is some(rules) { are_sound(grid, rules) }
 
   var best: Rules? = none
-  for style in Style.all {
-    formula = draft.formula(problem, style) else continue
-    rules = checked(grid, formula) else continue
+  for style in [Style.relative, :priced, :off_the_ties] {
+    rules = rules_in_style(grid, problem, draft, style) else continue
     loses_cells = rules.exception_count() > draft.miss_count
     best = better(best, rules)
 
@@ -91,8 +90,9 @@ fn rules_from(grid: Grid, problem: Problem, draft: Draft) -> Rules? {
   best
 }
 
-fn checked(grid: Grid, formula: Formula) -> Rules? {
+fn rules_in_style(grid: Grid, problem: Problem, draft: Draft, style: Style) -> Rules? {
   claim if result is some(rules) { are_sound(grid, rules) }
 
+  formula = try written(problem, draft, style)
   if earns_limits(grid, formula) { complete(grid, formula) } else { none }
 }

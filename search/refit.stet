@@ -3,11 +3,11 @@
 import ../model/formula { Formula, Kind }
 import ../model/grid { Grid }
 import ../model/number { Number }
-import ./meet { meet }
 import ./premise { Premise }
 import ./problem { base_term }
 import ./system { System }
 import ./tidy { AxisTerms, retidy }
+import ./ties { Ties, move_off_ties }
 
 // A formula's numbers, each as a term of a system. Labels of one axis that share a factor share a
 // term, so they'll still share a factor.
@@ -55,16 +55,9 @@ fn Terms.at(self, formula: Formula, position: [Size]) -> List<Size> {
   found
 }
 
-// The base and the axes that have a starting label may always change. With `moves_other_axes`, so
-// may any label that has an adjustment.
-//
-// Ties that round both ways can hold a factor to one value, whose digits may now have no end. With
-// `avoids_ties`, every amount has to come off the edge of its range.
-pub table Scope | avoids_ties: Bool | moves_other_axes: Bool {
-  named_axes    | false             | false
-  off_the_ties  | true              | false
-  every_axis    | true              | true
-}
+// The base and the axes that have a starting label may always change. With `every_axis`, so may any
+// label that has an adjustment.
+pub type Scope = named_axes | every_axis
 
 // No starting label's factor may be 0.
 pub fn refitted(
@@ -73,6 +66,7 @@ pub fn refitted(
   measured: Set<(Size, Size)>,
   starts: [Size?],
   scope: Scope,
+  ties: Ties,
 ) -> Formula? {
   terms = Terms(formula)
   var axes = List<AxisTerms>()
@@ -83,10 +77,10 @@ pub fn refitted(
 
   kept = terms.kept(starts, scope)
   var system = system_for(grid, formula, terms)
-  if scope.avoids_ties { system.rule_out_ties() }
   var values = terms.numbers.map(number => number.to_float().abs().ln())
-  if scope.avoids_ties and not meet(system, system.all_rows(), Set.of(kept.keys()), edit values) {
-    return none
+  if ties == :avoided {
+    rows = system.all_rows()
+    if not move_off_ties(edit system, rows, Set.of(kept.keys()), edit values) { return none }
   }
 
   sizes = try retidy(system, values, axes, kept)
@@ -110,7 +104,7 @@ fn Terms.kept(self, starts: [Size?], scope: Scope) -> Map<Size, Number> {
   for axis, start in starts {
     for term in @of_label[axis] {
       is_open[term] = start is not none
-        or (scope.moves_other_axes and not Kind.multiplicative.is_neutral(@numbers[term]))
+        or (scope == :every_axis and not Kind.multiplicative.is_neutral(@numbers[term]))
     }
   }
 

@@ -82,15 +82,15 @@ fn rewritten(grid: Grid, rules: Rules, measured: Set<(Size, Size)>, starts: [Siz
   formula = rules.formula
   direct = shifted(formula, measured, starts)
   if formula.kind == :additive { return shortest_sound(grid, rules, [direct]) }
-  refit = refitted(grid, formula, measured, starts, :named_axes)
+  refit = refitted(grid, formula, measured, starts, :named_axes, :allowed)
   var first = shortest_sound(grid, rules, [direct, refit])
   if first is some(found) and has_short_numbers(found, starts) { return first }
 
-  // Each scope disturbs more than the last, so it's only tried if the numbers are still long.
-  for scope in [Scope.off_the_ties, :every_axis] {
-    found =
-      shortest_sound(grid, rules, [refitted(grid, formula, measured, starts, scope)]) else continue
-
+  // Avoiding ties disturbs more of the numbers, and so does the wider scope. So each is only tried
+  // if they're still long.
+  for scope in [Scope.named_axes, :every_axis] {
+    untied = refitted(grid, formula, measured, starts, scope, :avoided)
+    found = shortest_sound(grid, rules, [untied]) else continue
     if has_short_numbers(found, starts) { return found }
     if first is none { first = found }
   }

@@ -26,24 +26,21 @@ type Tidier {
 }
 
 // How to divide the amounts between the base and the axes.
-pub type Style =
+pub type Division =
   // Each axis has a neutral label. This is the shortest.
   | relative
   // The base is one whole unit, the longest axis has prices, and the others have any short factors.
   // It's for multiplying prices whose ratios have no end to their digits.
   | priced
-  // As `relative`, but with no amount on a tie. One short number after another can leave the last
-  // between two ties, with just one value, whose digits have no end.
-  | off_the_ties
 
 // Returns a number for each term, or none if one is too large or too small to write.
 pub fn tidy(
   problem: Problem,
   system: System,
   take values: List<F64>,
-  style: Style,
+  division: Division,
 ) -> List<Number>? {
-  var tidier = Tidier(problem, system, values, doubts_of(system, system.hits(values)), style)
+  var tidier = Tidier(problem, system, values, doubts_of(system, system.hits(values)), division)
   tidier.settle_rest(longest_axis(problem))
 }
 
@@ -90,15 +87,15 @@ fn Tidier.new(
   system: System,
   take values: List<F64>,
   take doubts: List<F64>,
-  style: Style,
+  division: Division,
 ) -> Tidier {
   var tidier = Tidier.unsettled(problem.premise.kind, system, values, doubts)
   longest = longest_axis(problem)
   for terms in problem.label_terms {
-    if style != :priced or terms != longest { tidier.settle_start(terms, style) }
+    if division != :priced or terms != longest { tidier.settle_start(terms, division) }
   }
 
-  if style == :priced {
+  if division == :priced {
     tidier.settle_base(longest, Number { digits: 10.pow(problem.items.places) })
   }
 
@@ -135,13 +132,13 @@ fn doubts_of(system: System, rows: [Size]) -> List<F64> {
 }
 
 // Chooses the label that an axis is measured from.
-fn Tidier.settle_start(edit self, terms: [Size], style: Style) {
+fn Tidier.settle_start(edit self, terms: [Size], division: Division) {
   known = terms.filter(term => @doubts[term].is_finite())
   if known.is_empty() { return }
   sums = @system.sums(@values)
   estimates = known.map(term => @estimate(sums, term))
-  (chosen, number) = match style {
-    :relative | :off_the_ties => (choose_start(@kind, estimates), @kind.neutral())
+  (chosen, number) = match division {
+    :relative => (choose_start(@kind, estimates), @kind.neutral())
     :priced => (0, choose_first_factor(estimates))
   }
 
