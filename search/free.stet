@@ -1,12 +1,25 @@
 // Gives a free label its factor of 0. That has no logarithm, so a fit can only make the factor
-// tiny, and when amounts are rounded up, it can't even do that. So such labels are set aside as a
-// flat patch while the other numbers are chosen, and then the patch is written as their factors.
+// tiny, and when amounts are rounded up, it can't even do that. So while a draft is written as a
+// formula, three steps look for such labels. Each catches some that the one before lets by, and
+// tests/free.tests fails without any one of them.
+// 1. `free_patches` decides from the amounts, and finds nearly all. They're set aside as a flat
+//    patch while the other numbers are chosen, and `with_zero_factors` then writes that as ×0.
+// 2. `likely_zero_terms` is asked while the loose labels are placed. It gives no label a factor. It
+//    keeps a cell of 0 from holding its other labels in place, where step 1 left that cell in, as
+//    it does if the label also meets an amount at a limit.
+// 3. `meets_only_zeros` is asked as each number is settled, and gives ×0 in place of a tiny factor.
+//    By then a label may have been placed by amounts that no formula gives, which step 1 doesn't
+//    count, such as small ones that nobody rounded.
+//
+// Whether a label is too free to start from is another question. model/start.stet reads that off
+// the final formula, for sums too.
 import ../model/block { Block, Choice }
 import ../model/formula { Formula }
 import ../model/number { Number }
 import ./items { Items }
 import ./patch { Patch }
-import ./problem { Problem }
+import ./problem { Problem, base_term }
+import ./system { System }
 
 // Returns a flat patch for each axis that has free labels. A label is free if a fit meets just its
 // free amounts, or if those are most of its amounts and the fit meets no more.
@@ -21,7 +34,7 @@ pub fn free_patches(problem: Problem, patches: [Patch], values: [F64]) -> List<P
   var has_say = problem.flats(patches).map(flat => flat is none)
   var free = items.label_counts.map(_ => List<Size>())
   for (axis, label) in labels_with(items, amount) {
-    telling = items.within(whole(items, axis, [label])).filter(item => has_say[item])
+    telling = items.within(whole_labels(items, axis, [label])).filter(item => has_say[item])
     met = telling.filter(item => is_met[item])
     free_count = telling.count(item => items.amounts[item] == amount)
     meets_only_free = not met.is_empty() and met.all(item => items.amounts[item] == amount)
@@ -34,7 +47,7 @@ pub fn free_patches(problem: Problem, patches: [Patch], values: [F64]) -> List<P
   var found = List<Patch>()
   for axis, labels in free {
     if labels.is_empty() { continue }
-    found.push(Patch { block: whole(items, axis, labels), change: :flat(amount) })
+    found.push(Patch { block: whole_labels(items, axis, labels), change: :flat(amount) })
   }
 
   found
@@ -65,7 +78,7 @@ fn labels_with(items: Items, amount: Int) -> List<(Size, Size)> {
 }
 
 // The block that has every cell of some labels of one axis.
-fn whole(items: Items, axis: Size, labels: [Size]) -> Block {
+fn whole_labels(items: Items, axis: Size, labels: [Size]) -> Block {
   var choices = List.filled(items.label_counts.size, Choice.all)
 
   // allow(slow-guard): it's one more pass over the labels
@@ -96,4 +109,28 @@ pub fn with_zero_factors(problem: Problem, take formula: Formula) -> Formula {
   }
 
   formula
+}
+
+// A factor may be 0 if it only meets amounts of 0. Where two such labels cross, it's the one with
+// the larger share of zeros.
+pub fn likely_zero_terms(system: System, met: [Size]) -> Set<Size> {
+  zeros = met.filter(row => system.targets[row].allows_zero)
+  var shares = system.rows_of.map(rows => {
+    F64(rows.count(row => system.targets[row].allows_zero)) / F64(max(1, rows.size))
+  })
+
+  shares[base_term] = 0.0
+  for row in met {
+    if system.targets[row].allows_zero { continue }
+    for term in system.terms_of(row) { shares[term] = 0.0 }
+  }
+
+  likeliest = zeros.filter_map(row => try system.terms_of(row).max_by(term => shares[term]))
+  Set.of(likeliest.filter(term => shares[term] > 0.0))
+}
+
+// Whether a factor of 0 would meet every row that a term meets now.
+pub fn meets_only_zeros(system: System, sums: [F64], term: Size) -> Bool {
+  met = system.rows_of[term].filter(row => system.targets[row].has(sums[row]))
+  not met.is_empty() and met.all(row => system.targets[row].allows_zero)
 }

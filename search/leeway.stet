@@ -1,6 +1,7 @@
 // Finds the ways in which labels can move without losing a cell that the formula meets.
 import graph { UnionFind }
-import ./problem { Problem, base_term }
+import ./free { likely_zero_terms }
+import ./problem { Problem }
 import ./system { System }
 
 // Adding the same amount to the `raised` terms, and taking it from the `lowered` ones, changes the
@@ -19,7 +20,7 @@ pub fn find_leeways(problem: Problem, system: System, hits: [Size]) -> List<Leew
   // A cell that's free says nothing about its other labels.
   var states = List.filled(system.targets.size, State.missed)
   for row in met { states[row] = :met }
-  for term in zero_factors(system, met) {
+  for term in likely_zero_terms(system, met) {
     for row in system.rows_of[term] { states[row] = :free }
   }
 
@@ -35,24 +36,6 @@ pub fn find_leeways(problem: Problem, system: System, hits: [Size]) -> List<Leew
 }
 
 type State = met | missed | free
-
-// A factor may be 0 if it only meets amounts of 0. Where two such labels cross, it's the one with
-// the larger share of zeros.
-fn zero_factors(system: System, met: [Size]) -> Set<Size> {
-  zeros = met.filter(row => system.targets[row].allows_zero)
-  var shares = system.rows_of.map(rows => {
-    F64(rows.count(row => system.targets[row].allows_zero)) / F64(max(1, rows.size))
-  })
-
-  shares[base_term] = 0.0
-  for row in met {
-    if system.targets[row].allows_zero { continue }
-    for term in system.terms_of(row) { shares[term] = 0.0 }
-  }
-
-  likeliest = zeros.filter_map(row => try system.terms_of(row).max_by(term => shares[term]))
-  Set.of(likeliest.filter(term => shares[term] > 0.0))
-}
 
 // A label has leeway if none of its cells are met, or if it has more that weren't rounded.
 fn leeway_of_label(system: System, states: [State], term: Size) -> Leeway? {

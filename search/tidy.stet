@@ -4,6 +4,7 @@ import ../model/number { Number }
 import ./choose_start { LabelEstimate, choose_first_factor, choose_start }
 import ./decimals { Guess, simplest }
 import ./exact_fit { near, rows_within, variances_of }
+import ./free { meets_only_zeros }
 import ./meet { meet }
 import ./problem { Problem, base_term }
 import ./system { System }
@@ -279,8 +280,7 @@ fn Tidier.settle_each(self) -> List<Number>? {
 }
 
 fn Tidier.simplest_alone(self, sums: [F64], term: Size) -> Guess? {
-  met = @system.rows_of[term].filter(row => @system.targets[row].has(sums[row]))
-  if not met.is_empty() and met.all(row => @system.targets[row].allows_zero) {
+  if meets_only_zeros(@system, sums, term) {
     return Guess { number: Number { digits: 0 }, value: -F64.infinity(), spacing: F64.infinity() }
   }
 

@@ -1,5 +1,5 @@
 // In a product, a free label has a factor of 0, and nothing is measured from it.
-import gridformula { Formula, Grid, Number, Rounding, Rules, Start, explain_from }
+import gridformula { Formula, Grid, Limits, Number, Rounding, Rules, Start, explain_from }
 import random
 import ./helpers { drawn_formula, formula_of, numbers_of, rules_for, table_of, worked_out }
 import ./tariffs { exceptions_of, lines_of }
@@ -124,4 +124,33 @@ test "a label that's free outside a flat block isn't used as a starting label" {
   expect rules.size() == 20 and rules.exceptions() == []
   expect lines_of(rules)[2].starts_with("B: b0 ×0, ")
   expect lines_of(rules).has("Where A is a5 or a6 or a7, and B is b0 or b1 or b2: exactly 7.00")
+}
+
+test "an unrounded label whose amounts would all round to 0 gets a factor of 0" {
+  rounding = Rounding { step: 100 }
+  numbers = "1000 | 1 1.5 2.2 3.4 4.1 | 0 1.13 1.67 2.51 3.29 4.03"
+  grid = worked_out(formula_of(:multiplicative, numbers, rounding), (at, amount) => {
+    if at[1] == 0 { [10, 15, 22, 34, 41][at[0]] } else { amount }
+  })
+
+  rules = rules_for(grid, [rounding])
+  expect rules.formula.adjustments[1][0].digits == 0
+  expect rules.exceptions().map(it => it.expected) == [0, 0, 0, 0, 0]
+}
+
+test "labels that are free outside a flat block don't make it a maximum" {
+  rows: List<List<Int?>> = [
+    [0, 0, 22_170, 22_170, 0, 0],
+    [3900, none, 22_170, 22_170, 100, 5100],
+    [0, 0, 22_170, 0, 0, none],
+    [0, 0, 22_170, none, 0, 0],
+    [0, 50, 22_170, 22_170, 0, 0],
+    [0, 0, 22_170, 22_170, 0, 0],
+    [4650, 6500, 6500, 50, 100, 6050],
+    [0, 0, 22_170, 22_170, 0, 0],
+  ]
+
+  rules = rules_for(table_of(8, 6, (a, b) => rows[a][b]), [Rounding { step: 50 }])
+  expect rules.formula.limits == Limits {}
+  expect lines_of(rules).has("Where B is b2 or b3: exactly 22170")
 }
