@@ -150,7 +150,7 @@ These hold for every call that returns, whatever the search proposes:
 - **You get rules only if their `size()` is less than the grid's.** Otherwise you get the grid unchanged.
 - **Starting labels only change how the formula is written, for the cells that have amounts.** `explain_from` gives rules exactly when `explain` does, and only the base and the labels' adjustments can differ. The exceptions and what they expect stay the same, and so does `before_limits` outside the flat blocks. The rules above still hold. The new numbers are checked for this on every call, and if they fail, the label isn't used.
   - Blank cells stay blank, but what the formula would give for one isn't covered. In a product it can move by a rounding step or more, and so can the base if you start from a blank cell.
-- **A label that's said to be used is one that you named, has no adjustment, and isn't free.** It has a cell where neither your amount nor the formula's is 0. That's read off the final formula on every call.
+- **A label that's said to be used is one that you named, has no adjustment, and isn't free.** It has a cell outside the flat blocks where neither your amount nor the formula's is 0. That's read off the final formula on every call.
 - **`explain_from` fails exactly when a name is unknown or an axis has two different labels,** even if the grid would have come back.
 
 The proofs stop at the values that you're given, and say nothing about the printed text. They don't say that rules are ever found, that a starting label is ever used, that an expected amount is a sensible one, or that a call doesn't panic. They rely on the claims of Stet's own libraries, such as its big integers. The laws that span several calls are in proved.stet.

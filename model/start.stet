@@ -44,7 +44,8 @@ pub spec fn is_unadjusted(axes: [Axis], formula: Formula, start: Start) -> Bool 
   }
 }
 
-// The start's label isn't free. It has a cell where neither the amount nor the formula's is 0.
+// The start's label isn't free. It has a cell outside the flat blocks where neither the amount nor
+// the formula's is 0.
 pub spec fn is_charged(grid: Grid, formula: Formula, start: Start) -> Bool {
   any at, axis in grid.layout.axes {
     axis.name == start.axis and any label, name in axis.labels {
@@ -57,6 +58,7 @@ spec fn has_charge(grid: Grid, formula: Formula, axis: Int, label: Int) -> Bool 
   any cell, supplied in grid.amounts {
     position = grid.layout.position(cell)
     position.get(axis) == label
+      and not formula.is_flat(position)
       and supplied is not none
       and supplied != 0
       and formula.amount(position) != 0
