@@ -14,7 +14,7 @@ pub const base_term = 0
 
 pub data Problem {
   items: read Items,
-  premise: Premise,
+  premise: read Premise,
   signs: Signs,
 
   // What a product with a factor of 0 gives before the limits, which is just its fee, rounded.
@@ -30,7 +30,7 @@ pub data Problem {
   term_count: Size,
 }
 
-pub fn Problem.new(items: Items, take premise: Premise) -> Problem {
+pub fn Problem.new(items: Items, premise: Premise) -> Problem {
   Premise { kind, rounding, fee, .. } = premise
   var label_terms = List<List<Size>>(), term_count: Size = base_term + 1
   for label_count in items.label_counts {
