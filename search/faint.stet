@@ -112,9 +112,18 @@ fn loss(system: System, rows: [Size], values: [F64]) -> F64 {
   rows.sum(row => min(system.miss(row, values), 0.5).powi(2))
 }
 
+// Least squares aims at the middle of each target, so even with the right patches it leaves rows a
+// little outside theirs. It seldom leaves one further out than this many steps.
+const close_steps = 0.25
+
+// A grid may have this many edits of a step or so, and one more for so many rows. A block that's
+// still to be found leaves more rows than that outside.
+const few_edits = 3
+const rows_per_edit = 32
+
 // Whether a least squares fit misses no more rows than rounding and a few edits would explain.
 fn is_close(system: System, rows: [Size], values: [F64]) -> Bool {
-  rows.count(row => system.miss(row, values) > 0.25) <= 3 + rows.size / 32
+  rows.count(row => system.miss(row, values) > close_steps) <= few_edits + rows.size / rows_per_edit
 }
 
 // Returns the items that a draft misses by no more than some steps.

@@ -91,12 +91,16 @@ pub fn is_as_wide(items: Items, block: Block, width: Size) -> Bool {
 
 fn Leftovers.steps(self, item: Size) -> F64 { @distances[item].abs() * @weights[item].sqrt() }
 
+// Rounding leaves an amount up to half a step from a perfect fit, and the rest is for this fit's
+// own error.
+const rounding_steps = 0.55
+
 // Returns some of the items that are furthest off. They're spread over all that are further than
 // rounding would leave them, since the very furthest may be edits.
 fn Leftovers.seeds(self, wanted: Size) -> List<Size> {
   var pool = indexes(@distances.size)
-  if pool.count(item => @steps(item) > 0.55) >= wanted {
-    pool.retain(item => @steps(item) > 0.55)
+  if pool.count(item => @steps(item) > rounding_steps) >= wanted {
+    pool.retain(item => @steps(item) > rounding_steps)
   } else {
     pool.sort_by(item => -@steps(item))
     pool.truncate(wanted)
@@ -122,10 +126,16 @@ fn Leftovers.grow(self, seed: Size) -> Lead? {
   if lead.gain > min_gain and could_bend_labels(@items, lead.block) { lead } else { none }
 }
 
-// Where a block has very little of each label, they stay put, and its cells are plainly missed.
+// A label bends by about the share of its cells that are in a block, times the block's shift. With
+// less than one cell in this many, even three steps bend it by under a tenth of one.
+const cells_per_bending_cell = 32
+
+// Where a block has very little of each label, they stay put, and its cells are plainly missed. The
+// share of the grid that's across the block is the share that it has of each of this axis's labels.
 fn could_bend_labels(items: Items, block: Block) -> Bool {
   for axis, choice in block.choices {
-    if choice != :all and 32 * items.across(block, axis).size >= items.count() { return true }
+    if choice == :all { continue }
+    if cells_per_bending_cell * items.across(block, axis).size >= items.count() { return true }
   }
 
   false
@@ -147,6 +157,8 @@ fn Leftovers.parts(self, lead: Lead, axis: Size) -> List<Part> {
 
   for label, edit part in parts {
     if part.count == 0 { continue }
+
+    // The label would take up the part's share of any shift, and only the rest would be resisted.
     part.stiffness = part.weight * (1.0 - part.weight / @label_weights[axis][label])
   }
 
@@ -157,6 +169,10 @@ fn Leftovers.parts(self, lead: Lead, axis: Size) -> List<Part> {
 const negligible = 1e-9
 
 // Puts the labels in order of the shift that they ask for, and takes as many as gain the most.
+//
+// Shifting some cells by s takes 2 × force × s - stiffness × s² off the sum of the squared misses,
+// which is greatest where s is force / stiffness. No two labels of an axis share a cell, so their
+// parts just add up, and `sum` is the part of the labels so far.
 fn Leftovers.with_best_labels(self, lead: Lead, axis: Size) -> Lead? {
   parts = @parts(lead, axis)
   labels = indexes(parts.size)
@@ -170,8 +186,12 @@ fn Leftovers.with_best_labels(self, lead: Lead, axis: Size) -> Lead? {
     sum.weight += parts[label].weight
     sum.force += parts[label].force
     sum.stiffness += parts[label].stiffness
+
+    // The other axes' labels bend too, in proportion to how much of this axis the block has.
     stiffness = sum.stiffness * (1.0 - soaked * sum.stiffness / total)
     if at + 1 < min(min_width, labels.size) or stiffness <= negligible * total { continue }
+
+    // A weight is 1 / width², so the root is the size of a typical step in these cells.
     shift = max(sum.force / stiffness, min_steps * (F64(sum.count) / sum.weight).sqrt())
     gain = shift * (2.0 * sum.force - shift * stiffness)
     if gain > best_gain { (best_count, best_shift, best_gain) = (at + 1, shift, gain) }
@@ -188,6 +208,11 @@ fn Leftovers.with_best_labels(self, lead: Lead, axis: Size) -> Lead? {
 
 // If a block had every label of this axis, the other axes' labels could make up for this share of
 // its shift. That's all of it if it names just one of those axes.
+//
+// Say that it has the share p of each other axis, and so `inside`, their product, of the grid. Its
+// shift is then a pattern of ones and zeros whose variance is inside × (1 - inside). Each axis's
+// labels can match inside² × (1 - p) / p of that, and on a full grid those parts add up. The result
+// is their sum over the variance.
 fn Leftovers.soaked_share(self, block: Block, axis: Size) -> F64 {
   var inside = 1.0, odds = 0.0
   for other, choice in block.choices {
