@@ -1,5 +1,5 @@
 // The top of the search, which decides between a fee and none, and between fractions and whole
-// numbers. preference.stet says which rules win.
+// numbers. preference.stet says which rules win, and README.md here has a map of the rest.
 import ../model/grid { Grid }
 import ../model/rounding { Rounding }
 import ../model/rules { Rules }
