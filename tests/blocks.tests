@@ -1,5 +1,6 @@
 import gridformula { Block, BlockRule, Exception, Number }
-import ./helpers { numbers_of, rules_for, table_of }
+import ./grids { table_of }
+import ./helpers { numbers_of, rules_for }
 
 fn allowance(grade: Size, zone: Size) -> Int {
   1000 + [0, 130, 310, 450, 720, 990][grade] + [0, 17, 41, 76, 128, 203, 260][zone]

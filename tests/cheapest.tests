@@ -2,12 +2,13 @@
 // too.
 import gridformula { Rounding, Start, explain_from }
 import random
-import ./helpers { drawn_formula, formula_of, rules_for, worked_out }
+import ./grids { worked_out }
+import ./helpers { drawn_formula, formula_of, rules_for }
 
 test "rounding up doesn't blame a cheapest price of one step" {
   rounding = Rounding { step: 500, mode: :ceiling }
   formula = formula_of(:multiplicative, "500 | 1 1.5 2.1 3.2 | 1 1.6 2.9 4.7", rounding)
-  grid = worked_out(formula, (_, amount) => amount)
+  grid = worked_out(formula)
   rules = rules_for(grid, [rounding])
   expect rules.size() <= 7 and rules.exceptions() == []
 
@@ -24,6 +25,6 @@ test "no correct price is blamed in a list that starts from a step or less" {
   for seed in 0..20 {
     var rng = random.new(seed)
     formula = drawn_formula(:multiplicative, sizes, base, rounding, edit rng)
-    expect rules_for(worked_out(formula, (_, amount) => amount), [rounding]).exceptions() == []
+    expect rules_for(worked_out(formula), [rounding]).exceptions() == []
   }
 }

@@ -1,5 +1,6 @@
-import gridformula { Exception, Grid, Rounding, explain }
-import ./helpers { grid_of, numbers_of, rules_for, table_of }
+import gridformula { Exception, Rounding, explain }
+import ./grids { grid_of, table_of }
+import ./helpers { numbers_of, rules_for }
 import ./tariffs { lines_of }
 
 test "an allowance table is a base plus adjustments, with a typo and a blank" {
@@ -84,8 +85,7 @@ test "a typo of one day in a table of whole days is exposed" {
 }
 
 test "a list with one axis is a base and the one label that differs" {
-  list = grid_of([6], [1200, 1200, 1500, 1200, 1200, 1200])
-  rules = rules_for(Grid(list.layout.axes, list.amounts, places: 2))
+  rules = rules_for(grid_of([6], [1200, 1200, 1500, 1200, 1200, 1200], places: 2))
   expect rules.size() == 2 and rules.exceptions() == []
   expect lines_of(rules)[..2] == ["Base: 12.00", "A: a2 +3.00"]
 }

@@ -1,7 +1,8 @@
 // In a product, a free label has a factor of 0, and nothing is measured from it.
 import gridformula { Formula, Grid, Limits, Number, Rounding, Rules, Start, explain_from }
 import random
-import ./helpers { drawn_formula, formula_of, numbers_of, rules_for, table_of, worked_out }
+import ./grids { table_of, worked_out }
+import ./helpers { drawn_formula, formula_of, numbers_of, rules_for }
 import ./tariffs { exceptions_of, lines_of }
 
 const with_collection = "1000 | 1 1.5 2.2 3.4 | 0 1 1.6 2.5"
@@ -17,7 +18,7 @@ test "a free label's factor is 0, even with a typo" {
 }
 
 test "a free label isn't used as a starting label, though another axis's is" {
-  grid = worked_out(formula_of(:multiplicative, with_collection), (_, amount) => amount)
+  grid = worked_out(formula_of(:multiplicative, with_collection))
   starts = [Start { axis: "A", label: "a1" }, Start { axis: "B", label: "b0" }]
   explanation = explain_from(grid, starts)
   :rules(rules) = explanation.description else panic("no rules were found")
@@ -63,7 +64,7 @@ test "just the free labels have a factor of 0, and none is used, whatever the ro
 test "a label with small but real amounts keeps its own factor, even if some round to 0" {
   rounding = Rounding { mode: each(Round.half_up, :floor, :ceiling) }
   numbers = "1000 | 1 1.5 2.2 3.4 4.1 | {each("0.0003", "0.0006", "0.001")} 1 1.6 2.5"
-  grid = worked_out(formula_of(:multiplicative, numbers, rounding), (_, amount) => amount)
+  grid = worked_out(formula_of(:multiplicative, numbers, rounding))
   rules = rules_for(grid, [rounding])
   expect rules.formula.adjustments[1][0].digits > 0 and rules.exceptions() == []
 }

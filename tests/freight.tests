@@ -1,6 +1,7 @@
 // Freight whose lightest parcels cost little more than the fee, and may be only a step above it.
 import gridformula { Formula, Grid, Rounding }
-import ./helpers { formula_of, rules_for, worked_out }
+import ./grids { worked_out }
+import ./helpers { formula_of, rules_for }
 
 const up_to_99 = Rounding { step: 100, mode: :ceiling, ending: 99 }
 const weights = "1 2 3 5 10 15 20 30"

@@ -1,21 +1,7 @@
-import gridformula { Axis, Description, Formula, Grid, Kind, Number, Rounding, Rules, explain }
+import gridformula { Description, Formula, Grid, Kind, Number, Rounding, Rules, explain }
 import random { Rng }
+import ../model/indexes { indexes }
 import ./reader { Exact, Reading }
-
-// Makes a grid whose axes are A, B, …, with the labels a0, a1, ….
-pub fn grid_of(sizes: [Size], amounts: [Int?]) -> Grid {
-  axes = List.filled_by(sizes.size, at => {
-    name = "ABCDEFGHIJKLMNOP"[at..at + 1]
-    Axis { name, labels: List.filled_by(sizes[at], label => "{name.lower_ascii()}{label}") }
-  })
-
-  Grid(axes, amounts)
-}
-
-// Makes a grid with two axes.
-pub fn table_of(down: Size, across: Size, amount_at: fn(Size, Size) -> Int?) -> Grid {
-  grid_of([down, across], List.filled_by(down * across, at => amount_at(at / across, at % across)))
-}
 
 // Reads a formula's base and adjustments, as `numbers_of` prints them.
 pub fn formula_of(kind: Kind, numbers: Str, rounding: Rounding = Rounding {}) -> Formula {
@@ -37,32 +23,17 @@ pub fn drawn_formula(
   edit rng: Rng,
 ) -> Formula {
   adjustments = sizes.map(size => {
-    [kind.neutral()]
-      + rng.sample(List.filled_by(40, at => at), size - 1).sorted().map(at => match kind {
-        :additive => Number { digits: 250 * at + rng.between(1, 250) }
-        :multiplicative => Number { digits: 11 + at, places: 1 }
-      })
+    [kind.neutral()] + rng.sample(indexes(40), size - 1).sorted().map(at => match kind {
+      :additive => Number { digits: 250 * at + rng.between(1, 250) }
+      :multiplicative => Number { digits: 11 + at, places: 1 }
+    })
   })
 
   Formula { kind, base: Number { digits: base }, adjustments, rounding }
 }
 
 pub fn drawn_labels(label_count: Size, width: Size, edit rng: Rng) -> List<Size> {
-  rng.sample(List<Size>.filled_by(label_count, label => label), width).sorted()
-}
-
-// Makes a formula's grid, with two places. `finish` is given each cell's position and its amount.
-pub fn worked_out(formula: Formula, finish: fn([Size], Int) -> Int?) -> Grid {
-  sizes = formula.adjustments.map(numbers => Size(numbers.size))
-  var cell_count = 1
-  for size in sizes { cell_count *= size }
-  layout = grid_of(sizes, List.filled(cell_count, none)).layout
-  amounts = List<Int?>.filled_by(cell_count, cell => {
-    position = layout.position(cell)
-    finish(position, formula.amount(position) else panic("the amounts are small"))
-  })
-
-  Grid(layout.axes, amounts, places: 2)
+  rng.sample(indexes(label_count), width).sorted()
 }
 
 pub fn rules_for(grid: Grid, roundings: [Rounding] = []) -> Rules {

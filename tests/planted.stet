@@ -1,8 +1,10 @@
 // Makes grids from random formulas and edits, so that a test knows how short their rules can be.
 import gridformula {
-  Axis, Block, BlockRule, Choice, Effect, Formula, Grid, Kind, Layout, Limits, Number, Rounding,
+  Axis, Block, BlockRule, Choice, Effect, Formula, Grid, Kind, Limits, Number, Rounding,
 }
 import random { Rng }
+import ../model/indexes { indexes }
+import ./grids { grid_by, worked_out }
 
 pub data Plan {
   sizes: List<Size>,
@@ -39,35 +41,30 @@ pub data Planted { grid: Grid, formula: Formula, edited: List<Size> }
 // The size of the rules that the grid was made from.
 pub fn Planted.size(self) -> Size { @formula.size() + 2 * @edited.size }
 
-pub fn plant(plan: Plan, seed: Int) -> Planted {
+// If a formula is `given`, it takes the place of the drawn one, and the blanks stay where they
+// were.
+pub fn plant(plan: Plan, seed: Int, given: Formula? = none) -> Planted {
   var rng = random.new(seed)
   axes = List.filled_by(plan.sizes.size, at => {
     Axis { name: "axis {at}", labels: List.filled_by(plan.sizes[at], label => "{label}") }
   })
 
-  layout = Layout(axes)
-  var formula = random_formula(plan, edit rng)
-  if plan.raised_percent + plan.cut_percent > 0 {
-    formula.limits = limits_for(plan, layout, formula)
-  }
+  drawn = random_formula(plan, edit rng)
+  var formula = given else drawn
+  if plan.raised_percent + plan.cut_percent > 0 { formula.limits = limits_for(plan, formula) }
 
-  var amounts = List<Int?>(), edited = List<Size>()
-  for cell in 0..layout.cell_count {
-    if rng.chance(plan.blank_share) {
-      amounts.push(none)
-      continue
-    }
+  // Most cells may be blank, so those aren't worked out.
+  grid = grid_by(axes, 0, at => {
+    if rng.chance(plan.blank_share) { return none }
+    amount = formula.amount(at) else panic("planted amounts are small")
+    if rng.chance(plan.edit_share) { edit_by_hand(plan, amount, edit rng) } else { amount }
+  })
 
-    amount = formula.amount(layout.position(cell)) else panic("planted amounts are small")
-    if rng.chance(plan.edit_share) {
-      amounts.push(edit_by_hand(plan, amount, edit rng))
-      edited.push(cell)
-    } else {
-      amounts.push(amount)
-    }
-  }
+  edited = indexes(grid.amounts.size).filter(cell => {
+    grid.amounts[cell] is some(amount) and formula.amount(grid.layout.position(cell)) != amount
+  })
 
-  Planted { grid: Grid(axes, amounts), formula, edited }
+  Planted { grid, formula, edited }
 }
 
 fn random_formula(plan: Plan, edit rng: Rng) -> Formula {
@@ -87,14 +84,9 @@ fn random_formula(plan: Plan, edit rng: Rng) -> Formula {
   Formula { kind: plan.kind, base, adjustments, blocks, rounding: plan.rounding, fee: plan.fee }
 }
 
-fn limits_for(plan: Plan, layout: Layout, formula: Formula) -> Limits {
-  amounts = List
-    .filled_by(
-      layout.cell_count,
-      cell => formula.before_limits(layout.position(cell)) else panic("planted amounts are small"),
-    )
-    .sorted()
-
+fn limits_for(plan: Plan, formula: Formula) -> Limits {
+  unlimited = worked_out(formula, (at, _) => formula.before_limits(at))
+  amounts = unlimited.amounts.filter_map(amount => amount).sorted()
   (raised, cut) = (amounts.size * plan.raised_percent / 100, amounts.size * plan.cut_percent / 100)
   Limits {
     minimum: if raised > 0 { amounts[raised] - 1 } else { none },
@@ -134,8 +126,6 @@ fn random_choice(label_count: Size, width: Size, edit rng: Rng) -> Choice {
   // allow(slow-guard): the list is short
   :only(rng.sample(indexes(label_count), width).sorted())
 }
-
-fn indexes(count: Size) -> List<Size> { List.filled_by(count, index => index) }
 
 fn random_adjustment(plan: Plan, edit rng: Rng) -> Number {
   match (plan.kind, plan.is_untidy) {

@@ -6,19 +6,18 @@ import gridformula {
 }
 import json
 import unicode
+import ../model/indexes { indexes }
 import ../model/rules { complete }
-import ./helpers { expect_readable, grid_of }
+import ./grids { axes_for, grid_by }
+import ./helpers { expect_readable }
 
 type Edit = unchanged | blank | amount(Int)
 
 // Prints a formula as the rules of its own grid, after some edits to the first cells.
 fn expect_prints_well(formula: Formula, places: Places = 0, edits: [Edit] = []) {
-  sizes = formula.adjustments.map(numbers => Size(numbers.size))
-  var cell_count = 1
-  for size in sizes { cell_count *= size }
-  layout = grid_of(sizes, List.filled(cell_count, none)).layout
-  amounts = List<Int?>.filled_by(cell_count, cell => {
-    expected = try formula.amount(layout.position(cell))
+  plain = grid_by(axes_for(formula), places, at => formula.amount(at))
+  amounts = List<Int?>.filled_by(plain.amounts.size, cell => {
+    expected = try plain.amounts[cell]
     match edits.get(cell) else :unchanged {
       :unchanged => expected
       :blank => none
@@ -26,7 +25,7 @@ fn expect_prints_well(formula: Formula, places: Places = 0, edits: [Edit] = []) 
     }
   })
 
-  grid = Grid(layout.axes, amounts, places)
+  grid = Grid(plain.layout.axes, amounts, places)
   expect_readable(complete(grid, formula) else panic("cells that overflow are blank"), grid)
 }
 
@@ -74,9 +73,7 @@ data DrawnBlock { masks: [Mask; 3], is_flat: Bool, number: ShortNumber }
 
 fn DrawnBlock.rule(self, sizes: [Size]) -> BlockRule {
   choices = List.filled_by(3, axis => {
-    labels = List<Size>
-      .filled_by(sizes[axis], label => label)
-      .filter(label => (@masks[axis] >> label) % 2 == 1)
+    labels = indexes(sizes[axis]).filter(label => (@masks[axis] >> label) % 2 == 1)
     if labels.is_empty() { Choice.all } else { :only(labels) }
   })
 

@@ -1,7 +1,8 @@
 // What has to hold for any grid at all, checked only through what a caller can see.
 import big { Integer }
 import gridformula { Formula, Grid, Kind, Limit, Number, Rounding, Rules, explain }
-import ./helpers { expect_readable, grid_of, rules_for, table_of }
+import ./grids { grid_of, table_of }
+import ./helpers { expect_readable, rules_for }
 import ./planted { Plan, plant }
 
 // Works a cell out as a person would, without the package's arithmetic.

@@ -1,6 +1,7 @@
 // The search is a heuristic, so these tests hold it to grids whose rules are known.
 import gridformula { Formula, Grid, Kind, Limits, Number, Rounding, explain }
-import ./helpers { grid_of, rules_for, table_of }
+import ./grids { grid_of, table_of }
+import ./helpers { rules_for }
 import ./planted { Plan, plant }
 
 // The rules may be shorter than the planted ones, since an edit can happen to fit.

@@ -1,7 +1,8 @@
 // Negative labels are found on any axis, wherever the blanks are.
 import gridformula { Formula, Rounding }
 import random { Rng }
-import ./helpers { drawn_formula, formula_of, numbers_of, rules_for, worked_out }
+import ./grids { worked_out }
+import ./helpers { drawn_formula, formula_of, numbers_of, rules_for }
 
 test "refunds in a band of amounts don't give correct ones the wrong sign" {
   numbers = "1000 | 1 1.6 2.5 2.7 3.2 3.3 | 1 1.1 1.8 2.3 -2.5 -2.7 3.1 3.2"
@@ -66,6 +67,6 @@ test "prices that are rounded down to just below 0, or below the fee, aren't tak
 
   rounding = Rounding { step: 500, mode: :floor, ending }
   formula = Formula { ..formula_of(:multiplicative, numbers, rounding), fee }
-  rules = rules_for(worked_out(formula, (_, amount) => amount), [rounding])
+  rules = rules_for(worked_out(formula), [rounding])
   expect rules.exceptions() == [] and rules.formula.blocks == []
 }

@@ -1,8 +1,8 @@
 import gridformula {
-  Axis, Block, BlockRule, Description, Formula, Grid, Limits, Number, Rounding, explain,
+  Axis, Block, BlockRule, Description, Exception, Formula, Grid, Limits, Number, Rounding, explain,
 }
 import ../model/rules { complete }
-import ./helpers { grid_of, table_of }
+import ./grids { grid_of, table_of }
 
 test "additive rules are written in whole units, in the order in which they apply" {
   cents = table_of(6, 7, (a, b) => {
@@ -40,7 +40,7 @@ test "the fee and the limits are written in the order in which they apply" {
     limits: Limits { minimum: 199, maximum: 1799 },
   }
 
-  grid = Grid(grid_of([4], [0, 0, 0, 0]).layout.axes, [50, 4500, 1700, 21_000], places: 2)
+  grid = grid_of([4], [50, 4500, 1700, 21_000], places: 2)
   expect "{Description.rules(complete(grid, formula) else panic("the amounts fit"))}" == """
     Base: 1.00
     A: a1 ×5, a2 ×20, a3 ×90
@@ -70,7 +70,7 @@ test "a grid that comes back is written a cell to a line" {
 }
 
 test "a grid that comes back is written in whole units" {
-  grid = Grid(grid_of([2], [0, 0]).layout.axes, [-5, 1250], places: 2)
+  grid = grid_of([2], [-5, 1250], places: 2)
   expect "{explain(grid)}" == "a0: -0.05\na1: 12.50"
 }
 

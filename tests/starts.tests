@@ -4,9 +4,8 @@ import gridformula {
   StartError, explain, explain_from,
 }
 import random
-import ./helpers {
-  drawn_formula, expect_readable, formula_of, grid_of, numbers_of, table_of, worked_out,
-}
+import ./grids { grid_of, table_of, typed_over, worked_out }
+import ./helpers { drawn_formula, expect_readable, formula_of, numbers_of }
 import ./planted { Plan, plant }
 import ./tariffs { allowances, exceptions_of, full_freight, held_by, lines_of, pay_scale }
 
@@ -18,16 +17,6 @@ fn starts_of(names: Str) -> List<Start> {
     (axis, label) = word.cut('=')
     Start { axis, label: label else panic("a start has a label") }
   })
-}
-
-// Types an amount over each cell that has all of these labels.
-fn typed_over(grid: Grid, labels: [Text], amount: Int?) -> Grid {
-  amounts = List<Int?>.filled_by(grid.amounts.size, cell => {
-    is_typed = labels.all(label => grid.layout.labels(cell).has(label))
-    if is_typed { amount } else { grid.amounts[cell] }
-  })
-
-  Grid(grid.layout.axes, amounts, grid.places)
 }
 
 // Returns the rules and the labels that were used, once it has seen that only the way in which the
@@ -100,14 +89,14 @@ test "the starting cell may be an exception or blank" {
   (amount, size, exceptions): (Int?, Size, List<(Text, Int)>) =
     each((15_000, 11, [("C / Capital", 10_500)]), (none, 9, []))
 
-  grid = typed_over(allowances(1, no_cap), ["C", "Capital"], amount)
+  grid = typed_over(allowances(1, no_cap), "C / Capital", amount)
   rules = rules_from(grid, "Rank=C Place=Capital")
   expect lines_of(rules)[..3] == from_the_middle
   expect rules.size() == size and exceptions_of(rules) == exceptions
 }
 
 test "an axis isn't measured from a label with no amounts, but the others are from theirs" {
-  grid = typed_over(allowances(1, no_cap), ["Sea"], none)
+  grid = typed_over(allowances(1, no_cap), "Sea", none)
   (rules, used) = measured_from(grid, starts_of("Rank=C Place=Sea"), [])
   expect used == starts_of("Rank=C") and rules.size() == 8
   expect lines_of(rules)[..3]
@@ -115,7 +104,7 @@ test "an axis isn't measured from a label with no amounts, but the others are fr
 }
 
 test "a label with no amounts, or with one flat price, isn't given an adjustment" {
-  grid = typed_over(allowances(1, no_cap), ["Sea"], each(none, some(99_900)))
+  grid = typed_over(allowances(1, no_cap), "Sea", each(none, some(99_900)))
   expect lines_of(rules_from(grid, "Place=City"))[2]
     == "Place: Town -15.00, Capital +20.00, Abroad +35.00"
 
@@ -174,7 +163,7 @@ test "a label isn't used if the rules would no longer be shorter than the grid" 
     if a == 0 or b == 0 { 500 + 45 * Int(a == 3) + 110 * Int(b == 3) } else { none }
   })
 
-  (rules, used) = measured_from(typed_over(edges, ["a3", "b3"], corner), starts_of("B=b3 A=a3"), [])
+  (rules, used) = measured_from(typed_over(edges, "a3 / b3", corner), starts_of("B=b3 A=a3"), [])
   expect used == starts_of(names) and rules.size() == size
 }
 
@@ -204,7 +193,7 @@ fn most_places(rules: Rules) -> Int {
 test "factors are short even if the search's own numbers were on ties" {
   rounding = Rounding { step: 50, mode: :half_even }
   formula = formula_of(:multiplicative, "250 | 1 2.2 2.4 3.2 | 1 1.2 1.8 2.2 2.9", rounding)
-  rules = rules_from(worked_out(formula, (_, amount) => amount), "A=a0 B=b0", [rounding])
+  rules = rules_from(worked_out(formula), "A=a0 B=b0", [rounding])
   expect rules.size() == 8 and rules.exceptions() == [] and most_places(rules) <= 6
 }
 
@@ -215,7 +204,7 @@ test "any starting labels give short numbers, where a coarse rounding makes many
   for seed in 0..80 {
     var rng = random.new(seed)
     formula = drawn_formula(:multiplicative, [4, 5], base, rounding, edit rng)
-    grid = worked_out(formula, (_, amount) => amount)
+    grid = worked_out(formula)
     starts = picked_starts(grid, [u8(rng.below(4)), u8(rng.below(5))])
     expect most_places(measured_from(grid, starts, [rounding]).0) <= 6
   }
@@ -235,7 +224,7 @@ test "with no starting labels, or with those that it would have chosen, nothing 
 }
 
 test "a label with no amounts isn't said to be used, though it has no adjustment" {
-  grid = typed_over(allowances(1, no_cap), ["Sea"], none)
+  grid = typed_over(allowances(1, no_cap), "Sea", none)
   expect explain_from(grid, starts_of("Place=Sea"))
     == Explanation { description: explain(grid), used: [] }
 }
@@ -368,7 +357,7 @@ test "a list with a supplement of 2% is measured from its middle, and keeps its 
   block = Block { choices: [:only([6, 7, 8, 9]), :only([6, 7, 8, 9])] }
   formula.blocks.push(BlockRule { block, effect: :adjust(Number { digits: 102, places: 2 }) })
 
-  rules = rules_from(worked_out(formula, (_, amount) => amount), "A=a5 B=b0", [rounding])
+  rules = rules_from(worked_out(formula), "A=a5 B=b0", [rounding])
   expect rules.size() == 29 and rules.exceptions() == [] and rules.formula.blocks == formula.blocks
   expect lines_of(rules)[0] == "Base: 40.00" and lines_of(rules)[1].starts_with("A: a0 ×0.5, ")
 }

@@ -1,7 +1,8 @@
 // A block that moves its amounts by only a rounding step or a few is found like a larger one.
 import gridformula { Block, BlockRule, Choice, Formula, Kind, Number, Rounding }
 import random { Rng }
-import ./helpers { drawn_formula, drawn_labels, formula_of, rules_for, worked_out }
+import ./grids { worked_out }
+import ./helpers { drawn_formula, drawn_labels, formula_of, rules_for }
 
 const to_whole = Rounding { step: 100 }
 
@@ -17,7 +18,7 @@ test "a supplement of 2% on a corner of a rounded list is one block" {
   factor = Number { digits: 102, places: 2 }
   formula.blocks.push(BlockRule { block: corner(6, 10), effect: :adjust(factor) })
 
-  rules = rules_for(worked_out(formula, (_, amount) => amount), [to_whole])
+  rules = rules_for(worked_out(formula), [to_whole])
   expect rules.size() == 29 and rules.formula.blocks == formula.blocks and rules.exceptions() == []
 }
 
@@ -29,7 +30,7 @@ test "a supplement of one step on a corner of a rounded sum is one block" {
 
   formula.blocks.push(BlockRule { block: corner(20, 30), effect: :adjust(Number { digits: 100 }) })
 
-  rules = rules_for(worked_out(formula, (_, amount) => amount), [to_whole])
+  rules = rules_for(worked_out(formula), [to_whole])
   expect rules.size() <= 81 and rules.formula.blocks.size == 1 and rules.exceptions() == []
 }
 
@@ -76,7 +77,7 @@ test "two small supplements are two blocks" {
     BlockRule { block: corner(11, 16), effect: :adjust(Number { digits: -150 }) },
   ]
 
-  rules = rules_for(worked_out(formula, (_, amount) => amount), [to_whole])
+  rules = rules_for(worked_out(formula), [to_whole])
   expect rules.formula.blocks.size == 2 and rules.exceptions() == []
 }
 

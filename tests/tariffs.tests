@@ -3,7 +3,9 @@ import gridformula {
   Axis, Block, BlockRule, Description, Grid, Kind, Limit, Limits, Rounding, Rules,
 }
 import random
-import ./helpers { drawn_formula, drawn_labels, formula_of, numbers_of, rules_for, worked_out }
+import ../model/indexes { indexes }
+import ./grids { worked_out }
+import ./helpers { drawn_formula, drawn_labels, formula_of, numbers_of, rules_for }
 
 const to_five = Rounding { step: 5 }
 
@@ -80,8 +82,7 @@ pub fn exceptions_of(rules: Rules) -> List<(Text, Int)> {
 
 // Returns the cells that a limit holds, and what each would have been without it.
 pub fn held_by(rules: Rules, limit: Limit) -> List<(Text, Int?)> {
-  List<Size>
-    .filled_by(rules.layout.cell_count, cell => cell)
+  indexes(rules.layout.cell_count)
     .filter(cell => rules.held_by(cell) == limit)
     .map(cell => (rules.layout.labels(cell).join(" / "), rules.before_limits(cell)))
 }

@@ -1,7 +1,9 @@
 // A label's amounts may all be exceptions, as when nobody rounded them. What they're expected to be
 // still has to come from that label.
 import gridformula { Block, BlockRule, Choice, Formula, Grid, Kind, Rounding, Rules, explain }
-import ./helpers { rules_for, table_of }
+import ../model/indexes { indexes }
+import ./grids { table_of }
+import ./helpers { rules_for }
 import ./planted { Plan, Planted, plant }
 
 const up_to_99 = Rounding { step: 100, mode: :ceiling, ending: 99 }
@@ -133,7 +135,7 @@ fn left_unrounded(planted: Planted, is_left: fn([Size]) -> Bool) -> Grid {
 }
 
 fn changed_cells(grid: Grid, planted: Planted) -> List<Size> {
-  cells = List<Size>.filled_by(grid.amounts.size, cell => cell)
+  cells = indexes(grid.amounts.size)
   cells.filter(cell => grid.amounts[cell] != planted.grid.amounts[cell])
 }
 
@@ -165,10 +167,10 @@ fn expect_as_planted(grid: Grid, planted: Planted) {
 
 data Drawn { seed: u16, kind: Kind, mode: Round, has_ending: Bool, has_three_axes: Bool }
 
-fn Drawn.plant(self) -> Planted {
+fn Drawn.plant(self, given: Formula? = none) -> Planted {
   sizes: List<Size> = if @has_three_axes { [6, 5, 5] } else { [10, 8] }
   rounding = Rounding { step: 100, mode: @mode, ending: if @has_ending { 99 } else { 0 } }
-  plant(Plan { sizes, kind: @kind, rounding, blank_share: 0.05 }, @seed)
+  plant(Plan { sizes, kind: @kind, rounding, blank_share: 0.05 }, @seed, given)
 }
 
 // Every axis has at least five labels.
@@ -279,16 +281,6 @@ test "stray amounts in an unrounded label don't give other labels an adjustment"
   expect rules.size() <= 1 + 5 + 3 + 2 * 5
 }
 
-// Makes a planted grid again from another formula, with the same blanks.
-fn replanted(planted: Planted, formula: Formula) -> Planted {
-  layout = planted.grid.layout
-  amounts = List<Int?>.filled_by(layout.cell_count, cell => {
-    if planted.grid.amounts[cell] is none { none } else { formula.amount(layout.position(cell)) }
-  })
-
-  Planted { ..planted, grid: Grid(layout.axes, amounts), formula }
-}
-
 // Gives the first labels of one axis the same adjustment, and leaves a label of another unrounded.
 fn expect_twins_harmless(drawn: Drawn, label: Label, last_twin: Label) {
   first = drawn.plant()
@@ -297,7 +289,7 @@ fn expect_twins_harmless(drawn: Drawn, label: Label, last_twin: Label) {
     formula.adjustments[0][twin] = first.formula.adjustments[0][0]
   }
 
-  planted = replanted(first, formula)
+  planted = drawn.plant(formula)
   expect_as_planted(left_unrounded(planted, position => position[1] == label), planted)
 }
 
@@ -333,7 +325,7 @@ test "an unrounded label is shown its own amounts, though another is flat at one
   var formula = copy first.formula, choices = formula.adjustments.map(_ => Choice.all)
   choices[0] = :only([5])
   formula.blocks.push(BlockRule { block: Block { choices }, effect: :flat(amount) })
-  planted = replanted(first, formula)
+  planted = drawn.plant(formula)
   expect_as_planted(left_unrounded(planted, position => position[0] == label), planted)
 }
 
@@ -425,7 +417,7 @@ test "an unrounded label is shown its own amounts, whichever labels are free or 
     formula.blocks.push(BlockRule { block: Block { choices }, effect: :flat(450) })
   }
 
-  planted = replanted(first, formula)
+  planted = drawn.plant(formula)
   grid = left_unrounded(planted, position => {
     position[0] == label and position[1] != free and not (has_flat_fee and position[1] >= 4)
   })
