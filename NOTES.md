@@ -1,7 +1,7 @@
 # Notes
 
 ## Open questions
-None.
+- Should a faint block's nine extra entries count against rules with another rounding? Today they do. So where two unrounded labels cross in a sum, the right rules can be found, and then lose to longer ones with plain rounding and made-up blocks. That's about 1 in 500 such grids, and tests/unrounded.tests has one. It looks like a fault, but mending it would change answers.
 
 ## Rules that must always hold
 1. The rules give back every amount that I supplied, exactly.

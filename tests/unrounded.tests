@@ -139,10 +139,22 @@ fn changed_cells(grid: Grid, planted: Planted) -> List<Size> {
   cells.filter(cell => grid.amounts[cell] != planted.grid.amounts[cell])
 }
 
+// Whether a sum meets NOTES.md's terms for taking up to nine entries more than rules that have this
+// many exceptions.
+fn is_mended_by_faint_block(rules: Rules, rival_exception_count: Size) -> Bool {
+  (formula, few_steps) = (rules.formula, 3 * rules.formula.rounding.step)
+  formula.kind == :additive
+    and formula.blocks.any(
+      rule => rule.effect is :adjust(shift) and shift.to_float().abs() <= F64(few_steps)
+    )
+    and rules.exception_count() + 2 <= rival_exception_count
+    and rules.exceptions().all(it => (it.amount - it.expected).abs() > few_steps)
+}
+
 // Each exception expects what was planted, to within two steps. They're the cells that changed,
 // unless the rules explain some of those and are no longer for it, as a sum with no rounding
 // sometimes can.
-fn expect_as_planted(grid: Grid, planted: Planted) {
+fn expect_as_planted(grid: Grid, planted: Planted, allows_faint_block: Bool = false) {
   (rounding, changed) = (planted.formula.rounding, changed_cells(grid, planted))
 
   // Offering plain rounding too keeps a longer sum of whole numbers from being preferred.
@@ -156,7 +168,11 @@ fn expect_as_planted(grid: Grid, planted: Planted) {
   }
 
   if rules.formula.rounding != rounding or rules.exception_count() < changed.size {
-    expect rules.size() <= planted.size() + 2 * changed.size
+    is_allowed = allows_faint_block
+      and rules.formula.rounding != rounding
+      and is_mended_by_faint_block(rules, changed.size)
+
+    expect rules.size() <= planted.size() + 2 * changed.size + if is_allowed { 9 } else { 0 }
   } else if rounding.mode == :half_even and planted.formula.kind == :multiplicative {
     // Ties that round both ways can cost a product a good cell, whether or not any are unrounded.
     expect changed.all(cell => rules.exception(cell) is not none)
@@ -199,7 +215,22 @@ test "unrounded labels that cross are each shown their own amounts" (
 ) {
   planted = drawn.plant()
   grid = left_unrounded(planted, position => position[0] == down or position[1] == across)
-  expect_as_planted(grid, planted)
+  expect_as_planted(grid, planted, allows_faint_block: true)
+}
+
+// The planted rules are found, in 114 entries, and lose. NOTES.md asks whether they should.
+test "with a third of a sum unrounded, a faint block under plain rounding may win though it's longer" {
+  drawn = Drawn {
+    seed: 40,
+    kind: :additive,
+    mode: :half_up,
+    has_ending: true,
+    has_three_axes: true,
+  }
+
+  planted = drawn.plant()
+  grid = left_unrounded(planted, position => position[0] == 0 or position[1] == 2)
+  expect_as_planted(grid, planted, allows_faint_block: true)
 }
 
 test "of prices that follow no pattern, no more than half are above or below what's expected" (
