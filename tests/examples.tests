@@ -1,7 +1,6 @@
 import gridformula { Exception, Rounding, explain }
 import ./grids { grid_of, table_of }
-import ./helpers { numbers_of, rules_for }
-import ./tariffs { lines_of }
+import ./helpers { lines_of, numbers_of, rules_for }
 
 test "an allowance table is a base plus adjustments, with a typo and a blank" {
   rules = rules_for(grid_of([3, 4], [100, 120, 145, 200, 137, none, 128, 237, 160, 180, 205, 260]))

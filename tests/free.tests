@@ -1,9 +1,9 @@
 // In a product, a free label has a factor of 0, and nothing is measured from it.
 import gridformula { Formula, Grid, Limits, Number, Rounding, Rules, Start, explain_from }
 import random
-import ./grids { table_of, worked_out }
-import ./helpers { drawn_formula, formula_of, numbers_of, rules_for }
-import ./tariffs { exceptions_of, lines_of }
+import ./grids { table_of, typed_over, worked_out }
+import ./helpers { drawn_formula, exceptions_of, formula_of, lines_of, numbers_of, rules_for }
+import ./samples { up_to_99 }
 
 const with_collection = "1000 | 1 1.5 2.2 3.4 | 0 1 1.6 2.5"
 
@@ -87,30 +87,28 @@ fn rules_without_b0_as_start(grid: Grid, roundings: [Rounding] = []) -> Rules {
 }
 
 test "where prices end in 99, a free label is a flat block with no adjustment" {
-  rounding = Rounding { step: 100, mode: :ceiling, ending: 99 }
-  grid = worked_out(list(rounding), (at, amount) => if at[1] == 0 { 0 } else { amount })
-  rules = rules_without_b0_as_start(grid, [rounding])
+  grid = typed_over(worked_out(list(up_to_99)), "b0", 0)
+  rules = rules_without_b0_as_start(grid, [up_to_99])
   expect rules.size() == 11 and rules.exceptions() == []
   expect lines_of(rules).has("Where B is b0: exactly 0.00")
   expect rules.formula.kind.is_neutral(rules.formula.adjustments[1][0])
 }
 
 test "where there's a fee, a free label is a flat block" {
-  formula = Formula { ..list(), fee: 450 }
-  grid = worked_out(formula, (at, amount) => if at[1] == 0 { 0 } else { amount })
+  grid = typed_over(worked_out(Formula { ..list(), fee: 450 }), "b0", 0)
   rules = rules_without_b0_as_start(grid)
   expect rules.size() == 12 and rules.exceptions() == []
   expect lines_of(rules).has("Fee: +4.50") and lines_of(rules).has("Where B is b0: exactly 0.00")
 }
 
 test "a lone step in a label's largest cell makes it small, and not free" {
-  rules = rules_for(worked_out(list(), (at, amount) => if at == [4, 0] { 1 } else { amount }))
+  rules = rules_for(typed_over(worked_out(list()), "a4 / b0", 1))
   expect rules.size() == 9 and rules.exceptions() == []
   expect rules.formula.adjustments[1][0].digits > 0
 }
 
 test "a lone step in a free label's smallest cell is a typo" {
-  rules = rules_for(worked_out(list(), (at, amount) => if at == [0, 0] { 1 } else { amount }))
+  rules = rules_for(typed_over(worked_out(list()), "a0 / b0", 1))
   expect rules.size() == 11 and exceptions_of(rules) == [("a0 / b0", 0)]
   expect lines_of(rules)[2].starts_with("B: b0 ×0, ")
 }

@@ -1,4 +1,4 @@
-import gridformula { Description, Formula, Grid, Kind, Number, Rounding, Rules, explain }
+import gridformula { Description, Formula, Grid, Kind, Limit, Number, Rounding, Rules, explain }
 import random { Rng }
 import ../model/indexes { indexes }
 import ./reader { Exact, Reading }
@@ -63,4 +63,19 @@ pub fn expect_readable(rules: Rules, grid: Grid) {
 fn is_same(worked: Exact?, amount: Int?, places: Size) -> Bool {
   number = worked else return amount is none
   amount is some(units) and number.equals(Exact.of(units, places))
+}
+
+pub fn lines_of(rules: Rules) -> List<Text> {
+  "{Description.rules(rules)}".lines().map(line => "{line}")
+}
+
+pub fn exceptions_of(rules: Rules) -> List<(Text, Int)> {
+  rules.exceptions().map(exception => (exception.labels.join(" / "), exception.expected))
+}
+
+// Returns the cells that a limit holds, and what each would have been without it.
+pub fn held_by(rules: Rules, limit: Limit) -> List<(Text, Int?)> {
+  indexes(rules.layout.cell_count)
+    .filter(cell => rules.held_by(cell) == limit)
+    .map(cell => (rules.layout.labels(cell).join(" / "), rules.before_limits(cell)))
 }

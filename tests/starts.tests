@@ -5,9 +5,11 @@ import gridformula {
 }
 import random
 import ./grids { grid_of, table_of, typed_over, worked_out }
-import ./helpers { drawn_formula, expect_readable, formula_of, numbers_of }
+import ./helpers {
+  drawn_formula, exceptions_of, expect_readable, formula_of, held_by, lines_of, numbers_of,
+}
 import ./planted { Plan, plant }
-import ./tariffs { allowances, exceptions_of, full_freight, held_by, lines_of, pay_scale }
+import ./samples { allowances, full_freight, pay_scale }
 
 const no_cap = Int.max_value()
 

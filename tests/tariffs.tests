@@ -1,99 +1,19 @@
 // Tariffs of the kinds that people really have, with a fee, a minimum charge or a cap.
-import gridformula {
-  Axis, Block, BlockRule, Description, Grid, Kind, Limit, Limits, Rounding, Rules,
-}
+import gridformula { Block, BlockRule, Grid, Kind, Limit, Limits, Rounding }
 import random
-import ../model/indexes { indexes }
-import ./grids { worked_out }
-import ./helpers { drawn_formula, drawn_labels, formula_of, numbers_of, rules_for }
-
-const to_five = Rounding { step: 5 }
-
-// An amount that's typed over the formula's. Its cell is named as in "5kg / Z3 / Exp".
-data Typed { cell: Text, amount: Int }
-
-fn grid_from(axes: [Axis], typed: [Typed], amount_at: fn([Size]) -> Int) -> Grid {
-  var cell_count = 1
-  for axis in axes { cell_count *= axis.labels.size }
-  layout = Grid(axes, List.filled(cell_count, none)).layout
-  amounts = List<Int?>.filled_by(cell_count, cell => {
-    name = layout.labels(cell).join(" / ")
-    typed.first_where(it => it.cell == name)?.amount else amount_at(layout.position(cell))
-  })
-
-  Grid(axes, amounts, places: 2)
+import ./grids { typed_over, worked_out }
+import ./helpers {
+  drawn_formula, drawn_labels, exceptions_of, formula_of, held_by, lines_of, numbers_of, rules_for,
 }
+import ./samples { allowances, freight, freight_formula, full_freight, pay_scale, to_five }
 
-// `finish` is given each cell's position and its rounded amount.
-fn freight(fee: Int, typed: [Typed], finish: fn([Size], Int) -> Int) -> Grid {
-  kilos = [1, 2, 3, 5, 10, 15, 20, 30]
-  axes: List<Axis> = [
-    Axis { name: "Weight", labels: kilos[..].map(weight => "{weight}kg") },
-    Axis { name: "Zone", labels: ["Z1", "Z2", "Z3", "Z4", "Z5"] },
-    Axis { name: "Service", labels: ["Std", "Exp", "Night"] },
-  ]
-
-  grid_from(axes, typed, at => {
-    tenths = kilos[at[0]] * [80, 95, 130, 175, 240][at[1]] * [10, 15, 21][at[2]] + 10 * fee
-    finish(at, (tenths + 25) / 50 * 5)
-  })
-}
-
-// It has a fee, both limits and a flat block.
-pub fn full_freight() -> Grid {
-  freight(450, [], (at, amount) => {
-    if at[1] == 4 and at[2] == 2 { 12_000 } else { amount.clamp(699, 7999) }
-  })
-}
-
-// It has a cap and a typo.
-pub fn pay_scale() -> Grid {
-  axes: List<Axis> = [
-    Axis { name: "Grade", labels: List.filled_by(8, grade => "G{grade}") },
-    Axis { name: "Step", labels: List.filled_by(6, step => "S{step}") },
-    Axis { name: "City", labels: ["Rest", "Boston", "Denver", "NYC"] },
-  ]
-
-  grid_from(axes, [Typed { cell: "G3 / S2 / Boston", amount: 4_626_300 }], at => {
-    city = [1.0, 1.3197, 1.2988, 1.3724][at[2]]
-    pay = F64(24_000 + 3100 * at[0]) * 1.03.powi(at[1]) * city
-    100 * min(60_000, pay.round().to_int() else panic("pay is small"))
-  })
-}
-
-pub fn allowances(sign: Int, cap: Int) -> Grid {
-  axes: List<Axis> = [
-    Axis { name: "Rank", labels: ["A", "B", "C", "D", "E"] },
-    Axis { name: "Place", labels: ["Town", "City", "Capital", "Abroad", "Sea"] },
-  ]
-
-  grid_from(axes, [], at => {
-    sign * min(cap, 100 * ([40, 55, 70, 82, 90][at[0]] + [0, 15, 35, 50, 60][at[1]]))
-  })
-}
-
-pub fn lines_of(rules: Rules) -> List<Text> {
-  "{Description.rules(rules)}".lines().map(line => "{line}")
-}
-
-pub fn exceptions_of(rules: Rules) -> List<(Text, Int)> {
-  rules.exceptions().map(exception => (exception.labels.join(" / "), exception.expected))
-}
-
-// Returns the cells that a limit holds, and what each would have been without it.
-pub fn held_by(rules: Rules, limit: Limit) -> List<(Text, Int?)> {
-  indexes(rules.layout.cell_count)
-    .filter(cell => rules.held_by(cell) == limit)
-    .map(cell => (rules.layout.labels(cell).join(" / "), rules.before_limits(cell)))
+fn freight_with_minimum(minimum: Int) -> Grid {
+  freight(freight_formula(), (_, amount) => max(amount, minimum))
 }
 
 test "a minimum charge is found, and an amount that was left below it doesn't move it" {
-  typed: List<Typed> = [
-    Typed { cell: "5kg / Z3 / Exp", amount: 795 },
-    Typed { cell: "1kg / Z1 / Std", amount: 80 },
-  ]
-
-  rules = rules_for(freight(0, typed, (_, amount) => max(amount, 500)), [to_five])
+  grid = typed_over(freight_with_minimum(500), "5kg / Z3 / Exp", 795)
+  rules = rules_for(typed_over(grid, "1kg / Z1 / Std", 80), [to_five])
   expect rules.size() == 19 and rules.formula.blocks == []
   expect lines_of(rules).last_items(3) == [
     "Minimum: 5.00",
@@ -106,23 +26,21 @@ test "a minimum charge is found, and an amount that was left below it doesn't mo
 }
 
 test "a label may be wholly at the minimum" {
-  rules = rules_for(freight(0, [], (_, amount) => max(amount, 600)), [to_five])
+  rules = rules_for(freight_with_minimum(600), [to_five])
   expect rules.size() == 15 and lines_of(rules).has("Minimum: 6.00")
   expect rules.formula.blocks == [] and rules.exceptions() == []
 }
 
 test "a product with one flat price stays a flat block, though it's the lowest" {
-  rules =
-    rules_for(freight(0, [], (at, amount) => if at[0] == 0 { 100 } else { amount }), [to_five])
+  rules = rules_for(typed_over(freight(freight_formula()), "1kg", 100), [to_five])
   expect rules.size() == 16 and lines_of(rules).has("Where Weight is 1kg: exactly 1.00")
   expect rules.formula.limits == Limits {} and rules.exceptions() == []
 }
 
 test "a product with one flat price and a typo stays a flat block" {
   cell = "1kg / {each("Z1 / Std", "Z3 / Exp", "Z5 / Night")}"
-  typed = Typed { cell, amount: each(10, 101, 1000) }
-  grid = freight(0, [typed], (at, amount) => if at[0] == 0 { 100 } else { amount })
-  rules = rules_for(grid, [to_five])
+  flat = typed_over(freight(freight_formula()), "1kg", 100)
+  rules = rules_for(typed_over(flat, cell, each(10, 101, 1000)), [to_five])
   expect rules.formula.limits == Limits {} and exceptions_of(rules) == [(cell, 100)]
 }
 
@@ -154,7 +72,7 @@ test "a cap that cuts only two amounts isn't shown" {
 }
 
 test "a handling fee is found, and a typo's expected amount includes it" {
-  grid = freight(450, [Typed { cell: "5kg / Z3 / Exp", amount: 1245 }], (_, amount) => amount)
+  grid = typed_over(freight(freight_formula(fee: 450)), "5kg / Z3 / Exp", 1245)
   rules = rules_for(grid, [to_five])
   expect rules.size() == 17 and lines_of(rules).has("Fee: +4.50") and rules.formula.fee == 450
   expect rules.formula.limits == Limits {} and rules.formula.blocks == []
@@ -177,21 +95,19 @@ test "a fee, both limits and a flat block above them are found together" {
 
 test "of roundings that fit as well, the one with the rounder fee is shown" {
   roundings = [Rounding { step: 5, mode: :ceiling }, to_five, Rounding { step: 5, mode: :floor }]
-  rules = rules_for(freight(450, [], (_, amount) => amount), roundings)
+  rules = rules_for(freight(freight_formula(fee: 450)), roundings)
   expect rules.formula.fee == 450 and rules.formula.rounding == to_five
 }
 
 test "a deductible is a negative fee with a minimum of zero" {
-  // Amounts below zero round differently here, but they're all raised.
-  rules = rules_for(freight(-500, [], (_, amount) => max(amount, 0)), [to_five])
+  rules = rules_for(freight(freight_formula(fee: -500), (_, amount) => max(amount, 0)), [to_five])
   expect rules.size() == 16
     and lines_of(rules).has("Fee: -5.00")
     and lines_of(rules).has("Minimum: 0.00")
 }
 
 test "a typo that equals the minimum doesn't bend its labels" {
-  grid =
-    freight(0, [Typed { cell: "3kg / Z4 / Exp", amount: 500 }], (_, amount) => max(amount, 500))
+  grid = typed_over(freight_with_minimum(500), "3kg / Z4 / Exp", 500)
   expect exceptions_of(rules_for(grid, [to_five])) == [("3kg / Z4 / Exp", 790)]
 }
 

@@ -5,8 +5,7 @@ import ../model/indexes { indexes }
 import ./grids { table_of }
 import ./helpers { rules_for }
 import ./planted { Plan, Planted, plant }
-
-const up_to_99 = Rounding { step: 100, mode: :ceiling, ending: 99 }
+import ./samples { up_to_99 }
 
 // A tee, a polo, a hoodie, a jacket, a cap, a bag, a vest and a scarf, in five tiers.
 const list_prices = [1200, 1850, 3400, 5900, 900, 1500, 2600, 1100]
