@@ -72,7 +72,7 @@ fn main() -> u8 {
   results = [
     is_recovered(plan),
     is_recovered(Plan { ..plan, sizes: [10, 10, 10, 10, 10], kind: :additive }),
-    is_recovered(Plan { ..plan, sizes: [10_000, 8], block_count: 0, is_untidy: true }),
+    is_recovered(Plan { ..plan, sizes: [10_000, 8], block_count: 0, numbers: :untidy }),
     places_unrounded_labels(Plan { ..plan, sizes: [5000, 20], edit_share: 0.0, block_count: 0 }),
     survives_noise(),
     is_read_from_rows(Plan { ..plan, sizes: [100, 50, 50] }),

@@ -30,7 +30,7 @@ fn main() -> u8 {
 
   results = [
     is_remeasured(Plan { ..plan, block_count: 2 }),
-    is_remeasured(Plan { ..plan, sizes: [5000, 8], is_untidy: true }),
+    is_remeasured(Plan { ..plan, sizes: [5000, 8], numbers: :untidy }),
     is_remeasured(Plan { ..plan, sizes: [10, 10, 10, 10, 10], kind: :additive }),
     is_remeasured(Plan { ..plan, sizes: List.filled(6, 10), blank_share: 0.999 }),
   ]

@@ -3,7 +3,8 @@
 import gridformula { Rounding, Start, explain_from }
 import random
 import ./grids { worked_out }
-import ./helpers { drawn_formula, formula_of, rules_for }
+import ./helpers { formula_of, rules_for }
+import ./planted { Plan, drawn_formula }
 
 test "rounding up doesn't blame a cheapest price of one step" {
   rounding = Rounding { step: 500, mode: :ceiling }
@@ -24,7 +25,8 @@ test "no correct price is blamed in a list that starts from a step or less" {
   (base, sizes): (Int, List<Size>) = (each(500, 400, 250), each([4, 4], [4, 5]))
   for seed in 0..20 {
     var rng = random.new(seed)
-    formula = drawn_formula(:multiplicative, sizes, base, rounding, edit rng)
+    plan = Plan { sizes, kind: :multiplicative, rounding, numbers: :rising, base }
+    formula = drawn_formula(plan, edit rng)
     expect rules_for(worked_out(formula), [rounding]).exceptions() == []
   }
 }

@@ -2,7 +2,8 @@
 import gridformula { Formula, Grid, Limits, Number, Rounding, Rules, Start, explain_from }
 import random
 import ./grids { table_of, typed_over, worked_out }
-import ./helpers { drawn_formula, exceptions_of, formula_of, lines_of, numbers_of, rules_for }
+import ./helpers { exceptions_of, formula_of, lines_of, numbers_of, rules_for }
+import ./planted { Plan, drawn_formula }
 import ./samples { up_to_99 }
 
 const with_collection = "1000 | 1 1.5 2.2 3.4 | 0 1 1.6 2.5"
@@ -38,7 +39,8 @@ test "just the free labels have a factor of 0, and none is used, whatever the ro
 ) {
   var rng = random.new(seed)
   rounding = Rounding { step: if is_coarse { 100 } else { 1 }, mode }
-  var formula = drawn_formula(:multiplicative, [6, 6], 10_000, rounding, edit rng)
+  plan = Plan { sizes: [6, 6], kind: :multiplicative, rounding, numbers: :rising, base: 10_000 }
+  var formula = drawn_formula(plan, edit rng)
   free = [free_down, some(free_across)][..].map(pick => pick.map(it => Int(it) % 6))
   var starts = List<Start>()
   for axis, pick in free {

@@ -1,5 +1,4 @@
 import gridformula { Description, Formula, Grid, Kind, Limit, Number, Rounding, Rules, explain }
-import random { Rng }
 import ../model/indexes { indexes }
 import ./reader { Exact, Reading }
 
@@ -11,29 +10,6 @@ pub fn formula_of(kind: Kind, numbers: Str, rounding: Rounding = Rounding {}) ->
   }))
 
   Formula { kind, base: lists[0][0], adjustments: copy lists[1..], rounding }
-}
-
-// Draws a formula like a real price list's. Each axis rises from a label with no adjustment, by
-// factors of one place up to 5, or by amounts up to 100.00. It has up to 40 labels.
-pub fn drawn_formula(
-  kind: Kind,
-  sizes: [Size],
-  base: Int,
-  rounding: Rounding,
-  edit rng: Rng,
-) -> Formula {
-  adjustments = sizes.map(size => {
-    [kind.neutral()] + rng.sample(indexes(40), size - 1).sorted().map(at => match kind {
-      :additive => Number { digits: 250 * at + rng.between(1, 250) }
-      :multiplicative => Number { digits: 11 + at, places: 1 }
-    })
-  })
-
-  Formula { kind, base: Number { digits: base }, adjustments, rounding }
-}
-
-pub fn drawn_labels(label_count: Size, width: Size, edit rng: Rng) -> List<Size> {
-  rng.sample(indexes(label_count), width).sorted()
 }
 
 pub fn rules_for(grid: Grid, roundings: [Rounding] = []) -> Rules {

@@ -1,10 +1,18 @@
 // Makes grids from random formulas and edits, so that a test knows how short their rules can be.
 import gridformula {
-  Axis, Block, BlockRule, Choice, Effect, Formula, Grid, Kind, Limits, Number, Rounding,
+  Axis, Block, BlockRule, Choice, Effect, Formula, Grid, Kind, Labels, Limits, Number, Rounding,
 }
 import random { Rng }
 import ../model/indexes { indexes }
 import ./grids { grid_by, worked_out }
+
+// What the labels' adjustments are like.
+pub type Numbers =
+  | short
+  | untidy  // They're long, as after years of indexing to inflation.
+  // As in a real price list, each axis rises from a label with no adjustment, by factors of one
+  // place up to 5, or by amounts up to 100.00. It has up to 40 labels.
+  | rising
 
 pub data Plan {
   sizes: List<Size>,
@@ -22,8 +30,10 @@ pub data Plan {
   wide_flat: Int? = none,
   wide_axis_count: Size = 2,
 
-  // Whether the formula has long numbers, as after years of indexing to inflation.
-  is_untidy: Bool = false,
+  numbers: Numbers = :short,
+
+  // If there's none, it's drawn too.
+  base: Int? = none,
 
   // Whether every edit is a single rounding step, which is the hardest kind to see.
   has_subtle_edits: Bool = false,
@@ -49,7 +59,7 @@ pub fn plant(plan: Plan, seed: Int, given: Formula? = none) -> Planted {
     Axis { name: "axis {at}", labels: List.filled_by(plan.sizes[at], label => "{label}") }
   })
 
-  drawn = random_formula(plan, edit rng)
+  drawn = drawn_formula(plan, edit rng)
   var formula = given else drawn
   if plan.raised_percent + plan.cut_percent > 0 { formula.limits = limits_for(plan, formula) }
 
@@ -67,21 +77,29 @@ pub fn plant(plan: Plan, seed: Int, given: Formula? = none) -> Planted {
   Planted { grid, formula, edited }
 }
 
-fn random_formula(plan: Plan, edit rng: Rng) -> Formula {
-  var adjustments = List<List<Number>>()
-  for size in plan.sizes {
-    var numbers = List.filled_by(size, _ => random_adjustment(plan, edit rng))
-    numbers[rng.below(size)] = plan.kind.neutral()
-    adjustments.push(numbers)
-  }
-
-  base = Number { digits: 50 * rng.between(100, 400) }
-  var blocks = List.filled_by(plan.block_count, _ => random_block_rule(plan, edit rng))
+// It has no limits, which `plant` adds.
+pub fn drawn_formula(plan: Plan, edit rng: Rng) -> Formula {
+  adjustments = plan.sizes.map(size => drawn_axis(plan, size, edit rng))
+  base = Number { digits: plan.base else (50 * rng.between(100, 400)) }
+  var blocks = List.filled_by(plan.block_count, _ => drawn_block_rule(plan, edit rng))
   if plan.wide_flat is some(amount) {
     blocks.push(BlockRule { block: wide_block(plan, edit rng), effect: :flat(amount) })
   }
 
   Formula { kind: plan.kind, base, adjustments, blocks, rounding: plan.rounding, fee: plan.fee }
+}
+
+fn drawn_axis(plan: Plan, size: Size, edit rng: Rng) -> List<Number> {
+  if plan.numbers == :rising {
+    return [plan.kind.neutral()] + drawn_labels(40, size - 1, edit rng).map(at => match plan.kind {
+      :additive => Number { digits: 250 * at + rng.between(1, 250) }
+      :multiplicative => Number { digits: 11 + at, places: 1 }
+    })
+  }
+
+  var numbers = List.filled_by(size, _ => drawn_adjustment(plan, edit rng))
+  numbers[rng.below(size)] = plan.kind.neutral()
+  numbers
 }
 
 fn limits_for(plan: Plan, formula: Formula) -> Limits {
@@ -95,18 +113,18 @@ fn limits_for(plan: Plan, formula: Formula) -> Limits {
 }
 
 // The block has up to half of the labels of two axes.
-fn random_block_rule(plan: Plan, edit rng: Rng) -> BlockRule {
+fn drawn_block_rule(plan: Plan, edit rng: Rng) -> BlockRule {
   var choices = List.filled(plan.sizes.size, Choice.all)
   for axis in rng.sample(indexes(plan.sizes.size), 2) {
     size = plan.sizes[axis]
     width = plan.min_block_width + rng.below(size / 2 - plan.min_block_width + 1)
-    choices[axis] = random_choice(size, width, edit rng)
+    choices[axis] = :only(drawn_labels(size, width, edit rng))
   }
 
   effect: Effect = if rng.chance(0.3) {
     :flat(rng.between(1000, 9000))
   } else {
-    :adjust(random_adjustment(plan, edit rng))
+    :adjust(drawn_adjustment(plan, edit rng))
   }
 
   BlockRule { block: Block { choices }, effect }
@@ -116,19 +134,20 @@ fn wide_block(plan: Plan, edit rng: Rng) -> Block {
   var choices = List.filled(plan.sizes.size, Choice.all)
   for axis in rng.sample(indexes(plan.sizes.size), plan.wide_axis_count) {
     size = plan.sizes[axis]
-    choices[axis] = random_choice(size, size / 2 + rng.below(size - 2 - size / 2), edit rng)
+    width = size / 2 + rng.below(size - 2 - size / 2)
+    choices[axis] = :only(drawn_labels(size, width, edit rng))
   }
 
   Block { choices }
 }
 
-fn random_choice(label_count: Size, width: Size, edit rng: Rng) -> Choice {
+pub fn drawn_labels(label_count: Size, width: Size, edit rng: Rng) -> Labels {
   // allow(slow-guard): the list is short
-  :only(rng.sample(indexes(label_count), width).sorted())
+  rng.sample(indexes(label_count), width).sorted()
 }
 
-fn random_adjustment(plan: Plan, edit rng: Rng) -> Number {
-  match (plan.kind, plan.is_untidy) {
+fn drawn_adjustment(plan: Plan, edit rng: Rng) -> Number {
+  match (plan.kind, plan.numbers == :untidy) {
     (:additive, false) => Number { digits: rng.between(-1000, 5000) }
     (:additive, true) => Number { digits: rng.between(-1_000_000, 5_000_000), places: 3 }
     (:multiplicative, false) => Number { digits: rng.between(50, 250), places: 2 }

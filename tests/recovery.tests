@@ -241,7 +241,7 @@ test "a formula with long numbers is found under every rounding mode" {
     kind: each(Kind.all),
     rounding,
     edit_share: 0.05,
-    is_untidy: true,
+    numbers: :untidy,
   }
 
   expect_as_short(plan, each(0..3))
@@ -253,7 +253,7 @@ test "a formula is found when half of the grid is blank and a tenth is edited" {
     kind: each(Kind.all),
     blank_share: 0.5,
     edit_share: 0.1,
-    is_untidy: true,
+    numbers: :untidy,
   }
 
   expect_as_short(plan, each(0..5))
@@ -318,7 +318,7 @@ test "in a table of whole numbers that wasn't rounded, even the smallest edits a
 
 test "a table that was rounded to the unit has no false exceptions" {
   rules =
-    rules_for(plant(Plan { sizes: [12, 10], kind: :additive, is_untidy: true }, each(0..20)).grid)
+    rules_for(plant(Plan { sizes: [12, 10], kind: :additive, numbers: :untidy }, each(0..20)).grid)
   expect rules.exceptions() == [] and rules.formula.blocks == []
 }
 

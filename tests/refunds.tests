@@ -2,7 +2,8 @@
 import gridformula { Formula, Rounding }
 import random { Rng }
 import ./grids { worked_out }
-import ./helpers { drawn_formula, formula_of, numbers_of, rules_for }
+import ./helpers { formula_of, numbers_of, rules_for }
+import ./planted { Plan, drawn_formula }
 
 test "refunds in a band of amounts don't give correct ones the wrong sign" {
   numbers = "1000 | 1 1.6 2.5 2.7 3.2 3.3 | 1 1.1 1.8 2.3 -2.5 -2.7 3.1 3.2"
@@ -15,7 +16,8 @@ test "refunds in a band of amounts don't give correct ones the wrong sign" {
 
 // About three labels in ten are refunds.
 fn with_refunds(sizes: [Size], edit rng: Rng) -> Formula {
-  var formula = drawn_formula(:multiplicative, sizes, 100_000, Rounding {}, edit rng)
+  plan = Plan { sizes, kind: :multiplicative, numbers: :rising, base: 100_000 }
+  var formula = drawn_formula(plan, edit rng)
   for edit factors in formula.adjustments {
     for edit factor in factors {
       if rng.chance(0.3) { factor.digits = -factor.digits }

@@ -5,10 +5,8 @@ import gridformula {
 }
 import random
 import ./grids { grid_of, table_of, typed_over, worked_out }
-import ./helpers {
-  drawn_formula, exceptions_of, expect_readable, formula_of, held_by, lines_of, numbers_of,
-}
-import ./planted { Plan, plant }
+import ./helpers { exceptions_of, expect_readable, formula_of, held_by, lines_of, numbers_of }
+import ./planted { Plan, drawn_formula, plant }
 import ./samples { allowances, full_freight, pay_scale }
 
 const no_cap = Int.max_value()
@@ -205,7 +203,8 @@ test "any starting labels give short numbers, where a coarse rounding makes many
   base = each(3, 5) * rounding.step
   for seed in 0..80 {
     var rng = random.new(seed)
-    formula = drawn_formula(:multiplicative, [4, 5], base, rounding, edit rng)
+    plan = Plan { sizes: [4, 5], kind: :multiplicative, rounding, numbers: :rising, base }
+    formula = drawn_formula(plan, edit rng)
     grid = worked_out(formula)
     starts = picked_starts(grid, [u8(rng.below(4)), u8(rng.below(5))])
     expect most_places(measured_from(grid, starts, [rounding]).0) <= 6
@@ -319,7 +318,7 @@ test "any labels of a product are used, among blanks, edits, a block, a fee and 
   }
 
   plan = each(
-    Plan { ..plain, is_untidy: true },
+    Plan { ..plain, numbers: :untidy },
     Plan { ..plain, block_count: 1 },
     Plan { ..plain, fee: 450, raised_percent: 10, cut_percent: 10 },
   )
@@ -333,7 +332,7 @@ test "any labels of a product are used, among blanks, edits, a block, a fee and 
 
 test "a sum with fractions gains no needless zeros" {
   rounding = Rounding { step: 5 }
-  grid = plant(Plan { sizes: [8, 7], kind: :additive, rounding, is_untidy: true }, each(0..4)).grid
+  grid = plant(Plan { sizes: [8, 7], kind: :additive, rounding, numbers: :untidy }, each(0..4)).grid
   starts = picked_starts(grid, [3, 4])
   (rules, used) = measured_from(grid, starts, [rounding])
   numbers = [rules.formula.base] + rules.formula.adjustments.flat_map(numbers => numbers)

@@ -2,7 +2,8 @@
 import gridformula { Block, BlockRule, Choice, Formula, Kind, Number, Rounding }
 import random { Rng }
 import ./grids { worked_out }
-import ./helpers { drawn_formula, drawn_labels, formula_of, rules_for }
+import ./helpers { formula_of, rules_for }
+import ./planted { Plan, drawn_formula, drawn_labels }
 
 const to_whole = Rounding { step: 100 }
 
@@ -58,7 +59,8 @@ test "a block of a step or two blames no correct amount, and hides no typo" {
   for seed, mode in [Round.half_up, :floor, :ceiling] {
     var rng = random.new(seed)
     rounding = Rounding { step: 100, mode }
-    var formula = drawn_formula(kind, sizes, 2000, rounding, edit rng)
+    plan = Plan { sizes, kind, rounding, numbers: :rising, base: 2000 }
+    var formula = drawn_formula(plan, edit rng)
     add_block(edit formula, width, cents, edit rng)
 
     typo = sizes.map(size => Size(rng.below(size)))
@@ -71,7 +73,8 @@ test "a block of a step or two blames no correct amount, and hides no typo" {
 
 test "two small supplements are two blocks" {
   var rng = random.new(each(0..4))
-  var formula = drawn_formula(:additive, [16, 16], 2000, to_whole, edit rng)
+  plan = Plan { sizes: [16, 16], kind: :additive, rounding: to_whole, numbers: :rising, base: 2000 }
+  var formula = drawn_formula(plan, edit rng)
   formula.blocks = [
     BlockRule { block: corner(0, 5), effect: :adjust(Number { digits: 100 }) },
     BlockRule { block: corner(11, 16), effect: :adjust(Number { digits: -150 }) },
@@ -83,7 +86,9 @@ test "two small supplements are two blocks" {
 
 test "an edit or two of a few steps aren't taken for a block" {
   var rng = random.new(each(0..20))
-  formula = drawn_formula(each(Kind.all), [9, 8], 2000, to_whole, edit rng)
+  kind = each(Kind.all)
+  plan = Plan { sizes: [9, 8], kind, rounding: to_whole, numbers: :rising, base: 2000 }
+  formula = drawn_formula(plan, edit rng)
   edits = List.filled_by(2, _ => (rng.below(9), rng.below(8), 100 * rng.between(-3, 3)))
   grid = worked_out(formula, (at, amount) => {
     amount + edits.sum(((a, b, change)) => if at == [a, b] { change } else { 0 })

@@ -2,9 +2,8 @@
 import gridformula { Block, BlockRule, Grid, Kind, Limit, Limits, Rounding }
 import random
 import ./grids { typed_over, worked_out }
-import ./helpers {
-  drawn_formula, drawn_labels, exceptions_of, formula_of, held_by, lines_of, numbers_of, rules_for,
-}
+import ./helpers { exceptions_of, formula_of, held_by, lines_of, numbers_of, rules_for }
+import ./planted { Plan, drawn_formula, drawn_labels }
 import ./samples { allowances, freight, freight_formula, full_freight, pay_scale, to_five }
 
 fn freight_with_minimum(minimum: Int) -> Grid {
@@ -128,7 +127,8 @@ test "a free block with a typo stays a free block, though a minimum would be sho
 test "a flat block beyond every other amount isn't a limit, and a typo in it is exposed" {
   var rng = random.new(each(0..6))
   (kind, is_free, has_typo) = (each(Kind.all), each(true, false), each(true, false))
-  var formula = drawn_formula(kind, [6, 9], 2000, Rounding {}, edit rng)
+  plan = Plan { sizes: [6, 9], kind, numbers: :rising, base: 2000 }
+  var formula = drawn_formula(plan, edit rng)
   (down, across) = (drawn_labels(6, 2, edit rng), drawn_labels(9, 6, edit rng))
   (flat, typed, corner) = if is_free {
     (0, 100, [down[1], across[5]])
