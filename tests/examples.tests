@@ -42,30 +42,6 @@ test "the labels without a surcharge are the neutral ones" {
   expect numbers_of(rules) == "500 | 45 0 0 0 | 0 110 270"
 }
 
-test "a refund is a negative factor" {
-  rules = rules_for(table_of(4, 4, (a, b) => [400, 600, -1000, -1400][a] * [4, 5, -6, -8][b] / 4))
-  expect numbers_of(rules) == "400 | 1 1.5 -2.5 -3.5 | 1 1.25 -1.5 -2"
-}
-
-test "a grid of debts has a negative base" {
-  rules = rules_for(table_of(3, 4, (a, b) => [-400, -600, -1000][a] * [4, 5, 6, 8][b] / 4))
-  expect numbers_of(rules) == "-400 | 1 1.5 2.5 | 1 1.25 1.5 2"
-}
-
-test "in a grid of debts, a label with no amounts has no factor" {
-  rules = rules_for(table_of(5, 4, (a, b) => {
-    if a == 4 { none } else { [-400, -400, -600, -1000][a] * [4, 5, 6, 8][b] / 4 }
-  }))
-
-  expect numbers_of(rules) == "-400 | 1 1 1.5 2.5 1 | 1 1.25 1.5 2"
-}
-
-test "a label that's free has a factor of 0" {
-  rules = rules_for(table_of(4, 5, (a, b) => [0, 400, 600, 1000][a] * [4, 5, 0, 6, 8][b] / 4))
-  expect numbers_of(rules) == "400 | 0 1 1.5 2.5 | 1 1.25 0 1.5 2"
-  expect rules.formula.blocks == [] and rules.exceptions() == []
-}
-
 test "list prices under banker's rounding have no false exceptions" {
   prices = [5610, 6870, 1370, 4030, 1070, 2990, 3310, 7190]
   (sizes, zones) = ([110, 125, 145, 170], [100, 115, 135, 155, 175])

@@ -1,8 +1,10 @@
 // In a product, a free label has a factor of 0, and nothing is measured from it.
 import gridformula { Formula, Grid, Limits, Number, Rounding, Rules, Start, explain_from }
 import random
-import ./grids { table_of, typed_over, worked_out }
-import ./helpers { exceptions_of, formula_of, lines_of, numbers_of, rules_for }
+import ./grids { grid_of, table_of, typed_over, worked_out }
+import ./helpers {
+  exceptions_of, formula_of, lines_of, measured_from, numbers_of, rules_for, starts_of,
+}
 import ./planted { Plan, drawn_formula }
 import ./samples { up_to_99 }
 
@@ -154,4 +156,38 @@ test "labels that are free outside a flat block don't make it a maximum" {
   rules = rules_for(table_of(8, 6, (a, b) => rows[a][b]), [Rounding { step: 50 }])
   expect rules.formula.limits == Limits {}
   expect lines_of(rules).has("Where B is b2 or b3: exactly 22170")
+}
+
+test "a label that's free has a factor of 0" {
+  rules = rules_for(table_of(4, 5, (a, b) => [0, 400, 600, 1000][a] * [4, 5, 0, 6, 8][b] / 4))
+  expect numbers_of(rules) == "400 | 0 1 1.5 2.5 | 1 1.25 0 1.5 2"
+  expect rules.formula.blocks == [] and rules.exceptions() == []
+}
+
+// Two axes each have a free label, one cell is blank, and one has a typo.
+fn with_free_labels(percents: [Int]) -> Grid {
+  (down, across, deep) = (percents[..4] + [0], [0] + percents[4..8], percents[8..])
+  var amounts = List<Int?>.filled_by(100, at => {
+    40.mul_div(down[at / 20] * across[at / 4 % 5] * deep[at % 4], 1_000_000, :half_up)
+  })
+
+  (amounts[0], amounts[70]) = (none, some(9999))
+  grid_of([5, 5, 4], amounts)
+}
+
+test "free labels that cross need no block" {
+  rules = rules_for(with_free_labels([50, 50, 50, 64, 172, 174, 174, 174, 50, 50, 174, 174]))
+  expect rules.formula.blocks == [] and rules.exception_count() == 1
+}
+
+test "free labels that cross make the rules no longer" (drawn: [u8; 12]) {
+  rules = rules_for(with_free_labels(drawn[..].map(it => 50 + Int(it))), [Rounding {}])
+  expect rules.size() <= 1 + 4 + 4 + 3 + 2 and rules.exception(70) is not none
+}
+
+test "a free label stays free, and nothing is measured from it" {
+  grid = table_of(4, 5, (a, b) => [0, 400, 600, 1000][a] * [4, 5, 0, 6, 8][b] / 4)
+  (rules, used) = measured_from(grid, starts_of("A=a2 B=b2"), [])
+  expect used == starts_of("A=a2")
+  expect numbers_of(rules) == "600 | 0 0.667 1 1.667 | 1 1.25 0 1.5 2"
 }

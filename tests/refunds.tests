@@ -1,7 +1,7 @@
 // Negative labels are found on any axis, wherever the blanks are.
 import gridformula { Formula, Rounding }
 import random { Rng }
-import ./grids { worked_out }
+import ./grids { table_of, worked_out }
 import ./helpers { formula_of, numbers_of, rules_for }
 import ./planted { Plan, drawn_formula }
 
@@ -71,4 +71,22 @@ test "prices that are rounded down to just below 0, or below the fee, aren't tak
   formula = Formula { ..formula_of(:multiplicative, numbers, rounding), fee }
   rules = rules_for(worked_out(formula), [rounding])
   expect rules.exceptions() == [] and rules.formula.blocks == []
+}
+
+test "a refund is a negative factor" {
+  rules = rules_for(table_of(4, 4, (a, b) => [400, 600, -1000, -1400][a] * [4, 5, -6, -8][b] / 4))
+  expect numbers_of(rules) == "400 | 1 1.5 -2.5 -3.5 | 1 1.25 -1.5 -2"
+}
+
+test "a grid of debts has a negative base" {
+  rules = rules_for(table_of(3, 4, (a, b) => [-400, -600, -1000][a] * [4, 5, 6, 8][b] / 4))
+  expect numbers_of(rules) == "-400 | 1 1.5 2.5 | 1 1.25 1.5 2"
+}
+
+test "in a grid of debts, a label with no amounts has no factor" {
+  rules = rules_for(table_of(5, 4, (a, b) => {
+    if a == 4 { none } else { [-400, -400, -600, -1000][a] * [4, 5, 6, 8][b] / 4 }
+  }))
+
+  expect numbers_of(rules) == "-400 | 1 1 1.5 2.5 1 | 1 1.25 1.5 2"
 }

@@ -1,57 +1,17 @@
 // Choosing the labels that the adjustments are measured from.
 import gridformula {
-  Axis, Block, BlockRule, Explanation, Formula, Grid, Kind, Number, Rounding, Rules, Start,
-  StartError, explain, explain_from,
+  Axis, Block, BlockRule, Explanation, Grid, Kind, Number, Rounding, Rules, Start, StartError,
+  explain, explain_from,
 }
 import random
 import ./grids { grid_of, table_of, typed_over, worked_out }
-import ./helpers { exceptions_of, expect_readable, formula_of, held_by, lines_of, numbers_of }
+import ./helpers {
+  exceptions_of, formula_of, held_by, lines_of, measured_from, numbers_of, starts_of,
+}
 import ./planted { Plan, drawn_formula, plant }
 import ./samples { allowances, full_freight, pay_scale }
 
 const no_cap = Int.max_value()
-
-// Reads names such as "Rank=C Place=Sea".
-fn starts_of(names: Str) -> List<Start> {
-  names.words().map(word => {
-    (axis, label) = word.cut('=')
-    Start { axis, label: label else panic("a start has a label") }
-  })
-}
-
-// Returns the rules and the labels that were used, once it has seen that only the way in which the
-// formula is written has changed.
-fn measured_from(grid: Grid, starts: [Start], roundings: [Rounding]) -> (Rules, List<Start>) {
-  Explanation { description, used } = explain_from(grid, starts, roundings)
-  :rules(before) = explain(grid, roundings) else panic("no rules were found")
-  :rules(rules) = description else panic("the rules were lost")
-  (formula, axes) = (rules.formula, grid.layout.axes)
-  expect rules.to_grid() == grid and rules.size() < grid.size()
-  expect_readable(rules, grid)
-  expect rules.exceptions() == before.exceptions()
-  expect formula
-    == Formula { ..before.formula, base: formula.base, adjustments: formula.adjustments }
-  for cell in 0..grid.amounts.size {
-    if formula.is_flat(grid.layout.position(cell)) { continue }
-    expect rules.before_limits(cell) == before.before_limits(cell)
-  }
-
-  expect used.all(start => starts.has(start))
-  for at, axis in axes {
-    if used.first_where(start => start.axis == axis.name) is some(start) {
-      label = axis.labels.find(start.label) else panic("it was named")
-      expect formula.kind.is_neutral(formula.adjustments[at][label])
-    } else if formula.rounding.mode != :half_even {
-      expect formula.adjustments[at] == before.formula.adjustments[at]
-    } else {
-      for label, number in before.formula.adjustments[at] {
-        expect not formula.kind.is_neutral(number) or formula.adjustments[at][label] == number
-      }
-    }
-  }
-
-  (rules, used)
-}
 
 // Expects each of the labels to be used.
 fn rules_from(grid: Grid, names: Str, roundings: [Rounding] = []) -> Rules {
@@ -147,13 +107,6 @@ test "thirds are cut short, and labels that shared a factor still do" {
   grid = table_of(5, 4, (a, b) => [400, 400, 400, 1200, 2000][a] * [4, 5, 6, 8][b] / 4)
   expect numbers_of(rules_from(grid, "A=a3"))
     == "1200 | 0.3335 0.3335 0.3335 1 1.6665 | 1 1.25 1.5 2"
-}
-
-test "a free label stays free, and nothing is measured from it" {
-  grid = table_of(4, 5, (a, b) => [0, 400, 600, 1000][a] * [4, 5, 0, 6, 8][b] / 4)
-  (rules, used) = measured_from(grid, starts_of("A=a2 B=b2"), [])
-  expect used == starts_of("A=a2")
-  expect numbers_of(rules) == "600 | 0 0.667 1 1.667 | 1 1.25 0 1.5 2"
 }
 
 test "a label isn't used if the rules would no longer be shorter than the grid" {

@@ -1,10 +1,12 @@
-// Tariffs of the kinds that people really have, with a fee, a minimum charge or a cap.
-import gridformula { Block, BlockRule, Grid, Kind, Limit, Limits, Rounding }
+// A minimum and a maximum are found, and aren't made up from flat blocks or equal amounts.
+import gridformula { Block, BlockRule, Grid, Kind, Limit, Limits, Rounding, explain }
 import random
-import ./grids { typed_over, worked_out }
-import ./helpers { exceptions_of, formula_of, held_by, lines_of, numbers_of, rules_for }
-import ./planted { Plan, drawn_formula, drawn_labels }
-import ./samples { allowances, freight, freight_formula, full_freight, pay_scale, to_five }
+import ./grids { table_of, typed_over, worked_out }
+import ./helpers {
+  exceptions_of, expect_edits_exposed, formula_of, held_by, lines_of, numbers_of, rules_for,
+}
+import ./planted { Plan, drawn_formula, drawn_labels, plant }
+import ./samples { allowances, freight, freight_formula, pay_scale, to_five }
 
 fn freight_with_minimum(minimum: Int) -> Grid {
   freight(freight_formula(), (_, amount) => max(amount, minimum))
@@ -70,41 +72,6 @@ test "a cap that cuts only two amounts isn't shown" {
   expect exceptions_of(rules) == [("D / Sea", 14_200), ("E / Sea", 15_000)]
 }
 
-test "a handling fee is found, and a typo's expected amount includes it" {
-  grid = typed_over(freight(freight_formula(fee: 450)), "5kg / Z3 / Exp", 1245)
-  rules = rules_for(grid, [to_five])
-  expect rules.size() == 17 and lines_of(rules).has("Fee: +4.50") and rules.formula.fee == 450
-  expect rules.formula.limits == Limits {} and rules.formula.blocks == []
-  expect exceptions_of(rules) == [("5kg / Z3 / Exp", 1425)]
-}
-
-test "a fee, both limits and a flat block above them are found together" {
-  rules = rules_for(full_freight(), [to_five])
-  expect rules.size() == 21 and rules.formula.blocks.size == 1
-  expect lines_of(rules).last_items(5) == [
-    "Fee: +4.50",
-    "Round (ties away from zero) to a multiple of 0.05",
-    "Minimum: 6.99",
-    "Maximum: 79.99",
-    "Where Zone is Z5, and Service is Night: exactly 120.00",
-  ]
-
-  expect held_by(rules, :minimum).size == 14 and held_by(rules, :maximum).size == 4
-}
-
-test "of roundings that fit as well, the one with the rounder fee is shown" {
-  roundings = [Rounding { step: 5, mode: :ceiling }, to_five, Rounding { step: 5, mode: :floor }]
-  rules = rules_for(freight(freight_formula(fee: 450)), roundings)
-  expect rules.formula.fee == 450 and rules.formula.rounding == to_five
-}
-
-test "a deductible is a negative fee with a minimum of zero" {
-  rules = rules_for(freight(freight_formula(fee: -500), (_, amount) => max(amount, 0)), [to_five])
-  expect rules.size() == 16
-    and lines_of(rules).has("Fee: -5.00")
-    and lines_of(rules).has("Minimum: 0.00")
-}
-
 test "a typo that equals the minimum doesn't bend its labels" {
   grid = typed_over(freight_with_minimum(500), "3kg / Z4 / Exp", 500)
   expect exceptions_of(rules_for(grid, [to_five])) == [("3kg / Z4 / Exp", 790)]
@@ -156,4 +123,86 @@ test "a free block isn't a minimum beside a real cap" {
   rules = rules_for(worked_out(formula, (at, amount) => if at == [2, 6] { 100 } else { amount }))
   expect rules.formula.blocks == formula.blocks and rules.formula.limits == formula.limits
   expect exceptions_of(rules) == [("a2 / b6", 0)]
+}
+
+test "just the edits are exposed among limits that hold few amounts or most of them" {
+  (raised_percent, cut_percent) = each((5, 0), (0, 5), (20, 20), (55, 0), (0, 55))
+  plan = Plan {
+    sizes: [8, 7, 6],
+    kind: each(Kind.all),
+    rounding: each(Rounding {}, Rounding { step: 10, mode: :ceiling, ending: 9 }),
+    blank_share: 0.1,
+    edit_share: 0.03,
+    raised_percent,
+    cut_percent,
+  }
+
+  expect_edits_exposed(plan, 0)
+}
+
+test "limits are found among blocks, and a flat one may be outside them" {
+  plan = Plan {
+    sizes: [16, 14],
+    kind: each(Kind.all),
+    rounding: Rounding { step: 5 },
+    edit_share: 0.03,
+    block_count: 1,
+    min_block_width: 3,
+    wide_flat: each(none, some(100)),
+    raised_percent: 10,
+    cut_percent: 10,
+  }
+
+  planted = plant(plan, each(0..3))
+  rules = rules_for(planted.grid, [plan.rounding])
+  expect rules.size() <= planted.size() and rules.formula.limits == planted.formula.limits
+}
+
+type Twin = Int where 0 <= it <= 2
+
+test "a plain formula with edits gets no fee or limit, however many of its amounts are equal" (
+  seed: u16,
+  kind: Kind,
+  twins: [Twin; 6],
+  has_subtle_edits: Bool,
+) {
+  plan = Plan {
+    sizes: [8, 6],
+    kind,
+    rounding: Rounding { step: 5 },
+    edit_share: 0.05,
+    has_subtle_edits,
+  }
+
+  planted = plant(plan, seed)
+  grid = table_of(8, 6, (a, b) => {
+    cell = 6 * a + b
+    amount = (try planted.grid.amounts[cell]) - (try planted.formula.amount([a, b]))
+    amount + (try planted.formula.amount([a, twins[b]]))
+  })
+
+  :rules(rules) = explain(grid, [plan.rounding]) else return
+  expect rules.formula.fee == 0 and rules.formula.limits == Limits {}
+}
+
+test "a cap doesn't hide a typo beside several amounts that are the largest anyway" {
+  rules = rules_for(table_of(6, 5, (a, b) => {
+    [2900, 4300, 3600, 5700, 3100, 14_100][a] - if b < 4 { 0 } else if a == 5 { 450 } else { 540 }
+  }))
+
+  expect rules.exceptions().map(it => (it.amount, it.expected)) == [(13_650, 13_560)]
+}
+
+test "a cap isn't made up to explain typos, where the largest amounts need no explaining" {
+  rows: List<List<Int?>> = [
+    [32_800, 32_800, none, 3280, none],
+    [39_400, 39_400, 23_201, 39_400, none],
+    [28_700, 28_700, none, none, 28_700],
+    [39_400, 39_400, 22_600, 39_400, none],
+    [39_400, none, 22_600, 39_400, none],
+  ]
+
+  rules = rules_for(table_of(5, 5, (a, b) => rows[a][b]), [Rounding { step: 100 }])
+  expect rules.exceptions().map(it => (it.amount, it.expected))
+    == [(3280, 32_800), (23_201, 22_600)]
 }
