@@ -1,7 +1,14 @@
 # gridformula
-Price lists and allowance tables start from a formula and then collect hand edits. This Stet package finds the formula again. It rewrites a grid of amounts as a base, an adjustment for each label, a few rules for whole blocks and a list of exceptions, and the exceptions are where to look for mistakes. It also finds a fee, a minimum and a maximum, without being told that they're there.
+Price lists and allowance tables start from a formula and then collect hand edits. This Stet package finds the formula again, and shows you the cells that depart from it, which is where to look for mistakes.
 
-demo/main.stet reads the 56 prices in demo/prices.csv, and prints this:
+You give it a grid of amounts, and any roundings that may have been used. The grid has *axes*, such as Size and Paper, and each axis has *labels*, such as A4 and A3. You get back a base, an adjustment for each label, a few rules for whole *blocks* of cells, and a list of *exceptions*. The adjustments either all add or all multiply. The package also finds a fee, a minimum and a maximum, without being told that they're there. If it finds nothing shorter than your grid, you get the grid back.
+
+It's proved that the result gives back each of your amounts exactly. That it finds the formula that you really used is only tested, and "What to expect" says where it falls short.
+
+## Trying it
+In this folder, run `stet run demo/main.stet`. It reads a print shop's price list from demo/prices.csv, and prints this:
+
+    56 prices come down to 21 entries.
 
     Base: 12.50
     Size: A4 ×1.4, A3 ×2.15, A2 ×3.3, A1 ×5.2
@@ -14,9 +21,7 @@ demo/main.stet reads the 56 prices in demo/prices.csv, and prints this:
     Exception: A3 / Gloss / Post is 31.30, but the formula gives 33.10 (perhaps two digits swapped)
     Exception: A1 / Matte / Pickup is 59.95, but the formula gives 65.00
 
-Build it with `stet build demo/main.stet -o tmp/demo`, and run tmp/demo.
-
-A tariff with a fee and limits ends like this. The lines apply from the top down, so a flat block may be outside the limits.
+A tariff with a fee and limits ends like this. The lines apply from the top down, so a *flat* block, which gives all of its cells one amount, may be outside the limits.
 
     Fee: +4.50
     Round (ties away from zero) to a multiple of 0.05
@@ -26,7 +31,7 @@ A tariff with a fee and limits ends like this. The lines apply from the top down
     Exception: 1kg / Z1 / Std is 5.30, but the formula gives 6.99 (below the minimum)
 
 ## Using it
-Add the package to your project with `stet add PATH/TO/THIS/FOLDER local/gridformula`.
+Add the package to your project with `stet add PATH/TO/THIS/FOLDER local/gridformula`. Then put this in src/main.stet, and run it with `stet run src/main.stet`.
 
 ```stet
 import local/gridformula { Axis, Grid, Rounding, explain }
@@ -56,7 +61,17 @@ fn main() {
 }
 ```
 
-To choose the labels that the adjustments are measured from, import `Start` and `explain_from`, and name a starting label for any of the axes.
+It prints the rules, and then the one cell to check:
+
+    Base: 100.00
+    Grade: Senior +37.00, Lead +60.00
+    City: Bristol +20.00, Oxford +45.00, London +100.00
+    Round (ties away from zero) to a multiple of 0.01
+    Where Grade is Senior, and City is Bristol: blank
+    Exception: Senior / Oxford is 128.00, but the formula gives 182.00 (perhaps two digits swapped)
+    Check Senior, Oxford: expected 18200
+
+Those adjustments are measured from Junior and from Leeds. To measure them from other labels, name a *starting label* for any of the axes. Add `Start` and `explain_from` to the import, and put these lines at the end of `main`.
 
 ```stet
 starts = [Start { axis: "Grade", label: "Senior" }, Start { axis: "City", label: "Bristol" }]
@@ -67,11 +82,14 @@ for start in starts {
 }
 ```
 
-The base is then the formula's amount for Senior in Bristol, even though that cell is blank:
+They print the same rules from your labels. The base is now the formula's amount for Senior in Bristol, even though that cell is blank:
 
     Base: 157.00
     Grade: Junior -37.00, Lead +23.00
     City: Leeds -20.00, Oxford +25.00, London +80.00
+    Round (ties away from zero) to a multiple of 0.01
+    Where Grade is Senior, and City is Bristol: blank
+    Exception: Senior / Oxford is 128.00, but the formula gives 182.00 (perhaps two digits swapped)
 
 | Call | What it does |
 |-|-|
@@ -82,8 +100,8 @@ The base is then the formula's amount for Senior in Bristol, even though that ce
 | `explain_from(grid, starts, roundings)` | The same, measured from each `Start { axis, label }`. It returns the `description`, and the starts that were `used`, in the order of the axes. |
 | `rules.formula` | The `kind`, `base`, `adjustments` (by axis and label), `blocks` and `rounding`. A block either adjusts its cells again or gives them a flat amount. |
 | `rules.formula.fee`, `rules.formula.limits` | The fee, which is 0 if there's none, and the `minimum` and `maximum`, each of which may be none. |
-| `rules.exceptions()` | Each has its `labels`, its `amount`, what was `expected`, and a `slip()` if it looks like a typing mistake. Outside the flat blocks, `beyond` is `:minimum` or `:maximum` if the amount is beyond that limit. |
-| `rules.held_by(cell)` | The limit that holds a cell's amount, if any. The amount equals it, and would have been beyond it. |
+| `rules.exceptions()` | Each has its `labels`, its `amount`, what the whole formula gives there as `expected`, and a `slip()` if it looks like a typing mistake. Outside the flat blocks, `beyond` is `:minimum` or `:maximum` if the amount is beyond that limit. |
+| `rules.held_by(cell)` | The limit that holds a cell's amount, if any. The amount is outside the flat blocks, equals the limit, and would have been beyond it. |
 | `rules.before_limits(cell)` | What the formula gave once it was rounded, before any limit or flat block, or none for a blank. For a cell that the maximum holds, this less the amount is what the cap saves. |
 | `rules.amount(cell)` | One amount, or none for a blank. `rules.layout.find(labels)` gives the cell. |
 | `rules.blank_blocks()` | The blank cells, gathered into blocks. |
@@ -92,48 +110,61 @@ The base is then the formula's amount for Senior in Bristol, even though that ce
 Making a grid fails with a `GridError` if names repeat, counts don't match or rows disagree. `explain_from` fails with a `StartError` for an unknown axis, an unknown label or two different labels for one axis, and it says which name is wrong.
 
 ## What to expect
-- The search is a heuristic, so shorter rules may exist. That's likeliest on a small grid with several overlapping blocks.
-- A block that's at least three labels wide is found even if it only moves its amounts by a rounding step. A fainter one may be missed, and then correct amounts can be blamed, even on a large grid.
-- A block of about one step can still be missed where it's nearly the same as an edit or two: about 3 in 100 blocks of just three labels by three, and 1 in 100 wider ones. It's commoner if the block leaves out only one or two labels of an axis, which makes it as hard to see as a thin one. The other way round, about one grid in 700 with edits of a step or two gets a block for them.
-- Blocks that overlap can get correct amounts blamed, even on a large grid.
+The search is a heuristic, so shorter rules may exist. That's likeliest on a small grid with several overlapping blocks. These are the known limits, grouped by what you'd see, with the commonest first. A *step* is one step of the rounding, a *sum* is a formula that adds, and a *product* is one that multiplies. The rates come from generated grids.
+
+### A correct amount is listed as an exception
+- A real rule for just a few cells, or for a few scattered along one row, looks like hand edits. So may a block that's only a label or two wide, where exceptions are shorter or it could be coincidence.
 - A list that was rounded twice, as when tax is added to rounded prices, gets many exceptions of one step.
-- A real rule for just a few cells, or for a few scattered along one row, looks like hand edits. Its cells may be listed as exceptions.
-- A thin block, such as one that's only a label or two wide, may be listed as exceptions. And a block can't change the sign, so a block of refunds in a list of prices comes out as exceptions, mostly with the hint "the wrong sign".
+- Blocks that overlap can get correct amounts blamed, even on a large grid.
+- A block that's at least three labels wide is found if it moves its amounts by a step or more. A fainter one may be missed, even on a large grid. So may one of about a step that's nearly the same as an edit or two, which happens to about 3 in 100 blocks of three labels by three, and to 1 in 100 wider ones. It's commoner if the block leaves out only one or two labels of an axis.
+- In a table that adds whole units, even a typo of one unit is exposed, if such typos are rare. So if your sums really were rounded to the unit, offer `Rounding {}`, or a small table may get an exception that's only rounding.
 - An ending isn't mirrored below zero, so with the ending 99, -9.01 fits and -9.99 is an exception. For a list of debts such as -9.99, offer `Rounding { step: 100, mode: :floor, ending: 1 }`, which rounds down to 0.01 more than a multiple of 1.00.
-- A label whose amounts are all exceptions, such as a product that nobody rounded, gets its adjustment from the middle of what those amounts suggest. One typo among three or more doesn't drag the others along, and they're usually expected to within two rounding steps. If they follow no pattern, that's only a guess.
-- But if any of a label's amounts looks rounded, the adjustment explains that one, even if it's a typo, and the rest are expected to match it. So when most of a label's amounts are exceptions, the one that isn't may be the typo. Check it before you change the others. With three or more axes, unrounded labels can also be misplaced if their only good cells tie three of them together in a chain.
-- In a product, a free label gets ×0, even with a typo in it. If a fee, a minimum or an ending such as 99 means that ×0 wouldn't give 0, it's a flat block. A label with small but real amounts keeps its own factor, unless they were left unrounded and most would have rounded to what ×0 gives.
-- It explains as many cells as it can. So an edit of a single rounding step usually goes unnoticed, since slightly different numbers would give it too. A label with only one or two amounts outside flat blocks can't show which is wrong.
-- In a table that just adds whole units, even a typo of one unit is exposed, if such typos are rare. If your sums really were rounded to the unit, offer `Rounding {}`, or a small table may get an exception that's only rounding.
+- A block can't change the sign. So a block of refunds in a list of prices comes out as exceptions, mostly with the hint "the wrong sign".
 - In a product that rounds ties to even, about one small grid in 60 gets a false exception.
-- The search uses floats. From about 11 digits, a multiplicative grid gets false exceptions, and from about 14 no pattern is found in it. An additive one works up to about 15. The result is still exact.
-- A few thousand cells take a fraction of a second. A million took 2 to 25 seconds on one core, and over a minute when ten thousand of them were off by a single step. A million can take minutes with ties to even, or when rounding up and down are offered beside the right rounding.
-- Blanks cost little time: 300 amounts among ten million cells took 3 seconds, and 20,000 among four million took 1 second, or 12 with a tenth of the labels unrounded. But the text lists every blank block, and for 20,000 amounts scattered over nine million cells, it came to 77 MB.
+- The search uses floats. From about 11 digits, a product gets false exceptions, and from about 14 no pattern is found in it. A sum works up to about 15. The result is still exact.
 
-### Fees and limits
-- A limit is shown only if it holds at least three amounts, and a fee only if it saves at least five entries. Otherwise the amounts that it changed are exceptions or flat blocks. NOTES.md has the exact rules.
-- If all of a label's amounts are at a limit, the grid can't settle its adjustment. The one that's shown just keeps them there, so `before_limits` is only a guess for those cells. If just one of its amounts is away from the limit, that one sets the adjustment, and a typo in it can go unnoticed. For the same reason, a product with one flat price, the lowest or highest in the grid, can pass for a limit if a typo is in just the right cell and looks rounded.
-- A real cap that holds a whole label can get correct amounts blamed, even on a large grid. That label's amounts don't count toward the three, so it may become a flat block, and the other capped amounts exceptions.
-- A flat block that's below or above every other amount isn't taken for a limit, even where that would be shorter. But with blanks or a real limit as well, about one small grid in 1,000 still gets a false one.
-- A false limit can appear in two more ways, both where many labels have equal adjustments, so that many amounts are equal too:
-  - If a label was also left unrounded, about 3 grids in 1,000 get one. In those that were looked at, the wrong rounding had been chosen as well.
-  - If there's also a flat block and another block, up to 4 grids in 500 get one, since it makes the rules shorter. It may be a worse explanation than the blocks.
+### A mistake isn't listed
+- The formula explains as many cells as it can. So an edit of a single step usually goes unnoticed, since slightly different numbers would give it too.
+- A label with only one or two amounts outside the flat blocks can't show which is wrong. If just one of a label's amounts is away from a limit, that one sets the adjustment, even if it's a typo.
+- If most of a label's amounts are exceptions, the one that isn't may be the typo. An amount that looks rounded sets the adjustment, and the unrounded ones are expected to match it. Check it before you change the others.
+- About one grid in 700 with edits of a step or two gets a block for them.
+
+### The numbers aren't the ones that you used
 - The grid only fixes a fee to within a range, and you get the roundest one that fits. With coarse rounding, 4.50 may be shown as 5.00, with factors that make up for it.
-- A fee that's less than about a fifth of a rounding step may be missed, and then some good amounts are a step off.
-- On a grid of a few dozen amounts, the search can miss a fee or a limit that comes with a block, or limits that hold most of the amounts. It may then blame good amounts, or bring the grid back. Of planted grids of 30 to 240 amounts, it missed by five entries or more in none of 300 with a fee, 1 with limits, 1 with both, 5 with a fee and a block, 5 with limits and a block, and 10 with a fee, limits and a flat block.
-- In a very sparse list, a fee that's several times the rest of the amount may be missed. In a grid of more than 500 amounts, so may a limit that only holds labels in which nearly every amount is at it.
-- A large grid with none of the three takes about as long as it did before they were looked for. One that has them is searched several times, and the search without its fee is the slow one. 60,000 amounts took from 1 to 60 seconds. A million with a cap took 76 seconds, and a million with all three hadn't finished after 7 minutes.
+- Starting labels don't change the search, but only how its formula is written. A sum's numbers are just moved. A product's are divided, and then shortened in ways that change no amount, so 1/3 may appear as 0.3335, and its base may be a little off the old numbers' product.
+- What a limit saves doesn't change with the starting labels either, and keeping it can cost a factor a digit or two. But inside a flat block, `before_limits` may change.
+- In a product, a free label gets ×0, even with a typo in it. If a fee, a minimum or an ending such as 99 means that ×0 wouldn't give 0, it's a flat block. A label with small but real amounts keeps its own factor, unless they were left unrounded and most would have rounded to what ×0 gives.
+- An axis with no starting label keeps its numbers, unless they have to move a little to make room for another axis's label. That's seen in products with ties to even, where 1.01 may become 1.00997.
+- A factor can be long after you name starting labels, if the amounts leave it no room. That happens from about 11 digits, and in about one small grid in 700 where ties round both ways and have cost an exception too.
+- Where two unrounded labels cross in a sum, it can come out with plain rounding and made-up blocks. About one such grid in 500 does so even though that takes more entries.
 
-### Starting labels
-- The search runs as usual, and its formula is then written another way. A sum's numbers are just moved. A product's are divided, and then shortened in ways that change no amount, so 1/3 may appear as 0.3335, and its base may be a little off the old numbers' product.
-- What a limit saves doesn't change either. The grid doesn't quite settle that, so keeping it can cost a factor a digit or two. But inside a flat block, `before_limits` may change.
-- A label isn't used if it has no amounts outside the flat blocks, if it's free or its factor is 0, or if the rules would no longer be shorter than the grid. That last can happen when most of its axis had no adjustment, since each of those labels then needs one.
-- In a product, ties that round both ways can also rule a label out. With ties to even, that was about one label in 40 on small planted grids, and it's commoner on large ones. So can a refund label, since its amounts round the other way in size. From about 11 digits, so can any tie: up to one label in eight.
-- A factor can still be long if the amounts leave it no room: from about 11 digits, or in about one small grid in 700 where ties round both ways and have cost an exception too.
-- The other axes keep their numbers, unless a product's only make room for your label by moving a little. That's seen with ties to even, where 1.01 may become 1.00997.
-- If all of a starting label's amounts are at a limit, its adjustment was a guess. So are the base and its axis's adjustments, though their ratios to each other, or their differences in a sum, are not.
-- The base is a guess too when no amounts link the starting labels, as when the grid is two separate lists.
-- On a million amounts, starting labels added 2 to 23 seconds to the search.
+### A number is only a guess
+- A label whose amounts are all exceptions, such as an item that nobody rounded, gets its adjustment from the middle of what they suggest. One typo among three or more doesn't drag the others along, and they're usually expected to within two steps. If they follow no pattern, that's only a guess. With three or more axes, such labels can also be misplaced if their only good cells tie three of them together in a chain.
+- If all of a label's amounts are at a limit, the grid can't settle its adjustment. The one that's shown just keeps them there, so `before_limits` is a guess for those cells. You can still start from that label. The base and that axis's adjustments are then guesses too, though their ratios to each other, or their differences in a sum, are not.
+- The base is a guess when no amounts link the starting labels, as when the grid is two separate lists.
+
+### A fee or a limit is missing
+- A limit is shown only if it holds at least three amounts, and a fee only if it saves at least five entries. Otherwise the amounts that it changed are exceptions or flat blocks. NOTES.md has the exact rules.
+- A label whose amounts are all at a cap doesn't count toward the three. So it may become a flat block, and the other capped amounts exceptions, even on a large grid.
+- A fee that's less than about a fifth of a step may be missed, and then some good amounts are a step off.
+- On a grid of up to a few hundred amounts, the search can miss a fee or a limit that comes with a block, or limits that hold most of the amounts. It may then blame good amounts, or bring the grid back. That happens to about 1 grid in 300 with limits alone or with a fee too, 1 in 60 with a block and either of those, and 1 in 30 with a fee, limits and a flat block.
+- In a very sparse list, a fee that's several times the rest of the amount may be missed. In a grid of more than 500 amounts, so may a limit that only holds labels in which nearly every amount is at it.
+
+### A starting label isn't used
+- A label isn't used if it has no amounts outside the flat blocks, or if it's free or its factor is 0.
+- It isn't used if the rules would no longer be shorter than the grid. That can happen when most of its axis had no adjustment, since each of those labels then needs one.
+- In a product, it isn't used if no decimals that are measured from it give the same amounts. With ties to even, that's about one label in 40 on small grids, and more on large ones. A refund label can cause it too, since its amounts round the other way in size. From about 11 digits, so can any tie, for up to one label in eight.
+
+### A limit is shown that isn't real
+- Where many labels have equal adjustments, many amounts are equal too. If there's also a flat block and another block, up to 8 such grids in 1,000 get a limit, since it makes the rules shorter, though it may explain less than the blocks. If a label was left unrounded, about 3 in 1,000 get one, usually along with the wrong rounding.
+- A flat block that's below or above every other amount isn't taken for a limit, even where that would be shorter. But with blanks or a real limit as well, about one small grid in 1,000 still gets a false one.
+- An item with one flat price, the lowest or highest in the grid, can pass for a limit if a typo is in just the right cell and looks rounded.
+
+### It takes a long time
+- A few thousand cells take a fraction of a second, and a million take 2 to 25 seconds on one core. Starting labels add another 2 to 23 seconds to a million.
+- A million take over a minute when ten thousand of them are off by a single step. They can take minutes with ties to even, or when rounding up and down are offered beside the right rounding.
+- Looking for a fee and limits costs little where there are none, but a grid that has them is searched several times. 60,000 amounts then take from 1 to 60 seconds. A million with a cap took 76 seconds, and a million with a fee and both limits hadn't finished after 7 minutes.
+- Blanks cost little time. 300 amounts among ten million cells take 3 seconds, and 20,000 among four million take 1 second, or 12 with a tenth of the labels unrounded. But the text lists every blank block, and for 20,000 amounts scattered over nine million cells, it came to 77 MB.
 
 ## What's proved
 These hold for every call that returns, whatever the search proposes:
@@ -156,21 +187,24 @@ These hold for every call that returns, whatever the search proposes:
 The proofs stop at the values that you're given, and say nothing about the printed text. They don't say that rules are ever found, that a starting label is ever used, that an expected amount is a sensible one, or that a call doesn't panic. They rely on the claims of Stet's own libraries, such as its big integers. The laws that span several calls are in proved.stet.
 
 ## What's only tested
-- That the printed rules give the grid back. A separate reader works every cell out from the text alone, for found and generated formulas, every rounding mode, fees, limits, overlapping blocks and awkward names. No space, control character or mark of direction can hide at the edge of a name, or disturb its line.
-- That sizes are counted as NOTES.md says, against the entries in the printed text.
-- That the search is good. On grids made from known formulas, its rules are as short as those. Its exceptions are just the planted edits, for both kinds of formula, among blanks, and among blocks that are at least three labels wide, even of just a step or two. With thinner blocks, the test is only that no edit is hidden, and with a flat block over most of the grid, only that the rules are as short. Most of these use fixed seeds, and the search does worse on a few others.
-- That a fee and limits are found, for both signs, among edits, blanks, blocks and unrounded labels, and where the cheapest amounts are only a step above the fee. That a fee saves five entries, and that a plain formula with a few edits gets neither. That a flat block isn't taken for a limit, and a typo in it is exposed.
-- That a label that was left unrounded is shown its own amounts, to within two rounding steps. That's on drawn grids of both kinds, with a typo, with such labels crossing, among free labels and refunds, and where equal amounts could pass for a flat block.
-- That a free label gets ×0 under every rounding mode, with or without a typo, and that a small one doesn't.
-- That negative labels are found on any axis, in a band of amounts and among scattered blanks, and that an amount with the wrong sign is then the only exception.
-- That rounding up blames no correct amount, even where the cheapest are a single step.
-- That the rounding is one that you offered, or the plain one, and that a label with no amounts has no adjustment.
-- That starting labels are used where they can be, with short numbers, that a label with no amounts isn't, and that the other axes are measured as before.
-- That a short list among millions of blanks is explained in seconds.
-- That nothing panics, on generated and extreme grids.
-- Which `GridError` or `StartError` you get, the order of the exceptions, the hints, and the text of a grid that comes back.
+Tests check each of the following, and no proof covers them.
+- The printed rules give the grid back. A separate reader works every cell out from the text alone, for found and generated formulas, every rounding mode, fees, limits, overlapping blocks and awkward names. No space, control character or mark of direction can hide at the edge of a name, or disturb its line.
+- Sizes are counted as NOTES.md says, and match the entries in the printed text.
+- On grids made from known formulas, the search's rules are as short as those. Its exceptions are just the planted edits, for both kinds of formula, among blanks, and among blocks that are at least three labels wide, even of just a step or two. With thinner blocks, the test is only that no edit is hidden, and with a flat block over most of the grid, only that the rules are as short. Most of these use fixed seeds, and the search does worse on a few others.
+- A fee and limits are found, for both signs, among edits, blanks, blocks and unrounded labels, and where the cheapest amounts are only a step above the fee. A fee saves five entries, and a plain formula with a few edits gets neither. A flat block isn't taken for a limit, and a typo in it is exposed.
+- A label that was left unrounded is shown its own amounts, to within two rounding steps. That's on drawn grids of both kinds, with a typo, with such labels crossing, among free labels and refunds, and where equal amounts could pass for a flat block.
+- A free label gets ×0 under every rounding mode, with or without a typo, and a small one doesn't.
+- Negative labels are found on any axis, in a band of amounts and among scattered blanks, and an amount with the wrong sign is then the only exception.
+- Rounding up blames no correct amount, even where the cheapest are a single step.
+- The rounding is one that you offered, or the plain one, and a label with no amounts has no adjustment.
+- Starting labels are used where they can be, with short numbers. A label with no amounts isn't, and the other axes are measured as before.
+- A short list among millions of blanks is explained in seconds.
+- Nothing panics, on generated and extreme grids.
+- You get the right `GridError` or `StartError`, the exceptions are in the grid's order, and their hints and the text of a grid that comes back are right.
+- The examples in this file print what's shown.
 
 ## What's checked at run time
 Making `Limits` whose minimum isn't less than the maximum panics, and so does making a sum with a fee. A call panics if you pass it a cell's number that's outside the grid, or if `Formula.amount` needs an adjustment that the formula doesn't have. A `Block` that you make yourself isn't checked against a layout: one with too many axes panics, and one with a label that's out of range gives the wrong cells.
 
-The types are in model/, with their lemmas in model/lemmas/, and the search is in search/, starting from search.stet. Starting labels are applied in search/remeasure.stet.
+## Changing it
+The types and their proofs are in model/, and the search is in search/, where search/README.md has a map. NOTES.md has the rules that a change has to keep, and AGENTS.md says where the tests are and how to run them.

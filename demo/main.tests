@@ -1,5 +1,7 @@
 import system { FakeLog, FakeStdout }
 
+const readme: Str = embed "../README.md"
+
 test "the shop's formula and its three edits are found" {
   var stdout = FakeStdout.new()
   code = with Console = edit stdout, Log = FakeLog.new() { main() }
@@ -18,4 +20,6 @@ test "the shop's formula and its three edits are found" {
     Exception: A3 / Gloss / Post is 31.30, but the formula gives 33.10 (perhaps two digits swapped)
     Exception: A1 / Matte / Pickup is 59.95, but the formula gives 65.00
     """
+
+  expect stdout.out.utf8_lossy().lines().all(line => readme.contains(line))
 }
