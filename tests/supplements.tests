@@ -2,8 +2,9 @@
 import gridformula { Block, BlockRule, Choice, Formula, Kind, Number, Rounding }
 import random { Rng }
 import ./grids { worked_out }
-import ./helpers { formula_of, rules_for }
+import ./helpers { formula_of, lines_of, rules_for }
 import ./planted { Plan, drawn_formula, drawn_labels }
+import ./samples { to_five }
 
 const to_whole = Rounding { step: 100 }
 
@@ -19,8 +20,11 @@ test "a supplement of 2% on a corner of a rounded list is one block" {
   factor = Number { digits: 102, places: 2 }
   formula.blocks.push(BlockRule { block: corner(6, 10), effect: :adjust(factor) })
 
-  rules = rules_for(worked_out(formula), [to_whole])
+  roundings: List<Rounding> = each([to_whole], [to_whole, to_five, Rounding {}])
+  rules = rules_for(worked_out(formula), roundings)
   expect rules.size() == 29 and rules.formula.blocks == formula.blocks and rules.exceptions() == []
+  expect rules.formula.rounding == to_whole
+  expect lines_of(rules).any(line => line.ends_with(": ×1.02"))
 }
 
 test "a supplement of one step on a corner of a rounded sum is one block" {

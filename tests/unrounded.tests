@@ -1,9 +1,11 @@
 // A label's amounts may all be exceptions, as when nobody rounded them. What they're expected to be
 // still has to come from that label.
-import gridformula { Block, BlockRule, Choice, Formula, Grid, Kind, Rounding, Rules, explain }
+import gridformula {
+  Block, BlockRule, Choice, Formula, Grid, Kind, Number, Rounding, Rules, explain,
+}
 import ../model/indexes { indexes }
-import ./grids { table_of }
-import ./helpers { rules_for }
+import ./grids { table_of, typed_over, worked_out }
+import ./helpers { formula_of, rules_for }
 import ./planted { Plan, Planted, plant }
 import ./samples { up_to_99 }
 
@@ -138,22 +140,10 @@ fn changed_cells(grid: Grid, planted: Planted) -> List<Size> {
   cells.filter(cell => grid.amounts[cell] != planted.grid.amounts[cell])
 }
 
-// Whether a sum meets NOTES.md's terms for taking up to nine entries more than rules that have this
-// many exceptions.
-fn is_mended_by_faint_block(rules: Rules, rival_exception_count: Size) -> Bool {
-  (formula, few_steps) = (rules.formula, 3 * rules.formula.rounding.step)
-  formula.kind == :additive
-    and formula.blocks.any(
-      rule => rule.effect is :adjust(shift) and shift.to_float().abs() <= F64(few_steps)
-    )
-    and rules.exception_count() + 2 <= rival_exception_count
-    and rules.exceptions().all(it => (it.amount - it.expected).abs() > few_steps)
-}
-
 // Each exception expects what was planted, to within two steps. They're the cells that changed,
 // unless the rules explain some of those and are no longer for it, as a sum with no rounding
 // sometimes can.
-fn expect_as_planted(grid: Grid, planted: Planted, allows_faint_block: Bool = false) {
+fn expect_as_planted(grid: Grid, planted: Planted) {
   (rounding, changed) = (planted.formula.rounding, changed_cells(grid, planted))
 
   // Offering plain rounding too keeps a longer sum of whole numbers from being preferred.
@@ -167,11 +157,7 @@ fn expect_as_planted(grid: Grid, planted: Planted, allows_faint_block: Bool = fa
   }
 
   if rules.formula.rounding != rounding or rules.exception_count() < changed.size {
-    is_allowed = allows_faint_block
-      and rules.formula.rounding != rounding
-      and is_mended_by_faint_block(rules, changed.size)
-
-    expect rules.size() <= planted.size() + 2 * changed.size + if is_allowed { 9 } else { 0 }
+    expect rules.size() <= planted.size() + 2 * changed.size
   } else if rounding.mode == :half_even and planted.formula.kind == :multiplicative {
     // Ties that round both ways can cost a product a good cell, whether or not any are unrounded.
     expect changed.all(cell => rules.exception(cell) is not none)
@@ -214,22 +200,134 @@ test "unrounded labels that cross are each shown their own amounts" (
 ) {
   planted = drawn.plant()
   grid = left_unrounded(planted, position => position[0] == down or position[1] == across)
-  expect_as_planted(grid, planted, allows_faint_block: true)
+  expect_as_planted(grid, planted)
 }
 
-// The planted rules are found, in 114 entries, and lose. NOTES.md asks whether they should.
-test "with a third of a sum unrounded, a faint block under plain rounding may win though it's longer" {
-  drawn = Drawn {
-    seed: 40,
-    kind: :additive,
-    mode: :half_up,
-    has_ending: true,
-    has_three_axes: true,
-  }
+fn planted_from(formula: Formula) -> Planted {
+  Planted { grid: worked_out(formula), formula, edited: [] }
+}
 
-  planted = drawn.plant()
-  grid = left_unrounded(planted, position => position[0] == 0 or position[1] == 2)
-  expect_as_planted(grid, planted, allows_faint_block: true)
+// A sum is rounded up to x.99, except for a label of A and one of B. Its own rules are found.
+fn expect_own_rules(
+  numbers: Str,
+  left: (Size, Size),
+  roundings: [Rounding],
+  size: Size,
+  count: Size,
+) {
+  planted = planted_from(formula_of(:additive, numbers, up_to_99))
+  grid = left_unrounded(planted, position => position[0] == left.0 or position[1] == left.1)
+  (rules, changed) = (rules_for(grid, roundings), changed_cells(grid, planted))
+  expect rules.formula.rounding == up_to_99 and rules.formula.blocks == []
+  expect rules.size() <= size and rules.exception_count() == count
+  expect rules.exceptions().map(it => it.labels) == changed.map(cell => grid.layout.labels(cell))
+  expect_exceptions(
+    rules,
+    changed.filter_map(cell => grid.amounts[cell]),
+    changed.filter_map(cell => planted.grid.amounts[cell]),
+  )
+}
+
+test "a list with an unrounded row and column gets its own rules, and no made-up blocks" {
+  a = "0 171 654 2191 2300 2340 3069 3210 4120 4598"
+  b = "0 1010 2210 2782 3108 3120 4647 4674"
+  expect_own_rules("5300 | {a} | {b}", (2, 3), [up_to_99, Rounding {}], 51, 17)
+}
+
+test "such a list gets its own rules whether or not plain rounding is offered" {
+  a = "0 276 448 1009 2499 3362 4414 4603 4613 4815"
+  b = "0 405 965 1999 2161 2856 3782 5802"
+  roundings: List<Rounding> = each([up_to_99, Rounding {}], [up_to_99])
+  expect_own_rules("15500 | {a} | {b}", (1, 4), roundings, 51, 17)
+}
+
+test "a list with three axes gets its own rules, though a third of it is unrounded" {
+  numbers = "11850 | 0 920 2296 4295 4961 5806 | 0 1560 1902 3180 5068 | 0 501 1974 4483 5691"
+  expect_own_rules(numbers, (0, 0), [up_to_99, Rounding {}], 114, 50)
+}
+
+// Returns a drawn sum, and its grid with two unrounded labels that cross.
+fn crossed_sum(
+  seed: u16,
+  mode: Round,
+  has_ending: Bool,
+  has_three_axes: Bool,
+  left: (Size, Size),
+) -> (Planted, Grid) {
+  planted = Drawn { seed, kind: :additive, mode, has_ending, has_three_axes }.plant()
+  grid = left_unrounded(planted, position => position[0] == left.0 or position[1] == left.1)
+  (planted, grid)
+}
+
+test "drawn sums keep their own rounding, where plain rounding with a faint block is longer" {
+  ((planted, grid), size) = each(
+    (crossed_sum(40, :half_up, has_ending: true, has_three_axes: true, left: (0, 2)), 114),
+    (crossed_sum(2469, :half_down, has_ending: true, has_three_axes: false, left: (3, 4)), 51),
+  )
+
+  rules = rules_for(grid, [planted.formula.rounding, Rounding {}])
+  expect rules.formula.rounding == planted.formula.rounding and rules.size() <= size
+  expect_as_planted(grid, planted)
+}
+
+// The shortest rules have plain rounding too, and the sum's own are between the two.
+test "a faint block doesn't pass a sum's own rules on its way to beating still shorter ones" {
+  (planted, grid) = each(
+    crossed_sum(1095, :up, has_ending: true, has_three_axes: true, left: (4, 1)),
+    crossed_sum(2606, :half_down, has_ending: true, has_three_axes: false, left: (2, 0)),
+  )
+
+  expect_as_planted(grid, planted)
+}
+
+test "made-up blocks don't beat a list's own rules with a maximum" {
+  amounts: List<List<Int?>> = [
+    [5400, 28_001, 3094, 3100, 2700, 2700, 2500],
+    [6100, 5300, 5638, 5600, 5200, 5300, 5100],
+    [6100, 5567, 5931, 5867, 5479, 5534, 5337],
+    [6100, 5700, 6100, 6000, 5600, 5700, 5500],
+    [5300, 2700, 2997, 3000, 2600, 2600, 2500],
+  ]
+
+  rounding = Rounding { step: 100, mode: :up }
+  rules = rules_for(table_of(5, 7, (a, b) => amounts[a][b]), [rounding, Rounding {}])
+  expect rules.formula.rounding == rounding and rules.formula.limits.maximum == 6100
+  expect rules.size() <= 32 and rules.formula.blocks == []
+}
+
+test "made-up blocks don't beat a list's own rules with a fee" {
+  rounding = Rounding { step: 10, mode: :up }
+  numbers = "2400 | 1 1.6 1.6 1.6 1 1.6 1 1.6 1 1.6 1 1 | 1 2.5 2.9 1"
+  planted = planted_from(Formula { ..formula_of(:multiplicative, numbers, rounding), fee: 70 })
+  grid = left_unrounded(planted, position => position[0] == 0)
+  rules = rules_for(grid, [rounding])
+  expect rules.formula.rounding == rounding and rules.formula.fee == 70
+  expect rules.size() <= 18 and rules.formula.blocks == []
+  expect_as_planted(grid, planted)
+}
+
+// With a fee, plain rounding takes 21 entries and the list's own takes 24. The blocks take 29.
+test "made-up blocks don't pass a list's own rules with a fee, though plain rounding is shorter still" {
+  rounding = Rounding { step: 10, mode: :half_down }
+  numbers = "600 | 1.22 1.68 1.02 1.02 1.22 1.22 1.02 1.68 1.22 | 1 2.09 2.09 1 2.09 1"
+  planted = planted_from(Formula { ..formula_of(:multiplicative, numbers, rounding), fee: 80 })
+  unrounded = left_unrounded(planted, position => position[0] == 0 and position[1] > 0)
+  grid = typed_over(typed_over(unrounded, "a2 / b0", 191), "a4 / b1", 1150)
+  rules = rules_for(grid, [rounding, Rounding {}])
+  expect rules.size() <= 24 and rules.formula.fee != 0 and rules.formula.blocks == []
+}
+
+test "a real supplement is still found when a shorter fake of it with plain rounding is passed over" {
+  rounding = Rounding { step: 10 }
+  numbers = "1200 | 1 1.5 2.2 2.4 2.5 3.1 3.5 4.3 4.9 | 1 1.9 1 1 1.9 1.9 1.9 1.9"
+  var formula = Formula { ..formula_of(:multiplicative, numbers, rounding), fee: 60 }
+  block = Block { choices: [:only([0, 2, 8]), :only([1, 4, 5])] }
+  formula.blocks.push(BlockRule { block, effect: :adjust(Number { digits: 99_573, places: 5 }) })
+
+  grid = left_unrounded(planted_from(formula), position => position[0] == 0)
+  rules = rules_for(grid, [rounding])
+  expect rules.formula.rounding == rounding and rules.formula.blocks.size == 1
+  expect rules.exceptions().map(it => it.labels[0]) == List.filled(8, "a0")
 }
 
 test "of prices that follow no pattern, no more than half are above or below what's expected" (
