@@ -7,7 +7,7 @@ import ./draft { Draft }
 import ./exact_fee { with_exact_fee }
 import ./faint { straightened }
 import ./items { Items }
-import ./preference { better, does_faint_block_win, mending_size }
+import ./preference { Finds, better, does_faint_block_win, mending_size }
 import ./problem { Problem }
 import ./sketch { Sketch }
 import ./writing { Style, written }
@@ -16,60 +16,62 @@ pub spec fn are_sound(grid: Grid, rules: Rules) -> Bool {
   rules.reproduces(grid) and rules.lists_departures(grid) and limits_are_earned(grid, rules.formula)
 }
 
-// Returns the best rules that any of the sketches comes to, with its premise's own limits. They're
-// in order, with the cheapest first, and it doesn't pursue any that can't beat the size.
-pub fn finish_sketches(grid: Grid, items: Items, sketches: [Sketch], size_to_beat: Int) -> Rules? {
-  claim if result is some(rules) { are_sound(grid, rules) }
+// Finds the best rules that any of the sketches comes to, with its premise's own limits. They're in
+// order, with the cheapest first, and it doesn't pursue any that can't beat the size.
+pub fn finish_sketches(grid: Grid, items: Items, sketches: [Sketch], size_to_beat: Int) -> Finds {
+  claim if result.best is some(rules) { are_sound(grid, rules) }
+  claim result.is_fair()
 
   // Each step costs more than the last and seldom makes the rules shorter, so once a draft is
   // longer than the best rules, it's dropped.
-  var best: Rules? = none, finished = List<Sketch>()
+  var finds = Finds {}, finished = List<Sketch>()
   for rough in sketches {
-    to_beat = min(best?.size() else size_to_beat, size_to_beat)
+    to_beat = min(finds.best?.size() else size_to_beat, size_to_beat)
     if rough.draft.cost() >= to_beat { break }
     sketch = if rough.premise.fee == 0 { rough } else { with_exact_fee(items, rough) }
     problem = Problem(items, sketch.premise)
-    if rules_in_style(grid, problem, sketch.draft, :outright) is some(rules) {
-      best = better(best, rules)
-    }
+    if rules_in_style(grid, problem, sketch.draft, :outright) is some(rules) { finds.add(rules) }
 
     draft = sketch.draft.finish(problem)
     if draft.cost() < to_beat and rules_from(grid, problem, draft) is some(rules) {
-      best = better(best, rules)
+      finds.add(rules)
     }
 
     finished.push(Sketch { ..sketch, draft })
   }
 
-  with_faint_blocks(grid, items, finished, best)
+  with_faint_blocks(grid, items, finished, finds)
 }
 
-// Returns better rules than `best`, if the cheapest of some exact fits had bent to a faint block.
-fn with_faint_blocks(grid: Grid, items: Items, finished: [Sketch], take best: Rules?) -> Rules? {
-  proved require if best is some(rules) { are_sound(grid, rules) }
+// Finds better rules, if the cheapest of some exact fits had bent to a faint block.
+fn with_faint_blocks(grid: Grid, items: Items, finished: [Sketch], take finds: Finds) -> Finds {
+  proved require if finds.best is some(rules) { are_sound(grid, rules) }
+  proved require finds.is_shortest()
 
-  claim if result is some(rules) { are_sound(grid, rules) }
+  claim if result.best is some(rules) { are_sound(grid, rules) }
+  claim result.is_fair()
 
-  cheapest = finished.map(sketch => sketch.draft.cost()).min() else return best
+  cheapest = finished.map(sketch => sketch.draft.cost()).min() else return finds
   var clear: Rules? = none
   for sketch in finished {
     invariant if clear is some(rules) { are_sound(grid, rules) }
+    invariant finds.is_shortest()
 
     if sketch.draft.cost() > 2 * cheapest { continue }
-    if best is some(rules) and mending_size(rules) == 0 { break }
+    if finds.best is some(rules) and mending_size(rules) == 0 { break }
     problem = Problem(items, sketch.premise)
     found = straightened(problem, sketch.draft) else continue
-    if found.cost >= (best?.size() else grid.size()) { continue }
+    if found.cost >= (finds.best?.size() else grid.size()) { continue }
     rules = rules_from(grid, problem, found.draft) else continue
     if found.is_clear and rules.size() < grid.size() { clear = better(clear, rules) }
-    best = better(best, rules)
+    finds.add(rules)
   }
 
-  if clear is some(rules) and best is some(bent) and does_faint_block_win(rules, bent) {
-    rules
-  } else {
-    best
+  if clear is some(rules) and finds.best is some(bent) and does_faint_block_win(rules, bent) {
+    finds.best = rules
   }
+
+  finds
 }
 
 // Returns the best way to write an exact draft.

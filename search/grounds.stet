@@ -114,7 +114,7 @@ fn fakes_flat_block(
   other = if limit == :minimum { Limits { maximum } } else { Limits { minimum } }
   if other.count() > 0 {
     sketches = promising_sketches(items, with_limits(premises, other))
-    rival = finish_sketches(grid, items, sketches, items.count()) else return false
+    rival = finish_sketches(grid, items, sketches, items.count()).best else return false
   }
 
   block = flat_block_for(rules, limit, rival) else return false

@@ -7,9 +7,32 @@
 //
 // Throughout the search, rules have to be shorter than a `size_to_beat` to be of any use.
 import ../model/formula { Formula }
-import ../model/rounding { Rounding }
+import ../model/rounding { Rounding, Step }
 import ../model/rules { Rules, exception_size }
 import ./grounds { Grounds }
+
+// What's kept of any rules that a search finds, even if they lose.
+pub data Score { step: Step, size: Size }
+
+// A search's winner, and a score for each set of rules that was in the running.
+pub data Finds { best: Rules? = none, scores: List<Score> = [] }
+
+pub fn Finds.add(edit self, take rules: Rules) {
+  @scores.push(Score { step: rules.formula.rounding.step, size: rules.size() })
+  @best = better(@best.take(), rules)
+}
+
+pub spec fn Finds.is_shortest(self) -> Bool {
+  every score in @scores { @best is some(rules) and rules.size() <= score.size }
+}
+
+// Whether nothing shorter than the winner was found with a coarser rounding.
+pub spec fn Finds.is_fair(self) -> Bool {
+  every score in @scores {
+    @best is some(rules)
+      and (rules.size() <= score.size or rules.formula.rounding.step >= score.step)
+  }
+}
 
 // For rules that have no handicap between them. In a tie, `best` stays.
 pub fn better(take best: Rules?, take rules: Rules) -> Rules {
@@ -69,7 +92,21 @@ pub fn size_for_fee_to_beat(without_fee: Rules?, amount_count: Size) -> Int {
   min(without_fee?.size() else amount_count, amount_count) - min_fee_saving + 1
 }
 
-pub fn does_fee_win(with_fee: Rules, without_fee: Rules?, amount_count: Size) -> Bool {
+// `scores` are those of the search that found `with_fee`.
+pub fn does_fee_win(
+  with_fee: Rules,
+  scores: [Score],
+  without_fee: Rules?,
+  amount_count: Size,
+) -> Bool {
+  // A fee that saves enough isn't refused for finer rules, if it does so with a coarser rounding.
+  claim if not result and without_fee is some(rules) {
+    size_to_beat = size_for_fee_to_beat(without_fee, amount_count)
+    with_fee.size() >= size_to_beat or every score in scores {
+      score.size >= size_to_beat or score.step <= rules.formula.rounding.step
+    }
+  }
+
   // A fee can stand in for a faint block over the largest amounts.
   stands_in = without_fee is some(rules)
     and rules.formula.blocks.size > with_fee.formula.blocks.size

@@ -26,9 +26,9 @@ pub fn best_rules(grid: Grid, roundings: [Rounding]) -> Rules? {
   fee_premises = with_fees(items, premises, without)
   if fee_premises.is_empty() { return without }
   size_to_beat = size_for_fee_to_beat(without, items.count())
-  with_fee =
-    best_with_or_without_limits(grid, items, fee_premises, size_to_beat) else return without
-  if does_fee_win(with_fee, without, items.count()) { with_fee } else { without }
+  finds = best_with_or_without_limits(grid, items, fee_premises, size_to_beat)
+  with_fee = finds.best else return without
+  if does_fee_win(with_fee, finds.scores, without, items.count()) { with_fee } else { without }
 }
 
 // If the best rules are a sum with fractions, it searches again for one with whole numbers.
@@ -40,11 +40,11 @@ fn best_without_fee(
 ) -> Rules? {
   claim if result is some(rules) { are_sound(grid, rules) }
 
-  best = try best_with_or_without_limits(grid, items, premises, items.count())
+  best = try best_with_or_without_limits(grid, items, premises, items.count()).best
   if not has_doubtful_fractions(best, roundings) { return best }
 
   size_to_beat = size_for_whole_numbers_to_beat(best, items.count())
-  whole = best_with_or_without_limits(grid, items, unrounded_sums(premises), size_to_beat)
+  whole = best_with_or_without_limits(grid, items, unrounded_sums(premises), size_to_beat).best
     else return best
   if whole.size() < size_to_beat { whole } else { best }
 }
