@@ -1,7 +1,7 @@
 # Notes
 
 ## Open questions
-- Should a faint block's nine extra entries count against rules with another rounding? Today they do. So where two unrounded labels cross in a sum, the right rules can be found, and then lose to longer ones with plain rounding and made-up blocks. That's about 1 in 500 such grids, and tests/unrounded.tests has one. It looks like a fault, but mending it would change answers.
+- Should rules that have lost to a faint block come back, if that block's rules then lose too? Say that rules with a maximum take 26 entries, and lose to 29 with a faint block and the same rounding. Rules of 29 with no maximum and a finer rounding then win, with no extra entries of their own. Today the 26 stay out, since bringing them back can trade a real supplement for a false limit. It changed the rounding of 2 in 20,000 small grids that had a supplement and either a fee or a cap.
 
 ## Rules that must always hold
 1. The rules give back every amount that I supplied, exactly.
@@ -15,6 +15,7 @@
 9. A grid from a plain formula and a few edits gets no fee or limit.
 10. Naming starting labels only changes how the formula is written. Which cells are exceptions, what they expect, the fee, the rounding, the limits and the flat blocks all stay as they were.
 11. A starting label that's said to be used has no adjustment, and isn't free. A label is *free* if, in each of its cells outside the flat blocks, either my amount or the formula's is 0. That goes for a sum too.
+12. A faint block's extra entries never let its rules beat shorter ones that were found with a coarser rounding, which is one with a larger step.
 
 ## Other rules
 These are the ones that neither SPEC.md nor README.md gives.
@@ -23,12 +24,13 @@ These are the ones that neither SPEC.md nor README.md gives.
 - "Shorter" counts entries. A grid has one for each amount. Rules have one for the base, one for each adjustment that changes anything, one each for a fee, a minimum and a maximum, two for each block rule and one for each label that it names, and two for each exception (its place and its amount). Neither side counts the labels, the blanks or the rounding. A saving of one entry is enough.
 - Of equally short rules, those with fewer exceptions win, and then those with fewer digits. So a bent formula with no exceptions beats a neat one with a few.
 - Fractions can hide a typo of one unit. So unless I offered a rounding to the unit, a sum of whole numbers wins over a shorter one with fractions, if it's longer by no more than one exception and another for every 50 amounts.
-- A block that's at least three labels wide, and moves its amounts by a rounding step or a few, may take up to nine entries more than a bent formula with exceptions. It has to mend at least two of those, and leave none that's just a few steps off.
+- A *faint* block, which is at least three labels wide and moves its amounts by a rounding step or a few, may take up to nine entries more than a bent formula with exceptions. It has to mend at least two of those, and leave none that's just a few steps off.
+- Where rule 12 stops a faint block, the next best rules with one get their turn, and otherwise the shortest rules win, whatever their rounding. Coarser rules with a fee only stop it if the fee saves its five entries.
 - A few like edits that are scattered along a long row stay exceptions, even if a block rule for them would be slightly shorter.
 - A flat block doesn't stand in for an adjustment, even where it would be shorter. A label that it leaves with no adjustment needs two cells with its amount, unless that's the label's only cell in a block that names another axis too. And there's no flat block where one adjustment comes near more of the cells, as when two products in an unrounded tier share a price.
 
 ### Fees and limits
-- Only a product has a fee. It's a whole number of the smallest unit, and may be negative. The five entries that it has to save are counted against the best answer without one, which may be the grid itself. It isn't shown if it would only stand in for a block of a step or a few.
+- Only a product has a fee. It's a whole number of the smallest unit, and may be negative. The five entries that it has to save are counted against the best answer without one, which may be the grid itself. It isn't shown if it would only stand in for a faint block, unless rule 12 stops that block.
 - Limits needn't fit the rounding, and they compare as signed numbers. Amounts at a limit don't bend their labels' adjustments, and an amount beyond one doesn't move it.
 - Besides holding three amounts, a limit has to make the rules shorter. It has to save three entries if what it holds would have been just one or two different amounts, or if a formula without it explains all of those. And whatever it saves, it isn't shown if:
   - it only holds a flat price that has a typo, or only equal amounts in a label that's mostly exceptions

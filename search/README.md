@@ -12,6 +12,7 @@ The search only proposes formulas. model/ works each one out exactly and lists i
 | patch | A block rule that's still in floats. A *plateau* is a large flat one that's found before any fit. | patch.stet |
 | draft | Patches, and a float for each term. It's *loose* if coming near a target counts as meeting it, and otherwise *exact*. Its *cost* is the entries for its patches and its missed items. | draft.stet |
 | sketch | A draft with its premise. | sketch.stet |
+| finds | A search's best rules, and a *score* for all that it found, which is their size and their rounding's step. | preference.stet |
 | start | The label that an axis is measured from, whether the search chose it or the caller named it. | choose_start.stet |
 
 ## One search
@@ -19,7 +20,7 @@ These steps take a list of premises to rules.
 1. **Set up each problem.** signs.stet decides which labels of a product are negative, with the help of parity.stet.
 2. **Sketch** (sketch.stet and draft.stet). rough_fit.stet gives each premise a first fit, and the hopeless ones are dropped. The rest take turns at fitting and at looking for patches, which patch_search.stet does by growing blocks with grow.stet. stand_ins.stet then drops each flat patch that only stands in for an adjustment.
 3. **Finish** each sketch, with the cheapest first (finish.stet). If it has a fee, exact_fee.stet settles that. The loose draft is written as a formula. Then exact_fit.stet makes it exact, its patches are looked at again, and it's written once more.
-4. **Look for faint blocks** that the cheapest exact drafts have bent to (faint.stet). leftovers.stet proposes them, and any better draft is written too.
+4. **Look for faint blocks** that the cheapest exact drafts have bent to (faint.stet). leftovers.stet proposes them, and any better draft is written too. It may win though it's longer, unless a score shows shorter rules with a coarser rounding.
 
 Each time, writing.stet writes a draft in these steps:
 1. free.stet sets the free labels aside.

@@ -7,7 +7,7 @@ import ./draft { Draft }
 import ./exact_fee { with_exact_fee }
 import ./faint { straightened }
 import ./items { Items }
-import ./preference { Finds, better, does_faint_block_win, mending_size }
+import ./preference { Finds, better, mending_size }
 import ./problem { Problem }
 import ./sketch { Sketch }
 import ./writing { Style, written }
@@ -52,9 +52,9 @@ fn with_faint_blocks(grid: Grid, items: Items, finished: [Sketch], take finds: F
   claim result.is_fair()
 
   cheapest = finished.map(sketch => sketch.draft.cost()).min() else return finds
-  var clear: Rules? = none
+  var clear = List<Rules>()
   for sketch in finished {
-    invariant if clear is some(rules) { are_sound(grid, rules) }
+    invariant every rules in clear { are_sound(grid, rules) }
     invariant finds.is_shortest()
 
     if sketch.draft.cost() > 2 * cheapest { continue }
@@ -63,14 +63,11 @@ fn with_faint_blocks(grid: Grid, items: Items, finished: [Sketch], take finds: F
     found = straightened(problem, sketch.draft) else continue
     if found.cost >= (finds.best?.size() else grid.size()) { continue }
     rules = rules_from(grid, problem, found.draft) else continue
-    if found.is_clear and rules.size() < grid.size() { clear = better(clear, rules) }
+    if found.is_clear and rules.size() < grid.size() { clear.push(rules) }
     finds.add(rules)
   }
 
-  if clear is some(rules) and finds.best is some(bent) and does_faint_block_win(rules, bent) {
-    finds.best = rules
-  }
-
+  finds.prefer_faint_block(clear)
   finds
 }
 

@@ -3,7 +3,8 @@
 // - A sum with fractions has to be well ahead of one with whole numbers.
 // - A fee has to save several entries.
 // - A limit on weak grounds has to save an exception more.
-// - A faint block that's clearly there may be longer than the rules that have bent to it.
+// - A faint block that's clearly there may be longer than the rules that have bent to it, but not
+//   than any with a coarser rounding.
 //
 // Throughout the search, rules have to be shorter than a `size_to_beat` to be of any use.
 import ../model/formula { Formula }
@@ -107,12 +108,15 @@ pub fn does_fee_win(
     }
   }
 
+  size_to_beat = size_for_fee_to_beat(without_fee, amount_count)
+
   // A fee can stand in for a faint block over the largest amounts.
   stands_in = without_fee is some(rules)
     and rules.formula.blocks.size > with_fee.formula.blocks.size
     and does_faint_block_win(rules, with_fee)
+    and not is_undercut(rules, scores.filter(score => score.size < size_to_beat))
 
-  not stands_in and with_fee.size() < size_for_fee_to_beat(without_fee, amount_count)
+  not stands_in and with_fee.size() < size_to_beat
 }
 
 // Returns the size that rules with limits are judged by, or none if they can't win. On weak
@@ -131,8 +135,27 @@ pub fn handicapped_cost(cost: Int, is_clear: Bool) -> Int {
   if is_clear { cost - faint_allowance } else { cost }
 }
 
+// Of some rules with a clear faint block, the best that aren't undercut win, if they and all that
+// are better would beat the bent ones.
+pub fn Finds.prefer_faint_block(edit self, clear: [Rules]) {
+  for rules in clear.sorted_by(rules => rank(rules)) {
+    if not (@best is some(bent) and does_faint_block_win(rules, bent)) { return }
+    if is_undercut(rules, @scores) { continue }
+    @best = rules
+    return
+  }
+}
+
+// With a finer rounding than the grid's, made-up blocks can do the work of its rounding. So a faint
+// block gets no head start on shorter rules with a larger step, even if those aren't the shortest.
+fn is_undercut(with_block: Rules, scores: [Score]) -> Bool {
+  scores.any(
+    score => score.step > with_block.formula.rounding.step and score.size < with_block.size()
+  )
+}
+
 // Nearly any one edit of a step could be explained by some block, so it has to mend two cells.
-pub fn does_faint_block_win(with_block: Rules, bent: Rules) -> Bool {
+fn does_faint_block_win(with_block: Rules, bent: Rules) -> Bool {
   with_block.exception_count() + 2 <= bent.exception_count()
     and with_block.size() - faint_allowance < bent.size()
 }

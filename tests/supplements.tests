@@ -39,6 +39,19 @@ test "a supplement of one step on a corner of a rounded sum is one block" {
   expect rules.size() <= 81 and rules.formula.blocks.size == 1 and rules.exceptions() == []
 }
 
+// A bent formula with the same rounding takes 20 entries.
+test "a supplement of one step beats shorter rules with its own rounding, whatever else is offered" {
+  rounding = Rounding { step: 5, mode: :ceiling }
+  numbers = "2000 | 0 507 3246 3886 4532 6697 7269 | 0 1850 6510 6977 7810 8611 9466 9614"
+  var formula = formula_of(:additive, numbers, rounding)
+  block = Block { choices: [:only([0, 2, 5]), :only([2, 4, 6])] }
+  formula.blocks.push(BlockRule { block, effect: :adjust(Number { digits: -5 }) })
+
+  roundings: List<Rounding> = each([rounding], [to_whole, Rounding { step: 10 }, rounding])
+  rules = rules_for(worked_out(formula), roundings)
+  expect rules.size() == 22 and rules.formula.blocks == formula.blocks and rules.exceptions() == []
+}
+
 // Adds a block on the first two axes, which moves each of its amounts by at least this many cents.
 fn add_block(edit formula: Formula, width: Size, cents: Int, edit rng: Rng) {
   var choices = formula.adjustments.map(_ => Choice.all), cheapest = choices.map(_ => Size(0))

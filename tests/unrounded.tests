@@ -1,7 +1,7 @@
 // A label's amounts may all be exceptions, as when nobody rounded them. What they're expected to be
 // still has to come from that label.
 import gridformula {
-  Block, BlockRule, Choice, Formula, Grid, Kind, Number, Rounding, Rules, explain,
+  Block, BlockRule, Choice, Formula, Grid, Kind, Limits, Number, Rounding, Rules, explain,
 }
 import ../model/indexes { indexes }
 import ./grids { table_of, typed_over, worked_out }
@@ -328,6 +328,21 @@ test "a real supplement is still found when a shorter fake of it with plain roun
   rules = rules_for(grid, [rounding])
   expect rules.formula.rounding == rounding and rules.formula.blocks.size == 1
   expect rules.exceptions().map(it => it.labels[0]) == List.filled(8, "a0")
+}
+
+// The best rules with a faint block have plain rounding, and the shortest blame two good amounts.
+test "where one faint block is passed over, the next best with the list's own rounding gets its turn" {
+  rounding = Rounding { step: 10, mode: :up }
+  numbers = "1100 | 0 592 0 0 0 0 0 592 0 592 | 0 1517 2899 5420 7127 8497 9606"
+  var formula = formula_of(:additive, numbers, rounding)
+  block = Block { choices: [:only([0, 6, 7]), :only([0, 4, 6])] }
+  formula.blocks.push(BlockRule { block, effect: :adjust(Number { digits: -10 }) })
+  formula.limits = Limits { maximum: 10_710 }
+
+  grid = left_unrounded(planted_from(formula), position => position[0] == 0)
+  rules = rules_for(grid, [rounding, Rounding {}])
+  expect rules.formula.rounding == rounding and rules.formula.blocks.size == 1
+  expect rules.exceptions().map(it => it.labels[0]) == List.filled(7, "a0")
 }
 
 test "of prices that follow no pattern, no more than half are above or below what's expected" (
