@@ -71,15 +71,15 @@ It prints the rules, and then the one cell to check:
     Exception: Senior / Oxford is 128.00, but the formula gives 182.00 (perhaps two digits swapped)
     Check Senior, Oxford: expected 18200
 
-Those adjustments are measured from Junior and from Leeds. To measure them from other labels, name a *starting label* for any of the axes. Add `Start` and `explain_from` to the import, and put these lines at the end of `main`.
+Those adjustments are measured from Junior and from Leeds. To measure them from other labels, name a *starting label* for any of the axes. Add `Start` and `explain_from` to the import, and put these lines at the end of `main`, before its closing brace.
 
 ```stet
-starts = [Start { axis: "Grade", label: "Senior" }, Start { axis: "City", label: "Bristol" }]
-explanation = explain_from(grid, starts, [Rounding { step: 50 }])
-Console.print("{explanation.description}")
-for start in starts {
-  if not explanation.used.has(start) { Console.print("Couldn't start from {start.label}") }
-}
+  starts = [Start { axis: "Grade", label: "Senior" }, Start { axis: "City", label: "Bristol" }]
+  explanation = explain_from(grid, starts, [Rounding { step: 50 }])
+  Console.print("{explanation.description}")
+  for start in starts {
+    if not explanation.used.has(start) { Console.print("Couldn't start from {start.label}") }
+  }
 ```
 
 They print the same rules from your labels. The base is now the formula's amount for Senior in Bristol, even though that cell is blank:
