@@ -115,8 +115,9 @@ The search is a heuristic, so shorter rules may exist. That's likeliest on a sma
 ### A correct amount is listed as an exception
 - A real rule for just a few cells, or for a few scattered along one row, looks like hand edits. So may a block that's only a label or two wide, where exceptions are shorter or it could be coincidence.
 - A list that was rounded twice, as when tax is added to rounded prices, gets many exceptions of one step.
+- Where unrounded labels cross in a sum, rules with plain rounding and made-up blocks may really be shorter than your own. They then win, and can blame correct amounts and leave unrounded ones out. With a step of 1.00, correct amounts are blamed in up to 1 in 8 lists of 10 by 8, in up to 3 in 5 of 6 by 5 by 5, and in under 1 in 100 of 20 by 10. A smaller step makes it commoner, and with 0.05 it's most lists of each of those sizes.
 - Blocks that overlap can get correct amounts blamed, even on a large grid.
-- A block that's at least three labels wide is found if it moves its amounts by a step or more. A fainter one may be missed, even on a large grid. So may one of about a step that's nearly the same as an edit or two, which happens to about 3 in 100 blocks of three labels by three, and to 1 in 100 wider ones. It's commoner if the block leaves out only one or two labels of an axis.
+- A block that's at least three labels wide is found if it moves its amounts by a step or more. A fainter one may be missed, even on a large grid. So may one of about a step that's nearly the same as an edit or two, which happens to about 3 in 100 blocks of three labels by three, and to 1 in 100 wider ones. It's commoner if the block leaves out only one or two labels of an axis. It's also missed if nearly all of your amounts happen to fit a coarser rounding that you offered, and the rules for that are shorter.
 - In a table that adds whole units, even a typo of one unit is exposed, if such typos are rare. So if your sums really were rounded to the unit, offer `Rounding {}`, or a small table may get an exception that's only rounding.
 - An ending isn't mirrored below zero, so with the ending 99, -9.01 fits and -9.99 is an exception. For a list of debts such as -9.99, offer `Rounding { step: 100, mode: :floor, ending: 1 }`, which rounds down to 0.01 more than a multiple of 1.00.
 - A block can't change the sign. So a block of refunds in a list of prices comes out as exceptions, mostly with the hint "the wrong sign".
@@ -136,7 +137,7 @@ The search is a heuristic, so shorter rules may exist. That's likeliest on a sma
 - In a product, a free label gets ×0, even with a typo in it. If a fee, a minimum or an ending such as 99 means that ×0 wouldn't give 0, it's a flat block. A label with small but real amounts keeps its own factor, unless they were left unrounded and most would have rounded to what ×0 gives.
 - An axis with no starting label keeps its numbers, unless they have to move a little to make room for another axis's label. That's seen in products with ties to even, where 1.01 may become 1.00997.
 - A factor can be long after you name starting labels, if the amounts leave it no room. That happens from about 11 digits, and in about one small grid in 700 where ties round both ways and have cost an exception too.
-- Where two unrounded labels cross in a sum, it can come out with plain rounding and made-up blocks. About one such grid in 500 does so even though that takes more entries.
+- A sum in which unrounded labels cross may get longer rules than its own, where the search misses those or whole numbers are preferred. With a step of 1.00, the search misses them in about 1 such list in 1,000. Whole numbers with plain rounding win in about 1 in 50, unless you offer `Rounding {}` too. A faint block, which moves its amounts by only a step or a few, may take a few entries more than other rules, but never in order to beat shorter ones with a coarser rounding.
 
 ### A number is only a guess
 - A label whose amounts are all exceptions, such as an item that nobody rounded, gets its adjustment from the middle of what they suggest. One typo among three or more doesn't drag the others along, and they're usually expected to within two steps. If they follow no pattern, that's only a guess. With three or more axes, such labels can also be misplaced if their only good cells tie three of them together in a chain.
@@ -193,6 +194,7 @@ Tests check each of the following, and no proof covers them.
 - On grids made from known formulas, the search's rules are as short as those. Its exceptions are just the planted edits, for both kinds of formula, among blanks, and among blocks that are at least three labels wide, even of just a step or two. With thinner blocks, the test is only that no edit is hidden, and with a flat block over most of the grid, only that the rules are as short. Most of these use fixed seeds, and the search does worse on a few others.
 - A fee and limits are found, for both signs, among edits, blanks, blocks and unrounded labels, and where the cheapest amounts are only a step above the fee. A fee saves five entries, and a plain formula with a few edits gets neither. A flat block isn't taken for a limit, and a typo in it is exposed.
 - A label that was left unrounded is shown its own amounts, to within two rounding steps. That's on drawn grids of both kinds, with a typo, with such labels crossing, among free labels and refunds, and where equal amounts could pass for a flat block.
+- A faint block doesn't beat shorter rules that were found with a coarser rounding, with or without a fee or a limit. It still beats shorter ones with its own rounding.
 - A free label gets ×0 under every rounding mode, with or without a typo, and a small one doesn't.
 - Negative labels are found on any axis, in a band of amounts and among scattered blanks, and an amount with the wrong sign is then the only exception.
 - Rounding up blames no correct amount, even where the cheapest are a single step.
@@ -201,7 +203,7 @@ Tests check each of the following, and no proof covers them.
 - A short list among millions of blanks is explained in seconds.
 - Nothing panics, on generated and extreme grids.
 - You get the right `GridError` or `StartError`, the exceptions are in the grid's order, and their hints and the text of a grid that comes back are right.
-- The examples in this file print what's shown.
+- The examples in this file run as they're shown, and print what's shown.
 
 ## What's checked at run time
 Making `Limits` whose minimum isn't less than the maximum panics, and so does making a sum with a fee. A call panics if you pass it a cell's number that's outside the grid, or if `Formula.amount` needs an adjustment that the formula doesn't have. A `Block` that you make yourself isn't checked against a layout: one with too many axes panics, and one with a label that's out of range gives the wrong cells.

@@ -280,6 +280,25 @@ test "a faint block doesn't pass a sum's own rules on its way to beating still s
   expect_as_planted(grid, planted)
 }
 
+// This and the next are cases of a limit in README.md. Shorter rules would be welcome.
+test "the search may miss a sum's own rules, where unrounded labels cross" {
+  ((planted, grid), own_size, size) = each(
+    (crossed_sum(2894, :up, has_ending: false, has_three_axes: false, left: (0, 0)), 51, 53),
+    (crossed_sum(2649, :up, has_ending: true, has_three_axes: false, left: (0, 1)), 44, 45),
+  )
+
+  rules = rules_for(grid, [planted.formula.rounding, Rounding {}])
+  expect planted.size() + 2 * changed_cells(grid, planted).size == own_size
+  expect rules.formula.rounding == planted.formula.rounding and rules.size() <= size
+}
+
+test "whole numbers may be preferred to a sum's own shorter rules, unless plain rounding is offered" {
+  (planted, grid) = crossed_sum(22, :up, has_ending: true, has_three_axes: false, left: (1, 1))
+  expect planted.size() + 2 * changed_cells(grid, planted).size == 49
+  expect rules_for(grid, [planted.formula.rounding]).size() <= 51
+  expect_as_planted(grid, planted)
+}
+
 test "made-up blocks don't beat a list's own rules with a maximum" {
   amounts: List<List<Int?>> = [
     [5400, 28_001, 3094, 3100, 2700, 2700, 2500],
