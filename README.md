@@ -164,7 +164,7 @@ The search is a heuristic, so shorter rules may exist. That's likeliest on a sma
 ### It takes a long time
 - A few thousand cells take a fraction of a second, and a million take 2 to 25 seconds on one core. Starting labels add another 2 to 23 seconds to a million.
 - A million take over a minute when ten thousand of them are off by a single step. They can take minutes with ties to even, or when rounding up and down are offered beside the right rounding.
-- Looking for a fee and limits costs little where there are none, but a grid that has them is searched several times. 60,000 amounts then take from 1 to 60 seconds. A million with a cap took 76 seconds, and a million with a fee and both limits hadn't finished after 7 minutes.
+- Looking for a fee and limits costs little where there are none, but a grid that has them is searched several times. 60,000 amounts then usually take from 1 to 60 seconds, though one grid of 30,000 with a fee, a cap and edits took two minutes. A million with a cap took 76 seconds, and a million with a fee and both limits hadn't finished after 7 minutes.
 - Blanks cost little time. 300 amounts among ten million cells take 3 seconds, and 20,000 among four million take 1 second, or 12 with a tenth of the labels unrounded. But the text lists every blank block, and for 20,000 amounts scattered over nine million cells, it came to 77 MB.
 
 ## What's proved
